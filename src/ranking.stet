@@ -1,5 +1,10 @@
 // Ranks unit prices, each among those with its own kind of measure.
-import ./units { UnitPrice }
+import ./units { Measure, UnitPrice }
+
+pub type Rank = Int where it >= 1, "must be at least 1"
+
+// Where a product stands, and in which ranking.
+pub data Place { measure: Measure, rank: Rank }
 
 // Whether `a` is the better deal. A price per liter is neither better nor worse than one per
 // kilogram.

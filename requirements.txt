@@ -1,0 +1,1 @@
+# files: legacy/shelf_prices.py

@@ -1,0 +1,30 @@
+// Marks the words of a title that a quantity came from.
+
+// Byte offsets into a title.
+pub data Span { start: Size, end: Size } where start <= end
+
+// Puts «» around each span. Spans may come in any order, and those with only spaces between them
+// share one pair.
+pub fn marked(title: Str, spans: [Span]) -> Text {
+  var text = "", done = 0
+  for span in joined(title, spans) {
+    text.add("{title[done..span.start]}«{title[span.start..span.end]}»")
+    done = span.end
+  }
+
+  text + title[done..]
+}
+
+fn joined(title: Str, spans: [Span]) -> List<Span> {
+  var found = List<Span>()
+  for span in spans.sorted_by(span => span.start) {
+    if found.last() is some(last)
+        and (span.start <= last.end or title[last.end..span.start].is_blank()) {
+      found[found.size - 1] = Span { start: last.start, end: max(last.end, span.end) }
+    } else {
+      found.push(span)
+    }
+  }
+
+  found
+}
