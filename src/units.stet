@@ -18,6 +18,24 @@ pub table Unit | measure: Measure | is_metric: Bool | size: (u64, u64) {
   gallon       | :volume          | false           | (3_785_411_784, 1_000_000_000)
 }
 
+// `word` is in lower case. The two words of "fl oz" are left to the grammar.
+pub fn Unit.spelled(word: Str) -> Unit? {
+  match word {
+    "g" | "gr" | "gm" | "gram" | "grams" => :gram
+    "kg" | "kgs" | "kilo" | "kilos" | "kilogram" | "kilograms" => :kilogram
+    "oz" | "ounce" | "ounces" => :ounce
+    "lb" | "lbs" | "pound" | "pounds" => :pound
+    "ml" | "milliliter" | "milliliters" | "millilitre" | "millilitres" => :milliliter
+    "cl" => :centiliter
+    "l" | "lt" | "ltr" | "liter" | "liters" | "litre" | "litres" => :liter
+    "floz" => :fluid_ounce
+    "pt" | "pint" | "pints" => :pint
+    "qt" | "quart" | "quarts" => :quart
+    "gal" | "gallon" | "gallons" => :gallon
+    else => none
+  }
+}
+
 // `amount` is in kilograms, liters or pieces.
 pub data Quantity { measure: Measure, amount: Fraction }
 

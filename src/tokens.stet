@@ -1,0 +1,163 @@
+// Splits a title into numbers, words, model codes and symbols.
+import big { Nat }
+import unicode
+import ./fraction { Fraction, ratio }
+import ./highlight { Span }
+import ./units { Unit }
+
+// A code has digits that aren't a number, as in B12, WD-40 or 1.2.3.
+pub type Kind = number(Fraction) | word | code | symbol
+
+// `text` is in lower case, with "x" for any times sign and "-" for any dash.
+pub data Token { kind: Kind, text: Text, span: Span }
+
+pub fn split(title: Str) -> List<Token> {
+  var lexer = Lexer { title, chars: unicode.char_indices(title).list() }
+  while lexer.at < lexer.chars.size { lexer.read_token() }
+  take lexer.tokens
+}
+
+type Lexer { title: Str, chars: List<(Size, Char)>, at: Int = 0, tokens: List<Token> = [] }
+
+// Beyond either end, a title reads as spaces.
+fn Lexer.char(self, ahead: Int = 0) -> Char {
+  if @chars.get(@at + ahead) is some((_, char)) { char } else { ' ' }
+}
+
+fn Lexer.offset(self) -> Size {
+  if @at < @chars.size { @chars[@at].0 } else { @title.size }
+}
+
+fn Lexer.push(edit self, take kind: Kind, start: Size) {
+  text: Text = match @title[start..@offset()] {
+    "×" | "*" => "x"
+    "–" | "—" | "‑" => "-"
+    written => unicode.lower(written)
+  }
+
+  @tokens.push(Token { kind, text, span: Span { start, end: @offset() } })
+}
+
+fn is_alphanumeric(char: Char) -> Bool { char.is_digit() or unicode.is_letter(char) }
+
+fn Lexer.read_token(edit self) {
+  start = @offset()
+  char = @char()
+
+  // The point starts a number in ".5 L", but not in "No.5" or "Rice...5 kg".
+  is_leading_point =
+    char == '.' and @char(1).is_digit() and (@char(-1).is_space() or @char(-1) is '(' | 'x' | '×')
+
+  if char.is_space() {
+    @at += 1
+  } else if @read_fraction() is some(value) {
+    @push(:number(value), start)
+  } else if char.is_digit() or is_leading_point {
+    @push(@read_number(), start)
+  } else if unicode.is_letter(char) {
+    @push(@read_word(), start)
+  } else {
+    @at += 1
+    @push(:symbol, start)
+  }
+}
+
+table kitchen_fraction(glyph: Char) -> (u64, u64)? {
+  '½'  => (1, 2)
+  '⅓'  => (1, 3)
+  '⅔'  => (2, 3)
+  '¼'  => (1, 4)
+  '¾'  => (3, 4)
+  '⅛'  => (1, 8)
+  else => none
+}
+
+// Reads ½ or 1/2. Other numbers with a slash between them, as in "6/8 oz", aren't fractions.
+fn Lexer.read_fraction(edit self) -> Fraction? {
+  if kitchen_fraction(@char()) is some((top, bottom)) {
+    @at += 1
+    return ratio(top, bottom)
+  }
+
+  if @char(1) != '/' or @char(3).is_digit() or @has_separator(3) { return none }
+  top = u64(try @char().to_digit(10))
+  bottom = u64(try @char(2).to_digit(10))
+  if not "½⅓⅔¼¾⅛".chars.any(glyph => kitchen_fraction(glyph) == (top, bottom)) { return none }
+  @at += 3
+  ratio(top, bottom)
+}
+
+fn Lexer.has_separator(self, ahead: Int = 0) -> Bool {
+  @char(ahead) is '.' | ',' and @char(ahead + 1).is_digit()
+}
+
+fn Lexer.read_number(edit self) -> Kind {
+  start = @offset()
+  while @char().is_digit() or @has_separator() { @at += 1 }
+  numeral = @title[start..@offset()]
+  value = numeral_value(numeral) else return :code
+
+  // Only one digit makes a mixed number, so that "Heinz 57 1/2 lb" is half a pound.
+  if numeral.size == 1 {
+    end = @at
+    if @char().is_space() or @char() == '-' { @at += 1 }
+    if @read_fraction() is some(rest) { return :number(value.plus(rest)) }
+    @at = end
+  }
+
+  :number(value)
+}
+
+// Whether commas split `digits` into thousands, as in 1,500 but not 1,5 or 0,750.
+pub fn has_thousands(digits: Str) -> Bool {
+  groups = digits.split(',').list()
+  groups.size > 1
+    and 1 <= groups[0].size <= 3
+    and not digits.starts_with("0")
+    and groups[1..].all(group => group.size == 3)
+}
+
+fn numeral_value(numeral: Str) -> Fraction? {
+  (units, decimals) = if numeral.has('.') or has_thousands(numeral) {
+    numeral.cut('.')
+  } else {
+    numeral.cut(',')
+  }
+
+  if units.has(',') and not has_thousands(units) { return none }
+  places = decimals else ""
+  Fraction {
+    numerator: try Nat.parse_decimal(units.replace(",", "") + places),
+    denominator: Nat.from_u64(10).pow(places.size),
+  }
+}
+
+fn Lexer.read_word(edit self) -> Kind {
+  start = @offset()
+  is_attached = is_alphanumeric(@char(-1))
+  while unicode.is_letter(@char()) { @at += 1 }
+  written = @title[start..@offset()]
+  word = written.lower_ascii()
+
+  // These may run into a number without being a code: 6x330ml, x6, 330mlx6, 1lb4oz and 1kg-2kg. But
+  // X200, with a capital and nothing before it, is a model.
+  if written == "x" or (written == "X" and is_attached) { return :word }
+  if @tokens.last() is some(last) and last.kind is :number(_) {
+    if is_attached
+        and Unit.spelled(word) is some(unit)
+        and (unit == :pound or not @char().is_digit()) {
+      return :word
+    }
+
+    if word.strip_suffix("x") is some(unit) and Unit.spelled(unit) is not none {
+      @at -= 1
+      return :word
+    }
+  }
+
+  if not @char().is_digit() and not @has_hyphen_and_digit() { return :word }
+  while is_alphanumeric(@char()) or @has_hyphen_and_digit() or @has_separator() { @at += 1 }
+  :code
+}
+
+fn Lexer.has_hyphen_and_digit(self) -> Bool { @char() is '-' | '‑' | '–' and @char(1).is_digit() }
