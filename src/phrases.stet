@@ -1,0 +1,60 @@
+// Walks through a title, and collects all that it says about its quantity.
+import ./grammar { Count, PackSize }
+import ./highlight { Span }
+import ./token_cursor { Cursor }
+
+// Why a title has no quantity.
+pub table Problem | message: Str {
+  missing         | "no quantity"
+  conflicting     | "conflicting"
+  unclear         | "unclear pack"
+}
+
+pub data Phrases {
+  sizes: List<PackSize> = [],
+  counts: List<Count> = [],
+  problem: Problem? = none,  // one that shows in the wording, before any numbers are compared
+  spans: List<Span> = [],
+}
+
+pub fn find(title: Str) -> Phrases {
+  var found = Phrases {}, cursor = Cursor(title), is_joined = false
+  while not cursor.is_done() {
+    start = cursor.at
+    if cursor.matches(grammar.aside) { continue }
+
+    if found.read_phrase(edit cursor, is_joined) {
+      found.spans.push(cursor.span_from(start))
+      is_joined = false
+    } else {
+      if cursor.sees(["+", "&", "and", "plus", "with"]) { is_joined = true }
+      cursor.skip()
+    }
+  }
+
+  found
+}
+
+// `is_joined` says that a word such as "and" has come since the last phrase.
+fn Phrases.read_phrase(edit self, edit cursor: Cursor, is_joined: Bool) -> Bool {
+  if cursor.matches(grammar.range) {
+    @problem = :conflicting
+  } else if cursor.attempt(grammar.pack_size) is some(size) {
+    @add_size(size, is_joined)
+  } else if cursor.attempt(grammar.count) is some(count) {
+    @counts.push(count)
+  } else {
+    return false
+  }
+
+  true
+}
+
+fn Phrases.add_size(edit self, take size: PackSize, is_joined: Bool) {
+  // "Oil 250ml + Vinegar 250ml" is two things, and not one size that's said twice.
+  if is_joined and @sizes.last() is some(last) and last.is_metric == size.is_metric {
+    @problem = :conflicting
+  }
+
+  @sizes.push(size)
+}

@@ -1,0 +1,111 @@
+import ./fraction { ratio, whole }
+import ./units { Unit }
+
+fn holds(title: Str, expected: Quantity) -> Bool {
+  read_title(title).outcome is :holds(contents) and contents.equals(expected)
+}
+
+fn grams(number: u64) -> Quantity { Quantity { measure: :weight, amount: ratio(number, 1000) } }
+fn ml(number: u64) -> Quantity { Quantity { measure: :volume, amount: ratio(number, 1000) } }
+fn pieces(number: u64) -> Quantity { Quantity { measure: :pieces, amount: whole(number) } }
+
+fn problem(title: Str) -> Problem? {
+  if read_title(title).outcome is :refused(found) { found } else { none }
+}
+
+fn marked(title: Str) -> Text { highlight.marked(title, read_title(title).spans) }
+
+test "plain sizes" {
+  expect holds(
+    each("Rice 1500g", "1.5 KG Rice", "Rice 1,5kg", "Rice 1,500 g", "Rice 1,500 kg"),
+    grams(1500),
+  )
+  expect holds(each("Wine 75cl", "Wine 0,750 L", "Wine ¾ litre"), ml(750))
+  expect holds(
+    each("Ham 1 lb 8 oz", "Ham 1 1/2 lbs", "24-Ounce Ham"),
+    Unit.ounce.quantity(whole(24)),
+  )
+  expect holds(each("Milk 64 fl. oz.", "Milk 1/2 gallon"), Unit.quart.quantity(whole(2)))
+}
+
+test "pieces" {
+  expect holds(
+    each("Eggs 12ct", "12-Count Eggs", "12 Large Free-Range Eggs", "Eggs, a dozen"),
+    pieces(12),
+  )
+  expect holds(each("Half a Dozen Eggs", "Eggs 1/2 dozen"), pieces(6))
+  expect holds("Vitamin C 500mg 60 tablets", pieces(60))
+}
+
+test "a weight beside a number of pieces is that of them all" {
+  expect holds("80 Tea Bags 250g", grams(250))
+}
+
+// Numbers that titles have, which aren't quantities.
+table Decoy    | text: Str {
+  numbered     | "No. 5"
+  hash         | "#10"
+  model        | "Model 200G"
+  model_number | "Model No: 3 L"
+  code         | "XR-200G"
+  vitamin      | "B12"
+  capital_x    | "X200"
+  brand        | "Heinz 57"
+  soda         | "7Up"
+  year         | "1664"
+  flour        | "Type 00"
+  size         | "Size 4"
+  percent      | "2%"
+  mix          | "3-in-1"
+  barcode      | "5000157024671"
+  price        | "$5"
+  nutrient     | "(20g protein)"
+  rate         | "($1.20 per 100g)"
+}
+
+test "a model number never changes the quantity" {
+  decoy = each(Decoy.all).text
+  expect holds(each("{decoy} Mix 500g", "Mix {decoy} 500g", "Mix 500g {decoy}"), grams(500))
+  expect problem("{decoy} Mix") == :missing
+}
+
+test "numbers in names" {
+  expect holds("No. 4 Coffee Filters, 100 ct", pieces(100))
+  expect holds("7 Grain Bars, Family Size 12 ct", pieces(12))
+  expect holds("Kronenbourg 1664 - 330ml", ml(330))
+  expect holds(each("Oats, Size 60g", "60g Protein Bar"), grams(60))
+}
+
+test "a size that's said twice goes by the metric one" {
+  expect holds(each("Beans 14 oz (400 g)", "Beans 400g/14oz", "400g Beans, 0.4 kg"), grams(400))
+}
+
+test "the two systems may be 2% apart, and no more" {
+  expect holds("100 lb (46266 g)", grams(46266)) and holds("100 lb (44470 g)", grams(44470))
+  expect problem(each("100 lb (46267 g)", "100 lb (44469 g)")) == :conflicting
+}
+
+test "conflicting quantities" {
+  title = each(
+    "Rice 1kg 500g",
+    "Rice 500g 501g",
+    "Rice 1 lb (500 g)",
+    "Rice 400g 14 oz 14.1 oz",
+    "Ice Cream 500ml 500g",
+    "Eggs 12 ct 18 ct",
+    "Chicken 1.2-1.5kg",
+    "Chicken 1kg-2kg",
+    "Olives 400/240g",
+    "Wings 8 to 10 pieces",
+    "Oil 250ml + Vinegar 250ml",
+  )
+
+  expect problem(title) == :conflicting
+}
+
+test "no quantity" {
+  expect problem(each("", "Bananas", "Rice 0g", "Eggs 0 ct", "Foil 30cm")) == :missing
+}
+
+expect marked("Café No. 5, 16 oz (454 g)") == "Café No. 5, «16 oz» («454 g»)"
+expect marked("Rice 1kg bag 500g") == "Rice «1kg» bag «500g»"

@@ -1,0 +1,63 @@
+// A position in a title's tokens. The grammar moves it forward, and back when a rule doesn't match.
+import ./fraction { Fraction }
+import ./highlight { Span }
+import ./tokens { Token }
+
+pub type Cursor { tokens: List<Token>, pub readonly at: Int = 0 }
+
+pub fn Cursor.new(title: Str) -> Cursor { Cursor { tokens: tokens.split(title) } }
+
+pub fn Cursor.is_done(self) -> Bool { @at >= @tokens.size }
+pub fn Cursor.skip(edit self) { @at += 1 }
+
+// The text of a nearby token, which is empty beyond either end.
+pub fn Cursor.peek(self, ahead: Int = 0) -> Str {
+  if @tokens.get(@at + ahead) is some(token) { token.text } else { "" }
+}
+
+pub fn Cursor.sees(self, choices: [Str], ahead: Int = 0) -> Bool { choices.has(@peek(ahead)) }
+
+pub fn Cursor.sees_word(self) -> Bool { @tokens.get(@at) is some(token) and token.kind is :word }
+
+pub fn Cursor.peek_number(self, ahead: Int = 0) -> Fraction? {
+  if (try @tokens.get(@at + ahead)).kind is :number(value) { value } else { none }
+}
+
+// Moves past the next token if it's one of `choices`.
+pub fn Cursor.accept(edit self, choices: [Str]) -> Bool {
+  if not @sees(choices) { return false }
+  @at += 1
+  true
+}
+
+// Moves past a run of tokens that are among `choices`.
+pub fn Cursor.skip_all(edit self, choices: [Str]) {
+  while @sees(choices) { @at += 1 }
+}
+
+pub fn Cursor.number(edit self) -> Fraction? {
+  value = try @peek_number()
+  @at += 1
+  value
+}
+
+// Tries a rule, and moves back if it doesn't match.
+pub fn Cursor.attempt<T: Owned>(edit self, rule: fn(edit Cursor) -> T?) -> T? {
+  start = @at
+  found = rule(edit self)
+  if found is none { @at = start }
+  found
+}
+
+// The same, for a rule that gives no value.
+pub fn Cursor.matches(edit self, rule: fn(edit Cursor) -> Bool) -> Bool {
+  start = @at
+  if rule(edit self) { return true }
+  @at = start
+  false
+}
+
+// The text from the token at `start` to the last one that was read.
+pub fn Cursor.span_from(self, start: Int) -> Span {
+  Span { start: @tokens[start].span.start, end: @tokens[@at - 1].span.end }
+}
