@@ -1,5 +1,5 @@
 // Ranks unit prices, each among those with its own kind of measure.
-import ./units { Measure, UnitPrice }
+import ./units { Contents, Measure, Price, UnitPrice, unit_price }
 
 pub type Rank = Int where it >= 1, "must be at least 1"
 
@@ -36,13 +36,80 @@ proof fn no_price_ties_with_both(low: UnitPrice, high: UnitPrice, third: UnitPri
   }
 }
 
-// Returns the rank of each price. Equal prices share a rank, as in 1, 2, 2, 4.
-pub fn ranks(prices: [UnitPrice]) -> List<Int> {
-  claim result.size == prices.size
-  claim every at, price in prices { result[at] == 1 + prices.count(other => beats(other, price)) }
+pub spec fn rank_of(price: UnitPrice, prices: [UnitPrice?]) -> Int {
+  1 + prices.count(other => other is some(rival) and beats(rival, price))
+}
 
-  sorted = in_order(prices)
-  prices.map(price => rank_among(sorted, price))
+// Returns the place of each product that has a unit price. Equal prices share a rank, as in
+// 1, 2, 2, 4.
+pub fn places(prices: [UnitPrice?]) -> List<Place?> {
+  claim result.size == prices.size
+  claim every at, price in prices { is_place_of(result[at], price, prices) }
+
+  var known = List<UnitPrice>()
+  for at, price in prices {
+    invariant every mine: UnitPrice {
+      1 + known.count(other => beats(other, mine)) == rank_of(mine, prices[..at])
+    }
+
+    if price is some(found) { known.push(found) }
+  }
+
+  sorted = in_order(known)
+  var placed = List<Place?>()
+  for at, price in prices {
+    invariant placed.size == at
+    invariant every done in 0..at { is_place_of(placed[done], prices[done], prices) }
+
+    placed.push(
+      if price is some(found) {
+        Place { measure: found.measure, rank: rank_among(sorted, found) }
+      } else {
+        none
+      }
+    )
+  }
+
+  placed
+}
+
+pub spec fn is_place_of(place: Place?, price: UnitPrice?, prices: [UnitPrice?]) -> Bool {
+  mine = price else return place is none
+  place is some(found) and found.measure == mine.measure and found.rank == rank_of(mine, prices)
+}
+
+// Within a measure, a product ranks ahead of another exactly when it's cheaper, by however little.
+pub proof fn only_cheaper_ranks_ahead(a: UnitPrice, b: UnitPrice, prices: [UnitPrice?]) {
+  require a.measure == b.measure
+  claim if not beats(b, a) { rank_of(a, prices) <= rank_of(b, prices) }
+  claim if beats(a, b) and prices.has(a) { rank_of(a, prices) < rank_of(b, prices) }
+
+  if prices.size > 0 {
+    only_cheaper_ranks_ahead(a, b, prices[..prices.size - 1])
+    if prices[prices.size - 1] is some(last) { no_price_ties_with_both(last, a, b) }
+  }
+}
+
+// Packs that hold the same and cost the same have the same rank, whatever else is on sale.
+pub proof fn equivalent_packs_tie(price: Price, a: Contents, b: Contents, prices: [UnitPrice?]) {
+  require a.equals(b)
+  claim rank_of(unit_price(price, a), prices) == rank_of(unit_price(price, b), prices)
+
+  first = unit_price(price, a)
+  second = unit_price(price, b)
+  prove price.units * (a.amount.numerator.value() * b.amount.denominator.value())
+    == price.units * (b.amount.numerator.value() * a.amount.denominator.value())
+
+  prove not beats(first, second) and not beats(second, first)
+  only_cheaper_ranks_ahead(first, second, prices)
+  only_cheaper_ranks_ahead(second, first, prices)
+}
+
+// Whether a place is in a best value row of `top` ranks.
+pub fn has_badge(place: Place?, top: Rank) -> Bool {
+  claim if place is none { not result }
+
+  place is some(found) and found.rank <= top
 }
 
 fn in_order(prices: [UnitPrice]) -> List<UnitPrice> {

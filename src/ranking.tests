@@ -1,5 +1,8 @@
 import ./fraction { ratio }
-import ./units { Measure }
+
+fn ranks(prices: [UnitPrice]) -> List<Int> {
+  places(prices.map(price => some(price))).map(place => place?.rank else panic("it has a price"))
+}
 
 fn per(measure: Measure, dollars: u64, amount: u64) -> UnitPrice {
   UnitPrice { measure, dollars: ratio(dollars, amount) }
@@ -31,4 +34,10 @@ test "a rank is one more than the number of better offers" (offers: List<Offer>)
     expect found[at]
       == 1 + rivals.count(other => other.dollars * offer.amount < offer.dollars * other.amount)
   }
+}
+
+test "a product with no unit price takes no place, and a tie at the edge of the row gets in" {
+  found =
+    places([none, per(:weight, 2, 1), per(:weight, 1, 1), per(:weight, 4, 2), per(:weight, 3, 1)])
+  expect found.map(place => has_badge(place, 2)) == [false, true, true, true, false]
 }

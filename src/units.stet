@@ -67,6 +67,9 @@ pub fn unit_price(price: Price, contents: Contents) -> UnitPrice {
   claim result.dollars.numerator.value() * contents.amount.numerator.value() * 100
     == price.units * result.dollars.denominator.value() * contents.amount.denominator.value()
 
+  claim result.dollars.numerator.value() == price.units * contents.amount.denominator.value()
+  claim result.dollars.denominator.value() == 100 * contents.amount.numerator.value()
+
   UnitPrice {
     measure: contents.measure,
     dollars: ratio(u64(price.units), 100).over(contents.amount),
