@@ -45,3 +45,11 @@ fn Fraction.compare(self, other: Fraction) -> Int {
 
 pub fn Fraction.equals(self, other: Fraction) -> Bool { @compare(other) == 0 }
 pub fn Fraction.is_below(self, other: Fraction) -> Bool { @compare(other) < 0 }
+
+// Rounds half up to three places, and leaves off any zeros at the end.
+pub fn Fraction.rounded_text(self) -> Text {
+  scaled = @times(whole(1000)).plus(ratio(1, 2))
+  division = scaled.numerator.div_rem(scaled.denominator) else panic("a denominator isn't zero")
+  digits = division.quotient.decimal().pad_start(4, '0')
+  "{digits[..digits.size - 3]}.{digits.last_bytes(3)}".without_trailing_zeros()
+}

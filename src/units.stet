@@ -1,5 +1,5 @@
 // Kinds of measure, the units that titles use, and exact unit prices.
-import ./fraction { Fraction, ratio }
+import ./fraction { Fraction, ratio, whole }
 
 pub type Measure = weight | volume | pieces
 
@@ -49,6 +49,21 @@ pub fn Quantity.times(self, factor: Fraction) -> Quantity {
 
 pub fn Quantity.equals(self, other: Quantity) -> Bool {
   @measure == other.measure and @amount.equals(other.amount)
+}
+
+pub fn Quantity.text(self) -> Text {
+  (large, small) = match @measure {
+    :weight => ("kg", "g")
+    :volume => ("L", "ml")
+    :pieces => return if @amount.equals(whole(1)) {
+      "1 piece"
+    } else {
+      "{@amount.rounded_text()} pieces"
+    }
+  }
+
+  if @amount.is_below(whole(1)) { return "{@amount.times(whole(1000)).rounded_text()} {small}" }
+  "{@amount.rounded_text()} {large}"
 }
 
 // What a pack holds. It's never nothing, so a price can be divided by it.

@@ -1,5 +1,3 @@
-import ./fraction { whole }
-
 fn makes_one(number: u64, small: Unit, large: Unit) -> Bool {
   small.quantity(whole(number)).equals(large.quantity(whole(1)))
 }
@@ -23,3 +21,7 @@ test "a liter isn't a kilogram" { expect not makes_one(1, :liter, :kilogram) }
 test "a unit price isn't rounded" {
   expect unit_price(1.00, Unit.gram.quantity(whole(300))).dollars.equals(ratio(10, 3))
 }
+
+expect Unit.ounce.quantity(whole(1)).text() == "28.35 g"
+expect Unit.liter.quantity(whole(10)).text() == "10 L"
+expect Quantity { measure: :pieces, amount: whole(12) }.text() == "12 pieces"
