@@ -17,6 +17,11 @@ const piece_nouns: [Str] = [
   "sticks", "tablets", "teabags", "tortillas", "wipes",
 ]
 
+// These are plural, since "Heinz 57 Bottle" is one bottle.
+const containers: [Str] = [
+  "bottles", "boxes", "cans", "cartons", "jars", "packs", "pots", "pouches", "tins", "tubs",
+]
+
 // Only these may come between a number and what it counts, so that "7 Grain Bars" isn't seven bars.
 const adjectives: [Str] = [
   "small", "medium", "large", "extra", "jumbo", "mega", "mini", "fresh", "organic", "brown",
@@ -34,7 +39,7 @@ pub fn aside(edit cursor: Cursor) -> Bool {
 
 fn model_number(edit cursor: Cursor) -> Bool {
   if not cursor.accept(model_markers) { return false }
-  cursor.skip_all([".", ":", "#"])
+  cursor.skip_all([".", ":"])
   cursor.number() is not none
 }
 
@@ -103,31 +108,187 @@ fn odd_ounces(edit cursor: Cursor) -> Fraction? {
   if found.unit == :ounce and found.number.is_below(whole(16)) { found.number } else { none }
 }
 
-// A weight or a volume.
-pub data PackSize { item: Quantity, is_metric: Bool, span: Span }
+// Whether a size is said to be that of each item, or of the whole pack.
+pub type Scope = unstated | per_item | overall
 
+// A weight or a volume. In "6 x 330ml", the item is 330 ml and there are 6 copies.
+pub data PackSize { item: Quantity, copies: Fraction?, scope: Scope, is_metric: Bool, span: Span }
+
+// The whole of what the phrase states.
+pub fn PackSize.quantity(self) -> Quantity { @item.times(@copies else whole(1)) }
+
+// "500g", "2 x 6 x 330ml", "330ml cans x 6", "60g each", "total 2 L"
 pub fn pack_size(edit cursor: Cursor) -> PackSize? {
   start = cursor.at
+  is_total = label(edit cursor, "total")
+  var copies = multipliers(edit cursor)
   found = try amount(edit cursor)
+  cursor.skip_all(["."])
+  is_per_item = cursor.matches(per_item)
+  while cursor.attempt(times_suffix) is some(number) { copies = number.times(copies else whole(1)) }
+
+  scope: Scope = if is_total or cursor.matches((edit next) => trailing_label(edit next, "total")) {
+    :overall
+  } else if is_per_item {
+    :per_item
+  } else {
+    :unstated
+  }
+
   PackSize {
     item: found.unit.quantity(found.number),
+    copies,
+    scope,
     is_metric: found.unit.is_metric,
     span: cursor.span_from(start),
   }
 }
 
-pub data Count { number: Fraction, span: Span }
+// "total", "total net wt.:"
+fn label(edit cursor: Cursor, word: Str) -> Bool {
+  if not cursor.accept([word]) { return false }
+  cursor.skip_all(["net", "weight", "wt", "volume", ".", ":"])
+  true
+}
 
-// "12 ct", "12 large eggs", "2 dozen"
-pub fn count(edit cursor: Cursor) -> Count? {
-  start = cursor.at
-  if cursor.attempt(dozens) is some(number) {
-    return Count { number, span: cursor.span_from(start) }
+// A label between two sizes belongs to the second, as in "6 x 330ml total 1.98 L".
+fn trailing_label(edit cursor: Cursor, word: Str) -> Bool {
+  label(edit cursor, word) and not cursor.would_match(starts_size)
+}
+
+fn starts_size(edit cursor: Cursor) -> Bool {
+  _ = multipliers(edit cursor)
+  amount(edit cursor) is not none
+}
+
+// "each", "per bar", or the plural in "330ml cans"
+fn per_item(edit cursor: Cursor) -> Bool {
+  cursor.accept(["each", "ea"])
+    or cursor.accept(containers)
+    or (cursor.accept(["per"])
+      and cursor.accept(["bar", "bottle", "can", "jar", "piece", "pot", "tin"]))
+}
+
+// The product of any that come next, as in "2 x 6 x".
+fn multipliers(edit cursor: Cursor) -> Fraction? {
+  var product = try cursor.attempt(multiplier)
+  while cursor.attempt(multiplier) is some(number) { product = product.times(number) }
+  product
+}
+
+// "6 x", "12 bars x", "4 cans of"
+fn multiplier(edit cursor: Cursor) -> Fraction? {
+  number = try number_of_packs(edit cursor)
+  has_noun = cursor.matches(pack_noun) or cursor.matches(piece_noun)
+  is_singular = cursor.sees(["pack", "pk"], -1)
+  if cursor.accept(["x"]) { return number }
+  if not has_noun or not cursor.accept(["of"]) { return none }
+
+  // "6 pack of 330ml" multiplies, but "Heinz 57 Pack of 6" doesn't.
+  if is_singular and not cursor.would_match((edit next) => amount(edit next) is not none) {
+    return none
   }
 
+  number
+}
+
+// Multipliers that lead to no quantity, as in "30 x 40 cm". Skipping them all at once saves
+// reading a long run again from each of its numbers.
+pub fn dimensions(edit cursor: Cursor) -> Bool { multipliers(edit cursor) is not none }
+
+// "x 6", but not the second half of "30cm x 40cm"
+fn times_suffix(edit cursor: Cursor) -> Fraction? {
+  if cursor.accept(["x"]) { number_of_packs(edit cursor) } else { none }
+}
+
+// Four digits make it a name, as in "Kronenbourg 1664 Bottles".
+fn number_of_packs(edit cursor: Cursor) -> Fraction? {
   number = try whole_number(edit cursor)
+  if number.is_below(whole(1000)) { number } else { none }
+}
+
+fn pack_noun(edit cursor: Cursor) -> Bool {
+  cursor.skip_all(["-"])
+  cursor.accept(["pack", "pk"]) or cursor.accept(containers)
+}
+
+fn piece_noun(edit cursor: Cursor) -> Bool {
   cursor.skip_all(adjectives)
-  if cursor.accept(piece_nouns) { Count { number, span: cursor.span_from(start) } } else { none }
+  cursor.accept(piece_nouns)
+}
+
+pub type CountKind =
+  | pieces  // "12 ct", "12 large eggs", "2 dozen", "4 x 80 wipes"
+  | packs   // "6 pack", "12 cans", "twin pack", "box of 12"
+  | suffix  // "pack of 6" or "x 6", which multiplies what came before it
+  | prefix  // "6 x" at the start of a title, which multiplies the rest
+
+pub data Count { number: Fraction, kind: CountKind }
+
+pub fn count(edit cursor: Cursor) -> Count? {
+  if (cursor.attempt(dozens) else cursor.attempt(pieces)) is some(number) {
+    return Count { number, kind: :pieces }
+  }
+
+  if cursor.attempt(packs) is some(number) { return Count { number, kind: :packs } }
+  if cursor.attempt(suffix) is some(number) { return Count { number, kind: :suffix } }
+  Count { number: try prefix(edit cursor), kind: :prefix }
+}
+
+fn pieces(edit cursor: Cursor) -> Fraction? {
+  copies = multipliers(edit cursor)
+  if copies is not none and cursor.matches(piece_noun) { return copies }  // "12 x eggs"
+
+  // "80 wipes x 4" and "4 packs of 80" have had their noun already.
+  had_noun = copies is not none and cursor.peek_number(-2) is none
+  number = try whole_number(edit cursor)
+  if cursor.matches(piece_noun) or had_noun { number.times(copies else whole(1)) } else { none }
+}
+
+fn packs(edit cursor: Cursor) -> Fraction? {
+  if cursor.accept(["box", "bag", "tray"]) { return of_number(edit cursor) }
+  copies = multipliers(edit cursor) else whole(1)
+  number = if cursor.accept(["twin"]) {
+    whole(2)
+  } else if cursor.accept(["triple"]) {
+    whole(3)
+  } else {
+    try number_of_packs(edit cursor)
+  }
+
+  // In "Heinz 57 Pack of 6", the word belongs to the 6.
+  if pack_noun(edit cursor)
+      and not cursor.would_match((edit next) => of_number(edit next) is not none) {
+    number.times(copies)
+  } else {
+    none
+  }
+}
+
+fn suffix(edit cursor: Cursor) -> Fraction? {
+  if cursor.accept(["pack", "case", "set"]) { return of_number(edit cursor) }
+  if cursor.peek_number(-1) is none { times_suffix(edit cursor) } else { none }
+}
+
+// "of 6", unless the number starts a phrase of its own, as in "of 80 tea bags" or "of 2 x 500g"
+fn of_number(edit cursor: Cursor) -> Fraction? {
+  if not cursor.accept(["of"]) or cursor.would_match(starts_size) { return none }
+  number = try whole_number(edit cursor)
+  if cursor.would_match(piece_noun) { none } else { number }
+}
+
+fn prefix(edit cursor: Cursor) -> Fraction? {
+  if cursor.at > 0 { return none }
+  number = try number_of_packs(edit cursor)
+  is_strength = cursor.sees(
+    ["concentrated", "concentrate", "strength", "stronger", "ultra", "more", "caffeine", "spicy"],
+    1,
+  )
+  if cursor.accept(["x"]) and not is_strength and cursor.peek_number() is none {
+    number
+  } else {
+    none
+  }
 }
 
 fn dozens(edit cursor: Cursor) -> Fraction? {
@@ -141,7 +302,10 @@ fn dozens(edit cursor: Cursor) -> Fraction? {
   if cursor.accept(["dozen"]) and number.is_whole() { number } else { none }
 }
 
+// A number of things, so one with no unit after it.
 fn whole_number(edit cursor: Cursor) -> Fraction? {
   number = try cursor.number()
-  if number.is_whole() { number } else { none }
+  has_unit = cursor.would_match((edit next) => unit(edit next) is not none)
+    or cursor.sees(["%", "mg", "mm", "cm", "m", "in", "inch", "ft", "\""])
+  if number.is_whole() and not has_unit { number } else { none }
 }

@@ -26,7 +26,7 @@ pub fn find(title: Str) -> Phrases {
     if found.read_phrase(edit cursor, is_joined) {
       found.spans.push(cursor.span_from(start))
       is_joined = false
-    } else {
+    } else if not cursor.matches(grammar.dimensions) {
       if cursor.sees(["+", "&", "and", "plus", "with"]) { is_joined = true }
       cursor.skip()
     }
@@ -42,7 +42,7 @@ fn Phrases.read_phrase(edit self, edit cursor: Cursor, is_joined: Bool) -> Bool 
   } else if cursor.attempt(grammar.pack_size) is some(size) {
     @add_size(size, is_joined)
   } else if cursor.attempt(grammar.count) is some(count) {
-    @counts.push(count)
+    @add_count(count)
   } else {
     return false
   }
@@ -56,5 +56,18 @@ fn Phrases.add_size(edit self, take size: PackSize, is_joined: Bool) {
     @problem = :conflicting
   }
 
+  @demote_suffix()
   @sizes.push(size)
+}
+
+fn Phrases.add_count(edit self, take count: Count) {
+  @demote_suffix()
+  @counts.push(count)
+  if @spans.is_empty() { @demote_suffix() }
+}
+
+// "Pack of 8" only multiplies when it follows all the other phrases. Anywhere else it says no more
+// than "8 pack" does.
+fn Phrases.demote_suffix(edit self) {
+  if @counts.last()?.kind == :suffix { @counts[@counts.size - 1].kind = :packs }
 }

@@ -1,9 +1,10 @@
 // Works out what a pack holds from the phrases in its title.
 import ./agreement { Total }
-import ./fraction { Fraction }
+import ./fraction { Fraction, whole }
+import ./grammar { Count, CountKind, PackSize }
 import ./highlight { Span }
 import ./phrases { Phrases, Problem }
-import ./units { Contents, Quantity }
+import ./units { Contents, Measure, Quantity }
 
 pub type Outcome = holds(Contents) | refused(Problem)
 
@@ -23,18 +24,87 @@ pub fn read_title(title: Str) -> Reading {
 
 fn whole_pack(found: Phrases) -> Quantity {
   if found.problem is some(problem) { fail problem }
-  count = only_number(found.counts.map(count => count.number))
-  if found.sizes.is_empty() {
-    return Quantity { measure: :pieces, amount: count else fail Problem.missing }
+  outer = only_count(found.counts.filter(count => count.kind is :prefix | :suffix))
+  inner = only_count(
+    found.counts.filter(count => count.kind is :pieces | :packs)
+      + found.sizes.filter_map(size => size.copies.map(number => Count { number, kind: :packs }))
+  )
+
+  // "12 ct (pack of 2)" is two boxes of twelve, but "6 x 330ml (pack of 6)" only repeats itself.
+  if outer is some(boxes) and inner is some(items) and not boxes.number.equals(items.number) {
+    if found.sizes.any(size => size.scope == :overall) and not is_single(boxes) {
+      fail Problem.unclear
+    }
+
+    return one_box(found.sizes, inner).times(boxes.number)
   }
 
-  totals = found.sizes.map(size => Total { quantity: size.item, is_metric: size.is_metric })
-  (agreement.agreed(totals) else fail Problem.conflicting).quantity
+  one_box(found.sizes, inner else outer)
 }
 
 // A count may be repeated, but not contradicted.
-fn only_number(numbers: [Fraction]) -> Fraction? {
-  first = try numbers.first()
-  if not numbers.all(number => number.equals(first)) { fail Problem.conflicting }
+fn only_count(counts: [Count]) -> Count? {
+  first = try counts.first()
+  if not counts.all(count => count.number.equals(first.number)) { fail Problem.conflicting }
   first
+}
+
+fn is_single(count: Count) -> Bool { count.number.equals(whole(1)) }
+
+fn one_box(sizes: [PackSize], count: Count?) -> Quantity {
+  if sizes.is_empty() {
+    return Quantity { measure: :pieces, amount: count?.number else fail Problem.missing }
+  }
+
+  total_of(sizes, count else Count { number: whole(1), kind: :packs })
+}
+
+// Whether a size beside a count is that of each item, where the title doesn't say. It's none where
+// sellers mean it both ways, as with "Sausages 8 pack 454g" and "Crisps 6 pack 25g".
+table is_per_item_by_custom(kind: CountKind, measure: Measure) -> Bool? {
+  :prefix or :suffix | _       => true
+  :packs             | :volume => true
+  :pieces            | :weight => false
+  _                  | _       => none
+}
+
+fn stated(size: PackSize) -> Total {
+  Total { quantity: size.quantity(), is_metric: size.is_metric }
+}
+
+fn for_all(size: PackSize, count: Count) -> Total {
+  Total { quantity: size.quantity().times(count.number), is_metric: size.is_metric }
+}
+
+// The total that a size gives, if its own words settle that.
+fn explicit_total(size: PackSize, count: Count) -> Total? {
+  if size.copies is not none or size.scope == :overall or is_single(count) { return stated(size) }
+  if size.scope == :per_item { for_all(size, count) } else { none }
+}
+
+// The total where no size settles it.
+fn implied_total(sizes: [PackSize], count: Count) -> Total {
+  first = sizes[0]
+
+  // Two different sizes can only be the item's and the pack's, as in "12 bars, 60g (720g)".
+  if sizes.first_where(size => not agreement.agree(stated(size), stated(first))) is some(other) {
+    return stated(
+      if first.quantity().amount.is_below(other.quantity().amount) { other } else { first }
+    )
+  }
+
+  is_per_item = is_per_item_by_custom(count.kind, first.item.measure) else fail Problem.unclear
+  if is_per_item { for_all(first, count) } else { stated(first) }
+}
+
+// Every size has to lead to the same total.
+fn total_of(sizes: [PackSize], count: Count) -> Quantity {
+  explicit = sizes.filter_map(size => explicit_total(size, count))
+  expected = explicit.first() else implied_total(sizes, count)
+  totals = sizes.map(size => {
+    if explicit_total(size, count) is some(total) { return total }
+    if agreement.agree(stated(size), expected) { stated(size) } else { for_all(size, count) }
+  })
+
+  (agreement.agreed(totals) else fail Problem.conflicting).quantity
 }

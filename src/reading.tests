@@ -1,4 +1,4 @@
-import ./fraction { ratio, whole }
+import ./fraction { ratio }
 import ./units { Unit }
 
 fn holds(title: Str, expected: Quantity) -> Bool {
@@ -109,3 +109,95 @@ test "no quantity" {
 
 expect marked("Café No. 5, 16 oz (454 g)") == "Café No. 5, «16 oz» («454 g»)"
 expect marked("Rice 1kg bag 500g") == "Rice «1kg» bag «500g»"
+
+test "each way to write a multipack" {
+  title = each(
+    "Cola 6 x 330ml",
+    "Cola 6X33CL",
+    "Cola 330mlx6",
+    "Cola 2 × 3 × 330 ml",
+    "6 x Cola 330ml",
+    "Cola 330ml Zero x6",
+    "Cola 6-Pack 330ml",
+    "Cola 330ml 6pk",
+    "Cola 330ml (Pack of 6)",
+    "Case of 6 Cola 330ml",
+    "6 cans of 330ml",
+    "Cola 6 pack, 6 x 330ml",
+    "Cola 6 x 330ml (Pack of 6)",
+    "Cola 3 x 330ml (Pack of 2)",
+    "2 x (3 x 330ml)",
+    "Cola 6 x 330ml (1.98 L)",
+    "Cola 6 x 330ml total 1.98 L",
+    "Cola 6 pack, 1.98 L total",
+    "Pack of 6 x 330ml",
+    "Kronenbourg 1664 Bottles 6 x 330ml",
+    "Heinz 57 Pack of 6 330ml",
+    "Cola 2 x 3 cans, 330ml",
+  )
+
+  expect holds(title, ml(1980))
+}
+
+test "a weight is multiplied only where the title says so" {
+  title = each(
+    "12 bars x 60g",
+    "12 Bars, 60g each",
+    "12 ct, 60g per bar",
+    "12 Bars 720g",
+    "Bars 12 pack 60g (720g)",
+    "Tuna 60g cans, 12 pack",
+    "Tuna 60g (Pack of 12)",
+    "Tea 720g, pack of 240 tea bags",
+    "Twin Pack, 360g each",
+    "12 x Large Eggs 720g",
+    "12 x Eggs Class A 720g",
+    "6 Bars 360g (Pack of 2)",
+    "1 pack 720g",
+  )
+
+  expect holds(title, grams(720))
+}
+
+test "multipacks of pieces" {
+  expect holds(
+    each(
+      "4 x 80 wipes",
+      "80 Wipes x 4",
+      "4 packs of 80 wipes",
+      "80 ct (Pack of 4)",
+      "320 ct (Pack of 1)",
+      "Box of 320",
+      "4 packs of 80",
+    ),
+    pieces(320),
+  )
+}
+
+test "an x that isn't a multipack" {
+  expect holds(each("2x Concentrated Squash 1L", "Squash 2x Strength 1L"), ml(1000))
+  expect holds(
+    each("30 x 40 cm, 20 bags", "30cm x 40cm, 20 bags", "Liners 30 x 40, 20 bags"),
+    pieces(20),
+  )
+}
+
+test "a size that may be the item's or the pack's is unclear" {
+  expect problem(
+    each(
+      "Sausages 8 pack 454g",
+      "Pack of 8 Sausages 454g",
+      "Eggs x12 600g",
+      "Ice Pops 18 ct 900ml",
+      "6 bars, 360g total (pack of 2)",
+    )
+  ) == :unclear
+}
+
+test "a multipack that doesn't add up conflicts" {
+  expect problem(
+    each("6 x 330ml (2.5 L)", "8 pack 6 x 330ml", "12 bars 60g (700g)", "6 x 330ml, 330ml total")
+  ) == :conflicting
+}
+
+expect marked("No. 7 Cola 330ml (Pack of 6)") == "No. 7 Cola «330ml» («Pack of 6»)"

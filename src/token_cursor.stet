@@ -57,6 +57,14 @@ pub fn Cursor.matches(edit self, rule: fn(edit Cursor) -> Bool) -> Bool {
   false
 }
 
+// Looks ahead, without moving.
+pub fn Cursor.would_match(edit self, rule: fn(edit Cursor) -> Bool) -> Bool {
+  start = @at
+  found = rule(edit self)
+  @at = start
+  found
+}
+
 // The text from the token at `start` to the last one that was read.
 pub fn Cursor.span_from(self, start: Int) -> Span {
   Span { start: @tokens[start].span.start, end: @tokens[@at - 1].span.end }
