@@ -1,5 +1,6 @@
 // The phrases in which titles state quantities. Each rule reads one at the cursor, and may leave
 // the cursor anywhere if it doesn't match, so call it through `attempt` or `matches`.
+import ./agreement { Total }
 import ./fraction { Fraction, whole }
 import ./highlight { Span }
 import ./token_cursor { Cursor }
@@ -69,6 +70,29 @@ pub fn range(edit cursor: Cursor) -> Bool {
     and (cursor.attempt(amount) is not none or count(edit cursor) is not none)
 }
 
+// "free", "extra free". With a word after them they describe a product, as in "extra virgin" and
+// "free range".
+pub fn bonus_words(edit cursor: Cursor) -> Bool {
+  start = cursor.at
+  cursor.skip_all(["extra", "free", "bonus", "gratis"])
+  is_hyphenated = cursor.sees(["-"]) and cursor.is_attached() and cursor.is_attached(1)
+  cursor.at > start and not is_hyphenated and (not cursor.sees_word() or cursor.sees(["x"]))
+}
+
+// A number, or a sum such as "6+2" or "4 + 2 free". The plus in "50+ 200ml" isn't a sum's.
+fn sum(edit cursor: Cursor) -> Fraction? {
+  first = try cursor.number()
+  if cursor.attempt(addend) is some(second) { first.plus(second) } else { first }
+}
+
+fn addend(edit cursor: Cursor) -> Fraction? {
+  if cursor.is_attached() and not cursor.is_attached(1) { return none }
+  if not cursor.accept(["+"]) { return none }
+  number = try cursor.number()
+  cursor.skip_all(["free", "bonus", "gratis"])
+  number
+}
+
 fn unit(edit cursor: Cursor) -> Unit? {
   is_fluid = cursor.accept(["fl", "fluid"])
   if is_fluid { cursor.skip_all(["."]) }
@@ -82,7 +106,7 @@ data Amount { unit: Unit, number: Fraction }
 // "500g", "12-ounce", "16.9 fl. oz"
 fn simple_amount(edit cursor: Cursor) -> Amount? {
   is_like_decimal = cursor.peek().count(",") == 1 and tokens.has_thousands(cursor.peek())
-  number = try cursor.number()
+  number = try sum(edit cursor)
   cursor.skip_all(["-"])
   found = try unit(edit cursor)
 
@@ -112,10 +136,24 @@ fn odd_ounces(edit cursor: Cursor) -> Fraction? {
 pub type Scope = unstated | per_item | overall
 
 // A weight or a volume. In "6 x 330ml", the item is 330 ml and there are 6 copies.
-pub data PackSize { item: Quantity, copies: Fraction?, scope: Scope, is_metric: Bool, span: Span }
+pub data PackSize {
+  item: Quantity,
+  copies: Fraction?,
+  bonus: Fraction = whole(0),  // added once, and not to each copy
+  scope: Scope,
+  is_metric: Bool,
+  span: Span,
+}
 
 // The whole of what the phrase states.
-pub fn PackSize.quantity(self) -> Quantity { @item.times(@copies else whole(1)) }
+pub fn PackSize.quantity(self) -> Quantity {
+  Quantity {
+    measure: @item.measure,
+    amount: @item.amount.times(@copies else whole(1)).plus(@bonus),
+  }
+}
+
+pub fn PackSize.stated(self) -> Total { Total { quantity: @quantity(), is_metric: @is_metric } }
 
 // "500g", "2 x 6 x 330ml", "330ml cans x 6", "60g each", "total 2 L"
 pub fn pack_size(edit cursor: Cursor) -> PackSize? {
@@ -206,6 +244,8 @@ fn number_of_packs(edit cursor: Cursor) -> Fraction? {
   number = try whole_number(edit cursor)
   if number.is_below(whole(1000)) { number } else { none }
 }
+
+pub fn is_noun(word: Str) -> Bool { piece_nouns.has(word) or containers.has(word) }
 
 fn pack_noun(edit cursor: Cursor) -> Bool {
   cursor.skip_all(["-"])
@@ -304,7 +344,7 @@ fn dozens(edit cursor: Cursor) -> Fraction? {
 
 // A number of things, so one with no unit after it.
 fn whole_number(edit cursor: Cursor) -> Fraction? {
-  number = try cursor.number()
+  number = try sum(edit cursor)
   has_unit = cursor.would_match((edit next) => unit(edit next) is not none)
     or cursor.sees(["%", "mg", "mm", "cm", "m", "in", "inch", "ft", "\""])
   if number.is_whole() and not has_unit { number } else { none }

@@ -1,7 +1,11 @@
 // Walks through a title, and collects all that it says about its quantity.
+import ./agreement
+import ./bonus { Bonus }
+import ./fraction { Fraction, whole }
 import ./grammar { Count, PackSize }
 import ./highlight { Span }
 import ./token_cursor { Cursor }
+import ./units { Quantity }
 
 // Why a title has no quantity.
 pub table Problem | message: Str {
@@ -13,7 +17,8 @@ pub table Problem | message: Str {
 pub data Phrases {
   sizes: List<PackSize> = [],
   counts: List<Count> = [],
-  problem: Problem? = none,  // one that shows in the wording, before any numbers are compared
+  included: List<Quantity> = [],  // bonuses that are part of the stated quantity
+  problem: Problem? = none,       // one that shows in the wording, before any numbers are compared
   spans: List<Span> = [],
 }
 
@@ -39,6 +44,10 @@ pub fn find(title: Str) -> Phrases {
 fn Phrases.read_phrase(edit self, edit cursor: Cursor, is_joined: Bool) -> Bool {
   if cursor.matches(grammar.range) {
     @problem = :conflicting
+  } else if cursor.attempt((edit next) => @applicable_bonus(edit next)) is some(added) {
+    @add_bonus(added)
+  } else if cursor.attempt(bonus.included) is some(quantity) {
+    @included.push(quantity)
   } else if cursor.attempt(grammar.pack_size) is some(size) {
     @add_size(size, is_joined)
   } else if cursor.attempt(grammar.count) is some(count) {
@@ -70,4 +79,46 @@ fn Phrases.add_count(edit self, take count: Count) {
 // than "8 pack" does.
 fn Phrases.demote_suffix(edit self) {
   if @counts.last()?.kind == :suffix { @counts[@counts.size - 1].kind = :packs }
+}
+
+// A bonus needs something to be added to. "Calcium + 500g" is only a size.
+fn Phrases.applicable_bonus(self, edit cursor: Cursor) -> Bonus? {
+  found = try bonus.added(edit cursor)
+  if @sizes.is_empty() and (found is :size(_) or @counts.is_empty()) { none } else { found }
+}
+
+fn Phrases.add_bonus(edit self, added: Bonus) {
+  match added {
+    :size(extra) => {
+      edit size = @sizes[@sizes.size - 1]
+      if extra.item.measure != size.item.measure { @problem = :conflicting }
+      size.bonus = size.bonus.plus(extra.quantity().amount)
+    }
+    :share(share) => @scale(whole(1).plus(share))
+    :items(number) => @add_items(number)
+  }
+}
+
+// The last size grows, with any that restate it. That's both in "500g (17.6 oz) + 20% free", but
+// only the second in "600g (500g + 20% free)".
+fn Phrases.scale(edit self, factor: Fraction) {
+  if @sizes.last().map(size => size.stated()) is some(base) {
+    for edit size in @sizes {
+      if agreement.agree(size.stated(), base) { size.item = size.item.times(factor) }
+    }
+  } else {
+    edit count = @counts[@counts.size - 1]
+    count.number = count.number.times(factor)
+  }
+}
+
+fn Phrases.add_items(edit self, number: Fraction) {
+  if not @counts.is_empty() {
+    edit count = @counts[@counts.size - 1]
+    count.number = count.number.plus(number)
+  } else if @sizes.last()?.copies is some(copies) {
+    @sizes[@sizes.size - 1].copies = copies.plus(number)
+  } else {
+    @problem = @problem else :unclear  // "500g + 1 free" may be another pack, or a spoon.
+  }
 }

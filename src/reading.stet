@@ -13,7 +13,7 @@ pub data Reading { outcome: Outcome, spans: List<Span> }
 
 pub fn read_title(title: Str) -> Reading {
   found = phrases.find(title)
-  quantity = whole_pack(found) catch problem {
+  quantity = checked_quantity(found) catch problem {
     return Reading { outcome: :refused(problem), spans: found.spans }
   }
 
@@ -22,8 +22,19 @@ pub fn read_title(title: Str) -> Reading {
   Reading { outcome: :holds(contents), spans: found.spans }
 }
 
-fn whole_pack(found: Phrases) -> Quantity {
+fn checked_quantity(found: Phrases) -> Quantity {
   if found.problem is some(problem) { fail problem }
+  quantity = whole_pack(found)
+  for part in found.included {
+    if part.measure == quantity.measure and not part.amount.is_below(quantity.amount) {
+      fail Problem.conflicting
+    }
+  }
+
+  quantity
+}
+
+fn whole_pack(found: Phrases) -> Quantity {
   outer = only_count(found.counts.filter(count => count.kind is :prefix | :suffix))
   inner = only_count(
     found.counts.filter(count => count.kind is :pieces | :packs)
@@ -68,17 +79,15 @@ table is_per_item_by_custom(kind: CountKind, measure: Measure) -> Bool? {
   _                  | _       => none
 }
 
-fn stated(size: PackSize) -> Total {
-  Total { quantity: size.quantity(), is_metric: size.is_metric }
-}
-
 fn for_all(size: PackSize, count: Count) -> Total {
+  // In "6 pack 330ml + 330ml free", the bonus may come once or six times.
+  if not size.bonus.is_zero() and count.kind is :pieces | :packs { fail Problem.unclear }
   Total { quantity: size.quantity().times(count.number), is_metric: size.is_metric }
 }
 
 // The total that a size gives, if its own words settle that.
 fn explicit_total(size: PackSize, count: Count) -> Total? {
-  if size.copies is not none or size.scope == :overall or is_single(count) { return stated(size) }
+  if size.copies is not none or size.scope == :overall or is_single(count) { return size.stated() }
   if size.scope == :per_item { for_all(size, count) } else { none }
 }
 
@@ -87,14 +96,13 @@ fn implied_total(sizes: [PackSize], count: Count) -> Total {
   first = sizes[0]
 
   // Two different sizes can only be the item's and the pack's, as in "12 bars, 60g (720g)".
-  if sizes.first_where(size => not agreement.agree(stated(size), stated(first))) is some(other) {
-    return stated(
-      if first.quantity().amount.is_below(other.quantity().amount) { other } else { first }
-    )
+  if sizes.first_where(size => not agreement.agree(size.stated(), first.stated())) is some(other) {
+    larger = if first.quantity().amount.is_below(other.quantity().amount) { other } else { first }
+    return larger.stated()
   }
 
   is_per_item = is_per_item_by_custom(count.kind, first.item.measure) else fail Problem.unclear
-  if is_per_item { for_all(first, count) } else { stated(first) }
+  if is_per_item { for_all(first, count) } else { first.stated() }
 }
 
 // Every size has to lead to the same total.
@@ -103,7 +111,7 @@ fn total_of(sizes: [PackSize], count: Count) -> Quantity {
   expected = explicit.first() else implied_total(sizes, count)
   totals = sizes.map(size => {
     if explicit_total(size, count) is some(total) { return total }
-    if agreement.agree(stated(size), expected) { stated(size) } else { for_all(size, count) }
+    if agreement.agree(size.stated(), expected) { size.stated() } else { for_all(size, count) }
   })
 
   (agreement.agreed(totals) else fail Problem.conflicting).quantity

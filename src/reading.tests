@@ -201,3 +201,64 @@ test "a multipack that doesn't add up conflicts" {
 }
 
 expect marked("No. 7 Cola 330ml (Pack of 6)") == "No. 7 Cola «330ml» («Pack of 6»)"
+
+test "a bonus after a plus is added" {
+  title = each(
+    "Coffee 500g + 100g free",
+    "500g Coffee (+100g FREE)",
+    "Coffee 500+100g free",
+    "Coffee 0.5kg + 100g",
+    "Coffee 500g plus 20% extra free",
+    "Coffee 500g (17.6 oz) + 20% free",
+    "Coffee 600g (500g + 100g bonus)",
+    "Coffee 600g (500g + 20% free)",
+    "2 x 250g + 100g free",
+    "2 x (250g + 50g free)",
+    "250g + 50g free (Pack of 2)",
+    "4 x 100g + 2 free",
+    "4+2 free x 100g",
+    "4 x 100g + 2 x 100g free",
+    "4 x 100g + 2 free cans",
+  )
+
+  expect holds(title, grams(600))
+  expect holds(
+    each("6+2 rolls", "6 rolls + 2 free", "6 rolls + 2 rolls free", "4 ct + 100% free"),
+    pieces(8),
+  )
+}
+
+test "a bonus with no plus is already included" {
+  expect holds(
+    each("Coffee 600g (20% extra free)", "Coffee 600g incl. 100g free", "100g FREE! Coffee 600g"),
+    grams(600),
+  )
+  expect holds("8 rolls (2 rolls free)", pieces(8))
+}
+
+test "words that only look like a bonus" {
+  title = each(
+    "600g Extra Mature Cheddar",
+    "600g Free-Range Chicken",
+    "Tuna 600g + 100% extra virgin oil",
+    "Calcium + 600g",
+    "Shake 50+ 600g",
+    "Coffee 600g Bonus Pack",
+  )
+
+  expect holds(title, grams(600))
+}
+
+test "a bonus that doesn't fit its pack" {
+  expect problem(
+    each(
+      "500g + 100ml free",
+      "Pasta 500g + 300g sauce",
+      "500g incl. 600g free",
+      "Pasta 500g + 300g free sauce",
+    )
+  ) == :conflicting
+  expect problem(each("500g + 1 free", "6 pack 330ml + 330ml free")) == :unclear
+}
+
+expect marked("500g Coffee + 20% extra free!") == "«500g» Coffee «+ 20% extra free»!"

@@ -23,6 +23,13 @@ pub fn Cursor.peek_number(self, ahead: Int = 0) -> Fraction? {
   if (try @tokens.get(@at + ahead)).kind is :number(value) { value } else { none }
 }
 
+// Whether a nearby token follows the one before it with no space.
+pub fn Cursor.is_attached(self, ahead: Int = 0) -> Bool {
+  @tokens.get(@at + ahead) is some(token)
+    and @tokens.get(@at + ahead - 1) is some(previous)
+    and previous.span.end == token.span.start
+}
+
 // Moves past the next token if it's one of `choices`.
 pub fn Cursor.accept(edit self, choices: [Str]) -> Bool {
   if not @sees(choices) { return false }

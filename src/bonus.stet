@@ -1,0 +1,60 @@
+// The phrases for bonus amounts. After a plus, a bonus is added to the pack. With no plus, as in
+// "600g (20% extra free)", the stated size already includes it.
+import ./fraction { Fraction, whole }
+import ./grammar { PackSize }
+import ./token_cursor { Cursor }
+import ./units { Quantity }
+
+pub type Bonus =
+  | size(PackSize)   // "+ 100g free"
+  | share(Fraction)  // "+ 20% extra", which is a fifth
+  | items(Fraction)  // "+ 2 free", "+ 2 rolls free"
+
+pub fn added(edit cursor: Cursor) -> Bonus? {
+  if not cursor.accept(["+", "plus"]) { return none }
+
+  // Any other word after it makes it another product, as in "+ 200ml conditioner".
+  if cursor.attempt(grammar.pack_size) is some(size) {
+    return if cursor.matches(grammar.bonus_words) or not cursor.sees_word() {
+      :size(size)
+    } else {
+      none
+    }
+  }
+
+  number = try cursor.number()
+  if cursor.accept(["%"]) {
+    return if grammar.bonus_words(edit cursor) { :share(number.over(whole(100))) } else { none }
+  }
+
+  if number.is_whole() and free_items(edit cursor) { :items(number) } else { none }
+}
+
+// "free", "rolls free", "free cans"
+fn free_items(edit cursor: Cursor) -> Bool {
+  if cursor.sees(["free", "extra", "bonus"]) and grammar.is_noun(cursor.peek(1)) {
+    cursor.skip()
+    cursor.skip()
+    return true
+  }
+
+  if grammar.is_noun(cursor.peek()) { cursor.skip() }
+  grammar.bonus_words(edit cursor)
+}
+
+// "100g free", "2 rolls free"
+pub fn included(edit cursor: Cursor) -> Quantity? {
+  start = cursor.at
+  quantity = if cursor.attempt(grammar.pack_size) is some(size) {
+    size.quantity()
+  } else {
+    Quantity { measure: :pieces, amount: (try grammar.count(edit cursor)).number }
+  }
+
+  // In "400+100g free", the amount is the whole pack's.
+  for at in start..cursor.at {
+    if cursor.peek(at - cursor.at) == "+" { return none }
+  }
+
+  if grammar.bonus_words(edit cursor) { quantity } else { none }
+}
