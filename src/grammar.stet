@@ -182,6 +182,30 @@ pub fn pack_size(edit cursor: Cursor) -> PackSize? {
   }
 }
 
+// "drained weight 240g", "240g drained", "240g (drained)"
+pub fn drained_weight(edit cursor: Cursor) -> PackSize? {
+  has_label = label(edit cursor, "drained")
+  first = try pack_size(edit cursor)
+  size = cursor.attempt((edit next) => with_conversion(edit next, first)) else first
+  if has_label { return size }
+  has_bracket = cursor.accept(["("])
+  if trailing_label(edit cursor, "drained") and (not has_bracket or cursor.accept([")"])) {
+    size
+  } else {
+    none
+  }
+}
+
+// One label covers both sizes of "8.5 oz (240g)" or "240g/8.5 oz". Returns the metric one.
+fn with_conversion(edit cursor: Cursor, first: PackSize) -> PackSize? {
+  has_bracket = cursor.sees(["("])
+  if not cursor.accept(["(", "/"]) { return none }
+  second = try pack_size(edit cursor)
+  if has_bracket and not cursor.accept([")"]) { return none }
+  if not agreement.agree(first.stated(), second.stated()) { return none }
+  if first.is_metric { first } else { second }
+}
+
 // "total", "total net wt.:"
 fn label(edit cursor: Cursor, word: Str) -> Bool {
   if not cursor.accept([word]) { return false }
@@ -189,9 +213,11 @@ fn label(edit cursor: Cursor, word: Str) -> Bool {
   true
 }
 
-// A label between two sizes belongs to the second, as in "6 x 330ml total 1.98 L".
+// A label between two sizes belongs to the second, as in "6 x 330ml total 1.98 L", unless that has
+// its own, as in "240g drained 400g net".
 fn trailing_label(edit cursor: Cursor, word: Str) -> Bool {
-  label(edit cursor, word) and not cursor.would_match(starts_size)
+  label(edit cursor, word)
+    and not cursor.would_match((edit next) => starts_size(edit next) and not next.sees(["net"]))
 }
 
 fn starts_size(edit cursor: Cursor) -> Bool {

@@ -16,6 +16,7 @@ pub table Problem | message: Str {
 
 pub data Phrases {
   sizes: List<PackSize> = [],
+  drained: List<PackSize> = [],
   counts: List<Count> = [],
   included: List<Quantity> = [],  // bonuses that are part of the stated quantity
   problem: Problem? = none,       // one that shows in the wording, before any numbers are compared
@@ -48,6 +49,9 @@ fn Phrases.read_phrase(edit self, edit cursor: Cursor, is_joined: Bool) -> Bool 
     @add_bonus(added)
   } else if cursor.attempt(bonus.included) is some(quantity) {
     @included.push(quantity)
+  } else if cursor.attempt(grammar.drained_weight) is some(size) {
+    @demote_suffix()
+    @drained.push(size)
   } else if cursor.attempt(grammar.pack_size) is some(size) {
     @add_size(size, is_joined)
   } else if cursor.attempt(grammar.count) is some(count) {

@@ -1,7 +1,7 @@
 // Works out what a pack holds from the phrases in its title.
 import ./agreement { Total }
 import ./fraction { Fraction, whole }
-import ./grammar { Count, CountKind, PackSize }
+import ./grammar { Count, CountKind, PackSize, Scope }
 import ./highlight { Span }
 import ./phrases { Phrases, Problem }
 import ./units { Contents, Measure, Quantity }
@@ -19,7 +19,14 @@ pub fn read_title(title: Str) -> Reading {
 
   contents = Contents.of(quantity)
     else return Reading { outcome: :refused(:missing), spans: found.spans }
-  Reading { outcome: :holds(contents), spans: found.spans }
+  Reading { outcome: :holds(contents), spans: words_behind(found) }
+}
+
+// A drained weight takes the place of a net size, unless that also gives the number of cans.
+fn words_behind(found: Phrases) -> List<Span> {
+  if found.drained.is_empty() { return found.spans }
+  replaced = Set.of(found.sizes.filter(size => size.copies is none).map(size => size.span.start))
+  found.spans.filter(span => not replaced.has(span.start))
 }
 
 fn checked_quantity(found: Phrases) -> Quantity {
@@ -35,22 +42,21 @@ fn checked_quantity(found: Phrases) -> Quantity {
 }
 
 fn whole_pack(found: Phrases) -> Quantity {
+  sizes = found.sizes + found.drained
   outer = only_count(found.counts.filter(count => count.kind is :prefix | :suffix))
   inner = only_count(
     found.counts.filter(count => count.kind is :pieces | :packs)
-      + found.sizes.filter_map(size => size.copies.map(number => Count { number, kind: :packs }))
+      + sizes.filter_map(size => size.copies.map(number => Count { number, kind: :packs }))
   )
 
   // "12 ct (pack of 2)" is two boxes of twelve, but "6 x 330ml (pack of 6)" only repeats itself.
   if outer is some(boxes) and inner is some(items) and not boxes.number.equals(items.number) {
-    if found.sizes.any(size => size.scope == :overall) and not is_single(boxes) {
-      fail Problem.unclear
-    }
+    if sizes.any(size => size.scope == :overall) and not is_single(boxes) { fail Problem.unclear }
 
-    return one_box(found.sizes, inner).times(boxes.number)
+    return one_box(found, inner).times(boxes.number)
   }
 
-  one_box(found.sizes, inner else outer)
+  one_box(found, inner else outer)
 }
 
 // A count may be repeated, but not contradicted.
@@ -62,12 +68,39 @@ fn only_count(counts: [Count]) -> Count? {
 
 fn is_single(count: Count) -> Bool { count.number.equals(whole(1)) }
 
-fn one_box(sizes: [PackSize], count: Count?) -> Quantity {
-  if sizes.is_empty() {
-    return Quantity { measure: :pieces, amount: count?.number else fail Problem.missing }
+fn one_box(found: Phrases, stated_count: Count?) -> Quantity {
+  count = stated_count else Count { number: whole(1), kind: :packs }
+  match (found.sizes.is_empty(), found.drained.is_empty()) {
+    (true, true) => Quantity {
+      measure: :pieces,
+      amount: stated_count?.number else fail Problem.missing,
+    }
+    (false, true) => total_of(found.sizes, count)
+    (true, false) => total_of(found.drained, count)
+    (false, false) => drained_total(found.drained, total_of(found.sizes, count), count)
+  }
+}
+
+fn drained_total(drained: [PackSize], net: Quantity, count: Count) -> Quantity {
+  total = total_of(
+    drained.map(size => PackSize { ..size, scope: drained_scope(size, net, count) }),
+    count,
+  )
+  if total.measure != :weight or (net.measure == :weight and net.amount.is_below(total.amount)) {
+    fail Problem.conflicting
   }
 
-  total_of(sizes, count else Count { number: whole(1), kind: :packs })
+  total
+}
+
+// In "4 x 145g (102g drained)", the drained weight fits in one can, so it's taken as each can's.
+// Pieces, as in "6 pieces 400g (60g drained)", share their can.
+fn drained_scope(size: PackSize, net: Quantity, count: Count) -> Scope {
+  if size.scope != :unstated or net.measure != :weight or count.kind == :pieces {
+    return size.scope
+  }
+
+  if net.amount.is_below(size.quantity().amount.times(count.number)) { :overall } else { :per_item }
 }
 
 // Whether a size beside a count is that of each item, where the title doesn't say. It's none where
