@@ -4,15 +4,22 @@ import io
 import system
 import ./catalog { Product }
 import ./comparison
+import ./ranking { Rank }
 import ./report
 
 // Compares a catalog's unit prices under the old and the new reading of pack sizes.
 data Options { command: Command }
 
 type Command =
-  | labels(catalog: cli.FileOrDash)  // show each old and new unit price, and the words behind it
+  | labels(catalog: cli.FileOrDash)     // show each old and new unit price, and the words behind it
+  | rank(catalog: cli.FileOrDash, Row)  // rebuild the rankings, with their best value badges
+
+data Row {
+  top: Rank = 3,  // how many ranks the best value row has
+}
 
 Options is cli.Cli { command as "COMMAND" }
+Row is cli.Cli { top as "--top N" }
 
 type Failure { exit_code: u8, message: Text }
 
@@ -35,6 +42,7 @@ fn compare_catalog(file: cli.FileOrDash) -> List<comparison.Entry> {
 fn run(options: Options) {
   output = match options.command {
     :labels(file) => report.labels(compare_catalog(file))
+    :rank(file, row) => report.rankings(compare_catalog(file), row.top)
   }
 
   io.with_stdout(print => print(output)) catch e {

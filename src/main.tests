@@ -43,3 +43,41 @@ test "a catalog that can't be used prints only a message" with scenarios {
       == CommandResult { exit_code: 1, stderr: "unit-labels: line 3: the id a is already taken\n" }
   })
 }
+
+const pantry: [Str] = [
+  "a,Rice 1kg,3.00",
+  "b,Rice 3 x 100g,0.70",
+  "c,Rice 0.3kg,0.70",
+  "d,Rice 5kg 500g,1.00",
+  "e,Oil 1L,9.00",
+  "f,Eggs 12 ct,2.40",
+]
+
+test "rank keeps measures apart, ties equivalent packs and leaves out a conflict" with scenarios {
+  expect_output("rank --top 1 -", pantry, """
+    By weight
+    RANK  BADGE       UNIT PRICE  PRICE  ID  TITLE
+       1  best value    $2.33/kg  $0.70  b   Rice «3 x 100g»
+       1  best value    $2.33/kg  $0.70  c   Rice «0.3kg»
+       3                $3.00/kg  $3.00  a   Rice «1kg»
+
+    By volume
+    RANK  BADGE       UNIT PRICE  PRICE  ID  TITLE
+       1  best value     $9.00/L  $9.00  e   Oil «1L»
+
+    By pieces
+    RANK  BADGE       UNIT PRICE  PRICE  ID  TITLE
+       1  best value  $0.20 each  $2.40  f   Eggs «12 ct»
+
+    Not ranked
+    WHY          PRICE  ID  TITLE
+    conflicting  $1.00  d   Rice «5kg 500g»
+    """)
+}
+
+test "a row can't be empty" with scenarios {
+  scenarios.run(main, autostart: false, () => {
+    result = run_command("rank --top 0 -", input: header)
+    expect result.exit_code == 2 and result.stderr.contains("at least 1")
+  })
+}
