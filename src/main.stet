@@ -11,8 +11,9 @@ import ./report
 data Options { command: Command }
 
 type Command =
-  | labels(catalog: cli.FileOrDash)     // show each old and new unit price, and the words behind it
+  | labels(catalog: cli.FileOrDash)  // show each old and new unit price, and the words behind it
   | rank(catalog: cli.FileOrDash, Row)  // rebuild the rankings, with their best value badges
+  | changes(catalog: cli.FileOrDash, Row)  // show who gains or loses a place in the best value row
 
 data Row {
   top: Rank = 3,  // how many ranks the best value row has
@@ -43,6 +44,7 @@ fn run(options: Options) {
   output = match options.command {
     :labels(file) => report.labels(compare_catalog(file))
     :rank(file, row) => report.rankings(compare_catalog(file), row.top)
+    :changes(file, row) => report.changes(compare_catalog(file), row.top)
   }
 
   io.with_stdout(print => print(output)) catch e {

@@ -81,3 +81,35 @@ test "a row can't be empty" with scenarios {
     expect result.exit_code == 2 and result.stderr.contains("at least 1")
   })
 }
+
+test "changes lists who gains and who loses, and nobody else" with scenarios {
+  expect_output("changes --top 1 -", pantry, """
+    Best value by weight: 2 in, 1 out, 0 kept
+    gains  b  was  #4   $233.33/kg  Rice «3» x 100«g»
+              now  #1     $2.33/kg  Rice «3 x 100g»
+    gains  c  was  #2     $2.33/kg  Rice «0.3kg»
+              now  #1     $2.33/kg  Rice «0.3kg»
+    loses  d  was  #1     $0.20/kg  Rice «5kg» 500g
+              now   -  conflicting  Rice «5kg 500g»
+
+    Best value by volume: 0 in, 0 out, 1 kept
+
+    Best value by pieces: 0 in, 0 out, 1 kept
+    """)
+}
+
+test "a product whose measure changes leaves one row and joins another" with scenarios {
+  expect_output("changes -", ["a,Gherkins 500ml (250g drained),1"], """
+    Best value by weight: 1 in, 0 out, 0 kept
+    gains  a  was  #1   $2.00/L  Gherkins «500ml» (250g drained)
+              now  #1  $4.00/kg  Gherkins 500ml («250g drained»)
+
+    Best value by volume: 0 in, 1 out, 0 kept
+    loses  a  was  #1   $2.00/L  Gherkins «500ml» (250g drained)
+              now  #1  $4.00/kg  Gherkins 500ml («250g drained»)
+    """)
+}
+
+test "an empty catalog has no rows" with scenarios {
+  expect_output("changes -", [], "No product is in a best value row, or was before.")
+}

@@ -3,7 +3,8 @@
 import unicode
 import ./comparison { Entry }
 import ./highlight
-import ./ranking { Rank }
+import ./ranking { Place, Rank }
+import ./row_change { Change }
 import ./units { Measure }
 
 fn old_title(entry: Entry) -> Text { highlight.marked(entry.title, entry.before.spans) }
@@ -67,4 +68,48 @@ fn ranking_section(entries: [Entry], measure: Measure, top: Rank) -> Text? {
   }
 
   "By {measure.name}\n{unicode.format_table(rows, [:right, :left, :right, :right])}"
+}
+
+// Who gains and who loses a place, for each row that has or had products.
+pub fn changes(entries: [Entry], top: Rank) -> Text {
+  sections = Measure.all.filter_map(measure => changes_section(entries, measure, top))
+  if sections.is_empty() {
+    "No product is in a best value row, or was before.\n"
+  } else {
+    sections.join("\n")
+  }
+}
+
+fn changes_section(entries: [Entry], measure: Measure, top: Rank) -> Text? {
+  found =
+    entries.map(entry => row_change.between(entry.before.place, entry.after.place, measure, top))
+  if found.all(change => change == :stays_out) { return none }
+
+  var rows = List<List<Text>>()
+  for shown in [Change.gains, Change.loses] {
+    for at, entry in entries {
+      if found[at] != shown { continue }
+      old_price = entry.before.unit_price else "no quantity"
+      new_price = entry.after.unit_price else quantity(entry)
+      rows.push([
+        shown.name,
+        entry.id,
+        "was",
+        rank_text(entry.before.place),
+        old_price,
+        old_title(entry),
+      ])
+      rows.push(["", "", "now", rank_text(entry.after.place), new_price, new_title(entry)])
+    }
+  }
+
+  gained = found.count(change => change == :gains)
+  lost = found.count(change => change == :loses)
+  kept = found.count(change => change == :keeps)
+  "Best value by {measure.name}: {gained} in, {lost} out, {kept} kept\n"
+    + unicode.format_table(rows, [:left, :left, :left, :right, :right])
+}
+
+fn rank_text(place: Place?) -> Text {
+  if place is some(found) { "#{found.rank}" } else { "-" }
 }
