@@ -29,19 +29,43 @@ const adjectives: [Str] = [
   "white", "cage", "free", "range", "tea", "coffee", "toilet", "paper", "-",
 ]
 
-// A number that says nothing about the pack: "Model 200G", "Size 4", "$5", "per 100g", "20g
-// protein".
+// A number that says nothing about the pack: "Model 200G", "Size 4", "20g protein", "3 in 1", "$5"
+// or "per 100g".
 pub fn aside(edit cursor: Cursor) -> Bool {
   cursor.matches(model_number)
     or cursor.matches(size_number)
     or cursor.matches(nutrient)
+    or cursor.matches(blend)
     or (cursor.accept(["$", "£", "€", "per"]) and cursor.number() is not none)
 }
 
+// "No. 5", "Model XR 200", "SKU 200-500G"
 fn model_number(edit cursor: Cursor) -> Bool {
   if not cursor.accept(model_markers) { return false }
+  if cursor.sees(["model"], -1) and cursor.sees_word() and cursor.peek().size <= 3 { cursor.skip() }
   cursor.skip_all([".", ":"])
-  cursor.number() is not none
+  if cursor.number() is none { return false }
+  while cursor.sees(["-", "/"]) and cursor.is_attached() and cursor.is_attached(1) {
+    cursor.skip()
+    _ = cursor.number()
+  }
+
+  true
+}
+
+fn blend(edit cursor: Cursor) -> Bool {
+  cursor.number() is not none and cursor.accept(["in"]) and cursor.accept(["1"])
+}
+
+// The X24 of "COLA 330ML X24", which may be a count or a model.
+pub fn count_or_model(edit cursor: Cursor) -> Bool {
+  digits = cursor.peek().strip_prefix("x") else return false
+  if digits.size > 2 or digits.to_u64() is none or Unit.spelled(cursor.peek(-1)) is none {
+    return false
+  }
+
+  cursor.skip()
+  true
 }
 
 // "Size 4" names a model, but "Family Size 12 Pack" and "Size 500g" don't.
@@ -50,9 +74,10 @@ fn size_number(edit cursor: Cursor) -> Bool {
   cursor.accept(["size"]) and cursor.number() is not none and unit(edit cursor) is none
 }
 
-// A further word makes it the product, as in "60g protein bar".
+// "20g protein" or "30g per serving", but not "60g protein bar"
 fn nutrient(edit cursor: Cursor) -> Bool {
   if amount(edit cursor) is none { return false }
+  if cursor.sees(["per"]) and cursor.sees(["serving"], 1) { return true }
   cursor.skip_all(["of"])
   cursor.accept(["protein", "fiber", "fibre", "carbs"])
     and (not cursor.sees_word() or cursor.sees(["per", "each"]))
@@ -82,13 +107,19 @@ pub fn bonus_words(edit cursor: Cursor) -> Bool {
 // A number, or a sum such as "6+2" or "4 + 2 free". The plus in "50+ 200ml" isn't a sum's.
 fn sum(edit cursor: Cursor) -> Fraction? {
   first = try cursor.number()
-  if cursor.attempt(addend) is some(second) { first.plus(second) } else { first }
+  if cursor.attempt((edit next) => addend(edit next, first)) is some(second) {
+    first.plus(second)
+  } else {
+    first
+  }
 }
 
-fn addend(edit cursor: Cursor) -> Fraction? {
+// A bonus is never more than what it's added to, so "Heinz 57 + 400g" isn't a sum either.
+fn addend(edit cursor: Cursor, first: Fraction) -> Fraction? {
   if cursor.is_attached() and not cursor.is_attached(1) { return none }
   if not cursor.accept(["+"]) { return none }
   number = try cursor.number()
+  if first.is_below(number) { return none }
   cursor.skip_all(["free", "bonus", "gratis"])
   number
 }
@@ -128,6 +159,7 @@ fn amount(edit cursor: Cursor) -> Amount? {
 }
 
 fn odd_ounces(edit cursor: Cursor) -> Fraction? {
+  cursor.skip_all(["."])
   found = try simple_amount(edit cursor)
   if found.unit == :ounce and found.number.is_below(whole(16)) { found.number } else { none }
 }

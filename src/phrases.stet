@@ -21,6 +21,7 @@ pub data Phrases {
   included: List<Quantity> = [],  // bonuses that are part of the stated quantity
   problem: Problem? = none,       // one that shows in the wording, before any numbers are compared
   spans: List<Span> = [],
+  has_percent_bonus: Bool = false,
 }
 
 pub fn find(title: Str) -> Phrases {
@@ -45,6 +46,8 @@ pub fn find(title: Str) -> Phrases {
 fn Phrases.read_phrase(edit self, edit cursor: Cursor, is_joined: Bool) -> Bool {
   if cursor.matches(grammar.range) {
     @problem = :conflicting
+  } else if cursor.matches(grammar.count_or_model) {
+    @problem = @problem else :unclear
   } else if cursor.attempt((edit next) => @applicable_bonus(edit next)) is some(added) {
     @add_bonus(added)
   } else if cursor.attempt(bonus.included) is some(quantity) {
@@ -98,7 +101,12 @@ fn Phrases.add_bonus(edit self, added: Bonus) {
       if extra.item.measure != size.item.measure { @problem = :conflicting }
       size.bonus = size.bonus.plus(extra.quantity().amount)
     }
-    :share(share) => @scale(whole(1).plus(share))
+    // A second percentage may repeat the first, add to it or compound it.
+    :share(_) if @has_percent_bonus => @problem = @problem else :unclear
+    :share(share) => {
+      @has_percent_bonus = true
+      @scale(whole(1).plus(share))
+    }
     :items(number) => @add_items(number)
   }
 }

@@ -43,6 +43,10 @@ test "a weight beside a number of pieces is that of them all" {
 
 // Numbers that titles have, which aren't quantities.
 table Decoy    | text: Str {
+  long_model   | "Model 200-300G"
+  spaced_model | "Model XR 200G"
+  spaced_mix   | "3 in 1 sachets"
+  serving      | "30g per serving"
   numbered     | "No. 5"
   hash         | "#10"
   model        | "Model 200G"
@@ -299,3 +303,8 @@ test "a drained weight that can't be right" {
 
 expect marked("Beans 400g (240g drained)") == "Beans 400g («240g drained»)"
 expect marked("Tuna 3 x 110g (80g drained)") == "Tuna «3 x 110g» («80g drained»)"
+
+expect holds("Rice 5 lb. 4 oz.", Unit.ounce.quantity(whole(84)))
+expect holds("Gouda 48+500g", grams(500))
+expect problem("COLA 330ML X24") == :unclear
+expect problem("500g + 10% free + 10% free") == :unclear
