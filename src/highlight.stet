@@ -6,6 +6,8 @@ pub data Span { start: Size, end: Size } where start <= end
 // Puts «» around each span. Spans may come in any order, and those with only spaces between them
 // share one pair.
 pub fn marked(title: Str, spans: [Span]) -> Text {
+  require spans.all(span => span.end <= title.size)
+
   var text = "", done = 0
   for span in joined(title, spans) {
     text.add("{title[done..span.start]}«{title[span.start..span.end]}»")

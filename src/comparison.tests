@@ -1,0 +1,65 @@
+// Generated titles, taken through the reading, the ranking and the real Python.
+import ./highlight
+
+type Wording = plain | kilograms | times | pack_of | each_of | bonus | drained | after_model
+
+type Copies = Int where 2 <= it <= 4
+type Grams = Int where 99 <= it <= 102
+type Cents = Int where 0 <= it <= 4
+data Pack { wording: Wording, copies: Copies, grams: Grams, cents: Cents }
+
+fn Pack.total(self) -> Int { @copies * @grams }
+
+fn Pack.title(self) -> Text {
+  match @wording {
+    :plain => "Nuts {@total()}g"
+    :kilograms => "Nuts 0.{@total()} kg"
+    :times => "Nuts {@copies} x {@grams}g"
+    :pack_of => "Nuts {@grams}g (Pack of {@copies})"
+    :each_of => "{@copies} bags, {@grams}g each"
+    :bonus => "Nuts {@total() - @grams}g + {@grams}g free"
+    :drained => "Olives {@copies} x 200g ({@grams}g drained)"
+    :after_model => "Nuts No. {@copies} {@total()}g"
+  }
+}
+
+fn product(title: Str, cents: Cents) -> Product {
+  Product { id: "id", title, price: units.Usd.units(cents) }
+}
+
+test "ranks follow what packs hold, however they're worded" (packs: List<Pack>) {
+  // These are free, but mustn't push anything down: one conflicts, and one is a volume.
+  others = [product("Nuts 9kg 8kg", 0), product("Oil 9L", 0)]
+  entries = compare(packs.map(pack => product(pack.title(), pack.cents)) + others)
+  expect entries[packs.size].after.place is none
+  for at, pack in packs {
+    cheaper = packs.count(other => other.cents * pack.total() < pack.cents * other.total())
+    expect entries[at].after.place == Place { measure: :weight, rank: cheaper + 1 }
+  }
+}
+
+test "a pack with a stray size has no place" (pack: Pack) {
+  title = each("7g {pack.title()}", "{pack.title()}, 7g", "{pack.title()}, 1 L")
+  expect compare([product(title, pack.cents)])[0].after.place is none
+}
+
+test "equivalent packs tie across units" {
+  titles = ["1 lb", "16 oz", "453.59237 g", "4 x ¼ lb", "1 gallon", "8 x 16 fl oz", "3.785411784 L"]
+  expect compare(titles.map(title => product(title, 3))).all(entry => entry.after.place?.rank == 1)
+}
+
+const fragments: [Str] = [
+  " ", " ", " ", "0", "1", "6", "500", "½", ".", ",", "/", "-", "+", "%", "(", ")", "x", "×", "X",
+  "g", "oz", "lb", "ml", "é", "İ", " 400g", " pack", " of ", " ct", " free", " drained", " each",
+  " total", " dozen", " model ", " cans",
+]
+
+test "any jumble of the grammar's words gets a label" (picks: List<u8>) {
+  title = picks.map(pick => fragments[Int(pick) % fragments.size]).join("")
+  entry = compare([product(title, 1)])[0]
+  expect (entry.after.unit_price is none) == (entry.after.place is none)
+  expect entry.after.place is none or not entry.after.reading.spans.is_empty()
+  for spans in [entry.before.spans, entry.after.reading.spans] {
+    expect highlight.marked(title, spans).replace("«", "").replace("»", "") == title
+  }
+}

@@ -1,0 +1,32 @@
+#!/bin/sh
+# Runs each command on 50,000 products, and on titles with thousands of digits or phrases.
+set -eu
+
+awk 'BEGIN {
+  print "id,title,price"
+  for (i = 0; i < 50000; i++) printf "p%d,Nuts No. %d %d x %dg + 10%% free,%d.99\n", i, i, 1 + i % 12, 50 + i % 900, 20 + i % 37
+  print "winner,Nuts 2 x 25000g,1.00"
+}' > many.csv
+
+"$PROGRAM" labels many.csv > out
+test "$(wc -l < out)" -eq 100003
+"$PROGRAM" rank --top 1 many.csv > out
+test "$(grep -c 'best value' out)" -eq 1
+grep -q 'best value .* winner ' out
+"$PROGRAM" changes many.csv > out
+grep -q '^gains  winner ' out
+
+awk 'function repeat(text, n) { while (n-- > 0) printf "%s", text }
+BEGIN {
+  print "id,title,price"
+  printf "huge,"; repeat("9", 4900); print "g,1"
+  printf "tiny,0."; repeat("0", 4900); print "1g,1"
+  printf "chain,"; repeat("2 x ", 25000); print ",1"
+  printf "bonuses,"; repeat("5g ", 2000); repeat("+ 1% free ", 2000); print ",1"
+}' > long.csv
+
+"$PROGRAM" rank long.csv > out
+grep -q '^ *1 .* huge ' out
+grep -q '^ *2 .* tiny ' out
+grep -q '^no quantity .* chain ' out
+grep -q '^unclear pack .* bonuses ' out
