@@ -14,3 +14,15 @@
 5. A model number is never taken for a quantity.
 6. Prices look just as they did, because the old Python module formats every one.
 7. Every product that gains or loses its place in the row is reported, and no other.
+
+## Other rules
+- A size may be given in both metric and US units, if they're within 2% of each other. The metric one is used, so "1 lb (454 g)" ties with "454 g" and not with "1 lb". Two sizes in one system have to be equal.
+- A range, a weight beside a volume, and a bundle such as "Oil 250ml + Vinegar 250ml" all conflict. A plain "oz" is always a weight.
+- A weight beside a number of pieces, as in "80 tea bags 250g", is that of them all, unless it says "each". A volume beside "6 pack" is that of each. A weight beside "6 pack", or a volume beside pieces, is unclear, and isn't ranked.
+- "Pack of 4" or "x 4" after everything else, or "4 x" at the very start, multiplies the rest, even a multipack, unless it repeats that multipack's count.
+- A drained weight in a multipack is each can's if it fits in one can, and otherwise the whole pack's. One that's above the net weight conflicts.
+- "500g + 1 free", two percentage bonuses and "330ML X24" are unclear.
+- A number is ignored if it has no unit or known noun, follows a word such as "No." or "Model", or is joined to the letters before it, as in B12 or Rice-500g. So are milligrams, nutrients and servings. Four digits before "bottles" or "x" are a name, as in Kronenbourg 1664.
+- The grammar's words are English. A point is always decimal. A comma is too, except in thousands of grams, milliliters or pieces, as in "1,500 g".
+- Equal unit prices share a rank, and the next is skipped: 1, 2, 2, 4. They're listed in the catalog's order.
+- A price is a plain number of dollars, in whole cents, and may be zero. One bad price, or a blank or repeated id, refuses the whole catalog, since a ranking with a product left out would mislead.
