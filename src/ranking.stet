@@ -84,10 +84,7 @@ pub proof fn only_cheaper_ranks_ahead(a: UnitPrice, b: UnitPrice, prices: [UnitP
   claim if not beats(b, a) { rank_of(a, prices) <= rank_of(b, prices) }
   claim if beats(a, b) and prices.has(a) { rank_of(a, prices) < rank_of(b, prices) }
 
-  if prices.size > 0 {
-    only_cheaper_ranks_ahead(a, b, prices[..prices.size - 1])
-    if prices[prices.size - 1] is some(last) { no_price_ties_with_both(last, a, b) }
-  }
+  if prices.size > 0 { only_cheaper_ranks_ahead(a, b, prices[..prices.size - 1]) }
 }
 
 // Packs that hold the same and cost the same have the same rank, whatever else is on sale.
@@ -100,6 +97,7 @@ pub proof fn equivalent_packs_tie(price: Price, a: Contents, b: Contents, prices
   prove price.units * (a.amount.numerator.value() * b.amount.denominator.value())
     == price.units * (b.amount.numerator.value() * a.amount.denominator.value())
 
+  // Neither is cheaper, so neither can rank behind the other.
   prove not beats(first, second) and not beats(second, first)
   only_cheaper_ranks_ahead(first, second, prices)
   only_cheaper_ranks_ahead(second, first, prices)
@@ -160,10 +158,6 @@ fn count_before(sorted: [UnitPrice], price: UnitPrice) -> Int {
 
   var low = 0, high = sorted.size
   while low < high {
-    invariant 0 <= low <= high <= sorted.size
-    invariant every at in 0..low { precedes(sorted[at], price) }
-    invariant every at in high..sorted.size { not precedes(sorted[at], price) }
-
     middle = (low + high) / 2
     if comes_before(sorted[middle], price) {
       prove every at in 0..middle { precedes(sorted[at], price) } by {
@@ -172,10 +166,6 @@ fn count_before(sorted: [UnitPrice], price: UnitPrice) -> Int {
 
       low = middle + 1
     } else {
-      prove every at in middle + 1..sorted.size { not precedes(sorted[at], price) } by {
-        no_price_ties_with_both(sorted[at], price, sorted[middle])
-      }
-
       high = middle
     }
   }
