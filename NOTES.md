@@ -4,6 +4,7 @@
 - **How long is the best value row?** SPEC.md doesn't say. It has the first three ranks of each measure, or `--top N`. Products that tie at its edge all get in, so it can be longer.
 - **Who ranked the old row?** The old Python module is taken to have done so, by floats, cutting the row at exactly N. So a product can gain a place just because it now ties.
 - **Is "Sausages 8 pack 454g" 454 g, or eight times that?** Sellers write it both ways, and a wrong guess would put it first in the row. It's called unclear, and gets no badge.
+- **What about a model number that looks just like a quantity,** as in "Acme 200G" or "Acme 57 Filters"? With no word such as "Model" before it, nothing in the title tells them apart, so it's read as a quantity. Rule 5 covers the rest.
 - **Which market is this?** Prices are dollars, and fluid ounces, pints, quarts and gallons are the US ones.
 
 ## Rules that must always hold
