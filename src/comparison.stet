@@ -1,6 +1,7 @@
 // Sets each product's new label beside its old one.
 import ./catalog { Product }
 import ./legacy { Legacy, OldLabel }
+import ./phrases
 import ./ranking { Place }
 import ./reading { Reading }
 import ./units { Price, UnitPrice }
@@ -16,6 +17,15 @@ pub fn compare(products: [Product]) -> List<Entry> {
   // other product is ranked under the measure that its title gave.
   claim if succeeds {
     every entry in result { is_ranked_as_read(entry.after.reading, entry.after.place) }
+  }
+
+  // Trash bags, diapers and the like are never ranked by weight or by volume.
+  claim if succeeds {
+    every entry in result {
+      if phrases.is_sold_by_piece(entry.title) and entry.after.place is some(place) {
+        place.measure == :pieces
+      }
+    }
   }
 
   var readings = List<Reading>(), unit_prices = List<UnitPrice?>()

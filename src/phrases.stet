@@ -24,6 +24,8 @@ pub data Phrases {
   has_percent_bonus: Bool = false,
 }
 
+pub fn is_sold_by_piece(title: Str) -> Bool { Cursor(title).has_piece_name() }
+
 pub fn find(title: Str) -> Phrases {
   var found = Phrases {}, cursor = Cursor(title), is_joined = false
   while not cursor.is_done() {

@@ -12,6 +12,10 @@ pub type Outcome = holds(Contents) | refused(Problem)
 pub data Reading { outcome: Outcome, spans: List<Span> }
 
 pub fn read_title(title: Str) -> Reading {
+  claim if phrases.is_sold_by_piece(title) and result.outcome is :holds(contents) {
+    contents.measure == :pieces
+  }
+
   found = phrases.find(title)
   quantity = checked_quantity(found) catch problem {
     return Reading { outcome: :refused(problem), spans: found.spans }

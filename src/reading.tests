@@ -13,6 +13,14 @@ fn problem(title: Str) -> Problem? {
   if read_title(title).outcome is :refused(found) { found } else { none }
 }
 
+// The quantity or the problem, as `labels` prints it.
+fn answer(title: Str) -> Text {
+  match read_title(title).outcome {
+    :holds(contents) => contents.text()
+    :refused(found) => found.message
+  }
+}
+
 fn marked(title: Str) -> Text { highlight.marked(title, read_title(title).spans) }
 
 test "plain sizes" {
@@ -308,3 +316,67 @@ expect holds("Rice 5 lb. 4 oz.", Unit.ounce.quantity(whole(84)))
 expect holds("Gouda 48+500g", grams(500))
 expect problem("COLA 330ML X24") == :unclear
 expect problem("500g + 10% free + 10% free") == :unclear
+
+const piece_names: [Str] = [
+  "trash bags", "garbage bags", "bin bags", "bin liners", "freezer bags", "storage bags",
+  "sandwich bags", "paper cups", "plastic cups", "diapers", "nappies",
+]
+
+test "a name is found anywhere, in either case" {
+  name = each(piece_names)
+  written = each("{name}", name.upper_ascii(), name.replace(" ", " \u{a0}"))
+  expect phrases.is_sold_by_piece(
+    each(
+      "{written}",
+      "Eco-{written}!",
+      "50L ({written})",
+      "Acme {written}-50L",
+      "Model {written} 5",
+    )
+  )
+}
+
+test "a name is only found as whole words" {
+  expect not phrases.is_sold_by_piece(
+    each("", "Cabin Bags", "Paper Cupsets", "Trash Bag", "Diaper Cream", "Diapers2", "Paper, Cups")
+  )
+}
+
+const capacities: [Str] = [
+  "13 Gallon", "13-Gallon", "50L", "16 fl. oz", "½ pint", "5 lb 8 oz", "9-14kg", "9kg-14kg",
+  "9 - 14 kg", "22 to 37 lbs", "30/50L", "up to 37 lbs", "35 lbs and up", "13 gal (30 L)",
+  "50L 20kg", "30L + 50L", "total 50L", "50L each", "240g drained", "50L free",
+]
+
+const wordings: [Str] = [
+  "NAME SIZE",
+  "NAME SIZE, 40 Pack",
+  "NAME SIZE 40 ct",
+  "SIZE NAME (Pack of 40)",
+  "NAME 40 Count SIZE",
+  "NAME Pack of 40 - SIZE",
+  "40 NAME, SIZE",
+  "40 x SIZE NAME",
+  "NAME SIZE x 40",
+  "NAME SIZE X40",
+  "2 x SIZE NAME, 40 ct",
+  "40 x SIZE NAME (Pack of 2)",
+  "NAME 40 ct (Pack of 2) SIZE",
+  "NAME 40 ct, SIZE, 50 ct",
+  "NAME 40 ct (SIZE) + 25% free",
+  "NAME SIZE, 40 ct + 10 free",
+  "Size 4 NAME (SIZE)",
+]
+
+test "a capacity never changes the count, and is never highlighted" {
+  wording = each(wordings).replace("NAME", each(piece_names))
+  (before, some(after)) = wording.cut_text("SIZE") else panic("each wording has a size")
+  expected = answer(before + after)
+  for capacity in capacities {
+    title = "{before}{capacity}{after}"
+    expect (title, answer(title)) == (title, expected)
+    for span in read_title(title).spans {
+      expect span.end <= before.size or before.size + capacity.size <= span.start
+    }
+  }
+}

@@ -7,6 +7,8 @@ pub type Cursor { tokens: List<Token>, pub readonly at: Int = 0 }
 
 pub fn Cursor.new(title: Str) -> Cursor { Cursor { tokens: tokens.split(title) } }
 
+pub fn Cursor.has_piece_name(self) -> Bool { tokens.has_piece_name(@tokens) }
+
 pub fn Cursor.is_done(self) -> Bool { @at >= @tokens.size }
 pub fn Cursor.skip(edit self) { @at += 1 }
 

@@ -3,6 +3,7 @@ import big { Nat }
 import unicode
 import ./fraction { Fraction, ratio }
 import ./highlight { Span }
+import ./piece_goods
 import ./units { Unit }
 
 // A code has digits that aren't a number, as in B12, WD-40 or 1.2.3.
@@ -56,6 +57,8 @@ fn Lexer.read_token(edit self) {
     @push(@read_number(), start)
   } else if unicode.is_letter(char) {
     @push(@read_word(), start)
+  } else if @has_hyphen_and_digit() and @is_at_end_of_name() {
+    @push(@read_code(), start)
   } else {
     @at += 1
     @push(:symbol, start)
@@ -156,8 +159,29 @@ fn Lexer.read_word(edit self) -> Kind {
   }
 
   if not @char().is_digit() and not @has_hyphen_and_digit() { return :word }
+
+  // The name in "Bin Liners-50L" is still whole words, so only the rest is a code.
+  if @has_hyphen_and_digit() and ends_name(@tokens, word) { :word } else { @read_code() }
+}
+
+fn Lexer.read_code(edit self) -> Kind {
   while is_alphanumeric(@char()) or @has_hyphen_and_digit() or @has_separator() { @at += 1 }
   :code
+}
+
+fn Lexer.is_at_end_of_name(self) -> Bool {
+  last = @tokens.last() else return false
+  last.span.end == @offset() and ends_name(@tokens[..@tokens.size - 1], last.text)
+}
+
+// Whether `word` ends the name of a product that's sold by the piece.
+fn ends_name(before: [Token], word: Str) -> Bool {
+  piece_goods.is_name(word)
+    or (before.last() is some(last) and piece_goods.is_two_word_name(last.text, word))
+}
+
+pub fn has_piece_name(tokens: [Token]) -> Bool {
+  any at, token in tokens { ends_name(tokens[..at], token.text) }
 }
 
 fn Lexer.has_hyphen_and_digit(self) -> Bool { @char() is '-' | '‑' | '–' and @char(1).is_digit() }
