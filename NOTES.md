@@ -15,12 +15,14 @@
 5. A model number is never taken for a quantity.
 6. Prices look just as they did, because the old Python module formats every one.
 7. Every product that gains or loses its place in the row is reported, and no other.
+8. A product with one of the names that README.md lists as sold by the piece is never ranked by weight or by volume.
 
 ## Other rules
 - A size may be given in both metric and US units, if they're within 2% of each other. The metric one is used, so "1 lb (454 g)" ties with "454 g" and not with "1 lb". Two sizes in one system have to be equal.
 - A range, a weight beside a volume, and a bundle such as "Oil 250ml + Vinegar 250ml" all conflict. A plain "oz" is always a weight.
 - A weight beside a number of pieces, as in "80 tea bags 250g", is that of them all, unless it says "each". A volume beside "6 pack" is that of each. A weight beside "6 pack", or a volume beside pieces, is unclear, and isn't ranked.
 - "Pack of 4" or "x 4" after everything else, or "4 x" at the very start, multiplies the rest, even a multipack, unless it repeats that multipack's count.
+- Where a product is sold by the piece, the "20 x" of "Bin Liners 20 x 50L" counts as "20 pack" does. "Size: 4" and "Size 4-5" before its name are size numbers. "40 Large Trash Bags" and "40 13-Gallon Trash Bags" have no count, since the number isn't straight before the name.
 - A drained weight in a multipack is each can's if it fits in one can, and otherwise the whole pack's. One that's above the net weight conflicts.
 - "500g + 1 free", two percentage bonuses and "330ML X24" are unclear.
 - A number is ignored if it has no unit or known noun, follows a word such as "No." or "Model", or is joined to the letters before it, as in B12 or Rice-500g. So are milligrams, nutrients and servings. Four digits before "bottles" or "x" are a name, as in Kronenbourg 1664.

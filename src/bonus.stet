@@ -22,12 +22,24 @@ pub fn added(edit cursor: Cursor) -> Bonus? {
     }
   }
 
+  if cursor.attempt(free_copies) is some(copies) { return :items(copies) }
   number = try cursor.number()
   if cursor.accept(["%"]) {
     return if grammar.bonus_words(edit cursor) { :share(number.over(whole(100))) } else { none }
   }
 
   if number.is_whole() and free_items(edit cursor) { :items(number) } else { none }
+}
+
+// The "5 x" of "Bin Liners 20 x 50L + 5 x 50L free"
+fn free_copies(edit cursor: Cursor) -> Fraction? {
+  copies = try grammar.copies_of_capacity(edit cursor)
+  is_free = cursor.would_match((edit next) => {
+    next.skip()  // the capacity
+    grammar.bonus_words(edit next)
+  })
+
+  if is_free { copies } else { none }
 }
 
 // "free", "rolls free", "free cans"
@@ -38,7 +50,7 @@ fn free_items(edit cursor: Cursor) -> Bool {
     return true
   }
 
-  if grammar.is_noun(cursor.peek()) { cursor.skip() }
+  if not cursor.matches(grammar.piece_name) and grammar.is_noun(cursor.peek()) { cursor.skip() }
   grammar.bonus_words(edit cursor)
 }
 

@@ -32,6 +32,11 @@ pub fn compare(products: [Product]) -> List<Entry> {
   for at, product in products {
     invariant readings.size == at and unit_prices.size == at
     invariant every done in 0..at { is_priced_as_read(readings[done], unit_prices[done]) }
+    invariant every done in 0..at {
+      if phrases.is_sold_by_piece(products[done].title) and unit_prices[done] is some(known) {
+        known.measure == :pieces
+      }
+    }
 
     found = reading.read_title(product.title)
     unit_prices.push(unit_price(product.price, found))

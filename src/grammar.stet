@@ -3,6 +3,7 @@
 import ./agreement { Total }
 import ./fraction { Fraction, whole }
 import ./highlight { Span }
+import ./piece_goods
 import ./token_cursor { Cursor }
 import ./tokens
 import ./units { Quantity, Unit }
@@ -45,7 +46,7 @@ fn model_number(edit cursor: Cursor) -> Bool {
   if cursor.sees(["model"], -1) and cursor.sees_word() and cursor.peek().size <= 3 { cursor.skip() }
   cursor.skip_all([".", ":"])
   if cursor.number() is none { return false }
-  while cursor.sees(["-", "/"]) and cursor.is_attached() and cursor.is_attached(1) {
+  while cursor.sees(["-", "/"]) and cursor.is_unspaced() {
     cursor.skip()
     _ = cursor.number()
   }
@@ -71,7 +72,22 @@ pub fn count_or_model(edit cursor: Cursor) -> Bool {
 // "Size 4" names a model, but "Family Size 12 Pack" and "Size 500g" don't.
 fn size_number(edit cursor: Cursor) -> Bool {
   if cursor.sees(["family", "party", "king", "fun", "snack", "value", "full"], -1) { return false }
-  cursor.accept(["size"]) and cursor.number() is not none and unit(edit cursor) is none
+  cursor.matches(size_before_name)
+    or (cursor.accept(["size"]) and cursor.number() is not none and unit(edit cursor) is none)
+}
+
+// "Size: 4 Nappies" or "Sizes 4-5 Diapers", whose last number would otherwise be a count.
+fn size_before_name(edit cursor: Cursor) -> Bool {
+  if not cursor.accept(["size", "sizes"]) { return false }
+  cursor.skip_all([":", "-"])
+  if cursor.number() is none { return false }
+
+  // A spaced dash ends the size, as in "Size 4 - 44 Nappies".
+  if cursor.accept(["to", "or"]) or (cursor.is_unspaced() and cursor.accept(["-", "/"])) {
+    _ = cursor.number()
+  }
+
+  piece_name(edit cursor)
 }
 
 // "20g protein" or "30g per serving", but not "60g protein bar"
@@ -95,12 +111,30 @@ pub fn range(edit cursor: Cursor) -> Bool {
     and (cursor.attempt(amount) is not none or count(edit cursor) is not none)
 }
 
+// A size or a range of sizes, in the title of a product that's sold by the piece: "13 Gallon",
+// "9-14kg".
+pub fn capacity(edit cursor: Cursor) -> Bool {
+  _ = cursor.matches(lower_end)
+  amount(edit cursor) is not none
+}
+
+// The "9-" of "9-14kg", or "9 to". A spaced dash or a slash may only end a count, as in "Pack of
+// 20 - 50L", but not after a multiplier, as in "20 x 30/50L".
+fn lower_end(edit cursor: Cursor) -> Bool {
+  is_multiplied = cursor.sees(["x"], -1) and cursor.peek_number(-2) is not none
+  low = cursor.number() else return false
+  has_link = cursor.accept(["to"])
+    or (cursor.is_unspaced() and cursor.accept(["-"]))
+    or (is_multiplied and cursor.accept(["-", "/", "or"]))
+  has_link and cursor.peek_number() is some(high) and low.is_below(high)
+}
+
 // "free", "extra free". With a word after them they describe a product, as in "extra virgin" and
 // "free range".
 pub fn bonus_words(edit cursor: Cursor) -> Bool {
   start = cursor.at
   cursor.skip_all(["extra", "free", "bonus", "gratis"])
-  is_hyphenated = cursor.sees(["-"]) and cursor.is_attached() and cursor.is_attached(1)
+  is_hyphenated = cursor.sees(["-"]) and cursor.is_unspaced()
   cursor.at > start and not is_hyphenated and (not cursor.sees_word() or cursor.sees(["x"]))
 }
 
@@ -315,6 +349,18 @@ fn piece_noun(edit cursor: Cursor) -> Bool {
   cursor.accept(piece_nouns)
 }
 
+// "nappies", "trash bags"
+pub fn piece_name(edit cursor: Cursor) -> Bool {
+  if piece_goods.is_two_word_name(cursor.peek(), cursor.peek(1)) {
+    cursor.skip()
+  } else if not piece_goods.is_name(cursor.peek()) {
+    return false
+  }
+
+  cursor.skip()
+  true
+}
+
 pub type CountKind =
   | pieces  // "12 ct", "12 large eggs", "2 dozen", "4 x 80 wipes"
   | packs   // "6 pack", "12 cans", "twin pack", "box of 12"
@@ -330,17 +376,33 @@ pub fn count(edit cursor: Cursor) -> Count? {
 
   if cursor.attempt(packs) is some(number) { return Count { number, kind: :packs } }
   if cursor.attempt(suffix) is some(number) { return Count { number, kind: :suffix } }
-  Count { number: try prefix(edit cursor), kind: :prefix }
+  if cursor.attempt(prefix) is some(number) { return Count { number, kind: :prefix } }
+  Count { number: try copies_of_capacity(edit cursor), kind: :packs }
+}
+
+// The "20 x" of "Bin Liners 20 x 50L", once the capacity is masked.
+pub fn copies_of_capacity(edit cursor: Cursor) -> Fraction? {
+  copies = try multipliers(edit cursor)
+  if cursor.sees_masked() { copies } else { none }
 }
 
 fn pieces(edit cursor: Cursor) -> Fraction? {
   copies = multipliers(edit cursor)
   if copies is not none and cursor.matches(piece_noun) { return copies }  // "12 x eggs"
 
+  // "44 x 9-14kg Diapers"
+  if copies is not none and cursor.would_match(noun_after_capacity) { return copies }
+
   // "80 wipes x 4" and "4 packs of 80" have had their noun already.
   had_noun = copies is not none and cursor.peek_number(-2) is none
   number = try whole_number(edit cursor)
-  if cursor.matches(piece_noun) or had_noun { number.times(copies else whole(1)) } else { none }
+  has_noun = cursor.matches(piece_noun) or cursor.matches(piece_name)
+  if has_noun or had_noun { number.times(copies else whole(1)) } else { none }
+}
+
+fn noun_after_capacity(edit cursor: Cursor) -> Bool {
+  while cursor.sees_masked() or cursor.sees(["-"]) { cursor.skip() }
+  piece_noun(edit cursor)
 }
 
 fn packs(edit cursor: Cursor) -> Fraction? {

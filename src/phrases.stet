@@ -15,6 +15,7 @@ pub table Problem | message: Str {
 }
 
 pub data Phrases {
+  is_sold_by_piece: Bool,
   sizes: List<PackSize> = [],
   drained: List<PackSize> = [],
   counts: List<Count> = [],
@@ -24,11 +25,21 @@ pub data Phrases {
   has_percent_bonus: Bool = false,
 }
 
+pub spec fn Phrases.has_no_size(self) -> Bool { @sizes.is_empty() and @drained.is_empty() }
+
 pub fn is_sold_by_piece(title: Str) -> Bool { Cursor(title).has_piece_name() }
 
 pub fn find(title: Str) -> Phrases {
-  var found = Phrases {}, cursor = Cursor(title), is_joined = false
+  claim if is_sold_by_piece(title) { result.has_no_size() }
+
+  var cursor = Cursor(title)
+  has_name = cursor.has_piece_name()
+  if has_name { cursor.mask_all(grammar.capacity) }
+
+  var found = Phrases { is_sold_by_piece: has_name }, is_joined = false
   while not cursor.is_done() {
+    invariant if has_name { found.is_sold_by_piece and found.has_no_size() }
+
     start = cursor.at
     if cursor.matches(grammar.aside) { continue }
 
@@ -46,6 +57,10 @@ pub fn find(title: Str) -> Phrases {
 
 // `is_joined` says that a word such as "and" has come since the last phrase.
 fn Phrases.read_phrase(edit self, edit cursor: Cursor, is_joined: Bool) -> Bool {
+  claim if old @is_sold_by_piece and (old self).has_no_size() {
+    @is_sold_by_piece and @has_no_size()
+  }
+
   if cursor.matches(grammar.range) {
     @problem = :conflicting
   } else if cursor.matches(grammar.count_or_model) {
@@ -54,10 +69,10 @@ fn Phrases.read_phrase(edit self, edit cursor: Cursor, is_joined: Bool) -> Bool 
     @add_bonus(added)
   } else if cursor.attempt(bonus.included) is some(quantity) {
     @included.push(quantity)
-  } else if cursor.attempt(grammar.drained_weight) is some(size) {
+  } else if not @is_sold_by_piece and cursor.attempt(grammar.drained_weight) is some(size) {
     @demote_suffix()
     @drained.push(size)
-  } else if cursor.attempt(grammar.pack_size) is some(size) {
+  } else if not @is_sold_by_piece and cursor.attempt(grammar.pack_size) is some(size) {
     @add_size(size, is_joined)
   } else if cursor.attempt(grammar.count) is some(count) {
     @add_count(count)

@@ -342,10 +342,28 @@ test "a name is only found as whole words" {
   )
 }
 
-const capacities: [Str] = [
-  "13 Gallon", "13-Gallon", "50L", "16 fl. oz", "½ pint", "5 lb 8 oz", "9-14kg", "9kg-14kg",
-  "9 - 14 kg", "22 to 37 lbs", "30/50L", "up to 37 lbs", "35 lbs and up", "13 gal (30 L)",
-  "50L 20kg", "30L + 50L", "total 50L", "50L each", "240g drained", "50L free",
+// Each phrase comes with the words that are left when its weights and volumes are taken out.
+const capacities: [(Str, Str)] = [
+  ("13 Gallon", ""),
+  ("13-Gallon", ""),
+  ("50L", ""),
+  ("16 fl. oz", ""),
+  ("½ pint", ""),
+  ("5 lb 8 oz", ""),
+  ("9-14kg", ""),
+  ("9kg-14kg", ""),
+  ("9 - 14 kg", ""),
+  ("22 to 37 lbs", ""),
+  ("30/50L", ""),
+  ("50L 20kg", ""),
+  ("up to 37 lbs", "up to"),
+  ("35 lbs and up", "and up"),
+  ("13 gal (30 L)", "()"),
+  ("30L + 50L", "+"),
+  ("total 50L", "total"),
+  ("50L each", "each"),
+  ("240g drained", "drained"),
+  ("50L free", ""),
 ]
 
 const wordings: [Str] = [
@@ -371,12 +389,65 @@ const wordings: [Str] = [
 test "a capacity never changes the count, and is never highlighted" {
   wording = each(wordings).replace("NAME", each(piece_names))
   (before, some(after)) = wording.cut_text("SIZE") else panic("each wording has a size")
-  expected = answer(before + after)
-  for capacity in capacities {
+  for (capacity, rest) in capacities {
     title = "{before}{capacity}{after}"
-    expect (title, answer(title)) == (title, expected)
+    expect (title, answer(title)) == (title, answer("{before}{rest}{after}"))
     for span in read_title(title).spans {
       expect span.end <= before.size or before.size + capacity.size <= span.start
     }
   }
 }
+
+test "counts of products that are sold by the piece" {
+  title = each(
+    "40 x 13 Gallon Trash Bags",
+    "Bin Liners 50L x 40",
+    "Bin Liners 50Lx40",
+    "Bin Liners 40 x 50L",
+    "Bin Liners 40 x 30/50L",
+    "Bin Liners 2 x 20 x 50L",
+    "Bin Liners 20 x 50L (Pack of 2)",
+    "Bin Liners 30 x 50L + 10 x 50L free",
+    "50L 40 x Bin Liners",
+    "40 Bin Liners-50L",
+    "40 Paper Cups x 8-oz",
+    "40 Pack of 8-13 Gallon Trash Bags",
+    "Trash Bags Size 13 Gallon 40 Count",
+    "2 rolls of 20 Bin Bags",
+    "2 x 20 Nappies",
+    "20 Nappies x 2",
+    "36 Nappies + 4 Nappies free",
+    "Nappies Size 4 9-14kg x 40",
+    "Size 4 - 40 Nappies",
+    "Family Size 40 Freezer Bags",
+  )
+
+  expect holds(title, pieces(40))
+}
+
+test "a model or size number doesn't count the name after it" {
+  number = each(
+    "Model 200",
+    "No. 5",
+    "#10",
+    "XR-200",
+    "Size 4",
+    "Size: 4",
+    "Size 4+",
+    "Size 4-5",
+    "Size 4/5",
+    "Sizes 4 to 5",
+    "Acme 4 9-14kg",
+  )
+  name = each("Nappies", "Diapers", "Bin Liners")
+  expect problem("{number} {name}") == :missing
+  expect holds("{number} {name}, 40 ct", pieces(40))
+}
+
+test "counts that disagree still conflict" {
+  expect problem(each("44 Nappies, 40 ct", "Bin Liners 20 x 50L, 30 Pack", "40-44 Nappies"))
+    == :conflicting
+}
+
+expect marked("Bin Liners 20 x 50L") == "Bin Liners «20 x» 50L"
+expect holds("Kitchen Bin 50L", ml(50_000))

@@ -21,6 +21,10 @@ pub fn Cursor.sees(self, choices: [Str], ahead: Int = 0) -> Bool { choices.has(@
 
 pub fn Cursor.sees_word(self) -> Bool { @tokens.get(@at) is some(token) and token.kind is :word }
 
+pub fn Cursor.sees_masked(self) -> Bool {
+  @tokens.get(@at) is some(token) and token.kind is :masked
+}
+
 pub fn Cursor.peek_number(self, ahead: Int = 0) -> Fraction? {
   if (try @tokens.get(@at + ahead)).kind is :number(value) { value } else { none }
 }
@@ -31,6 +35,9 @@ pub fn Cursor.is_attached(self, ahead: Int = 0) -> Bool {
     and @tokens.get(@at + ahead - 1) is some(previous)
     and previous.span.end == token.span.start
 }
+
+// Whether the next token has no space on either side, like the dash of "9-14".
+pub fn Cursor.is_unspaced(self) -> Bool { @is_attached() and @is_attached(1) }
 
 // Moves past the next token if it's one of `choices`.
 pub fn Cursor.accept(edit self, choices: [Str]) -> Bool {
@@ -77,4 +84,22 @@ pub fn Cursor.would_match(edit self, rule: fn(edit Cursor) -> Bool) -> Bool {
 // The text from the token at `start` to the last one that was read.
 pub fn Cursor.span_from(self, start: Int) -> Span {
   Span { start: @tokens[start].span.start, end: @tokens[@at - 1].span.end }
+}
+
+// Hides each phrase that `rule` matches, and goes back to the start. One that follows other tokens
+// leaves a masked token, so that its neighbors aren't read as one phrase.
+pub fn Cursor.mask_all(edit self, rule: fn(edit Cursor) -> Bool) {
+  var kept = List<Token>()
+  while not @is_done() {
+    start = @at
+    if not @matches(rule) {
+      kept.push(@tokens[@at])
+      @at += 1
+    } else if not kept.is_empty() {
+      kept.push(Token { kind: :masked, text: "", span: @span_from(start) })
+    }
+  }
+
+  @tokens = kept
+  @at = 0
 }

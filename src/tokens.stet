@@ -6,8 +6,9 @@ import ./highlight { Span }
 import ./piece_goods
 import ./units { Unit }
 
-// A code has digits that aren't a number, as in B12, WD-40 or 1.2.3.
-pub type Kind = number(Fraction) | word | code | symbol
+// A code has digits that aren't a number, as in B12, WD-40 or 1.2.3. A masked token has no text,
+// and stands for a phrase that's hidden from the grammar.
+pub type Kind = number(Fraction) | word | code | symbol | masked
 
 // `text` is in lower case, with "x" for any times sign and "-" for any dash.
 pub data Token { kind: Kind, text: Text, span: Span }

@@ -5,7 +5,7 @@ fn shown(title: Str) -> Text {
   texts = split(title).map(token => match token.kind {
     :number(_) => "#{token.text}"
     :code => "@{token.text}"
-    :word | :symbol => "{token.text}"
+    :word | :symbol | :masked => "{token.text}"
   })
 
   texts.join(" ")
