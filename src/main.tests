@@ -175,3 +175,17 @@ test "trash bags leave the row by volume" with scenarios {
                  now  #1  $0.20 each  Trash Bags 13 Gallon, «40 Pack»
     """)
 }
+
+test "an upper limit isn't ranked as a weight" with scenarios {
+  rows = ["chews,Chews for Dogs up to 25 lb (Pack of 30),12.00", "rice,Rice 1kg,3.20"]
+
+  expect_output("rank -", rows, """
+    By weight
+    RANK  BADGE       UNIT PRICE  PRICE  ID    TITLE
+       1  best value    $3.20/kg  $3.20  rice  Rice «1kg»
+
+    Not ranked
+    WHY           PRICE  ID     TITLE
+    conflicting  $12.00  chews  Chews for Dogs up to «25 lb» («Pack of 30»)
+    """)
+}
