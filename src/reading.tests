@@ -451,3 +451,35 @@ test "counts that disagree still conflict" {
 
 expect marked("Bin Liners 20 x 50L") == "Bin Liners «20 x» 50L"
 expect holds("Kitchen Bin 50L", ml(50_000))
+
+test "any size after \"up to\" conflicts, and is highlighted as it is without those words" {
+  size = each("2 lb", "1 lb 8 oz", "240g", "0.5 kg", "12-ounce", "16 fl. oz", "½ pint", "2 x 100g")
+  title = each(
+    "LIMIT {size}",
+    "Chews LIMIT {size} (Pack of 30)",
+    "30 x Chews (LIMIT {size})",
+    "Chews 30 ct, LIMIT {size} each",
+    "Chews 8 pack LIMIT {size}",
+    "Chews LIMIT {size} x 4",
+    "Chews {size}, LIMIT {size}",
+    "Beans 5kg (LIMIT {size} drained)",
+    "Coffee 5kg (LIMIT {size} free)",
+    "Coffee 5kg + LIMIT {size} free",
+  )
+
+  limit = each("up to", "Up To", "UP  TO")
+  expect problem(title.replace("LIMIT", limit)) == :conflicting
+  expect marked(title.replace("LIMIT", limit)) == marked(title).replace("LIMIT", limit)
+}
+
+test "\"up to\" before anything else is no range" {
+  expect holds(
+    each(
+      "Coffee 500g, up to 60 cups",
+      "Up to 20% off 500g",
+      "Ready to 500g",
+      "500g, up to 20g protein",
+    ),
+    grams(500),
+  )
+}
