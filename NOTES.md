@@ -19,7 +19,7 @@
 
 ## Other rules
 - A size may be given in both metric and US units, if they're within 2% of each other. The metric one is used, so "1 lb (454 g)" ties with "454 g" and not with "1 lb". Two sizes in one system have to be equal.
-- A range, a weight beside a volume, and a bundle such as "Oil 250ml + Vinegar 250ml" all conflict. A plain "oz" is always a weight.
+- A range, a weight beside a volume, and a bundle such as "Oil 250ml + Vinegar 250ml" all conflict. A size straight after "up to" is a range, even a multipack's, unless the product is sold by the piece. A plain "oz" is always a weight.
 - A weight beside a number of pieces, as in "80 tea bags 250g", is that of them all, unless it says "each". A volume beside "6 pack" is that of each. A weight beside "6 pack", or a volume beside pieces, is unclear, and isn't ranked.
 - "Pack of 4" or "x 4" after everything else, or "4 x" at the very start, multiplies the rest, even a multipack, unless it repeats that multipack's count.
 - Where a product is sold by the piece, the "20 x" of "Bin Liners 20 x 50L" counts as "20 pack" does. "Size: 4" and "Size 4-5" before its name are size numbers. "40 Large Trash Bags" and "40 13-Gallon Trash Bags" have no count, since the number isn't straight before the name.

@@ -111,6 +111,11 @@ pub fn range(edit cursor: Cursor) -> Bool {
     and (cursor.attempt(amount) is not none or count(edit cursor) is not none)
 }
 
+// Whether a size comes next, straight after "up to".
+pub fn upper_limit(edit cursor: Cursor) -> Bool {
+  cursor.sees(["up"], -2) and cursor.sees(["to"], -1) and starts_size(edit cursor)
+}
+
 // A size or a range of sizes, in the title of a product that's sold by the piece: "13 Gallon",
 // "9-14kg".
 pub fn capacity(edit cursor: Cursor) -> Bool {

@@ -23,6 +23,7 @@ pub data Phrases {
   problem: Problem? = none,       // one that shows in the wording, before any numbers are compared
   spans: List<Span> = [],
   has_percent_bonus: Bool = false,
+  has_upper_limit: Bool = false,
 }
 
 pub spec fn Phrases.has_no_size(self) -> Bool { @sizes.is_empty() and @drained.is_empty() }
@@ -42,6 +43,7 @@ pub fn find(title: Str) -> Phrases {
 
     start = cursor.at
     if cursor.matches(grammar.aside) { continue }
+    if cursor.would_match(grammar.upper_limit) { found.has_upper_limit = true }
 
     if found.read_phrase(edit cursor, is_joined) {
       found.spans.push(cursor.span_from(start))

@@ -17,6 +17,13 @@ pub fn read_title(title: Str) -> Reading {
   }
 
   found = phrases.find(title)
+  stated = read_phrases(found)
+
+  // "Up to 25 lb" is a range, whose words are those behind its upper end.
+  if found.has_upper_limit { Reading { ..stated, outcome: :refused(:conflicting) } } else { stated }
+}
+
+fn read_phrases(found: Phrases) -> Reading {
   quantity = checked_quantity(found) catch problem {
     return Reading { outcome: :refused(problem), spans: found.spans }
   }
