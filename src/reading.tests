@@ -483,3 +483,77 @@ test "\"up to\" before anything else is no range" {
     grams(500),
   )
 }
+
+const nutrient_phrases: [Str] = [
+  "3g net carbs",
+  "0g Sugar",
+  "99.9 grams of added sugars",
+  "2.5g Total Fat",
+  "120g protein",
+  "1 oz fibre",
+  "20-25g protein",
+  "up to 20g protein",
+  "with 1g sugar",
+  "<1g fat",
+  "4g fat each",
+  "5g fiber per bar",
+  "3g fat per 100g",
+  "30g per serving",
+  "20g protein, 1g sugar & 2g fat",
+]
+
+const foods: [Str] = [
+  "Bananas",
+  "Bar 60g",
+  "60g Protein Bar",
+  "Mints 50g Sugar Free",
+  "Bars , 12 Count",
+  "12 Large Eggs",
+  "6 x Cola 330ml",
+  "Cola 6 x 330ml",
+  "Cola 330ml x 6",
+  "COLA 330ML X24",
+  "Soda 12 fl oz 12 pack",
+  "Bars 60g ( Pack of 12 )",
+  "12 Bars 60g each",
+  "12 pack 720g total",
+  "Bars 12 x 60g (720g)",
+  "Coffee 500g + 100g free",
+  "Coffee 600g 20% extra free",
+  "Beans 400g , 240g drained",
+  "Ham 1 lb 8 oz",
+  "Spaghetti No. 5 500g",
+  "100 x 4g Sugar",
+  "Chews up to 25 lb",
+  "Oil 250ml + Vinegar 250ml",
+  "Pasta 300g with 300g sauce",
+  "44 Nappies 9 kg",
+]
+
+test "a nutrient in brackets never changes the quantity, wherever it's put" {
+  food = each(foods)
+  words = food.words().list()
+  for nutrient in nutrient_phrases {
+    for at in 0..=words.size {
+      title = "{words[..at].join(" ")} ({nutrient}) {words[at..].join(" ")}"
+      expect (title, answer(title)) == (title, answer(food))
+      expect read_title(title).spans.all(span => not title[span.start..span.end].contains(nutrient))
+    }
+  }
+}
+
+test "a nutrient at either end never changes the quantity" {
+  food = each(foods)
+  for nutrient in nutrient_phrases {
+    for title in [
+      "{food} {nutrient}",
+      "{food}, {nutrient}",
+      "{food} - {nutrient}",
+      "{nutrient}, {food}",
+      "{nutrient} - {food}",
+      "[{nutrient}] {food}",
+    ] {
+      expect (title, answer(title)) == (title, answer(food))
+    }
+  }
+}
