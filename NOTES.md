@@ -5,6 +5,8 @@
 - **Who ranked the old row?** The old Python module is taken to have done so, by floats, cutting the row at exactly N. So a product can gain a place just because it now ties.
 - **Is "Sausages 8 pack 454g" 454 g, or eight times that?** Sellers write it both ways, and a wrong guess would put it first in the row. It's called unclear, and gets no badge.
 - **What about a model number that looks just like a quantity,** as in "Acme 200G" or "Acme 57 Filters"? With no word such as "Model" before it, nothing in the title tells them apart, so it's read as a quantity. Rule 5 covers the rest.
+- **Is an amount still a nutrient if a word follows its name?** "0g Sugar Yogurt 150g" and "Bars 1g Sugar x 12" look just like "60g Protein Bar" and "4g Sugar x 100". So with any word after it but "per", "each" or the start of another nutrient, it's read as a size, as protein always was, and rule 9 doesn't cover it. A comma or brackets settle it.
+- **Should the names that are sold by the piece cover other spellings?** "Trash Bag", "Trash-Bags" and "Diaper" don't match today.
 - **Which market is this?** Prices are dollars, and fluid ounces, pints, quarts and gallons are the US ones.
 
 ## Rules that must always hold
@@ -16,6 +18,7 @@
 6. Prices look just as they did, because the old Python module formats every one.
 7. Every product that gains or loses its place in the row is reported, and no other.
 8. A product with one of the names that README.md lists as sold by the piece is never ranked by weight or by volume.
+9. Adding a nutrient to a title, as in "(3g net carbs)", never changes its new unit price.
 
 ## Other rules
 - A size may be given in both metric and US units, if they're within 2% of each other. The metric one is used, so "1 lb (454 g)" ties with "454 g" and not with "1 lb". Two sizes in one system have to be equal.
@@ -26,6 +29,8 @@
 - A drained weight in a multipack is each can's if it fits in one can, and otherwise the whole pack's. One that's above the net weight conflicts.
 - "500g + 1 free", two percentage bonuses and "330ML X24" are unclear.
 - A number is ignored if it has no unit or known noun, follows a word such as "No." or "Model", or is joined to the letters before it, as in B12 or Rice-500g. So are milligrams, nutrients and servings. Four digits before "bottles" or "x" are a name, as in Kronenbourg 1664.
+- A nutrient is an amount before "protein", "fiber", "fibre" or "carbs", or one under 100 g, written in grams, before "sugar", "sugars" or "fat". "Added", "net" or "total" may come before the name. A multipack's size, as in "100 x 4g Sugar", isn't a nutrient, and nor is "50g Sugar-Free".
+- A nutrient's range or limit, as in "20-25g protein" or "up to 20g protein", is ignored with it, and doesn't conflict. Pounds and ounces are one amount, so all of "2 lb 4 oz Protein" is ignored.
 - The grammar's words are English. A point is always decimal. A comma is too, except in thousands of grams, milliliters or pieces, as in "1,500 g".
 - Equal unit prices share a rank, and the next is skipped: 1, 2, 2, 4. They're listed in the catalog's order.
 - A price is a plain number of dollars, in whole cents, and may be zero. One bad price, or a blank or repeated id, refuses the whole catalog, since a ranking with a product left out would mislead.

@@ -51,15 +51,30 @@ test "equivalent packs tie across units" {
 const fragments: [Str] = [
   " ", " ", " ", "0", "1", "6", "500", "½", ".", ",", "/", "-", "+", "%", "(", ")", "x", "×", "X",
   "g", "oz", "lb", "ml", "é", "İ", " 400g", " pack", " of ", " ct", " free", " drained", " each",
-  " total", " dozen", " model ", " cans",
+  " total", " dozen", " model ", " cans", " 3g fat", " (3g net carbs) ", " protein", " per ",
+  " up to ", " size ", " nappies", " bin liners",
 ]
 
+fn jumble(picks: [u8]) -> Text {
+  picks.map(pick => fragments[Int(pick) % fragments.size]).join("")
+}
+
 test "any jumble of the grammar's words gets a label" (picks: List<u8>) {
-  title = picks.map(pick => fragments[Int(pick) % fragments.size]).join("")
+  title = jumble(picks)
   entry = compare([product(title, 1)])[0]
   expect (entry.after.unit_price is none) == (entry.after.place is none)
   expect entry.after.place is none or not entry.after.reading.spans.is_empty()
   for spans in [entry.before.spans, entry.after.reading.spans] {
     expect highlight.marked(title, spans).replace("«", "").replace("»", "") == title
+  }
+}
+
+test "a nutrient doesn't change the unit price of any jumble" (picks: List<u8>) {
+  title = jumble(picks)
+  titles = [title, "(3g net carbs) {title}", "{title} (0g added sugar)"]
+  entries = compare(titles.map(written => product(written, 4)))
+  for entry in entries {
+    expect entry.after.reading.outcome == entries[0].after.reading.outcome
+    expect entry.after.unit_price == entries[0].after.unit_price
   }
 }

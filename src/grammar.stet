@@ -24,18 +24,19 @@ const containers: [Str] = [
   "bottles", "boxes", "cans", "cartons", "jars", "packs", "pots", "pouches", "tins", "tubs",
 ]
 
+pub const items: [Str] = ["bar", "bottle", "can", "jar", "piece", "pot", "tin"]
+pub const joiners: [Str] = ["+", "&", "and", "plus", "with"]
+
 // Only these may come between a number and what it counts, so that "7 Grain Bars" isn't seven bars.
 const adjectives: [Str] = [
   "small", "medium", "large", "extra", "jumbo", "mega", "mini", "fresh", "organic", "brown",
   "white", "cage", "free", "range", "tea", "coffee", "toilet", "paper", "-",
 ]
 
-// A number that says nothing about the pack: "Model 200G", "Size 4", "20g protein", "3 in 1", "$5"
-// or "per 100g".
+// A number that says nothing about the pack: "Model 200G", "Size 4", "3 in 1", "$5" or "per 100g".
 pub fn aside(edit cursor: Cursor) -> Bool {
   cursor.matches(model_number)
     or cursor.matches(size_number)
-    or cursor.matches(nutrient)
     or cursor.matches(blend)
     or (cursor.accept(["$", "£", "€", "per"]) and cursor.number() is not none)
 }
@@ -90,15 +91,6 @@ fn size_before_name(edit cursor: Cursor) -> Bool {
   piece_name(edit cursor)
 }
 
-// "20g protein" or "30g per serving", but not "60g protein bar"
-fn nutrient(edit cursor: Cursor) -> Bool {
-  if amount(edit cursor) is none { return false }
-  if cursor.sees(["per"]) and cursor.sees(["serving"], 1) { return true }
-  cursor.skip_all(["of"])
-  cursor.accept(["protein", "fiber", "fibre", "carbs"])
-    and (not cursor.sees_word() or cursor.sees(["per", "each"]))
-}
-
 // "1.2-1.5kg", "400/240g", "8 to 10 pieces"
 pub fn range(edit cursor: Cursor) -> Bool {
   low = cursor.number() else return false
@@ -116,16 +108,15 @@ pub fn upper_limit(edit cursor: Cursor) -> Bool {
   cursor.sees(["up"], -2) and cursor.sees(["to"], -1) and starts_size(edit cursor)
 }
 
-// A size or a range of sizes, in the title of a product that's sold by the piece: "13 Gallon",
-// "9-14kg".
-pub fn capacity(edit cursor: Cursor) -> Bool {
+// "13 Gallon", "9-14kg"
+pub fn size_or_range(edit cursor: Cursor) -> Bool {
   _ = cursor.matches(lower_end)
   amount(edit cursor) is not none
 }
 
 // The "9-" of "9-14kg", or "9 to". A spaced dash or a slash may only end a count, as in "Pack of
 // 20 - 50L", but not after a multiplier, as in "20 x 30/50L".
-fn lower_end(edit cursor: Cursor) -> Bool {
+pub fn lower_end(edit cursor: Cursor) -> Bool {
   is_multiplied = cursor.sees(["x"], -1) and cursor.peek_number(-2) is not none
   low = cursor.number() else return false
   has_link = cursor.accept(["to"])
@@ -171,7 +162,7 @@ fn unit(edit cursor: Cursor) -> Unit? {
   if not is_fluid { found } else if found == :ounce { :fluid_ounce } else { none }
 }
 
-data Amount { unit: Unit, number: Fraction }
+pub data Amount { unit: Unit, number: Fraction }
 
 // "500g", "12-ounce", "16.9 fl. oz"
 fn simple_amount(edit cursor: Cursor) -> Amount? {
@@ -186,7 +177,7 @@ fn simple_amount(edit cursor: Cursor) -> Amount? {
 }
 
 // A simple amount, or "1 lb 4 oz".
-fn amount(edit cursor: Cursor) -> Amount? {
+pub fn amount(edit cursor: Cursor) -> Amount? {
   first = try simple_amount(edit cursor)
   if first.unit == :pound
       and first.number.is_whole()
@@ -300,8 +291,7 @@ fn starts_size(edit cursor: Cursor) -> Bool {
 fn per_item(edit cursor: Cursor) -> Bool {
   cursor.accept(["each", "ea"])
     or cursor.accept(containers)
-    or (cursor.accept(["per"])
-      and cursor.accept(["bar", "bottle", "can", "jar", "piece", "pot", "tin"]))
+    or (cursor.accept(["per"]) and cursor.accept(items))
 }
 
 // The product of any that come next, as in "2 x 6 x".

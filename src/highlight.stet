@@ -17,6 +17,27 @@ pub fn marked(title: Str, spans: [Span]) -> Text {
   text + title[done..]
 }
 
+// Cuts the gaps out of spans that are in order. A gap is wholly inside a span, or outside them all.
+pub fn without(spans: [Span], gaps: [Span]) -> List<Span> {
+  sorted = gaps.sorted_by(gap => (gap.start, -gap.end))
+  var parts = List<Span>(), next = 0
+  for span in spans {
+    var start = span.start
+    while sorted.get(next) is some(gap) and gap.start < span.end {
+      if gap.start > start {
+        parts.push(Span { start, end: gap.start })
+        start = gap.end
+      }
+
+      next += 1
+    }
+
+    parts.push(Span { start, end: span.end })
+  }
+
+  parts
+}
+
 fn joined(title: Str, spans: [Span]) -> List<Span> {
   var found = List<Span>()
   for span in spans.sorted_by(span => span.start) {

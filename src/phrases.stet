@@ -4,6 +4,7 @@ import ./bonus { Bonus }
 import ./fraction { Fraction, whole }
 import ./grammar { Count, PackSize }
 import ./highlight { Span }
+import ./nutrients
 import ./token_cursor { Cursor }
 import ./units { Quantity }
 
@@ -16,6 +17,7 @@ pub table Problem | message: Str {
 
 pub data Phrases {
   is_sold_by_piece: Bool,
+  gaps: List<Span>,  // where nutrients were, which may be inside a phrase
   sizes: List<PackSize> = [],
   drained: List<PackSize> = [],
   counts: List<Count> = [],
@@ -35,9 +37,10 @@ pub fn find(title: Str) -> Phrases {
 
   var cursor = Cursor(title)
   has_name = cursor.has_piece_name()
-  if has_name { cursor.mask_all(grammar.capacity) }
+  gaps = nutrients.remove(edit cursor)
+  if has_name { cursor.mask_all(grammar.size_or_range) }
 
-  var found = Phrases { is_sold_by_piece: has_name }, is_joined = false
+  var found = Phrases { is_sold_by_piece: has_name, gaps }, is_joined = false
   while not cursor.is_done() {
     invariant if has_name { found.is_sold_by_piece and found.has_no_size() }
 
@@ -49,7 +52,7 @@ pub fn find(title: Str) -> Phrases {
       found.spans.push(cursor.span_from(start))
       is_joined = false
     } else if not cursor.matches(grammar.dimensions) {
-      if cursor.sees(["+", "&", "and", "plus", "with"]) { is_joined = true }
+      if cursor.sees(grammar.joiners) { is_joined = true }
       cursor.skip()
     }
   }

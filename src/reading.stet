@@ -20,7 +20,10 @@ pub fn read_title(title: Str) -> Reading {
   stated = read_phrases(found)
 
   // "Up to 25 lb" is a range, whose words are those behind its upper end.
-  if found.has_upper_limit { Reading { ..stated, outcome: :refused(:conflicting) } } else { stated }
+  Reading {
+    outcome: if found.has_upper_limit { :refused(:conflicting) } else { stated.outcome },
+    spans: highlight.without(stated.spans, found.gaps),
+  }
 }
 
 fn read_phrases(found: Phrases) -> Reading {

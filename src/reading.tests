@@ -500,6 +500,7 @@ const nutrient_phrases: [Str] = [
   "3g fat per 100g",
   "30g per serving",
   "20g protein, 1g sugar & 2g fat",
+  "20g protein and 1g sugar",
 ]
 
 const foods: [Str] = [
@@ -524,7 +525,7 @@ const foods: [Str] = [
   "Ham 1 lb 8 oz",
   "Spaghetti No. 5 500g",
   "100 x 4g Sugar",
-  "Chews up to 25 lb",
+  "Chews up to 12 kg",
   "Oil 250ml + Vinegar 250ml",
   "Pasta 300g with 300g sauce",
   "44 Nappies 9 kg",
@@ -557,3 +558,39 @@ test "a nutrient at either end never changes the quantity" {
     }
   }
 }
+
+test "sugar and fat are only nutrients in a few grams, outside a multipack" {
+  expect problem(each("99.9g Sugar", "99 grams Fat", "100g Net Protein")) == :missing
+  title = each(
+    "100g Sugar",
+    "100g Total Fat",
+    "0.1kg Sugar",
+    "25 x 4g Sugar",
+    "25 sachets of 4g Sugar",
+    "4g Sugar x 25",
+    "75+25g Sugar",
+    "Mints 50g Sugar Free x 2",
+    "Mints 50g Sugar-Free x 2",
+    "2 x Ham 50g Fat-Free",
+  )
+
+  expect holds(title, grams(100))
+  expect holds("2 oz Sugar", Unit.ounce.quantity(whole(2)))
+  expect problem("100 x 4-5g Sugar") == :conflicting
+}
+
+test "a word that leads up to a nutrient doesn't reach the size after it" {
+  expect holds("Shake 11 fl oz {each("+", "with", "up to")} 30g protein 325ml", ml(325))
+}
+
+expect holds("Bars 60g, Pack of 12 {each("+ 1g sugar", "1g sugar per 60g bar")}", grams(720))
+
+expect marked("Bar 60g (1g fat) 2g sugar per bar x 12")
+  == "Bar «60g» (1g fat) 2g sugar per bar «x 12»"
+
+expect marked("Beans 400g (1g fat) each, 240g drained")
+  == "Beans 400g (1g fat) each, «240g drained»"
+
+// Pounds and ounces are one amount, and not a size with a nutrient after it.
+expect holds("Whey 2 lb 4 oz Protein (1020g)", grams(1020))
+expect problem("Chews up to 25 lb 1 oz fibre") == :missing

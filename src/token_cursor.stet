@@ -7,6 +7,10 @@ pub type Cursor { tokens: List<Token>, pub readonly at: Int = 0 }
 
 pub fn Cursor.new(title: Str) -> Cursor { Cursor { tokens: tokens.split(title) } }
 
+pub fn Cursor.has_any(self, is_wanted: fn(Str) -> Bool) -> Bool {
+  @tokens.any(token => is_wanted(token.text))
+}
+
 pub fn Cursor.has_piece_name(self) -> Bool { tokens.has_piece_name(@tokens) }
 
 pub fn Cursor.is_done(self) -> Bool { @at >= @tokens.size }
@@ -102,4 +106,29 @@ pub fn Cursor.mask_all(edit self, rule: fn(edit Cursor) -> Bool) {
 
   @tokens = kept
   @at = 0
+}
+
+// Takes out each phrase that `rule` matches, and goes back to the start. It doesn't look inside
+// those that `passed_over` matches. Returns the gaps that this leaves between tokens.
+pub fn Cursor.remove_all(
+  edit self,
+  rule: fn(edit Cursor) -> Bool,
+  passed_over: fn(edit Cursor) -> Bool,
+) -> List<Span> {
+  var kept = List<Token>(), gaps = List<Span>(), end_of_kept = @at
+  while not @is_done() {
+    start = @at
+    if @matches(rule) { continue }
+    if start > end_of_kept and kept.last() is some(last) {
+      gaps.push(Span { start: last.span.end, end: @tokens[start].span.start })
+    }
+
+    if not @matches(passed_over) { @at += 1 }
+    kept.extend(@tokens[start..@at])
+    end_of_kept = @at
+  }
+
+  @tokens = kept
+  @at = 0
+  gaps
 }

@@ -23,6 +23,8 @@ BEGIN {
   printf "tiny,0."; repeat("0", 4900); print "1g,1"
   printf "chain,"; repeat("2 x ", 25000); print ",1"
   printf "bonuses,"; repeat("5g ", 2000); repeat("+ 1% free ", 2000); print ",1"
+  printf "liners,40 Bin Liners "; repeat("30-50L ", 10000); print ",1"
+  printf "bars,12 ct "; repeat("(1g fat) 12 ct 2g sugar; ", 4000); print ",1"
 }' > long.csv
 
 "$PROGRAM" rank long.csv > out
@@ -30,3 +32,5 @@ grep -q '^ *1 .* huge ' out
 grep -q '^ *2 .* tiny ' out
 grep -q '^no quantity .* chain ' out
 grep -q '^unclear pack .* bonuses ' out
+grep -q '^ *1 .* each .* liners ' out
+grep -q '^ *2 .* each .* bars ' out

@@ -1,0 +1,97 @@
+// Takes the nutrients out of a title before it's read, so that none can be taken for a size, join
+// the phrase beside it or split one in two.
+import ./fraction { whole }
+import ./grammar
+import ./highlight { Span }
+import ./token_cursor { Cursor }
+
+const names: [Str] = ["protein", "fiber", "fibre", "carbs"]
+
+// These are also sold, as in "500g Sugar", so only a few grams of one are a nutrient.
+const foods: [Str] = ["sugar", "sugars", "fat"]
+const food_limit_grams = 100
+
+// Returns the gaps that are left between the other tokens.
+pub fn remove(edit cursor: Cursor) -> List<Span> {
+  if not cursor.has_any(word => names.has(word) or foods.has(word) or word == "serving") {
+    return []
+  }
+
+  // Brackets go first, or the 60g of "60g Protein (0g fat) Bar" would pass for a nutrient.
+  gaps = cursor.remove_all(bracketed, other_phrase)
+  gaps + cursor.remove_all(unbracketed, other_phrase)
+}
+
+// A phrase with a number that can't start a nutrient: "Model 20G", "100 x 4g", "1 lb 4 oz", or the
+// count in "Pack of 12 + 1g sugar".
+fn other_phrase(edit cursor: Cursor) -> Bool {
+  if cursor.matches(grammar.aside) { return true }
+  is_multipack = cursor.matches(grammar.dimensions)
+  cursor.matches(grammar.size_or_range)
+    or is_multipack
+    or (cursor.accept(["of", "x"]) and cursor.number() is not none and cursor.sees(["+"]))
+}
+
+// "(3g net carbs)", "[20g protein, 1g sugar]"
+fn bracketed(edit cursor: Cursor) -> Bool {
+  if not cursor.accept(["(", "["]) { return false }
+  while nutrient(edit cursor) {
+    if cursor.accept([")", "]"]) { return true }
+    cursor.skip_all([",", ";", "/"])
+  }
+
+  false
+}
+
+// At the start, its punctuation goes too, so that "6 x" starts the rest of "0g Sugar, 6 x Cola".
+fn unbracketed(edit cursor: Cursor) -> Bool {
+  if cursor.at > 0 { return nutrient(edit cursor) }
+  while cursor.matches(nutrient) { cursor.skip_all([",", ";", "/", "-", ":", ".", "!", "|"]) }
+  cursor.at > 0
+}
+
+// "20g protein", "with up to 3g of added sugar per bar", "30g per serving"
+fn nutrient(edit cursor: Cursor) -> Bool {
+  if not named_amount(edit cursor) { return false }
+  if cursor.accept(["each"]) or portion(edit cursor) { return true }
+
+  // Any other word after it makes it the product, as in "60g Protein Bar" and "50g Sugar Free",
+  // unless that starts the next nutrient, as in "20g protein and 1g sugar".
+  not cursor.sees_word() or cursor.would_match(named_amount)
+}
+
+fn named_amount(edit cursor: Cursor) -> Bool {
+  _ = cursor.accept(grammar.joiners)
+  _ = cursor.accept(["<"])
+    or cursor.matches((edit next) => next.accept(["up"]) and next.accept(["to"]))
+  _ = cursor.matches(grammar.lower_end)
+  amount = grammar.amount(edit cursor) else return false
+  (cursor.sees(["per"]) and cursor.sees(["serving"], 1)) or name(edit cursor, amount)
+}
+
+fn name(edit cursor: Cursor, amount: grammar.Amount) -> Bool {
+  cursor.skip_all(["of"])
+  cursor.skip_all(["added", "net", "total"])
+  if cursor.accept(names) { return true }
+  is_small = amount.unit == :gram and amount.number.is_below(whole(food_limit_grams))
+  is_small and cursor.accept(foods) and not cursor.would_match(hyphenated_word)
+}
+
+// The end of "Sugar-Free"
+fn hyphenated_word(edit cursor: Cursor) -> Bool {
+  cursor.is_unspaced() and cursor.accept(["-"]) and cursor.sees_word()
+}
+
+// "per scoop", "per 100g", "per 60g bar". The count in "per pack of 6" is left to be read.
+fn portion(edit cursor: Cursor) -> Bool {
+  if not cursor.accept(["per"]) { return false }
+  if cursor.matches(grammar.size_or_range) or cursor.number() is not none {
+    if grammar.is_noun(cursor.peek()) or cursor.sees(grammar.items) or cursor.sees(["serving"]) {
+      cursor.skip()
+    }
+  } else if cursor.sees_word() and not cursor.sees(["of"], 1) {
+    cursor.skip()
+  }
+
+  true
+}
