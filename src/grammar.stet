@@ -108,6 +108,15 @@ pub fn upper_limit(edit cursor: Cursor) -> Bool {
   cursor.sees(["up"], -2) and cursor.sees(["to"], -1) and starts_size(edit cursor)
 }
 
+// A size in the title of a product that's sold by the piece. It's never a sum, which would take the
+// count from "Pack of 40 +16kg".
+pub fn capacity(edit cursor: Cursor) -> Bool {
+  if not cursor.sees(["+"], 1) { return size_or_range(edit cursor) }
+
+  // "35+ lbs"
+  cursor.number() is not none and cursor.accept(["+"]) and unit(edit cursor) is not none
+}
+
 // "13 Gallon", "9-14kg"
 pub fn size_or_range(edit cursor: Cursor) -> Bool {
   _ = cursor.matches(lower_end)

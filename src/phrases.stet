@@ -38,7 +38,7 @@ pub fn find(title: Str) -> Phrases {
   var cursor = Cursor(title)
   has_name = cursor.has_piece_name()
   gaps = nutrients.remove(edit cursor)
-  if has_name { cursor.mask_all(grammar.size_or_range) }
+  if has_name { cursor.mask_all(grammar.capacity) }
 
   var found = Phrases { is_sold_by_piece: has_name, gaps }, is_joined = false
   while not cursor.is_done() {

@@ -355,6 +355,7 @@ const capacities: [(Str, Str)] = [
   ("9 - 14 kg", ""),
   ("22 to 37 lbs", ""),
   ("30/50L", ""),
+  ("35+ lbs", ""),
   ("50L 20kg", ""),
   ("up to 37 lbs", "up to"),
   ("35 lbs and up", "and up"),
@@ -419,6 +420,7 @@ test "counts of products that are sold by the piece" {
     "36 Nappies + 4 Nappies free",
     "Nappies Size 4 9-14kg x 40",
     "Size 4 - 40 Nappies",
+    "Nappies Pack of 40 +16kg",
     "Family Size 40 Freezer Bags",
   )
 
