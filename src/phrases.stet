@@ -36,8 +36,11 @@ pub fn find(title: Str) -> Phrases {
   claim if is_sold_by_piece(title) { result.has_no_size() }
 
   var cursor = Cursor(title)
-  has_name = cursor.has_piece_name()
+  had_name = cursor.has_piece_name()
   gaps = nutrients.remove(edit cursor)
+
+  // A nutrient may have stood between the two words of a name.
+  has_name = had_name or (not gaps.is_empty() and cursor.has_piece_name())
   if has_name { cursor.mask_all(grammar.capacity) }
 
   var found = Phrases { is_sold_by_piece: has_name, gaps }, is_joined = false

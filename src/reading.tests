@@ -531,6 +531,7 @@ const foods: [Str] = [
   "Oil 250ml + Vinegar 250ml",
   "Pasta 300g with 300g sauce",
   "44 Nappies 9 kg",
+  "40 Trash Bags 13 Gallon",
 ]
 
 test "a nutrient in brackets never changes the quantity, wherever it's put" {
