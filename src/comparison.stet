@@ -1,22 +1,54 @@
 // Sets each product's new label beside its old one.
 import ./catalog { Product }
 import ./legacy { Legacy, OldLabel }
+import ./offers { Offer }
 import ./phrases
 import ./ranking { Place }
 import ./reading { Reading }
-import ./units { Price, UnitPrice }
+import ./units { Price }
 
 pub data Label { reading: Reading, unit_price: Text?, place: Place? }
-pub data Entry { id: Text, title: Text, price: Text, before: OldLabel, after: Label }
+
+pub data Entry {
+  id: Text,
+  title: Text,
+  price: Price,
+  price_text: Text,
+  before: OldLabel,
+  after: Label,
+}
+
+spec fn Entry.offer(self) -> Offer { Offer { price: @price, outcome: @after.reading.outcome } }
 
 // Returns an entry for each product, in the catalog's order.
 pub fn compare(products: [Product]) -> List<Entry> {
   claim if succeeds { result.size == products.size }
 
-  // A title with conflicting quantities, or with none, has no place to win a badge from. Every
-  // other product is ranked under the measure that its title gave.
+  // Each entry has its own product's price, and the reading of its own title.
   claim if succeeds {
-    every entry in result { is_ranked_as_read(entry.after.reading, entry.after.place) }
+    every at, product in products {
+      result[at].id == product.id
+        and result[at].title == product.title
+        and result[at].price == product.price
+        and result[at].after.reading == reading.read_title(product.title)
+    }
+  }
+
+  // A title with conflicting quantities, or with none, has no place to win a badge from. Every
+  // other product is ranked under the measure that its title gave, behind just the cheaper ones.
+  claim if succeeds {
+    every entry in result {
+      offers.is_place_of(entry.after.place, entry.offer(), result.map(other => other.offer()))
+    }
+  }
+
+  // A cheaper product always ranks ahead, and equivalent packs at the same price always tie.
+  claim if succeeds {
+    every a in result {
+      every b in result {
+        offers.is_fair(a.offer(), a.after.place, b.offer(), b.after.place)
+      }
+    }
   }
 
   // Trash bags, diapers and the like are never ranked by weight or by volume.
@@ -28,56 +60,47 @@ pub fn compare(products: [Product]) -> List<Entry> {
     }
   }
 
-  var readings = List<Reading>(), unit_prices = List<UnitPrice?>()
+  var readings = List<Reading>(), on_sale = List<Offer>()
   for at, product in products {
-    invariant readings.size == at and unit_prices.size == at
-    invariant every done in 0..at { is_priced_as_read(readings[done], unit_prices[done]) }
+    invariant readings.size == at and on_sale.size == at
     invariant every done in 0..at {
-      if phrases.is_sold_by_piece(products[done].title) and unit_prices[done] is some(known) {
-        known.measure == :pieces
+      readings[done] == reading.read_title(products[done].title)
+        and on_sale[done] == Offer { price: products[done].price, outcome: readings[done].outcome }
+    }
+
+    invariant every done in 0..at {
+      if phrases.is_sold_by_piece(products[done].title)
+          and readings[done].outcome is :holds(contents) {
+        contents.measure == :pieces
       }
     }
 
     found = reading.read_title(product.title)
-    unit_prices.push(unit_price(product.price, found))
+    on_sale.push(Offer { price: product.price, outcome: found.outcome })
     readings.push(found)
   }
 
-  places = ranking.places(unit_prices)
+  ranked = offers.rank(on_sale)
   old_labels = Legacy.old_labels(products.map(product => (product.title, product.price)))
   price_texts = Legacy.format_prices(products.map(product => product.price))
-  unit_price_texts = Legacy.format_unit_prices(unit_prices)
+  unit_price_texts = Legacy.format_unit_prices(ranked.unit_prices)
 
   var entries = List<Entry>()
   for at, product in products {
     entries.push(Entry {
       id: product.id,
       title: product.title,
-      price: price_texts[at],
+      price: product.price,
+      price_text: price_texts[at],
       before: old_labels[at],
-      after: Label { reading: readings[at], unit_price: unit_price_texts[at], place: places[at] },
+      after: Label {
+        reading: readings[at],
+        unit_price: unit_price_texts[at],
+        place: ranked.places[at],
+      },
     })
   }
 
+  prove entries.map(entry => entry.offer()) == on_sale
   entries
-}
-
-fn unit_price(price: Price, found: Reading) -> UnitPrice? {
-  claim is_priced_as_read(found, result)
-
-  if found.outcome is :holds(contents) { units.unit_price(price, contents) } else { none }
-}
-
-spec fn is_priced_as_read(found: Reading, price: UnitPrice?) -> Bool {
-  match found.outcome {
-    :holds(contents) => price is some(known) and known.measure == contents.measure
-    :refused(_) => price is none
-  }
-}
-
-pub spec fn is_ranked_as_read(found: Reading, place: Place?) -> Bool {
-  match found.outcome {
-    :holds(contents) => place is some(known) and known.measure == contents.measure
-    :refused(_) => place is none
-  }
 }

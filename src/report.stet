@@ -22,7 +22,7 @@ pub fn labels(entries: [Entry]) -> Text {
   for entry in entries {
     rows.push([
       entry.id,
-      entry.price,
+      entry.price_text,
       "was",
       entry.before.unit_price else "-",
       "",
@@ -41,7 +41,7 @@ pub fn rankings(entries: [Entry], top: Rank) -> Text {
   if not unranked.is_empty() {
     var rows: List<List<Text>> = [["WHY", "PRICE", "ID", "TITLE"]]
     for entry in unranked {
-      rows.push([quantity(entry), entry.price, entry.id, new_title(entry)])
+      rows.push([quantity(entry), entry.price_text, entry.id, new_title(entry)])
     }
 
     sections.push("Not ranked\n{unicode.format_table(rows, [:left, :right])}")
@@ -64,7 +64,7 @@ fn ranking_section(entries: [Entry], measure: Measure, top: Rank) -> Text? {
     entry = entries[at]
     badge = if ranking.has_badge(entry.after.place, top) { "best value" } else { "" }
     unit_price = entry.after.unit_price else panic("a ranked product has a unit price")
-    rows.push(["{rank}", badge, unit_price, entry.price, entry.id, new_title(entry)])
+    rows.push(["{rank}", badge, unit_price, entry.price_text, entry.id, new_title(entry)])
   }
 
   "By {measure.name}\n{unicode.format_table(rows, [:right, :left, :right, :right])}"
