@@ -3,7 +3,7 @@ import ./catalog { Product }
 import ./legacy { Legacy, OldLabel }
 import ./offers { Offer }
 import ./phrases
-import ./ranking { Place }
+import ./ranking { Place, Rank }
 import ./reading { Reading }
 import ./units { Price }
 
@@ -19,6 +19,16 @@ pub data Entry {
 }
 
 spec fn Entry.offer(self) -> Offer { Offer { price: @price, outcome: @after.reading.outcome } }
+
+spec fn deserves_badge(entry: Entry, entries: [Entry], top: Int) -> Bool {
+  on_sale = entries.map(other => other.offer())
+  entry.after.reading.outcome is :holds(_)
+    and on_sale.count(other => offers.is_cheaper(other, entry.offer())) < top
+}
+
+spec fn is_as_good(a: Offer, b: Offer) -> Bool {
+  offers.is_cheaper(a, b) or offers.are_equivalent(a, b)
+}
 
 // Returns an entry for each product, in the catalog's order.
 pub fn compare(products: [Product]) -> List<Entry> {
@@ -47,6 +57,29 @@ pub fn compare(products: [Product]) -> List<Entry> {
     every a in result {
       every b in result {
         offers.is_fair(a.offer(), a.after.place, b.offer(), b.after.place)
+      }
+    }
+  }
+
+  // However long the row is, a product has the badge exactly when it has a quantity, and there
+  // aren't enough cheaper ones to fill the row.
+  claim if succeeds {
+    every top: Rank {
+      every entry in result {
+        ranking.has_badge(entry.after.place, top) == deserves_badge(entry, result, top)
+      }
+    }
+  }
+
+  // Nobody is passed over for a product that's dearer, or for an equivalent one.
+  claim if succeeds {
+    every top: Rank {
+      every a in result {
+        every b in result {
+          if ranking.has_badge(b.after.place, top) and is_as_good(a.offer(), b.offer()) {
+            ranking.has_badge(a.after.place, top)
+          }
+        }
       }
     }
   }

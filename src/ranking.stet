@@ -106,6 +106,7 @@ pub proof fn equivalent_packs_tie(price: Price, a: Contents, b: Contents, prices
 // Whether a place is in a best value row of `top` ranks.
 pub fn has_badge(place: Place?, top: Rank) -> Bool {
   claim if place is none { not result }
+  claim if place is some(found) { result == (found.rank <= top) }
 
   place is some(found) and found.rank <= top
 }

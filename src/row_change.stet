@@ -14,6 +14,7 @@ pub fn between(before: Place?, after: Place?, measure: Measure, top: Rank) -> Ch
     == (is_in_row(after, measure, top) and not is_in_row(before, measure, top))
   claim (result == :loses)
     == (is_in_row(before, measure, top) and not is_in_row(after, measure, top))
+  claim (result == :keeps) == (is_in_row(before, measure, top) and is_in_row(after, measure, top))
 
   was_in = before?.measure == measure and has_badge(before, top)
   is_in = after?.measure == measure and has_badge(after, top)
