@@ -93,6 +93,27 @@ pub fn compare(products: [Product]) -> List<Entry> {
     }
   }
 
+  // Each price's text is the old module's answer for that price, and so is each old label.
+  claim if succeeds {
+    any Legacy.format_prices(prices) returned texts {
+      prices == result.map(entry => entry.price) and texts == result.map(entry => entry.price_text)
+    }
+  }
+
+  claim if succeeds {
+    any Legacy.format_unit_prices(prices) returned texts {
+      offers.are_unit_prices_of(prices, result.map(entry => entry.offer()))
+        and texts == result.map(entry => entry.after.unit_price)
+    }
+  }
+
+  claim if succeeds {
+    any Legacy.old_labels(asked) returned labels {
+      asked == result.map(entry => (entry.title, entry.price))
+        and labels == result.map(entry => entry.before)
+    }
+  }
+
   var readings = List<Reading>(), on_sale = List<Offer>()
   for at, product in products {
     invariant readings.size == at and on_sale.size == at

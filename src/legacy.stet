@@ -17,4 +17,7 @@ pub port Legacy {
 
   format_unit_prices(prices: [UnitPrice?]) readonly -> List<Text?> fails glue.LibraryError
     guarded claim if succeeds { result.size == prices.size }
+    guarded claim if succeeds {
+      every at, price in prices { (result[at] is none) == (price is none) }
+    }
 }

@@ -39,6 +39,11 @@ test "a catalog that can't be used prints only a message" with scenarios {
       == CommandResult { exit_code: 2, stderr: "unit-labels: \"x\": no such file or folder\n" }
     expect run_command("labels -", input: [0xff])
       == CommandResult { exit_code: 1, stderr: "unit-labels: the catalog isn't UTF-8\n" }
+    expect run_command("labels -", input: "id,title\n") == CommandResult {
+      exit_code: 1,
+      stderr: "unit-labels: the first line has no column named price\n",
+    }
+
     expect run_command("labels -", input: "{header}a,Rice,1\na,Oats,1")
       == CommandResult { exit_code: 1, stderr: "unit-labels: line 3: the id a is already taken\n" }
   })

@@ -55,7 +55,7 @@ pub spec fn is_fair(a: Offer, a_place: Place?, b: Offer, b_place: Place?) -> Boo
   (is_ahead or not is_cheaper(a, b)) and (is_tied or not are_equivalent(a, b))
 }
 
-spec fn are_unit_prices_of(prices: [UnitPrice?], offers: [Offer]) -> Bool {
+pub spec fn are_unit_prices_of(prices: [UnitPrice?], offers: [Offer]) -> Bool {
   prices.size == offers.size and every at, offer in offers { is_unit_price_of(prices[at], offer) }
 }
 
