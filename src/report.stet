@@ -36,6 +36,10 @@ pub fn labels(entries: [Entry]) -> Text {
 
 // A ranking for each measure that has products, and then those that couldn't be ranked.
 pub fn rankings(entries: [Entry], top: Rank) -> Text {
+  claim every measure: Measure {
+    if ranking_section(entries, measure, top) is some(section) { result.contains(section) }
+  }
+
   var sections = Measure.all.filter_map(measure => ranking_section(entries, measure, top))
   unranked = entries.filter(entry => entry.after.place is none)
   if not unranked.is_empty() {
@@ -51,6 +55,66 @@ pub fn rankings(entries: [Entry], top: Rank) -> Text {
 }
 
 fn ranking_section(entries: [Entry], measure: Measure, top: Rank) -> Text? {
+  claim (result is not none) == any entry in entries { is_ranked_by(entry, measure) }
+  claim if result is some(text) {
+    text == "By {measure.name}\n{ranking_table(ranking_rows(entries, measure, top))}"
+  }
+
+  rows = ranking_rows(entries, measure, top)
+  if rows.is_empty() { none } else { "By {measure.name}\n{ranking_table(rows)}" }
+}
+
+fn ranking_table(take rows: List<List<Text>>) -> Text {
+  rows.insert(0, ["RANK", "BADGE", "UNIT PRICE", "PRICE", "ID", "TITLE"])
+  unicode.format_table(rows, [:right, :left, :right, :right])
+}
+
+spec fn is_ranked_by(entry: Entry, measure: Measure) -> Bool {
+  entry.after.place is some(place) and place.measure == measure
+}
+
+// A row has its own product's rank, prices and id, and the badge exactly if that rank earns it.
+spec fn is_ranking_row(row: [Text], entry: Entry, top: Int) -> Bool {
+  entry.after.place is some(place)
+    and row.size == 6
+    and row[0] == "{place.rank}"
+    and row[1] == (if place.rank <= top { "best value" } else { "" })
+    and entry.after.unit_price == row[2]
+    and row[3] == entry.price_text
+    and row[4] == entry.id
+}
+
+fn ranking_rows(entries: [Entry], measure: Measure, top: Rank) -> List<List<Text>> {
+  // There's a row for each product with this measure, and no other.
+  claim result.size == entries.count(entry => is_ranked_by(entry, measure))
+  claim every entry in entries {
+    if is_ranked_by(entry, measure) {
+      any row in result { is_ranking_row(row, entry, top) }
+    }
+  }
+
+  claim every row in result {
+    any entry in entries {
+      is_ranked_by(entry, measure) and is_ranking_row(row, entry, top)
+    }
+  }
+
+  in_rank_order(entries, measure).map(((_, at)) => ranking_row(entries[at], top))
+}
+
+// The rank and the index of each entry that has this measure.
+fn in_rank_order(entries: [Entry], measure: Measure) -> List<(Rank, Int)> {
+  claim result.size == entries.count(entry => is_ranked_by(entry, measure))
+  claim every pair in result {
+    0 <= pair.1 < entries.size and is_ranked_by(entries[pair.1], measure)
+  }
+
+  claim every at, entry in entries {
+    if entry.after.place is some(place) and place.measure == measure {
+      result.has((place.rank, at))
+    }
+  }
+
   var ranked = List<(Rank, Int)>()
   for at, entry in entries {
     if entry.after.place is some(place) and place.measure == measure {
@@ -58,16 +122,16 @@ fn ranking_section(entries: [Entry], measure: Measure, top: Rank) -> Text? {
     }
   }
 
-  if ranked.is_empty() { return none }
-  var rows: List<List<Text>> = [["RANK", "BADGE", "UNIT PRICE", "PRICE", "ID", "TITLE"]]
-  for (rank, at) in ranked.sorted() {
-    entry = entries[at]
-    badge = if ranking.has_badge(entry.after.place, top) { "best value" } else { "" }
-    unit_price = entry.after.unit_price else panic("a ranked product has a unit price")
-    rows.push(["{rank}", badge, unit_price, entry.price_text, entry.id, new_title(entry)])
-  }
+  ranked.sorted()
+}
 
-  "By {measure.name}\n{unicode.format_table(rows, [:right, :left, :right, :right])}"
+fn ranking_row(entry: Entry, top: Rank) -> List<Text> {
+  claim is_ranking_row(result, entry, top)
+
+  place = entry.after.place else panic("only ranked products are listed")
+  badge = if ranking.has_badge(place, top) { "best value" } else { "" }
+  unit_price = entry.after.unit_price else panic("a ranked product has a unit price")
+  ["{place.rank}", badge, unit_price, entry.price_text, entry.id, new_title(entry)]
 }
 
 // Who gains and who loses a place, for each row that has or had products.
