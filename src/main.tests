@@ -240,3 +240,11 @@ test "sugar that's the product keeps its weight, as do other bags and cups" with
        5               $20.00/kg  $1.00  mints   Mints «50g» Sugar Free
     """)
 }
+
+test "a product that had no quantity can gain a place" with scenarios {
+  expect_output("changes -", ["a,A Dozen Eggs,2.40"], """
+    Best value by pieces: 1 in, 0 out, 0 kept
+    gains  a  was   -  no quantity  A Dozen Eggs
+              now  #1   $0.20 each  A «Dozen» Eggs
+    """)
+}

@@ -4,7 +4,7 @@ import unicode
 import ./comparison { Entry }
 import ./highlight
 import ./ranking { Place, Rank }
-import ./row_change { Change }
+import ./row_change { Change, is_in_row }
 import ./units { Measure }
 
 fn old_title(entry: Entry) -> Text { highlight.marked(entry.title, entry.before.spans) }
@@ -136,6 +136,10 @@ fn ranking_row(entry: Entry, top: Rank) -> List<Text> {
 
 // Who gains and who loses a place, for each row that has or had products.
 pub fn changes(entries: [Entry], top: Rank) -> Text {
+  claim every measure: Measure {
+    if changes_section(entries, measure, top) is some(section) { result.contains(section) }
+  }
+
   sections = Measure.all.filter_map(measure => changes_section(entries, measure, top))
   if sections.is_empty() {
     "No product is in a best value row, or was before.\n"
@@ -144,34 +148,123 @@ pub fn changes(entries: [Entry], top: Rank) -> Text {
   }
 }
 
+spec fn change_of(entry: Entry, measure: Measure, top: Int) -> Change {
+  if is_in_row(entry.before.place, measure, top) {
+    if is_in_row(entry.after.place, measure, top) { :keeps } else { :loses }
+  } else {
+    if is_in_row(entry.after.place, measure, top) { :gains } else { :stays_out }
+  }
+}
+
+spec fn number_with(change: Change, entries: [Entry], measure: Measure, top: Int) -> Int {
+  entries.count(entry => change_of(entry, measure, top) == change)
+}
+
 fn changes_section(entries: [Entry], measure: Measure, top: Rank) -> Text? {
+  claim (result is none) == every entry in entries { change_of(entry, measure, top) == :stays_out }
+  claim if result is some(text) {
+    gained = number_with(:gains, entries, measure, top)
+    lost = number_with(:loses, entries, measure, top)
+    kept = number_with(:keeps, entries, measure, top)
+    text
+      == "Best value by {measure.name}: {gained} in, {lost} out, {kept} kept\n"
+        + changes_table(change_rows(entries, measure, top))
+  }
+
   found =
     entries.map(entry => row_change.between(entry.before.place, entry.after.place, measure, top))
   if found.all(change => change == :stays_out) { return none }
 
-  var rows = List<List<Text>>()
-  for shown in [Change.gains, Change.loses] {
-    for at, entry in entries {
-      if found[at] != shown { continue }
-      old_price = entry.before.unit_price else "no quantity"
-      new_price = entry.after.unit_price else quantity(entry)
-      rows.push([
-        shown.name,
-        entry.id,
-        "was",
-        rank_text(entry.before.place),
-        old_price,
-        old_title(entry),
-      ])
-      rows.push(["", "", "now", rank_text(entry.after.place), new_price, new_title(entry)])
-    }
-  }
-
   gained = found.count(change => change == :gains)
   lost = found.count(change => change == :loses)
   kept = found.count(change => change == :keeps)
+  prove gained == number_with(:gains, entries, measure, top)
+  prove lost == number_with(:loses, entries, measure, top)
+  prove kept == number_with(:keeps, entries, measure, top)
   "Best value by {measure.name}: {gained} in, {lost} out, {kept} kept\n"
-    + unicode.format_table(rows, [:left, :left, :left, :right, :right])
+    + changes_table(change_rows(entries, measure, top))
+}
+
+fn changes_table(rows: [List<Text>]) -> Text {
+  unicode.format_table(rows, [:left, :left, :left, :right, :right])
+}
+
+// Whether two rows say that this product gains or loses, with its own old and new ranks.
+spec fn are_change_rows(was: [Text], now: [Text], entry: Entry, change: Change) -> Bool {
+  change is :gains | :loses
+    and was.size == 6
+    and now.size == 6
+    and was[0] == (if change == :gains { "gains" } else { "loses" })
+    and was[1] == entry.id
+    and is_rank_text(was[3], entry.before.place)
+    and now[0] == ""
+    and is_rank_text(now[3], entry.after.place)
+    and (entry.before.unit_price is none or entry.before.unit_price == was[4])
+    and (entry.after.unit_price is none or entry.after.unit_price == now[4])
+}
+
+// Those that gain come first.
+fn change_rows(entries: [Entry], measure: Measure, top: Rank) -> List<List<Text>> {
+  // Each product that gains or loses has two rows, and there are no others.
+  claim result.size
+    == 2 * (number_with(:gains, entries, measure, top) + number_with(:loses, entries, measure, top))
+  claim every entry in entries {
+    if change_of(entry, measure, top) is :gains | :loses {
+      any at in 1..result.size {
+        are_change_rows(result[at - 1], result[at], entry, change_of(entry, measure, top))
+      }
+    }
+  }
+
+  claim every at in 1..result.size by 2 {
+    any entry in entries {
+      are_change_rows(result[at - 1], result[at], entry, change_of(entry, measure, top))
+    }
+  }
+
+  rows_with(:gains, entries, measure, top) + rows_with(:loses, entries, measure, top)
+}
+
+fn rows_with(change: Change, entries: [Entry], measure: Measure, top: Rank) -> List<List<Text>> {
+  require change is :gains | :loses
+  claim result.size == 2 * number_with(change, entries, measure, top)
+  claim every entry in entries {
+    if change_of(entry, measure, top) == change {
+      any at in 1..result.size { are_change_rows(result[at - 1], result[at], entry, change) }
+    }
+  }
+
+  claim every at in 1..result.size by 2 {
+    any entry in entries {
+      change_of(entry, measure, top) == change
+        and are_change_rows(result[at - 1], result[at], entry, change)
+    }
+  }
+
+  var rows = List<List<Text>>()
+  for entry in entries {
+    if row_change.between(entry.before.place, entry.after.place, measure, top) != change {
+      continue
+    }
+
+    old_price = entry.before.unit_price else "no quantity"
+    new_price = entry.after.unit_price else quantity(entry)
+    rows.push([
+      change.name,
+      entry.id,
+      "was",
+      rank_text(entry.before.place),
+      old_price,
+      old_title(entry),
+    ])
+    rows.push(["", "", "now", rank_text(entry.after.place), new_price, new_title(entry)])
+  }
+
+  rows
+}
+
+spec fn is_rank_text(text: Str, place: Place?) -> Bool {
+  if place is some(found) { text == "#{found.rank}" } else { text == "-" }
 }
 
 fn rank_text(place: Place?) -> Text {

@@ -4,7 +4,7 @@ import ./units { Measure }
 
 pub type Change = gains | loses | keeps | stays_out
 
-spec fn is_in_row(place: Place?, measure: Measure, top: Int) -> Bool {
+pub spec fn is_in_row(place: Place?, measure: Measure, top: Int) -> Bool {
   place is some(found) and found.measure == measure and found.rank <= top
 }
 
