@@ -34,6 +34,14 @@ fn read_catalog(file: cli.FileOrDash) -> List<Product> {
 }
 
 fn compare_catalog(file: cli.FileOrDash) -> List<comparison.Entry> {
+  claim if succeeds {
+    any read_catalog(_) returned products {
+      any comparison.compare(compared) returned entries {
+        compared == products and entries == result
+      }
+    }
+  }
+
   products = read_catalog(file)
   comparison.compare(products) catch e {
     fail Failure { exit_code: 3, message: "the old Python module failed: {e.message}" }
@@ -41,6 +49,17 @@ fn compare_catalog(file: cli.FileOrDash) -> List<comparison.Entry> {
 }
 
 fn run(options: Options) {
+  // It prints the report that was asked for, on the entries that `compare` gave, and nothing else.
+  claim if succeeds {
+    any compare_catalog(_) returned entries {
+      match options.command {
+        :labels(_) => io.printed() == report.labels(entries).bytes
+        :rank(_, row) => io.printed() == report.rankings(entries, row.top).bytes
+        :changes(_, row) => io.printed() == report.changes(entries, row.top).bytes
+      }
+    }
+  }
+
   output = match options.command {
     :labels(file) => report.labels(compare_catalog(file))
     :rank(file, row) => report.rankings(compare_catalog(file), row.top)

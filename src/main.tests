@@ -248,3 +248,75 @@ test "a product that had no quantity can gain a place" with scenarios {
               now  #1   $0.20 each  A «Dozen» Eggs
     """)
 }
+
+// A model of both readings. With so few numbers, ties are common, and floats don't break them.
+type Few = Int where 1 <= it <= 3
+type Dollars = Int where 0 <= it <= 3
+type Shelf = kg | l | ct
+type Wording = plain | twin_pack | conflict
+data Item { shelf: Shelf, wording: Wording, size: Few, dollars: Dollars }
+type Items = List<Item> where it.size <= 12
+
+fn Item.title(self) -> Text {
+  match @wording {
+    :plain => "Mix {@size} {@shelf.name}"
+    :twin_pack => "Mix 2 x {@size} {@shelf.name}"
+    :conflict => "Mix {@size} {@shelf.name} (9 {@shelf.name})"
+  }
+}
+
+fn Item.old_amount(self) -> Int {
+  if @wording == :twin_pack { 2 } else { @size }
+}
+
+fn Item.amount(self) -> Int {
+  if @wording == :twin_pack { 2 * @size } else { @size }
+}
+
+// The old row was cut at exactly `top`, with ties in the catalog's order.
+fn was_in_row(items: [Item], at: Int, top: Int) -> Bool {
+  item = items[at]
+  var ahead = 0
+  for other_at, other in items {
+    saving = item.dollars * other.old_amount() - other.dollars * item.old_amount()
+    if other.shelf == item.shelf and (saving > 0 or (saving == 0 and other_at < at)) { ahead += 1 }
+  }
+
+  ahead < top
+}
+
+fn is_in_row(items: [Item], at: Int, top: Int) -> Bool {
+  item = items[at]
+  rivals = items.filter(other => other.shelf == item.shelf and other.wording != :conflict)
+  item.wording != :conflict
+    and rivals.count(other => other.dollars * item.amount() < item.dollars * other.amount()) < top
+}
+
+// The products whose lines have `text`. Each one's id is @ and its index.
+fn listed_with(text: Str, output: Str) -> List<Int> {
+  var found = List<Int>()
+  for line in output.lines() {
+    if not line.contains(text) { continue }
+    found.extend(line.words().filter_map(word => (try word.strip_prefix("@")).to_int()))
+  }
+
+  found.sorted()
+}
+
+test "the printed badges, gains and losses match a model" (items: Items, top: Few) with scenarios {
+  var input = "{header}"
+  for at, item in items { input.add("@{at},{item.title()},{item.dollars}\n") }
+  indexes = List.filled_by(items.size, at => Int(at))
+  old_row = indexes.filter(at => was_in_row(items, at, top))
+  new_row = indexes.filter(at => is_in_row(items, at, top))
+
+  scenarios.run(main, autostart: false, () => {
+    ranked = run_command("rank --top {top} -", input: input)
+    changed = run_command("changes --top {top} -", input: input)
+    expect ranked.exit_code == 0 and changed.exit_code == 0
+    expect listed_with("Mix", ranked.stdout) == indexes
+    expect listed_with("best value", ranked.stdout) == new_row
+    expect listed_with("gains", changed.stdout) == new_row.filter(at => not old_row.has(at))
+    expect listed_with("loses", changed.stdout) == old_row.filter(at => not new_row.has(at))
+  })
+}
