@@ -1,6 +1,7 @@
 // The phrases in which titles state quantities. Each rule reads one at the cursor, and may leave
 // the cursor anywhere if it doesn't match, so call it through `attempt` or `matches`.
 import ./agreement { Total }
+import ./conflicts
 import ./fraction { Fraction, whole }
 import ./highlight { Span }
 import ./piece_goods
@@ -224,7 +225,11 @@ pub fn PackSize.quantity(self) -> Quantity {
   }
 }
 
-pub fn PackSize.stated(self) -> Total { Total { quantity: @quantity(), is_metric: @is_metric } }
+pub fn PackSize.stated(self) -> Total {
+  claim result.exact() == conflicts.stated(self)
+
+  Total { quantity: @quantity(), is_metric: @is_metric }
+}
 
 // "500g", "2 x 6 x 330ml", "330ml cans x 6", "60g each", "total 2 L"
 pub fn pack_size(edit cursor: Cursor) -> PackSize? {

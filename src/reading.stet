@@ -1,5 +1,6 @@
 // Works out what a pack holds from the phrases in its title.
 import ./agreement { Total }
+import ./conflicts
 import ./fraction { Fraction, whole }
 import ./grammar { Count, CountKind, PackSize, Scope }
 import ./highlight { Span }
@@ -12,6 +13,17 @@ pub type Outcome = holds(Contents) | refused(Problem)
 pub data Reading { outcome: Outcome, spans: List<Span> }
 
 pub fn read_title(title: Str) -> Reading {
+  // A title only has a quantity if every phrase that's found in it is true of that quantity.
+  claim if result.outcome is :holds(contents) {
+    conflicts.all_agree_on(phrases.find(title), contents)
+      and not phrases.find(title).has_upper_limit
+  }
+
+  // A title with just one size is never refused.
+  claim if conflicts.has_one_size(phrases.find(title)) and not phrases.find(title).has_upper_limit {
+    result.outcome is :holds(_)
+  }
+
   claim if phrases.is_sold_by_piece(title) and result.outcome is :holds(contents) {
     contents.measure == :pieces
   }
@@ -27,6 +39,9 @@ pub fn read_title(title: Str) -> Reading {
 }
 
 fn read_phrases(found: Phrases) -> Reading {
+  claim if result.outcome is :holds(contents) { conflicts.all_agree_on(found, contents) }
+  claim if conflicts.has_one_size(found) { result.outcome is :holds(_) }
+
   quantity = checked_quantity(found) catch problem {
     return Reading { outcome: :refused(problem), spans: found.spans }
   }
@@ -56,6 +71,10 @@ fn checked_quantity(found: Phrases) -> Quantity {
 }
 
 fn whole_pack(found: Phrases) -> Quantity {
+  claim if succeeds { conflicts.counts_agree(found) }
+  claim if succeeds { conflicts.is_pack(found, result) }
+  claim if conflicts.has_one_size(found) { succeeds and not result.amount.is_zero() }
+
   sizes = found.sizes + found.drained
   outer = only_count(found.counts.filter(count => count.kind is :prefix | :suffix))
   inner = only_count(
@@ -75,6 +94,11 @@ fn whole_pack(found: Phrases) -> Quantity {
 
 // A count may be repeated, but not contradicted.
 fn only_count(counts: [Count]) -> Count? {
+  claim if succeeds { result == counts.first() }
+  claim succeeds == every a in counts {
+    every b in counts { conflicts.are_equal(a.number, b.number) }
+  }
+
   first = try counts.first()
   if not counts.all(count => count.number.equals(first.number)) { fail Problem.conflicting }
   first
@@ -83,6 +107,20 @@ fn only_count(counts: [Count]) -> Count? {
 fn is_single(count: Count) -> Bool { count.number.equals(whole(1)) }
 
 fn one_box(found: Phrases, stated_count: Count?) -> Quantity {
+  claim if succeeds and stated_count is some(count) {
+    conflicts.fits_box(found, count.number, result)
+  }
+
+  claim if succeeds and stated_count is none {
+    any one: Fraction {
+      conflicts.is_one(one) and conflicts.fits_box(found, one, result)
+    }
+  }
+
+  claim if conflicts.has_one_size(found) and stated_count is none {
+    succeeds and not result.amount.is_zero()
+  }
+
   count = stated_count else Count { number: whole(1), kind: :packs }
   match (found.sizes.is_empty(), found.drained.is_empty()) {
     (true, true) => Quantity {
@@ -96,6 +134,10 @@ fn one_box(found: Phrases, stated_count: Count?) -> Quantity {
 }
 
 fn drained_total(drained: [PackSize], net: Quantity, count: Count) -> Quantity {
+  claim if succeeds {
+    conflicts.all_mean(drained, count.number, result) and conflicts.can_drain_to(net, result)
+  }
+
   total = total_of(
     drained.map(size => PackSize { ..size, scope: drained_scope(size, net, count) }),
     count,
@@ -127,6 +169,10 @@ table is_per_item_by_custom(kind: CountKind, measure: Measure) -> Bool? {
 }
 
 fn for_all(size: PackSize, count: Count) -> Total {
+  claim if succeeds {
+    result.exact() == conflicts.times(conflicts.stated(size), count.number)
+  }
+
   // In "6 pack 330ml + 330ml free", the bonus may come once or six times.
   if not size.bonus.is_zero() and count.kind is :pieces | :packs { fail Problem.unclear }
   Total { quantity: size.quantity().times(count.number), is_metric: size.is_metric }
@@ -134,6 +180,8 @@ fn for_all(size: PackSize, count: Count) -> Total {
 
 // The total that a size gives, if its own words settle that.
 fn explicit_total(size: PackSize, count: Count) -> Total? {
+  claim if conflicts.is_one(count.number) { succeeds and result is not none }
+
   if size.copies is not none or size.scope == :overall or is_single(count) { return size.stated() }
   if size.scope == :per_item { for_all(size, count) } else { none }
 }
@@ -154,12 +202,45 @@ fn implied_total(sizes: [PackSize], count: Count) -> Total {
 
 // Every size has to lead to the same total.
 fn total_of(sizes: [PackSize], count: Count) -> Quantity {
-  explicit = sizes.filter_map(size => explicit_total(size, count))
-  expected = explicit.first() else implied_total(sizes, count)
-  totals = sizes.map(size => {
-    if explicit_total(size, count) is some(total) { return total }
-    if agreement.agree(size.stated(), expected) { size.stated() } else { for_all(size, count) }
-  })
+  claim if succeeds { conflicts.all_mean(sizes, count.number, result) }
+  claim if conflicts.are_one_size(sizes) and conflicts.is_one(count.number) {
+    succeeds and not result.amount.is_zero()
+  }
 
-  (agreement.agreed(totals) else fail Problem.conflicting).quantity
+  explicit = sizes.filter_map(size => explicit_total(size, count))
+  prove if conflicts.is_one(count.number) and not sizes.is_empty() {
+    explicit_total(sizes[0], count) is not none and not explicit.is_empty()
+  }
+
+  expected = explicit.first() else implied_total(sizes, count)
+  totals = sizes.map(size => meant_total(size, count, expected))
+  prove every at, size in sizes { is_meant(totals[at], size, count) }
+  prove every at, size in sizes { totals[at].is_metric == size.is_metric }
+  prove if conflicts.is_one(count.number) {
+    every at, total in totals { total.exact() == conflicts.stated(sizes[at]) }
+  }
+
+  chosen = agreement.agreed(totals) else fail Problem.conflicting
+  prove chosen.is_metric == any size in sizes { size.is_metric }
+  prove every at, size in sizes { conflicts.can_mean(size, count.number, chosen.exact()) } by {
+    prove agreement.is_same(totals[at].exact(), chosen.exact())
+  }
+
+  chosen.quantity
+}
+
+// The total that a size gives, if the others lead us to expect `expected`.
+fn meant_total(size: PackSize, count: Count, expected: Total) -> Total {
+  claim if succeeds { is_meant(result, size, count) }
+  claim if conflicts.is_one(count.number) { succeeds }
+
+  if explicit_total(size, count) is some(total) { return total }
+  if agreement.agree(size.stated(), expected) { size.stated() } else { for_all(size, count) }
+}
+
+spec fn is_meant(total: Total, size: PackSize, count: Count) -> Bool {
+  stated = conflicts.stated(size)
+  (conflicts.may_be_whole(size, count.number) and total.exact() == stated)
+    or (conflicts.may_be_each(size, count.number)
+      and total.exact() == conflicts.times(stated, count.number))
 }

@@ -1,0 +1,154 @@
+// What it means for the phrases of a title to conflict. Only claims use this, and it shares no
+// arithmetic with the code that they check.
+import ./agreement { ExactTotal, exact_total, is_same }
+import ./fraction { Fraction }
+import ./grammar { Count, PackSize }
+import ./phrases { Phrases }
+import ./units { Quantity }
+
+pub spec fn are_equal(a: Fraction, b: Fraction) -> Bool {
+  a.numerator.value() * b.denominator.value() == b.numerator.value() * a.denominator.value()
+}
+
+pub spec fn is_less(a: Fraction, b: Fraction) -> Bool {
+  a.numerator.value() * b.denominator.value() < b.numerator.value() * a.denominator.value()
+}
+
+pub spec fn is_one(number: Fraction) -> Bool {
+  number.numerator.value() == number.denominator.value()
+}
+
+pub spec fn times(total: ExactTotal, factor: Fraction) -> ExactTotal {
+  ExactTotal {
+    ..total,
+    numerator: total.numerator * factor.numerator.value(),
+    denominator: total.denominator * factor.denominator.value(),
+  }
+}
+
+// All that a size's phrase states, with its copies and its bonus.
+pub spec fn stated(size: PackSize) -> ExactTotal {
+  opaque
+
+  claim result.measure == size.item.measure and result.is_metric == size.is_metric
+
+  item = exact_total(size.item, size.is_metric)
+  all = if size.copies is some(copies) { times(item, copies) } else { item }
+  ExactTotal {
+    ..all,
+    numerator: all.numerator * size.bonus.denominator.value()
+      + size.bonus.numerator.value() * all.denominator,
+    denominator: all.denominator * size.bonus.denominator.value(),
+  }
+}
+
+// Whether `total` is the size itself, or `count` times that, as far as the size's words allow.
+pub spec fn can_mean(size: PackSize, count: Fraction, total: ExactTotal) -> Bool {
+  (may_be_whole(size, count) and is_same(stated(size), total))
+    or (may_be_each(size, count) and is_same(times(stated(size), count), total))
+}
+
+pub spec fn may_be_whole(size: PackSize, count: Fraction) -> Bool {
+  size.copies is not none or size.scope != :per_item or is_one(count)
+}
+
+pub spec fn may_be_each(size: PackSize, count: Fraction) -> Bool {
+  size.copies is none and size.scope != :overall and not is_one(count)
+}
+
+pub spec fn all_mean(sizes: [PackSize], count: Fraction, total: Quantity) -> Bool {
+  is_metric = any size in sizes { size.is_metric }
+  every size in sizes { can_mean(size, count, exact_total(total, is_metric)) }
+}
+
+// A drained weight is a weight, and isn't above the net one.
+pub spec fn can_drain_to(net: Quantity, drained: Quantity) -> Bool {
+  drained.measure == :weight
+    and not (net.measure == :weight and is_less(net.amount, drained.amount))
+}
+
+// Whether every size is true of a box of `count` items that holds `total`.
+pub spec fn fits_box(found: Phrases, count: Fraction, total: Quantity) -> Bool {
+  match (found.sizes.is_empty(), found.drained.is_empty()) {
+    (true, true) => total.measure == :pieces and total.amount == count
+    (false, true) => all_mean(found.sizes, count, total)
+    (true, false) => all_mean(found.drained, count, total)
+    (false, false) => all_mean(found.drained, count, total) and any net: Quantity {
+      all_mean(found.sizes, count, net) and can_drain_to(net, total)
+    }
+  }
+}
+
+pub spec fn counts_boxes(count: Count) -> Bool { count.kind is :prefix | :suffix }
+
+// There's at most one number of boxes, and one number of items in each.
+pub spec fn counts_agree(found: Phrases) -> Bool {
+  sizes = found.sizes + found.drained
+  (every a in found.counts {
+    every b in found.counts {
+      if counts_boxes(a) == counts_boxes(b) { are_equal(a.number, b.number) }
+    }
+  })
+    and every size in sizes {
+      if size.copies is some(copies) {
+        (every count in found.counts { counts_boxes(count) or are_equal(count.number, copies) })
+          and every other in sizes {
+            if other.copies is some(number) { are_equal(number, copies) }
+          }
+      }
+    }
+}
+
+// A box has as many items as the title says, or one if it doesn't say.
+spec fn can_be_count(found: Phrases, number: Fraction) -> Bool {
+  sizes = found.sizes + found.drained
+  if found.counts.is_empty() and every size in sizes { size.copies is none } {
+    return is_one(number)
+  }
+
+  (any count in found.counts { count.number == number })
+    or any size in sizes { size.copies == number }
+}
+
+pub spec fn is_box(found: Phrases, total: Quantity) -> Bool {
+  any count: Fraction { can_be_count(found, count) and fits_box(found, count, total) }
+}
+
+// A pack is one such box, or a stated number of them.
+pub spec fn is_pack(found: Phrases, total: Quantity) -> Bool {
+  is_box(found, total) or any boxes in found.counts {
+    counts_boxes(boxes) and any box: Quantity {
+      is_box(found, box) and exact_total(total, true) == times(exact_total(box, true), boxes.number)
+    }
+  }
+}
+
+// A bonus that's included is less than the whole.
+pub spec fn can_include(total: Quantity, part: Quantity) -> Bool {
+  part.measure != total.measure or is_less(part.amount, total.amount)
+}
+
+// Whether all that a title says is true of a pack that holds `total`.
+pub spec fn all_agree_on(found: Phrases, total: Quantity) -> Bool {
+  found.problem is none
+    and counts_agree(found)
+    and is_pack(found, total)
+    and every part in found.included { can_include(total, part) }
+}
+
+// Whether a title gives just one size, perhaps several times or in both systems.
+pub spec fn has_one_size(found: Phrases) -> Bool {
+  found.problem is none
+    and found.counts.is_empty()
+    and found.drained.is_empty()
+    and found.included.is_empty()
+    and are_one_size(found.sizes)
+}
+
+pub spec fn are_one_size(sizes: [PackSize]) -> Bool {
+  not sizes.is_empty() and every a in sizes {
+    stated(a).numerator > 0
+      and a.copies is none
+      and every b in sizes { is_same(stated(a), stated(b)) }
+  }
+}
