@@ -4,7 +4,7 @@ import ./agreement { ExactTotal, exact_total, is_same }
 import ./fraction { Fraction }
 import ./grammar { Count, PackSize }
 import ./phrases { Phrases }
-import ./units { Quantity }
+import ./units { Measure, Quantity }
 
 pub spec fn are_equal(a: Fraction, b: Fraction) -> Bool {
   a.numerator.value() * b.denominator.value() == b.numerator.value() * a.denominator.value()
@@ -123,9 +123,10 @@ pub spec fn is_pack(found: Phrases, total: Quantity) -> Bool {
   }
 }
 
-// A bonus that's included is less than the whole.
+// A bonus that's included is less than the whole, and isn't a weight of a volume or the reverse.
 pub spec fn can_include(total: Quantity, part: Quantity) -> Bool {
-  part.measure != total.measure or is_less(part.amount, total.amount)
+  if part.measure == total.measure { return is_less(part.amount, total.amount) }
+  not are_weight_and_volume(part.measure, total.measure)
 }
 
 // Whether all that a title says is true of a pack that holds `total`.
@@ -151,4 +152,29 @@ pub spec fn are_one_size(sizes: [PackSize]) -> Bool {
       and a.copies is none
       and every b in sizes { is_same(stated(a), stated(b)) }
   }
+}
+
+// Whether a title gives two different sizes, and no count that could explain them.
+pub spec fn has_two_sizes(found: Phrases) -> Bool {
+  found.counts.is_empty()
+    and (every size in found.sizes + found.drained { size.copies is none })
+    and some_differ(found.sizes)
+}
+
+pub spec fn some_differ(sizes: [PackSize]) -> Bool {
+  any a in sizes {
+    any b in sizes { not is_same(stated(a), stated(b)) }
+  }
+}
+
+// Only a drained weight may stand beside a volume.
+pub spec fn has_weight_and_volume(found: Phrases) -> Bool {
+  found.drained.is_empty() and any size in found.sizes {
+    (any other in found.sizes { other.item.measure != size.item.measure })
+      or any part in found.included { are_weight_and_volume(part.measure, size.item.measure) }
+  }
+}
+
+spec fn are_weight_and_volume(a: Measure, b: Measure) -> Bool {
+  (a == :weight and b == :volume) or (a == :volume and b == :weight)
 }

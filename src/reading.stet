@@ -19,6 +19,10 @@ pub fn read_title(title: Str) -> Reading {
       and not phrases.find(title).has_upper_limit
   }
 
+  // Two different sizes with no count, or a weight beside a volume, are always refused.
+  claim if conflicts.has_two_sizes(phrases.find(title)) { result.outcome is :refused(_) }
+  claim if conflicts.has_weight_and_volume(phrases.find(title)) { result.outcome is :refused(_) }
+
   // A title with just one size is never refused.
   claim if conflicts.has_one_size(phrases.find(title)) and not phrases.find(title).has_upper_limit {
     result.outcome is :holds(_)
@@ -40,6 +44,7 @@ pub fn read_title(title: Str) -> Reading {
 
 fn read_phrases(found: Phrases) -> Reading {
   claim if result.outcome is :holds(contents) { conflicts.all_agree_on(found, contents) }
+  claim if conflicts.has_two_sizes(found) { result.outcome is :refused(_) }
   claim if conflicts.has_one_size(found) { result.outcome is :holds(_) }
 
   quantity = checked_quantity(found) catch problem {
@@ -62,7 +67,9 @@ fn checked_quantity(found: Phrases) -> Quantity {
   if found.problem is some(problem) { fail problem }
   quantity = whole_pack(found)
   for part in found.included {
-    if part.measure == quantity.measure and not part.amount.is_below(quantity.amount) {
+    // Pieces can't be compared with a size, as in "8 bars 240g (2 bars free)".
+    if (part.measure == :pieces) != (quantity.measure == :pieces) { continue }
+    if part.measure != quantity.measure or not part.amount.is_below(quantity.amount) {
       fail Problem.conflicting
     }
   }
@@ -73,6 +80,7 @@ fn checked_quantity(found: Phrases) -> Quantity {
 fn whole_pack(found: Phrases) -> Quantity {
   claim if succeeds { conflicts.counts_agree(found) }
   claim if succeeds { conflicts.is_pack(found, result) }
+  claim if conflicts.has_two_sizes(found) { fails }
   claim if conflicts.has_one_size(found) { succeeds and not result.amount.is_zero() }
 
   sizes = found.sizes + found.drained
@@ -117,6 +125,7 @@ fn one_box(found: Phrases, stated_count: Count?) -> Quantity {
     }
   }
 
+  claim if conflicts.has_two_sizes(found) and stated_count is none { fails }
   claim if conflicts.has_one_size(found) and stated_count is none {
     succeeds and not result.amount.is_zero()
   }
@@ -203,6 +212,7 @@ fn implied_total(sizes: [PackSize], count: Count) -> Total {
 // Every size has to lead to the same total.
 fn total_of(sizes: [PackSize], count: Count) -> Quantity {
   claim if succeeds { conflicts.all_mean(sizes, count.number, result) }
+  claim if conflicts.some_differ(sizes) and conflicts.is_one(count.number) { fails }
   claim if conflicts.are_one_size(sizes) and conflicts.is_one(count.number) {
     succeeds and not result.amount.is_zero()
   }

@@ -246,6 +246,8 @@ test "a bonus with no plus is already included" {
     grams(600),
   )
   expect holds("8 rolls (2 rolls free)", pieces(8))
+  expect holds("8 bars 240g (2 bars free)", grams(240))
+  expect holds("8 bars (60g free)", pieces(8))
 }
 
 test "words that only look like a bonus" {
@@ -267,6 +269,8 @@ test "a bonus that doesn't fit its pack" {
       "500g + 100ml free",
       "Pasta 500g + 300g sauce",
       "500g incl. 600g free",
+      "Rice 500g (600ml free)",
+      "Shampoo 500ml, 100g free",
       "Pasta 500g + 300g free sauce",
     )
   ) == :conflicting
