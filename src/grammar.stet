@@ -9,11 +9,6 @@ import ./token_cursor { Cursor }
 import ./tokens
 import ./units { Quantity, Unit }
 
-const model_markers: [Str] = [
-  "#", "№", "no", "nº", "nr", "number", "model", "type", "tipo", "series", "sku", "ref", "art",
-  "item", "code", "stage", "age", "omega", "spf",
-]
-
 const piece_nouns: [Str] = [
   "ct", "count", "pc", "pcs", "piece", "pieces", "bag", "bags", "bagels", "bar", "bars", "buns",
   "capsules", "diapers", "eggs", "filters", "pods", "roll", "rolls", "sachets", "sheets", "slices",
@@ -34,26 +29,12 @@ const adjectives: [Str] = [
   "white", "cage", "free", "range", "tea", "coffee", "toilet", "paper", "-",
 ]
 
-// A number that says nothing about the pack: "Model 200G", "Size 4", "3 in 1", "$5" or "per 100g".
+// A number that says nothing about the pack: "Size 4", "3 in 1", "$5" or "per 100g". A model
+// number needs no rule, since the cursor never gives its value.
 pub fn aside(edit cursor: Cursor) -> Bool {
-  cursor.matches(model_number)
-    or cursor.matches(size_number)
+  cursor.matches(size_number)
     or cursor.matches(blend)
     or (cursor.accept(["$", "£", "€", "per"]) and cursor.number() is not none)
-}
-
-// "No. 5", "Model XR 200", "SKU 200-500G"
-fn model_number(edit cursor: Cursor) -> Bool {
-  if not cursor.accept(model_markers) { return false }
-  if cursor.sees(["model"], -1) and cursor.sees_word() and cursor.peek().size <= 3 { cursor.skip() }
-  cursor.skip_all([".", ":"])
-  if cursor.number() is none { return false }
-  while cursor.sees(["-", "/"]) and cursor.is_unspaced() {
-    cursor.skip()
-    _ = cursor.number()
-  }
-
-  true
 }
 
 fn blend(edit cursor: Cursor) -> Bool {
@@ -127,7 +108,7 @@ pub fn size_or_range(edit cursor: Cursor) -> Bool {
 // The "9-" of "9-14kg", or "9 to". A spaced dash or a slash may only end a count, as in "Pack of
 // 20 - 50L", but not after a multiplier, as in "20 x 30/50L".
 pub fn lower_end(edit cursor: Cursor) -> Bool {
-  is_multiplied = cursor.sees(["x"], -1) and cursor.peek_number(-2) is not none
+  is_multiplied = cursor.sees(["x"], -1) and cursor.sees_digits(-2)
   low = cursor.number() else return false
   has_link = cursor.accept(["to"])
     or (cursor.is_unspaced() and cursor.accept(["-"]))
@@ -403,7 +384,7 @@ fn pieces(edit cursor: Cursor) -> Fraction? {
   if copies is not none and cursor.would_match(noun_after_capacity) { return copies }
 
   // "80 wipes x 4" and "4 packs of 80" have had their noun already.
-  had_noun = copies is not none and cursor.peek_number(-2) is none
+  had_noun = copies is not none and not cursor.sees_digits(-2)
   number = try whole_number(edit cursor)
   has_noun = cursor.matches(piece_noun) or cursor.matches(piece_name)
   if has_noun or had_noun { number.times(copies else whole(1)) } else { none }
@@ -436,7 +417,7 @@ fn packs(edit cursor: Cursor) -> Fraction? {
 
 fn suffix(edit cursor: Cursor) -> Fraction? {
   if cursor.accept(["pack", "case", "set"]) { return of_number(edit cursor) }
-  if cursor.peek_number(-1) is none { times_suffix(edit cursor) } else { none }
+  if cursor.sees_digits(-1) { none } else { times_suffix(edit cursor) }
 }
 
 // "of 6", unless the number starts a phrase of its own, as in "of 80 tea bags" or "of 2 x 500g"

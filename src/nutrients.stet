@@ -22,7 +22,7 @@ pub fn remove(edit cursor: Cursor) -> List<Span> {
   gaps + cursor.remove_all(unbracketed, other_phrase)
 }
 
-// A phrase with a number that can't start a nutrient: "Model 20G", "100 x 4g", "1 lb 4 oz", or the
+// A phrase with a number that can't start a nutrient: "per 20g", "100 x 4g", "1 lb 4 oz", or the
 // count in "Pack of 12 + 1g sugar".
 fn other_phrase(edit cursor: Cursor) -> Bool {
   if cursor.matches(grammar.aside) { return true }

@@ -81,6 +81,44 @@ test "a model number never changes the quantity" {
   expect problem("{decoy} Mix") == :missing
 }
 
+const model_leads: [Str] = [
+  "#", "№", "No", "No.", "Nº", "N°", "Nr.", "Number", "Model", "Type", "Tipo", "Series", "SKU:",
+  "Ref.", "Art.", "Item #", "Code", "Stage", "Age", "Omega", "SPF", "Model XR", "Model: XR",
+  "Model No. XR", "Model Number: XR", "Model # XR.", "Model (3g fat)",
+]
+
+test "no rule reads a number that any marker introduces" {
+  lead = each(model_leads)
+  for number in ["20", "4-20", "4/20", "4--20", "1-2-20", "XR4/20"] {
+    for ending in ["G", " L", " fl oz", " ct", " Filters", " Pack", " x"] {
+      model = "{lead} {number}{ending}"
+      expect (model, answer("Acme {model}")) == (model, "no quantity")
+      for title in ["{model} Mix 500g", "Mix {model} 500g", "Mix 500g {model}"] {
+        expect (title, answer(title)) == (title, "500 g")
+        expect marked(title) == title.replace("500g", "«500g»")
+      }
+    }
+  }
+}
+
+test "digits that are joined to letters are never read" (number: u16) {
+  code = "{each("B", "XR", "XR-", "v2.", "É")}{number}{each("", "G", " L", " ct", " Pack")}"
+  expect problem("Acme {code}") == :missing
+  expect holds(each("{code} Mix 500g", "Mix {code} 500g", "Mix 500g {code}"), grams(500))
+}
+
+test "a marker doesn't reach past its model number, or a longer word" {
+  title = each(
+    "No Salt 500g",
+    "Model Farm 500g",
+    "Type A 500g",
+    "No. 5 - 500g",
+    "Model XR4 500g",
+    "Oven 180° 500g",
+  )
+  expect holds(title, grams(500))
+}
+
 test "numbers in names" {
   expect holds("No. 4 Coffee Filters, 100 ct", pieces(100))
   expect holds("7 Grain Bars, Family Size 12 ct", pieces(12))

@@ -1,11 +1,20 @@
 // A position in a title's tokens. The grammar moves it forward, and back when a rule doesn't match.
 import ./fraction { Fraction }
 import ./highlight { Span }
+import ./model_numbers
 import ./tokens { Token }
 
-pub type Cursor { tokens: List<Token>, pub readonly at: Int = 0 }
+pub type Cursor { tokens: List<Token>, is_model: List<Bool>, pub readonly at: Int = 0 }
+  // The model numbers are found again whenever the tokens change.
+  claim @is_model.size == @tokens.size
+  claim every at, is_model in @is_model { is_model == model_numbers.is_introduced(@tokens, at) }
 
-pub fn Cursor.new(title: Str) -> Cursor { Cursor { tokens: tokens.split(title) } }
+pub fn Cursor.new(title: Str) -> Cursor { at_start(tokens.split(title)) }
+
+fn at_start(take title: List<Token>) -> Cursor {
+  is_model = model_numbers.find(title)
+  Cursor { tokens: title, is_model }
+}
 
 pub fn Cursor.has_any(self, is_wanted: fn(Str) -> Bool) -> Bool {
   @tokens.any(token => is_wanted(token.text))
@@ -29,8 +38,23 @@ pub fn Cursor.sees_masked(self) -> Bool {
   @tokens.get(@at) is some(token) and token.kind is :masked
 }
 
+// Whether a nearby token is a number, even if it's a model's.
+pub fn Cursor.sees_digits(self, ahead: Int) -> Bool {
+  @tokens.get(@at + ahead) is some(token) and token.kind is :number(_)
+}
+
+pub spec fn Cursor.number_at(self, at: Int) -> Fraction? {
+  if model_numbers.is_introduced(@tokens, at) { return none }
+  if 0 <= at < @tokens.size and @tokens[at].kind is :number(value) { value } else { none }
+}
+
+// This is the only way to a number's value, so no rule can take a model number for a quantity.
 pub fn Cursor.peek_number(self, ahead: Int = 0) -> Fraction? {
-  if (try @tokens.get(@at + ahead)).kind is :number(value) { value } else { none }
+  claim if model_numbers.is_introduced(@tokens, @at + ahead) { result is none }
+  claim result == @number_at(@at + ahead)
+
+  token = try @tokens.get(@at + ahead)
+  if token.kind is :number(value) and not @is_model[@at + ahead] { value } else { none }
 }
 
 // Whether a nearby token follows the one before it with no space.
@@ -56,6 +80,8 @@ pub fn Cursor.skip_all(edit self, choices: [Str]) {
 }
 
 pub fn Cursor.number(edit self) -> Fraction? {
+  claim result == (old self).number_at(old @at)
+
   value = try @peek_number()
   @at += 1
   value
@@ -104,8 +130,7 @@ pub fn Cursor.mask_all(edit self, rule: fn(edit Cursor) -> Bool) {
     }
   }
 
-  @tokens = kept
-  @at = 0
+  self = at_start(kept)
 }
 
 // Takes out each phrase that `rule` matches, and goes back to the start. It doesn't look inside
@@ -128,7 +153,6 @@ pub fn Cursor.remove_all(
     end_of_kept = @at
   }
 
-  @tokens = kept
-  @at = 0
+  self = at_start(kept)
   gaps
 }
