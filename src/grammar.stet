@@ -20,6 +20,8 @@ const containers: [Str] = [
   "bottles", "boxes", "cans", "cartons", "jars", "packs", "pots", "pouches", "tins", "tubs",
 ]
 
+const currencies: [Str] = ["$", "£", "€"]
+
 pub const items: [Str] = ["bar", "bottle", "can", "jar", "piece", "pot", "tin"]
 pub const joiners: [Str] = ["+", "&", "and", "plus", "with"]
 
@@ -34,7 +36,7 @@ const adjectives: [Str] = [
 pub fn aside(edit cursor: Cursor) -> Bool {
   cursor.matches(size_number)
     or cursor.matches(blend)
-    or (cursor.accept(["$", "£", "€", "per"]) and cursor.number() is not none)
+    or ((cursor.accept(currencies) or cursor.accept(["per"])) and cursor.number() is not none)
 }
 
 fn blend(edit cursor: Cursor) -> Bool {
@@ -85,9 +87,28 @@ pub fn range(edit cursor: Cursor) -> Bool {
     and (cursor.attempt(amount) is not none or count(edit cursor) is not none)
 }
 
-// Whether a size comes next, straight after "up to".
-pub fn upper_limit(edit cursor: Cursor) -> Bool {
-  cursor.sees(["up"], -2) and cursor.sees(["to"], -1) and starts_size(edit cursor)
+// Whether a size comes next, straight after "up to" or the lower end of a range. That end may have
+// been read as part of another phrase, as in "Bag of 1-2kg".
+pub fn upper_end(edit cursor: Cursor) -> Bool {
+  is_limit = cursor.sees(["to"], -1) and cursor.sees(["up"], -2)
+  (is_limit or follows_lower_end(cursor)) and starts_size(edit cursor)
+}
+
+// The "-3" after "Pack of 2"
+pub fn rest_of_range(edit cursor: Cursor) -> Bool {
+  cursor.skip()
+  follows_lower_end(cursor)
+    and (cursor.attempt(count) is not none or whole_number(edit cursor) is not none)
+}
+
+// Whether the next number follows a smaller one, as in "2-3", "2 to 3" or "2 or 3", but not "$2-3".
+fn follows_lower_end(cursor: Cursor) -> Bool {
+  has_link = cursor.sees(["to", "or"], -1) or (cursor.sees(["-"], -1) and cursor.is_unspaced(-1))
+  has_link
+    and not cursor.sees(currencies, -3)
+    and cursor.peek_number(-2) is some(low)
+    and cursor.peek_number() is some(high)
+    and low.is_below(high)
 }
 
 // A size in the title of a product that's sold by the piece. It's never a sum, which would take the

@@ -25,7 +25,7 @@ pub data Phrases {
   problem: Problem? = none,       // one that shows in the wording, before any numbers are compared
   spans: List<Span> = [],
   has_percent_bonus: Bool = false,
-  has_upper_limit: Bool = false,
+  has_size_range: Bool = false,
 }
 
 pub spec fn Phrases.has_no_size(self) -> Bool { @sizes.is_empty() and @drained.is_empty() }
@@ -49,9 +49,10 @@ pub fn find(title: Str) -> Phrases {
 
     start = cursor.at
     if cursor.matches(grammar.aside) { continue }
-    if cursor.would_match(grammar.upper_limit) { found.has_upper_limit = true }
+    if cursor.would_match(grammar.upper_end) { found.has_size_range = true }
 
     if found.read_phrase(edit cursor, is_joined) {
+      if cursor.matches(grammar.rest_of_range) { found.problem = :conflicting }
       found.spans.push(cursor.span_from(start))
       is_joined = false
     } else if not cursor.matches(grammar.dimensions) {

@@ -15,8 +15,7 @@ pub data Reading { outcome: Outcome, spans: List<Span> }
 pub fn read_title(title: Str) -> Reading {
   // A title only has a quantity if every phrase that's found in it is true of that quantity.
   claim if result.outcome is :holds(contents) {
-    conflicts.all_agree_on(phrases.find(title), contents)
-      and not phrases.find(title).has_upper_limit
+    conflicts.all_agree_on(phrases.find(title), contents) and not phrases.find(title).has_size_range
   }
 
   // Two different sizes with no count, or a weight beside a volume, are always refused.
@@ -24,7 +23,7 @@ pub fn read_title(title: Str) -> Reading {
   claim if conflicts.has_weight_and_volume(phrases.find(title)) { result.outcome is :refused(_) }
 
   // A title with just one size is never refused.
-  claim if conflicts.has_one_size(phrases.find(title)) and not phrases.find(title).has_upper_limit {
+  claim if conflicts.has_one_size(phrases.find(title)) and not phrases.find(title).has_size_range {
     result.outcome is :holds(_)
   }
 
@@ -37,7 +36,7 @@ pub fn read_title(title: Str) -> Reading {
 
   // "Up to 25 lb" is a range, whose words are those behind its upper end.
   Reading {
-    outcome: if found.has_upper_limit { :refused(:conflicting) } else { stated.outcome },
+    outcome: if found.has_size_range { :refused(:conflicting) } else { stated.outcome },
     spans: highlight.without(stated.spans, found.gaps),
   }
 }

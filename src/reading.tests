@@ -153,6 +153,41 @@ test "conflicting quantities" {
   expect problem(title) == :conflicting
 }
 
+test "a range conflicts, whatever phrase it's in" {
+  wording = each(
+    "Chicken RANGEkg",
+    "Chicken, Bag of RANGEkg",
+    "Stock, Tray of RANGE L",
+    "Chicken x RANGE lb",
+    "Turkey Size RANGEkg",
+    "Rice 2 x RANGEkg",
+    "Rice RANGE x 500g",
+    "RANGE cans of 330ml",
+    "Rice 500g x RANGE",
+    "Rice 500g (Pack of RANGE)",
+    "Wings, Box of RANGE",
+    "Wings RANGE pieces",
+    "2 packs of RANGE rolls",
+    "Rice 9kg + RANGEkg free",
+    "Beans 9kg (RANGEkg drained)",
+    "Bin Liners 50L, Pack of RANGE",
+  )
+
+  expect problem(wording.replace("RANGE", each("2-4", "2–4", "2 to 4", "2 or 4"))) == :conflicting
+}
+
+test "a dash that only separates two things isn't a range" {
+  title = each(
+    "Cola Pack of 6 - 330ml",
+    "Cola 330ml, Pack of 6 - 2027 Edition",
+    "Cola 330ml x 6-100% Natural",
+    "Cola $5-6 x 330ml",
+    "Cola 1886-6 x 330ml",
+  )
+
+  expect holds(title, ml(1980))
+}
+
 test "no quantity" {
   expect problem(each("", "Bananas", "Rice 0g", "Eggs 0 ct", "Foil 30cm")) == :missing
 }

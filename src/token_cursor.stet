@@ -64,8 +64,10 @@ pub fn Cursor.is_attached(self, ahead: Int = 0) -> Bool {
     and previous.span.end == token.span.start
 }
 
-// Whether the next token has no space on either side, like the dash of "9-14".
-pub fn Cursor.is_unspaced(self) -> Bool { @is_attached() and @is_attached(1) }
+// Whether a nearby token has no space on either side, like the dash of "9-14".
+pub fn Cursor.is_unspaced(self, ahead: Int = 0) -> Bool {
+  @is_attached(ahead) and @is_attached(ahead + 1)
+}
 
 // Moves past the next token if it's one of `choices`.
 pub fn Cursor.accept(edit self, choices: [Str]) -> Bool {
