@@ -4,7 +4,8 @@ import ./agreement { ExactTotal, exact_total, is_same }
 import ./fraction { Fraction }
 import ./grammar { Count, PackSize }
 import ./phrases { Phrases }
-import ./units { Measure, Quantity }
+import ./token_cursor { Cursor }
+import ./units { Measure, Quantity, Unit }
 
 pub spec fn are_equal(a: Fraction, b: Fraction) -> Bool {
   a.numerator.value() * b.denominator.value() == b.numerator.value() * a.denominator.value()
@@ -177,4 +178,17 @@ pub spec fn has_weight_and_volume(found: Phrases) -> Bool {
 
 spec fn are_weight_and_volume(a: Measure, b: Measure) -> Bool {
   (a == :weight and b == :volume) or (a == :volume and b == :weight)
+}
+
+// Whether the token at `at` is the 2 of "up to 2 kg", "1-2 kg", "1 to 2 kg" or "1 or 2 kg".
+pub spec fn ends_size_range(title: Cursor, at: Int) -> Bool {
+  high = title.number_at(at) else return false
+  if Unit.spelled(title.text_at(at + 1)) is none { return false }
+  link = title.text_at(at - 1)
+  if link == "to" and title.text_at(at - 2) == "up" { return true }
+  is_dash = link == "-" and title.is_attached_at(at - 1) and title.is_attached_at(at)
+  (is_dash or link is "to" | "or")
+    and title.number_at(at - 2) is some(low)
+    and is_less(low, high)
+    and title.text_at(at - 3) is not "$" | "£" | "€"
 }

@@ -87,9 +87,27 @@ pub fn range(edit cursor: Cursor) -> Bool {
     and (cursor.attempt(amount) is not none or count(edit cursor) is not none)
 }
 
+// Whether the rest of the title has a range of sizes, even inside another phrase.
+pub fn size_range_ahead(edit cursor: Cursor) -> Bool {
+  claim every at: Int {
+    if at >= old cursor.at and conflicts.ends_size_range(old cursor, at) { result }
+  }
+
+  while not cursor.is_done() {
+    invariant every at in old cursor.at..cursor.at { not conflicts.ends_size_range(old cursor, at) }
+
+    if cursor.would_match(upper_end) { return true }
+    cursor.skip()
+  }
+
+  false
+}
+
 // Whether a size comes next, straight after "up to" or the lower end of a range. That end may have
 // been read as part of another phrase, as in "Bag of 1-2kg".
-pub fn upper_end(edit cursor: Cursor) -> Bool {
+fn upper_end(edit cursor: Cursor) -> Bool {
+  claim if conflicts.ends_size_range(old cursor, old cursor.at) { result }
+
   is_limit = cursor.sees(["to"], -1) and cursor.sees(["up"], -2)
   (is_limit or follows_lower_end(cursor)) and starts_size(edit cursor)
 }
@@ -148,6 +166,8 @@ pub fn bonus_words(edit cursor: Cursor) -> Bool {
 
 // A number, or a sum such as "6+2" or "4 + 2 free". The plus in "50+ 200ml" isn't a sum's.
 fn sum(edit cursor: Cursor) -> Fraction? {
+  claim if sees_size(old cursor) { result is not none and cursor.at == old cursor.at + 1 }
+
   first = try cursor.number()
   if cursor.attempt((edit next) => addend(edit next, first)) is some(second) {
     first.plus(second)
@@ -167,6 +187,8 @@ fn addend(edit cursor: Cursor, first: Fraction) -> Fraction? {
 }
 
 fn unit(edit cursor: Cursor) -> Unit? {
+  claim if Unit.spelled((old cursor).text_at(old cursor.at)) is not none { result is not none }
+
   is_fluid = cursor.accept(["fl", "fluid"])
   if is_fluid { cursor.skip_all(["."]) }
   found = try Unit.spelled(cursor.peek())
@@ -178,6 +200,8 @@ pub data Amount { unit: Unit, number: Fraction }
 
 // "500g", "12-ounce", "16.9 fl. oz"
 fn simple_amount(edit cursor: Cursor) -> Amount? {
+  claim if sees_size(old cursor) { result is not none }
+
   is_like_decimal = cursor.peek().count(",") == 1 and tokens.has_thousands(cursor.peek())
   number = try sum(edit cursor)
   cursor.skip_all(["-"])
@@ -298,7 +322,15 @@ fn trailing_label(edit cursor: Cursor, word: Str) -> Bool {
     and not cursor.would_match((edit next) => starts_size(edit next) and not next.sees(["net"]))
 }
 
+// Whether a number and its unit come next.
+spec fn sees_size(cursor: Cursor) -> Bool {
+  cursor.number_at(cursor.at) is not none
+    and Unit.spelled(cursor.text_at(cursor.at + 1)) is not none
+}
+
 fn starts_size(edit cursor: Cursor) -> Bool {
+  claim if sees_size(old cursor) { result }
+
   _ = multipliers(edit cursor)
   amount(edit cursor) is not none
 }
@@ -312,6 +344,8 @@ fn per_item(edit cursor: Cursor) -> Bool {
 
 // The product of any that come next, as in "2 x 6 x".
 fn multipliers(edit cursor: Cursor) -> Fraction? {
+  claim if sees_size(old cursor) { cursor.at == old cursor.at }
+
   var product = try cursor.attempt(multiplier)
   while cursor.attempt(multiplier) is some(number) { product = product.times(number) }
   product
@@ -475,6 +509,8 @@ fn dozens(edit cursor: Cursor) -> Fraction? {
 
 // A number of things, so one with no unit after it.
 fn whole_number(edit cursor: Cursor) -> Fraction? {
+  claim if sees_size(old cursor) { result is none }
+
   number = try sum(edit cursor)
   has_unit = cursor.would_match((edit next) => unit(edit next) is not none)
     or cursor.sees(["%", "mg", "mm", "cm", "m", "in", "inch", "ft", "\""])

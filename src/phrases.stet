@@ -7,6 +7,7 @@ import ./highlight { Span }
 import ./nutrients
 import ./token_cursor { Cursor }
 import ./units { Quantity }
+import ./conflicts
 
 // Why a title has no quantity.
 pub table Problem | message: Str {
@@ -25,15 +26,19 @@ pub data Phrases {
   problem: Problem? = none,       // one that shows in the wording, before any numbers are compared
   spans: List<Span> = [],
   has_percent_bonus: Bool = false,
-  has_size_range: Bool = false,
+  has_size_range: Bool,
 }
 
 pub spec fn Phrases.has_no_size(self) -> Bool { @sizes.is_empty() and @drained.is_empty() }
 
 pub fn is_sold_by_piece(title: Str) -> Bool { Cursor(title).has_piece_name() }
 
-pub fn find(title: Str) -> Phrases {
-  claim if is_sold_by_piece(title) { result.has_no_size() }
+// What the grammar reads: a title without its nutrients, and with any capacities masked.
+pub data Words { cursor: Cursor, gaps: List<Span>, has_name: Bool }
+
+pub fn words_of(title: Str) -> Words {
+  claim result.cursor.at == 0
+  claim if is_sold_by_piece(title) { result.has_name }
 
   var cursor = Cursor(title)
   had_name = cursor.has_piece_name()
@@ -42,14 +47,24 @@ pub fn find(title: Str) -> Phrases {
   // A nutrient may have stood between the two words of a name.
   has_name = had_name or (not gaps.is_empty() and cursor.has_piece_name())
   if has_name { cursor.mask_all(grammar.capacity) }
+  Words { cursor, gaps, has_name }
+}
 
-  var found = Phrases { is_sold_by_piece: has_name, gaps }, is_joined = false
+pub fn find(title: Str) -> Phrases {
+  claim if is_sold_by_piece(title) { result.has_no_size() }
+  claim every at: Int {
+    if conflicts.ends_size_range(words_of(title).cursor, at) { result.has_size_range }
+  }
+
+  Words { cursor: at_start, gaps, has_name } = take words_of(title)
+  var cursor = at_start, is_joined = false
+  has_size_range = cursor.would_match(grammar.size_range_ahead)
+  var found = Phrases { is_sold_by_piece: has_name, gaps, has_size_range }
   while not cursor.is_done() {
     invariant if has_name { found.is_sold_by_piece and found.has_no_size() }
 
     start = cursor.at
     if cursor.matches(grammar.aside) { continue }
-    if cursor.would_match(grammar.upper_end) { found.has_size_range = true }
 
     if found.read_phrase(edit cursor, is_joined) {
       if cursor.matches(grammar.rest_of_range) { found.problem = :conflicting }

@@ -22,6 +22,13 @@ pub fn read_title(title: Str) -> Reading {
   claim if conflicts.has_two_sizes(phrases.find(title)) { result.outcome is :refused(_) }
   claim if conflicts.has_weight_and_volume(phrases.find(title)) { result.outcome is :refused(_) }
 
+  // A range of sizes conflicts, whatever is around it.
+  claim every at: Int {
+    if conflicts.ends_size_range(phrases.words_of(title).cursor, at) {
+      result.outcome == :refused(:conflicting)
+    }
+  }
+
   // A title with just one size is never refused.
   claim if conflicts.has_one_size(phrases.find(title)) and not phrases.find(title).has_size_range {
     result.outcome is :holds(_)

@@ -30,6 +30,14 @@ pub fn Cursor.peek(self, ahead: Int = 0) -> Str {
   if @tokens.get(@at + ahead) is some(token) { token.text } else { "" }
 }
 
+pub spec fn Cursor.text_at(self, at: Int) -> Str {
+  if 0 <= at < @tokens.size { @tokens[at].text } else { "" }
+}
+
+pub spec fn Cursor.is_attached_at(self, at: Int) -> Bool {
+  0 < at < @tokens.size and @tokens[at - 1].span.end == @tokens[at].span.start
+}
+
 pub fn Cursor.sees(self, choices: [Str], ahead: Int = 0) -> Bool { choices.has(@peek(ahead)) }
 
 pub fn Cursor.sees_word(self) -> Bool { @tokens.get(@at) is some(token) and token.kind is :word }
