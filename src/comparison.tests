@@ -78,3 +78,24 @@ test "a nutrient doesn't change the unit price of any jumble" (picks: List<u8>) 
     expect entry.after.unit_price == entries[0].after.unit_price
   }
 }
+
+test "no jumble lets a conflict be ranked" (before: List<u8>, between: List<u8>, after: List<u8>) {
+  for (first, second) in [("701g", "903g"), ("701g", "701ml"), ("701 ct", "903 ct")] {
+    title = "{jumble(before)}; {first}; {jumble(between)}; {second}; {jumble(after)}"
+    are_capacities = not first.ends_with("ct") and phrases.is_sold_by_piece(title)
+    expect are_capacities or reading.read_title(title).outcome is :refused(_)
+  }
+}
+
+test "a model's digits never change a jumble's reading" (
+  before: List<u8>,
+  after: List<u8>,
+  number: u16,
+) {
+  for lead in [" No. ", " Model XR ", " #", " XR-"] {
+    outcomes = [Int(number) + 10, 77].map(
+      digits => reading.read_title("{jumble(before)};{lead}{digits}{jumble(after)}").outcome
+    )
+    expect outcomes[0] == outcomes[1]
+  }
+}

@@ -85,6 +85,11 @@ fn Phrases.read_phrase(edit self, edit cursor: Cursor, is_joined: Bool) -> Bool 
     @is_sold_by_piece and @has_no_size()
   }
 
+  // A later phrase never clears a problem, or drops an earlier phrase.
+  claim if old @problem is not none { @problem == old @problem or @problem == :conflicting }
+  claim @sizes.size >= old @sizes.size and @drained.size >= old @drained.size
+  claim @counts.size >= old @counts.size and @included.size >= old @included.size
+
   if cursor.matches(grammar.range) {
     @problem = :conflicting
   } else if cursor.matches(grammar.count_or_model) {

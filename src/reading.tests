@@ -674,3 +674,35 @@ expect marked("Beans 400g (1g fat) each, 240g drained")
 // Pounds and ounces are one amount, and not a size with a nutrient after it.
 expect holds("Whey 2 lb 4 oz Protein (1020g)", grams(1020))
 expect problem("Chews up to 25 lb 1 oz fibre") == :missing
+
+test "a conflict stays one, whatever is unclear after it" {
+  rest = each("+ 1 free", "+ 5% free + 5% free", "X24")
+  expect problem("Oil 250ml + Vinegar 250ml {rest}") == :conflicting
+}
+
+// No items of any size come to nothing.
+expect problem("701g; 903g; 0x0g") == :missing
+
+// What 3 of each unit come to, and all its spellings.
+const spellings: [(Str, Str)] = [
+  ("3 g", "g gr gm gram grams"),
+  ("3 kg", "kg kgs kilo kilos kilogram kilograms"),
+  ("85.049 g", "oz ounce ounces"),
+  ("1.361 kg", "lb lbs pound pounds"),
+  ("3 ml", "ml milliliter milliliters millilitre millilitres"),
+  ("30 ml", "cl"),
+  ("3 L", "l lt ltr liter liters litre litres"),
+  ("88.721 ml", "floz fl.oz"),
+  ("1.42 L", "pt pint pints"),
+  ("2.839 L", "qt quart quarts"),
+  ("11.356 L", "gal gallon gallons"),
+  ("3 pieces", "ct count pc pcs piece pieces pack pk"),
+]
+
+test "every spelling of a unit has its size, so equivalent packs read alike" {
+  (expected, words) = each(spellings)
+  for word in words.words() { expect (word, answer("Mix 3 {word}")) == (word, expected) }
+}
+
+expect answer("Melon 1 ct") == "1 piece"
+expect holds("Juice Triple Pack 200ml", ml(600))
