@@ -52,6 +52,7 @@ pub fn find(title: [Token]) -> List<Bool> {
 
   var found = List.filled(title.size, false), after_marker = false, after_model = false
   for at, token in title {
+    // One pass forward gives the answers that the spec finds by looking back.
     invariant every done in 0..at { found[done] == is_introduced(title, done) }
     invariant after_marker == follows_marker(title, at)
     invariant after_model == follows_model(title, at)

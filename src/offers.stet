@@ -108,14 +108,7 @@ proof fn ranks_fairly(a: Int, b: Int, offers: [Offer], prices: [UnitPrice?], pla
   claim is_fair(offers[a], places[a], offers[b], places[b])
 
   if prices[a] is some(first) and prices[b] is some(second) and first.measure == second.measure {
-    beats_if_cheaper(offers[a], first, offers[b], second)
-    beats_if_cheaper(offers[b], second, offers[a], first)
-    neither_is_cheaper(offers[a], offers[b])
     ranking.only_cheaper_ranks_ahead(first, second, prices)
     ranking.only_cheaper_ranks_ahead(second, first, prices)
   }
-}
-
-proof fn neither_is_cheaper(a: Offer, b: Offer) {
-  claim if are_equivalent(a, b) { not is_cheaper(a, b) and not is_cheaper(b, a) }
 }

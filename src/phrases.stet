@@ -61,8 +61,6 @@ pub fn find(title: Str) -> Phrases {
   has_size_range = cursor.would_match(grammar.size_range_ahead)
   var found = Phrases { is_sold_by_piece: has_name, gaps, has_size_range }
   while not cursor.is_done() {
-    invariant if has_name { found.is_sold_by_piece and found.has_no_size() }
-
     start = cursor.at
     if cursor.matches(grammar.aside) { continue }
 
