@@ -267,6 +267,13 @@ test "an x that isn't a multipack" {
   )
 }
 
+test "a length or a number of washes isn't a multiplier" {
+  expect answer("Trash Bags 40 Count, 24 inches x 27 inches") == "40 pieces"
+  expect answer("Detergent 1.5L x 40 washes") == "1.5 L"
+  expect answer("Coffee 500g x 60 servings") == "500 g"
+  expect answer("Foil 30cm x 10 metres") == "no quantity"
+}
+
 test "a size that may be the item's or the pack's is unclear" {
   expect problem(
     each(
