@@ -274,6 +274,35 @@ test "a length or a number of washes isn't a multiplier" {
   expect answer("Foil 30cm x 10 metres") == "no quantity"
 }
 
+// What may follow a number that isn't one of items, with bars between the choices.
+const other_measures: [Str] = [
+  "mm| millimeters| millimetres|cm| centimeters| centimetres|m| mtr| mtrs| meter| meters| metre",
+  " metres| in| ins| inch|-inch| inches| ft| feet| yd| yds| yards| sq ft| square feet",
+  "\"|''|”|\u{2033}|'|’|′|W|H|D",
+  " mil| micron| microns| ply|-ply|%|mg| mcg| IU| kcal| calories| servings| washes| loads",
+]
+
+type Measurement = Int where 2 <= it <= 999
+
+test "a number that measures something else never changes a quantity" (number: Measurement) {
+  measures = other_measures.join("|")
+  for measure in measures.split('|') {
+    for pack in ["Foil", "Soap 1.5L", "Coffee 2 x 500g", "Towels 6 rolls", "Trash Bags 40 Count"] {
+      for lead in [" x ", ", 24{measure} x ", ", Pack of ", ", Box of "] {
+        title = "{pack}{lead}{number}{measure}"
+        expect "{title}: {answer(title)}" == "{title}: {answer(pack)}"
+      }
+    }
+  }
+}
+
+test "a count stays one before words that only resemble a measure" {
+  rest = each("'s", " 'Classic'", " w/ straws", " Square Bottles", " Foot Soaks", " - M Range")
+  expect holds(each("Soap 330ml x 6{rest}", "Soap 330ml, Pack of 6{rest}"), ml(1980))
+}
+
+expect holds("Cola 6 cans, Zero x 500-ml", ml(3000))
+
 test "a size that may be the item's or the pack's is unclear" {
   expect problem(
     each(
