@@ -20,6 +20,17 @@ const containers: [Str] = [
   "bottles", "boxes", "cans", "cartons", "jars", "packs", "pots", "pouches", "tins", "tubs",
 ]
 
+// A number before one of these is a length, a strength or a number of uses, and not a count.
+const other_units: [Str] = [
+  "mm", "millimeters", "millimetres", "cm", "centimeters", "centimetres", "m", "mtr", "mtrs",
+  "meter", "meters", "metre", "metres", "\"", "in", "ins", "inch", "inches", "ft", "feet", "yd",
+  "yds", "yards", "sq", "mil", "micron", "microns", "ply", "%", "mg", "mcg", "iu", "kcal",
+  "calories", "servings", "washes", "loads",
+]
+
+// These only mean a length if they're joined to the number, as in 25' and 24W x 33H.
+const length_marks: [Str] = ["'", "’", "′", "”", "\u{2033}", "w", "h", "d"]
+
 const currencies: [Str] = ["$", "£", "€"]
 
 pub const items: [Str] = ["bar", "bottle", "can", "jar", "piece", "pot", "tin"]
@@ -356,6 +367,9 @@ fn multiplier(edit cursor: Cursor) -> Fraction? {
   number = try number_of_packs(edit cursor)
   has_noun = cursor.matches(pack_noun) or cursor.matches(piece_noun)
   is_singular = cursor.sees(["pack", "pk"], -1)
+
+  // "6 rolls x 10m" is a count, with a length after it.
+  if has_noun and cursor.would_match(link_to_other_measure) { return none }
   if cursor.accept(["x"]) { return number }
   if not has_noun or not cursor.accept(["of"]) { return none }
 
@@ -365,6 +379,13 @@ fn multiplier(edit cursor: Cursor) -> Fraction? {
   }
 
   number
+}
+
+fn link_to_other_measure(edit cursor: Cursor) -> Bool {
+  cursor.accept(["x", "of"])
+    and not cursor.would_match((edit next) => amount(edit next) is not none)
+    and cursor.number() is not none
+    and any_unit(edit cursor)
 }
 
 // Multipliers that lead to no quantity, as in "30 x 40 cm". Skipping them all at once saves
@@ -512,7 +533,18 @@ fn whole_number(edit cursor: Cursor) -> Fraction? {
   claim if sees_size(old cursor) { result is none }
 
   number = try sum(edit cursor)
-  has_unit = cursor.would_match((edit next) => unit(edit next) is not none)
-    or cursor.sees(["%", "mg", "mm", "cm", "m", "in", "inch", "ft", "\""])
-  if number.is_whole() and not has_unit { number } else { none }
+  if number.is_whole() and not cursor.would_match(any_unit) { number } else { none }
+}
+
+// The unit after a number, even if it isn't one of weight or volume: "-oz", "square feet", "washes"
+fn any_unit(edit cursor: Cursor) -> Bool {
+  claim if Unit.spelled((old cursor).text_at(old cursor.at)) is not none { result }
+
+  if cursor.is_attached() and cursor.sees(length_marks) {
+    return not (cursor.is_attached(1) and cursor.sees(["s"], 1))  // "x 80's" is a count.
+  }
+
+  if cursor.is_unspaced() { cursor.skip_all(["-"]) }
+  cursor.skip_all(["square"])
+  cursor.sees(other_units) or unit(edit cursor) is not none
 }
