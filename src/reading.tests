@@ -386,6 +386,12 @@ test "a bonus that doesn't fit its pack" {
   expect problem(each("500g + 1 free", "6 pack 330ml + 330ml free")) == :unclear
 }
 
+test "a bonus after a number of boxes isn't multiplied" {
+  expect answer("Wipes 80 ct (Pack of 4) + 20 wipes free") == "unclear pack"
+  expect answer("Tea 2 x 250g + 40 bags free") == "unclear pack"
+  expect answer("Cola 330ml (Pack of 6) + 330ml free") == "unclear pack"
+}
+
 expect marked("500g Coffee + 20% extra free!") == "«500g» Coffee «+ 20% extra free»!"
 
 test "a drained weight is used in place of the net one" {
