@@ -392,6 +392,48 @@ test "a bonus after a number of boxes isn't multiplied" {
   expect answer("Cola 330ml (Pack of 6) + 330ml free") == "unclear pack"
 }
 
+type Boxes = u64 where 2 <= it <= 9
+type PerBox = u64 where 10 <= it <= 99
+
+test "a bonus after the whole pack is added once, or the title isn't ranked" (
+  boxes: Boxes,
+  items: PerBox,
+  free: PerBox,
+) {
+  total = boxes * items + free
+  for (title, expected) in [
+    ("Wipes {boxes} x {items} wipes + {free} wipes free", pieces(total)),
+    ("Rice {boxes} x {items}g + {free}g free", grams(total)),
+    ("Rice {items}g x {boxes} + {free}g free", grams(total)),
+    ("Rice {boxes} x {items}g (Pack of {boxes}) + {free}g free", grams(total)),
+    ("Rice {items}g (Pack of 1) + {free}g free", grams(items + free)),
+    ("Rice {items}g (Pack of {boxes}) + 1 free", grams(items * (boxes + 1))),
+    ("Eggs {boxes} ct + {free} eggs free", pieces(boxes + free)),
+    ("Eggs {items} ct (Pack of {items}) + 100% free", pieces(2 * items)),
+  ] {
+    expect "{title}: {answer(title)}" == "{title}: {expected.text()}"
+  }
+
+  // These don't say how much the bonus is, or how often it comes.
+  for title in [
+    "Wipes {items} ct (Pack of {boxes}) + {free} wipes free",
+    "Wipes {items} ct (Pack of {boxes}) + 2 free",
+    "Wipes {items} ct (Pack of 1) + {free} free",
+    "Cola {items} x 330ml (Pack of {boxes}) + 2 cans free",
+    "Cola {items} x 330ml (Pack of {items}) + 2 cans free",
+    "{boxes} x Cola {items} x 330ml + 2 cans free",
+    "Cola {items} x 330ml (Pack of {boxes}) + 330ml free",
+    "Cola 330ml (Pack of {boxes}) + 330ml free",
+    "Cola 330ml Zero x{boxes} + 330ml free",
+    "Rice 500g (Pack of {boxes}) + {free}g free",
+    "Tea {boxes} x 250g + {free} bags free",
+    "Tea 250g (Pack of {boxes}) + {free} bags free",
+    "{boxes} x Tea 250g + {free} bags free",
+  ] {
+    if problem(title) is none { panic("{title} is read as {answer(title)}") }
+  }
+}
+
 expect marked("500g Coffee + 20% extra free!") == "«500g» Coffee «+ 20% extra free»!"
 
 test "a drained weight is used in place of the net one" {
