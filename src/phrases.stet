@@ -141,6 +141,7 @@ fn Phrases.applicable_bonus(self, edit cursor: Cursor) -> Bonus? {
 fn Phrases.add_bonus(edit self, added: Bonus) {
   match added {
     :size(extra) => {
+      @demote_suffix()
       edit size = @sizes[@sizes.size - 1]
       if extra.item.measure != size.item.measure { @problem = :conflicting }
       size.bonus = size.bonus.plus(extra.quantity().amount)
@@ -155,26 +156,38 @@ fn Phrases.add_bonus(edit self, added: Bonus) {
   }
 }
 
-// The last size grows, with any that restate it. That's both in "500g (17.6 oz) + 20% free", but
-// only the second in "600g (500g + 20% free)".
+// The last size or count grows, with any that restate it. That's both in "500g (17.6 oz) + 20%
+// free", but only the second in "600g (500g + 20% free)".
 fn Phrases.scale(edit self, factor: Fraction) {
   if @sizes.last().map(size => size.stated()) is some(base) {
     for edit size in @sizes {
       if agreement.agree(size.stated(), base) { size.item = size.item.times(factor) }
     }
   } else {
-    edit count = @counts[@counts.size - 1]
-    count.number = count.number.times(factor)
+    last = @counts[@counts.size - 1].number
+    for edit count in @counts {
+      if count.number.equals(last) { count.number = last.times(factor) }
+    }
   }
 }
 
 fn Phrases.add_items(edit self, number: Fraction) {
-  if not @counts.is_empty() {
-    edit count = @counts[@counts.size - 1]
-    count.number = count.number.plus(number)
-  } else if @sizes.last()?.copies is some(copies) {
+  if @counts.last() is some(count) and @can_add_to(count, number) {
+    @counts[@counts.size - 1].number = count.number.plus(number)
+  } else if @counts.is_empty()
+      and @sizes.last()?.copies is some(copies)
+      and not copies.is_below(number) {
     @sizes[@sizes.size - 1].copies = copies.plus(number)
   } else {
-    @problem = @problem else :unclear  // "500g + 1 free" may be another pack, or a spoon.
+    // "500g + 1 free" may be another pack, or a spoon. "2 x 250g + 40 bags free" isn't 42 packs.
+    @problem = @problem else :unclear
   }
+}
+
+// Whether `free` more things are the kind that `count` counts. In "80 ct (Pack of 4) + 2 free",
+// they may be the boxes or what's in them.
+fn Phrases.can_add_to(self, count: Count, free: Fraction) -> Bool {
+  if count.kind == :pieces { return true }
+  has_other_count = @counts.size > 1 or @sizes.any(size => size.copies is not none)
+  not count.number.is_below(free) and (count.kind == :packs or not has_other_count)
 }
