@@ -36,6 +36,13 @@ test "plain sizes" {
   expect holds(each("Milk 64 fl. oz.", "Milk 1/2 gallon"), Unit.quart.quantity(whole(2)))
 }
 
+test "no part of a number is dropped" {
+  expect answer("Soup 10 3/4 oz") == answer("Soup 10.75 oz")
+  expect answer("Chips 2 5/8 oz") == answer("Chips 2.625 oz")
+  expect answer("Saffron-.5g") == "0.5 g"
+  expect answer("Ham 1\u{2044}2 lb") == answer("Ham 8 oz")
+}
+
 test "pieces" {
   expect holds(
     each("Eggs 12ct", "12-Count Eggs", "12 Large Free-Range Eggs", "Eggs, a dozen"),
