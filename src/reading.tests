@@ -43,6 +43,58 @@ test "no part of a number is dropped" {
   expect answer("Ham 1\u{2044}2 lb") == answer("Ham 8 oz")
 }
 
+// Each fraction's glyph, numerator and denominator.
+const kitchen_fractions: [(Str, u64, u64)] = [
+  ("½", 1, 2),
+  ("⅓", 1, 3),
+  ("⅔", 2, 3),
+  ("¼", 1, 4),
+  ("¾", 3, 4),
+  ("⅛", 1, 8),
+  ("⅜", 3, 8),
+  ("⅝", 5, 8),
+  ("⅞", 7, 8),
+]
+
+type Ounces = u64 where 1 <= it <= 99
+
+test "a mixed number of ounces has its whole value, however it's written" (ounces: Ounces) {
+  for (glyph, top, bottom) in kitchen_fractions {
+    value = ratio(ounces * bottom + top, bottom)
+    for rest in [
+      "{glyph}",
+      " {glyph}",
+      " {top}/{bottom}",
+      "-{top}/{bottom}",
+      " {top}\u{2044}{bottom}",
+    ] {
+      for (title, expected) in [
+        ("Soup {ounces}{rest} oz", Unit.ounce.quantity(value)),
+        ("Soup {ounces}{rest}-Ounce (Pack of 2)", Unit.ounce.quantity(value.times(whole(2)))),
+        ("Soup 2 x {ounces}{rest} fl oz", Unit.fluid_ounce.quantity(value.times(whole(2)))),
+      ] {
+        expect "{title}: {answer(title)}" == "{title}: {expected.text()}"
+      }
+    }
+
+    expect holds("Turkey {ounces}{glyph} lb", Unit.pound.quantity(value))
+  }
+}
+
+test "a number's leading point is kept after any symbol that can't end a word" {
+  symbol = each(" ", "(", "[", "-", "–", "—", "/", ",", ";", ":", "|", "~", "=", "+", "*", "×")
+  expect holds("Rice{symbol}.5kg", grams(500))
+}
+
+test "a name's number or full stop isn't part of the size after it" {
+  expect holds(each("Heinz 57 1/2 kg", "Heinz 57 0.5kg", "Heinz 1869 1/2 kg"), grams(500))
+  expect holds(each("No. 10 1/2 oz", "Heinz 1869 1/2 oz"), Unit.ounce.quantity(ratio(1, 2)))
+  expect holds(each("Rice.5kg", "Rice...5kg", "Rice (Basmati).5kg"), grams(5000))
+}
+
+// A fraction that it doesn't know isn't read as its denominator.
+expect problem("Gum 3\u{2044}16 oz") == :conflicting
+
 test "pieces" {
   expect holds(
     each("Eggs 12ct", "12-Count Eggs", "12 Large Free-Range Eggs", "Eggs, a dozen"),
