@@ -213,6 +213,7 @@ pub data Amount { unit: Unit, number: Fraction }
 fn simple_amount(edit cursor: Cursor) -> Amount? {
   claim if sees_size(old cursor) { result is not none }
 
+  if cursor.attempt(mixed_ounces) is some(mixed) { return mixed }
   is_like_decimal = cursor.peek().count(",") == 1 and tokens.has_thousands(cursor.peek())
   number = try sum(edit cursor)
   cursor.skip_all(["-"])
@@ -221,6 +222,25 @@ fn simple_amount(edit cursor: Cursor) -> Amount? {
   // 1,500 g is fifteen hundred grams, but 1,500 kg of groceries is one and a half.
   has_decimal_comma = is_like_decimal and found is not :gram | :milliliter
   Amount { unit: found, number: if has_decimal_comma { number.over(whole(1000)) } else { number } }
+}
+
+// "10 3/4 oz". Before any other unit, two digits may be a name, as in "Heinz 57 1/2
+// lb", and in "Pack of 12 1/2 oz" they may be a count.
+fn mixed_ounces(edit cursor: Cursor) -> Amount? {
+  if cursor.sees(["of"], -1) and cursor.sees(["pack", "case", "set", "box"], -2) { return none }
+  ounces = try cursor.number()
+  if cursor.sees(["-"]) and cursor.is_unspaced() { cursor.skip() }
+  is_decimal = cursor.peek().has('.') or cursor.peek().has(',')
+  part = try cursor.number()
+  is_mixed = ounces.is_whole()
+    and ounces.is_below(whole(100))
+    and not is_decimal
+    and part.is_below(whole(1))
+    and not part.is_zero()
+  cursor.skip_all(["-"])
+  found = try unit(edit cursor)
+  if not is_mixed or found is not :ounce | :fluid_ounce { return none }
+  Amount { unit: found, number: ounces.plus(part) }
 }
 
 // A simple amount, or "1 lb 4 oz".
@@ -540,6 +560,7 @@ fn whole_number(edit cursor: Cursor) -> Fraction? {
 fn any_unit(edit cursor: Cursor) -> Bool {
   claim if Unit.spelled((old cursor).text_at(old cursor.at)) is not none { result }
 
+  if cursor.attempt(unit) is not none { return true }
   if cursor.is_attached() and cursor.sees(length_marks) {
     return not (cursor.is_attached(1) and cursor.sees(["s"], 1))  // "x 80's" is a count.
   }

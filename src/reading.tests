@@ -92,6 +92,8 @@ test "a name's number or full stop isn't part of the size after it" {
   expect holds(each("Rice.5kg", "Rice...5kg", "Rice (Basmati).5kg"), grams(5000))
 }
 
+expect problem("Raisins, Pack of 12 1/2 oz") == :unclear
+
 // A fraction that it doesn't know isn't read as its denominator.
 expect problem("Gum 3\u{2044}16 oz") == :conflicting
 

@@ -10,7 +10,7 @@ import ./units { Unit }
 // and stands for a phrase that's hidden from the grammar.
 pub type Kind = number(Fraction) | word | code | symbol | masked
 
-// `text` is in lower case, with "x" for any times sign and "-" for any dash.
+// `text` is in lower case, with "x" for any times sign, "-" for any dash and "/" for any slash.
 pub data Token { kind: Kind, text: Text, span: Span }
 
 pub fn split(title: Str) -> List<Token> {
@@ -34,6 +34,7 @@ fn Lexer.push(edit self, take kind: Kind, start: Size) {
   text: Text = match @title[start..@offset()] {
     "×" | "*" => "x"
     "–" | "—" | "‑" => "-"
+    "\u{2044}" => "/"
     written => unicode.lower(written)
   }
 
@@ -46,9 +47,10 @@ fn Lexer.read_token(edit self) {
   start = @offset()
   char = @char()
 
-  // The point starts a number in ".5 L", but not in "No.5" or "Rice...5 kg".
+  // The point starts a number in ".5 L" and "6x.5 L", but not in "No.5" or "Rice...5 kg".
+  may_be_full_stop = is_alphanumeric(@char(-1)) or @char(-1) is '.' | ')' | ']'
   is_leading_point =
-    char == '.' and @char(1).is_digit() and (@char(-1).is_space() or @char(-1) is '(' | 'x' | '×')
+    char == '.' and @char(1).is_digit() and (not may_be_full_stop or @char(-1) == 'x')
 
   if char.is_space() {
     @at += 1
@@ -73,6 +75,9 @@ table kitchen_fraction(glyph: Char) -> (u64, u64)? {
   '¼'  => (1, 4)
   '¾'  => (3, 4)
   '⅛'  => (1, 8)
+  '⅜'  => (3, 8)
+  '⅝'  => (5, 8)
+  '⅞'  => (7, 8)
   else => none
 }
 
@@ -83,10 +88,10 @@ fn Lexer.read_fraction(edit self) -> Fraction? {
     return ratio(top, bottom)
   }
 
-  if @char(1) != '/' or @char(3).is_digit() or @has_separator(3) { return none }
+  if @char(1) is not '/' | '\u{2044}' or @char(3).is_digit() or @has_separator(3) { return none }
   top = u64(try @char().to_digit(10))
   bottom = u64(try @char(2).to_digit(10))
-  if not "½⅓⅔¼¾⅛".chars.any(glyph => kitchen_fraction(glyph) == (top, bottom)) { return none }
+  if not "½⅓⅔¼¾⅛⅜⅝⅞".chars.any(glyph => kitchen_fraction(glyph) == (top, bottom)) { return none }
   @at += 3
   ratio(top, bottom)
 }
@@ -101,8 +106,8 @@ fn Lexer.read_number(edit self) -> Kind {
   numeral = @title[start..@offset()]
   value = numeral_value(numeral) else return :code
 
-  // Only one digit makes a mixed number, so that "Heinz 57 1/2 lb" is half a pound.
-  if numeral.size == 1 {
+  // Only one digit, or a joined glyph, makes a mixed number, so "Heinz 57 1/2 lb" is half a pound.
+  if numeral.size == 1 or kitchen_fraction(@char()) is not none {
     end = @at
     if @char().is_space() or @char() == '-' { @at += 1 }
     if @read_fraction() is some(rest) { return :number(value.plus(rest)) }
