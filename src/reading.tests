@@ -237,6 +237,11 @@ test "a range conflicts, whatever phrase it's in" {
   expect problem(wording.replace("RANGE", each("2-4", "2–4", "2 to 4", "2 or 4"))) == :conflicting
 }
 
+test "a range conflicts, however its ends are linked" {
+  title = each("Chicken 1\u{2010}2 kg", "Chicken 1~2 kg", "Chicken between 1 and 2 kg")
+  expect answer(title) == "conflicting"
+}
+
 test "a dash that only separates two things isn't a range" {
   title = each(
     "Cola Pack of 6 - 330ml",
