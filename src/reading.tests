@@ -242,6 +242,35 @@ test "a range conflicts, however its ends are linked" {
   expect answer(title) == "conflicting"
 }
 
+// A long dash or a tilde doesn't join a number to a word, as these do.
+const hyphens = "\u{2010}\u{2011}\u{2012}\u{2013}\u{2212}\u{fe63}\u{ff0d}"
+
+test "a symbol is read alike, whichever character it's typed as" {
+  for (plain, forms, titles) in [
+    (
+      "-",
+      "{hyphens}\u{2014}\u{2015}~\u{301c}\u{ff5e}",
+      "Ham 1-2 kg|Ham 1 - 2 kg|Ham, Bag of 1-2kg|Rice 2-3 x 500g|6-Pack 330ml|SKU 20-50G|Ham - 1kg",
+    ),
+    ("-", "{hyphens}", "XR-200G Blend|Ham 1-1/2 lb|40 Bin Liners-50L"),
+    ("x", "*×\u{2715}\u{2716}\u{2a2f}", "Cola 6 x 330ml|Cola 330mlx6|Cola 6x.5L"),
+  ] {
+    for form in forms.chars {
+      for written in titles.split('|') {
+        title = written.replace(plain, "{form}")
+        expect "{title}: {answer(title)}" == "{title}: {answer(written)}"
+      }
+    }
+  }
+}
+
+test "any range after \"between\" conflicts" {
+  expect problem("Wings between 2 {each("and", "&", "to")} 4 {each("kg", "fl oz", "pieces")}")
+    == :conflicting
+}
+
+expect holds(each("Rice\u{2014}500g", "Rice ~500g", "Rice~500g", "Heinz 57 and 500g"), grams(500))
+
 test "a dash that only separates two things isn't a range" {
   title = each(
     "Cola Pack of 6 - 330ml",
