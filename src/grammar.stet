@@ -86,10 +86,11 @@ fn size_before_name(edit cursor: Cursor) -> Bool {
   piece_name(edit cursor)
 }
 
-// "1.2-1.5kg", "400/240g", "8 to 10 pieces"
+// "1.2-1.5kg", "400/240g", "8 to 10 pieces", "between 1 and 2 kg"
 pub fn range(edit cursor: Cursor) -> Bool {
+  is_between = cursor.sees(["between"], -1)
   low = cursor.number() else return false
-  is_choice = cursor.accept(["/", "or"])
+  is_choice = cursor.accept(["/", "or"]) or (is_between and cursor.accept(["and", "&"]))
   if not is_choice and not cursor.accept(["-", "to"]) { return false }
 
   // After a larger number, a dash only ends a name, as in "Kronenbourg 1664 - 330ml".

@@ -31,14 +31,29 @@ fn Lexer.offset(self) -> Size {
 }
 
 fn Lexer.push(edit self, take kind: Kind, start: Size) {
-  text: Text = match @title[start..@offset()] {
-    "×" | "*" => "x"
-    "–" | "—" | "‑" => "-"
-    "\u{2044}" => "/"
-    written => unicode.lower(written)
+  written = @title[start..@offset()]
+  text: Text = if kind is :symbol and plain_symbol(@char(-1)) is some(plain) {
+    plain
+  } else {
+    unicode.lower(written)
   }
 
   @tokens.push(Token { kind, text, span: Span { start, end: @offset() } })
+}
+
+fn plain_symbol(char: Char) -> Str? {
+  if is_hyphen(char) { return "-" }
+  match char {
+    '—' | '\u{2015}' | '~' | '\u{301c}' | '\u{ff5e}' => "-"
+    '×' | '*' | '\u{2715}' | '\u{2716}' | '\u{2a2f}' => "x"
+    '/' | '\u{2044}' => "/"
+    else => none
+  }
+}
+
+// The short dashes, which can join the parts of a code or of a mixed number.
+fn is_hyphen(char: Char) -> Bool {
+  char is '-' | '\u{2010}'..='\u{2013}' | '\u{2212}' | '\u{fe63}' | '\u{ff0d}'
 }
 
 fn is_alphanumeric(char: Char) -> Bool { char.is_digit() or unicode.is_letter(char) }
@@ -88,7 +103,7 @@ fn Lexer.read_fraction(edit self) -> Fraction? {
     return ratio(top, bottom)
   }
 
-  if @char(1) is not '/' | '\u{2044}' or @char(3).is_digit() or @has_separator(3) { return none }
+  if plain_symbol(@char(1)) != "/" or @char(3).is_digit() or @has_separator(3) { return none }
   top = u64(try @char().to_digit(10))
   bottom = u64(try @char(2).to_digit(10))
   if not "½⅓⅔¼¾⅛⅜⅝⅞".chars.any(glyph => kitchen_fraction(glyph) == (top, bottom)) { return none }
@@ -109,7 +124,7 @@ fn Lexer.read_number(edit self) -> Kind {
   // Only one digit, or a joined glyph, makes a mixed number, so "Heinz 57 1/2 lb" is half a pound.
   if numeral.size == 1 or kitchen_fraction(@char()) is not none {
     end = @at
-    if @char().is_space() or @char() == '-' { @at += 1 }
+    if @char().is_space() or is_hyphen(@char()) { @at += 1 }
     if @read_fraction() is some(rest) { return :number(value.plus(rest)) }
     @at = end
   }
@@ -190,4 +205,4 @@ pub fn has_piece_name(tokens: [Token]) -> Bool {
   any at, token in tokens { ends_name(tokens[..at], token.text) }
 }
 
-fn Lexer.has_hyphen_and_digit(self) -> Bool { @char() is '-' | '‑' | '–' and @char(1).is_digit() }
+fn Lexer.has_hyphen_and_digit(self) -> Bool { is_hyphen(@char()) and @char(1).is_digit() }
