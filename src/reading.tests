@@ -339,6 +339,12 @@ test "a weight is multiplied only where the title says so" {
   expect holds(title, grams(720))
 }
 
+test "a multipack isn't read as one of its items" {
+  expect answer("Cola Case Size 24 x 330ml") == "7.92 L"
+  expect answer("Sugar 1000 sachets x 2.5g") == "2.5 kg"
+  expect answer("Eggs, Two Dozen") == "24 pieces"
+}
+
 test "multipacks of pieces" {
   expect holds(
     each(
