@@ -345,6 +345,49 @@ test "a multipack isn't read as one of its items" {
   expect answer("Eggs, Two Dozen") == "24 pieces"
 }
 
+const kinds_of_size: [Str] = [
+  "Pack", "Case", "Box", "Travel", "Bite", "Mini", "Small", "Medium", "Large", "Jumbo", "Regular",
+  "Standard", "Family", "Party", "King", "Fun", "Snack", "Value", "Full",
+]
+
+test "a pack's own size keeps the count after it" (count: Measurement) {
+  for kind in kinds_of_size {
+    for rest in ["{count} x 33ml", "{count} ct", "{count}-Count", "{count} pack, 1 oz each"] {
+      title = "Acme {kind} Size {rest}"
+      expect "{title}: {answer(title)}" == "{title}: {answer(rest)}"
+    }
+
+    expect holds("Soup {kind} Size 10 3/4 oz", Unit.ounce.quantity(ratio(43, 4)))
+  }
+}
+
+test "a diaper's size number isn't a count, even after \"Pack\"" {
+  title = each("Jumbo Pack Size 4 x 44 Nappies", "Large Size 4 Diapers, 44 ct", "Size 4 Pack 44 ct")
+  expect holds(title, pieces(44))
+}
+
+type Sachets = u64 where 2 <= it <= 9999
+
+test "any number of pieces multiplies the size of each" (count: Sachets) {
+  for link in ["sachets x", "sticks of", "ct x", "tea bags x"] {
+    expect holds("Acme {count} {link} 3g", grams(3 * count))
+  }
+}
+
+test "a number of dozens is read, however it's written" {
+  for at, word in "One Two Three Four Five Six Seven Eight Nine Ten Eleven Twelve".words().list() {
+    number = at + 1
+    for dozens in ["{word} ", "{word}-", "{number} ", "{number}-", "{number} x ", "{number} x 1 "] {
+      for title in ["Eggs {dozens}Dozen", "{dozens}Dozen Eggs"] {
+        expect "{title}: {answer(title)}" == "{title}: {12 * number} pieces"
+      }
+    }
+  }
+}
+
+expect holds(each("Heinz 57 - Dozen", "No. 5 Dozen", "2 x Half Dozen"), pieces(12))
+expect holds("2 x Dozen Eggs 600g", grams(1200))
+
 test "multipacks of pieces" {
   expect holds(
     each(
