@@ -2,7 +2,7 @@
 // the cursor anywhere if it doesn't match, so call it through `attempt` or `matches`.
 import ./agreement { Total }
 import ./conflicts
-import ./fraction { Fraction, whole }
+import ./fraction { Fraction, ratio, whole }
 import ./highlight { Span }
 import ./piece_goods
 import ./token_cursor { Cursor }
@@ -42,6 +42,16 @@ const adjectives: [Str] = [
   "white", "cage", "free", "range", "tea", "coffee", "toilet", "paper", "-",
 ]
 
+// After one of these and "Size", a number may be the pack's or a size number.
+const kinds_of_size: [Str] = [
+  "pack", "case", "box", "travel", "bite", "mini", "small", "medium", "large", "jumbo", "regular",
+  "standard",
+]
+
+const number_words: [Str] = [
+  "one", "two", "three", "four", "five", "six", "seven", "eight", "nine", "ten", "eleven", "twelve",
+]
+
 // A number that says nothing about the pack: "Size 4", "3 in 1", "$5" or "per 100g". A model
 // number needs no rule, since the cursor never gives its value.
 pub fn aside(edit cursor: Cursor) -> Bool {
@@ -68,8 +78,21 @@ pub fn count_or_model(edit cursor: Cursor) -> Bool {
 // "Size 4" names a model, but "Family Size 12 Pack" and "Size 500g" don't.
 fn size_number(edit cursor: Cursor) -> Bool {
   if cursor.sees(["family", "party", "king", "fun", "snack", "value", "full"], -1) { return false }
-  cursor.matches(size_before_name)
-    or (cursor.accept(["size"]) and cursor.number() is not none and unit(edit cursor) is none)
+  if cursor.matches(size_before_name) { return true }
+  may_be_pack = cursor.sees(kinds_of_size, -1)
+  cursor.accept(["size"])
+    and not (may_be_pack and cursor.would_match(starts_pack))
+    and cursor.attempt(mixed_ounces) is none
+    and cursor.number() is not none
+    and unit(edit cursor) is none
+}
+
+// "24 x 330ml", "12 ct", "6-pack", but not the 4 of "Size 4 Filters" or "Size 4 x 44 Nappies"
+fn starts_pack(edit cursor: Cursor) -> Bool {
+  if cursor.matches(starts_size) { return true }
+  if cursor.number() is none { return false }
+  cursor.skip_all(["-"])
+  cursor.accept(["ct", "count"]) or pack_noun(edit cursor)
 }
 
 // "Size: 4 Nappies" or "Sizes 4-5 Diapers", whose last number would otherwise be a count.
@@ -385,8 +408,10 @@ fn multipliers(edit cursor: Cursor) -> Fraction? {
 
 // "6 x", "12 bars x", "4 cans of"
 fn multiplier(edit cursor: Cursor) -> Fraction? {
-  number = try number_of_packs(edit cursor)
-  has_noun = cursor.matches(pack_noun) or cursor.matches(piece_noun)
+  number = try whole_number(edit cursor)
+  has_piece_noun = cursor.matches(piece_noun)
+  if not has_piece_noun and is_like_name(number) { return none }
+  has_noun = has_piece_noun or cursor.matches(pack_noun)
   is_singular = cursor.sees(["pack", "pk"], -1)
 
   // "6 rolls x 10m" is a count, with a length after it.
@@ -418,11 +443,13 @@ fn times_suffix(edit cursor: Cursor) -> Fraction? {
   if cursor.accept(["x"]) { number_of_packs(edit cursor) } else { none }
 }
 
-// Four digits make it a name, as in "Kronenbourg 1664 Bottles".
 fn number_of_packs(edit cursor: Cursor) -> Fraction? {
   number = try whole_number(edit cursor)
-  if number.is_below(whole(1000)) { number } else { none }
+  if is_like_name(number) { none } else { number }
 }
+
+// Four digits make it a name, as in "Kronenbourg 1664 Bottles".
+fn is_like_name(number: Fraction) -> Bool { not number.is_below(whole(1000)) }
 
 pub fn is_noun(word: Str) -> Bool { piece_nouns.has(word) or containers.has(word) }
 
@@ -538,15 +565,31 @@ fn prefix(edit cursor: Cursor) -> Fraction? {
   }
 }
 
+// "dozen", "half a dozen", "two dozen", "2 x 1 dozen"
 fn dozens(edit cursor: Cursor) -> Fraction? {
-  number = if cursor.accept(["half"]) {
-    whole(6)
-  } else {
-    (cursor.number() else whole(1)).times(whole(12))
+  if cursor.would_match((edit next) => prefix(edit next) is not none) { return none }
+  copies = multipliers(edit cursor) else whole(1)
+  stated = cursor.attempt(number_of_dozens) else whole(1)
+  if not cursor.accept(["dozen"]) { return none }
+  number = stated.times(whole(12))
+  if number.is_whole() { number.times(copies) } else { none }
+}
+
+fn number_of_dozens(edit cursor: Cursor) -> Fraction? {
+  if cursor.accept(["half"]) {
+    cursor.skip_all(["a", "-"])
+    return ratio(1, 2)
   }
 
-  if cursor.sees(["half"], -1) { cursor.skip_all(["a", "-"]) }
-  if cursor.accept(["dozen"]) and number.is_whole() { number } else { none }
+  number = try (cursor.number() else number_word(edit cursor))
+  if cursor.is_unspaced() { cursor.skip_all(["-"]) }
+  number
+}
+
+fn number_word(edit cursor: Cursor) -> Fraction? {
+  at = try number_words.find(cursor.peek())
+  cursor.skip()
+  whole(u64(at + 1))
 }
 
 // A number of things, so one with no unit after it.

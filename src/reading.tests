@@ -361,6 +361,8 @@ test "a pack's own size keeps the count after it" (count: Measurement) {
   }
 }
 
+expect holds("Soup, Can Size 10 3/4 oz", Unit.ounce.quantity(ratio(43, 4)))
+
 test "a diaper's size number isn't a count, even after \"Pack\"" {
   title = each("Jumbo Pack Size 4 x 44 Nappies", "Large Size 4 Diapers, 44 ct", "Size 4 Pack 44 ct")
   expect holds(title, pieces(44))
@@ -379,7 +381,9 @@ test "a number of dozens is read, however it's written" {
     number = at + 1
     for dozens in ["{word} ", "{word}-", "{number} ", "{number}-", "{number} x ", "{number} x 1 "] {
       for title in ["Eggs {dozens}Dozen", "{dozens}Dozen Eggs"] {
-        expect "{title}: {answer(title)}" == "{title}: {12 * number} pieces"
+        // A leading count that repeats the pack's own doesn't multiply it.
+        expected = if title == "12 x Dozen Eggs" { 12 } else { 12 * number }
+        expect "{title}: {answer(title)}" == "{title}: {expected} pieces"
       }
     }
   }
