@@ -168,6 +168,11 @@ test "digits that are joined to letters are never read" (number: u16) {
   expect holds(each("{code} Mix 500g", "Mix {code} 500g", "Mix 500g {code}"), grams(500))
 }
 
+test "a model number isn't a size, even after a dash, a quote or a SKU's letters" {
+  expect answer(each("Acme Model - 200G", "Acme Model: \"200G\"", "Acme SKU AB 200G"))
+    == "no quantity"
+}
+
 test "a marker doesn't reach past its model number, or a longer word" {
   title = each(
     "No Salt 500g",
