@@ -173,6 +173,21 @@ test "a model number isn't a size, even after a dash, a quote or a SKU's letters
     == "no quantity"
 }
 
+test "a model's number is never read, whatever sets it off from its marker" (number: u16) {
+  for marker in ["Model", "Model No.", "Model #", "SKU", "SKU No"] {
+    for link in [" ", ": ", " - ", " — ", " = ", " \"", ": “", " '", " ‘", " #"] {
+      for letters in ["", "AB "] {
+        for ending in ["G", " L", " ct"] {
+          title = "Mix {marker}{link}{letters}{number}{ending}, 500g"
+          expect "{title}: {marked(title)}" == "{title}: {title.trim_suffix("500g")}«500g»"
+        }
+      }
+    }
+  }
+}
+
+expect holds(each("Model XR - 500g", "Model (500g)", "SKU 12 - 500g", "Omega - 500g"), grams(500))
+
 test "a marker doesn't reach past its model number, or a longer word" {
   title = each(
     "No Salt 500g",
