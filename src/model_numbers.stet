@@ -7,6 +7,10 @@ const markers: [Str] = [
   "item", "code", "stage", "age", "omega", "spf",
 ]
 
+// These markers are seldom anything else, so more may come between them and their number.
+const model_words: [Str] = ["model", "sku"]
+const separators: [Str] = [".", ":", "-", "=", "\"", "“", "'", "‘"]
+
 // Whether digits at `at` would be a model number, or a later part of one.
 pub spec fn is_introduced(title: [Token], at: Int) -> Bool {
   if not (0 < at <= title.size) { return false }
@@ -26,15 +30,16 @@ spec fn follows_marker(title: [Token], at: Int) -> Bool {
   markers.has(last.text)
     or (last.text == "°" and at > 1 and title[at - 2].text == "n")
     or (last.text is "." | ":" and follows_marker(title, at - 1))
+    or (separators.has(last.text) and follows_model(title, at - 1))
     or (last.kind is :word and last.text.size <= 3 and follows_model(title, at - 1))
 }
 
-// "Model", "Model:", "Model No."
+// "Model", "SKU:", "Model No. -"
 spec fn follows_model(title: [Token], at: Int) -> Bool {
   if not (0 < at <= title.size) { return false }
   last = title[at - 1]
-  last.text == "model"
-    or ((last.text is "." | ":" or markers.has(last.text)) and follows_model(title, at - 1))
+  model_words.has(last.text)
+    or ((separators.has(last.text) or markers.has(last.text)) and follows_model(title, at - 1))
 }
 
 // A dash or a slash, with no space on either side.
@@ -68,12 +73,13 @@ pub fn find(title: [Token]) -> List<Bool> {
     }
 
     is_marker = markers.has(token.text)
-    is_punctuation = token.text is "." | ":"
+    is_separator = separators.has(token.text)
     after_marker = is_marker
       or (token.text == "°" and at > 0 and title[at - 1].text == "n")
-      or (is_punctuation and after_marker)
+      or (token.text is "." | ":" and after_marker)
+      or (after_model and is_separator)
       or (after_model and token.kind is :word and token.text.size <= 3)
-    after_model = token.text == "model" or (after_model and (is_punctuation or is_marker))
+    after_model = model_words.has(token.text) or (after_model and (is_separator or is_marker))
   }
 
   found
