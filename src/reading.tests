@@ -207,6 +207,12 @@ test "numbers in names" {
   expect holds(each("Oats, Size 60g", "60g Protein Bar"), grams(60))
 }
 
+test "a price's sign doesn't take the number after the price" {
+  expect answer("Ham 1,20 € 200g") == "200 g"
+  expect answer("Cola 2$ 6 x 330ml") == "1.98 L"
+  expect answer("Chicken 5€ 1-2kg") == "conflicting"
+}
+
 test "a size that's said twice goes by the metric one" {
   expect holds(each("Beans 14 oz (400 g)", "Beans 400g/14oz", "400g Beans, 0.4 kg"), grams(400))
 }
