@@ -213,6 +213,17 @@ test "a price's sign doesn't take the number after the price" {
   expect answer("Chicken 5€ 1-2kg") == "conflicting"
 }
 
+test "a price never changes a quantity, wherever its sign is" (number: Measurement) {
+  sign = each("$", "£", "€")
+  for price in ["{sign}{number}", "{sign} {number}", "{number}{sign}", "{number},50 {sign}"] {
+    for pack in ["200g", "6 x 330ml", "12 ct", "1-2kg", "2-3 x 500g", "5kg 500g"] {
+      for title in ["Mix {price} {pack}", "Mix {pack} {price}", "No. 5 {price} {pack}"] {
+        expect "{title}: {answer(title)}" == "{title}: {answer(pack)}"
+      }
+    }
+  }
+}
+
 test "a size that's said twice goes by the metric one" {
   expect holds(each("Beans 14 oz (400 g)", "Beans 400g/14oz", "400g Beans, 0.4 kg"), grams(400))
 }
