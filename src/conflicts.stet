@@ -190,5 +190,11 @@ pub spec fn ends_size_range(title: Cursor, at: Int) -> Bool {
   (is_dash or link is "to" | "or")
     and title.number_at(at - 2) is some(low)
     and is_less(low, high)
-    and title.text_at(at - 3) is not "$" | "£" | "€"
+    and not is_price(title, at - 2)
+}
+
+// A sign between two numbers is the first one's, unless it's joined to the second.
+spec fn is_price(title: Cursor, at: Int) -> Bool {
+  title.text_at(at - 1) is "$" | "£" | "€"
+    and (title.is_attached_at(at) or not title.has_digits_at(at - 2))
 }

@@ -57,7 +57,18 @@ const number_words: [Str] = [
 pub fn aside(edit cursor: Cursor) -> Bool {
   cursor.matches(size_number)
     or cursor.matches(blend)
-    or ((cursor.accept(currencies) or cursor.accept(["per"])) and cursor.number() is not none)
+    or cursor.matches(price)
+    or (cursor.accept(["per"]) and cursor.number() is not none)
+}
+
+fn price(edit cursor: Cursor) -> Bool {
+  starts_price(cursor) and cursor.accept(currencies) and cursor.number() is not none
+}
+
+// Whether a nearby token is the sign of "$5" or "€ 5", and not that of "1,20 € 200g".
+fn starts_price(cursor: Cursor, ahead: Int = 0) -> Bool {
+  cursor.sees(currencies, ahead)
+    and (cursor.is_attached(ahead + 1) or not cursor.sees_digits(ahead - 1))
 }
 
 fn blend(edit cursor: Cursor) -> Bool {
@@ -158,7 +169,7 @@ pub fn rest_of_range(edit cursor: Cursor) -> Bool {
 fn follows_lower_end(cursor: Cursor) -> Bool {
   has_link = cursor.sees(["to", "or"], -1) or (cursor.sees(["-"], -1) and cursor.is_unspaced(-1))
   has_link
-    and not cursor.sees(currencies, -3)
+    and not starts_price(cursor, -3)
     and cursor.peek_number(-2) is some(low)
     and cursor.peek_number() is some(high)
     and low.is_below(high)

@@ -51,6 +51,10 @@ pub fn Cursor.sees_digits(self, ahead: Int) -> Bool {
   @tokens.get(@at + ahead) is some(token) and token.kind is :number(_)
 }
 
+pub spec fn Cursor.has_digits_at(self, at: Int) -> Bool {
+  0 <= at < @tokens.size and @tokens[at].kind is :number(_)
+}
+
 pub spec fn Cursor.number_at(self, at: Int) -> Fraction? {
   if model_numbers.is_introduced(@tokens, at) { return none }
   if 0 <= at < @tokens.size and @tokens[at].kind is :number(value) { value } else { none }
