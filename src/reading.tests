@@ -928,6 +928,11 @@ test "sugar and fat are only nutrients in a few grams, outside a multipack" {
   expect problem("100 x 4-5g Sugar") == :conflicting
 }
 
+test "the 100 g that a nutrient is given for isn't a size" {
+  expect answer("Ham 200g (20g protein/100g)") == "200 g"
+  expect answer("Bars 12 ct (3g fat/100g)") == "12 pieces"
+}
+
 test "a word that leads up to a nutrient doesn't reach the size after it" {
   expect holds("Shake 11 fl oz {each("+", "with", "up to")} 30g protein 325ml", ml(325))
 }
