@@ -846,6 +846,12 @@ const nutrient_phrases: [Str] = [
   "4g fat each",
   "5g fiber per bar",
   "3g fat per 100g",
+  "3g fat/100g",
+  "3g sugar/100 ml",
+  "5g fiber/bar",
+  "20g protein/serving",
+  "20g protein/100g, 3g fat/100g",
+  "30g/serving",
   "30g per serving",
   "20g protein, 1g sugar & 2g fat",
   "20g protein and 1g sugar",
@@ -932,6 +938,10 @@ test "the 100 g that a nutrient is given for isn't a size" {
   expect answer("Ham 200g (20g protein/100g)") == "200 g"
   expect answer("Bars 12 ct (3g fat/100g)") == "12 pieces"
 }
+
+// A slash may also just separate a nutrient from the pack's size.
+expect holds(each("Bar/20g protein/60g", "Bar/20g protein/Vanilla/60g"), grams(60))
+expect holds("Bar / 20g protein / 100g", grams(100))
 
 test "a word that leads up to a nutrient doesn't reach the size after it" {
   expect holds("Shake 11 fl oz {each("+", "with", "up to")} 30g protein 325ml", ml(325))
