@@ -53,7 +53,9 @@ fn unbracketed(edit cursor: Cursor) -> Bool {
 // "20g protein", "with up to 3g of added sugar per bar", "30g per serving"
 fn nutrient(edit cursor: Cursor) -> Bool {
   if not named_amount(edit cursor) { return false }
-  if cursor.accept(["each"]) or portion(edit cursor) { return true }
+  if cursor.accept(["each"]) or portion(edit cursor) or cursor.matches(slashed_portion) {
+    return true
+  }
 
   // Any other word after it makes it the product, as in "60g Protein Bar" and "50g Sugar Free",
   // unless that starts the next nutrient, as in "20g protein and 1g sugar".
@@ -66,7 +68,8 @@ fn named_amount(edit cursor: Cursor) -> Bool {
     or cursor.matches((edit next) => next.accept(["up"]) and next.accept(["to"]))
   _ = cursor.matches(grammar.lower_end)
   amount = grammar.amount(edit cursor) else return false
-  (cursor.sees(["per"]) and cursor.sees(["serving"], 1)) or name(edit cursor, amount)
+  is_rate = cursor.sees(["per"]) or (cursor.sees(["/"]) and cursor.is_unspaced())
+  (is_rate and cursor.sees(["serving"], 1)) or name(edit cursor, amount)
 }
 
 fn name(edit cursor: Cursor, amount: grammar.Amount) -> Bool {
@@ -94,4 +97,12 @@ fn portion(edit cursor: Cursor) -> Bool {
   }
 
   true
+}
+
+// "/100g", "/bar". Before anything else, the slash only separates, as in "Bar/20g protein/60g".
+fn slashed_portion(edit cursor: Cursor) -> Bool {
+  if not (cursor.is_unspaced() and cursor.accept(["/"])) { return false }
+  cursor.accept(["serving"])
+    or cursor.accept(grammar.items)
+    or (cursor.accept(["100"]) and cursor.accept(["g", "ml"]))
 }
