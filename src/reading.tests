@@ -534,6 +534,10 @@ test "a bonus after a plus is added" {
   )
 }
 
+test "a bonus can follow a size that's said twice" {
+  expect answer("Coffee 500g (17.6 oz) + 100g free") == "600 g"
+}
+
 test "a bonus with no plus is already included" {
   expect holds(
     each("Coffee 600g (20% extra free)", "Coffee 600g incl. 100g free", "100g FREE! Coffee 600g"),
