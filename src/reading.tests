@@ -538,6 +538,21 @@ test "a bonus can follow a size that's said twice" {
   expect answer("Coffee 500g (17.6 oz) + 100g free") == "600 g"
 }
 
+type Hundreds = u64 where 1 <= it <= 50
+
+test "saying a size in both systems never changes a bonus" (hundreds: Hundreds, free: PerBox) {
+  metric = "{100 * hundreds}g"
+  ounces = "{ratio(3527 * hundreds, 1000).rounded_text()} oz"
+  for bonus in ["+ {free}g free", "+ {free}% free", "+ 2 oz free", "+ {free}g + 10g free"] {
+    for size in ["{metric} ({ounces})", "{ounces} ({metric})", "{ounces} / {metric}"] {
+      title = "Coffee {size} {bonus}"
+      expect "{title}: {answer(title)}" == "{title}: {answer("Coffee {metric} {bonus}")}"
+    }
+  }
+}
+
+expect problem(each("500g (20 oz) + 100g free", "600g (600g + 100g free)")) == :conflicting
+
 test "a bonus with no plus is already included" {
   expect holds(
     each("Coffee 600g (20% extra free)", "Coffee 600g incl. 100g free", "100g FREE! Coffee 600g"),
