@@ -140,12 +140,7 @@ fn Phrases.applicable_bonus(self, edit cursor: Cursor) -> Bonus? {
 
 fn Phrases.add_bonus(edit self, added: Bonus) {
   match added {
-    :size(extra) => {
-      @demote_suffix()
-      edit size = @sizes[@sizes.size - 1]
-      if extra.item.measure != size.item.measure { @problem = :conflicting }
-      size.bonus = size.bonus.plus(extra.quantity().amount)
-    }
+    :size(extra) => @add_free_size(extra.quantity())
     // A second percentage may repeat the first, add to it or compound it.
     :share(_) if @has_percent_bonus => @problem = @problem else :unclear
     :share(share) => {
@@ -153,6 +148,20 @@ fn Phrases.add_bonus(edit self, added: Bonus) {
       @scale(whole(1).plus(share))
     }
     :items(number) => @add_items(number)
+  }
+}
+
+// The last size grows, and so does the one before if it's the same in the other system of units.
+fn Phrases.add_free_size(edit self, extra: Quantity) {
+  @demote_suffix()
+  last = @sizes[@sizes.size - 1].stated()
+  if extra.measure != last.quantity.measure { @problem = :conflicting }
+  is_converted = @sizes.get(@sizes.size - 2) is some(before)
+    and before.is_metric != last.is_metric
+    and agreement.agree(before.stated(), last)
+
+  for at in @sizes.size - (if is_converted { 2 } else { 1 })..@sizes.size {
+    @sizes[at].bonus = @sizes[at].bonus.plus(extra.amount)
   }
 }
 
