@@ -89,7 +89,10 @@ test "a number's leading point is kept after any symbol that can't end a word" {
 test "a name's number or full stop isn't part of the size after it" {
   expect holds(each("Heinz 57 1/2 kg", "Heinz 57 0.5kg", "Heinz 1869 1/2 kg"), grams(500))
   expect holds(each("No. 10 1/2 oz", "Heinz 1869 1/2 oz"), Unit.ounce.quantity(ratio(1, 2)))
-  expect holds(each("Rice.5kg", "Rice...5kg", "Rice (Basmati).5kg"), grams(5000))
+  expect holds(
+    "Rice{each("", "..", " (Basmati)", " 100%", "®", "!", " \"Gold\"")}.5kg",
+    grams(5000),
+  )
 }
 
 expect problem("Raisins, Pack of 12 1/2 oz") == :unclear
@@ -484,6 +487,12 @@ test "a number that measures something else never changes a quantity" (number: M
 test "a count stays one before words that only resemble a measure" {
   rest = each("'s", " 'Classic'", " w/ straws", " Square Bottles", " Foot Soaks", " - M Range")
   expect holds(each("Soap 330ml x 6{rest}", "Soap 330ml, Pack of 6{rest}"), ml(1980))
+}
+
+test "the quote that closes a count isn't a length" {
+  (open, close) = each(("“", "”"), ("‘", "’"), ("'", "'"), ("\"", "\""))
+  expect holds("Soap 330ml {open}{each("", "Family ")}Pack of 6{close}", ml(1980))
+  expect holds("{open}Acme{close} Trash Bags 40 ct, 24{close} x 27{close}", pieces(40))
 }
 
 expect holds("Cola 6 cans, Zero x 500-ml", ml(3000))
