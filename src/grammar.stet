@@ -616,6 +616,7 @@ fn any_unit(edit cursor: Cursor) -> Bool {
   claim if Unit.spelled((old cursor).text_at(old cursor.at)) is not none { result }
 
   if cursor.attempt(unit) is not none { return true }
+  if closes_quote(cursor) { return false }
   if cursor.is_attached() and cursor.sees(length_marks) {
     return not (cursor.is_attached(1) and cursor.sees(["s"], 1))  // "x 80's" is a count.
   }
@@ -623,4 +624,9 @@ fn any_unit(edit cursor: Cursor) -> Bool {
   if cursor.is_unspaced() { cursor.skip_all(["-"]) }
   cursor.skip_all(["square"])
   cursor.sees(other_units) or unit(edit cursor) is not none
+}
+
+// The last mark of “Pack of 6”
+fn closes_quote(cursor: Cursor) -> Bool {
+  cursor.sees(["”", "’", "'", "\""]) and cursor.sees(["of"], -2) and cursor.has_opening_quote()
 }

@@ -22,6 +22,13 @@ pub fn Cursor.has_any(self, is_wanted: fn(Str) -> Bool) -> Bool {
 
 pub fn Cursor.has_piece_name(self) -> Bool { tokens.has_piece_name(@tokens) }
 
+// Whether any quote mark in the title starts a word, as an apostrophe or an inch mark doesn't.
+pub fn Cursor.has_opening_quote(self) -> Bool {
+  any at, token in @tokens {
+    token.text is "“" | "‘" | "'" | "\"" and not @is_attached(at - @at)
+  }
+}
+
 pub fn Cursor.is_done(self) -> Bool { @at >= @tokens.size }
 pub fn Cursor.skip(edit self) { @at += 1 }
 

@@ -58,14 +58,18 @@ fn is_hyphen(char: Char) -> Bool {
 
 fn is_alphanumeric(char: Char) -> Bool { char.is_digit() or unicode.is_letter(char) }
 
+fn comes_before_number(char: Char) -> Bool {
+  char.is_space()
+    or char is '(' | '[' | ',' | ';' | ':' | '|' | '=' | '+' | 'x'
+    or plain_symbol(char) is not none
+}
+
 fn Lexer.read_token(edit self) {
   start = @offset()
   char = @char()
 
   // The point starts a number in ".5 L" and "6x.5 L", but not in "No.5" or "Rice...5 kg".
-  may_be_full_stop = is_alphanumeric(@char(-1)) or @char(-1) is '.' | ')' | ']'
-  is_leading_point =
-    char == '.' and @char(1).is_digit() and (not may_be_full_stop or @char(-1) == 'x')
+  is_leading_point = char == '.' and @char(1).is_digit() and comes_before_number(@char(-1))
 
   if char.is_space() {
     @at += 1
