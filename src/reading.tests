@@ -647,6 +647,10 @@ test "a bonus after the whole pack is added once, or the title isn't ranked" (
   }
 }
 
+test "a percentage doesn't make two counts pass for one" {
+  expect answer("Bars 6 ct (Pack of 4) + 50% free") == "unclear pack"
+}
+
 expect marked("500g Coffee + 20% extra free!") == "«500g» Coffee «+ 20% extra free»!"
 
 test "a drained weight is used in place of the net one" {
