@@ -651,6 +651,23 @@ test "a percentage doesn't make two counts pass for one" {
   expect answer("Bars 6 ct (Pack of 4) + 50% free") == "unclear pack"
 }
 
+test "a percentage on two counts grows their product, or the title isn't ranked" {
+  boxes = u64(each(2..=9))
+  items = u64(each(2..=18))
+  if boxes == items { return }  // That's one count, said twice.
+  for percent in [u64(25), 50, 100] {
+    total = Quantity { measure: :pieces, amount: ratio(boxes * items * (100 + percent), 100) }
+    for (pack, last, other) in [
+      ("Bars {items} ct (Pack of {boxes})", boxes, items),
+      ("{boxes} x Oat Bars {items} ct", items, boxes),
+    ] {
+      title = "{pack} + {percent}% free"
+      expected = if last * (100 + percent) == other * 100 { "unclear pack" } else { total.text() }
+      expect "{title}: {answer(title)}" == "{title}: {expected}"
+    }
+  }
+}
+
 expect marked("500g Coffee + 20% extra free!") == "«500g» Coffee «+ 20% extra free»!"
 
 test "a drained weight is used in place of the net one" {
