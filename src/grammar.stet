@@ -259,8 +259,8 @@ fn simple_amount(edit cursor: Cursor) -> Amount? {
   Amount { unit: found, number: if has_decimal_comma { number.over(whole(1000)) } else { number } }
 }
 
-// "10 3/4 oz". Before any other unit, two digits may be a name, as in "Heinz 57 1/2
-// lb", and in "Pack of 12 1/2 oz" they may be a count.
+// "10 3/4 oz". Before any other unit, two digits may be a name, as in "Heinz 57 1/2 lb", and in
+// "Pack of 12 1/2 oz" they may be a count.
 fn mixed_ounces(edit cursor: Cursor) -> Amount? {
   if cursor.sees(["of"], -1) and cursor.sees(["pack", "case", "set", "box"], -2) { return none }
   ounces = try cursor.number()
@@ -493,6 +493,8 @@ pub type CountKind =
   | prefix  // "6 x" at the start of a title, which multiplies the rest
 
 pub data Count { number: Fraction, kind: CountKind }
+
+pub fn Count.is_of_boxes(self) -> Bool { @kind is :prefix | :suffix }
 
 pub fn count(edit cursor: Cursor) -> Count? {
   if (cursor.attempt(dozens) else cursor.attempt(pieces)) is some(number) {

@@ -173,9 +173,18 @@ fn Phrases.scale(edit self, factor: Fraction) {
       if agreement.agree(size.stated(), base) { size.item = size.item.times(factor) }
     }
   } else {
-    last = @counts[@counts.size - 1].number
+    last = @counts[@counts.size - 1]
+    grown = last.number.times(factor)
+
+    // In "6 ct (Pack of 4) + 50% free", six boxes would pass for a repeat of the 6.
+    if @counts.any(
+      count => count.is_of_boxes() != last.is_of_boxes() and count.number.equals(grown)
+    ) {
+      @problem = @problem else :unclear
+    }
+
     for edit count in @counts {
-      if count.number.equals(last) { count.number = last.times(factor) }
+      if count.number.equals(last.number) { count.number = grown }
     }
   }
 }
@@ -198,5 +207,5 @@ fn Phrases.add_items(edit self, number: Fraction) {
 fn Phrases.can_add_to(self, count: Count, free: Fraction) -> Bool {
   if count.kind == :pieces { return true }
   has_other_count = @counts.size > 1 or @sizes.any(size => size.copies is not none)
-  not count.number.is_below(free) and (count.kind == :packs or not has_other_count)
+  not count.number.is_below(free) and not (count.is_of_boxes() and has_other_count)
 }

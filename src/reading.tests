@@ -668,6 +668,8 @@ test "a percentage on two counts grows their product, or the title isn't ranked"
   }
 }
 
+expect holds("9 Eggs (6 eggs + 50% free)", pieces(9))
+
 expect marked("500g Coffee + 20% extra free!") == "«500g» Coffee «+ 20% extra free»!"
 
 test "a drained weight is used in place of the net one" {
