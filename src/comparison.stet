@@ -1,5 +1,6 @@
 // Sets each product's new label beside its old one.
 import ./catalog { Product }
+import ./conflicts
 import ./legacy { Legacy, OldLabel }
 import ./offers { Offer }
 import ./phrases
@@ -89,6 +90,15 @@ pub fn compare(products: [Product]) -> List<Entry> {
     every entry in result {
       if phrases.is_sold_by_piece(entry.title) and entry.after.place is some(place) {
         place.measure == :pieces
+      }
+    }
+  }
+
+  // No product is ranked as holding more than 50 kg or 50 L.
+  claim if succeeds {
+    every entry in result {
+      if entry.after.place is not none {
+        entry.after.reading.outcome is :holds(contents) and not conflicts.is_impossible(contents)
       }
     }
   }

@@ -138,6 +138,13 @@ pub spec fn all_agree_on(found: Phrases, total: Quantity) -> Bool {
     and every part in found.included { can_include(total, part) }
 }
 
+// Whether it's more than 50 kg or 50 L.
+pub spec fn is_too_much(total: ExactTotal) -> Bool {
+  total.measure is :weight | :volume and total.numerator > 50 * total.denominator
+}
+
+pub spec fn is_impossible(quantity: Quantity) -> Bool { is_too_much(exact_total(quantity, true)) }
+
 // Whether a title gives just one size, perhaps several times or in both systems.
 pub spec fn has_one_size(found: Phrases) -> Bool {
   found.problem is none

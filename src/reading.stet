@@ -29,9 +29,20 @@ pub fn read_title(title: Str) -> Reading {
     }
   }
 
-  // A title with just one size is never refused.
+  // No pack holds more than 50 kg or 50 L.
+  claim if result.outcome is :holds(contents) { not conflicts.is_impossible(contents) }
+
+  // A title that comes to more is unclear, and the limit changes no other answer.
+  claim if not phrases.find(title).has_size_range {
+    unlimited = read_phrases(phrases.find(title)).outcome
+    is_over = unlimited is :holds(contents) and conflicts.is_impossible(contents)
+    result.outcome == if is_over { :refused(:unclear) } else { unlimited }
+  }
+
+  // A title with just one size is never refused, unless that's over the limit.
   claim if conflicts.has_one_size(phrases.find(title)) and not phrases.find(title).has_size_range {
     result.outcome is :holds(_)
+      or any size in phrases.find(title).sizes { conflicts.is_too_much(conflicts.stated(size)) }
   }
 
   claim if phrases.is_sold_by_piece(title) and result.outcome is :holds(contents) {

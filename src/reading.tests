@@ -1041,3 +1041,31 @@ test "every spelling of a unit has its size, so equivalent packs read alike" {
 
 expect answer("Melon 1 ct") == "1 piece"
 expect holds("Juice Triple Pack 200ml", ml(600))
+
+test "a total of up to 50 kg or 50 L is read, and no more, however it's written" {
+  half = u64(each(1000, 24_999, 25_000, 25_001, 9_000_000))
+  (unit, total) = each(("g", grams(2 * half)), ("ml", ml(2 * half)))
+  expected = if half <= 25_000 { total.text() } else { "unclear pack" }
+  for highlighted in [
+    "Mix «{2 * half}{unit}»",
+    "Mix «2 x {half}{unit}»",
+    "«2 x» Mix «{half}{unit}»",
+    "Mix «{half}{unit}» («Pack of 2»)",
+    "Mix «{half}{unit} + {half}{unit} free»",
+    "Mix «{half}{unit} + 100% free»",
+  ] {
+    title = highlighted.replace("«", "").replace("»", "")
+    expect "{marked(title)}: {answer(title)}" == "{highlighted}: {expected}"
+  }
+}
+
+test "the limit is on the exact quantity that would be ranked" {
+  expect problem(each("110.23 lb", "13.2 gal", "111 lb (50kg)", "60kg (50kg drained)", "9000 ct"))
+    is none
+  expect problem(each("110.24 lb", "13.21 gal", "110 lb (50.1kg)", "50.0000001 L")) == :unclear
+}
+
+test "a title that's over the limit keeps its conflict, and its highlights" {
+  expect problem(each("60kg (5kg)", "60-70kg", "up to 60kg", "60kg 60L")) == :conflicting
+  expect marked("Olives 90kg (60kg drained)") == "Olives 90kg («60kg drained»)"
+}
