@@ -25,9 +25,11 @@
 7. Every product that gains or loses its place in the row is reported, and no other.
 8. A product with one of the names that README.md lists as sold by the piece is never ranked by weight or by volume.
 9. Adding a nutrient to a title, as in "(3g net carbs)", never changes its new unit price.
+10. No product is ranked as holding more than 50 kg or 50 L, and none at or below that is refused for being too large.
 
 ## Other rules
 - A size may be given in both metric and US units, if they're within 2% of each other. The metric one is used, so "1 lb (454 g)" ties with "454 g" and not with "1 lb". Two sizes in one system have to be equal.
+- The limit of 50 is on the quantity that would be ranked, with its bonus. So "111 lb (50kg)" and "60kg (50kg drained)" are ranked.
 - A range, a weight beside a volume, and a bundle such as "Oil 250ml + Vinegar 250ml" all conflict. A size straight after "up to" is a range, even a multipack's, unless the product is sold by the piece. A plain "oz" is always a weight.
 - A range of counts conflicts too, as in "Pack of 2 or 3" and "2-3 x 500g", and so does a free volume beside a weight, as in "500g (100ml free)". Any dash or a tilde links a range, and so does the "and" after "between". Falling numbers aren't a range, so "500 to 400g" is 400 g. A bonus such as "+ 10-20% free" isn't added.
 - A weight beside a number of pieces, as in "80 tea bags 250g", is that of them all, unless it says "each". A volume beside "6 pack" is that of each. A weight beside "6 pack", or a volume beside pieces, is unclear, and isn't ranked.

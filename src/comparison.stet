@@ -139,6 +139,10 @@ pub fn compare(products: [Product]) -> List<Entry> {
       }
     }
 
+    invariant every done in 0..at {
+      if readings[done].outcome is :holds(contents) { not conflicts.is_impossible(contents) }
+    }
+
     found = reading.read_title(product.title)
     on_sale.push(Offer { price: product.price, outcome: found.outcome })
     readings.push(found)

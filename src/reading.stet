@@ -7,6 +7,9 @@ import ./highlight { Span }
 import ./phrases { Phrases, Problem }
 import ./units { Contents, Measure, Quantity }
 
+// The most that a pack can hold, in kilograms or liters. Any more is taken for a misreading.
+const max_size = 50
+
 pub type Outcome = holds(Contents) | refused(Problem)
 
 // `spans` has the words behind the quantity, or behind the problem.
@@ -51,11 +54,28 @@ pub fn read_title(title: Str) -> Reading {
 
   found = phrases.find(title)
   stated = read_phrases(found)
+  proof only_size_is_too_much(found, stated.outcome)
 
   // "Up to 25 lb" is a range, whose words are those behind its upper end.
   Reading {
-    outcome: if found.has_size_range { :refused(:conflicting) } else { stated.outcome },
+    outcome: if found.has_size_range { :refused(:conflicting) } else { limited(stated.outcome) },
     spans: highlight.without(stated.spans, found.gaps),
+  }
+}
+
+fn limited(outcome: Outcome) -> Outcome {
+  is_too_large = outcome is :holds(contents)
+    and contents.measure != :pieces
+    and whole(max_size).is_below(contents.amount)
+  if is_too_large { :refused(:unclear) } else { outcome }
+}
+
+proof fn only_size_is_too_much(found: Phrases, outcome: Outcome) {
+  require if outcome is :holds(total) { conflicts.is_pack(found, total) }
+  claim if outcome is :holds(total)
+      and conflicts.is_impossible(total)
+      and conflicts.has_one_size(found) {
+    any size in found.sizes { conflicts.is_too_much(conflicts.stated(size)) }
   }
 }
 

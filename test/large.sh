@@ -20,6 +20,8 @@ awk 'function repeat(text, n) { while (n-- > 0) printf "%s", text }
 BEGIN {
   print "id,title,price"
   printf "huge,"; repeat("9", 4900); print "g,1"
+  printf "precise,9."; repeat("9", 4900); print "g,1"
+  printf "countless,"; repeat("9", 4900); print " ct,1"
   printf "tiny,0."; repeat("0", 4900); print "1g,1"
   printf "chain,"; repeat("2 x ", 25000); print ",1"
   printf "bonuses,"; repeat("5g ", 2000); repeat("+ 1% free ", 2000); print ",1"
@@ -28,9 +30,11 @@ BEGIN {
 }' > long.csv
 
 "$PROGRAM" rank long.csv > out
-grep -q '^ *1 .* huge ' out
+grep -q '^unclear pack .* huge ' out
+grep -q '^ *1 .* precise ' out
 grep -q '^ *2 .* tiny ' out
 grep -q '^no quantity .* chain ' out
 grep -q '^unclear pack .* bonuses ' out
-grep -q '^ *1 .* each .* liners ' out
-grep -q '^ *2 .* each .* bars ' out
+grep -q '^ *1 .* each .* countless ' out
+grep -q '^ *2 .* each .* liners ' out
+grep -q '^ *3 .* each .* bars ' out
