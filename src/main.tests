@@ -286,6 +286,32 @@ test "an impossible total isn't ranked" with scenarios {
     """)
 }
 
+test "what a mix makes isn't its quantity" with scenarios {
+  rows = [
+    `mix,"Drink Mix, makes 8 quarts",3.00`,
+    `tub,"Drink Mix 19 oz, Makes Up To 8 Quarts",4.00`,
+    "a,Squash 1L (makes 5L),2.00",
+    "b,Squash 1L (makes 4-5L),2.00",
+    `c,"Squash 1L, makes 20 x 250ml",2.00`,
+  ]
+
+  expect_output("rank -", rows, """
+    By weight
+    RANK  BADGE       UNIT PRICE  PRICE  ID   TITLE
+       1  best value    $7.43/kg  $4.00  tub  Drink Mix «19 oz», Makes Up To 8 Quarts
+
+    By volume
+    RANK  BADGE       UNIT PRICE  PRICE  ID  TITLE
+       1  best value     $2.00/L  $2.00  a   Squash «1L» (makes 5L)
+       1  best value     $2.00/L  $2.00  b   Squash «1L» (makes 4-5L)
+       1  best value     $2.00/L  $2.00  c   Squash «1L», makes 20 x 250ml
+
+    Not ranked
+    WHY          PRICE  ID   TITLE
+    no quantity  $3.00  mix  Drink Mix, makes 8 quarts
+    """)
+}
+
 // A model of both readings. With so few numbers, ties are common, and floats don't break them.
 type Few = Int where 1 <= it <= 3
 type Dollars = Int where 0 <= it <= 3
