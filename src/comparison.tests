@@ -52,7 +52,7 @@ const fragments: [Str] = [
   " ", " ", " ", "0", "1", "6", "500", "½", ".", ",", "/", "-", "+", "%", "(", ")", "x", "×", "X",
   "g", "oz", "lb", "ml", "é", "İ", " 400g", " pack", " of ", " ct", " free", " drained", " each",
   " total", " dozen", " model ", " cans", " 3g fat", " (3g net carbs) ", " protein", " per ",
-  " up to ", " size ", " nappies", " bin liners",
+  " up to ", " size ", " nappies", " bin liners", " makes ",
 ]
 
 fn jumble(picks: [u8]) -> Text {
@@ -77,6 +77,13 @@ test "a nutrient doesn't change the unit price of any jumble" (picks: List<u8>) 
     expect entry.after.reading.outcome == entries[0].after.reading.outcome
     expect entry.after.unit_price == entries[0].after.unit_price
   }
+}
+
+test "what a product makes doesn't change the unit price of any jumble" (picks: List<u8>) {
+  title = jumble(picks)
+  endings = ["", " (makes 5L)", " makes 4-5 kg", ", makes up to 20 x 250ml"]
+  entries = compare(endings.map(ending => product("{title}{ending}", 4)))
+  for entry in entries { expect entry.after == entries[0].after }
 }
 
 test "no jumble lets a conflict be ranked" (before: List<u8>, between: List<u8>, after: List<u8>) {

@@ -935,6 +935,7 @@ const foods: [Str] = [
   "Pasta 300g with 300g sauce",
   "44 Nappies 9 kg",
   "40 Trash Bags 13 Gallon",
+  "Squash 1L makes up to 20 x 250ml",
 ]
 
 test "a nutrient in brackets never changes the quantity, wherever it's put" {
@@ -1068,4 +1069,43 @@ test "the limit is on the exact quantity that would be ranked" {
 test "a title that's over the limit keeps its conflict, and its highlights" {
   expect problem(each("60kg (5kg)", "60-70kg", "up to 60kg", "60kg 60L")) == :conflicting
   expect marked("Olives 90kg (60kg drained)") == "Olives 90kg («60kg drained»)"
+}
+
+const amounts_made: [Str] = [
+  "5L", "8 Quarts", "900 L", "1 lb 8 oz", "10 3/4 fl. oz.", "½ gallon", "2L each", "4-5L",
+  "4 - 5 L", "4 to 5 L", "5 or 4 L", "4/5L", "4L-5L", "500ml to 1L", "2L or 1L",
+  "between 4 and 5 L", "20 x 250ml", "250ml x 20", "2 x 10 x 250ml", "1000 x 30ml",
+  "6 bottles of 750ml", "30 bottles 750ml", "12 bars 60g each", "4-5 x 1L", "20 x 200-250ml",
+  "200-250ml x 20", "8 quarts (7.57L)", "20 x 250ml (5L)", "250ml per serving",
+]
+
+test "what a product makes never changes its reading or its highlights" {
+  title = each(foods + ["Bar 60g, 20g protein", "Paper Cups 20 x", "Rice 5kg (500g)", "Rice 60kg"])
+  for amount in amounts_made {
+    for ending in [" (makes {amount})", ", Makes Up To {amount}", " MAKES {amount}"] {
+      longer = "{title}{ending}"
+      expect "{marked(longer)}: {answer(longer)}" == "{marked(title)}{ending}: {answer(title)}"
+    }
+  }
+}
+
+test "the pack's own size and count are still read after what it makes" {
+  made = "makes {each(amounts_made)}"
+  for highlighted in [
+    "Mix {made} «300g»",
+    "Mix {made} - «300g»",
+    "Mix «50g» ({made}) «x 6»",
+    "Mix «50g» {made}, «Pack of 6»",
+    "Beans «300g» {made} drained",
+  ] {
+    title = highlighted.replace("«", "").replace("»", "")
+    expect "{marked(title)}: {answer(title)}" == "{highlighted}: 300 g"
+  }
+}
+
+test "\"makes\" only hides a size that comes straight after it" {
+  title = each("Makes Great Bread 500g", "Mix makes 12, 500g", "Mix makes 12 bars 500g")
+  expect holds(title, grams(500))
+  expect holds("Mix makes 12 bars", pieces(12))
+  expect holds("Squash makes 5L{each(" - ", "/", " (")}1L", ml(1000))
 }
