@@ -26,6 +26,7 @@
 8. A product with one of the names that README.md lists as sold by the piece is never ranked by weight or by volume.
 9. Adding a nutrient to a title, as in "(3g net carbs)", never changes its new unit price.
 10. No product is ranked as holding more than 50 kg or 50 L, and none at or below that is refused for being too large.
+11. Adding the weight or volume that a product makes, as in "(makes 5L)", to the end of its title never changes its new unit price.
 
 ## Other rules
 - A size may be given in both metric and US units, if they're within 2% of each other. The metric one is used, so "1 lb (454 g)" ties with "454 g" and not with "1 lb". Two sizes in one system have to be equal.
@@ -43,6 +44,7 @@
 - A number is ignored if it has no unit or known noun, follows a word such as "No.", "N°" or "Model", or is joined to the letters before it, as in B12 or Rice-500g. So are milligrams, nutrients and servings. After "Model", "Model No." or "SKU", a dash, a quote or a word of up to three letters may come before the number. Four digits before "bottles" or "x" are a name, as in Kronenbourg 1664. A currency sign between two numbers is the first one's, unless it's joined to the second.
 - A nutrient is an amount before "protein", "fiber", "fibre" or "carbs", or one under 100 g, written in grams, before "sugar", "sugars" or "fat". "Added", "net" or "total" may come before the name. A multipack's size, as in "100 x 4g Sugar", isn't a nutrient, and nor is "50g Sugar-Free".
 - A nutrient's range or limit, as in "20-25g protein" or "up to 20g protein", is ignored with it, and doesn't conflict. So is its "per 60g" or "/100g". Pounds and ounces are one amount, so all of "2 lb 4 oz Protein" is ignored.
+- What a product makes is ignored with its conversion, as in "makes 8 quarts (7.57L)", and with a count that's part of it, as in "makes 5L x 6" and "makes 30 bottles 750ml". Any other count is the pack's, as in "makes 12 bars" and "makes 2 quarts (Pack of 6)". So is a size that isn't straight after the word, as in "makes about 5L" and "Makes: 5L".
 - The grammar's words are English. Halves, thirds, quarters and eighths may be written as fractions. A point before digits is decimal, unless it may end a word, as in "Rice.5kg". A comma between digits is too, except in thousands of grams, milliliters or pieces, as in "1,500 g".
 - Equal unit prices share a rank, and the next is skipped: 1, 2, 2, 4. They're listed in the catalog's order.
 - A price is a plain number of dollars, in whole cents, and may be zero. One bad price, or a blank or repeated id, refuses the whole catalog, since a ranking with a product left out would mislead.

@@ -122,6 +122,12 @@ fn size_before_name(edit cursor: Cursor) -> Bool {
 
 // "1.2-1.5kg", "400/240g", "8 to 10 pieces", "between 1 and 2 kg"
 pub fn range(edit cursor: Cursor) -> Bool {
+  start_of_range(edit cursor)
+    and (cursor.attempt(amount) is not none or count(edit cursor) is not none)
+}
+
+// A range's first number and its link, if another number follows.
+pub fn start_of_range(edit cursor: Cursor) -> Bool {
   is_between = cursor.sees(["between"], -1)
   low = cursor.number() else return false
   is_choice = cursor.accept(["/", "or"]) or (is_between and cursor.accept(["and", "&"]))
@@ -129,9 +135,10 @@ pub fn range(edit cursor: Cursor) -> Bool {
 
   // After a larger number, a dash only ends a name, as in "Kronenbourg 1664 - 330ml".
   high = cursor.peek_number() else return false
-  (is_choice or low.is_below(high))
-    and (cursor.attempt(amount) is not none or count(edit cursor) is not none)
+  is_choice or low.is_below(high)
 }
+
+pub fn up_to(edit cursor: Cursor) -> Bool { cursor.accept(["up"]) and cursor.accept(["to"]) }
 
 // Whether the rest of the title has a range of sizes, even inside another phrase.
 pub fn size_range_ahead(edit cursor: Cursor) -> Bool {
@@ -365,7 +372,7 @@ pub fn drained_weight(edit cursor: Cursor) -> PackSize? {
 }
 
 // One label covers both sizes of "8.5 oz (240g)" or "240g/8.5 oz". Returns the metric one.
-fn with_conversion(edit cursor: Cursor, first: PackSize) -> PackSize? {
+pub fn with_conversion(edit cursor: Cursor, first: PackSize) -> PackSize? {
   has_bracket = cursor.sees(["("])
   if not cursor.accept(["(", "/"]) { return none }
   second = try pack_size(edit cursor)
@@ -394,7 +401,7 @@ spec fn sees_size(cursor: Cursor) -> Bool {
     and Unit.spelled(cursor.text_at(cursor.at + 1)) is not none
 }
 
-fn starts_size(edit cursor: Cursor) -> Bool {
+pub fn starts_size(edit cursor: Cursor) -> Bool {
   claim if sees_size(old cursor) { result }
 
   _ = multipliers(edit cursor)

@@ -4,6 +4,7 @@ import ./fraction { whole }
 import ./grammar
 import ./highlight { Span }
 import ./token_cursor { Cursor }
+import ./yields
 
 const names: [Str] = ["protein", "fiber", "fibre", "carbs"]
 
@@ -25,11 +26,16 @@ pub fn remove(edit cursor: Cursor) -> List<Span> {
 // A phrase with a number that can't start a nutrient: "per 20g", "100 x 4g", "1 lb 4 oz", or the
 // count in "Pack of 12 + 1g sugar".
 fn other_phrase(edit cursor: Cursor) -> Bool {
-  if cursor.matches(grammar.aside) { return true }
+  if cursor.matches(grammar.aside) or cursor.matches(serving_made) { return true }
   is_multipack = cursor.matches(grammar.dimensions)
   cursor.matches(grammar.size_or_range)
     or is_multipack
     or (cursor.accept(["of", "x"]) and cursor.number() is not none and cursor.sees(["+"]))
+}
+
+// "makes 250ml per serving". Without its amount, "makes" would reach the next size.
+fn serving_made(edit cursor: Cursor) -> Bool {
+  yields.phrase(edit cursor) and sees_per_serving(cursor)
 }
 
 // "(3g net carbs)", "[20g protein, 1g sugar]"
@@ -59,17 +65,25 @@ fn nutrient(edit cursor: Cursor) -> Bool {
 
   // Any other word after it makes it the product, as in "60g Protein Bar" and "50g Sugar Free",
   // unless that starts the next nutrient, as in "20g protein and 1g sugar".
-  not cursor.sees_word() or cursor.would_match(named_amount)
+  not sees_own_word(edit cursor) or cursor.would_match(named_amount)
+}
+
+// The "makes" of "makes 5L" says nothing about the amount before it.
+fn sees_own_word(edit cursor: Cursor) -> Bool {
+  cursor.sees_word() and not cursor.would_match(yields.phrase)
 }
 
 fn named_amount(edit cursor: Cursor) -> Bool {
   _ = cursor.accept(grammar.joiners)
-  _ = cursor.accept(["<"])
-    or cursor.matches((edit next) => next.accept(["up"]) and next.accept(["to"]))
+  _ = cursor.accept(["<"]) or cursor.matches(grammar.up_to)
   _ = cursor.matches(grammar.lower_end)
   amount = grammar.amount(edit cursor) else return false
+  sees_per_serving(cursor) or name(edit cursor, amount)
+}
+
+fn sees_per_serving(cursor: Cursor) -> Bool {
   is_rate = cursor.sees(["per"]) or (cursor.sees(["/"]) and cursor.is_unspaced())
-  (is_rate and cursor.sees(["serving"], 1)) or name(edit cursor, amount)
+  is_rate and cursor.sees(["serving"], 1)
 }
 
 fn name(edit cursor: Cursor, amount: grammar.Amount) -> Bool {
@@ -92,7 +106,7 @@ fn portion(edit cursor: Cursor) -> Bool {
     if grammar.is_noun(cursor.peek()) or cursor.sees(grammar.items) or cursor.sees(["serving"]) {
       cursor.skip()
     }
-  } else if cursor.sees_word() and not cursor.sees(["of"], 1) {
+  } else if sees_own_word(edit cursor) and not cursor.sees(["of"], 1) {
     cursor.skip()
   }
 

@@ -7,6 +7,7 @@ import ./highlight { Span }
 import ./nutrients
 import ./token_cursor { Cursor }
 import ./units { Quantity }
+import ./yields
 import ./conflicts
 
 // Why a title has no quantity.
@@ -33,7 +34,7 @@ pub spec fn Phrases.has_no_size(self) -> Bool { @sizes.is_empty() and @drained.i
 
 pub fn is_sold_by_piece(title: Str) -> Bool { Cursor(title).has_piece_name() }
 
-// What the grammar reads: a title without its nutrients, and with any capacities masked.
+// What the grammar reads: a title without its nutrients or yields, and with any capacities masked.
 pub data Words { cursor: Cursor, gaps: List<Span>, has_name: Bool }
 
 pub fn words_of(title: Str) -> Words {
@@ -43,10 +44,11 @@ pub fn words_of(title: Str) -> Words {
   var cursor = Cursor(title)
   had_name = cursor.has_piece_name()
   gaps = nutrients.remove(edit cursor)
+  yields.hide(edit cursor)
 
   // A nutrient may have stood between the two words of a name.
   has_name = had_name or (not gaps.is_empty() and cursor.has_piece_name())
-  if has_name { cursor.mask_all(grammar.capacity) }
+  if has_name { cursor.mask_all(grammar.capacity, :masked) }
   Words { cursor, gaps, has_name }
 }
 

@@ -2,7 +2,7 @@
 import ./fraction { Fraction }
 import ./highlight { Span }
 import ./model_numbers
-import ./tokens { Token }
+import ./tokens { Kind, Token }
 
 pub type Cursor { tokens: List<Token>, is_model: List<Bool>, pub readonly at: Int = 0 }
   // The model numbers are found again whenever the tokens change.
@@ -138,8 +138,8 @@ pub fn Cursor.span_from(self, start: Int) -> Span {
 }
 
 // Hides each phrase that `rule` matches, and goes back to the start. One that follows other tokens
-// leaves a masked token, so that its neighbors aren't read as one phrase.
-pub fn Cursor.mask_all(edit self, rule: fn(edit Cursor) -> Bool) {
+// leaves a token with no text, so that its neighbors aren't read as one phrase.
+pub fn Cursor.mask_all(edit self, rule: fn(edit Cursor) -> Bool, kind: Kind) {
   var kept = List<Token>()
   while not @is_done() {
     start = @at
@@ -147,7 +147,7 @@ pub fn Cursor.mask_all(edit self, rule: fn(edit Cursor) -> Bool) {
       kept.push(@tokens[@at])
       @at += 1
     } else if not kept.is_empty() {
-      kept.push(Token { kind: :masked, text: "", span: @span_from(start) })
+      kept.push(Token { kind, text: "", span: @span_from(start) })
     }
   }
 

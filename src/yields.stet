@@ -1,0 +1,50 @@
+// The phrases for what a mix or a concentrate makes, which isn't what its pack holds.
+import ./grammar { PackSize }
+import ./token_cursor { Cursor }
+
+// Each leaves a blank symbol, since a masked token would make a count of the "20 x" before it.
+pub fn hide(edit cursor: Cursor) {
+  if cursor.has_any(word => word == "makes") { cursor.mask_all(phrase, :symbol) }
+}
+
+// "makes 8 quarts", "makes up to 20 x 250ml", "makes between 4L and 5L"
+pub fn phrase(edit cursor: Cursor) -> Bool {
+  if not cursor.accept(["makes"]) { return false }
+  _ = cursor.matches(grammar.up_to)
+  is_between = cursor.accept(["between"])
+  first = size(edit cursor) else return false
+  _ = cursor.matches((edit next) => other_end(edit next, first, is_between))
+  true
+}
+
+// "5L", "4-5L", "20 x 200-250ml", "8 quarts (7.57L)"
+fn size(edit cursor: Cursor) -> PackSize? {
+  while not cursor.would_match(grammar.starts_size) and cursor.matches(leading_number) {}
+  found = try (cursor.attempt(grammar.pack_size) else size_of_each(edit cursor))
+  _ = cursor.attempt((edit next) => grammar.with_conversion(edit next, found))
+  found
+}
+
+// The "20 x" or the "200-" of "20 x 200-250ml". Even "1000 x" is one, though elsewhere it's a name.
+fn leading_number(edit cursor: Cursor) -> Bool {
+  cursor.matches(grammar.start_of_range)
+    or cursor.matches(grammar.dimensions)
+    or (cursor.number() is not none and cursor.accept(["x"]))
+}
+
+// "30 bottles 750ml" or "12 bars 60g each". In "12 bars 500g", the size may be the mix's own.
+fn size_of_each(edit cursor: Cursor) -> PackSize? {
+  count = try grammar.count(edit cursor)
+  found = try grammar.pack_size(edit cursor)
+  is_each = found.scope == :per_item or (count.kind == :packs and found.item.measure == :volume)
+  if is_each { PackSize { ..found, copies: count.number } } else { none }
+}
+
+// The rest of a range whose ends both have units, as in "500ml to 1L".
+fn other_end(edit cursor: Cursor, first: PackSize, is_between: Bool) -> Bool {
+  is_choice = cursor.accept(["or"]) or (is_between and cursor.accept(["and", "&"]))
+  if not is_choice and not cursor.accept(["-", "to", "/"]) { return false }
+  last = size(edit cursor) else return false
+  last.item.measure == first.item.measure
+    and (is_choice or first.quantity().amount.is_below(last.quantity().amount))
+}
