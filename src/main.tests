@@ -312,6 +312,36 @@ test "what a mix makes isn't its quantity" with scenarios {
     """)
 }
 
+test "a count that's joined to a size by a dash multiplies it" with scenarios {
+  rows = [
+    "dash,Cola 24-12 fl oz cans,12.00",
+    "times,Cola 24 x 12 fl oz cans,12.00",
+    "half,Cola 12-12 fl oz cans,6.00",
+    "water,Water 24-16.9 fl oz bottles,4.00",
+    "range,Cola 6-12 fl oz cans,3.00",
+    "beer,Kronenbourg 1664-330ml bottles,1.65",
+    "sauce,Heinz 57-10 oz,3.00",
+  ]
+
+  expect_output("rank -", rows, """
+    By weight
+    RANK  BADGE       UNIT PRICE  PRICE  ID     TITLE
+       1  best value   $10.58/kg  $3.00  sauce  Heinz 57-«10 oz»
+
+    By volume
+    RANK  BADGE       UNIT PRICE   PRICE  ID     TITLE
+       1  best value     $0.33/L   $4.00  water  Water «24-16.9 fl oz bottles»
+       2  best value     $1.41/L  $12.00  dash   Cola «24-12 fl oz cans»
+       2  best value     $1.41/L  $12.00  times  Cola «24 x 12 fl oz cans»
+       2  best value     $1.41/L   $6.00  half   Cola «12-12 fl oz cans»
+       5                 $5.00/L   $1.65  beer   Kronenbourg 1664-«330ml bottles»
+
+    Not ranked
+    WHY          PRICE  ID     TITLE
+    conflicting  $3.00  range  Cola «6-12 fl oz» cans
+    """)
+}
+
 // A model of both readings. With so few numbers, ties are common, and floats don't break them.
 type Few = Int where 1 <= it <= 3
 type Dollars = Int where 0 <= it <= 3
