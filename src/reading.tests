@@ -936,6 +936,7 @@ const foods: [Str] = [
   "44 Nappies 9 kg",
   "40 Trash Bags 13 Gallon",
   "Squash 1L makes up to 20 x 250ml",
+  "Cola 24-12 fl oz cans",
 ]
 
 test "a nutrient in brackets never changes the quantity, wherever it's put" {
@@ -1108,4 +1109,52 @@ test "\"makes\" only hides a size that comes straight after it" {
   expect holds(title, grams(500))
   expect holds("Mix makes 12 bars", pieces(12))
   expect holds("Squash makes 5L{each(" - ", "/", " (")}1L", ml(1000))
+}
+
+test "a dash between a count and the size of its containers is read as x" (count: Measurement) {
+  size = each("2L", "{count} fl. oz.", "1.5-Ounce", ".5 L", "1 lb 4 oz", "1/2 pint")
+  if count < 10 and size == "1/2 pint" { return }  // "9-1/2" is a mixed number.
+  for wording in [
+    "Cola PACK cans",
+    "PACK Bottles (Pack of 2)",
+    "Cola 2 x PACK cartons",
+    "Cola Case Size PACK tins",
+    "Cola {count} pack, PACK jars + 1 free",
+    "Cola 5€ PACK pouches",
+    "Cola 1-PACK tubs",
+    "Paper Cups PACK packs",
+    "Syrup 1L, 9g sugar makes PACK pots",
+  ] {
+    title = wording.replace("PACK", "{count}-{size}")
+    with_times = wording.replace("PACK", "{count} × {size}")
+    expect "{marked(title)}: {answer(title)}"
+      == "{marked(with_times).replace(" ×» ", "-»").replace(" × ", "-")}: {answer(with_times)}"
+  }
+}
+
+test "any other dash before a size keeps its meaning" {
+  expect holds(
+    each(
+      "Cola 1000-2L bottles",
+      "Cola 6-2L",
+      "Cola 6-2L bottle",
+      "Cola 6-2L Glass Bottles",
+      "Cola 6 - 2L bottles",
+      "Cola 6- 2L bottles",
+      "Cola 6.5-2L bottles",
+      "Cola $6-2L bottles",
+    ),
+    ml(2000),
+  )
+  expect problem(each("Cola No. 6-2L bottles", "Cola XR6-2L bottles")) == :missing
+  expect problem(each("Cola 6-12 fl oz cans", "Cola 24-12-16 fl oz cans")) == :conflicting
+  expect answer("Soup 10-3/4 oz cans") == answer("Soup 10.75 oz")
+  expect answer("Soup 24-10-3/4 oz cans") == answer("Soup 24 x 10.75 oz")
+}
+
+test "the count of \"Pack of\" is read once, before a dash and a size" {
+  kind = each("Pack", "Case", "Set", "Box", "Bag", "Tray")
+  title = "Cola {kind} of 24-12 fl oz cans"
+  expect answer(title) == answer("Cola 24 x 12 fl oz cans")
+  expect marked(title) == "Cola «{kind} of 24»-«12 fl oz cans»"
 }
