@@ -445,6 +445,30 @@ fn multiplier(edit cursor: Cursor) -> Fraction? {
   number
 }
 
+// The "24-" of "24-12 fl oz cans", which means "24 x". After "Pack of", it's a count already.
+pub fn dashed_count(edit cursor: Cursor) -> Bool {
+  if not (cursor.sees(["-"], 1) and cursor.is_unspaced(1)) { return false }
+  is_counted =
+    cursor.sees(["of"], -1) and cursor.sees(["pack", "case", "set", "box", "bag", "tray"], -2)
+  if is_counted or starts_price(cursor, -1) or cursor.attempt(mixed_ounces) is not none {
+    return false
+  }
+
+  number = cursor.number() else return false
+  cursor.skip()
+  number.is_whole()
+    and not is_like_name(number)
+    and not follows_lower_end(cursor)
+    and cursor.would_match(size_of_containers)
+}
+
+// "12 fl. oz. cans"
+fn size_of_containers(edit cursor: Cursor) -> Bool {
+  if amount(edit cursor) is none { return false }
+  cursor.skip_all(["."])
+  cursor.accept(containers)
+}
+
 fn link_to_other_measure(edit cursor: Cursor) -> Bool {
   cursor.accept(["x", "of"])
     and not cursor.would_match((edit next) => amount(edit next) is not none)

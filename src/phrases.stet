@@ -34,7 +34,8 @@ pub spec fn Phrases.has_no_size(self) -> Bool { @sizes.is_empty() and @drained.i
 
 pub fn is_sold_by_piece(title: Str) -> Bool { Cursor(title).has_piece_name() }
 
-// What the grammar reads: a title without its nutrients or yields, and with any capacities masked.
+// What the grammar reads: a title without its nutrients or yields, with its counts written plainly,
+// and with any capacities masked.
 pub data Words { cursor: Cursor, gaps: List<Span>, has_name: Bool }
 
 pub fn words_of(title: Str) -> Words {
@@ -45,6 +46,7 @@ pub fn words_of(title: Str) -> Words {
   had_name = cursor.has_piece_name()
   gaps = nutrients.remove(edit cursor)
   yields.hide(edit cursor)
+  cursor.respell_all(grammar.dashed_count, "x")
 
   // A nutrient may have stood between the two words of a name.
   has_name = had_name or (not gaps.is_empty() and cursor.has_piece_name())

@@ -137,6 +137,20 @@ pub fn Cursor.span_from(self, start: Int) -> Span {
   Span { start: @tokens[start].span.start, end: @tokens[@at - 1].span.end }
 }
 
+// Gives `text` to the last token of each phrase that `rule` matches, and goes back to the start.
+pub fn Cursor.respell_all(edit self, rule: fn(edit Cursor) -> Bool, text: Str) {
+  var ends = List<Int>()
+  while not @is_done() {
+    if @matches(rule) { ends.push(@at - 1) } else { @at += 1 }
+  }
+
+  @at = 0
+  if ends.is_empty() { return }
+  var title = @tokens
+  for at in ends { title[at].text = text }
+  self = at_start(title)
+}
+
 // Hides each phrase that `rule` matches, and goes back to the start. One that follows other tokens
 // leaves a token with no text, so that its neighbors aren't read as one phrase.
 pub fn Cursor.mask_all(edit self, rule: fn(edit Cursor) -> Bool, kind: Kind) {

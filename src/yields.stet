@@ -29,6 +29,7 @@ fn size(edit cursor: Cursor) -> PackSize? {
 fn leading_number(edit cursor: Cursor) -> Bool {
   cursor.matches(grammar.start_of_range)
     or cursor.matches(grammar.dimensions)
+    or cursor.matches(grammar.dashed_count)
     or (cursor.number() is not none and cursor.accept(["x"]))
 }
 
