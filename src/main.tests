@@ -342,6 +342,37 @@ test "a count that's joined to a size by a dash multiplies it" with scenarios {
     """)
 }
 
+test "a count in words is a count" with scenarios {
+  rows = [
+    "a,Cola six pack 330ml,3.96",
+    "b,Cola 6 pack 330ml,3.96",
+    "c,Cola Twelve-Pack 330ml,7.92",
+    "d,Beans 400g (Pack of Four),4.00",
+    "e,Bagels SIX PACK,3.00",
+    "f,Sausages eight pack 454g,3.50",
+  ]
+
+  expect_output("rank -", rows, """
+    By weight
+    RANK  BADGE       UNIT PRICE  PRICE  ID  TITLE
+       1  best value    $2.50/kg  $4.00  d   Beans «400g» («Pack of Four»)
+
+    By volume
+    RANK  BADGE       UNIT PRICE  PRICE  ID  TITLE
+       1  best value     $2.00/L  $3.96  a   Cola «six pack 330ml»
+       1  best value     $2.00/L  $3.96  b   Cola «6 pack 330ml»
+       1  best value     $2.00/L  $7.92  c   Cola «Twelve-Pack 330ml»
+
+    By pieces
+    RANK  BADGE       UNIT PRICE  PRICE  ID  TITLE
+       1  best value  $0.50 each  $3.00  e   Bagels «SIX PACK»
+
+    Not ranked
+    WHY           PRICE  ID  TITLE
+    unclear pack  $3.50  f   Sausages «eight pack 454g»
+    """)
+}
+
 // A model of both readings. With so few numbers, ties are common, and floats don't break them.
 type Few = Int where 1 <= it <= 3
 type Dollars = Int where 0 <= it <= 3
