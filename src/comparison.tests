@@ -52,7 +52,7 @@ const fragments: [Str] = [
   " ", " ", " ", "0", "1", "6", "500", "½", ".", ",", "/", "-", "+", "%", "(", ")", "x", "×", "X",
   "g", "oz", "lb", "ml", "é", "İ", " 400g", " pack", " of ", " ct", " free", " drained", " each",
   " total", " dozen", " model ", " cans", " 3g fat", " (3g net carbs) ", " protein", " per ",
-  " up to ", " size ", " nappies", " bin liners", " makes ",
+  " up to ", " size ", " nappies", " bin liners", " makes ", " six",
 ]
 
 fn jumble(picks: [u8]) -> Text {

@@ -937,6 +937,8 @@ const foods: [Str] = [
   "40 Trash Bags 13 Gallon",
   "Squash 1L makes up to 20 x 250ml",
   "Cola 24-12 fl oz cans",
+  "Cola six pack 330ml",
+  "Beans 400g Pack of Four",
 ]
 
 test "a nutrient in brackets never changes the quantity, wherever it's put" {
@@ -1158,3 +1160,68 @@ test "the count of \"Pack of\" is read once, before a dash and a size" {
   expect answer(title) == answer("Cola 24 x 12 fl oz cans")
   expect marked(title) == "Cola «{kind} of 24»-«12 fl oz cans»"
 }
+
+const counted_wordings: [Str] = [
+  "Cola @ pack 330ml",
+  "@-Pack Cola 330ml",
+  "Bagels (@ PACK)",
+  "Sausages @ pack 454g",
+  "Beans 400g (Pack of @)",
+  "CASE OF @ Cola 330ml",
+  "Cola 2 x @ pack, 330ml",
+  "Cola @ pack + 2 free, 330ml",
+  "Cola @ pack, 6 x 330ml",
+  "Cola @ pack 330ml (Case of @)",
+  "Cola 4-@ pack 330ml",
+  "Cola 330ml-@ pack",
+  "Cola-@ pack 330ml",
+  "Cola—@ pack 330ml",
+  "Cola Pack of @ x 330ml",
+  "Cola Pack of @-330ml",
+  "Cola Pack of @-7.5 fl oz cans",
+  "Cola Case of @ Liter Bottles",
+  "Heinz 57 Pack of @ 330ml",
+  "Soap 330ml “Pack of @”",
+  "Pack of @ rolls",
+  "Pack of @ or 20",
+  "Model @ Pack 330ml",
+  "Soda 0g Sugar @ pack 330ml",
+  "Soda 0g Sugar @ (1g fat) pack 330ml",
+  "Soda 330ml, Pack of 1g fat each @",
+  "@ pack of 4g Sugar",
+  "Trash Bags 13 Gallon @ Pack",
+  "Syrup 1L makes @ pack 330ml",
+  "Water @ pack 5L",
+]
+
+test "a count in words is read just as its digits are" {
+  wording = each(counted_wordings)
+  for at, word in "Two Three Four Five Six Seven Eight Nine Ten Eleven Twelve".words().list() {
+    expected = answer(wording.replace("@", "{at + 2}"))
+    for written in ["{word}", word.lower_ascii(), word.upper_ascii()] {
+      title = wording.replace("@", written)
+      expect "{title}: {answer(title)}" == "{title}: {expected}"
+    }
+  }
+}
+
+test "any other word for a number isn't a count" {
+  words = each(
+    "Five Spice",
+    "One Pack",
+    "Six Packs",
+    "Six Cans",
+    "Six pk",
+    "Box of Six",
+    "Seven - Pack",
+    "Twenty-Four Pack",
+    "Twenty Four Pack",
+    "Pack of Two Hundred",
+    "Pack of Six2",
+  )
+
+  expect marked("Sauce 330ml {words}") == "Sauce «330ml» {words}"
+}
+
+expect holds("Eggs, Pack of Two{each(" ", "-")}Dozen", pieces(24))
+expect marked("Café Pack of Six-2L bottles") == "Café «Pack of Six»-«2L bottles»"
