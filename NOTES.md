@@ -36,6 +36,7 @@
 - A weight beside a number of pieces, as in "80 tea bags 250g", is that of them all, unless it says "each". A volume beside "6 pack" is that of each. A weight beside "6 pack", or a volume beside pieces, is unclear, and isn't ranked.
 - "Pack of 4" or "x 4" after everything else, or "4 x" at the very start, multiplies the rest, even a multipack, unless it repeats that multipack's count.
 - The containers that make the dash of "24-12 fl oz cans" an "x" are bottles, boxes, cans, cartons, jars, packs, pots, pouches, tins and tubs. Bags and bars are pieces, so "24-1 oz bags" is one ounce. After "Pack of" or "Box of", the number is that phrase's count, and the dash only ends it.
+- A word that's part of a larger number isn't a count, so "Twenty Four Pack" has none, and "Pack of Two Dozen" is 24. Nor is one that a hyphen joins to the word before it, as in "Cola-Six Pack", since digits there are a code. "Pack of two or three" is two.
 - Where a product is sold by the piece, the "20 x" of "Bin Liners 20 x 50L" counts as "20 pack" does. "Size: 4" and "Size 4-5" before its name are size numbers. "40 Large Trash Bags" and "40 13-Gallon Trash Bags" have no count, since the number isn't straight before the name.
 - A drained weight in a multipack is each can's if it fits in one can, and otherwise the whole pack's. One that's above the net weight conflicts, but it isn't compared with a volume. It has to be next to its label, so "400g (drained weight approx. 240g)" conflicts. A free size or percentage isn't added to it.
 - "500g + 1 free", two percentage bonuses and "330ML X24" are unclear. So is a bonus that may be of boxes or of items, as in "80 ct (Pack of 4) + 20 free" and "2 x 250g + 40 bags free", and a percentage that makes the number of boxes equal that of the items.

@@ -631,10 +631,12 @@ fn number_of_dozens(edit cursor: Cursor) -> Fraction? {
 }
 
 fn number_word(edit cursor: Cursor) -> Fraction? {
-  at = try number_words.find(cursor.peek())
+  number = try value_of_word(cursor.peek())
   cursor.skip()
-  whole(u64(at + 1))
+  whole(number)
 }
+
+pub fn value_of_word(word: Str) -> u64? { number_words.find(word).map(at => u64(at + 1)) }
 
 // A number of things, so one with no unit after it.
 fn whole_number(edit cursor: Cursor) -> Fraction? {

@@ -12,15 +12,17 @@ const names: [Str] = ["protein", "fiber", "fibre", "carbs"]
 const foods: [Str] = ["sugar", "sugars", "fat"]
 const food_limit_grams = 100
 
-// Returns the gaps that are left between the other tokens.
-pub fn remove(edit cursor: Cursor) -> List<Span> {
+// Each returns the gaps that are left between the other tokens. Brackets have to go first, or the
+// 60g of "60g Protein (0g fat) Bar" would pass for a nutrient.
+pub fn remove_bracketed(edit cursor: Cursor) -> List<Span> { remove(edit cursor, bracketed) }
+pub fn remove_unbracketed(edit cursor: Cursor) -> List<Span> { remove(edit cursor, unbracketed) }
+
+fn remove(edit cursor: Cursor, rule: fn(edit Cursor) -> Bool) -> List<Span> {
   if not cursor.has_any(word => names.has(word) or foods.has(word) or word == "serving") {
     return []
   }
 
-  // Brackets go first, or the 60g of "60g Protein (0g fat) Bar" would pass for a nutrient.
-  gaps = cursor.remove_all(bracketed, other_phrase)
-  gaps + cursor.remove_all(unbracketed, other_phrase)
+  cursor.remove_all(rule, other_phrase)
 }
 
 // A phrase with a number that can't start a nutrient: "per 20g", "100 x 4g", "1 lb 4 oz", or the

@@ -5,6 +5,7 @@ import ./fraction { Fraction, whole }
 import ./grammar { Count, PackSize }
 import ./highlight { Span }
 import ./nutrients
+import ./plain_counts
 import ./token_cursor { Cursor }
 import ./units { Quantity }
 import ./yields
@@ -44,9 +45,15 @@ pub fn words_of(title: Str) -> Words {
 
   var cursor = Cursor(title)
   had_name = cursor.has_piece_name()
-  gaps = nutrients.remove(edit cursor)
+  var gaps = nutrients.remove_bracketed(edit cursor)
+
+  // A count in words can decide what's a nutrient, as in "0g Sugar six pack". A nutrient can also
+  // stand between "Pack of" and its word.
+  plain_counts.replace_words(edit cursor, title)
+  gaps += nutrients.remove_unbracketed(edit cursor)
+  if not gaps.is_empty() { plain_counts.replace_words(edit cursor, title) }
   yields.hide(edit cursor)
-  cursor.respell_all(grammar.dashed_count, "x")
+  plain_counts.replace_dashes(edit cursor)
 
   // A nutrient may have stood between the two words of a name.
   has_name = had_name or (not gaps.is_empty() and cursor.has_piece_name())

@@ -49,6 +49,10 @@ pub fn Cursor.sees(self, choices: [Str], ahead: Int = 0) -> Bool { choices.has(@
 
 pub fn Cursor.sees_word(self) -> Bool { @tokens.get(@at) is some(token) and token.kind is :word }
 
+pub fn Cursor.sees_word_or_code(self, ahead: Int) -> Bool {
+  @tokens.get(@at + ahead) is some(token) and token.kind is :word | :code
+}
+
 pub fn Cursor.sees_masked(self) -> Bool {
   @tokens.get(@at) is some(token) and token.kind is :masked
 }
@@ -137,18 +141,21 @@ pub fn Cursor.span_from(self, start: Int) -> Span {
   Span { start: @tokens[start].span.start, end: @tokens[@at - 1].span.end }
 }
 
-// Gives `text` to the last token of each phrase that `rule` matches, and goes back to the start.
-pub fn Cursor.respell_all(edit self, rule: fn(edit Cursor) -> Bool, text: Str) {
-  var ends = List<Int>()
+// Puts the tokens that `rule` gives in place of the last one that it read, wherever it matches, and
+// goes back to the start.
+pub fn Cursor.replace_ends(edit self, rule: fn(edit Cursor) -> List<Token>?) {
+  var title = List<Token>(), done = 0
   while not @is_done() {
-    if @matches(rule) { ends.push(@at - 1) } else { @at += 1 }
+    if @attempt(rule) is some(replacement) {
+      title.extend(@tokens[done..@at - 1])
+      title.extend(replacement)
+      done = @at
+    } else {
+      @at += 1
+    }
   }
 
-  @at = 0
-  if ends.is_empty() { return }
-  var title = @tokens
-  for at in ends { title[at].text = text }
-  self = at_start(title)
+  if done == 0 { @at = 0 } else { self = at_start(title + @tokens[done..]) }
 }
 
 // Hides each phrase that `rule` matches, and goes back to the start. One that follows other tokens

@@ -19,6 +19,21 @@ pub fn split(title: Str) -> List<Token> {
   take lexer.tokens
 }
 
+// Splits one token again, as if its first hyphen didn't join it into a code.
+pub fn split_at_hyphen(title: Str, token: Span) -> List<Token> {
+  written = title[token.start..token.end]
+  hyphen = unicode.char_indices(written).first_where(((_, char)) => is_hyphen(char))
+  middle = if hyphen is some((at, _)) { token.start + at } else { token.end }
+  split_part(title, token.start, middle) + split_part(title, middle, token.end)
+}
+
+fn split_part(title: Str, start: Size, end: Size) -> List<Token> {
+  split(title[start..end]).map(token => Token {
+    ..token,
+    span: Span { start: start + token.span.start, end: start + token.span.end },
+  })
+}
+
 type Lexer { title: Str, chars: List<(Size, Char)>, at: Int = 0, tokens: List<Token> = [] }
 
 // Beyond either end, a title reads as spaces.
@@ -52,7 +67,7 @@ fn plain_symbol(char: Char) -> Str? {
 }
 
 // The short dashes, which can join the parts of a code or of a mixed number.
-fn is_hyphen(char: Char) -> Bool {
+pub fn is_hyphen(char: Char) -> Bool {
   char is '-' | '\u{2010}'..='\u{2013}' | '\u{2212}' | '\u{fe63}' | '\u{ff0d}'
 }
 

@@ -1,0 +1,57 @@
+// Rewrites "24-12 fl oz cans" and "six pack" as the tokens of "24 x 12 fl oz cans" and "6 pack", so
+// that every rule of the grammar reads the two spellings alike.
+import ./fraction { whole }
+import ./grammar
+import ./token_cursor { Cursor }
+import ./tokens { Token }
+import ./units { Unit }
+
+const tens: [Str] = ["twenty", "thirty", "forty", "fifty", "sixty", "seventy", "eighty", "ninety"]
+
+pub fn replace_dashes(edit cursor: Cursor) {
+  cursor.replace_ends((edit next) => {
+    if not grammar.dashed_count(edit next) { return none }
+    [Token { kind: :symbol, text: "x", span: next.span_from(next.at - 1) }]
+  })
+}
+
+pub fn replace_words(edit cursor: Cursor, title: Str) {
+  if cursor.has_any(word => word is "pack" | "case") {
+    cursor.replace_ends((edit next) => count_in_digits(edit next, title))
+  }
+}
+
+// The "six-12" of "Pack of six-12 oz cans" is one code, so it gives several tokens.
+fn count_in_digits(edit cursor: Cursor, title: Str) -> List<Token>? {
+  if not is_beside_pack(cursor) or is_in_larger_number(cursor) or would_be_code(cursor, title) {
+    return none
+  }
+
+  cursor.skip()
+  parts = tokens.split_at_hyphen(title, cursor.span_from(cursor.at - 1))
+  number = try grammar.value_of_word(parts[0].text)
+  if number == 1 { return none }
+  [Token { kind: :number(whole(number)), text: "{number}", span: parts[0].span }] + parts[1..]
+}
+
+// Whether the next token is before "pack" or "-pack", or after "pack of" or "case of".
+fn is_beside_pack(cursor: Cursor) -> Bool {
+  has_dash = cursor.sees(["-"], 1) and cursor.is_attached(2)
+  (cursor.sees_word() and cursor.sees(["pack"], if has_dash { 2 } else { 1 }))
+    or (cursor.sees(["of"], -1) and cursor.sees(["pack", "case"], -2))
+}
+
+// "Twenty Four Pack" isn't four, and "Pack of Two Dozen" isn't two.
+fn is_in_larger_number(cursor: Cursor) -> Bool {
+  has_dash = cursor.sees(["-"], 1) and cursor.is_unspaced(1)
+  cursor.sees(tens, -1) or cursor.sees(["dozen", "hundred"], if has_dash { 2 } else { 1 })
+}
+
+// Whether digits in place of the next token would be joined to a word, as in "XR-6 Pack".
+fn would_be_code(cursor: Cursor, title: Str) -> Bool {
+  if not (cursor.sees(["-"], -1) and cursor.is_unspaced(-1)) { return false }
+  dash = cursor.span_from(cursor.at - 1)
+  title[dash.start..dash.end].chars.all(tokens.is_hyphen)
+    and cursor.sees_word_or_code(-2)
+    and Unit.spelled(cursor.peek(-2)) is none
+}
