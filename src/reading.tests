@@ -1225,3 +1225,30 @@ test "any other word for a number isn't a count" {
 
 expect holds("Eggs, Pack of Two{each(" ", "-")}Dozen", pieces(24))
 expect marked("Café Pack of Six-2L bottles") == "Café «Pack of Six»-«2L bottles»"
+
+test "a price for 100 g or 100 ml never changes a reading" (number: Measurement) {
+  sign = each("$", "£", "€")
+  rate = each("100g", "100 ml", "100 Grams", "100ML")
+  for price in [
+    "{sign}{number}.20",
+    "{sign} {number}",
+    "{number},50 {sign}",
+    "{number}¢",
+    "{number}p",
+  ] {
+    for pack in ["Ham", "200g", "6 x 330ml", "12 ct", "1-2kg", "5kg 500g"] {
+      for wording in ["PACK ({price}/{rate})", "PACK {price}/{rate}", "{price}/{rate} PACK"] {
+        title = wording.replace("PACK", pack)
+        expect "{marked(title)}: {answer(title)}"
+          == "{wording.replace("PACK", marked(pack))}: {answer(pack)}"
+      }
+    }
+  }
+}
+
+test "any other amount after a slash is the pack's" {
+  expect holds(each("Nuts $2 / 100g", "Nuts $2/ 100g", "Nuts/100g", "Nuts $2/0.1kg"), grams(100))
+  expect holds("Nuts $2/250g", grams(250))
+  expect holds("Oil $2/100cl", ml(1000))
+  expect holds("Wipes $2/100 ct", pieces(100))
+}
