@@ -47,6 +47,7 @@
 - A nutrient is an amount before "protein", "fiber", "fibre" or "carbs", or one under 100 g, written in grams, before "sugar", "sugars" or "fat". "Added", "net" or "total" may come before the name. A multipack's size, as in "100 x 4g Sugar", isn't a nutrient, and nor is "50g Sugar-Free".
 - A nutrient's range or limit, as in "20-25g protein" or "up to 20g protein", is ignored with it, and doesn't conflict. So is its "per 60g" or "/100g". Pounds and ounces are one amount, so all of "2 lb 4 oz Protein" is ignored.
 - What a product makes is ignored with its conversion, as in "makes 8 quarts (7.57L)", and with a count that's part of it, as in "makes 5L x 6" and "makes 30 bottles 750ml". Any other count is the pack's, as in "makes 12 bars" and "makes 2 quarts (Pack of 6)". So is a size that isn't straight after the word, as in "makes about 5L" and "Makes: 5L".
+- The price before "/100g" needs a sign, on either side, as in "$1.20", "1,20 €", "60¢" or "60p". With none, "1.20/100g" is a range.
 - The grammar's words are English. Halves, thirds, quarters and eighths may be written as fractions. A point before digits is decimal, unless it may end a word, as in "Rice.5kg". A comma between digits is too, except in thousands of grams, milliliters or pieces, as in "1,500 g".
 - Equal unit prices share a rank, and the next is skipped: 1, 2, 2, 4. They're listed in the catalog's order.
 - A price is a plain number of dollars, in whole cents, and may be zero. One bad price, or a blank or repeated id, refuses the whole catalog, since a ranking with a product left out would mislead.
