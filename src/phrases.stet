@@ -49,11 +49,10 @@ pub fn words_of(title: Str) -> Words {
 
   // A count in words can decide what's a nutrient, as in "0g Sugar six pack". A nutrient can also
   // stand between "Pack of" and its word.
-  plain_counts.replace_words(edit cursor, title)
+  plain_counts.rewrite(edit cursor, title)
   gaps += nutrients.remove_unbracketed(edit cursor)
-  if not gaps.is_empty() { plain_counts.replace_words(edit cursor, title) }
+  if not gaps.is_empty() { plain_counts.rewrite(edit cursor, title) }
   yields.hide(edit cursor)
-  plain_counts.replace_dashes(edit cursor)
 
   // A nutrient may have stood between the two words of a name.
   has_name = had_name or (not gaps.is_empty() and cursor.has_piece_name())

@@ -8,17 +8,17 @@ import ./units { Unit }
 
 const tens: [Str] = ["twenty", "thirty", "forty", "fifty", "sixty", "seventy", "eighty", "ninety"]
 
-pub fn replace_dashes(edit cursor: Cursor) {
-  cursor.replace_ends((edit next) => {
-    if not grammar.dashed_count(edit next) { return none }
-    [Token { kind: :symbol, text: "x", span: next.span_from(next.at - 1) }]
-  })
-}
-
-pub fn replace_words(edit cursor: Cursor, title: Str) {
+pub fn rewrite(edit cursor: Cursor, title: Str) {
   if cursor.has_any(word => word is "pack" | "case") {
     cursor.replace_ends((edit next) => count_in_digits(edit next, title))
   }
+
+  cursor.replace_ends(dash_as_times)
+}
+
+fn dash_as_times(edit cursor: Cursor) -> List<Token>? {
+  if not grammar.dashed_count(edit cursor) { return none }
+  [Token { kind: :symbol, text: "x", span: cursor.span_from(cursor.at - 1) }]
 }
 
 // The "six-12" of "Pack of six-12 oz cans" is one code, so it gives several tokens.

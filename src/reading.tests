@@ -1075,11 +1075,38 @@ test "a title that's over the limit keeps its conflict, and its highlights" {
 }
 
 const amounts_made: [Str] = [
-  "5L", "8 Quarts", "900 L", "1 lb 8 oz", "10 3/4 fl. oz.", "½ gallon", "2L each", "4-5L",
-  "4 - 5 L", "4 to 5 L", "5 or 4 L", "4/5L", "4L-5L", "500ml to 1L", "2L or 1L",
-  "between 4 and 5 L", "20 x 250ml", "250ml x 20", "2 x 10 x 250ml", "1000 x 30ml",
-  "6 bottles of 750ml", "30 bottles 750ml", "12 bars 60g each", "4-5 x 1L", "20 x 200-250ml",
-  "200-250ml x 20", "8 quarts (7.57L)", "20 x 250ml (5L)", "250ml per serving",
+  "5L",
+  "8 Quarts",
+  "900 L",
+  "1 lb 8 oz",
+  "10 3/4 fl. oz.",
+  "½ gallon",
+  "2L each",
+  "4-5L",
+  "4 - 5 L",
+  "4 to 5 L",
+  "5 or 4 L",
+  "4/5L",
+  "4L-5L",
+  "500ml to 1L",
+  "2L or 1L",
+  "between 4 and 5 L",
+  "20 x 250ml",
+  "250ml x 20",
+  "2 x 10 x 250ml",
+  "1000 x 30ml",
+  "6 bottles of 750ml",
+  "30 bottles 750ml",
+  "12 bars 60g each",
+  "4-5 x 1L",
+  "20 x 200-250ml",
+  "200-250ml x 20",
+  "8 quarts (7.57L)",
+  "20 x 250ml (5L)",
+  "250ml per serving",
+  "20 x 200ml-250ml",
+  "4 x 1L to 5 x 1L",
+  "6-1L bottles to 8-1L bottles",
 ]
 
 test "what a product makes never changes its reading or its highlights" {
@@ -1111,6 +1138,8 @@ test "\"makes\" only hides a size that comes straight after it" {
   expect holds(title, grams(500))
   expect holds("Mix makes 12 bars", pieces(12))
   expect holds("Squash makes 5L{each(" - ", "/", " (")}1L", ml(1000))
+  expect holds("Squash makes 20 x 250ml - 1L", ml(1000))
+  expect holds("Squash makes 5L - 6 x 1L", ml(6000))
 }
 
 test "a dash between a count and the size of its containers is read as x" (count: Measurement) {

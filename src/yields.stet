@@ -29,7 +29,6 @@ fn size(edit cursor: Cursor) -> PackSize? {
 fn leading_number(edit cursor: Cursor) -> Bool {
   cursor.matches(grammar.start_of_range)
     or cursor.matches(grammar.dimensions)
-    or cursor.matches(grammar.dashed_count)
     or (cursor.number() is not none and cursor.accept(["x"]))
 }
 
@@ -44,8 +43,17 @@ fn size_of_each(edit cursor: Cursor) -> PackSize? {
 // The rest of a range whose ends both have units, as in "500ml to 1L".
 fn other_end(edit cursor: Cursor, first: PackSize, is_between: Bool) -> Bool {
   is_choice = cursor.accept(["or"]) or (is_between and cursor.accept(["and", "&"]))
+  may_only_separate = cursor.sees(["/"]) or (cursor.sees(["-"]) and not cursor.is_unspaced())
   if not is_choice and not cursor.accept(["-", "to", "/"]) { return false }
   last = size(edit cursor) else return false
-  last.item.measure == first.item.measure
-    and (is_choice or first.quantity().amount.is_below(last.quantity().amount))
+  if last.item.measure != first.item.measure { return false }
+  item_rises = first.item.amount.is_below(last.item.amount)
+  total_rises = first.quantity().amount.is_below(last.quantity().amount)
+
+  // In "makes 20 x 250ml - 1L" and "makes 5L - 6 x 1L", the last size is the pack's.
+  if may_only_separate {
+    item_rises and total_rises
+  } else {
+    is_choice or item_rises or total_rises
+  }
 }

@@ -27,6 +27,8 @@ BEGIN {
   printf "bonuses,"; repeat("5g ", 2000); repeat("+ 1% free ", 2000); print ",1"
   printf "liners,40 Bin Liners "; repeat("30-50L ", 10000); print ",1"
   printf "bars,12 ct "; repeat("(1g fat) 12 ct 2g sugar; ", 4000); print ",1"
+  printf "mix,1L makes "; repeat("2 x ", 5000); repeat("4-5L makes ", 5000); print ",1"
+  printf "cola,"; repeat("six pack 6-2L bottles; ", 4000); print ",1"
 }' > long.csv
 
 "$PROGRAM" rank long.csv > out
@@ -38,3 +40,5 @@ grep -q '^unclear pack .* bonuses ' out
 grep -q '^ *1 .* each .* countless ' out
 grep -q '^ *2 .* each .* liners ' out
 grep -q '^ *3 .* each .* bars ' out
+grep -q '^ *1 .*/L .* cola ' out
+grep -q '^ *2 .*/L .* mix ' out
