@@ -229,7 +229,7 @@ pub fn lower_end(edit cursor: Cursor) -> Bool {
 pub fn bonus_words(edit cursor: Cursor) -> Bool {
   start = cursor.at
   cursor.skip_all(["extra", "free", "bonus", "gratis"])
-  is_hyphenated = cursor.sees(["-"]) and cursor.is_unspaced()
+  is_hyphenated = cursor.sees(["-"]) and cursor.is_unspaced() and not cursor.sees([","], 1)
   cursor.at > start and not is_hyphenated and (not cursor.sees_word() or cursor.sees(["x"]))
 }
 

@@ -1119,6 +1119,8 @@ test "what a product makes never changes its reading or its highlights" {
   }
 }
 
+expect answer("Squash 330ml free-, makes 5L") == answer("Squash 330ml free-")
+
 test "the pack's own size and count are still read after what it makes" {
   made = "makes {each(amounts_made)}"
   for highlighted in [
