@@ -1,19 +1,8 @@
 # Notes
 
 ## Open questions
-- **Should a size that isn't the pack's be refused in more titles?** These win badges today. "Trash Bag 13 Gallon, 40 Pack" is 1,968 L, since "Trash Bag", "Trash-Bags", "Lawn Bags" and "Diaper" aren't listed names. "Chews for Dogs under 25 lb (Pack of 30)" is 340 kg, as it is with "over" or "upto". "Drink Mix, makes 8 quarts" is 8 quarts. Longer lists of names and of limit words would cover most.
-- **Should a total that's far too large be refused?** A size beside these counts is taken as each item's, which is usually right. Where it's the whole pack's, the product wins a badge: "Tea Bags 250g (Pack of 80)" and "80 Tea Bags x 250g" are 20 kg, and "Cola 6 cans 1.98L" is 11.88 L. So does a strength, as in "10X Powdered Sugar 2 lb", a count before an unknown word, as in "Vodka 750ml x 5 Distilled", and a bundle, as in "Tonic 12 cans + Gin 1L". Calling them unclear would drop the many titles that are right.
-- **Should a count that may have been missed make a title unclear?** These are priced as one item, with no warning: "24-12 fl oz cans", "six pack 330ml", "6 Glass Bottles 330ml", "330ml (6x)", "1000 x 2.5g", "27g x 10 servings", "Bars 1.4 oz, 12 Count", and "6 x Spicy Noodles 100g", where the 6 x passes for a strength. "Gum 12 pieces (Pack of 12)" is one box.
-- **Should more be known as nutrients?** Rule 9 only covers the names below. "12 ct (5g Sat Fat)" is 5 g, "8 oz (0g Trans Fat)" conflicts, and "Protein: 20g", "1g salt" and "$1.20/100g" are sizes. The other way, "Whey 2kg Protein" has no quantity.
-- **Is "12 1/2" one number?** It is before ounces, so "Heinz 57 1/2 oz" is 57.5 oz. Before other units it isn't, so "Turkey 12 1/2 lb" is half a pound. With one digit it always is, even in "4 1/4 lb patties". "1 500 g" is 500 g.
-- **How long is the best value row?** SPEC.md doesn't say. It has the first three ranks of each measure, or `--top N`. Products that tie at its edge all get in, so it can be longer.
-- **Who ranked the old row?** The old Python module is taken to have done so, by floats, cutting the row at exactly N. So a product can gain a place just because it now ties.
-- **Is "Sausages 8 pack 454g" 454 g, or eight times that?** Sellers write it both ways, and a wrong guess would put it first in the row. It's called unclear, and gets no badge.
-- **What about a model number that looks just like a quantity,** as in "Acme 200G" or "Acme 57 Filters"? With no word such as "Model" before it, nothing in the title tells them apart, so it's read as a quantity. So are the sizes in "Model (200G)", "Model 2x200G", "Model ABCD 200G", "Item # AB 200G" and "XR-200/300G", which may be the pack's. Rule 5 covers the rest.
-- **Is "Pack of 6-330ml" six cans, or a range?** It looks just like "Pack of 400-500g", which as a multipack would come first in the row. So it conflicts, as "6-330ml" does. Spaces around the dash make it six cans.
-- **Is "Eggs 6 ct + Bagels 6 ct" a bundle?** It's read as one count that's said twice, like "12 Pack Salt and Vinegar, 12 ct", and "Oil 250ml + Vinegar 8.45 fl oz" as one size. Those two only look dearer than they are.
-- **Is an amount still a nutrient if a word follows its name?** "0g Sugar Yogurt 150g" and "Bars 1g Sugar x 12" look just like "60g Protein Bar" and "4g Sugar x 100". So with any word after it but "per", "each" or the start of another nutrient, it's read as a size, as protein always was, and rule 9 doesn't cover it. A comma or brackets settle it.
-- **Which market is this?** Prices are dollars, and fluid ounces, pints, quarts and gallons are the US ones. So "4 pints 2.272L" conflicts. So do some US labels that round, such as "16.9 fl oz (1.05 pt)", or add, such as "1 qt 8 fl oz".
+- **Should "Pack of 2 Dozen" be 24?** It conflicts, as a 2 beside a 12, while "Pack of Two Dozen" is 24. That "Two" counts dozens, so it isn't taken as one of rule 12's pairs.
+- **Is a bag a container?** "Chips 24-1 oz bags" is priced as one ounce, since bags are listed as pieces, as tea bags are.
 
 ## Rules that must always hold
 1. A product is only ranked against others with the same kind of measure: weight, volume or pieces.
@@ -27,6 +16,7 @@
 9. Adding a nutrient to a title, as in "(3g net carbs)", never changes its new unit price.
 10. No product is ranked as holding more than 50 kg or 50 L, and none at or below that is refused for being too large.
 11. Adding the weight or volume that a product makes, as in "(makes 5L)", to the end of its title never changes its new unit price.
+12. At the same price, "six pack 330ml" ties with "6 pack 330ml", and "24-12 fl oz cans" with "24 x 12 fl oz cans". So does every count in words or with a dash that README.md describes.
 
 ## Other rules
 - A size may be given in both metric and US units, if they're within 2% of each other. The metric one is used, so "1 lb (454 g)" ties with "454 g" and not with "1 lb". Two sizes in one system have to be equal.
@@ -35,8 +25,8 @@
 - A range of counts conflicts too, as in "Pack of 2 or 3" and "2-3 x 500g", and so does a free volume beside a weight, as in "500g (100ml free)". Any dash or a tilde links a range, and so does the "and" after "between". Falling numbers aren't a range, so "500 to 400g" is 400 g. A bonus such as "+ 10-20% free" isn't added.
 - A weight beside a number of pieces, as in "80 tea bags 250g", is that of them all, unless it says "each". A volume beside "6 pack" is that of each. A weight beside "6 pack", or a volume beside pieces, is unclear, and isn't ranked.
 - "Pack of 4" or "x 4" after everything else, or "4 x" at the very start, multiplies the rest, even a multipack, unless it repeats that multipack's count.
-- The containers that make the dash of "24-12 fl oz cans" an "x" are bottles, boxes, cans, cartons, jars, packs, pots, pouches, tins and tubs. Bags and bars are pieces, so "24-1 oz bags" is one ounce. After "Pack of" or "Box of", the number is that phrase's count, and the dash only ends it.
-- A word that's part of a larger number isn't a count, so "Twenty Four Pack" has none, and "Pack of Two Dozen" is 24. Nor is one that a hyphen joins to the word before it, as in "Cola-Six Pack", since digits there are a code. "Pack of two or three" is two.
+- The containers that make the dash of "24-12 fl oz cans" an "x" are bottles, boxes, cans, cartons, jars, packs, pots, pouches, tins and tubs. After "Pack of" or "Box of", the number is that phrase's count, and the dash only ends it, so "Pack of 24-12 fl oz cans x 2" conflicts.
+- A word that's part of a larger number isn't a count, so "Twenty Four Pack" has none, and "Pack of Two Dozen" is 24. Nor is one that a hyphen joins to the word before it, as in "Cola-Six Pack", since digits there are a code. "Pack of two or three" is two, and the word in "Pack of six 1/2 oz cans" doesn't start a mixed number.
 - Where a product is sold by the piece, the "20 x" of "Bin Liners 20 x 50L" counts as "20 pack" does. "Size: 4" and "Size 4-5" before its name are size numbers. "40 Large Trash Bags" and "40 13-Gallon Trash Bags" have no count, since the number isn't straight before the name.
 - A drained weight in a multipack is each can's if it fits in one can, and otherwise the whole pack's. One that's above the net weight conflicts, but it isn't compared with a volume. It has to be next to its label, so "400g (drained weight approx. 240g)" conflicts. A free size or percentage isn't added to it.
 - "500g + 1 free", two percentage bonuses and "330ML X24" are unclear. So is a bonus that may be of boxes or of items, as in "80 ct (Pack of 4) + 20 free" and "2 x 250g + 40 bags free", and a percentage that makes the number of boxes equal that of the items.
@@ -51,3 +41,19 @@
 - The grammar's words are English. Halves, thirds, quarters and eighths may be written as fractions. A point before digits is decimal, unless it may end a word, as in "Rice.5kg". A comma between digits is too, except in thousands of grams, milliliters or pieces, as in "1,500 g".
 - Equal unit prices share a rank, and the next is skipped: 1, 2, 2, 4. They're listed in the catalog's order.
 - A price is a plain number of dollars, in whole cents, and may be zero. One bad price, or a blank or repeated id, refuses the whole catalog, since a ranking with a product left out would mislead.
+
+### Decided by the owner
+Each of these readings stands, even where it's wrong about a product.
+- The best value row has the first three ranks of each measure, or `--top N`. Products that tie at its edge all get in, so it can be longer.
+- The old row is the old Python module's, ranked by floats and cut at exactly N. So a product can gain a place just because it now ties.
+- The market is the US. Prices are dollars, and fluid ounces, pints, quarts and gallons are the US ones. So "4 pints 2.272L" conflicts. So do some US labels that round, such as "16.9 fl oz (1.05 pt)", or add, such as "1 qt 8 fl oz".
+- Only README.md's names are sold by the piece, and not "Trash Bag", "Trash-Bags", "Lawn Bags" or "Diaper". Only "up to" is a limit, and not "under", "over" or "upto". So "Chews for Dogs under 25 lb" holds 25 lb.
+- A size is each item's in "Tea Bags 250g (Pack of 80)" and "80 Tea Bags x 250g", which are 20 kg, and in "Cola 6 cans 1.98L", which is 11.88 L. It's also multiplied in "10X Powdered Sugar 2 lb", "Vodka 750ml x 5 Distilled" and "Tonic 12 cans + Gin 1L".
+- A count that may have been missed doesn't make a title unclear. These are one item: "6 Glass Bottles 330ml", "330ml (6x)", "1000 x 2.5g", "27g x 10 servings", "Bars 1.4 oz, 12 Count", and "6 x Spicy Noodles 100g", where the 6 x passes for a strength. "Gum 12 pieces (Pack of 12)" is one box.
+- Rule 9 only covers the nutrients that are named above. "12 ct (5g Sat Fat)" is 5 g, "8 oz (0g Trans Fat)" conflicts, and "Protein: 20g" and "1g salt" are sizes. The other way, "Whey 2kg Protein" has no quantity.
+- An amount is a size, and not a nutrient, if any word follows its name but "per", "each", the start of another nutrient or the "makes" of rule 11. "0g Sugar Yogurt 150g" and "Bars 1g Sugar x 12" look just like "60g Protein Bar" and "4g Sugar x 100". A comma or brackets settle it.
+- "12 1/2" is one number before ounces, so "Heinz 57 1/2 oz" is 57.5 oz. Before other units it isn't, so "Turkey 12 1/2 lb" is half a pound. With one digit it always is, even in "4 1/4 lb patties". "1 500 g" is 500 g.
+- "Sausages 8 pack 454g" is unclear, since sellers mean both 454 g and eight times that.
+- A model number that looks just like a quantity is read as one, as in "Acme 200G" and "Acme 57 Filters". So are the sizes in "Model (200G)", "Model 2x200G", "Model ABCD 200G", "Item # AB 200G" and "XR-200/300G". Rule 5 covers the rest.
+- "Pack of 6-330ml" is a range, like "Pack of 400-500g", so it conflicts, as "6-330ml" does. Spaces around the dash make it six cans.
+- "Eggs 6 ct + Bagels 6 ct" is one count that's said twice, like "12 Pack Salt and Vinegar, 12 ct", and "Oil 250ml + Vinegar 8.45 fl oz" is one size.
