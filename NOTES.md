@@ -16,7 +16,7 @@
 9. Adding a nutrient to a title, as in "(3g net carbs)", never changes its new unit price.
 10. No product is ranked as holding more than 50 kg or 50 L, and none at or below that is refused for being too large.
 11. Adding the weight or volume that a product makes, as in "(makes 5L)", to the end of its title never changes its new unit price.
-12. At the same price, "six pack 330ml" ties with "6 pack 330ml", and "24-12 fl oz cans" with "24 x 12 fl oz cans". So does every count in words or with a dash that README.md describes.
+12. At the same price, "six pack 330ml" ties with "6 pack 330ml", and "24-12 fl oz cans" with "24 x 12 fl oz cans". So does every count in words or with a dash that README.md describes, with the edges that are given below.
 
 ## Other rules
 - A size may be given in both metric and US units, if they're within 2% of each other. The metric one is used, so "1 lb (454 g)" ties with "454 g" and not with "1 lb". Two sizes in one system have to be equal.
