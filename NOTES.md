@@ -1,14 +1,13 @@
 # Notes
 
 ## Open questions
-- **Should "Pack of 2 Dozen" be 24?** It conflicts, as a 2 beside a 12, while "Pack of Two Dozen" is 24. That "Two" counts dozens, so it isn't taken as one of rule 12's pairs.
-- **Is a bag a container?** "Chips 24-1 oz bags" is priced as one ounce, since bags are listed as pieces, as tea bags are.
+- **Should "Pack of 24-1 oz bags" be 24 oz?** It's an unclear pack, as it was, while the same with "cans" is 24 oz. Bags are only containers where the dash is an "x", and after "Pack of" or "Box of" it isn't one.
 
 ## Rules that must always hold
 1. A product is only ranked against others with the same kind of measure: weight, volume or pieces.
 2. A title with conflicting quantities never gets a best value badge.
-3. Equivalent packs at the same price always tie, and get the badge together or not at all.
-4. A cheaper product always ranks ahead of a dearer one, even if their labels round to the same cent.
+3. Equivalent packs at the same price always tie, and get the badge together or not at all. By category, that holds within each category.
+4. A cheaper product always ranks ahead of a dearer one, even if their labels round to the same cent. By category, that holds within each category.
 5. A model number is never taken for a quantity.
 6. Prices look just as they did, because the old Python module formats every one.
 7. Every product that gains or loses its place in the row is reported, and no other.
@@ -17,6 +16,9 @@
 10. No product is ranked as holding more than 50 kg or 50 L, and none at or below that is refused for being too large.
 11. Adding the weight or volume that a product makes, as in "(makes 5L)", to the end of its title never changes its new unit price.
 12. At the same price, "six pack 330ml" ties with "6 pack 330ml", and "24-12 fl oz cans" with "24 x 12 fl oz cans". So does every count in words or with a dash that README.md describes, with the edges that are given below.
+13. By category, adding, removing or repricing a product never changes a rank or a badge in another category, and reordering the catalog changes no new rank or badge.
+14. By category, every badge holder is cheaper than some product of its own category and measure.
+15. `rows` lists exactly the products to which `rank`, with the same options, gives a badge.
 
 ## Other rules
 - A size may be given in both metric and US units, if they're within 2% of each other. The metric one is used, so "1 lb (454 g)" ties with "454 g" and not with "1 lb". Two sizes in one system have to be equal.
@@ -25,7 +27,8 @@
 - A range of counts conflicts too, as in "Pack of 2 or 3" and "2-3 x 500g", and so does a free volume beside a weight, as in "500g (100ml free)". Any dash or a tilde links a range, and so does the "and" after "between". Falling numbers aren't a range, so "500 to 400g" is 400 g. A bonus such as "+ 10-20% free" isn't added.
 - A weight beside a number of pieces, as in "80 tea bags 250g", is that of them all, unless it says "each". A volume beside "6 pack" is that of each. A weight beside "6 pack", or a volume beside pieces, is unclear, and isn't ranked.
 - "Pack of 4" or "x 4" after everything else, or "4 x" at the very start, multiplies the rest, even a multipack, unless it repeats that multipack's count.
-- The containers that make the dash of "24-12 fl oz cans" an "x" are bottles, boxes, cans, cartons, jars, packs, pots, pouches, tins and tubs. After "Pack of" or "Box of", the number is that phrase's count, and the dash only ends it, so "Pack of 24-12 fl oz cans x 2" conflicts.
+- The containers that make the dash of "24-12 fl oz cans" an "x" are bags, bottles, boxes, cans, cartons, jars, packs, pots, pouches, tins and tubs. After "Pack of" or "Box of", the number is that phrase's count, and the dash only ends it, so "Pack of 24-12 fl oz cans x 2" conflicts.
+- Anywhere else, bags are pieces. So "24-1 oz bags" is read and highlighted just as "24 x 1 oz bags" is, without its last word.
 - A word that's part of a larger number isn't a count, so "Twenty Four Pack" has none, and "Pack of Two Dozen" is 24. Nor is one that a hyphen joins to the word before it, as in "Cola-Six Pack", since digits there are a code. "Pack of two or three" is two, and the word in "Pack of six 1/2 oz cans" doesn't start a mixed number.
 - Where a product is sold by the piece, the "20 x" of "Bin Liners 20 x 50L" counts as "20 pack" does. "Size: 4" and "Size 4-5" before its name are size numbers. "40 Large Trash Bags" and "40 13-Gallon Trash Bags" have no count, since the number isn't straight before the name.
 - A drained weight in a multipack is each can's if it fits in one can, and otherwise the whole pack's. One that's above the net weight conflicts, but it isn't compared with a volume. It has to be next to its label, so "400g (drained weight approx. 240g)" conflicts. A free size or percentage isn't added to it.
@@ -41,10 +44,14 @@
 - The grammar's words are English. Halves, thirds, quarters and eighths may be written as fractions. A point before digits is decimal, unless it may end a word, as in "Rice.5kg". A comma between digits is too, except in thousands of grams, milliliters or pieces, as in "1,500 g".
 - Equal unit prices share a rank, and the next is skipped: 1, 2, 2, 4. They're listed in the catalog's order.
 - A price is a plain number of dollars, in whole cents, and may be zero. One bad price, or a blank or repeated id, refuses the whole catalog, since a ranking with a product left out would mislead.
+- The spaces around a category's level include tabs, line breaks and no-break spaces. Those inside a level matter, as does the case of a letter such as É. A cell with only spaces is blank, and ">" alone has two empty levels. A bad cell's line is the one on which its product starts.
+- `rank` and `changes` replace the control characters in a category, even in a heading, as they do in a title. `rows` replaces nothing, and doesn't guard a cell that a spreadsheet would take for a formula. A lone carriage return is a line break there.
+- By category, `changes` lists a category's sections together, in the order weight, volume, pieces. An old row needs no dearer product, so a lone product loses its place though it's still first.
 
 ### Decided by the owner
 Each of these readings stands, even where it's wrong about a product.
 - The best value row has the first three ranks of each measure, or `--top N`. Products that tie at its edge all get in, so it can be longer.
+- "Pack of 2 Dozen" conflicts, as a 2 beside a 12, while "Pack of Two Dozen" is 24. That "Two" counts dozens, so it isn't one of rule 12's pairs.
 - The old row is the old Python module's, ranked by floats and cut at exactly N. So a product can gain a place just because it now ties.
 - The market is the US. Prices are dollars, and fluid ounces, pints, quarts and gallons are the US ones. So "4 pints 2.272L" conflicts. So do some US labels that round, such as "16.9 fl oz (1.05 pt)", or add, such as "1 qt 8 fl oz".
 - Only README.md's names are sold by the piece, and not "Trash Bag", "Trash-Bags", "Lawn Bags" or "Diaper". Only "up to" is a limit, and not "under", "over" or "upto". So "Chews for Dogs under 25 lb" holds 25 lb.
