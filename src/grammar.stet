@@ -478,11 +478,11 @@ pub fn dashed_count(edit cursor: Cursor) -> Bool {
     and cursor.would_match(size_of_containers)
 }
 
-// "12 fl. oz. cans"
+// "12 fl. oz. cans". Bags are only containers here, since those of "80 bags 250g" are pieces.
 fn size_of_containers(edit cursor: Cursor) -> Bool {
   if amount(edit cursor) is none { return false }
   cursor.skip_all(["."])
-  cursor.accept(containers)
+  cursor.accept(containers) or cursor.accept(["bags"])
 }
 
 fn link_to_other_measure(edit cursor: Cursor) -> Bool {

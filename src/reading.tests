@@ -1157,6 +1157,9 @@ test "a dash between a count and the size of its containers is read as x" (count
     "Cola 1-PACK tubs",
     "Paper Cups PACK packs",
     "Syrup 1L, 9g sugar makes PACK pots",
+    "Chips PACK bags",
+    "Chips PACK Bags x 2",
+    "Freezer Bags, PACK bags",
   ] {
     title = wording.replace("PACK", "{count}-{size}")
     with_times = wording.replace("PACK", "{count} × {size}")
@@ -1164,6 +1167,16 @@ test "a dash between a count and the size of its containers is read as x" (count
       == "{marked(with_times).replace(" ×» ", "-»").replace(" × ", "-")}: {answer(with_times)}"
   }
 }
+
+test "bags are containers after a count's dash, and nowhere else" {
+  expect answer("Chips 24-1 oz bags") == answer("Chips 24 oz")
+  expect answer(each("Chips 24-1 oz bag", "Chips 1 oz bags, 24 ct", "Tea 24 bags 1 oz"))
+    == answer("Chips 1 oz")
+  expect problem("Chips 6-12 oz bags") == :conflicting
+  expect problem("Chips Pack of 24-1 oz bags") == :unclear
+}
+
+expect problem("Eggs Pack of 2 Dozen") == :conflicting
 
 test "any other dash before a size keeps its meaning" {
   expect holds(
