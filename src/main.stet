@@ -6,6 +6,7 @@ import ./catalog { Product }
 import ./comparison
 import ./ranking { Rank }
 import ./report
+import ./winners
 
 // Compares a catalog's unit prices under the old and the new reading of pack sizes.
 data Options { command: Command }
@@ -14,6 +15,7 @@ type Command =
   | labels(catalog: cli.FileOrDash)  // show each old and new unit price, and the words behind it
   | rank(catalog: cli.FileOrDash, Row)  // rebuild the rankings, with their best value badges
   | changes(catalog: cli.FileOrDash, Row)  // show who gains or loses a place in the best value row
+  | rows(catalog: cli.FileOrDash, Row)  // print the products that have a badge, as CSV
 
 data Row {
   top: Rank = 3,  // how many ranks the best value row has
@@ -56,6 +58,7 @@ fn run(options: Options) {
         :labels(_) => io.printed() == report.labels(entries).bytes
         :rank(_, row) => io.printed() == report.rankings(entries, row.top).bytes
         :changes(_, row) => io.printed() == report.changes(entries, row.top).bytes
+        :rows(_, row) => io.printed() == winners.as_csv(entries, row.top).bytes
       }
     }
   }
@@ -64,6 +67,7 @@ fn run(options: Options) {
     :labels(file) => report.labels(compare_catalog(file))
     :rank(file, row) => report.rankings(compare_catalog(file), row.top)
     :changes(file, row) => report.changes(compare_catalog(file), row.top)
+    :rows(file, row) => winners.as_csv(compare_catalog(file), row.top)
   }
 
   io.with_stdout(print => print(output)) catch e {

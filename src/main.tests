@@ -397,6 +397,21 @@ test "a unit price in a title isn't its quantity" with scenarios {
     """)
 }
 
+test "rows lists the badge holders in rank's order" with scenarios {
+  expect_output("rows -", pantry, """
+    category,measure,rank,id,price,unit_price
+    ,weight,1,b,$0.70,$2.33/kg
+    ,weight,1,c,$0.70,$2.33/kg
+    ,weight,3,a,$3.00,$3.00/kg
+    ,volume,1,e,$9.00,$9.00/L
+    ,pieces,1,f,$2.40,$0.20 each
+    """)
+}
+
+test "rows has its first line even with no products" with scenarios {
+  expect_output("rows -", [], "category,measure,rank,id,price,unit_price")
+}
+
 // A model of both readings. With so few numbers, ties are common, and floats don't break them.
 type Few = Int where 1 <= it <= 3
 type Dollars = Int where 0 <= it <= 3
@@ -464,6 +479,10 @@ test "the printed badges, gains and losses match a model" (items: Items, top: Fe
     expect ranked.exit_code == 0 and changed.exit_code == 0
     expect listed_with("Mix", ranked.stdout) == indexes
     expect listed_with("best value", ranked.stdout) == new_row
+    expect listed_with(
+      "@",
+      run_command("rows --top {top} -", input: input).stdout.replace(",", " "),
+    ) == new_row
     expect listed_with("gains", changed.stdout) == new_row.filter(at => not old_row.has(at))
     expect listed_with("loses", changed.stdout) == old_row.filter(at => not new_row.has(at))
   })

@@ -69,7 +69,7 @@ fn ranking_table(take rows: List<List<Text>>) -> Text {
   unicode.format_table(rows, [:right, :left, :right, :right])
 }
 
-spec fn is_ranked_by(entry: Entry, measure: Measure) -> Bool {
+pub spec fn is_ranked_by(entry: Entry, measure: Measure) -> Bool {
   entry.after.place is some(place) and place.measure == measure
 }
 
@@ -103,7 +103,7 @@ fn ranking_rows(entries: [Entry], measure: Measure, top: Rank) -> List<List<Text
 }
 
 // The rank and the index of each entry that has this measure.
-fn in_rank_order(entries: [Entry], measure: Measure) -> List<(Rank, Int)> {
+pub fn in_rank_order(entries: [Entry], measure: Measure) -> List<(Rank, Int)> {
   claim result.size == entries.count(entry => is_ranked_by(entry, measure))
   claim every pair in result {
     0 <= pair.1 < entries.size and is_ranked_by(entries[pair.1], measure)
