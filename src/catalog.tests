@@ -1,6 +1,6 @@
 test "columns are found by name" {
   expect parse("Price,stock,Title,id\r\n 2.5 ,9,\"Rice, 1kg\",a\r\n")
-    == [Product { id: "a", title: "Rice, 1kg", price: 2.50 }]
+    == [Product { id: "a", title: "Rice, 1kg", price: 2.50, category: none, line: 2 }]
 }
 
 expect parse("id,title,price\n").is_empty()
@@ -11,3 +11,18 @@ test "a bad price or id is refused with its line" {
   row = each("a,Rice,-1", "a,Rice,1.999", "a,Rice,", "a,Rice,cheap", " ,Rice,1")
   expect parse("id,title,price\n{row}\n") fails csv.RecordError { line: 2, .. }
 }
+
+test "categories are read only if they're asked for" {
+  text = "id,title,price, Category\na,Rice,1,Pantry>Rice\nb,Salt,1,\n"
+  expect parse(text, :by_category(none))[0].category == "Pantry > Rice"
+  expect parse(text, :by_category(1))[0].category == "Pantry"
+  expect parse(text, :by_category(none))[1].category is none
+  expect parse("{text}c,Oats,1,Pantry >\n").all(product => product.category is none)
+}
+
+expect parse("id,title,price\n", :by_category(none)) fails MissingColumn { name: "category" }
+
+expect parse(
+  "id,title,price,category\na,\"Wild\nRice\",1,A\n\nb,Oats,1,A >\n",
+  :by_category(1),
+) fails categories.EmptyLevel { line: 5 }

@@ -24,7 +24,7 @@ fn Pack.title(self) -> Text {
 }
 
 fn product(title: Str, cents: Cents) -> Product {
-  Product { id: "id", title, price: units.Usd.units(cents) }
+  Product { id: "id", title, price: units.Usd.units(cents), category: none, line: 2 }
 }
 
 test "ranks follow what packs hold, however they're worded" (packs: List<Pack>) {
