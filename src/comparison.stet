@@ -8,15 +8,27 @@ import ./ranking { Place, Rank }
 import ./reading { Reading }
 import ./units { Price }
 
-pub data Label { reading: Reading, unit_price: Text?, place: Place? }
+pub data Label {
+  reading: Reading,
+  unit_price: Text?,
+  place: Place?,
+  may_win: Bool = true,  // false in a category's last place
+}
+
+pub fn Label.has_badge(self, top: Rank) -> Bool { @may_win and ranking.has_badge(@place, top) }
 
 pub data Entry {
   id: Text,
+  line: Int,
   title: Text,
   price: Price,
   price_text: Text,
   before: OldLabel,
   after: Label,
+}
+
+pub fn Entry.unranked(self) -> Entry {
+  Entry { ..self, after: Label { ..@after, unit_price: none, place: none } }
 }
 
 spec fn Entry.offer(self) -> Offer { Offer { price: @price, outcome: @after.reading.outcome } }
@@ -31,7 +43,7 @@ spec fn is_as_good(a: Offer, b: Offer) -> Bool {
   offers.is_cheaper(a, b) or offers.are_equivalent(a, b)
 }
 
-// Returns an entry for each product, in the catalog's order.
+// Compares these products with each other. Returns an entry for each, in the same order.
 pub fn compare(products: [Product]) -> List<Entry> {
   claim if succeeds { result.size == products.size }
 
@@ -39,6 +51,7 @@ pub fn compare(products: [Product]) -> List<Entry> {
   claim if succeeds {
     every at, product in products {
       result[at].id == product.id
+        and result[at].line == product.line
         and result[at].title == product.title
         and result[at].price == product.price
         and result[at].after.reading == reading.read_title(product.title)
@@ -67,7 +80,7 @@ pub fn compare(products: [Product]) -> List<Entry> {
   claim if succeeds {
     every top: Rank {
       every entry in result {
-        ranking.has_badge(entry.after.place, top) == deserves_badge(entry, result, top)
+        entry.after.has_badge(top) == deserves_badge(entry, result, top)
       }
     }
   }
@@ -77,9 +90,7 @@ pub fn compare(products: [Product]) -> List<Entry> {
     every top: Rank {
       every a in result {
         every b in result {
-          if ranking.has_badge(b.after.place, top) and is_as_good(a.offer(), b.offer()) {
-            ranking.has_badge(a.after.place, top)
-          }
+          if b.after.has_badge(top) and is_as_good(a.offer(), b.offer()) { a.after.has_badge(top) }
         }
       }
     }
@@ -157,6 +168,7 @@ pub fn compare(products: [Product]) -> List<Entry> {
   for at, product in products {
     entries.push(Entry {
       id: product.id,
+      line: product.line,
       title: product.title,
       price: product.price,
       price_text: price_texts[at],
