@@ -1,10 +1,11 @@
-// Lays out what each command prints. Titles and ids only go out through format_table, which
-// replaces any control characters in them.
+// Lays out the reports that people read. Titles, ids and categories only go out through
+// format_table, which replaces any control characters in them.
 import unicode
 import ./comparison { Entry }
+import ./groups { Group, Scope }
 import ./highlight
 import ./ranking { Place, Rank }
-import ./row_change { Change, is_in_row }
+import ./row_change { Change, is_in_new_row, is_in_row }
 import ./units { Measure }
 
 fn old_title(entry: Entry) -> Text { highlight.marked(entry.title, entry.before.spans) }
@@ -34,35 +35,74 @@ pub fn labels(entries: [Entry]) -> Text {
   unicode.format_table(rows, [:left, :right, :left, :right])
 }
 
-// A ranking for each measure that has products, and then those that couldn't be ranked.
-pub fn rankings(entries: [Entry], top: Rank) -> Text {
-  claim every measure: Measure {
-    if ranking_section(entries, measure, top) is some(section) { result.contains(section) }
-  }
-
-  var sections = Measure.all.filter_map(measure => ranking_section(entries, measure, top))
-  unranked = entries.filter(entry => entry.after.place is none)
-  if not unranked.is_empty() {
-    var rows: List<List<Text>> = [["WHY", "PRICE", "ID", "TITLE"]]
-    for entry in unranked {
-      rows.push([quantity(entry), entry.price_text, entry.id, new_title(entry)])
+// A ranking for each group and measure that has products, and then those that couldn't be ranked.
+pub fn rankings(groups: [Group], top: Rank) -> Text {
+  claim every group in groups {
+    every measure: Measure {
+      if ranking_section(group, measure, top) is some(section) { result.contains(section) }
     }
-
-    sections.push("Not ranked\n{unicode.format_table(rows, [:left, :right])}")
   }
 
+  var sections = List<Text>()
+  for group in groups {
+    sections += Measure.all.filter_map(measure => ranking_section(group, measure, top))
+  }
+
+  if unranked_section(groups) is some(section) { sections.push(section) }
   sections.join("\n")
 }
 
-fn ranking_section(entries: [Entry], measure: Measure, top: Rank) -> Text? {
-  claim (result is not none) == any entry in entries { is_ranked_by(entry, measure) }
-  claim if result is some(text) {
-    text == "By {measure.name}\n{ranking_table(ranking_rows(entries, measure, top))}"
+fn unranked_section(groups: [Group]) -> Text? {
+  var by_line = List<(Int, List<Text>)>()
+  for group in groups {
+    for entry in group.entries {
+      if entry.after.place is none { by_line.push((entry.line, unranked_row(group, entry))) }
+    }
   }
 
-  rows = ranking_rows(entries, measure, top)
-  if rows.is_empty() { none } else { "By {measure.name}\n{ranking_table(rows)}" }
+  if by_line.is_empty() { return none }
+  by_line.sort_by_int(((line, _)) => line)
+
+  var rows: List<List<Text>> = [["WHY", "PRICE", "ID", "TITLE"]]
+  if groups[0].scope != :whole_catalog { rows[0].insert(3, "CATEGORY") }
+  for (_, row) in take by_line { rows.push(row) }
+  "Not ranked\n{unicode.format_table(rows, [:left, :right])}"
 }
+
+fn unranked_row(group: Group, entry: Entry) -> List<Text> {
+  var row: List<Text> = [why_unranked(group.scope, entry), entry.price_text, entry.id]
+  if group.scope != :whole_catalog { row.push(group.category() else "-") }
+  row.push(new_title(entry))
+  row
+}
+
+fn why_unranked(scope: Scope, entry: Entry) -> Text {
+  if entry.after.reading.outcome is :refused(problem) { return problem.message }
+  if scope == :no_category { "no category" } else { "other measure" }
+}
+
+fn ranking_section(group: Group, measure: Measure, top: Rank) -> Text? {
+  claim (result is not none) == any entry in group.entries { is_ranked_by(entry, measure) }
+  claim if result is some(text) {
+    text
+      == "{ranking_heading(group.scope, measure)}\n"
+        + ranking_table(ranking_rows(group.entries, measure, top))
+  }
+
+  rows = ranking_rows(group.entries, measure, top)
+  if rows.is_empty() { return none }
+  "{ranking_heading(group.scope, measure)}\n" + ranking_table(rows)
+}
+
+fn ranking_heading(scope: Scope, measure: Measure) -> Text {
+  claim if scope == :whole_catalog { result == "By {measure.name}" }
+
+  :category(name) = scope else return "By {measure.name}"
+  "{printable(name)} by {measure.name}"
+}
+
+// A category is shown in a heading just as it is in a table.
+fn printable(name: Str) -> Text { unicode.format_table([[name]], []).trim_suffix("\n") }
 
 fn ranking_table(take rows: List<List<Text>>) -> Text {
   rows.insert(0, ["RANK", "BADGE", "UNIT PRICE", "PRICE", "ID", "TITLE"])
@@ -73,12 +113,12 @@ pub spec fn is_ranked_by(entry: Entry, measure: Measure) -> Bool {
   entry.after.place is some(place) and place.measure == measure
 }
 
-// A row has its own product's rank, prices and id, and the badge exactly if that rank earns it.
+// A row has its own product's rank, prices and id, and the badge exactly if it has earned one.
 spec fn is_ranking_row(row: [Text], entry: Entry, top: Int) -> Bool {
   entry.after.place is some(place)
     and row.size == 6
     and row[0] == "{place.rank}"
-    and row[1] == (if place.rank <= top { "best value" } else { "" })
+    and row[1] == (if place.rank <= top and entry.after.may_win { "best value" } else { "" })
     and entry.after.unit_price == row[2]
     and row[3] == entry.price_text
     and row[4] == entry.id
@@ -129,18 +169,28 @@ fn ranking_row(entry: Entry, top: Rank) -> List<Text> {
   claim is_ranking_row(result, entry, top)
 
   place = entry.after.place else panic("only ranked products are listed")
-  badge = if ranking.has_badge(place, top) { "best value" } else { "" }
+  badge = if entry.after.has_badge(top) { "best value" } else { "" }
   unit_price = entry.after.unit_price else panic("a ranked product has a unit price")
   ["{place.rank}", badge, unit_price, entry.price_text, entry.id, new_title(entry)]
 }
 
 // Who gains and who loses a place, for each row that has or had products.
-pub fn changes(entries: [Entry], top: Rank) -> Text {
-  claim every measure: Measure {
-    if changes_section(entries, measure, top) is some(section) { result.contains(section) }
+pub fn changes(groups: [Group], top: Rank) -> Text {
+  claim every group in groups {
+    every measure: Measure {
+      if changes_section(group.scope, group.entries, measure, top) is some(section) {
+        result.contains(section)
+      }
+    }
   }
 
-  sections = Measure.all.filter_map(measure => changes_section(entries, measure, top))
+  var sections = List<Text>()
+  for group in groups {
+    sections += Measure.all.filter_map(
+      measure => changes_section(group.scope, group.entries, measure, top)
+    )
+  }
+
   if sections.is_empty() {
     "No product is in a best value row, or was before.\n"
   } else {
@@ -150,9 +200,9 @@ pub fn changes(entries: [Entry], top: Rank) -> Text {
 
 spec fn change_of(entry: Entry, measure: Measure, top: Int) -> Change {
   if is_in_row(entry.before.place, measure, top) {
-    if is_in_row(entry.after.place, measure, top) { :keeps } else { :loses }
+    if is_in_new_row(entry.after, measure, top) { :keeps } else { :loses }
   } else {
-    if is_in_row(entry.after.place, measure, top) { :gains } else { :stays_out }
+    if is_in_new_row(entry.after, measure, top) { :gains } else { :stays_out }
   }
 }
 
@@ -160,19 +210,18 @@ spec fn number_with(change: Change, entries: [Entry], measure: Measure, top: Int
   entries.count(entry => change_of(entry, measure, top) == change)
 }
 
-fn changes_section(entries: [Entry], measure: Measure, top: Rank) -> Text? {
+fn changes_section(scope: Scope, entries: [Entry], measure: Measure, top: Rank) -> Text? {
   claim (result is none) == every entry in entries { change_of(entry, measure, top) == :stays_out }
   claim if result is some(text) {
     gained = number_with(:gains, entries, measure, top)
     lost = number_with(:loses, entries, measure, top)
     kept = number_with(:keeps, entries, measure, top)
     text
-      == "Best value by {measure.name}: {gained} in, {lost} out, {kept} kept\n"
-        + changes_table(change_rows(entries, measure, top))
+      == "{changes_heading(scope, measure)}: {gained} in, {lost} out, {kept} kept\n"
+        + changes_table(change_rows(scope, entries, measure, top))
   }
 
-  found =
-    entries.map(entry => row_change.between(entry.before.place, entry.after.place, measure, top))
+  found = entries.map(entry => row_change.between(entry.before.place, entry.after, measure, top))
   if found.all(change => change == :stays_out) { return none }
 
   gained = found.count(change => change == :gains)
@@ -181,8 +230,15 @@ fn changes_section(entries: [Entry], measure: Measure, top: Rank) -> Text? {
   prove gained == number_with(:gains, entries, measure, top)
   prove lost == number_with(:loses, entries, measure, top)
   prove kept == number_with(:keeps, entries, measure, top)
-  "Best value by {measure.name}: {gained} in, {lost} out, {kept} kept\n"
-    + changes_table(change_rows(entries, measure, top))
+  "{changes_heading(scope, measure)}: {gained} in, {lost} out, {kept} kept\n"
+    + changes_table(change_rows(scope, entries, measure, top))
+}
+
+fn changes_heading(scope: Scope, measure: Measure) -> Text {
+  claim if scope == :whole_catalog { result == "Best value by {measure.name}" }
+
+  :category(name) = scope else return "Best value by {measure.name}"
+  "Best value in {printable(name)} by {measure.name}"
 }
 
 fn changes_table(rows: [List<Text>]) -> Text {
@@ -204,7 +260,7 @@ spec fn are_change_rows(was: [Text], now: [Text], entry: Entry, change: Change) 
 }
 
 // Those that gain come first.
-fn change_rows(entries: [Entry], measure: Measure, top: Rank) -> List<List<Text>> {
+fn change_rows(scope: Scope, entries: [Entry], measure: Measure, top: Rank) -> List<List<Text>> {
   // Each product that gains or loses has two rows, and there are no others.
   claim result.size
     == 2 * (number_with(:gains, entries, measure, top) + number_with(:loses, entries, measure, top))
@@ -222,10 +278,16 @@ fn change_rows(entries: [Entry], measure: Measure, top: Rank) -> List<List<Text>
     }
   }
 
-  rows_with(:gains, entries, measure, top) + rows_with(:loses, entries, measure, top)
+  rows_with(:gains, scope, entries, measure, top) + rows_with(:loses, scope, entries, measure, top)
 }
 
-fn rows_with(change: Change, entries: [Entry], measure: Measure, top: Rank) -> List<List<Text>> {
+fn rows_with(
+  change: Change,
+  scope: Scope,
+  entries: [Entry],
+  measure: Measure,
+  top: Rank,
+) -> List<List<Text>> {
   require change is :gains | :loses
   claim result.size == 2 * number_with(change, entries, measure, top)
   claim every entry in entries {
@@ -243,12 +305,10 @@ fn rows_with(change: Change, entries: [Entry], measure: Measure, top: Rank) -> L
 
   var rows = List<List<Text>>()
   for entry in entries {
-    if row_change.between(entry.before.place, entry.after.place, measure, top) != change {
-      continue
-    }
+    if row_change.between(entry.before.place, entry.after, measure, top) != change { continue }
 
     old_price = entry.before.unit_price else "no quantity"
-    new_price = entry.after.unit_price else quantity(entry)
+    new_price = entry.after.unit_price else why_unranked(scope, entry)
     rows.push([
       change.name,
       entry.id,
