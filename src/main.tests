@@ -1,4 +1,5 @@
 // These tests run the real main, and the real Python, on a simulated machine.
+import random
 import server/scenarios { CommandResult, run_command }
 
 const header = "id,title,price\n"
@@ -673,4 +674,113 @@ test "the printed badges, gains and losses match a model" (items: Items, top: Fe
     expect listed_with("gains", changed.stdout) == new_row.filter(at => not old_row.has(at))
     expect listed_with("loses", changed.stdout) == old_row.filter(at => not new_row.has(at))
   })
+}
+
+// The same model, by category. Some cells are two spellings of one category.
+table Filing | cell: Str       | category: Str   | first_level: Str {
+  blank      | " "             | ""              | ""
+  pantry     | "Pantry"        | "pantry"        | "pantry"
+  rice       | "Pantry > Rice" | "pantry > rice" | "pantry"
+  loud_rice  | "pantry>RICE "  | "pantry > rice" | "pantry"
+  drinks     | "Drinks > Rice" | "drinks > rice" | "drinks"
+}
+
+data Filed { item: Item, filing: Filing }
+type Stock = List<Filed> where it.size <= 16
+
+fn catalog_of(stock: [Filed], indexes: [Int]) -> Text {
+  var input = "{category_header}"
+  for at in indexes {
+    input.add("@{at},{stock[at].item.title()},{stock[at].item.dollars},{stock[at].filing.cell}\n")
+  }
+
+  input
+}
+
+fn Item.undercuts(self, other: Item) -> Bool {
+  @dollars * other.amount() < other.dollars * @amount()
+}
+
+// The rank of an item among those of its category, if it has a badge.
+fn winning_rank(item: Item, category: [Item], top: Int) -> Int? {
+  readable = category.filter(other => other.wording != :conflict)
+  commonest = Shelf.all.sorted_by(shelf => -readable.count(other => other.shelf == shelf))[0]
+  rivals = readable.filter(other => other.shelf == commonest)
+  rank = 1 + rivals.count(other => other.undercuts(item))
+  wins = rivals.has(item) and rank <= top and rivals.any(other => item.undercuts(other))
+  if wins { rank } else { none }
+}
+
+// The category in lower case, the rank and the index of each product that `rows` printed.
+fn printed_winners(output: Str) -> List<(Text, Int, Int)> {
+  output.lower_ascii().lines()[1..].map(line => {
+    cells = line.split(',').list()
+    rank = cells[2].to_int() else panic("a rank is a number")
+    index = cells[3].trim_prefix("@").to_int() else panic("an id is @ and an index")
+    ("{cells[0]}", rank, index)
+  })
+}
+
+test "by category, the rows, badges, gains and losses match a model" (
+  stock: Stock,
+  top: Few,
+  is_shallow: Bool,
+) with scenarios {
+  indexes = List.filled_by(stock.size, at => Int(at))
+  names = stock.map(
+    filed => "{if is_shallow { filed.filing.first_level } else { filed.filing.category }}"
+  )
+  var expected = List<(Text, Int, Int)>(), old_row = List<Int>()
+  for first, name in names {
+    if name == "" or names[..first].has(name) { continue }
+    members = indexes.filter(at => names[at] == name)
+    items = members.map(at => stock[at].item)
+    var row = List<(Text, Int, Int)>()
+    for position, at in members {
+      if was_in_row(items, position, top) { old_row.push(at) }
+      if winning_rank(items[position], items, top) is some(rank) { row.push((name, rank, at)) }
+    }
+
+    expected += row.sorted()
+  }
+
+  new_row = expected.map(winner => winner.2).sorted()
+  old_row.sort()
+  input = catalog_of(stock, indexes)
+  options = "--by-category --top {top} {if is_shallow { "--depth 1 -" } else { "-" }}"
+
+  scenarios.run(main, autostart: false, () => {
+    rows = run_command("rows {options}", input: input)
+    ranked = run_command("rank {options}", input: input)
+    changed = run_command("changes {options}", input: input)
+    expect rows.exit_code == 0 and ranked.exit_code == 0 and changed.exit_code == 0
+    expect printed_winners(rows.stdout) == expected
+    expect listed_with("Mix", ranked.stdout) == indexes
+    expect listed_with("best value", ranked.stdout) == new_row
+    expect listed_with("gains", changed.stdout) == new_row.filter(at => not old_row.has(at))
+    expect listed_with("loses", changed.stdout) == old_row.filter(at => not new_row.has(at))
+  })
+}
+
+test "a category's ranks and badges don't depend on the others, or on the catalog's order" (
+  stock: Stock,
+  kept: Filing,
+  seed: u64,
+) with scenarios {
+  indexes = List.filled_by(stock.size, at => Int(at))
+  var alone = indexes.filter(at => stock[at].filing.category == kept.category)
+  var rng = random.new(seed)
+  rng.shuffle(edit alone)
+
+  scenarios.run(main, autostart: false, () => {
+    whole = run_command("rank --by-category -", input: catalog_of(stock, indexes)).stdout
+    part = run_command("rank --by-category -", input: catalog_of(stock, alone)).stdout
+    for at in alone { expect words_about(at, whole) == words_about(at, part) }
+  })
+}
+
+// A product's line, without its padding or its category's capitals.
+fn words_about(at: Int, output: Str) -> Text {
+  line = output.lines().first_where(line => line.contains("@{at} ")) else panic("it's listed")
+  line.lower_ascii().words().list().join(" ")
 }

@@ -1,5 +1,6 @@
 #!/bin/sh
-# Runs each command on 50,000 products, and on titles with thousands of digits or phrases.
+# Runs the commands on 50,000 products, on 100,000 in 5,000 categories, and on titles with thousands
+# of digits or phrases.
 set -eu
 
 awk 'BEGIN {
@@ -15,6 +16,25 @@ test "$(grep -c 'best value' out)" -eq 1
 grep -q 'best value .* winner ' out
 "$PROGRAM" changes many.csv > out
 grep -q '^gains  winner ' out
+"$PROGRAM" rows --top 1 many.csv > out
+test "$(tail -n +2 out)" = ',weight,1,winner,$1.00,2.0¢/kg'
+
+# Each category has 19 weights, of which the last is the cheapest, and a volume.
+awk 'BEGIN {
+  print "id,title,price,category"
+  for (i = 0; i < 100000; i++) printf "p%d,Nuts 2 x %d%s,9.99,Aisle %d > Shelf %d\n", i, 50 + i / 5000, i < 5000 ? "ml" : "g", i % 50, i % 5000
+}' > aisles.csv
+
+"$PROGRAM" rank --by-category aisles.csv > out
+test "$(grep -c ' by weight$' out)" -eq 5000
+test "$(grep -c 'best value' out)" -eq 15000
+test "$(grep -c '^other measure' out)" -eq 5000
+"$PROGRAM" changes --by-category aisles.csv > out
+test "$(grep -c 'by weight: 3 in, 3 out, 0 kept$' out)" -eq 5000
+test "$(grep -c 'by volume: 0 in, 1 out, 0 kept$' out)" -eq 5000
+"$PROGRAM" rows --by-category aisles.csv > out
+test "$(wc -l < out)" -eq 15001
+grep -q '^Aisle 49 > Shelf 4999,weight,1,p99999,' out
 
 awk 'function repeat(text, n) { while (n-- > 0) printf "%s", text }
 BEGIN {
