@@ -31,7 +31,7 @@ pub fn Entry.unranked(self) -> Entry {
   Entry { ..self, after: Label { ..@after, unit_price: none, place: none } }
 }
 
-spec fn Entry.offer(self) -> Offer { Offer { price: @price, outcome: @after.reading.outcome } }
+pub spec fn Entry.offer(self) -> Offer { Offer { price: @price, outcome: @after.reading.outcome } }
 
 spec fn deserves_badge(entry: Entry, entries: [Entry], top: Int) -> Bool {
   on_sale = entries.map(other => other.offer())
@@ -39,7 +39,7 @@ spec fn deserves_badge(entry: Entry, entries: [Entry], top: Int) -> Bool {
     and on_sale.count(other => offers.is_cheaper(other, entry.offer())) < top
 }
 
-spec fn is_as_good(a: Offer, b: Offer) -> Bool {
+pub spec fn is_as_good(a: Offer, b: Offer) -> Bool {
   offers.is_cheaper(a, b) or offers.are_equivalent(a, b)
 }
 

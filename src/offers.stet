@@ -48,11 +48,12 @@ pub spec fn is_place_of(place: Place?, offer: Offer, offers: [Offer]) -> Bool {
     and found.rank == 1 + offers.count(other => is_cheaper(other, offer))
 }
 
-// The cheaper of two offers ranks ahead, and equivalent ones tie.
+// The cheaper of two offers ranks ahead, only a cheaper one does, and equivalent ones tie.
 pub spec fn is_fair(a: Offer, a_place: Place?, b: Offer, b_place: Place?) -> Bool {
   is_ahead = a_place is some(first) and b_place is some(second) and first.rank < second.rank
   is_tied = a_place is not none and a_place == b_place
-  (is_ahead or not is_cheaper(a, b)) and (is_tied or not are_equivalent(a, b))
+  is_cheaper(a, b) == (is_ahead and a_place?.measure == b_place?.measure)
+    and (is_tied or not are_equivalent(a, b))
 }
 
 pub spec fn are_unit_prices_of(prices: [UnitPrice?], offers: [Offer]) -> Bool {

@@ -35,6 +35,27 @@ pub fn labels(entries: [Entry]) -> Text {
   unicode.format_table(rows, [:left, :right, :left, :right])
 }
 
+fn sections_of(groups: [Group], section_of: fn(Group, Measure) -> Text?) -> List<Text> {
+  claim every group in groups {
+    every measure: Measure {
+      if section_of(group, measure) is some(section) { result.has(section) }
+    }
+  }
+
+  var sections = List<Text>()
+  for at, group in groups {
+    invariant every done in 0..at {
+      every measure: Measure {
+        if section_of(groups[done], measure) is some(section) { sections.has(section) }
+      }
+    }
+
+    sections += Measure.all.filter_map(measure => section_of(group, measure))
+  }
+
+  sections
+}
+
 // A ranking for each group and measure that has products, and then those that couldn't be ranked.
 pub fn rankings(groups: [Group], top: Rank) -> Text {
   claim every group in groups {
@@ -43,11 +64,7 @@ pub fn rankings(groups: [Group], top: Rank) -> Text {
     }
   }
 
-  var sections = List<Text>()
-  for group in groups {
-    sections += Measure.all.filter_map(measure => ranking_section(group, measure, top))
-  }
-
+  var sections = sections_of(groups, (group, measure) => ranking_section(group, measure, top))
   if unranked_section(groups) is some(section) { sections.push(section) }
   sections.join("\n")
 }
@@ -145,6 +162,12 @@ fn ranking_rows(entries: [Entry], measure: Measure, top: Rank) -> List<List<Text
 // The rank and the index of each entry that has this measure.
 pub fn in_rank_order(entries: [Entry], measure: Measure) -> List<(Rank, Int)> {
   claim result.size == entries.count(entry => is_ranked_by(entry, measure))
+  claim every top: Rank {
+    result.count(
+      pair => entries.get(pair.1) is some(entry) and is_in_new_row(entry.after, measure, top)
+    ) == entries.count(entry => is_in_new_row(entry.after, measure, top))
+  }
+
   claim every pair in result {
     0 <= pair.1 < entries.size and is_ranked_by(entries[pair.1], measure)
   }
@@ -178,19 +201,11 @@ fn ranking_row(entry: Entry, top: Rank) -> List<Text> {
 pub fn changes(groups: [Group], top: Rank) -> Text {
   claim every group in groups {
     every measure: Measure {
-      if changes_section(group.scope, group.entries, measure, top) is some(section) {
-        result.contains(section)
-      }
+      if changes_section(group, measure, top) is some(section) { result.contains(section) }
     }
   }
 
-  var sections = List<Text>()
-  for group in groups {
-    sections += Measure.all.filter_map(
-      measure => changes_section(group.scope, group.entries, measure, top)
-    )
-  }
-
+  sections = sections_of(groups, (group, measure) => changes_section(group, measure, top))
   if sections.is_empty() {
     "No product is in a best value row, or was before.\n"
   } else {
@@ -210,28 +225,30 @@ spec fn number_with(change: Change, entries: [Entry], measure: Measure, top: Int
   entries.count(entry => change_of(entry, measure, top) == change)
 }
 
-fn changes_section(scope: Scope, entries: [Entry], measure: Measure, top: Rank) -> Text? {
-  claim (result is none) == every entry in entries { change_of(entry, measure, top) == :stays_out }
+fn changes_section(group: Group, measure: Measure, top: Rank) -> Text? {
+  claim (result is none)
+    == every entry in group.entries { change_of(entry, measure, top) == :stays_out }
   claim if result is some(text) {
-    gained = number_with(:gains, entries, measure, top)
-    lost = number_with(:loses, entries, measure, top)
-    kept = number_with(:keeps, entries, measure, top)
+    gained = number_with(:gains, group.entries, measure, top)
+    lost = number_with(:loses, group.entries, measure, top)
+    kept = number_with(:keeps, group.entries, measure, top)
     text
-      == "{changes_heading(scope, measure)}: {gained} in, {lost} out, {kept} kept\n"
-        + changes_table(change_rows(scope, entries, measure, top))
+      == "{changes_heading(group.scope, measure)}: {gained} in, {lost} out, {kept} kept\n"
+        + changes_table(change_rows(group, measure, top))
   }
 
-  found = entries.map(entry => row_change.between(entry.before.place, entry.after, measure, top))
+  found =
+    group.entries.map(entry => row_change.between(entry.before.place, entry.after, measure, top))
   if found.all(change => change == :stays_out) { return none }
 
   gained = found.count(change => change == :gains)
   lost = found.count(change => change == :loses)
   kept = found.count(change => change == :keeps)
-  prove gained == number_with(:gains, entries, measure, top)
-  prove lost == number_with(:loses, entries, measure, top)
-  prove kept == number_with(:keeps, entries, measure, top)
-  "{changes_heading(scope, measure)}: {gained} in, {lost} out, {kept} kept\n"
-    + changes_table(change_rows(scope, entries, measure, top))
+  prove gained == number_with(:gains, group.entries, measure, top)
+  prove lost == number_with(:loses, group.entries, measure, top)
+  prove kept == number_with(:keeps, group.entries, measure, top)
+  "{changes_heading(group.scope, measure)}: {gained} in, {lost} out, {kept} kept\n"
+    + changes_table(change_rows(group, measure, top))
 }
 
 fn changes_heading(scope: Scope, measure: Measure) -> Text {
@@ -260,11 +277,14 @@ spec fn are_change_rows(was: [Text], now: [Text], entry: Entry, change: Change) 
 }
 
 // Those that gain come first.
-fn change_rows(scope: Scope, entries: [Entry], measure: Measure, top: Rank) -> List<List<Text>> {
+fn change_rows(group: Group, measure: Measure, top: Rank) -> List<List<Text>> {
   // Each product that gains or loses has two rows, and there are no others.
   claim result.size
-    == 2 * (number_with(:gains, entries, measure, top) + number_with(:loses, entries, measure, top))
-  claim every entry in entries {
+    == 2 * (
+      number_with(:gains, group.entries, measure, top)
+        + number_with(:loses, group.entries, measure, top)
+    )
+  claim every entry in group.entries {
     if change_of(entry, measure, top) is :gains | :loses {
       any at in 1..result.size {
         are_change_rows(result[at - 1], result[at], entry, change_of(entry, measure, top))
@@ -273,42 +293,36 @@ fn change_rows(scope: Scope, entries: [Entry], measure: Measure, top: Rank) -> L
   }
 
   claim every at in 1..result.size by 2 {
-    any entry in entries {
+    any entry in group.entries {
       are_change_rows(result[at - 1], result[at], entry, change_of(entry, measure, top))
     }
   }
 
-  rows_with(:gains, scope, entries, measure, top) + rows_with(:loses, scope, entries, measure, top)
+  rows_with(:gains, group, measure, top) + rows_with(:loses, group, measure, top)
 }
 
-fn rows_with(
-  change: Change,
-  scope: Scope,
-  entries: [Entry],
-  measure: Measure,
-  top: Rank,
-) -> List<List<Text>> {
+fn rows_with(change: Change, group: Group, measure: Measure, top: Rank) -> List<List<Text>> {
   require change is :gains | :loses
-  claim result.size == 2 * number_with(change, entries, measure, top)
-  claim every entry in entries {
+  claim result.size == 2 * number_with(change, group.entries, measure, top)
+  claim every entry in group.entries {
     if change_of(entry, measure, top) == change {
       any at in 1..result.size { are_change_rows(result[at - 1], result[at], entry, change) }
     }
   }
 
   claim every at in 1..result.size by 2 {
-    any entry in entries {
+    any entry in group.entries {
       change_of(entry, measure, top) == change
         and are_change_rows(result[at - 1], result[at], entry, change)
     }
   }
 
   var rows = List<List<Text>>()
-  for entry in entries {
+  for entry in group.entries {
     if row_change.between(entry.before.place, entry.after, measure, top) != change { continue }
 
     old_price = entry.before.unit_price else "no quantity"
-    new_price = entry.after.unit_price else why_unranked(scope, entry)
+    new_price = entry.after.unit_price else why_unranked(group.scope, entry)
     rows.push([
       change.name,
       entry.id,
