@@ -32,11 +32,6 @@ pub proof fn order_is_ignored(offer: Offer, a: Label, first: [Offer], b: Label, 
   require is_permutation(first, second)
   require is_standing_of(a, offer, first) and is_standing_of(b, offer, second)
   claim a.place == b.place and (a.place is none or a.may_win == b.may_win)
-
-  permutation_has_same_items(first, second)
-  prove every measure: Measure {
-    number_sold_by(measure, first) == number_sold_by(measure, second)
-  }
 }
 
 // Whether an entry is as it was, apart from its chance of a badge, or is no longer ranked.
@@ -98,7 +93,7 @@ pub fn apply(entries: [Entry]) -> List<Entry> {
     number_ranked_by(other, entries) == number_sold_by(other, on_sale)
   }
 
-  prove every other: Measure { is_commonest(other, on_sale) == (other == measure) }
+  // Being above last place is the same as having a dearer product.
   prove every entry in entries {
     if entry.after.place is some(place) and place.measure == measure {
       (place.rank < last) == any other in on_sale { offers.is_cheaper(entry.offer(), other) }
