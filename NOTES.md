@@ -1,17 +1,18 @@
 # Notes
 
 ## Open questions
-- **Should "Pack of 24-1 oz bags" be 24 oz?** It's an unclear pack, as it was, while the same with "cans" is 24 oz. Bags are only containers where the dash is an "x", and after "Pack of" or "Box of" it isn't one.
+- **Should a pack size correct a conflicting title?** "Rice 5kg (500g)" with a `pack_size` of "5kg" is still not ranked, as conflicting. The ticket would rank it, but doesn't name rule 2, which SPEC.md has too. Ranking it with no badge would break rule 3.
+- **Should a pack size give a weight or a volume to what's sold by the piece?** "Trash Bags, 40 Pack" with a `pack_size` of "13 gallon" isn't ranked either, as conflicting. The ticket would rank it by volume, but doesn't name rule 8. A count, such as "40 ct", works.
 
 ## Rules that must always hold
 1. A product is only ranked against others with the same kind of measure: weight, volume or pieces.
-2. A title with conflicting quantities never gets a best value badge.
+2. A title with conflicting quantities never gets a best value badge, even with a pack size.
 3. Equivalent packs at the same price always tie, and get the badge together or not at all. By category, that holds within each category.
 4. A cheaper product always ranks ahead of a dearer one, even if their labels round to the same cent. By category, that holds within each category.
 5. A model number is never taken for a quantity.
 6. Prices look just as they did, because the old Python module formats every one.
 7. Every product that gains or loses its place in the row is reported, and no other.
-8. A product with one of the names that README.md lists as sold by the piece is never ranked by weight or by volume.
+8. A product with one of the names that README.md lists as sold by the piece is never ranked by weight or by volume, even with a pack size.
 9. Adding a nutrient to a title, as in "(3g net carbs)", never changes its new unit price.
 10. No product is ranked as holding more than 50 kg or 50 L, and none at or below that is refused for being too large.
 11. Adding the weight or volume that a product makes, as in "(makes 5L)", to the end of its title never changes its new unit price.
@@ -19,6 +20,8 @@
 13. By category, adding, removing or repricing a product never changes a rank or a badge in another category, and reordering the catalog changes no new rank or badge.
 14. By category, every badge holder is cheaper than some product of its own category and measure.
 15. `rows` lists exactly the products to which `rank`, with the same options, gives a badge.
+16. A catalog with only blank cells in `pack_size` gives exactly the answers that it does without the column, which come from its titles alone.
+17. Filling in a pack size never changes any product's old unit price or old rank.
 
 ## Other rules
 - A size may be given in both metric and US units, if they're within 2% of each other. The metric one is used, so "1 lb (454 g)" ties with "454 g" and not with "1 lb". Two sizes in one system have to be equal.
@@ -44,13 +47,16 @@
 - The grammar's words are English. Halves, thirds, quarters and eighths may be written as fractions. A point before digits is decimal, unless it may end a word, as in "Rice.5kg". A comma between digits is too, except in thousands of grams, milliliters or pieces, as in "1,500 g".
 - Equal unit prices share a rank, and the next is skipped: 1, 2, 2, 4. They're listed in the catalog's order.
 - A price is a plain number of dollars, in whole cents, and may be zero. One bad price, or a blank or repeated id, refuses the whole catalog, since a ranking with a product left out would mislead.
-- The spaces around a category's level include tabs, line breaks and no-break spaces. Those inside a level matter, as does the case of a letter such as É. A cell with only spaces is blank, and ">" alone has two empty levels. A bad cell's line is the one on which its product starts.
+- A pack size is read alone, as if it were the whole title. One that conflicts, is unclear or is over 50 kg or 50 L refuses the catalog, whatever its title says. So "40 x 13 gallon" does, even for trash bags.
+- A pack size corrects any title that has no quantity or is an unclear pack, even one that also has two sizes, such as "Rice 5kg (500g) + 1 free". Where rule 2 or 8 keeps a product unranked, it has no new unit price, and its cell is still shown and marked.
+- The spaces around a pack size or a category's level include tabs, line breaks and no-break spaces. Those inside a level matter, as does the case of a letter such as É. A cell with only spaces is blank, and ">" alone has two empty levels. A bad cell's line is the one on which its product starts.
 - `rank` and `changes` replace the control characters in a category, even in a heading, as they do in a title. `rows` replaces nothing, and doesn't guard a cell that a spreadsheet would take for a formula. A lone carriage return is a line break there.
 - By category, `changes` lists a category's sections together, in the order weight, volume, pieces. An old row needs no dearer product, so a lone product loses its place though it's still first.
 
 ### Decided by the owner
 Each of these readings stands, even where it's wrong about a product.
 - The best value row has the first three ranks of each measure, or `--top N`. Products that tie at its edge all get in, so it can be longer.
+- "Pack of 24-1 oz bags" and "Box of 24-1 oz bags" are unclear packs, though with "cans" they're 24 oz. A pack size can correct them.
 - "Pack of 2 Dozen" conflicts, as a 2 beside a 12, while "Pack of Two Dozen" is 24. That "Two" counts dozens, so it isn't one of rule 12's pairs.
 - The old row is the old Python module's, ranked by floats and cut at exactly N. So a product can gain a place just because it now ties.
 - The market is the US. Prices are dollars, and fluid ounces, pints, quarts and gallons are the US ones. So "4 pints 2.272L" conflicts. So do some US labels that round, such as "16.9 fl oz (1.05 pt)", or add, such as "1 qt 8 fl oz".
