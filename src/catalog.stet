@@ -1,10 +1,19 @@
 // Reads a catalog: a CSV file with the columns id, title and price, and perhaps others.
 import csv
 import ./categories { Depth }
+import ./pack_sizes
 import ./units { Price }
 
 pub type Id = Text where not it.is_blank(), "can't be blank"
-pub data Product { id: Id, title: Text, price: Price, category: Text?, line: Int }
+
+pub data Product {
+  id: Id,
+  title: Text,
+  price: Price,
+  category: Text?,
+  pack_size: Text? = none,
+  line: Int,
+}
 
 // Whether products are compared with the whole catalog, or within their categories.
 pub type Grouping = whole_catalog | by_category(depth: Depth?)
@@ -42,7 +51,8 @@ pub fn parse(text: Str, grouping: Grouping = :whole_catalog) -> List<Product> {
     Row { id, title, price } = reader.decode<Row>(csv.RecordOptions { trim_cells: true })
     if not ids.add(id) { fail RepeatedId { id, line: reader.line } }
     category = read_category(reader, grouping)
-    products.push(Product { id, title, price, category, line: reader.line })
+    pack_size = pack_sizes.read_cell(reader.get("pack_size") else "", reader.line)
+    products.push(Product { id, title, price, category, pack_size, line: reader.line })
   }
 
   products

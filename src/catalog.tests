@@ -26,3 +26,14 @@ expect parse(
   "id,title,price,category\na,\"Wild\nRice\",1,A\n\nb,Oats,1,A >\n",
   :by_category(1),
 ) fails categories.EmptyLevel { line: 5 }
+
+test "a pack size is found by its column's name, and may be blank" {
+  products = parse("id, Pack_Size ,title,price\na, 2 x 500g ,Rice,1\nb, ,Oats,1\n")
+  expect products[0].pack_size == "2 x 500g" and products[1].pack_size is none
+}
+
+test "a bad pack size is refused with the line on which its product starts" {
+  expect parse(
+    "id,title,price,pack_size\na,Rice,1,1kg\n\nb,\"Rolled\nOats\",1,large\n"
+  ) fails pack_sizes.BadPackSize { line: 4, .. }
+}

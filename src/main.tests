@@ -4,6 +4,7 @@ import server/scenarios { CommandResult, run_command }
 
 const header = "id,title,price\n"
 const category_header = "id,title,price,category\n"
+const pack_size_header = "id,title,price,pack_size\n"
 
 fn expect_output(arguments: Str, rows: [Str], expected: Str, first_line: Str = header) {
   scenarios.run(main, autostart: false, () => {
@@ -598,6 +599,21 @@ test "the products that aren't ranked keep the catalog's order, across categorie
     no quantity  $1.00  c   Veg       Leeks
     no quantity  $1.00  d   fruit     Limes
     """)
+}
+
+test "a pack size with no quantity refuses the catalog" with scenarios {
+  command = each("labels", "rank", "changes", "rows")
+  scenarios.run(main, autostart: false, () => {
+    for rows in [
+      "rice,Rice 1kg,3.20,\neggs,\"Eggs, 12 Count\",2.72,large\n",
+      "rice,Rice 1kg,3.20,1kg\noats,Oats 500g,1.50,500\n",
+    ] {
+      expect run_command("{command} -", input: pack_size_header + rows) == CommandResult {
+        exit_code: 1,
+        stderr: "unit-labels: line 3: the pack_size can't be used: no quantity\n",
+      }
+    }
+  })
 }
 
 // A model of both readings. With so few numbers, ties are common, and floats don't break them.
