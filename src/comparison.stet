@@ -3,6 +3,7 @@ import ./catalog { Product }
 import ./conflicts
 import ./legacy { Legacy, OldLabel }
 import ./offers { Offer }
+import ./pack_sizes
 import ./phrases
 import ./ranking { Place, Rank }
 import ./reading { Reading }
@@ -21,6 +22,7 @@ pub data Entry {
   id: Text,
   line: Int,
   title: Text,
+  pack_size: Text?,
   price: Price,
   price_text: Text,
   before: OldLabel,
@@ -47,19 +49,20 @@ pub spec fn is_as_good(a: Offer, b: Offer) -> Bool {
 pub fn compare(products: [Product]) -> List<Entry> {
   claim if succeeds { result.size == products.size }
 
-  // Each entry has its own product's price, and the reading of its own title.
+  // Each entry has its own product's price, and the reading of its own title and pack size.
   claim if succeeds {
     every at, product in products {
       result[at].id == product.id
         and result[at].line == product.line
         and result[at].title == product.title
+        and result[at].pack_size == product.pack_size
         and result[at].price == product.price
-        and result[at].after.reading == reading.read_title(product.title)
+        and result[at].after.reading == pack_sizes.read_product(product.title, product.pack_size)
     }
   }
 
-  // A title with conflicting quantities, or with none, has no place to win a badge from. Every
-  // other product is ranked under the measure that its title gave, behind just the cheaper ones.
+  // A product with conflicting quantities, or with none, has no place to win a badge from. Every
+  // other product is ranked under the measure that was read, behind just the cheaper ones.
   claim if succeeds {
     every entry in result {
       offers.is_place_of(entry.after.place, entry.offer(), result.map(other => other.offer()))
@@ -139,7 +142,7 @@ pub fn compare(products: [Product]) -> List<Entry> {
   for at, product in products {
     invariant readings.size == at and on_sale.size == at
     invariant every done in 0..at {
-      readings[done] == reading.read_title(products[done].title)
+      readings[done] == pack_sizes.read_product(products[done].title, products[done].pack_size)
         and on_sale[done] == Offer { price: products[done].price, outcome: readings[done].outcome }
     }
 
@@ -154,7 +157,7 @@ pub fn compare(products: [Product]) -> List<Entry> {
       if readings[done].outcome is :holds(contents) { not conflicts.is_impossible(contents) }
     }
 
-    found = reading.read_title(product.title)
+    found = pack_sizes.read_product(product.title, product.pack_size)
     on_sale.push(Offer { price: product.price, outcome: found.outcome })
     readings.push(found)
   }
@@ -170,6 +173,7 @@ pub fn compare(products: [Product]) -> List<Entry> {
       id: product.id,
       line: product.line,
       title: product.title,
+      pack_size: product.pack_size,
       price: product.price,
       price_text: price_texts[at],
       before: old_labels[at],

@@ -3,8 +3,8 @@ import ./catalog { Grouping, Product }
 import ./category_rules
 import ./comparison { Entry }
 import ./offers { Offer }
+import ./pack_sizes
 import ./ranking { Rank }
-import ./reading
 
 // The products with no category are a group too, though none of them is ranked.
 pub type Scope = whole_catalog | category(name: Text) | no_category
@@ -15,13 +15,14 @@ pub fn Group.category(self) -> Text? {
   if @scope is :category(name) { name } else { none }
 }
 
-// Each entry has its own product's price, and the reading of its own title.
+// Each entry has its own product's price, and the reading of its own title and pack size.
 spec fn are_entries_of(entries: [Entry], products: [Product]) -> Bool {
   entries.size == products.size and every at, product in products {
     entries[at].id == product.id
       and entries[at].title == product.title
+      and entries[at].pack_size == product.pack_size
       and entries[at].price == product.price
-      and entries[at].after.reading == reading.read_title(product.title)
+      and entries[at].after.reading == pack_sizes.read_product(product.title, product.pack_size)
   }
 }
 
@@ -76,7 +77,7 @@ pub proof fn category_stands_alone(
   require is_group_of(b, in_category_of(product, second))
   claim every x in a.entries {
     every y in b.entries {
-      if x.title == y.title and x.price == y.price {
+      if x.title == y.title and x.pack_size == y.pack_size and x.price == y.price {
         x.after.place == y.after.place
           and every top: Rank { x.after.has_badge(top) == y.after.has_badge(top) }
       }
@@ -105,7 +106,10 @@ pub proof fn category_stands_alone(
 }
 
 spec fn offer_of(product: Product) -> Offer {
-  Offer { price: product.price, outcome: reading.read_title(product.title).outcome }
+  Offer {
+    price: product.price,
+    outcome: pack_sizes.read_product(product.title, product.pack_size).outcome,
+  }
 }
 
 // Groups come in the order of their first products, and entries in the catalog's order.

@@ -2,7 +2,7 @@
 import system
 import unicode
 import ./phrases { Problem }
-import ./reading
+import ./reading { Reading }
 
 pub data BadPackSize { line: Int, problem: Problem }
 
@@ -21,4 +21,21 @@ pub fn read_cell(cell: Str, line: Int) -> Text? {
   }
 
   pack_size
+}
+
+// A product's new reading. Its spans are in the pack size if there is one, and else in the title.
+pub fn read_product(title: Str, pack_size: Text?) -> Reading {
+  from_title = reading.read_title(title)
+  cell = pack_size else return from_title
+  from_cell = reading.read_title(cell)
+
+  // Even with a pack size, a conflicting title can't win a badge, and trash bags and the like can't
+  // be ranked by weight or by volume. These are rules 2 and 8 of NOTES.md.
+  is_size = from_cell.outcome is :holds(contents) and contents.measure != :pieces
+  is_capacity = is_size and phrases.words_of(title).has_name
+  if from_title.outcome == :refused(:conflicting) or is_capacity {
+    return Reading { outcome: :refused(:conflicting), spans: from_cell.spans }
+  }
+
+  from_cell
 }

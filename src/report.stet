@@ -1,4 +1,4 @@
-// Lays out the reports that people read. Titles, ids and categories only go out through
+// Lays out the reports that people read. Titles, pack sizes, ids and categories only go out through
 // format_table, which replaces any control characters in them.
 import unicode
 import ./comparison { Entry }
@@ -9,7 +9,12 @@ import ./row_change { Change, is_in_new_row, is_in_row }
 import ./units { Measure }
 
 fn old_title(entry: Entry) -> Text { highlight.marked(entry.title, entry.before.spans) }
-fn new_title(entry: Entry) -> Text { highlight.marked(entry.title, entry.after.reading.spans) }
+
+fn new_title(entry: Entry) -> Text {
+  spans = entry.after.reading.spans
+  pack_size = entry.pack_size else return highlight.marked(entry.title, spans)
+  "{entry.title} [{highlight.marked(pack_size, spans)}]"
+}
 
 fn quantity(entry: Entry) -> Text {
   match entry.after.reading.outcome {
