@@ -69,6 +69,12 @@ test "any jumble of the grammar's words gets a label" (picks: List<u8>) {
   }
 }
 
+test "any jumble is read in a pack size just as it is in a title" (picks: List<u8>) {
+  cell = jumble(picks)
+  entry = compare([Product { ..product("Nuts 7g", 1), pack_size: cell }])[0]
+  expect entry.after == compare([product(cell, 1)])[0].after
+}
+
 test "a nutrient doesn't change the unit price of any jumble" (picks: List<u8>) {
   title = jumble(picks)
   titles = [title, "(3g net carbs) {title}", "{title} (0g added sugar)"]

@@ -783,7 +783,8 @@ type Few = Int where 1 <= it <= 3
 type Dollars = Int where 0 <= it <= 3
 type Shelf = kg | l | ct
 type Wording = plain | twin_pack | conflict
-data Item { shelf: Shelf, wording: Wording, size: Few, dollars: Dollars }
+data PackSize { shelf: Shelf, size: Few }
+data Item { shelf: Shelf, wording: Wording, size: Few, dollars: Dollars, pack_size: PackSize? }
 type Items = List<Item> where it.size <= 12
 
 fn Item.title(self) -> Text {
@@ -794,11 +795,23 @@ fn Item.title(self) -> Text {
   }
 }
 
+// Its title, price and pack size.
+fn Item.cells(self) -> Text {
+  cell = if @pack_size is some(pack) { "{pack.size} {pack.shelf.name}" } else { "" }
+  "{@title()},{@dollars},{cell}"
+}
+
+fn Item.new_shelf(self) -> Shelf { @pack_size?.shelf else @shelf }
+
+// One that doesn't can only leave its old row, and join another.
+fn Item.keeps_shelf(self) -> Bool { @new_shelf() == @shelf }
+
 fn Item.old_amount(self) -> Int {
   if @wording == :twin_pack { 2 } else { @size }
 }
 
 fn Item.amount(self) -> Int {
+  if @pack_size is some(pack) { return pack.size }
   if @wording == :twin_pack { 2 * @size } else { @size }
 }
 
@@ -816,7 +829,8 @@ fn was_in_row(items: [Item], at: Int, top: Int) -> Bool {
 
 fn is_in_row(items: [Item], at: Int, top: Int) -> Bool {
   item = items[at]
-  rivals = items.filter(other => other.shelf == item.shelf and other.wording != :conflict)
+  rivals =
+    items.filter(other => other.new_shelf() == item.new_shelf() and other.wording != :conflict)
   item.wording != :conflict
     and rivals.count(other => other.dollars * item.amount() < item.dollars * other.amount()) < top
 }
@@ -833,11 +847,12 @@ fn listed_with(text: Str, output: Str) -> List<Int> {
 }
 
 test "the printed badges, gains and losses match a model" (items: Items, top: Few) with scenarios {
-  var input = "{header}"
-  for at, item in items { input.add("@{at},{item.title()},{item.dollars}\n") }
+  var input = "{pack_size_header}"
+  for at, item in items { input.add("@{at},{item.cells()}\n") }
   indexes = List.filled_by(items.size, at => Int(at))
   old_row = indexes.filter(at => was_in_row(items, at, top))
   new_row = indexes.filter(at => is_in_row(items, at, top))
+  kept = new_row.filter(at => old_row.has(at) and items[at].keeps_shelf())
 
   scenarios.run(main, autostart: false, () => {
     ranked = run_command("rank --top {top} -", input: input)
@@ -849,8 +864,8 @@ test "the printed badges, gains and losses match a model" (items: Items, top: Fe
       "@",
       run_command("rows --top {top} -", input: input).stdout.replace(",", " "),
     ) == new_row
-    expect listed_with("gains", changed.stdout) == new_row.filter(at => not old_row.has(at))
-    expect listed_with("loses", changed.stdout) == old_row.filter(at => not new_row.has(at))
+    expect listed_with("gains", changed.stdout) == new_row.filter(at => not kept.has(at))
+    expect listed_with("loses", changed.stdout) == old_row.filter(at => not kept.has(at))
   })
 }
 
@@ -867,9 +882,9 @@ data Filed { item: Item, filing: Filing }
 type Stock = List<Filed> where it.size <= 16
 
 fn catalog_of(stock: [Filed], indexes: [Int]) -> Text {
-  var input = "{category_header}"
+  var input = "id,title,price,pack_size,category\n"
   for at in indexes {
-    input.add("@{at},{stock[at].item.title()},{stock[at].item.dollars},{stock[at].filing.cell}\n")
+    input.add("@{at},{stock[at].item.cells()},{stock[at].filing.cell}\n")
   }
 
   input
@@ -882,8 +897,8 @@ fn Item.undercuts(self, other: Item) -> Bool {
 // The rank of an item among those of its category, if it has a badge.
 fn winning_rank(item: Item, category: [Item], top: Int) -> Int? {
   readable = category.filter(other => other.wording != :conflict)
-  commonest = Shelf.all.sorted_by(shelf => -readable.count(other => other.shelf == shelf))[0]
-  rivals = readable.filter(other => other.shelf == commonest)
+  commonest = Shelf.all.sorted_by(shelf => -readable.count(other => other.new_shelf() == shelf))[0]
+  rivals = readable.filter(other => other.new_shelf() == commonest)
   rank = 1 + rivals.count(other => other.undercuts(item))
   wins = rivals.has(item) and rank <= top and rivals.any(other => item.undercuts(other))
   if wins { rank } else { none }
@@ -924,6 +939,7 @@ test "by category, the rows, badges, gains and losses match a model" (
 
   new_row = expected.map(winner => winner.2).sorted()
   old_row.sort()
+  kept = new_row.filter(at => old_row.has(at) and stock[at].item.keeps_shelf())
   input = catalog_of(stock, indexes)
   options = "--by-category --top {top} {if is_shallow { "--depth 1 -" } else { "-" }}"
 
@@ -935,8 +951,8 @@ test "by category, the rows, badges, gains and losses match a model" (
     expect printed_winners(rows.stdout) == expected
     expect listed_with("Mix", ranked.stdout) == indexes
     expect listed_with("best value", ranked.stdout) == new_row
-    expect listed_with("gains", changed.stdout) == new_row.filter(at => not old_row.has(at))
-    expect listed_with("loses", changed.stdout) == old_row.filter(at => not new_row.has(at))
+    expect listed_with("gains", changed.stdout) == new_row.filter(at => not kept.has(at))
+    expect listed_with("loses", changed.stdout) == old_row.filter(at => not kept.has(at))
   })
 }
 
@@ -961,4 +977,38 @@ test "a category's ranks and badges don't depend on the others, or on the catalo
 fn words_about(at: Int, output: Str) -> Text {
   line = output.lines().first_where(line => line.contains("@{at} ")) else panic("it's listed")
   line.lower_ascii().words().list().join(" ")
+}
+
+// The same stock, in a catalog with no column of pack sizes.
+fn plain_catalog_of(stock: [Filed]) -> Text {
+  var input = "{category_header}"
+  for at, filed in stock {
+    input.add("@{at},{filed.item.title()},{filed.item.dollars},{filed.filing.cell}\n")
+  }
+
+  input
+}
+
+test "a column of blank pack sizes changes no answer" (stock: Stock) with scenarios {
+  plain = plain_catalog_of(stock)
+  var blank = "{full_header}"
+  for at, line in plain.lines()[1..] { blank.add("{line},{" ".repeat(at % 3)}\n") }
+
+  scenarios.run(main, autostart: false, () => {
+    for command in ["labels -", "rank -", "changes --by-category -", "rows --by-category -"] {
+      expected = run_command(command, input: plain)
+      expect expected.exit_code == 0 and run_command(command, input: blank) == expected
+    }
+  })
+}
+
+test "pack sizes change no old unit price or old rank" (stock: Stock) {
+  grouping = each(Grouping.whole_catalog, Grouping.by_category(none))
+  filled = catalog_of(stock, List.filled_by(stock.size, at => Int(at)))
+  old_labels = [filled, plain_catalog_of(stock)].map(input => {
+    found = groups.compare(catalog.parse(input, grouping), grouping)
+    found.flat_map(group => group.entries).map(entry => entry.before)
+  })
+
+  expect old_labels[0] == old_labels[1]
 }
