@@ -99,6 +99,15 @@ pub fn compare(products: [Product]) -> List<Entry> {
     }
   }
 
+  // A conflicting title is never ranked, whatever its pack size is.
+  claim if succeeds {
+    every entry in result {
+      if reading.read_title(entry.title).outcome == :refused(:conflicting) {
+        entry.after.place is none
+      }
+    }
+  }
+
   // Trash bags, diapers and the like are never ranked by weight or by volume.
   claim if succeeds {
     every entry in result {
@@ -155,6 +164,12 @@ pub fn compare(products: [Product]) -> List<Entry> {
 
     invariant every done in 0..at {
       if readings[done].outcome is :holds(contents) { not conflicts.is_impossible(contents) }
+    }
+
+    invariant every done in 0..at {
+      if reading.read_title(products[done].title).outcome == :refused(:conflicting) {
+        readings[done].outcome == :refused(:conflicting)
+      }
     }
 
     found = pack_sizes.read_product(product.title, product.pack_size)
