@@ -1,8 +1,7 @@
 # Notes
 
 ## Open questions
-- **Should a pack size correct a conflicting title?** "Rice 5kg (500g)" with a `pack_size` of "5kg" is still not ranked, as conflicting. The ticket would rank it, but doesn't name rule 2, which SPEC.md has too. Ranking it with no badge would break rule 3.
-- **Should a pack size give a weight or a volume to what's sold by the piece?** "Trash Bags, 40 Pack" with a `pack_size` of "13 gallon" isn't ranked either, as conflicting. The ticket would rank it by volume, but doesn't name rule 8. A count, such as "40 ct", works.
+None.
 
 ## Rules that must always hold
 1. A product is only ranked against others with the same kind of measure: weight, volume or pieces.
@@ -56,6 +55,7 @@
 ### Decided by the owner
 Each of these readings stands, even where it's wrong about a product.
 - The best value row has the first three ranks of each measure, or `--top N`. Products that tie at its edge all get in, so it can be longer.
+- A pack size doesn't correct a conflicting title, or give a weight or a volume to what's sold by the piece.
 - "Pack of 24-1 oz bags" and "Box of 24-1 oz bags" are unclear packs, though with "cans" they're 24 oz. A pack size can correct them.
 - "Pack of 2 Dozen" conflicts, as a 2 beside a 12, while "Pack of Two Dozen" is 24. That "Two" counts dozens, so it isn't one of rule 12's pairs.
 - The old row is the old Python module's, ranked by floats and cut at exactly N. So a product can gain a place just because it now ties.
