@@ -778,6 +778,33 @@ test "a pack size with no quantity refuses the catalog" with scenarios {
   })
 }
 
+test "a range with a unit at both ends isn't ranked" with scenarios {
+  expect_output(
+    "rank --top 1 -",
+    [
+      "dash,Chicken 1kg-2kg (Pack of 2),10.00",
+      `to,"Chicken 1kg to 2kg, 2 pack",10.00`,
+      `or,"Steaks 4 oz or 8 oz, 2 Count",1.00`,
+      "plain,Chicken 1kg,6.00",
+      "twin,Chicken 2 x 1kg - 2kg,13.00",
+      "twice,Chicken 14 oz - 400g,2.80",
+    ],
+    """
+      By weight
+      RANK  BADGE       UNIT PRICE   PRICE  ID     TITLE
+         1  best value    $6.00/kg   $6.00  plain  Chicken «1kg»
+         2                $6.50/kg  $13.00  twin   Chicken «2 x 1kg» - «2kg»
+         3                $7.00/kg   $2.80  twice  Chicken «14 oz» - «400g»
+
+      Not ranked
+      WHY           PRICE  ID    TITLE
+      conflicting  $10.00  dash  Chicken «1kg»-«2kg» («Pack of 2»)
+      conflicting  $10.00  to    Chicken «1kg» to «2kg», «2 pack»
+      conflicting   $1.00  or    Steaks «4 oz» or «8 oz», «2 Count»
+      """,
+  )
+}
+
 // A model of both readings. With so few numbers, ties are common, and floats don't break them.
 type Few = Int where 1 <= it <= 3
 type Dollars = Int where 0 <= it <= 3

@@ -1296,3 +1296,7 @@ test "any other amount after a slash is the pack's" {
   expect holds("Oil $2/100cl", ml(1000))
   expect holds("Wipes $2/100 ct", pieces(100))
 }
+
+test "a nutrient's range may have a unit at both ends" {
+  expect answer("Bar 60g (10g-20g protein)") == "60 g"
+}
