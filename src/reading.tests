@@ -23,6 +23,11 @@ fn answer(title: Str) -> Text {
 
 fn marked(title: Str) -> Text { highlight.marked(title, read_title(title).spans) }
 
+// A failure names the title.
+fn expect_answer(title: Str, expected: Str) {
+  expect "{title}: {answer(title)}" == "{title}: {expected}"
+}
+
 test "plain sizes" {
   expect holds(
     each("Rice 1500g", "1.5 KG Rice", "Rice 1,5kg", "Rice 1,500 g", "Rice 1,500 kg"),
@@ -891,6 +896,10 @@ const nutrient_phrases: [Str] = [
   "120g protein",
   "1 oz fibre",
   "20-25g protein",
+  "10g-20g protein",
+  "1g to 2g sugar per bar",
+  "20g or 1 oz fiber",
+  "between 1g and 2g fat",
   "up to 20g protein",
   "with 1g sugar",
   "<1g fat",
@@ -1299,4 +1308,45 @@ test "any other amount after a slash is the pack's" {
 
 test "a nutrient's range may have a unit at both ends" {
   expect answer("Bar 60g (10g-20g protein)") == "60 g"
+}
+
+const range_wordings: [Str] = [
+  "LOW-HIGH",
+  "LOW - HIGH",
+  "LOW–HIGH",
+  "LOW~HIGH",
+  "LOW/HIGH",
+  "LOW to HIGH",
+  "LOW or HIGH",
+  "between LOW and HIGH",
+]
+
+// The count is the ratio of the ends, since only then could they be an item's size and the pack's.
+test "two rising sizes conflict, whatever the count or the bonus" (count: Boxes) {
+  for (low, high) in [
+    ("100g", "{100 * count}g"),
+    ("100 ml", "0.{count} L"),
+    ("4 oz.", "{4 * count} oz."),
+    ("8 fl oz", "{8 * count} fl oz"),
+    ("1 lb", "{454 * count}g"),
+    ("1 lb 1 oz", "{count} lb {count} oz"),
+    ("1 lb (454g)", "{count} lb ({454 * count}g)"),
+    ("1lb/454g", "{count}lb/{454 * count}g"),
+  ] {
+    for wording in range_wordings {
+      range = wording.replace("LOW", low).replace("HIGH", high)
+      for title in [
+        "Mix {range}",
+        "Mix {range} (Pack of {count})",
+        "Mix {range}, {count} ct (Case of 10)",
+        "Mix {count} pack {range}",
+        "{count} x Mix {range}",
+        "Mix, drained {range}",
+      ] {
+        for bonus in ["", " + 1 free", " + 10g free"] {
+          expect_answer("{title}{bonus}", "conflicting")
+        }
+      }
+    }
+  }
 }
