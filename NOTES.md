@@ -21,12 +21,14 @@ None.
 15. `rows` lists exactly the products to which `rank`, with the same options, gives a badge.
 16. A catalog with only blank cells in `pack_size` gives exactly the answers that it does without the column, which come from its titles alone.
 17. Filling in a pack size never changes any product's old unit price or old rank.
+18. A title whose quantity is a range never gets a badge, whatever its count, bonus or pack size.
 
 ## Other rules
 - A size may be given in both metric and US units, if they're within 2% of each other. The metric one is used, so "1 lb (454 g)" ties with "454 g" and not with "1 lb". Two sizes in one system have to be equal.
 - The limit of 50 is on the quantity that would be ranked, with its bonus. So "111 lb (50kg)" and "60kg (50kg drained)" are ranked.
 - A range, a weight beside a volume, and a bundle such as "Oil 250ml + Vinegar 250ml" all conflict. A size straight after "up to" is a range, even a multipack's, unless the product is sold by the piece. A plain "oz" is always a weight.
 - A range of counts conflicts too, as in "Pack of 2 or 3" and "2-3 x 500g", and so does a free volume beside a weight, as in "500g (100ml free)". Any dash or a tilde links a range, and so does the "and" after "between". Falling numbers aren't a range, so "500 to 400g" is 400 g. A bonus such as "+ 10-20% free" isn't added.
+- Two rising sizes that are linked as a range's numbers are, by a dash, a slash, "to", "or" or "between … and", conflict whatever the count. That covers "1 kg-2 kg" and "1kg (2.2 lb) - 2kg". They aren't a range if they're one size said twice, as in "14 oz - 400g" and "330ml - 6 x 330ml", or if the first is a multipack's, as in "2 x 1kg - 2kg". Nor are they if either says "total" or "each", as "60g per bar" and "330ml cans" also do.
 - A weight beside a number of pieces, as in "80 tea bags 250g", is that of them all, unless it says "each". A volume beside "6 pack" is that of each. A weight beside "6 pack", or a volume beside pieces, is unclear, and isn't ranked.
 - "Pack of 4" or "x 4" after everything else, or "4 x" at the very start, multiplies the rest, even a multipack, unless it repeats that multipack's count.
 - The containers that make the dash of "24-12 fl oz cans" an "x" are bags, bottles, boxes, cans, cartons, jars, packs, pots, pouches, tins and tubs. After "Pack of" or "Box of", the number is that phrase's count, and the dash only ends it, so "Pack of 24-12 fl oz cans x 2" conflicts.
@@ -40,7 +42,7 @@ None.
 - The number after "Size" is ignored, unless it has a unit, follows a word such as "Family", or starts a multipack or a plain count after a word such as "Case" or "Large". Dozens may be counted in words, up to twelve.
 - A number is ignored if it has no unit or known noun, follows a word such as "No.", "N°" or "Model", or is joined to the letters before it, as in B12 or Rice-500g. So are milligrams, nutrients and servings. After "Model", "Model No." or "SKU", a dash, a quote or a word of up to three letters may come before the number. Four digits before "bottles" or "x" are a name, as in Kronenbourg 1664. A currency sign between two numbers is the first one's, unless it's joined to the second.
 - A nutrient is an amount before "protein", "fiber", "fibre" or "carbs", or one under 100 g, written in grams, before "sugar", "sugars" or "fat". "Added", "net" or "total" may come before the name. A multipack's size, as in "100 x 4g Sugar", isn't a nutrient, and nor is "50g Sugar-Free".
-- A nutrient's range or limit, as in "20-25g protein" or "up to 20g protein", is ignored with it, and doesn't conflict. So is its "per 60g" or "/100g". Pounds and ounces are one amount, so all of "2 lb 4 oz Protein" is ignored.
+- A nutrient's range or limit, as in "20-25g protein", "10g-20g protein" or "up to 20g protein", is ignored with it, and doesn't conflict. So is its "per 60g" or "/100g". A size before a slash or a spaced dash is the pack's, as in "Jerky 25g - 36g protein per 100g", unless it opens a bracket. Pounds and ounces are one amount, so all of "2 lb 4 oz Protein" is ignored.
 - What a product makes is ignored with its conversion, as in "makes 8 quarts (7.57L)", and with a count that's part of it, as in "makes 5L x 6" and "makes 30 bottles 750ml". Any other count is the pack's, as in "makes 12 bars" and "makes 2 quarts (Pack of 6)". So is a size that isn't straight after the word, as in "makes about 5L" and "Makes: 5L".
 - The price before "/100g" needs a sign, on either side, as in "$1.20", "1,20 €", "60¢" or "60p". With none, "1.20/100g" is a range.
 - The grammar's words are English. Halves, thirds, quarters and eighths may be written as fractions. A point before digits is decimal, unless it may end a word, as in "Rice.5kg". A comma between digits is too, except in thousands of grams, milliliters or pieces, as in "1,500 g".

@@ -154,6 +154,11 @@ pub fn start_of_range(edit cursor: Cursor) -> Bool {
   is_choice or low.is_below(high)
 }
 
+// A slash or a spaced dash, which may link a range or only separate two things.
+pub fn sees_separator(cursor: Cursor) -> Bool {
+  cursor.sees(["/"]) or (cursor.sees(["-"]) and not cursor.is_unspaced())
+}
+
 pub fn up_to(edit cursor: Cursor) -> Bool { cursor.accept(["up"]) and cursor.accept(["to"]) }
 
 // Whether the rest of the title has a range of sizes, even inside another phrase.

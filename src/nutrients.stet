@@ -3,6 +3,7 @@
 import ./fraction { whole }
 import ./grammar
 import ./highlight { Span }
+import ./size_ranges
 import ./token_cursor { Cursor }
 import ./yields
 
@@ -78,9 +79,21 @@ fn sees_own_word(edit cursor: Cursor) -> Bool {
 fn named_amount(edit cursor: Cursor) -> Bool {
   _ = cursor.accept(grammar.joiners)
   _ = cursor.accept(["<"]) or cursor.matches(grammar.up_to)
-  _ = cursor.matches(grammar.lower_end)
+  _ = cursor.matches(grammar.lower_end) or cursor.matches(lower_size)
   amount = grammar.amount(edit cursor) else return false
   sees_per_serving(cursor) or name(edit cursor, amount)
+}
+
+// The "10g-" of "10g-20g protein". Outside brackets, a spaced dash or a slash may only end the
+// pack's size, as in "Jerky 25g - 36g protein per 100g".
+fn lower_size(edit cursor: Cursor) -> Bool {
+  is_bracketed = cursor.sees(["(", "["], -1)
+  is_between = cursor.accept(["between"])
+  low = grammar.pack_size(edit cursor) else return false
+  if grammar.sees_separator(cursor) and not is_bracketed { return false }
+  is_range =
+    cursor.would_match((edit next) => size_ranges.rest_of_range(edit next, low, is_between))
+  is_range and cursor.accept(["-", "/", "to", "or", "and", "&"])
 }
 
 fn sees_per_serving(cursor: Cursor) -> Bool {

@@ -6,7 +6,9 @@ import ./grammar { Count, PackSize }
 import ./highlight { Span }
 import ./nutrients
 import ./plain_counts
+import ./size_ranges
 import ./token_cursor { Cursor }
+import ./tokens
 import ./units { Quantity }
 import ./yields
 import ./conflicts
@@ -68,7 +70,8 @@ pub fn find(title: Str) -> Phrases {
 
   Words { cursor: at_start, gaps, has_name } = take words_of(title)
   var cursor = at_start, is_joined = false
-  has_size_range = cursor.would_match(grammar.size_range_ahead)
+  has_size_range =
+    cursor.would_match(grammar.size_range_ahead) or has_rising_sizes(title, edit cursor)
   var found = Phrases { is_sold_by_piece: has_name, gaps, has_size_range }
   while not cursor.is_done() {
     start = cursor.at
@@ -85,6 +88,13 @@ pub fn find(title: Str) -> Phrases {
   }
 
   found
+}
+
+// The "kg-2" of "1 kg-2 kg" is a code, which gives no quantity, but mustn't hide a range.
+fn has_rising_sizes(title: Str, edit cursor: Cursor) -> Bool {
+  if not cursor.has_any(tokens.is_joined_unit) { return cursor.would_match(size_ranges.is_ahead) }
+  var unjoined = words_of(tokens.with_units_unjoined(title))
+  size_ranges.is_ahead(edit unjoined.cursor)
 }
 
 // `is_joined` says that a word such as "and" has come since the last phrase.

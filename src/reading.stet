@@ -26,6 +26,7 @@ pub fn read_title(title: Str) -> Reading {
   claim if conflicts.has_weight_and_volume(phrases.find(title)) { result.outcome is :refused(_) }
 
   // A range of sizes conflicts, whatever is around it.
+  claim if phrases.find(title).has_size_range { result.outcome == :refused(:conflicting) }
   claim every at: Int {
     if conflicts.ends_size_range(phrases.words_of(title).cursor, at) {
       result.outcome == :refused(:conflicting)

@@ -1350,3 +1350,35 @@ test "two rising sizes conflict, whatever the count or the bonus" (count: Boxes)
     }
   }
 }
+
+test "two linked sizes that aren't a range are an item's and the pack's, or one said twice" {
+  title = each(
+    "2 x 1kg - 2kg",
+    "1kg x 2 - 2kg",
+    "2 x 2.2 lb/1kg - 2kg",
+    "1kg - 2 x 1kg",
+    "1kg each - 2kg (Pack of 2)",
+    "1kg (2.2 lb each) - 2kg (Pack of 2)",
+    "1kg-2kg total (Pack of 2)",
+    "2kg - 1kg (Pack of 2)",
+    "4.4 lb - 2kg",
+    "4.4lb/2kg",
+    "$1.20/100g - 2kg",
+    "$1.20 per 100g - 2kg",
+    "Model 200G - 2kg",
+  )
+
+  expect_answer("Chicken {title}", "2 kg")
+}
+
+expect problem("Chicken 1kg or 2 x 1kg") == :conflicting
+
+test "a range that isn't the pack's is ignored, with a unit at both ends too" {
+  unit = each("g", " g")
+  range = each(range_wordings).replace("LOW", "10{unit}").replace("HIGH", "20{unit}")
+  expect_answer("Bar 60g ({range} protein)", "60 g")
+  expect_answer("Freezer Bags {range}, 2 ct", "2 pieces")
+  expect_answer("Mix 5g, makes {range}", "5 g")
+}
+
+expect holds("Jerky 25g{each(" - ", "/", ", ")}36g protein per 100g", grams(25))

@@ -34,6 +34,25 @@ fn split_part(title: Str, start: Size, end: Size) -> List<Token> {
   })
 }
 
+// Puts a tilde, which is a dash that joins nothing, for the hyphen of each code like the "kg-2" of
+// "1 kg-2 kg".
+pub fn with_units_unjoined(title: Str) -> Text {
+  var text = "", done = 0
+  for token in split(title) {
+    if not is_joined_unit(token.text) { continue }
+    hyphen = split_at_hyphen(title, token.span)[1].span
+    text.add("{title[done..hyphen.start]}~")
+    done = hyphen.end
+  }
+
+  text + title[done..]
+}
+
+pub fn is_joined_unit(word: Str) -> Bool {
+  unicode.char_indices(word).first_where(((_, char)) => is_hyphen(char)) is some((at, _))
+    and Unit.spelled(word[..at]) is not none
+}
+
 type Lexer { title: Str, chars: List<(Size, Char)>, at: Int = 0, tokens: List<Token> = [] }
 
 // Beyond either end, a title reads as spaces.

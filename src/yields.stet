@@ -43,7 +43,7 @@ fn size_of_each(edit cursor: Cursor) -> PackSize? {
 // The rest of a range whose ends both have units, as in "500ml to 1L".
 fn other_end(edit cursor: Cursor, first: PackSize, is_between: Bool) -> Bool {
   is_choice = cursor.accept(["or"]) or (is_between and cursor.accept(["and", "&"]))
-  may_only_separate = cursor.sees(["/"]) or (cursor.sees(["-"]) and not cursor.is_unspaced())
+  may_only_separate = grammar.sees_separator(cursor)
   if not is_choice and not cursor.accept(["-", "to", "/"]) { return false }
   last = size(edit cursor) else return false
   if last.item.measure != first.item.measure { return false }
