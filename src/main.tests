@@ -805,6 +805,32 @@ test "a range with a unit at both ends isn't ranked" with scenarios {
   )
 }
 
+test "an unclear bonus doesn't let a pack size correct a conflict" with scenarios {
+  expect_output(
+    "rank --top 1 -",
+    [
+      "filled,Rice 5kg (500g) + 1 free,5.00,5kg",
+      "blank,Rice 5kg (500g) + 1 free,5.00,",
+      "fixed,Rice 500g + 1 free,4.00,1kg",
+      "unclear,Rice 500g + 1 free,4.00,",
+      "plain,Rice 1kg,3.00,",
+    ],
+    """
+      By weight
+      RANK  BADGE       UNIT PRICE  PRICE  ID     TITLE
+         1  best value    $3.00/kg  $3.00  plain  Rice «1kg»
+         2                $4.00/kg  $4.00  fixed  Rice 500g + 1 free [«1kg»]
+
+      Not ranked
+      WHY           PRICE  ID       TITLE
+      conflicting   $5.00  filled   Rice 5kg (500g) + 1 free [«5kg»]
+      conflicting   $5.00  blank    Rice «5kg» («500g») «+ 1 free»
+      unclear pack  $4.00  unclear  Rice «500g + 1 free»
+      """,
+    pack_size_header,
+  )
+}
+
 // A model of both readings. With so few numbers, ties are common, and floats don't break them.
 type Few = Int where 1 <= it <= 3
 type Dollars = Int where 0 <= it <= 3

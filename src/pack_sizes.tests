@@ -34,7 +34,7 @@ test "a pack size corrects a title that's misread, unclear or has no quantity" {
   expect read_product(title, "24 x 1 oz") == reading.read_title("24 x 1 oz")
 }
 
-expect quantity("Rice 5kg (500g) + 1 free", "5kg") == "5 kg"
+expect quantity("Rice 5kg (500g) + 1 free", "5kg") == "conflicting"
 expect quantity("Chips, {each("Pack", "Box")} of 24-1 oz bags", none) == "unclear pack"
 
 test "a conflicting title stays conflicting" {
