@@ -1382,3 +1382,43 @@ test "a range that isn't the pack's is ignored, with a unit at both ends too" {
 }
 
 expect holds("Jerky 25g{each(" - ", "/", ", ")}36g protein per 100g", grams(25))
+
+// What else a title may say, beside its size.
+const other_phrases: [Str] = [
+  "330ml", "11.2 fl oz", "500ml", "500g", "1.98L", "7.92L", "6 ct", "8 pack", "24 cans",
+  "100g free", "9L free",
+]
+
+type FewPicks = List<u8> where it.size <= 3
+
+fn phrases_of(picks: [u8]) -> Text {
+  picks.map(pick => other_phrases[Int(pick) % other_phrases.size]).join(", ")
+}
+
+test "a title that conflicts without its unclear bonus conflicts with it" (picks: FewPicks) {
+  for (pack, bonus) in [
+    ("330ml", "+ 99 free"),
+    ("2 x 330ml", "+ 40 bags free"),
+    ("330ml + 5% free", "+ 5% free"),
+    ("6 pack 330ml", "+ 70ml free"),
+    ("330ml (Pack of 6)", "+ 70ml free"),
+    ("500g (Pack of 6)", "+ 70g free"),
+  ] {
+    expect_answer("Cola {pack} {bonus}", "unclear pack")
+    for name in ["Cola", "2 x Cola"] {
+      title = "{name} {phrases_of(picks)}, {pack}"
+      if problem(title) == :conflicting { expect_answer("{title} {bonus}", "conflicting") }
+    }
+  }
+}
+
+test "an X24 conflicts exactly when it would both as a model and as a count" (
+  before: FewPicks,
+  after: FewPicks,
+) {
+  for bonus in ["", " + 1 free"] {
+    title = "COLA {phrases_of(before)}, 330ML X24{bonus}, {phrases_of(after)}"
+    always = ["", "x 24"].all(meaning => problem(title.replace("X24", meaning)) == :conflicting)
+    expect_answer(title, if always { "conflicting" } else { "unclear pack" })
+  }
+}
