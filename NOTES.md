@@ -37,6 +37,7 @@ None.
 - Where a product is sold by the piece, the "20 x" of "Bin Liners 20 x 50L" counts as "20 pack" does. "Size: 4" and "Size 4-5" before its name are size numbers. "40 Large Trash Bags" and "40 13-Gallon Trash Bags" have no count, since the number isn't straight before the name.
 - A drained weight in a multipack is each can's if it fits in one can, and otherwise the whole pack's. One that's above the net weight conflicts, but it isn't compared with a volume. It has to be next to its label, so "400g (drained weight approx. 240g)" conflicts. A free size or percentage isn't added to it.
 - "500g + 1 free", two percentage bonuses and "330ML X24" are unclear. So is a bonus that may be of boxes or of items, as in "80 ct (Pack of 4) + 20 free" and "2 x 250g + 40 bags free", and a percentage that makes the number of boxes equal that of the items.
+- A title that conflicts without its unclear bonus conflicts with it, as "Rice 5kg (500g) + 1 free" does. Of two percentages, the second is the unclear one. A title with an "X24" conflicts if it does both without that and with "x 24". Several of those are all taken the same way.
 - A free size after "Pack of 6" may come once or six times, so the title isn't ranked. One after a leading "6 x Cola" comes six times.
 - A length, a strength or a number of uses isn't a count, even after "x" or "Pack of", as in "x 27 inches", "x 3 ply" and "x 40 washes".
 - The number after "Size" is ignored, unless it has a unit, follows a word such as "Family", or starts a multipack or a plain count after a word such as "Case" or "Large". Dozens may be counted in words, up to twelve.
@@ -49,7 +50,7 @@ None.
 - Equal unit prices share a rank, and the next is skipped: 1, 2, 2, 4. They're listed in the catalog's order.
 - A price is a plain number of dollars, in whole cents, and may be zero. One bad price, or a blank or repeated id, refuses the whole catalog, since a ranking with a product left out would mislead.
 - A pack size is read alone, as if it were the whole title. One that conflicts, is unclear or is over 50 kg or 50 L refuses the catalog, whatever its title says. So "40 x 13 gallon" does, even for trash bags.
-- A pack size corrects any title that has no quantity or is an unclear pack, even one that also has two sizes, such as "Rice 5kg (500g) + 1 free". Where rule 2 or 8 keeps a product unranked, it has no new unit price, and its cell is still shown and marked.
+- A pack size corrects any title that has no quantity or is an unclear pack. Where rule 2 or 8 keeps a product unranked, it has no new unit price, and its cell is still shown and marked.
 - The spaces around a pack size or a category's level include tabs, line breaks and no-break spaces. Those inside a level matter, as does the case of a letter such as É. A cell with only spaces is blank, and ">" alone has two empty levels. A bad cell's line is the one on which its product starts.
 - `rank` and `changes` replace the control characters in a category, even in a heading, as they do in a title. `rows` replaces nothing, and doesn't guard a cell that a spreadsheet would take for a formula. A lone carriage return is a line break there.
 - By category, `changes` lists a category's sections together, in the order weight, volume, pieces. An old row needs no dearer product, so a lone product loses its place though it's still first.

@@ -8,9 +8,14 @@ pub data Span { start: Size, end: Size } where start <= end
 pub fn marked(title: Str, spans: [Span]) -> Text {
   require spans.all(span => span.end <= title.size)
 
+  rewritten(title, joined(title, spans), words => "«{words}»")
+}
+
+// Rewrites the text of each span. They may come in any order, but can't overlap.
+pub fn rewritten(title: Str, spans: [Span], rewrite: fn(Str) -> Text) -> Text {
   var text = "", done = 0
-  for span in joined(title, spans) {
-    text.add("{title[done..span.start]}«{title[span.start..span.end]}»")
+  for span in spans.sorted_by(span => span.start) {
+    text.add("{title[done..span.start]}{rewrite(title[span.start..span.end])}")
     done = span.end
   }
 

@@ -29,11 +29,20 @@ pub data Phrases {
   included: List<Quantity> = [],  // bonuses that are part of the stated quantity
   problem: Problem? = none,       // one that shows in the wording, before any numbers are compared
   spans: List<Span> = [],
+  unclear_counts: List<Span> = [],  // each "X24"
+  unclear_bonuses: List<Span> = [],
+  free_sizes: List<Span> = [],  // each other "+ 100g free", which a count may still make unclear
   has_percent_bonus: Bool = false,
   has_size_range: Bool,
 }
 
 pub spec fn Phrases.has_no_size(self) -> Bool { @sizes.is_empty() and @drained.is_empty() }
+
+// The same phrases, with no doubt about their wording, so that their numbers get compared.
+pub fn Phrases.as_if_clear(take self) -> Phrases {
+  if @problem == :unclear { @problem = none }
+  self
+}
 
 pub fn is_sold_by_piece(title: Str) -> Bool { Cursor(title).has_piece_name() }
 
@@ -108,12 +117,14 @@ fn Phrases.read_phrase(edit self, edit cursor: Cursor, is_joined: Bool) -> Bool 
   claim @sizes.size >= old @sizes.size and @drained.size >= old @drained.size
   claim @counts.size >= old @counts.size and @included.size >= old @included.size
 
+  start = cursor.at
   if cursor.matches(grammar.range) {
     @problem = :conflicting
   } else if cursor.matches(grammar.count_or_model) {
+    @unclear_counts.push(cursor.span_from(start))
     @problem = @problem else :unclear
   } else if cursor.attempt((edit next) => @applicable_bonus(edit next)) is some(added) {
-    @add_bonus(added)
+    @add_bonus(added, cursor.span_from(start))
   } else if cursor.attempt(bonus.included) is some(quantity) {
     @included.push(quantity)
   } else if not @is_sold_by_piece and cursor.attempt(grammar.drained_weight) is some(size) {
@@ -158,21 +169,29 @@ fn Phrases.applicable_bonus(self, edit cursor: Cursor) -> Bonus? {
   if @sizes.is_empty() and (found is :size(_) or @counts.is_empty()) { none } else { found }
 }
 
-fn Phrases.add_bonus(edit self, added: Bonus) {
+fn Phrases.add_bonus(edit self, added: Bonus, span: Span) {
   match added {
-    :size(extra) => @add_free_size(extra.quantity())
+    :size(extra) => @add_free_size(extra.quantity(), span)
     // A second percentage may repeat the first, add to it or compound it.
-    :share(_) if @has_percent_bonus => @problem = @problem else :unclear
+    :share(_) if @has_percent_bonus => @refuse_bonus(span)
     :share(share) => {
       @has_percent_bonus = true
-      @scale(whole(1).plus(share))
+      @scale(whole(1).plus(share), span)
     }
-    :items(number) => @add_items(number)
+    :items(number) => @add_items(number, span)
   }
 }
 
+fn Phrases.refuse_bonus(edit self, span: Span) {
+  @unclear_bonuses.push(span)
+  @problem = @problem else :unclear
+}
+
 // The last size grows, and so does the one before if it's the same in the other system of units.
-fn Phrases.add_free_size(edit self, extra: Quantity) {
+fn Phrases.add_free_size(edit self, extra: Quantity, span: Span) {
+  // After "330ml (Pack of 6)", it may come once or six times.
+  is_unclear = @counts.last()?.kind == :suffix and @sizes.last()?.copies is none
+  if is_unclear { @unclear_bonuses.push(span) } else { @free_sizes.push(span) }
   @demote_suffix()
   last = @sizes[@sizes.size - 1].stated()
   if extra.measure != last.quantity.measure { @problem = :conflicting }
@@ -187,7 +206,7 @@ fn Phrases.add_free_size(edit self, extra: Quantity) {
 
 // The last size or count grows, with any that restate it. That's both in "500g (17.6 oz) + 20%
 // free", but only the second in "600g (500g + 20% free)".
-fn Phrases.scale(edit self, factor: Fraction) {
+fn Phrases.scale(edit self, factor: Fraction, span: Span) {
   if @sizes.last().map(size => size.stated()) is some(base) {
     for edit size in @sizes {
       if agreement.agree(size.stated(), base) { size.item = size.item.times(factor) }
@@ -200,7 +219,7 @@ fn Phrases.scale(edit self, factor: Fraction) {
     if @counts.any(
       count => count.is_of_boxes() != last.is_of_boxes() and count.number.equals(grown)
     ) {
-      @problem = @problem else :unclear
+      @refuse_bonus(span)
     }
 
     for edit count in @counts {
@@ -209,7 +228,7 @@ fn Phrases.scale(edit self, factor: Fraction) {
   }
 }
 
-fn Phrases.add_items(edit self, number: Fraction) {
+fn Phrases.add_items(edit self, number: Fraction, span: Span) {
   if @counts.last() is some(count) and @can_add_to(count, number) {
     @counts[@counts.size - 1].number = count.number.plus(number)
   } else if @counts.is_empty()
@@ -218,7 +237,7 @@ fn Phrases.add_items(edit self, number: Fraction) {
     @sizes[@sizes.size - 1].copies = copies.plus(number)
   } else {
     // "500g + 1 free" may be another pack, or a spoon. "2 x 250g + 40 bags free" isn't 42 packs.
-    @problem = @problem else :unclear
+    @refuse_bonus(span)
   }
 }
 

@@ -38,7 +38,7 @@ pub fn read_title(title: Str) -> Reading {
 
   // A title that comes to more is unclear, and the limit changes no other answer.
   claim if not phrases.find(title).has_size_range {
-    unlimited = read_phrases(phrases.find(title)).outcome
+    unlimited = read_unlimited(title, phrases.find(title)).outcome
     is_over = unlimited is :holds(contents) and conflicts.is_impossible(contents)
     result.outcome == if is_over { :refused(:unclear) } else { unlimited }
   }
@@ -54,7 +54,7 @@ pub fn read_title(title: Str) -> Reading {
   }
 
   found = phrases.find(title)
-  stated = read_phrases(found)
+  stated = read_unlimited(title, found)
   proof only_size_is_too_much(found, stated.outcome)
 
   // "Up to 25 lb" is a range, whose words are those behind its upper end.
@@ -80,12 +80,52 @@ proof fn only_size_is_too_much(found: Phrases, outcome: Outcome) {
   }
 }
 
+// A pack size can correct an unclear title, so being unclear mustn't hide a conflict.
+fn read_unlimited(title: Str, found: Phrases) -> Reading {
+  stated = read_phrases(found)
+  if stated.outcome == :refused(:unclear) and hides_conflict(title, found) {
+    return Reading { ..stated, outcome: :refused(:conflicting) }
+  }
+
+  stated
+}
+
+fn hides_conflict(title: Str, found: Phrases) -> Bool {
+  if found.unclear_counts.is_empty() { return conflicts_without_bonus(title, found) }
+  as_model = highlight.rewritten(title, found.unclear_counts, _ => " ")
+  as_count = highlight.rewritten(title, found.unclear_counts, code => "x {code[1..]}")
+  [as_model, as_count].all(meant => conflicts_without_bonus(meant, phrases.find(meant)))
+}
+
+// Whether a title conflicts as it stands, or without its unclear bonuses.
+fn conflicts_without_bonus(title: Str, found: Phrases) -> Bool {
+  if is_conflicting(found) { return true }
+  var bonuses = found.unclear_bonuses
+  if has_unclear_free_size(found) { bonuses += found.free_sizes }
+  if bonuses.is_empty() { return is_conflicting(found.as_if_clear()) }
+  is_conflicting(phrases.find(highlight.rewritten(title, bonuses, _ => " ")).as_if_clear())
+}
+
+fn is_conflicting(found: Phrases) -> Bool {
+  found.has_size_range or read_phrases(found).outcome == :refused(:conflicting)
+}
+
+fn has_unclear_free_size(found: Phrases) -> Bool {
+  _ = whole_pack(found.as_if_clear()) catch failure { return failure is UnclearFreeSize(_) }
+  false
+}
+
 fn read_phrases(found: Phrases) -> Reading {
   claim if result.outcome is :holds(contents) { conflicts.all_agree_on(found, contents) }
   claim if conflicts.has_two_sizes(found) { result.outcome is :refused(_) }
   claim if conflicts.has_one_size(found) { result.outcome is :holds(_) }
 
-  quantity = checked_quantity(found) catch problem {
+  quantity = checked_quantity(found) catch failure {
+    problem = match failure {
+      Problem(reason) => reason
+      UnclearFreeSize(_) => Problem.unclear
+    }
+
     return Reading { outcome: :refused(problem), spans: found.spans }
   }
 
@@ -215,13 +255,15 @@ table is_per_item_by_custom(kind: CountKind, measure: Measure) -> Bool? {
   _                  | _       => none
 }
 
+// In "6 pack 330ml + 330ml free", the bonus may come once or six times.
+type UnclearFreeSize {}
+
 fn for_all(size: PackSize, count: Count) -> Total {
   claim if succeeds {
     result.exact() == conflicts.times(conflicts.stated(size), count.number)
   }
 
-  // In "6 pack 330ml + 330ml free", the bonus may come once or six times.
-  if not size.bonus.is_zero() and count.kind is :pieces | :packs { fail Problem.unclear }
+  if not size.bonus.is_zero() and count.kind is :pieces | :packs { fail UnclearFreeSize {} }
   Total { quantity: size.quantity().times(count.number), is_metric: size.is_metric }
 }
 

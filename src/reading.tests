@@ -1322,7 +1322,8 @@ const range_wordings: [Str] = [
 ]
 
 // The count is the ratio of the ends, since only then could they be an item's size and the pack's.
-test "two rising sizes conflict, whatever the count or the bonus" (count: Boxes) {
+test "two rising sizes conflict, whatever the count or the bonus" {
+  count = each(2..=9)
   for (low, high) in [
     ("100g", "{100 * count}g"),
     ("100 ml", "0.{count} L"),
@@ -1407,7 +1408,13 @@ test "a title that conflicts without its unclear bonus conflicts with it" (picks
     expect_answer("Cola {pack} {bonus}", "unclear pack")
     for name in ["Cola", "2 x Cola"] {
       title = "{name} {phrases_of(picks)}, {pack}"
-      if problem(title) == :conflicting { expect_answer("{title} {bonus}", "conflicting") }
+      if problem(title) != :conflicting { continue }
+
+      // Where "Pack of 6" only repeats the pieces that share a weight, the bonus is clear.
+      is_clear = title.contains("6 ct")
+        and title.count("500g") == 1
+        and holds(title.trim_prefix("2 x "), grams(500))
+      expect_answer("{title} {bonus}", if is_clear { "1.14 kg" } else { "conflicting" })
     }
   }
 }
@@ -1421,4 +1428,9 @@ test "an X24 conflicts exactly when it would both as a model and as a count" (
     always = ["", "x 24"].all(meaning => problem(title.replace("X24", meaning)) == :conflicting)
     expect_answer(title, if always { "conflicting" } else { "unclear pack" })
   }
+}
+
+test "a bonus that's clear still counts when an unclear title's sizes are compared" {
+  title = each("600g (500g + 100g free) + 1 free", "8 pack 600g (500g + 100g free)")
+  expect_answer("Sausages {title}", "unclear pack")
 }

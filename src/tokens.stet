@@ -37,15 +37,8 @@ fn split_part(title: Str, start: Size, end: Size) -> List<Token> {
 // Puts a tilde, which is a dash that joins nothing, for the hyphen of each code like the "kg-2" of
 // "1 kg-2 kg".
 pub fn with_units_unjoined(title: Str) -> Text {
-  var text = "", done = 0
-  for token in split(title) {
-    if not is_joined_unit(token.text) { continue }
-    hyphen = split_at_hyphen(title, token.span)[1].span
-    text.add("{title[done..hyphen.start]}~")
-    done = hyphen.end
-  }
-
-  text + title[done..]
+  codes = split(title).filter(token => is_joined_unit(token.text))
+  highlight.rewritten(title, codes.map(code => split_at_hyphen(title, code.span)[1].span), _ => "~")
 }
 
 pub fn is_joined_unit(word: Str) -> Bool {
