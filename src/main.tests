@@ -831,6 +831,34 @@ test "an unclear bonus doesn't let a pack size correct a conflict" with scenario
   )
 }
 
+test "a weight that may be each box's or each piece's isn't ranked" with scenarios {
+  expect_output(
+    "rank --top 1 -",
+    [
+      `boxes,"Granola Bars, 8-Count 6.7-Ounce Boxes (Pack of 12)",48.00,`,
+      `fixed,"Granola Bars, 8-Count 6.7-Ounce Boxes (Pack of 12)",48.00,12 x 6.7 oz`,
+      `box,"Granola Bars, 8-Count 6.7-Ounce Box (Pack of 12)",36.00,`,
+      `mints,"Mints 50 pieces, 1.76 oz Tins (Pack of 12)",24.00,`,
+      "tuna,Tuna 12 Count 5 oz Cans,12.00,",
+      "case,Tuna 4 x 5 oz cans (Pack of 6),30.00,",
+    ],
+    """
+      By weight
+      RANK  BADGE       UNIT PRICE   PRICE  ID     TITLE
+         1  best value    $7.05/kg  $12.00  tuna   Tuna «12 Count 5 oz Cans»
+         2                $8.82/kg  $30.00  case   Tuna «4 x 5 oz cans» («Pack of 6»)
+         3               $15.79/kg  $36.00  box    Granola Bars, «8-Count 6.7-Ounce» Box («Pack of 12»)
+         4               $21.06/kg  $48.00  fixed  Granola Bars, 8-Count 6.7-Ounce Boxes (Pack of 12) [«12 x 6.7 oz»]
+
+      Not ranked
+      WHY            PRICE  ID     TITLE
+      unclear pack  $48.00  boxes  Granola Bars, «8-Count 6.7-Ounce Boxes» («Pack of 12»)
+      unclear pack  $24.00  mints  Mints «50 pieces», «1.76 oz Tins» («Pack of 12»)
+      """,
+    pack_size_header,
+  )
+}
+
 // A model of both readings. With so few numbers, ties are common, and floats don't break them.
 type Few = Int where 1 <= it <= 3
 type Dollars = Int where 0 <= it <= 3
