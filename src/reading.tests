@@ -1434,3 +1434,28 @@ test "a bonus that's clear still counts when an unclear title's sizes are compar
   title = each("600g (500g + 100g free) + 1 free", "8 pack 600g (500g + 100g free)")
   expect_answer("Sausages {title}", "unclear pack")
 }
+
+const plural_containers = "Bottles Boxes Cans Cartons Jars Packs Pots Pouches Tins Tubs"
+
+type Dozenish = u64 where 1 <= it <= 14
+
+test "a container's weight is only multiplied where there's one number of containers" (
+  items: Dozenish,
+  packs: Dozenish,
+) {
+  expected: Text = if items == packs { grams(142 * items).text() } else { "unclear pack" }
+  for container in plural_containers.words() {
+    for size in ["142g {container}", "5-Ounce {container} (142g)", "5 oz./142g {container}"] {
+      for title in [
+        "Mix {items}-Count {size} (Pack of {packs})",
+        "Mix {items} pieces, {size}, x {packs}",
+        "Mix {size}, {items} bars, Case of {packs}",
+        "{packs} x Mix {items} ct {size}",
+        "Mix {items} ct {size}, {packs} Pack",
+        "Pack of {packs} Mix, {items} ct {size}",
+      ] {
+        expect_answer(title, expected)
+      }
+    }
+  }
+}
