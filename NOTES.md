@@ -30,6 +30,7 @@ None.
 - A range of counts conflicts too, as in "Pack of 2 or 3" and "2-3 x 500g", and so does a free volume beside a weight, as in "500g (100ml free)". Any dash or a tilde links a range, and so does the "and" after "between". Falling numbers aren't a range, so "500 to 400g" is 400 g. A bonus such as "+ 10-20% free" isn't added.
 - Two rising sizes that are linked as a range's numbers are, by a dash, a slash, "to", "or" or "between … and", conflict whatever the count. That covers "1 kg-2 kg" and "1kg (2.2 lb) - 2kg". They aren't a range if they're one size said twice, as in "14 oz - 400g" and "330ml - 6 x 330ml", or if the first is a multipack's, as in "2 x 1kg - 2kg". Nor are they if either says "total" or "each", as "60g per bar" and "330ml cans" also do.
 - A weight beside a number of pieces, as in "80 tea bags 250g", is that of them all, unless it says "each". A volume beside "6 pack" is that of each. A weight beside "6 pack", or a volume beside pieces, is unclear, and isn't ranked.
+- A title is unclear if its only size is a weight straight before a plural container, and it has a number of pieces and a different number of packs. That holds if the weight is said twice, if either number is 1, and for "12 Pack" as for "Pack of 12". It doesn't for a multipack's weight, as in "4 x 5 oz cans", or before "bags".
 - "Pack of 4" or "x 4" after everything else, or "4 x" at the very start, multiplies the rest, even a multipack, unless it repeats that multipack's count.
 - The containers that make the dash of "24-12 fl oz cans" an "x" are bags, bottles, boxes, cans, cartons, jars, packs, pots, pouches, tins and tubs. After "Pack of" or "Box of", the number is that phrase's count, and the dash only ends it, so "Pack of 24-12 fl oz cans x 2" conflicts.
 - Anywhere else, bags are pieces. So "24-1 oz bags" is read and highlighted just as "24 x 1 oz bags" is, without its last word.

@@ -333,6 +333,7 @@ pub data PackSize {
   copies: Fraction?,
   bonus: Fraction = whole(0),  // added once, and not to each copy
   scope: Scope,
+  has_container: Bool,  // a plural one, as in "5 oz cans"
   is_metric: Bool,
   span: Span,
 }
@@ -358,6 +359,7 @@ pub fn pack_size(edit cursor: Cursor) -> PackSize? {
   var copies = multipliers(edit cursor)
   found = try amount(edit cursor)
   cursor.skip_all(["."])
+  has_container = cursor.sees(containers)
   is_per_item = cursor.matches(per_item)
   while cursor.attempt(times_suffix) is some(number) { copies = number.times(copies else whole(1)) }
 
@@ -373,6 +375,7 @@ pub fn pack_size(edit cursor: Cursor) -> PackSize? {
     item: found.unit.quantity(found.number),
     copies,
     scope,
+    has_container,
     is_metric: found.unit.is_metric,
     span: cursor.span_from(start),
   }

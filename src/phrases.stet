@@ -96,6 +96,7 @@ pub fn find(title: Str) -> Phrases {
     }
   }
 
+  if found.has_unclear_containers() { found.take_packs_for_boxes() }
   found
 }
 
@@ -161,6 +162,32 @@ fn Phrases.add_count(edit self, take count: Count) {
 // than "8 pack" does.
 fn Phrases.demote_suffix(edit self) {
   if @counts.last()?.kind == :suffix { @counts[@counts.size - 1].kind = :packs }
+}
+
+// The weight is that of all the pieces in "Bars, 8-Count 6.7-Ounce Boxes (Pack of 12)", but that of
+// each in "Raisins 6 Count 1 oz Boxes (Pack of 12)".
+pub fn Phrases.has_unclear_containers(self) -> Bool {
+  weight =
+    @sizes.first_where(size => size.has_container and size.scope == :per_item) else return false
+  pieces = @number_of_pieces() else return false
+  weight.item.measure == :weight
+    and @counts.any(count => count.kind != :pieces and not count.number.equals(pieces))
+    and (@sizes + @drained).all(
+      size => size.copies is none and agreement.agree(size.stated(), weight.stated())
+    )
+}
+
+fn Phrases.number_of_pieces(self) -> Fraction? {
+  @counts.first_where(count => count.kind == :pieces)?.number
+}
+
+// Beside unclear containers, "12 Pack" doesn't contradict "8 Count" any more than "Pack of 12"
+// does.
+fn Phrases.take_packs_for_boxes(edit self) {
+  pieces = @number_of_pieces() else return
+  for edit count in @counts {
+    if count.kind == :packs and not count.number.equals(pieces) { count.kind = :suffix }
+  }
 }
 
 // A bonus needs something to be added to. "Calcium + 500g" is only a size.

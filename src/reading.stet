@@ -152,6 +152,7 @@ fn checked_quantity(found: Phrases) -> Quantity {
     }
   }
 
+  if found.has_unclear_containers() { fail Problem.unclear }
   quantity
 }
 

@@ -1459,3 +1459,16 @@ test "a container's weight is only multiplied where there's one number of contai
     }
   }
 }
+
+test "two counts are both read beside any other size" {
+  expect_answer("Bars 8 ct 100g {each("Box", "Bags")} (Pack of 12)", "1.2 kg")
+  expect_answer("Tuna {each("4 x", "4 pack", "4 ct, 4 x")} 100g cans (Pack of 6)", "2.4 kg")
+  expect_answer("Bars 4 ct 100g each (Pack of 6)", "2.4 kg")
+  expect_answer("Cola 4 ct 100ml cans (Pack of 6)", "2.4 L")
+  expect_answer("Olives 40 pieces, 200g jars (100g drained) (Pack of 6)", "600 g")
+}
+
+test "unclear containers don't hide a conflict" {
+  other = each("10 ct", "6 pack", "9 oz", "1L", "100ml free")
+  expect_answer("Bars 8 ct, {other}, 6.7 oz Boxes (Pack of 12)", "conflicting")
+}
