@@ -859,6 +859,47 @@ test "a weight that may be each box's or each piece's isn't ranked" with scenari
   )
 }
 
+test "a stated total of pieces is the whole pack's" with scenarios {
+  expect_output(
+    "rows --top 20 -",
+    [
+      `total,"Baby Wipes, 168 Count Total (Pack of 3)",9.00`,
+      `packs,"Baby Wipes, 3 Packs (168 Wipes Total)",9.00`,
+      `both,"Baby Wipes, 56 Count (Pack of 3), 168 Count Total",9.00`,
+      `wrong,"Baby Wipes, 56 Count (Pack of 3), 170 Count Total",1.00`,
+      "plain,Baby Wipes 3 x 56 wipes,6.00",
+    ],
+    """
+      category,measure,rank,id,price,unit_price
+      ,pieces,1,plain,$6.00,3.6¢ each
+      ,pieces,2,total,$9.00,5.4¢ each
+      ,pieces,2,packs,$9.00,5.4¢ each
+      ,pieces,2,both,$9.00,5.4¢ each
+      """,
+  )
+}
+
+test "a stated total size is the whole pack's" with scenarios {
+  expect_output(
+    "rows --top 20 -",
+    [
+      "in,Nuts 600g in total (Pack of 6),6.00",
+      `of,"Nuts, total of 600g (Pack of 6)",6.00`,
+      "plain,Nuts 6 x 100g,6.00",
+      "each,Nuts 600g (Pack of 6),18.00",
+      `cola,"Cola 6 pack, 1.98L (total)",3.96`,
+    ],
+    """
+      category,measure,rank,id,price,unit_price
+      ,weight,1,each,$18.00,$5.00/kg
+      ,weight,2,in,$6.00,$10.00/kg
+      ,weight,2,of,$6.00,$10.00/kg
+      ,weight,2,plain,$6.00,$10.00/kg
+      ,volume,1,cola,$3.96,$2.00/L
+      """,
+  )
+}
+
 // A model of both readings. With so few numbers, ties are common, and floats don't break them.
 type Few = Int where 1 <= it <= 3
 type Dollars = Int where 0 <= it <= 3
