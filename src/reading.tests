@@ -1472,3 +1472,56 @@ test "unclear containers don't hide a conflict" {
   other = each("10 ct", "6 pack", "9 oz", "1L", "100ml free")
   expect_answer("Bars 8 ct, {other}, 6.7 oz Boxes (Pack of 12)", "conflicting")
 }
+
+const total_wordings: [Str] = ["@ Total", "@ in total", "@ (total)", "total of @"]
+
+test "a stated total is the whole pack's, whatever the counts" (boxes: Boxes, items: PerBox) {
+  all = boxes * items
+  for (amount, expected) in [
+    ("{all} Count", pieces(all)),
+    ("{all} ct.", pieces(all)),
+    ("{all} Nappies", pieces(all)),
+    ("{all} Bottles", pieces(all)),
+    ("{all}g", grams(all)),
+    ("{all} ml", ml(all)),
+  ] {
+    for wording in total_wordings {
+      total = wording.replace("@", amount)
+      for title in [
+        "Mix, {total} (Pack of {boxes})",
+        "Mix (Case of {boxes}), {total}",
+        "Mix, {total}, x {boxes}",
+        "{boxes} x Mix, {total}",
+        "Mix, {boxes} Packs ({total})",
+        "Mix, {items} Count (Pack of {boxes}), {total}",
+        "Mix, {items} Count, {total} (Pack of {boxes})",
+        "{boxes} x Mix, Box of {items}, {total}",
+      ] {
+        expect_answer(title, expected.text())
+      }
+    }
+  }
+}
+
+test "a stated total conflicts unless the rest comes to it" (boxes: Boxes, items: PerBox) {
+  for wording in total_wordings {
+    for all in [boxes * items, boxes * items + 1] {
+      count = wording.replace("@", "{all} Count")
+      weight = wording.replace("@", "{5 * all}g")
+      for (title, expected) in [
+        ("{items} Count (Pack of {boxes}), {count}", pieces(all)),
+        ("{items} Count, {count} (Pack of {boxes})", pieces(all)),
+        ("{boxes} Packs, {items} Count, {count}", pieces(all)),
+        ("Box of {items} (Pack of {boxes}), {count}", pieces(all)),
+        ("{boxes} x {items} wipes, {count}", pieces(all)),
+        ("{items} x 5g (Pack of {boxes}), {count}", grams(5 * all)),
+        ("{items} bags {5 * items}g (Pack of {boxes}), {count}", grams(5 * all)),
+        ("{items} x 5g (Pack of {boxes}), {weight}", grams(5 * all)),
+        ("{items} bars, 5g each, {weight} (Pack of {boxes})", grams(5 * all)),
+        ("{5 * items}g each, {weight} (Pack of {boxes})", grams(5 * all)),
+      ] {
+        expect_answer(title, if all == boxes * items { expected.text() } else { "conflicting" })
+      }
+    }
+  }
+}
