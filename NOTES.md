@@ -22,6 +22,7 @@ None.
 16. A catalog with only blank cells in `pack_size` gives exactly the answers that it does without the column, which come from its titles alone.
 17. Filling in a pack size never changes any product's old unit price or old rank.
 18. A title whose quantity is a range never gets a badge, whatever its count, bonus or pack size.
+19. A total that's stated as README.md describes is never multiplied by a count.
 
 ## Other rules
 - A size may be given in both metric and US units, if they're within 2% of each other. The metric one is used, so "1 lb (454 g)" ties with "454 g" and not with "1 lb". Two sizes in one system have to be equal.
@@ -32,6 +33,10 @@ None.
 - A weight beside a number of pieces, as in "80 tea bags 250g", is that of them all, unless it says "each". A volume beside "6 pack" is that of each. A weight beside "6 pack", or a volume beside pieces, is unclear, and isn't ranked.
 - A title is unclear if its only size is a weight straight before a plural container, and it has a number of pieces and a different number of packs. That holds if the weight is said twice, if either number is 1, and for "12 Pack" as for "Pack of 12". It doesn't for a multipack's weight, as in "4 x 5 oz cans", or before "bags".
 - "Pack of 4" or "x 4" after everything else, or "4 x" at the very start, multiplies the rest, even a multipack, unless it repeats that multipack's count.
+- A total may count containers, as in "24 Cans Total", but not packs. "(in total)" is one too. The word is another amount's if a size comes straight after it, or "of" and a size, a number of pieces or a nutrient. It's only highlighted where a bare "total" stands beside a size.
+- Any other number of pieces has to repeat a total, or come to it with the number of packs. A number of packs alone has to be no more than the total, and the product of two has to divide it.
+- A total size is the whole pack's even beside two counts, so "6 bars, 360g total (Pack of 2)" is 360 g. Such a title is unclear if it has a drained weight, if it only says "total 360g", or if the total comes before "Pack of 2" and fits just one box, as in "6 x 330ml, 1.98L total (Pack of 2)".
+- Beside a total number of pieces and a last "Pack of 2", "40g each" is each piece's, and a bare weight is each box's. Beside a total and "2 Packs", both are unclear.
 - The containers that make the dash of "24-12 fl oz cans" an "x" are bags, bottles, boxes, cans, cartons, jars, packs, pots, pouches, tins and tubs. After "Pack of" or "Box of", the number is that phrase's count, and the dash only ends it, so "Pack of 24-12 fl oz cans x 2" conflicts.
 - Anywhere else, bags are pieces. So "24-1 oz bags" is read and highlighted just as "24 x 1 oz bags" is, without its last word.
 - A word that's part of a larger number isn't a count, so "Twenty Four Pack" has none, and "Pack of Two Dozen" is 24. Nor is one that a hyphen joins to the word before it, as in "Cola-Six Pack", since digits there are a code. "Pack of two or three" is two, and the word in "Pack of six 1/2 oz cans" doesn't start a mixed number.

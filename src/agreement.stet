@@ -1,8 +1,12 @@
 // Decides whether the totals that a title states are one quantity, said in several ways.
-import ./fraction { ratio }
+import ./fraction { Fraction, ratio }
 import ./units { Measure, Quantity }
 
 pub data Total { quantity: Quantity, is_metric: Bool }
+
+pub fn Total.times(self, factor: Fraction) -> Total {
+  Total { quantity: @quantity.times(factor), is_metric: @is_metric }
+}
 
 // A total in a proof's numbers, which have no limit.
 pub spec data ExactTotal { measure: Measure, is_metric: Bool, numerator: Int, denominator: Int }

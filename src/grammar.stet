@@ -333,6 +333,7 @@ pub data PackSize {
   copies: Fraction?,
   bonus: Fraction = whole(0),  // added once, and not to each copy
   scope: Scope,
+  is_total: Bool,       // overall, and not just by a word before it that may be a brand
   has_container: Bool,  // a plural one, as in "5 oz cans"
   is_metric: Bool,
   span: Span,
@@ -355,7 +356,8 @@ pub fn PackSize.stated(self) -> Total {
 // "500g", "2 x 6 x 330ml", "330ml cans x 6", "60g each", "total 2 L"
 pub fn pack_size(edit cursor: Cursor) -> PackSize? {
   start = cursor.at
-  is_total = label(edit cursor, "total")
+  has_total_of = follows_total_of(cursor)
+  has_label = label(edit cursor, "total")
   var copies = multipliers(edit cursor)
   found = try amount(edit cursor)
   cursor.skip_all(["."])
@@ -363,7 +365,9 @@ pub fn pack_size(edit cursor: Cursor) -> PackSize? {
   is_per_item = cursor.matches(per_item)
   while cursor.attempt(times_suffix) is some(number) { copies = number.times(copies else whole(1)) }
 
-  scope: Scope = if is_total or cursor.matches((edit next) => trailing_label(edit next, "total")) {
+  is_total =
+    copies is none and (has_total_of or (not is_per_item and cursor.would_match(total_words)))
+  scope: Scope = if has_label or cursor.matches(trailing_total) or is_total {
     :overall
   } else if is_per_item {
     :per_item
@@ -375,6 +379,7 @@ pub fn pack_size(edit cursor: Cursor) -> PackSize? {
     item: found.unit.quantity(found.number),
     copies,
     scope,
+    is_total,
     has_container,
     is_metric: found.unit.is_metric,
     span: cursor.span_from(start),
@@ -417,6 +422,32 @@ fn label(edit cursor: Cursor, word: Str) -> Bool {
 fn trailing_label(edit cursor: Cursor, word: Str) -> Bool {
   label(edit cursor, word)
     and not cursor.would_match((edit next) => starts_size(edit next) and not next.sees(["net"]))
+}
+
+fn trailing_total(edit cursor: Cursor) -> Bool {
+  trailing_label(edit cursor, "total") and not cursor.would_match(of_amount)
+}
+
+fn follows_total_of(cursor: Cursor) -> Bool {
+  cursor.sees(["of"], -1) and cursor.sees(["total"], -2)
+}
+
+// "total", "in total" or "(total)", unless it belongs to an amount after it
+fn total_words(edit cursor: Cursor) -> Bool {
+  cursor.skip_all(["."])
+  has_bracket = cursor.accept(["("])
+  _ = cursor.accept(["in"])
+  if has_bracket { return cursor.accept(["total"]) and cursor.accept([")"]) }
+  label(edit cursor, "total")
+    and not cursor.would_match(starts_size)
+    and not cursor.would_match(of_amount)
+}
+
+// The end of "total of 600g" or "total of 168 wipes"
+fn of_amount(edit cursor: Cursor) -> Bool {
+  cursor.accept(["of"])
+    and (cursor.matches(starts_size)
+      or (plain_count(edit cursor) is some(found) and can_be_total(cursor, found)))
 }
 
 // Whether a number and its unit come next.
@@ -547,11 +578,28 @@ pub type CountKind =
   | suffix  // "pack of 6" or "x 6", which multiplies what came before it
   | prefix  // "6 x" at the start of a title, which multiplies the rest
 
-pub data Count { number: Fraction, kind: CountKind }
+pub data Count { number: Fraction, kind: CountKind, is_total: Bool = false }
 
 pub fn Count.is_of_boxes(self) -> Bool { @kind is :prefix | :suffix }
 
 pub fn count(edit cursor: Cursor) -> Count? {
+  has_total_of = follows_total_of(cursor)
+  is_multipack = cursor.would_match((edit next) => multiplier(edit next) is not none)
+  found = try plain_count(edit cursor)
+  says_total = has_total_of or cursor.would_match((edit next) => {
+    _ = next.matches(piece_noun)  // "2 dozen eggs total"
+    total_words(edit next)
+  })
+
+  Count { ..found, is_total: says_total and not is_multipack and can_be_total(cursor, found) }
+}
+
+// Whether the count that was just read is of pieces or containers, and not of packs.
+fn can_be_total(cursor: Cursor, found: Count) -> Bool {
+  not found.is_of_boxes() and not cursor.sees(["pack", "packs", "pk"], -1)
+}
+
+fn plain_count(edit cursor: Cursor) -> Count? {
   if (cursor.attempt(dozens) else cursor.attempt(pieces)) is some(number) {
     return Count { number, kind: :pieces }
   }

@@ -78,6 +78,7 @@ fn sees_own_word(edit cursor: Cursor) -> Bool {
 
 fn named_amount(edit cursor: Cursor) -> Bool {
   _ = cursor.accept(grammar.joiners)
+  _ = cursor.matches((edit next) => next.accept(["total"]) and next.accept(["of"]))
   _ = cursor.accept(["<"]) or cursor.matches(grammar.up_to)
   _ = cursor.matches(grammar.lower_end) or cursor.matches(lower_size)
   amount = grammar.amount(edit cursor) else return false

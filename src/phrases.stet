@@ -148,20 +148,26 @@ fn Phrases.add_size(edit self, take size: PackSize, is_joined: Bool) {
     @problem = :conflicting
   }
 
-  @demote_suffix()
+  if not (size.is_total and @has_items()) { @demote_suffix() }
   @sizes.push(size)
 }
 
 fn Phrases.add_count(edit self, take count: Count) {
-  @demote_suffix()
+  if not (count.is_total and @has_items()) { @demote_suffix() }
   @counts.push(count)
   if @spans.is_empty() { @demote_suffix() }
 }
 
 // "Pack of 8" only multiplies when it follows all the other phrases. Anywhere else it says no more
-// than "8 pack" does.
+// than "8 pack" does. Only a total may follow it, as in "56 Count (Pack of 3), 168 Count Total".
 fn Phrases.demote_suffix(edit self) {
-  if @counts.last()?.kind == :suffix { @counts[@counts.size - 1].kind = :packs }
+  last = @counts.find_last_where(count => not count.is_total) else return
+  if @counts[last].kind == :suffix { @counts[last].kind = :packs }
+}
+
+// Whether there's a count for "Pack of 8" to multiply.
+fn Phrases.has_items(self) -> Bool {
+  @counts.any(count => not count.is_of_boxes()) or @sizes.any(size => size.copies is not none)
 }
 
 // The weight is that of all the pieces in "Bars, 8-Count 6.7-Ounce Boxes (Pack of 12)", but that of
@@ -186,7 +192,9 @@ fn Phrases.number_of_pieces(self) -> Fraction? {
 fn Phrases.take_packs_for_boxes(edit self) {
   pieces = @number_of_pieces() else return
   for edit count in @counts {
-    if count.kind == :packs and not count.number.equals(pieces) { count.kind = :suffix }
+    if count.kind == :packs and not count.number.equals(pieces) {
+      count = Count { number: count.number, kind: :suffix }
+    }
   }
 }
 
@@ -250,7 +258,10 @@ fn Phrases.scale(edit self, factor: Fraction, span: Span) {
     }
 
     for edit count in @counts {
-      if count.number.equals(last.number) { count.number = grown }
+      // More packs make a larger total.
+      if count.number.equals(last.number) or (count.is_total and last.kind != :pieces) {
+        count.number = count.number.times(factor)
+      }
     }
   }
 }

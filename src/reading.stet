@@ -1,4 +1,6 @@
 // Works out what a pack holds from the phrases in its title.
+part stated_totals
+
 import ./agreement { Total }
 import ./conflicts
 import ./fraction { Fraction, whole }
@@ -162,21 +164,35 @@ fn whole_pack(found: Phrases) -> Quantity {
   claim if conflicts.has_two_sizes(found) { fails }
   claim if conflicts.has_one_size(found) { succeeds and not result.amount.is_zero() }
 
-  sizes = found.sizes + found.drained
+  copies = copies_of_sizes(found)
+  if total_count(found) is some(total)
+      and (found.counts + copies).any(count => not count.number.equals(total.number)) {
+    return pack_with_total(found, total)
+  }
+
   outer = only_count(found.counts.filter(count => count.kind is :prefix | :suffix))
-  inner = only_count(
-    found.counts.filter(count => count.kind is :pieces | :packs)
-      + sizes.filter_map(size => size.copies.map(number => Count { number, kind: :packs }))
-  )
+  inner = only_count(found.counts.filter(count => count.kind is :pieces | :packs) + copies)
 
   // "12 ct (pack of 2)" is two boxes of twelve, but "6 x 330ml (pack of 6)" only repeats itself.
   if outer is some(boxes) and inner is some(items) and not boxes.number.equals(items.number) {
-    if sizes.any(size => size.scope == :overall) and not is_single(boxes) { fail Problem.unclear }
-
-    return one_box(found, inner).times(boxes.number)
+    return all_boxes(found, items, boxes)
   }
 
   one_box(found, inner else outer)
+}
+
+fn copies_of_sizes(found: Phrases) -> List<Count> {
+  sizes = found.sizes + found.drained
+  sizes.filter_map(size => size.copies.map(number => Count { number, kind: :packs }))
+}
+
+fn all_boxes(found: Phrases, items: Count, boxes: Count) -> Quantity {
+  if is_single(boxes) { return one_box(found, items) }
+  if (found.sizes + found.drained).any(size => size.scope == :overall) {
+    return boxes_with_total(found, items, boxes)
+  }
+
+  one_box(found, items).times(boxes.number)
 }
 
 // A count may be repeated, but not contradicted.
@@ -265,7 +281,7 @@ fn for_all(size: PackSize, count: Count) -> Total {
   }
 
   if not size.bonus.is_zero() and count.kind is :pieces | :packs { fail UnclearFreeSize {} }
-  Total { quantity: size.quantity().times(count.number), is_metric: size.is_metric }
+  size.stated().times(count.number)
 }
 
 // The total that a size gives, if its own words settle that.

@@ -509,7 +509,7 @@ test "a size that may be the item's or the pack's is unclear" {
       "Pack of 8 Sausages 454g",
       "Eggs x12 600g",
       "Ice Pops 18 ct 900ml",
-      "6 bars, 360g total (pack of 2)",
+      "6 bars, total 360g (pack of 2)",
     )
   ) == :unclear
 }
@@ -1524,4 +1524,41 @@ test "a stated total conflicts unless the rest comes to it" (boxes: Boxes, items
       }
     }
   }
+}
+
+expect holds("6 bars, 360g total (pack of 2)", grams(360))
+expect holds("2 Dozen Eggs Total (Pack of 2)", pieces(24))
+expect holds("168 Count Total (Pack of 3) + 50% free", pieces(252))
+expect marked("Nuts 600g in total (Pack of 6)") == "Nuts «600g» in total («Pack of 6»)"
+
+test "an amount isn't a total in a multipack, or if the word is another amount's" {
+  total = each(total_wordings)
+  expect_answer("{total.replace("@", "3 x 56 wipes")} (Pack of 2)", "336 pieces")
+  expect_answer("6 x 100g in total (Pack of 2)", "1.2 kg")
+  expect_answer("100g {each("total", "in total", "total of")} 600g (Pack of 6)", "600 g")
+  expect_answer("56 Count total of 168 Count (Pack of 3)", "168 pieces")
+  expect_answer("330ml total of 6 cans", "1.98 L")
+  expect_answer("12 ct total of 20g protein (Pack of 2)", "24 pieces")
+  expect_answer("Colgate Total 2 Count (Pack of 3)", "6 pieces")
+}
+
+test "a size beside a total number of pieces" {
+  expect_answer(
+    "24 Bars Total, {each("40g each", "40g (960g)", "960g total")} (Pack of 2)",
+    "960 g",
+  )
+  expect_answer("24 Cans Total, 330ml (Pack of 2)", "7.92 L")
+  expect_answer("160 Tea Bags Total, 250g (Pack of 2)", "500 g")
+  expect_answer("3 Packs, {each("50g", "50g each")}, 150 Pieces Total", "unclear pack")
+}
+
+test "a total that only fits one box isn't ranked" {
+  total = each(total_wordings).replace("@", "1.98L")
+  expect_answer("6 x 330ml, {total} (Pack of 2)", "unclear pack")
+  expect_answer("6 x 330ml (Pack of 2), {total}", "conflicting")
+}
+
+test "a total doesn't excuse counts that disagree" {
+  rest = each("170 ct total", "56 ct", "200 Pack", "3 Packs, 4 Packs", "5 Packs, 56 ct (Pack of 3)")
+  expect_answer("168 ct total, {rest}", "conflicting")
 }
