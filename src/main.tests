@@ -900,6 +900,29 @@ test "a stated total size is the whole pack's" with scenarios {
   )
 }
 
+test "a count that repeats a multipack's first number multiplies nothing" with scenarios {
+  expect_output(
+    "rows --top 20 -",
+    [
+      "repeat,Baby Wipes 3 x 56 wipes (Pack of 3),9.00",
+      "plain,Baby Wipes 3 x 56 wipes,6.00",
+      "double,Baby Wipes 3 x 56 wipes (Pack of 2),12.00",
+      "tea,Tea 6 Boxes of 20 Tea Bags (Pack of 6),18.00",
+      "four,Beer 4 x 6 x 330ml (Case of 4),23.76",
+      "all,Beer 4 x 6 x 330ml (Case of 24),23.76",
+    ],
+    """
+      category,measure,rank,id,price,unit_price
+      ,volume,1,four,$23.76,$3.00/L
+      ,volume,1,all,$23.76,$3.00/L
+      ,pieces,1,plain,$6.00,3.6¢ each
+      ,pieces,1,double,$12.00,3.6¢ each
+      ,pieces,3,repeat,$9.00,5.4¢ each
+      ,pieces,4,tea,$18.00,$0.15 each
+      """,
+  )
+}
+
 // A model of both readings. With so few numbers, ties are common, and floats don't break them.
 type Few = Int where 1 <= it <= 3
 type Dollars = Int where 0 <= it <= 3
