@@ -1562,3 +1562,31 @@ test "a total doesn't excuse counts that disagree" {
   rest = each("170 ct total", "56 ct", "200 Pack", "3 Packs, 4 Packs", "5 Packs, 56 ct (Pack of 3)")
   expect_answer("168 ct total, {rest}", "conflicting")
 }
+
+test "\"Pack of\" multiplies a multipack unless it repeats its first number or its count" (
+  first: Boxes,
+  second: Boxes,
+  other: Boxes,
+) {
+  all = first * second
+  for (pack, alone) in [
+    ("Wipes {first} x {second} wipes", pieces(all)),
+    ("Tea {first} Boxes of {second} Tea Bags", pieces(all)),
+    ("Gum {first} packs of {second}", pieces(all)),
+    ("Bin Liners {first} x {second} x 50L", pieces(all)),
+    ("Beer {first} x {second} x 20ml", ml(20 * all)),
+    ("Beer {first} x 20ml x {second}", ml(20 * all)),
+    ("Beer {first} x {second} cans, 20ml", ml(20 * all)),
+    ("Nuts {first} packs of {second} x 20g", grams(20 * all)),
+  ] {
+    for words in ["Pack of", "Case of"] {
+      for number in [first, second, all, other] {
+        expected = if number == first or number == all { alone } else { alone.times(whole(number)) }
+        expect_answer("{pack} ({words} {number})", expected.text())
+      }
+
+      expect_answer("{words} {first}, {pack}", alone.text())
+      expect_answer("{pack} ({words} {first}) + 100% free", alone.times(whole(2)).text())
+    }
+  }
+}
