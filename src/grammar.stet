@@ -331,6 +331,7 @@ pub type Scope = unstated | per_item | overall
 pub data PackSize {
   item: Quantity,
   copies: Fraction?,
+  first_factor: Fraction?,     // the 4 of "4 x 6 x 330ml"
   bonus: Fraction = whole(0),  // added once, and not to each copy
   scope: Scope,
   is_total: Bool,       // overall, and not just by a word before it that may be a brand
@@ -358,12 +359,15 @@ pub fn pack_size(edit cursor: Cursor) -> PackSize? {
   start = cursor.at
   has_total_of = follows_total_of(cursor)
   has_label = label(edit cursor, "total")
-  var copies = multipliers(edit cursor)
+  var first_factor = cursor.preview(multiplier), copies = multipliers(edit cursor)
   found = try amount(edit cursor)
   cursor.skip_all(["."])
   has_container = cursor.sees(containers)
   is_per_item = cursor.matches(per_item)
-  while cursor.attempt(times_suffix) is some(number) { copies = number.times(copies else whole(1)) }
+  while cursor.attempt(times_suffix) is some(number) {
+    first_factor = first_factor else number
+    copies = number.times(copies else whole(1))
+  }
 
   is_total =
     copies is none and (has_total_of or (not is_per_item and cursor.would_match(total_words)))
@@ -378,6 +382,7 @@ pub fn pack_size(edit cursor: Cursor) -> PackSize? {
   PackSize {
     item: found.unit.quantity(found.number),
     copies,
+    first_factor,
     scope,
     is_total,
     has_container,
@@ -578,20 +583,28 @@ pub type CountKind =
   | suffix  // "pack of 6" or "x 6", which multiplies what came before it
   | prefix  // "6 x" at the start of a title, which multiplies the rest
 
-pub data Count { number: Fraction, kind: CountKind, is_total: Bool = false }
+pub data Count {
+  number: Fraction,
+  kind: CountKind,
+  first_factor: Fraction? = none,  // the 3 of "3 x 56 wipes"
+  is_pack_of: Bool = false,        // "Pack of 3" or "Case of 3"
+  is_total: Bool = false,
+}
 
 pub fn Count.is_of_boxes(self) -> Bool { @kind is :prefix | :suffix }
 
 pub fn count(edit cursor: Cursor) -> Count? {
   has_total_of = follows_total_of(cursor)
-  is_multipack = cursor.would_match((edit next) => multiplier(edit next) is not none)
+  is_pack_of = cursor.sees(["pack", "case"])
+  first_factor = cursor.preview(multiplier)
   found = try plain_count(edit cursor)
   says_total = has_total_of or cursor.would_match((edit next) => {
     _ = next.matches(piece_noun)  // "2 dozen eggs total"
     total_words(edit next)
   })
 
-  Count { ..found, is_total: says_total and not is_multipack and can_be_total(cursor, found) }
+  is_total = says_total and first_factor is none and can_be_total(cursor, found)
+  Count { ..found, first_factor, is_pack_of, is_total }
 }
 
 // Whether the count that was just read is of pieces or containers, and not of packs.

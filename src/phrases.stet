@@ -96,7 +96,7 @@ pub fn find(title: Str) -> Phrases {
     }
   }
 
-  if found.has_unclear_containers() { found.take_packs_for_boxes() }
+  if found.has_unclear_containers() { found.take_packs_for_boxes() } else { found.drop_repeats() }
   found
 }
 
@@ -168,6 +168,20 @@ fn Phrases.demote_suffix(edit self) {
 // Whether there's a count for "Pack of 8" to multiply.
 fn Phrases.has_items(self) -> Bool {
   @counts.any(count => not count.is_of_boxes()) or @sizes.any(size => size.copies is not none)
+}
+
+// The "Pack of 3" of "3 x 56 wipes (Pack of 3)" says nothing new.
+fn Phrases.drop_repeats(edit self) {
+  if not @counts.any(count => count.is_pack_of) { return }
+  outermost = @counts.filter_map(count => outer_factor(count.first_factor, count.number))
+    + (@sizes + @drained).filter_map(size => outer_factor(size.first_factor, try size.copies))
+  repeated = outermost.first() else return
+  @counts.retain(count => not (count.is_pack_of and count.number.equals(repeated)))
+}
+
+// A multipack's first number, unless that's its whole count, which any other count may repeat.
+fn outer_factor(first: Fraction?, product: Fraction) -> Fraction? {
+  if (try first).equals(product) { none } else { first }
 }
 
 // The weight is that of all the pieces in "Bars, 8-Count 6.7-Ounce Boxes (Pack of 12)", but that of
@@ -247,6 +261,7 @@ fn Phrases.scale(edit self, factor: Fraction, span: Span) {
       if agreement.agree(size.stated(), base) { size.item = size.item.times(factor) }
     }
   } else {
+    @drop_repeats()
     last = @counts[@counts.size - 1]
     grown = last.number.times(factor)
 

@@ -1590,3 +1590,6 @@ test "\"Pack of\" multiplies a multipack unless it repeats its first number or i
     }
   }
 }
+
+expect holds("3 x 56 wipes (Pack of 3), 168 Count Total", pieces(168))
+expect problem("Bars 3 x 8 ct, 6.7 oz Boxes (Pack of 3)") == :unclear

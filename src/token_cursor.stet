@@ -136,6 +136,14 @@ pub fn Cursor.would_match(edit self, rule: fn(edit Cursor) -> Bool) -> Bool {
   found
 }
 
+// The same, for a rule that gives a value.
+pub fn Cursor.preview<T: Owned>(edit self, rule: fn(edit Cursor) -> T?) -> T? {
+  start = @at
+  found = rule(edit self)
+  @at = start
+  found
+}
+
 // The text from the token at `start` to the last one that was read.
 pub fn Cursor.span_from(self, start: Int) -> Span {
   Span { start: @tokens[start].span.start, end: @tokens[@at - 1].span.end }
