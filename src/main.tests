@@ -923,6 +923,31 @@ test "a count that repeats a multipack's first number multiplies nothing" with s
   )
 }
 
+test "a length or a number of uses isn't a count, however it's written" with scenarios {
+  expect_output(
+    "rows --top 20 -",
+    [
+      `fraction,"Freezer Bags, 28 ct, 10 1/2 in x 10 3/4 in",8.40`,
+      `decimal,"Freezer Bags, 28 ct, 10.5 in x 10.75 in",4.20`,
+      "last,Bags 10 1/2 in x 10 3/4 in 28 ct,8.40",
+      `trash,"Trash Bags 40 Count, 24"" x 27 3/8""",8.00`,
+      `foil,"Foil 2 rolls, 12 in x 25 foot",5.00`,
+      "candles,Candles 20cm x 12,6.00",
+      "soap,Detergent 1L x 40 uses,7.00",
+    ],
+    """
+      category,measure,rank,id,price,unit_price
+      ,volume,1,soap,$7.00,$7.00/L
+      ,pieces,1,decimal,$4.20,$0.15 each
+      ,pieces,2,trash,$8.00,$0.20 each
+      ,pieces,3,fraction,$8.40,$0.30 each
+      ,pieces,3,last,$8.40,$0.30 each
+      ,pieces,5,candles,$6.00,$0.50 each
+      ,pieces,6,foil,$5.00,$2.50 each
+      """,
+  )
+}
+
 // A model of both readings. With so few numbers, ties are common, and floats don't break them.
 type Few = Int where 1 <= it <= 3
 type Dollars = Int where 0 <= it <= 3
