@@ -473,6 +473,7 @@ const other_measures: [Str] = [
   " metres| in| ins| inch|-inch| inches| ft| feet| yd| yds| yards| sq ft| square feet",
   "\"|''|”|\u{2033}|'|’|′|W|H|D",
   " mil| micron| microns| ply|-ply|%|mg| mcg| IU| kcal| calories| servings| washes| loads",
+  " foot|-foot| yard| millimeter| millimetre| centimeter| centimetre| uses",
 ]
 
 type Measurement = Int where 2 <= it <= 999
@@ -1593,3 +1594,43 @@ test "\"Pack of\" multiplies a multipack unless it repeats its first number or i
 
 expect holds("3 x 56 wipes (Pack of 3), 168 Count Total", pieces(168))
 expect problem("Bars 3 x 8 ct, 6.7 oz Boxes (Pack of 3)") == :unclear
+
+// Each fraction comes with its decimal places.
+const length_fractions: [(Str, Str)] = [
+  ("1/2", "5"),
+  ("¾", "75"),
+  ("3\u{2044}8", "375"),
+  ("3/16", "1875"),
+  ("15/16", "9375"),
+  ("2/10", "2"),
+]
+
+const length_wordings: [Str] = [
+  "Bags 28 ct, @UNIT x @UNIT",
+  "Bags @UNIT x @UNIT 28 ct",
+  "Bags 28 ct, 12UNIT x @",
+  "Bags 28 ct, 12UNIT x @ x 3UNIT",
+  "@ x @ x @UNIT Bags, 28 ct",
+  "@UNIT x 12 Candles",
+  "Tape 6 rolls x @UNIT",
+  "Tape 6 rolls of @UNIT",
+  "Nails 1 lb, Box of @UNIT",
+  "Nails 1 lb x @-@UNIT",
+  "Nails 1 lb x @ by 2UNIT",
+  "Nails @UNIT 1 lb (Pack of 2)",
+  "Trash Bags 13 Gallon x @UNIT, 40 ct",
+]
+
+test "writing a length as a fraction never changes a reading" (number: Measurement) {
+  for unit in [" in", " in.", "\"", "-inch", "cm", " foot"] {
+    for wording in length_wordings.map(wording => wording.replace("UNIT", unit)) {
+      for (part, places) in length_fractions {
+        expect_answer(wording.replace("@", part), answer(wording.replace("@", "0.{places}")))
+        expected = answer(wording.replace("@", "{number}.{places}"))
+        for link in [" ", "-"] {
+          expect_answer(wording.replace("@", "{number}{link}{part}"), expected)
+        }
+      }
+    }
+  }
+}
