@@ -23,6 +23,7 @@ None.
 17. Filling in a pack size never changes any product's old unit price or old rank.
 18. A title whose quantity is a range never gets a badge, whatever its count, bonus or pack size.
 19. A total that's stated as README.md describes is never multiplied by a count.
+20. Writing a length as a fraction never changes a new unit price.
 
 ## Other rules
 - A size may be given in both metric and US units, if they're within 2% of each other. The metric one is used, so "1 lb (454 g)" ties with "454 g" and not with "1 lb". Two sizes in one system have to be equal.
@@ -45,7 +46,8 @@ None.
 - "500g + 1 free", two percentage bonuses and "330ML X24" are unclear. So is a bonus that may be of boxes or of items, as in "80 ct (Pack of 4) + 20 free" and "2 x 250g + 40 bags free", and a percentage that makes the number of boxes equal that of the items.
 - A title that conflicts without its unclear bonus conflicts with it, as "Rice 5kg (500g) + 1 free" does. Of two percentages, the second is the unclear one. A title with an "X24" conflicts if it does both without that and with "x 24". Several of those are all taken the same way.
 - A free size after "Pack of 6" may come once or six times, so the title isn't ranked. One after a leading "6 x Cola" comes six times.
-- A length, a strength or a number of uses isn't a count, even after "x" or "Pack of", as in "x 27 inches", "x 3 ply" and "x 40 washes".
+- A length, a strength or a number of uses isn't a count, even after "x" or "Pack of", as in "x 27 inches", "x 25 foot", "x 3 ply" and "x 40 uses". "Foot" or "yard" starts a name in "x 6 Foot Soaks" and the like, and before any word in "Pack of 6 Foot Long Franks".
+- A length with any fraction is one number, even where its unit only comes with another side, as in "12 in x 10 3/16". So "Pack of 12 1/2 in" has no count. A comma or a spaced dash keeps the 12.
 - The number after "Size" is ignored, unless it has a unit, follows a word such as "Family", or starts a multipack or a plain count after a word such as "Case" or "Large". Dozens may be counted in words, up to twelve.
 - A number is ignored if it has no unit or known noun, follows a word such as "No.", "N°" or "Model", or is joined to the letters before it, as in B12 or Rice-500g. So are milligrams, nutrients and servings. After "Model", "Model No." or "SKU", a dash, a quote or a word of up to three letters may come before the number. Four digits before "bottles" or "x" are a name, as in Kronenbourg 1664. A currency sign between two numbers is the first one's, unless it's joined to the second.
 - A nutrient is an amount before "protein", "fiber", "fibre" or "carbs", or one under 100 g, written in grams, before "sugar", "sugars" or "fat". "Added", "net" or "total" may come before the name. A multipack's size, as in "100 x 4g Sugar", isn't a nutrient, and nor is "50g Sugar-Free".

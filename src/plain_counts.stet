@@ -2,6 +2,7 @@
 // that every rule of the grammar reads the two spellings alike.
 import ./fraction { whole }
 import ./grammar
+import ./lengths
 import ./token_cursor { Cursor }
 import ./tokens { Token }
 import ./units { Unit }
@@ -9,6 +10,7 @@ import ./units { Unit }
 const tens: [Str] = ["twenty", "thirty", "forty", "fifty", "sixty", "seventy", "eighty", "ninety"]
 
 pub fn rewrite(edit cursor: Cursor, title: Str) {
+  lengths.join_fractions(edit cursor, title)
   if cursor.has_any(word => word is "pack" | "case") {
     cursor.replace_ends((edit next) => count_in_digits(edit next, title))
   }

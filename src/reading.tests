@@ -1634,3 +1634,24 @@ test "writing a length as a fraction never changes a reading" (number: Measureme
     }
   }
 }
+
+test "a count stays one beside a fraction that it isn't part of" {
+  title = each(
+    "Candles 20cm x 12",
+    "Candles 10 1/2 in x 12",
+    "Bolts, Pack of 12, 1/2 in",
+    "Bolts, Pack of 12 - 3/16 in",
+    "Bolts, Pack of 12 1 3/16 in",
+    "Bolts, Pack of 12 0.5 in",
+    "Wraps, Pack of 12/8 in",
+    "Wraps, Pack of 12/14.5 in",
+    "Wraps, Pack of twelve 1/2 in, 1g fat",
+    "Pans, Pack of 12 1/2 Size",
+  )
+
+  expect_answer(title, "12 pieces")
+}
+
+expect holds("Foil 2 rolls, 12 in x 25 Foot {each("Roll", "Long", "Each")}", pieces(2))
+expect holds("Pack of 6 Foot Long Franks", pieces(6))
+expect holds("Oil 1L X10 1/2 in", ml(1000))

@@ -166,6 +166,24 @@ pub fn Cursor.replace_ends(edit self, rule: fn(edit Cursor) -> List<Token>?) {
   if done == 0 { @at = 0 } else { self = at_start(title + @tokens[done..]) }
 }
 
+// Puts the token that `rule` gives in place of all that it read, wherever it matches, and goes back
+// to the start.
+pub fn Cursor.replace_all(edit self, rule: fn(edit Cursor) -> Token?) {
+  var title = List<Token>(), done = 0
+  while not @is_done() {
+    start = @at
+    if @attempt(rule) is some(replacement) {
+      title.extend(@tokens[done..start])
+      title.push(replacement)
+      done = @at
+    } else {
+      @at += 1
+    }
+  }
+
+  if done == 0 { @at = 0 } else { self = at_start(title + @tokens[done..]) }
+}
+
 // Hides each phrase that `rule` matches, and goes back to the start. One that follows other tokens
 // leaves a token with no text, so that its neighbors aren't read as one phrase.
 pub fn Cursor.mask_all(edit self, rule: fn(edit Cursor) -> Bool, kind: Kind) {
