@@ -617,11 +617,17 @@ pub fn count(edit cursor: Cursor) -> Count? {
   found = try plain_count(edit cursor)
   says_total = has_total_of or cursor.would_match((edit next) => {
     _ = next.matches(piece_noun)  // "2 dozen eggs total"
-    total_words(edit next)
+    total_words(edit next) and (next.sees([")"], -1) or not larger_number(edit next, found.number))
   })
 
   is_total = says_total and first_factor is none and can_be_total(cursor, found)
   Count { ..found, first_factor, is_pack_of, is_total }
+}
+
+// The real total in "56 Count total of 168" or "2 Rolls Total 200 sq ft"
+fn larger_number(edit cursor: Cursor, smaller: Fraction) -> Bool {
+  _ = cursor.accept(["of"])
+  cursor.number() is some(number) and smaller.is_below(number) and not cursor.sees(["%"])
 }
 
 // Whether the count that was just read is of pieces or containers, and not of packs.

@@ -1528,6 +1528,7 @@ test "a stated total conflicts unless the rest comes to it" (boxes: Boxes, items
 }
 
 expect holds("6 bars, 360g total (pack of 2)", grams(360))
+expect holds("60 Count {each("Total 100% Cotton", "(total) 500mg")} (Pack of 3)", pieces(60))
 expect holds("2 Dozen Eggs Total (Pack of 2)", pieces(24))
 expect holds("168 Count Total (Pack of 3) + 50% free", pieces(252))
 expect marked("Nuts 600g in total (Pack of 6)") == "Nuts «600g» in total («Pack of 6»)"
@@ -1537,7 +1538,7 @@ test "an amount isn't a total in a multipack, or if the word is another amount's
   expect_answer("{total.replace("@", "3 x 56 wipes")} (Pack of 2)", "336 pieces")
   expect_answer("6 x 100g in total (Pack of 2)", "1.2 kg")
   expect_answer("100g {each("total", "in total", "total of")} 600g (Pack of 6)", "600 g")
-  expect_answer("56 Count total of 168 Count (Pack of 3)", "168 pieces")
+  expect_answer("56 Count total {each("of 168 Count", "of 168", "168")} (Pack of 3)", "168 pieces")
   expect_answer("330ml total of 6 cans", "1.98 L")
   expect_answer("12 ct total of 20g protein (Pack of 2)", "24 pieces")
   expect_answer("Colgate Total 2 Count (Pack of 3)", "6 pieces")
