@@ -29,7 +29,7 @@ None.
 - A size may be given in both metric and US units, if they're within 2% of each other. The metric one is used, so "1 lb (454 g)" ties with "454 g" and not with "1 lb". Two sizes in one system have to be equal.
 - The limit of 50 is on the quantity that would be ranked, with its bonus. So "111 lb (50kg)" and "60kg (50kg drained)" are ranked.
 - A range, a weight beside a volume, and a bundle such as "Oil 250ml + Vinegar 250ml" all conflict. A size straight after "up to" is a range, even a multipack's, unless the product is sold by the piece. A plain "oz" is always a weight.
-- A range of counts conflicts too, as in "Pack of 2 or 3" and "2-3 x 500g", and so does a free volume beside a weight, as in "500g (100ml free)". Any dash or a tilde links a range, and so does the "and" after "between". Falling numbers aren't a range, so "500 to 400g" is 400 g. A bonus such as "+ 10-20% free" isn't added.
+- A range of counts conflicts too, as in "Pack of 2 or 3", "Pack of 2 or Pack of 4", "8ct-16ct" and "2-3 x 500g", and so does a free volume beside a weight, as in "500g (100ml free)". Any dash or a tilde links a range, and so does the "and" after "between". Falling numbers aren't a range, so "500 to 400g" is 400 g. A bonus such as "+ 10-20% free" isn't added.
 - Two rising sizes that are linked as a range's numbers are, by a dash, a slash, "to", "or" or "between … and", conflict whatever the count. That covers "1 kg-2 kg" and "1kg (2.2 lb) - 2kg". They aren't a range if they're one size said twice, as in "14 oz - 400g" and "330ml - 6 x 330ml", or if the first is a multipack's, as in "2 x 1kg - 2kg". Nor are they if either says "total" or "each", as "60g per bar" and "330ml cans" also do.
 - A weight beside a number of pieces, as in "80 tea bags 250g", is that of them all, unless it says "each". A volume beside "6 pack" is that of each. A weight beside "6 pack", or a volume beside pieces, is unclear, and isn't ranked.
 - A title is unclear if its only size is a weight straight before a plural container, and it has a number of pieces and a different number of packs. That holds if the weight is said twice, if either number is 1, and for "12 Pack" as for "Pack of 12". It doesn't for a multipack's weight, as in "4 x 5 oz cans", or before "bags".

@@ -6,7 +6,7 @@ import ./grammar { Count, PackSize }
 import ./highlight { Span }
 import ./nutrients
 import ./plain_counts
-import ./size_ranges
+import ./ranges
 import ./token_cursor { Cursor }
 import ./tokens
 import ./units { Quantity }
@@ -33,7 +33,7 @@ pub data Phrases {
   unclear_bonuses: List<Span> = [],
   free_sizes: List<Span> = [],  // each other "+ 100g free", which a count may still make unclear
   has_percent_bonus: Bool = false,
-  has_size_range: Bool,
+  has_range: Bool,
 }
 
 pub spec fn Phrases.has_no_size(self) -> Bool { @sizes.is_empty() and @drained.is_empty() }
@@ -74,14 +74,13 @@ pub fn words_of(title: Str) -> Words {
 pub fn find(title: Str) -> Phrases {
   claim if is_sold_by_piece(title) { result.has_no_size() }
   claim every at: Int {
-    if conflicts.ends_size_range(words_of(title).cursor, at) { result.has_size_range }
+    if conflicts.ends_size_range(words_of(title).cursor, at) { result.has_range }
   }
 
   Words { cursor: at_start, gaps, has_name } = take words_of(title)
   var cursor = at_start, is_joined = false
-  has_size_range =
-    cursor.would_match(grammar.size_range_ahead) or has_rising_sizes(title, edit cursor)
-  var found = Phrases { is_sold_by_piece: has_name, gaps, has_size_range }
+  has_range = cursor.would_match(grammar.size_range_ahead) or has_rising_ends(title, edit cursor)
+  var found = Phrases { is_sold_by_piece: has_name, gaps, has_range }
   while not cursor.is_done() {
     start = cursor.at
     if cursor.matches(grammar.aside) { continue }
@@ -101,10 +100,10 @@ pub fn find(title: Str) -> Phrases {
 }
 
 // The "kg-2" of "1 kg-2 kg" is a code, which gives no quantity, but mustn't hide a range.
-fn has_rising_sizes(title: Str, edit cursor: Cursor) -> Bool {
-  if not cursor.has_any(tokens.is_joined_unit) { return cursor.would_match(size_ranges.is_ahead) }
-  var unjoined = words_of(tokens.with_units_unjoined(title))
-  size_ranges.is_ahead(edit unjoined.cursor)
+fn has_rising_ends(title: Str, edit cursor: Cursor) -> Bool {
+  if not cursor.has_any(ranges.hides_link) { return cursor.would_match(ranges.is_ahead) }
+  var unjoined = words_of(tokens.with_codes_unjoined(title, ranges.hides_link))
+  ranges.is_ahead(edit unjoined.cursor)
 }
 
 // `is_joined` says that a word such as "and" has come since the last phrase.

@@ -20,7 +20,7 @@ pub data Reading { outcome: Outcome, spans: List<Span> }
 pub fn read_title(title: Str) -> Reading {
   // A title only has a quantity if every phrase that's found in it is true of that quantity.
   claim if result.outcome is :holds(contents) {
-    conflicts.all_agree_on(phrases.find(title), contents) and not phrases.find(title).has_size_range
+    conflicts.all_agree_on(phrases.find(title), contents) and not phrases.find(title).has_range
   }
 
   // Two different sizes with no count, or a weight beside a volume, are always refused.
@@ -28,7 +28,7 @@ pub fn read_title(title: Str) -> Reading {
   claim if conflicts.has_weight_and_volume(phrases.find(title)) { result.outcome is :refused(_) }
 
   // A range of sizes conflicts, whatever is around it.
-  claim if phrases.find(title).has_size_range { result.outcome == :refused(:conflicting) }
+  claim if phrases.find(title).has_range { result.outcome == :refused(:conflicting) }
   claim every at: Int {
     if conflicts.ends_size_range(phrases.words_of(title).cursor, at) {
       result.outcome == :refused(:conflicting)
@@ -39,14 +39,14 @@ pub fn read_title(title: Str) -> Reading {
   claim if result.outcome is :holds(contents) { not conflicts.is_impossible(contents) }
 
   // A title that comes to more is unclear, and the limit changes no other answer.
-  claim if not phrases.find(title).has_size_range {
+  claim if not phrases.find(title).has_range {
     unlimited = read_unlimited(title, phrases.find(title)).outcome
     is_over = unlimited is :holds(contents) and conflicts.is_impossible(contents)
     result.outcome == if is_over { :refused(:unclear) } else { unlimited }
   }
 
   // A title with just one size is never refused, unless that's over the limit.
-  claim if conflicts.has_one_size(phrases.find(title)) and not phrases.find(title).has_size_range {
+  claim if conflicts.has_one_size(phrases.find(title)) and not phrases.find(title).has_range {
     result.outcome is :holds(_)
       or any size in phrases.find(title).sizes { conflicts.is_too_much(conflicts.stated(size)) }
   }
@@ -61,7 +61,7 @@ pub fn read_title(title: Str) -> Reading {
 
   // "Up to 25 lb" is a range, whose words are those behind its upper end.
   Reading {
-    outcome: if found.has_size_range { :refused(:conflicting) } else { limited(stated.outcome) },
+    outcome: if found.has_range { :refused(:conflicting) } else { limited(stated.outcome) },
     spans: highlight.without(stated.spans, found.gaps),
   }
 }
@@ -109,7 +109,7 @@ fn conflicts_without_bonus(title: Str, found: Phrases) -> Bool {
 }
 
 fn is_conflicting(found: Phrases) -> Bool {
-  found.has_size_range or read_phrases(found).outcome == :refused(:conflicting)
+  found.has_range or read_phrases(found).outcome == :refused(:conflicting)
 }
 
 fn has_unclear_free_size(found: Phrases) -> Bool {

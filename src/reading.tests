@@ -1373,7 +1373,16 @@ test "two linked sizes that aren't a range are an item's and the pack's, or one 
   expect_answer("Chicken {title}", "2 kg")
 }
 
-expect problem("Chicken 1kg or 2 x 1kg") == :conflicting
+expect problem(each("1kg or 2 x 1kg", "5 oz cans or 10 oz (Pack of 2)")) == :conflicting
+
+test "a range of counts conflicts, with its noun at both ends too" {
+  noun = each("ct", " ct", " pieces", " pack", " cans")
+  range = each(range_wordings).replace("LOW", "8{noun}").replace("HIGH", "16{noun}")
+  expect_answer("Wings {range}{each("", " (Pack of 2)")}", "conflicting")
+}
+
+expect problem("Wings, Pack of 2 or Pack of 4") == :conflicting
+expect holds("Wings, Pack of 4 - Case of 6", pieces(24))
 
 test "a range that isn't the pack's is ignored, with a unit at both ends too" {
   unit = each("g", " g")

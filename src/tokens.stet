@@ -22,8 +22,7 @@ pub fn split(title: Str) -> List<Token> {
 // Splits one token again, as if its first hyphen didn't join it into a code.
 pub fn split_at_hyphen(title: Str, token: Span) -> List<Token> {
   written = title[token.start..token.end]
-  hyphen = unicode.char_indices(written).first_where(((_, char)) => is_hyphen(char))
-  middle = if hyphen is some((at, _)) { token.start + at } else { token.end }
+  middle = token.start + (before_hyphen(written) else written).size
   split_part(title, token.start, middle) + split_part(title, middle, token.end)
 }
 
@@ -34,16 +33,16 @@ fn split_part(title: Str, start: Size, end: Size) -> List<Token> {
   })
 }
 
-// Puts a tilde, which is a dash that joins nothing, for the hyphen of each code like the "kg-2" of
-// "1 kg-2 kg".
-pub fn with_units_unjoined(title: Str) -> Text {
-  codes = split(title).filter(token => is_joined_unit(token.text))
+// Puts a tilde, which is a dash that joins nothing, for the first hyphen of each code that's
+// wanted.
+pub fn with_codes_unjoined(title: Str, is_wanted: fn(Str) -> Bool) -> Text {
+  codes = split(title).filter(token => is_wanted(token.text))
   highlight.rewritten(title, codes.map(code => split_at_hyphen(title, code.span)[1].span), _ => "~")
 }
 
-pub fn is_joined_unit(word: Str) -> Bool {
-  unicode.char_indices(word).first_where(((_, char)) => is_hyphen(char)) is some((at, _))
-    and Unit.spelled(word[..at]) is not none
+pub fn before_hyphen(code: Str) -> Str? {
+  (at, _) = try unicode.char_indices(code).first_where(((_, char)) => is_hyphen(char))
+  code[..at]
 }
 
 type Lexer { title: Str, chars: List<(Size, Char)>, at: Int = 0, tokens: List<Token> = [] }
