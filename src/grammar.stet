@@ -42,6 +42,9 @@ const foot_and_yard_goods: [Str] = [
 // These only mean a length if they're joined to the number, as in 25' and 24W x 33H.
 const length_marks: [Str] = ["'", "’", "′", "”", "\u{2033}", "w", "h", "d"]
 
+// These aren't read as numbers, but may end a length's.
+const rare_fractions: [Str] = ["⅕", "⅖", "⅗", "⅘", "⅙", "⅚", "⅐", "⅑", "⅒"]
+
 const currencies: [Str] = ["$", "£", "€"]
 
 pub const items: [Str] = ["bar", "bottle", "can", "jar", "piece", "pot", "tin"]
@@ -766,6 +769,7 @@ pub fn any_unit(edit cursor: Cursor) -> Bool {
 
 pub fn length_unit(edit cursor: Cursor) -> Bool {
   if closes_quote(cursor) { return false }
+  cursor.skip_all(rare_fractions)
   if cursor.is_attached() and cursor.sees(length_marks) {
     return not (cursor.is_attached(1) and cursor.sees(["s"], 1))  // "x 80's" is a count.
   }

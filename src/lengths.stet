@@ -29,7 +29,7 @@ fn ends_in_length(edit cursor: Cursor) -> Bool {
 }
 
 fn next_side(edit cursor: Cursor) -> Bool {
-  cursor.accept(["x", "by", "-", "to"])
+  cursor.accept(["x", "by", "-", "to", "or"])
     and (cursor.attempt(split_fraction) else cursor.number()) is not none
 }
 
@@ -38,10 +38,10 @@ fn split_fraction(edit cursor: Cursor) -> Fraction? {
   cursor.attempt(mixed_number) else slashed(edit cursor)
 }
 
-// "10 3/4", "10-¾", "2 3/16"
+// "10 3/4", "10-¾", "2 and 3/16"
 fn mixed_number(edit cursor: Cursor) -> Fraction? {
   units = try cursor.number()
-  if cursor.is_unspaced() { _ = cursor.accept(["-"]) }
+  _ = (cursor.is_unspaced() and cursor.accept(["-"])) or cursor.accept(["and", "&"])
   if cursor.peek().has('.') or cursor.peek().has(',') { return none }
   part = try (cursor.attempt(slashed) else cursor.number())
   if units.is_whole() and part.is_below(whole(1)) { units.plus(part) } else { none }

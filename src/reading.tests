@@ -1627,6 +1627,7 @@ const length_wordings: [Str] = [
   "Nails 1 lb, Box of @UNIT",
   "Nails 1 lb x @-@UNIT",
   "Nails 1 lb x @ by 2UNIT",
+  "Nails 1 lb x @ or 2UNIT",
   "Nails @UNIT 1 lb (Pack of 2)",
   "Trash Bags 13 Gallon x @UNIT, 40 ct",
 ]
@@ -1637,7 +1638,7 @@ test "writing a length as a fraction never changes a reading" (number: Measureme
       for (part, places) in length_fractions {
         expect_answer(wording.replace("@", part), answer(wording.replace("@", "0.{places}")))
         expected = answer(wording.replace("@", "{number}.{places}"))
-        for link in [" ", "-"] {
+        for link in [" ", "-", " and "] {
           expect_answer(wording.replace("@", "{number}{link}{part}"), expected)
         }
       }
@@ -1665,3 +1666,4 @@ test "a count stays one beside a fraction that it isn't part of" {
 expect holds("Foil 2 rolls, 12 in x 25 Foot {each("Roll", "Long", "Each")}", pieces(2))
 expect holds("Pack of 6 Foot Long Franks", pieces(6))
 expect holds("Oil 1L X10 1/2 in", ml(1000))
+expect holds("Bags 28 ct, 10 in x 10⅕ in", pieces(28))
