@@ -391,7 +391,10 @@ pub fn pack_size(edit cursor: Cursor) -> PackSize? {
 
   is_total =
     copies is none and (has_total_of or (not is_per_item and cursor.would_match(total_words)))
-  scope: Scope = if has_label or cursor.matches(trailing_total) or is_total {
+  is_overall = has_label
+    or (cursor.matches((edit next) => trailing_label(edit next, "total"))
+      and not cursor.would_match(of_amount))
+  scope: Scope = if is_overall or is_total {
     :overall
   } else if is_per_item {
     :per_item
@@ -447,10 +450,6 @@ fn label(edit cursor: Cursor, word: Str) -> Bool {
 fn trailing_label(edit cursor: Cursor, word: Str) -> Bool {
   label(edit cursor, word)
     and not cursor.would_match((edit next) => starts_size(edit next) and not next.sees(["net"]))
-}
-
-fn trailing_total(edit cursor: Cursor) -> Bool {
-  trailing_label(edit cursor, "total") and not cursor.would_match(of_amount)
 }
 
 fn follows_total_of(cursor: Cursor) -> Bool {

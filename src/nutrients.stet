@@ -92,7 +92,7 @@ fn lower_size(edit cursor: Cursor) -> Bool {
   is_between = cursor.accept(["between"])
   low = grammar.pack_size(edit cursor) else return false
   if grammar.sees_separator(cursor) and not is_bracketed { return false }
-  is_range = cursor.would_match((edit next) => ranges.rest_of_range(edit next, low, is_between))
+  is_range = cursor.would_match((edit next) => ranges.larger_size(edit next, low, is_between))
   is_range and cursor.accept(["-", "/", "to", "or", "and", "&"])
 }
 

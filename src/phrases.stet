@@ -172,7 +172,9 @@ fn Phrases.has_items(self) -> Bool {
 // The "Pack of 3" of "3 x 56 wipes (Pack of 3)" says nothing new.
 fn Phrases.drop_repeats(edit self) {
   if not @counts.any(count => count.is_pack_of) { return }
-  outermost = @counts.filter_map(count => outer_factor(count.first_factor, count.number))
+  outermost = @counts
+      .filter(count => not count.is_of_boxes())
+      .filter_map(count => outer_factor(count.first_factor, count.number))
     + (@sizes + @drained).filter_map(size => outer_factor(size.first_factor, try size.copies))
   repeated = outermost.first() else return
   @counts.retain(count => not (count.is_pack_of and count.number.equals(repeated)))

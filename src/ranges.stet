@@ -1,7 +1,7 @@
 // Finds the ranges that have a unit at both ends, as in "1kg-2kg" and "8ct-16ct". Read apart, the
 // ends could pass for an item's and the pack's.
 import ./agreement
-import ./grammar { PackSize }
+import ./grammar { Count, PackSize }
 import ./token_cursor { Cursor }
 import ./tokens
 import ./units { Unit }
@@ -13,11 +13,9 @@ pub fn is_ahead(edit cursor: Cursor) -> Bool {
     if cursor.matches(grammar.aside) { continue }
     is_between = cursor.sees(["between"], -1)
     if cursor.attempt(range_end) is some(low) {
-      if cursor.would_match((edit next) => rest_of_range(edit next, low, is_between)) {
-        return true
-      }
-    } else if cursor.would_match(rising_counts) {
-      return true
+      if cursor.would_match((edit next) => larger_size(edit next, low, is_between)) { return true }
+    } else if cursor.attempt(grammar.count) is some(low) {
+      if cursor.would_match((edit next) => larger_count(edit next, low)) { return true }
     } else if not cursor.matches(grammar.dimensions) {
       cursor.skip()
     }
@@ -27,7 +25,7 @@ pub fn is_ahead(edit cursor: Cursor) -> Bool {
 }
 
 // The link after `low`, and a larger size.
-pub fn rest_of_range(edit cursor: Cursor, low: PackSize, is_between: Bool) -> Bool {
+pub fn larger_size(edit cursor: Cursor, low: PackSize, is_between: Bool) -> Bool {
   is_word = cursor.accept(["to", "or"]) or (is_between and cursor.accept(["and", "&"]))
   if not is_word and not cursor.accept(["-", "/"]) { return false }
   high = range_end(edit cursor) else return false
@@ -52,9 +50,8 @@ fn is_end(size: PackSize, is_linked_by_word: Bool) -> Bool {
   }
 }
 
-// "8 ct - 16 ct" or "Pack of 2 or Pack of 4", but not "Pack of 4 - Case of 6"
-fn rising_counts(edit cursor: Cursor) -> Bool {
-  low = grammar.count(edit cursor) else return false
+// The rest of "8 ct - 16 ct" or "Pack of 2 or Pack of 4", but not of "Pack of 4 - Case of 6"
+fn larger_count(edit cursor: Cursor, low: Count) -> Bool {
   noun: Text = cursor.peek(-1)
   is_word = cursor.accept(["to", "or"])
   if not is_word and not cursor.accept(["-"]) { return false }

@@ -1382,6 +1382,7 @@ test "a range of counts conflicts, with its noun at both ends too" {
 }
 
 expect problem("Wings, Pack of 2 or Pack of 4") == :conflicting
+expect holds("3 x 56 wipes - 168 wipes", pieces(168))
 expect holds("Wings, Pack of 4 - Case of 6", pieces(24))
 
 test "a range that isn't the pack's is ignored, with a unit at both ends too" {
@@ -1540,6 +1541,7 @@ expect holds("6 bars, 360g total (pack of 2)", grams(360))
 expect holds("60 Count {each("Total 100% Cotton", "(total) 500mg")} (Pack of 3)", pieces(60))
 expect holds("2 Dozen Eggs Total (Pack of 2)", pieces(24))
 expect holds("168 Count Total (Pack of 3) + 50% free", pieces(252))
+expect marked("1L total of 12 bars") == "«1L total» of «12 bars»"
 expect marked("Nuts 600g in total (Pack of 6)") == "Nuts «600g» in total («Pack of 6»)"
 
 test "an amount isn't a total in a multipack, or if the word is another amount's" {
@@ -1603,6 +1605,7 @@ test "\"Pack of\" multiplies a multipack unless it repeats its first number or i
 }
 
 expect holds("3 x 56 wipes (Pack of 3), 168 Count Total", pieces(168))
+expect problem("2 x Soap + 1 free (Pack of 2)") == :conflicting
 expect problem("Bars 3 x 8 ct, 6.7 oz Boxes (Pack of 3)") == :unclear
 
 // Each fraction comes with its decimal places.
