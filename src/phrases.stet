@@ -95,7 +95,12 @@ pub fn find(title: Str) -> Phrases {
     }
   }
 
-  if found.has_unclear_containers() { found.take_packs_for_boxes() } else { found.drop_repeats() }
+  if found.has_unclear_containers() {
+    found.take_packs_for_boxes()
+  } else {
+    found.restate_repeats()
+  }
+
   found
 }
 
@@ -169,20 +174,28 @@ fn Phrases.has_items(self) -> Bool {
   @counts.any(count => not count.is_of_boxes()) or @sizes.any(size => size.copies is not none)
 }
 
-// The "Pack of 3" of "3 x 56 wipes (Pack of 3)" says nothing new.
-fn Phrases.drop_repeats(edit self) {
+// After "3 x 56 wipes", "Pack of 3" only repeats the multipack, just as "Pack of 168" would.
+fn Phrases.restate_repeats(edit self) {
   if not @counts.any(count => count.is_pack_of) { return }
-  outermost = @counts
-      .filter(count => not count.is_of_boxes())
-      .filter_map(count => outer_factor(count.first_factor, count.number))
-    + (@sizes + @drained).filter_map(size => outer_factor(size.first_factor, try size.copies))
-  repeated = outermost.first() else return
-  @counts.retain(count => not (count.is_pack_of and count.number.equals(repeated)))
+  (first, product) = @nested_multipack() else return
+  for edit count in @counts {
+    if count.is_pack_of and count.number.equals(first) { count.number = product }
+  }
 }
 
-// A multipack's first number, unless that's its whole count, which any other count may repeat.
-fn outer_factor(first: Fraction?, product: Fraction) -> Fraction? {
-  if (try first).equals(product) { none } else { first }
+// The first number and the whole count of a multipack in which those differ.
+fn Phrases.nested_multipack(self) -> (Fraction, Fraction)? {
+  for count in @counts {
+    first = count.first_factor else continue
+    if not count.is_of_boxes() and not first.equals(count.number) { return (first, count.number) }
+  }
+
+  for size in @sizes + @drained {
+    (some(first), some(copies)) = (size.first_factor, size.copies) else continue
+    if not first.equals(copies) { return (first, copies) }
+  }
+
+  none
 }
 
 // The weight is that of all the pieces in "Bars, 8-Count 6.7-Ounce Boxes (Pack of 12)", but that of
@@ -262,7 +275,7 @@ fn Phrases.scale(edit self, factor: Fraction, span: Span) {
       if agreement.agree(size.stated(), base) { size.item = size.item.times(factor) }
     }
   } else {
-    @drop_repeats()
+    @restate_repeats()
     last = @counts[@counts.size - 1]
     grown = last.number.times(factor)
 
