@@ -100,8 +100,80 @@ pub spec fn counts_agree(found: Phrases) -> Bool {
     }
 }
 
+pub spec fn has_one_count(found: Phrases) -> Bool {
+  every a in found.counts {
+    every b in found.counts { are_equal(a.number, b.number) }
+  }
+}
+
+// The counts agree, or else they differ only as a stated total and its parts do.
+pub spec fn counts_fit(found: Phrases) -> Bool {
+  counts_agree(found)
+    or any total in found.counts { total.is_total and are_parts_of(found, total.number) }
+}
+
+// Apart from the total, there's one number of each kind, and any number of items comes to it.
+pub spec fn are_parts_of(found: Phrases, total: Fraction) -> Bool {
+  (every a in found.counts {
+    every b in found.counts {
+      if a.kind == b.kind or (counts_boxes(a) and counts_boxes(b)) {
+        are_equal(a.number, b.number) or are_equal(a.number, total) or are_equal(b.number, total)
+      }
+    }
+  })
+    and (every count in found.counts {
+      if count.kind == :pieces { comes_to(found, count.number, total) }
+    })
+    and every size in found.sizes + found.drained {
+      if size.copies is some(copies) { comes_to(found, copies, total) }
+    }
+}
+
+pub spec fn comes_to(found: Phrases, items: Fraction, total: Fraction) -> Bool {
+  are_equal(items, total) or any packs in found.counts {
+    packs.kind != :pieces and any number: Fraction {
+      are_equal(items, number) and is_product(number, packs.number, total)
+    }
+  }
+}
+
+pub spec fn is_product(a: Fraction, b: Fraction, product: Fraction) -> Bool {
+  a.numerator.value() * b.numerator.value() * product.denominator.value()
+    == product.numerator.value() * a.denominator.value() * b.denominator.value()
+}
+
+// Whether `contents` is just what the title gives as its total.
+pub spec fn keeps_totals(found: Phrases, contents: Quantity) -> Bool {
+  keeps_total_size(found, contents) and keeps_total_pieces(found, contents)
+}
+
+// A drained weight takes the place of a total size.
+pub spec fn keeps_total_size(found: Phrases, contents: Quantity) -> Bool {
+  is_metric = any size in found.sizes { size.is_metric }
+  not found.drained.is_empty() or every size in found.sizes {
+    if size.scope == :overall { is_same(stated(size), exact_total(contents, is_metric)) }
+  }
+}
+
+// Any size takes the place of a number of pieces.
+pub spec fn keeps_total_pieces(found: Phrases, contents: Quantity) -> Bool {
+  not found.has_no_size() or is_every_total(found, contents.amount)
+}
+
+pub spec fn is_every_total(found: Phrases, number: Fraction) -> Bool {
+  every count in found.counts {
+    if count.is_total and count.kind == :pieces { are_equal(count.number, number) }
+  }
+}
+
+// Unless there's a drained weight, a pack is measured as all its sizes are.
+pub spec fn keeps_measure(found: Phrases, contents: Quantity) -> Bool {
+  not found.drained.is_empty()
+    or every size in found.sizes { size.item.measure == contents.measure }
+}
+
 // A box has as many items as the title says, or one if it doesn't say.
-spec fn can_be_count(found: Phrases, number: Fraction) -> Bool {
+pub spec fn can_be_count(found: Phrases, number: Fraction) -> Bool {
   sizes = found.sizes + found.drained
   if found.counts.is_empty() and every size in sizes { size.copies is none } {
     return is_one(number)
@@ -117,11 +189,48 @@ pub spec fn is_box(found: Phrases, total: Quantity) -> Bool {
 
 // A pack is one such box, or a stated number of them.
 pub spec fn is_pack(found: Phrases, total: Quantity) -> Bool {
-  is_box(found, total) or any boxes in found.counts {
+  is_box(found, total) or is_total_of_boxes(found, total) or any boxes in found.counts {
     counts_boxes(boxes) and any box: Quantity {
       is_box(found, box) and exact_total(total, true) == times(exact_total(box, true), boxes.number)
     }
   }
+}
+
+// Whether the title states the total size of several boxes, and every other size comes to that.
+pub spec fn is_total_of_boxes(found: Phrases, total: Quantity) -> Bool {
+  found.drained.is_empty()
+    and (any size in found.sizes { size.is_total })
+    and any boxes in found.counts {
+      counts_boxes(boxes) and any items: Fraction {
+        can_be_count(found, items) and all_come_to(found.sizes, items, boxes.number, total)
+      }
+    }
+}
+
+pub spec fn all_come_to(
+  sizes: [PackSize],
+  items: Fraction,
+  boxes: Fraction,
+  total: Quantity,
+) -> Bool {
+  is_metric = any size in sizes { size.is_metric }
+  every size in sizes {
+    can_mean_in_boxes(size, items, boxes, exact_total(total, is_metric))
+  }
+}
+
+// Whether the size is that of the whole pack, of a box or of an item, as far as its words allow.
+pub spec fn can_mean_in_boxes(
+  size: PackSize,
+  items: Fraction,
+  boxes: Fraction,
+  total: ExactTotal,
+) -> Bool {
+  if size.scope == :overall { return is_same(stated(size), total) }
+  all_boxes = times(stated(size), boxes)
+  is_same(all_boxes, total)
+    or (size.copies is none and size.scope == :unstated and is_same(stated(size), total))
+    or (size.copies is none and is_same(times(all_boxes, items), total))
 }
 
 // A bonus that's included is less than the whole, and isn't a weight of a volume or the reverse.
@@ -133,7 +242,7 @@ pub spec fn can_include(total: Quantity, part: Quantity) -> Bool {
 // Whether all that a title says is true of a pack that holds `total`.
 pub spec fn all_agree_on(found: Phrases, total: Quantity) -> Bool {
   found.problem is none
-    and counts_agree(found)
+    and counts_fit(found)
     and is_pack(found, total)
     and every part in found.included { can_include(total, part) }
 }

@@ -35,6 +35,11 @@ pub fn read_title(title: Str) -> Reading {
     }
   }
 
+  // A stated total is never multiplied.
+  claim if result.outcome is :holds(contents) {
+    conflicts.keeps_totals(phrases.find(title), contents)
+  }
+
   // No pack holds more than 50 kg or 50 L.
   claim if result.outcome is :holds(contents) { not conflicts.is_impossible(contents) }
 
@@ -84,6 +89,10 @@ proof fn only_size_is_too_much(found: Phrases, outcome: Outcome) {
 
 // A pack size can correct an unclear title, so being unclear mustn't hide a conflict.
 fn read_unlimited(title: Str, found: Phrases) -> Reading {
+  claim result.outcome == read_phrases(found).outcome
+    or (read_phrases(found).outcome == :refused(:unclear)
+      and result.outcome == :refused(:conflicting))
+
   stated = read_phrases(found)
   if stated.outcome == :refused(:unclear) and hides_conflict(title, found) {
     return Reading { ..stated, outcome: :refused(:conflicting) }
@@ -119,7 +128,9 @@ fn has_unclear_free_size(found: Phrases) -> Bool {
 
 fn read_phrases(found: Phrases) -> Reading {
   claim if result.outcome is :holds(contents) { conflicts.all_agree_on(found, contents) }
+  claim if result.outcome is :holds(contents) { conflicts.keeps_totals(found, contents) }
   claim if conflicts.has_two_sizes(found) { result.outcome is :refused(_) }
+  claim if conflicts.has_weight_and_volume(found) { result.outcome is :refused(_) }
   claim if conflicts.has_one_size(found) { result.outcome is :holds(_) }
 
   quantity = checked_quantity(found) catch failure {
@@ -159,19 +170,37 @@ fn checked_quantity(found: Phrases) -> Quantity {
 }
 
 fn whole_pack(found: Phrases) -> Quantity {
-  claim if succeeds { conflicts.counts_agree(found) }
+  claim if succeeds { conflicts.counts_fit(found) }
+  claim if succeeds { conflicts.keeps_totals(found, result) }
   claim if succeeds { conflicts.is_pack(found, result) }
+  claim if succeeds { conflicts.keeps_measure(found, result) }
   claim if conflicts.has_two_sizes(found) { fails }
   claim if conflicts.has_one_size(found) { succeeds and not result.amount.is_zero() }
 
-  copies = copies_of_sizes(found)
+  counts = found.counts + copies_of_sizes(found)
   if total_count(found) is some(total)
-      and (found.counts + copies).any(count => not count.number.equals(total.number)) {
-    return pack_with_total(found, total)
+      and counts.any(count => not count.number.equals(total.number)) {
+    pack_with_total(found, total)
+  } else {
+    counted_pack(found)
+  }
+}
+
+fn counted_pack(found: Phrases) -> Quantity {
+  claim if succeeds { conflicts.counts_agree(found) }
+  claim if succeeds { conflicts.is_pack(found, result) }
+  claim if succeeds { conflicts.keeps_total_size(found, result) }
+  claim if succeeds { conflicts.keeps_measure(found, result) }
+  claim if conflicts.has_two_sizes(found) { fails }
+  claim if conflicts.has_one_size(found) { succeeds and not result.amount.is_zero() }
+  claim if succeeds and found.has_no_size() and conflicts.has_one_count(found) {
+    every count in found.counts { conflicts.are_equal(count.number, result.amount) }
   }
 
   outer = only_count(found.counts.filter(count => count.kind is :prefix | :suffix))
-  inner = only_count(found.counts.filter(count => count.kind is :pieces | :packs) + copies)
+  inner = only_count(
+    found.counts.filter(count => count.kind is :pieces | :packs) + copies_of_sizes(found)
+  )
 
   // "12 ct (pack of 2)" is two boxes of twelve, but "6 x 330ml (pack of 6)" only repeats itself.
   if outer is some(boxes) and inner is some(items) and not boxes.number.equals(items.number) {
@@ -187,6 +216,12 @@ fn copies_of_sizes(found: Phrases) -> List<Count> {
 }
 
 fn all_boxes(found: Phrases, items: Count, boxes: Count) -> Quantity {
+  proved require conflicts.can_be_count(found, items.number)
+  proved require found.counts.has(boxes) and conflicts.counts_boxes(boxes)
+  claim if succeeds { conflicts.is_pack(found, result) }
+  claim if succeeds { conflicts.keeps_total_size(found, result) }
+  claim if succeeds { conflicts.keeps_measure(found, result) }
+
   if is_single(boxes) { return one_box(found, items) }
   if (found.sizes + found.drained).any(size => size.scope == :overall) {
     return boxes_with_total(found, items, boxes)
