@@ -174,25 +174,25 @@ fn Phrases.has_items(self) -> Bool {
   @counts.any(count => not count.is_of_boxes()) or @sizes.any(size => size.copies is not none)
 }
 
-// After "3 x 56 wipes", "Pack of 3" only repeats the multipack, just as "Pack of 168" would.
+// Beside "3 x 56 wipes", "Pack of 3" only says that multipack again.
 fn Phrases.restate_repeats(edit self) {
   if not @counts.any(count => count.is_pack_of) { return }
-  (first, product) = @nested_multipack() else return
+  (first, multipack) = @nested_multipack() else return
   for edit count in @counts {
-    if count.is_pack_of and count.number.equals(first) { count.number = product }
+    if count.is_pack_of and count.number.equals(first) { count = multipack }
   }
 }
 
 // The first number and the whole count of a multipack in which those differ.
-fn Phrases.nested_multipack(self) -> (Fraction, Fraction)? {
+fn Phrases.nested_multipack(self) -> (Fraction, Count)? {
   for count in @counts {
     first = count.first_factor else continue
-    if not count.is_of_boxes() and not first.equals(count.number) { return (first, count.number) }
+    if not count.is_of_boxes() and not first.equals(count.number) { return (first, count) }
   }
 
   for size in @sizes + @drained {
-    (some(first), some(copies)) = (size.first_factor, size.copies) else continue
-    if not first.equals(copies) { return (first, copies) }
+    (some(first), some(number)) = (size.first_factor, size.copies) else continue
+    if not first.equals(number) { return (first, Count { number, kind: :packs }) }
   }
 
   none

@@ -1605,6 +1605,7 @@ test "\"Pack of\" multiplies a multipack unless it repeats its first number or i
 }
 
 expect holds("3 x 56 wipes (Pack of 3), 168 Count Total", pieces(168))
+expect holds("{each("2 x Acme", "Acme")} 3 x 56 wipes (Pack of 3), x 2", pieces(336))
 expect problem("2 x Soap + 1 free (Pack of 2)") == :conflicting
 expect problem("Bars 3 x 8 ct, 6.7 oz Boxes (Pack of 3)") == :unclear
 
