@@ -62,3 +62,21 @@ grep -q '^ *2 .* each .* liners ' out
 grep -q '^ *3 .* each .* bars ' out
 grep -q '^ *1 .*/L .* cola ' out
 grep -q '^ *2 .*/L .* mix ' out
+
+# Each of these titles is rewritten, or read more than once.
+awk 'function row(id, text, n) { printf "%s,", id; for (n = 0; n < 4000; n++) printf "%s", text; print ",1" }
+BEGIN {
+  print "id,title,price"
+  row("sides", "10 3/16 x ")
+  row("codes", "1 kg-2 kg ")
+  row("models", "330ML X24 ")
+  row("gifts", "5g + 9 free ")
+  row("totals", "3 x 56 wipes (Pack of 3) 168 ct total; ")
+}' > reread.csv
+
+"$PROGRAM" rank reread.csv > out
+grep -q '^no quantity .* sides ' out
+grep -q '^conflicting .* codes ' out
+grep -q '^unclear pack .* models ' out
+grep -q '^unclear pack .* gifts ' out
+grep -q '^ *1 .* 0.6¢ each .* totals ' out
