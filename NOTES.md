@@ -1,7 +1,8 @@
 # Notes
 
 ## Open questions
-None.
+- **Should other wordings of a total or a repeat count too?** "Total 168 Count (Pack of 3)", "3 x 56 wipes (Set of 3)" and "56 wipes x 3 (Pack of 3)" are still 504, and can win a badge. The ticket doesn't name them, and a leading "Total" may be a brand.
+- **Is "2 x 1kg-2kg" a range?** It's ranked as 2 kg, by the ticket's exception for "2 x 1kg - 2kg". With no spaces it more likely means two of 1 to 2 kg, which rule 18 would keep from a badge.
 
 ## Rules that must always hold
 1. A product is only ranked against others with the same kind of measure: weight, volume or pieces.
@@ -30,11 +31,11 @@ None.
 - The limit of 50 is on the quantity that would be ranked, with its bonus. So "111 lb (50kg)" and "60kg (50kg drained)" are ranked.
 - A range, a weight beside a volume, and a bundle such as "Oil 250ml + Vinegar 250ml" all conflict. A size straight after "up to" is a range, even a multipack's, unless the product is sold by the piece. A plain "oz" is always a weight.
 - A range of counts conflicts too, as in "Pack of 2 or 3", "Pack of 2 or Pack of 4", "8ct-16ct" and "2-3 x 500g", and so does a free volume beside a weight, as in "500g (100ml free)". Any dash or a tilde links a range, and so does the "and" after "between". Falling numbers aren't a range, so "500 to 400g" is 400 g. A bonus such as "+ 10-20% free" isn't added.
-- Two rising sizes that are linked as a range's numbers are, by a dash, a slash, "to", "or" or "between … and", conflict whatever the count. That covers "1 kg-2 kg" and "1kg (2.2 lb) - 2kg". They aren't a range if they're one size said twice, as in "14 oz - 400g" and "330ml - 6 x 330ml", or if the first is a multipack's, as in "2 x 1kg - 2kg". Nor are they if either says "total" or "each", as "60g per bar" and "330ml cans" also do.
+- Two rising sizes that are linked as a range's numbers are, by a dash, a slash, "to", "or" or "between … and", conflict whatever the count. That covers "1 kg-2 kg" and "1kg (2.2 lb) - 2kg". They aren't a range if they're one size said twice, as in "14 oz - 400g" and "330ml - 6 x 330ml", or if the first is a multipack's, as in "2 x 1kg - 2kg". Nor are they if either says "total" or "each", as "60g per bar" also does, and "330ml cans" beside a dash or a slash.
 - A weight beside a number of pieces, as in "80 tea bags 250g", is that of them all, unless it says "each". A volume beside "6 pack" is that of each. A weight beside "6 pack", or a volume beside pieces, is unclear, and isn't ranked.
 - A title is unclear if its only size is a weight straight before a plural container, and it has a number of pieces and a different number of packs. That holds if the weight is said twice, if either number is 1, and for "12 Pack" as for "Pack of 12". It doesn't for a multipack's weight, as in "4 x 5 oz cans", or before "bags".
 - "Pack of 4" or "x 4" after everything else, or "4 x" at the very start, multiplies the rest, even a multipack, unless it repeats that multipack's count. A "Pack of" or "Case of" that repeats a multipack's first number multiplies nothing either, wherever it stands, as with "4 x 6 x 330ml" or "4 Boxes of 20 Tea Bags".
-- A total may count containers, as in "24 Cans Total", but not packs. "(in total)" is one too. The word is another amount's if a size comes straight after it, or "of" and a size, a number of pieces or a nutrient. After a count, so it is before any larger number but a percentage, as in "56 Count total of 168". It's only highlighted where a bare "total" stands beside a size.
+- A total may count containers, as in "24 Cans Total", but not packs. "(in total)" is one too. The word is another amount's if a size comes straight after it, or "of" and a size, a number of pieces or a nutrient. A count also leaves it to any larger number but a percentage, as in "56 Count total of 168". It's only highlighted where a bare "total" stands beside a size.
 - Any other number of pieces has to repeat a total, or come to it with the number of packs. A number of packs alone has to be no more than the total, and the product of two has to divide it.
 - A total size is the whole pack's even beside two counts, so "6 bars, 360g total (Pack of 2)" is 360 g. Such a title is unclear if it has a drained weight, if it only says "total 360g", or if the total comes before "Pack of 2" and fits just one box, as in "6 x 330ml, 1.98L total (Pack of 2)".
 - Beside a total number of pieces and a last "Pack of 2", "40g each" is each piece's, and a bare weight is each box's. Beside a total and "2 Packs", both are unclear.
