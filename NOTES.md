@@ -36,7 +36,7 @@
 - A title is unclear if its only size is a weight straight before a plural container, and it has a number of pieces and a different number of packs. That holds if the weight is said twice, if either number is 1, and for "12 Pack" as for "Pack of 12". It doesn't for a multipack's weight, as in "4 x 5 oz cans", or before "bags".
 - "Pack of 4" or "x 4" after everything else, or "4 x" at the very start, multiplies the rest, even a multipack, unless it repeats that multipack's count. A "Pack of" or "Case of" that repeats a multipack's first number multiplies nothing either, wherever it stands, as with "4 x 6 x 330ml" or "4 Boxes of 20 Tea Bags".
 - A total may count containers, as in "24 Cans Total", but not packs. "(in total)" is one too. The word is another amount's if a size comes straight after it, or "of" and a size, a number of pieces or a nutrient. A count also leaves it to any larger number but a percentage, as in "56 Count total of 168". It's only highlighted where a bare "total" stands beside a size.
-- Any other number of pieces has to repeat a total, or come to it with the number of packs. A number of packs alone has to be no more than the total, and the product of two has to divide it.
+- Any other number of pieces has to repeat a total, or come to it with the number of packs. With no such number, the 3 of "3 Packs" can't be above the total, and its product with a different "Pack of" has to divide it.
 - A total size is the whole pack's even beside two counts, so "6 bars, 360g total (Pack of 2)" is 360 g. Such a title is unclear if it has a drained weight, if it only says "total 360g", or if the total comes before "Pack of 2" and fits just one box, as in "6 x 330ml, 1.98L total (Pack of 2)".
 - Beside a total number of pieces and a last "Pack of 2", "40g each" is each piece's, and a bare weight is each box's. Beside a total and "2 Packs", both are unclear.
 - The containers that make the dash of "24-12 fl oz cans" an "x" are bags, bottles, boxes, cans, cartons, jars, packs, pots, pouches, tins and tubs. After "Pack of" or "Box of", the number is that phrase's count, and the dash only ends it, so "Pack of 24-12 fl oz cans x 2" conflicts.
