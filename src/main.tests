@@ -948,6 +948,133 @@ test "a length or a number of uses isn't a count, however it's written" with sce
   )
 }
 
+test "a bonus is ranked with its pack, unless it's unclear" with scenarios {
+  rows = [
+    "added,Coffee 500g + 100g free,6.00",
+    "share,Coffee 500g + 20% extra,6.00",
+    "included,Coffee 600g (20% extra free),6.00",
+    "plain,Coffee 500g,5.50",
+    "twice,Coffee 500g + 10% free + 10% free,1.00",
+  ]
+
+  expected = """
+    By weight
+    RANK  BADGE       UNIT PRICE  PRICE  ID        TITLE
+       1  best value   $10.00/kg  $6.00  added     Coffee «500g + 100g free»
+       1  best value   $10.00/kg  $6.00  share     Coffee «500g + 20% extra»
+       1  best value   $10.00/kg  $6.00  included  Coffee «600g» (20% extra free)
+       4               $11.00/kg  $5.50  plain     Coffee «500g»
+
+    Not ranked
+    WHY           PRICE  ID     TITLE
+    unclear pack  $1.00  twice  Coffee «500g + 10% free + 10% free»
+    """
+  scenarios.run(main, autostart: false, () => {
+    scenarios.write_file("coffee.csv", header + rows.join("\n"))
+    expect run_command("rank coffee.csv") == CommandResult { stdout: "{expected}\n" }
+  })
+}
+
+test "labels shows drained weights, model numbers and dozens" with scenarios {
+  rows = [
+    "tuna,Tuna 4 x 145g (102g drained),4.08",
+    "beans,Beans 400g (240g drained),1.20",
+    "blend,XR-200G Blend 500g,5.00",
+    `eggs,"Eggs, Two Dozen",4.80`,
+  ]
+
+  expect_output("labels -", rows, """
+    ID     PRICE         UNIT PRICE  QUANTITY   TITLE
+    tuna   $4.08  was  $1,020.00/kg             Tuna «4» x 145«g» (102g drained)
+                  now     $10.00/kg  408 g      Tuna «4 x 145g» («102g drained»)
+    beans  $1.20  was      $3.00/kg             Beans «400g» (240g drained)
+                  now      $5.00/kg  240 g      Beans 400g («240g drained»)
+    blend  $5.00  was     $25.00/kg             XR-«200G» Blend 500g
+                  now     $10.00/kg  500 g      XR-200G Blend «500g»
+    eggs   $4.80  was             -             Eggs, Two Dozen
+                  now    $0.20 each  24 pieces  Eggs, «Two Dozen»
+    """)
+}
+
+test "a product gains a place when it ties at the edge of the row" with scenarios {
+  rows = ["small,Rice 1kg,3.00", "large,Rice 2kg,6.00", "dear,Rice 500g,2.00"]
+
+  expect_output("changes --top 1 -", rows, """
+    Best value by weight: 1 in, 0 out, 1 kept
+    gains  large  was  #2  $3.00/kg  Rice «2kg»
+                  now  #1  $3.00/kg  Rice «2kg»
+    """)
+}
+
+test "only a range of the pack's own quantity conflicts" with scenarios {
+  rows = [
+    "between,Chicken between 1kg and 2kg (Pack of 2),1.00",
+    "spaced,Chicken 1 kg-2 kg (Pack of 2),1.00",
+    "wings,Wings 8ct-16ct (Pack of 2),1.00",
+    `squash,"Squash 1L, makes between 4L and 5L",2.00`,
+    "cola,Cola Pack of 6 - 330ml,5.94",
+    "jerky,Jerky 25g - 36g protein per 100g,2.00",
+  ]
+
+  expect_output("rank -", rows, """
+    By weight
+    RANK  BADGE       UNIT PRICE  PRICE  ID     TITLE
+       1  best value   $80.00/kg  $2.00  jerky  Jerky «25g» - 36g protein per 100g
+
+    By volume
+    RANK  BADGE       UNIT PRICE  PRICE  ID      TITLE
+       1  best value     $2.00/L  $2.00  squash  Squash «1L», makes between 4L and 5L
+       2  best value     $3.00/L  $5.94  cola    Cola «Pack of 6» - «330ml»
+
+    Not ranked
+    WHY          PRICE  ID       TITLE
+    conflicting  $1.00  between  Chicken between «1kg» and «2kg» («Pack of 2»)
+    conflicting  $1.00  spaced   Chicken 1 kg-2 kg («Pack of 2»)
+    conflicting  $1.00  wings    Wings 8ct-16ct («Pack of 2»)
+    """)
+}
+
+test "the words around a number decide whether a pack is unclear" with scenarios {
+  rows = [
+    `after,"6 bars, 360g total (Pack of 2)",3.60`,
+    `before,"6 bars, total 360g (Pack of 2)",3.60`,
+    `tray,"Figs, Tray of 10 1/2 oz",6.00`,
+    `pack,"Figs, Pack of 10 1/2 oz",6.00`,
+    "cola,COLA 330ML X24,8.00",
+    "rice,RICE 5KG X24 (500G),8.00",
+  ]
+
+  expect_output("rank -", rows, """
+    By weight
+    RANK  BADGE       UNIT PRICE  PRICE  ID     TITLE
+       1  best value   $10.00/kg  $3.60  after  «6 bars», «360g total» («Pack of 2»)
+       2  best value   $20.16/kg  $6.00  tray   Figs, Tray of «10 1/2 oz»
+
+    Not ranked
+    WHY           PRICE  ID      TITLE
+    unclear pack  $3.60  before  «6 bars», «total 360g» («Pack of 2»)
+    unclear pack  $6.00  pack    Figs, «Pack of 10 1/2 oz»
+    unclear pack  $8.00  cola    COLA «330ML X24»
+    conflicting   $8.00  rice    RICE «5KG X24» («500G»)
+    """)
+}
+
+test "every command refuses a repeated id, a negative price and a missing file" with scenarios {
+  command = each("labels", "rank", "changes", "rows")
+  scenarios.run(main, autostart: false, () => {
+    for (file, rows, exit_code, reason) in [
+      ("-", "rice,Rice 1kg,3.00\nrice,Rice 2kg,5.00\n", 1, "taken"),
+      ("-", "rice,Rice 1kg,3.00\noats,Oats 1kg,-1.00\n", 1, "negative"),
+      ("missing.csv", "", 2, "missing.csv"),
+    ] {
+      result = run_command("{command} {file}", input: header + rows)
+      expect result.exit_code == exit_code
+        and result.stdout == ""
+        and result.stderr.contains(reason)
+    }
+  })
+}
+
 // A model of both readings. With so few numbers, ties are common, and floats don't break them.
 type Few = Int where 1 <= it <= 3
 type Dollars = Int where 0 <= it <= 3
