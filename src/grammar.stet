@@ -8,6 +8,7 @@ import ./piece_goods
 import ./token_cursor { Cursor }
 import ./tokens
 import ./units { Quantity, Unit }
+import ./ranges
 
 const piece_nouns: [Str] = [
   "ct", "count", "pc", "pcs", "piece", "pieces", "bag", "bags", "bagels", "bar", "bars", "buns",
@@ -81,7 +82,7 @@ fn price(edit cursor: Cursor) -> Bool {
 }
 
 // Whether a nearby token is the sign of "$5" or "€ 5", and not that of "1,20 € 200g".
-fn starts_price(cursor: Cursor, ahead: Int = 0) -> Bool {
+pub fn starts_price(cursor: Cursor, ahead: Int = 0) -> Bool {
   cursor.sees(currencies, ahead)
     and (cursor.is_attached(ahead + 1) or not cursor.sees_digits(ahead - 1))
 }
@@ -156,97 +157,13 @@ fn size_before_name(edit cursor: Cursor) -> Bool {
   piece_name(edit cursor)
 }
 
-// "1.2-1.5kg", "400/240g", "8 to 10 pieces", "between 1 and 2 kg"
-pub fn range(edit cursor: Cursor) -> Bool {
-  start_of_range(edit cursor)
-    and (cursor.attempt(amount) is not none or count(edit cursor) is not none)
-}
-
-// A range's first number and its link, if another number follows.
-pub fn start_of_range(edit cursor: Cursor) -> Bool {
-  is_between = cursor.sees(["between"], -1)
-  low = cursor.number() else return false
-  is_choice = cursor.accept(["/", "or"]) or (is_between and cursor.accept(["and", "&"]))
-  if not is_choice and not cursor.accept(["-", "to"]) { return false }
-
-  // After a larger number, a dash only ends a name, as in "Kronenbourg 1664 - 330ml".
-  high = cursor.peek_number() else return false
-  is_choice or low.is_below(high)
-}
-
-// A slash or a spaced dash, which may link a range or only separate two things.
-pub fn sees_separator(cursor: Cursor) -> Bool {
-  cursor.sees(["/"]) or (cursor.sees(["-"]) and not cursor.is_unspaced())
-}
-
-pub fn up_to(edit cursor: Cursor) -> Bool { cursor.accept(["up"]) and cursor.accept(["to"]) }
-
-// Whether the rest of the title has a range of sizes, even inside another phrase.
-pub fn size_range_ahead(edit cursor: Cursor) -> Bool {
-  claim every at: Int {
-    if at >= old cursor.at and conflicts.ends_size_range(old cursor, at) { result }
-  }
-
-  while not cursor.is_done() {
-    invariant every at in old cursor.at..cursor.at { not conflicts.ends_size_range(old cursor, at) }
-
-    if cursor.would_match(upper_end) { return true }
-    cursor.skip()
-  }
-
-  false
-}
-
-// Whether a size comes next, straight after "up to" or the lower end of a range. That end may have
-// been read as part of another phrase, as in "Bag of 1-2kg".
-fn upper_end(edit cursor: Cursor) -> Bool {
-  claim if conflicts.ends_size_range(old cursor, old cursor.at) { result }
-
-  is_limit = cursor.sees(["to"], -1) and cursor.sees(["up"], -2)
-  (is_limit or follows_lower_end(cursor)) and starts_size(edit cursor)
-}
-
-// The "-3" after "Pack of 2"
-pub fn rest_of_range(edit cursor: Cursor) -> Bool {
-  cursor.skip()
-  follows_lower_end(cursor)
-    and (cursor.attempt(count) is not none or whole_number(edit cursor) is not none)
-}
-
-// Whether the next number follows a smaller one, as in "2-3", "2 to 3" or "2 or 3", but not "$2-3".
-fn follows_lower_end(cursor: Cursor) -> Bool {
-  has_link = cursor.sees(["to", "or"], -1) or (cursor.sees(["-"], -1) and cursor.is_unspaced(-1))
-  has_link
-    and not starts_price(cursor, -3)
-    and cursor.peek_number(-2) is some(low)
-    and cursor.peek_number() is some(high)
-    and low.is_below(high)
-}
-
 // A size in the title of a product that's sold by the piece. It's never a sum, which would take the
 // count from "Pack of 40 +16kg".
 pub fn capacity(edit cursor: Cursor) -> Bool {
-  if not cursor.sees(["+"], 1) { return size_or_range(edit cursor) }
+  if not cursor.sees(["+"], 1) { return ranges.size_or_range(edit cursor) }
 
   // "35+ lbs"
   cursor.number() is not none and cursor.accept(["+"]) and unit(edit cursor) is not none
-}
-
-// "13 Gallon", "9-14kg"
-pub fn size_or_range(edit cursor: Cursor) -> Bool {
-  _ = cursor.matches(lower_end)
-  amount(edit cursor) is not none
-}
-
-// The "9-" of "9-14kg", or "9 to". A spaced dash or a slash may only end a count, as in "Pack of
-// 20 - 50L", but not after a multiplier, as in "20 x 30/50L".
-pub fn lower_end(edit cursor: Cursor) -> Bool {
-  is_multiplied = cursor.sees(["x"], -1) and cursor.sees_digits(-2)
-  low = cursor.number() else return false
-  has_link = cursor.accept(["to"])
-    or (cursor.is_unspaced() and cursor.accept(["-"]))
-    or (is_multiplied and cursor.accept(["-", "/", "or"]))
-  has_link and cursor.peek_number() is some(high) and low.is_below(high)
 }
 
 // "free", "extra free". With a word after them they describe a product, as in "extra virgin" and
@@ -537,7 +454,7 @@ pub fn dashed_count(edit cursor: Cursor) -> Bool {
   cursor.skip()
   number.is_whole()
     and not is_like_name(number)
-    and not follows_lower_end(cursor)
+    and not ranges.follows_lower_end(cursor)
     and cursor.would_match(size_of_containers)
 }
 
@@ -749,7 +666,7 @@ fn number_word(edit cursor: Cursor) -> Fraction? {
 pub fn value_of_word(word: Str) -> u64? { number_words.find(word).map(at => u64(at + 1)) }
 
 // A number of things, so one with no unit after it.
-fn whole_number(edit cursor: Cursor) -> Fraction? {
+pub fn whole_number(edit cursor: Cursor) -> Fraction? {
   claim if sees_size(old cursor) { result is none }
 
   number = try sum(edit cursor)

@@ -79,14 +79,14 @@ pub fn find(title: Str) -> Phrases {
 
   Words { cursor: at_start, gaps, has_name } = take words_of(title)
   var cursor = at_start, is_joined = false
-  has_range = cursor.would_match(grammar.size_range_ahead) or has_rising_ends(title, edit cursor)
+  has_range = cursor.would_match(ranges.size_range_ahead) or has_rising_ends(title, edit cursor)
   var found = Phrases { is_sold_by_piece: has_name, gaps, has_range }
   while not cursor.is_done() {
     start = cursor.at
     if cursor.matches(grammar.aside) { continue }
 
     if found.read_phrase(edit cursor, is_joined) {
-      if cursor.matches(grammar.rest_of_range) { found.problem = :conflicting }
+      if cursor.matches(ranges.rest_of_range) { found.problem = :conflicting }
       found.spans.push(cursor.span_from(start))
       is_joined = false
     } else if not cursor.matches(grammar.dimensions) {
@@ -123,7 +123,7 @@ fn Phrases.read_phrase(edit self, edit cursor: Cursor, is_joined: Bool) -> Bool 
   claim @counts.size >= old @counts.size and @included.size >= old @included.size
 
   start = cursor.at
-  if cursor.matches(grammar.range) {
+  if cursor.matches(ranges.range) {
     @problem = :conflicting
   } else if cursor.matches(grammar.count_or_model) {
     @unclear_counts.push(cursor.span_from(start))

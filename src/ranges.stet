@@ -5,6 +5,7 @@ import ./grammar { Count, PackSize }
 import ./token_cursor { Cursor }
 import ./tokens
 import ./units { Unit }
+import ./conflicts
 
 // Whether the rest of the title has one.
 pub fn is_ahead(edit cursor: Cursor) -> Bool {
@@ -83,4 +84,88 @@ fn conversion(edit cursor: Cursor, size: PackSize) -> PackSize? {
 
 fn is_same_item(a: PackSize, b: PackSize) -> Bool {
   agreement.agree(PackSize { ..a, copies: none }.stated(), PackSize { ..b, copies: none }.stated())
+}
+
+// "1.2-1.5kg", "400/240g", "8 to 10 pieces", "between 1 and 2 kg"
+pub fn range(edit cursor: Cursor) -> Bool {
+  start_of_range(edit cursor)
+    and (cursor.attempt(grammar.amount) is not none or grammar.count(edit cursor) is not none)
+}
+
+// A range's first number and its link, if another number follows.
+pub fn start_of_range(edit cursor: Cursor) -> Bool {
+  is_between = cursor.sees(["between"], -1)
+  low = cursor.number() else return false
+  is_choice = cursor.accept(["/", "or"]) or (is_between and cursor.accept(["and", "&"]))
+  if not is_choice and not cursor.accept(["-", "to"]) { return false }
+
+  // After a larger number, a dash only ends a name, as in "Kronenbourg 1664 - 330ml".
+  high = cursor.peek_number() else return false
+  is_choice or low.is_below(high)
+}
+
+// A slash or a spaced dash, which may link a range or only separate two things.
+pub fn sees_separator(cursor: Cursor) -> Bool {
+  cursor.sees(["/"]) or (cursor.sees(["-"]) and not cursor.is_unspaced())
+}
+
+pub fn up_to(edit cursor: Cursor) -> Bool { cursor.accept(["up"]) and cursor.accept(["to"]) }
+
+// Whether the rest of the title has a range of sizes, even inside another phrase.
+pub fn size_range_ahead(edit cursor: Cursor) -> Bool {
+  claim every at: Int {
+    if at >= old cursor.at and conflicts.ends_size_range(old cursor, at) { result }
+  }
+
+  while not cursor.is_done() {
+    invariant every at in old cursor.at..cursor.at { not conflicts.ends_size_range(old cursor, at) }
+
+    if cursor.would_match(upper_end) { return true }
+    cursor.skip()
+  }
+
+  false
+}
+
+// Whether a size comes next, straight after "up to" or the lower end of a range. That end may have
+// been read as part of another phrase, as in "Bag of 1-2kg".
+fn upper_end(edit cursor: Cursor) -> Bool {
+  claim if conflicts.ends_size_range(old cursor, old cursor.at) { result }
+
+  is_limit = cursor.sees(["to"], -1) and cursor.sees(["up"], -2)
+  (is_limit or follows_lower_end(cursor)) and grammar.starts_size(edit cursor)
+}
+
+// The "-3" after "Pack of 2"
+pub fn rest_of_range(edit cursor: Cursor) -> Bool {
+  cursor.skip()
+  follows_lower_end(cursor)
+    and (cursor.attempt(grammar.count) is not none or grammar.whole_number(edit cursor) is not none)
+}
+
+// Whether the next number follows a smaller one, as in "2-3", "2 to 3" or "2 or 3", but not "$2-3".
+pub fn follows_lower_end(cursor: Cursor) -> Bool {
+  has_link = cursor.sees(["to", "or"], -1) or (cursor.sees(["-"], -1) and cursor.is_unspaced(-1))
+  has_link
+    and not grammar.starts_price(cursor, -3)
+    and cursor.peek_number(-2) is some(low)
+    and cursor.peek_number() is some(high)
+    and low.is_below(high)
+}
+
+// "13 Gallon", "9-14kg"
+pub fn size_or_range(edit cursor: Cursor) -> Bool {
+  _ = cursor.matches(lower_end)
+  grammar.amount(edit cursor) is not none
+}
+
+// The "9-" of "9-14kg", or "9 to". A spaced dash or a slash may only end a count, as in "Pack of
+// 20 - 50L", but not after a multiplier, as in "20 x 30/50L".
+pub fn lower_end(edit cursor: Cursor) -> Bool {
+  is_multiplied = cursor.sees(["x"], -1) and cursor.sees_digits(-2)
+  low = cursor.number() else return false
+  has_link = cursor.accept(["to"])
+    or (cursor.is_unspaced() and cursor.accept(["-"]))
+    or (is_multiplied and cursor.accept(["-", "/", "or"]))
+  has_link and cursor.peek_number() is some(high) and low.is_below(high)
 }

@@ -1,6 +1,7 @@
 // The phrases for what a mix or a concentrate makes, which isn't what its pack holds.
 import ./grammar { PackSize }
 import ./token_cursor { Cursor }
+import ./ranges
 
 // Each leaves a blank symbol, since a masked token would make a count of the "20 x" before it.
 pub fn hide(edit cursor: Cursor) {
@@ -10,7 +11,7 @@ pub fn hide(edit cursor: Cursor) {
 // "makes 8 quarts", "makes up to 20 x 250ml", "makes between 4L and 5L"
 pub fn phrase(edit cursor: Cursor) -> Bool {
   if not cursor.accept(["makes"]) { return false }
-  _ = cursor.matches(grammar.up_to)
+  _ = cursor.matches(ranges.up_to)
   is_between = cursor.accept(["between"])
   first = size(edit cursor) else return false
   _ = cursor.matches((edit next) => other_end(edit next, first, is_between))
@@ -27,7 +28,7 @@ fn size(edit cursor: Cursor) -> PackSize? {
 
 // The "20 x" or the "200-" of "20 x 200-250ml". Even "1000 x" is one, though elsewhere it's a name.
 fn leading_number(edit cursor: Cursor) -> Bool {
-  cursor.matches(grammar.start_of_range)
+  cursor.matches(ranges.start_of_range)
     or cursor.matches(grammar.dimensions)
     or (cursor.number() is not none and cursor.accept(["x"]))
 }
@@ -43,7 +44,7 @@ fn size_of_each(edit cursor: Cursor) -> PackSize? {
 // The rest of a range whose ends both have units, as in "500ml to 1L".
 fn other_end(edit cursor: Cursor, first: PackSize, is_between: Bool) -> Bool {
   is_choice = cursor.accept(["or"]) or (is_between and cursor.accept(["and", "&"]))
-  may_only_separate = grammar.sees_separator(cursor)
+  may_only_separate = ranges.sees_separator(cursor)
   if not is_choice and not cursor.accept(["-", "to", "/"]) { return false }
   last = size(edit cursor) else return false
   if last.item.measure != first.item.measure { return false }
