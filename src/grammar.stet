@@ -148,19 +148,14 @@ fn size_before_name(edit cursor: Cursor) -> Bool {
   if not cursor.accept(["size", "sizes"]) { return false }
   cursor.skip_all([":", "-"])
   if cursor.number() is none { return false }
-
-  // A spaced dash ends the size, as in "Size 4 - 44 Nappies".
-  if cursor.accept(["to", "or"]) or (cursor.is_unspaced() and cursor.accept(["-", "/"])) {
-    _ = cursor.number()
-  }
-
+  if cursor.matches(ranges.link_of_size_numbers) { _ = cursor.number() }
   piece_name(edit cursor)
 }
 
 // A size in the title of a product that's sold by the piece. It's never a sum, which would take the
 // count from "Pack of 40 +16kg".
 pub fn capacity(edit cursor: Cursor) -> Bool {
-  if not cursor.sees(["+"], 1) { return ranges.size_or_range(edit cursor) }
+  if not cursor.sees(["+"], 1) { return ranges.ignored_amount(edit cursor) }
 
   // "35+ lbs"
   cursor.number() is not none and cursor.accept(["+"]) and unit(edit cursor) is not none
@@ -347,12 +342,17 @@ pub fn drained_weight(edit cursor: Cursor) -> PackSize? {
 
 // One label covers both sizes of "8.5 oz (240g)" or "240g/8.5 oz". Returns the metric one.
 pub fn with_conversion(edit cursor: Cursor, first: PackSize) -> PackSize? {
+  second = try second_size(edit cursor)
+  if not agreement.agree(first.stated(), second.stated()) { return none }
+  if first.is_metric { first } else { second }
+}
+
+// The "(240g)" or "/8.5 oz" that may say the size before it again
+pub fn second_size(edit cursor: Cursor) -> PackSize? {
   has_bracket = cursor.sees(["("])
   if not cursor.accept(["(", "/"]) { return none }
   second = try pack_size(edit cursor)
-  if has_bracket and not cursor.accept([")"]) { return none }
-  if not agreement.agree(first.stated(), second.stated()) { return none }
-  if first.is_metric { first } else { second }
+  if has_bracket and not cursor.accept([")"]) { none } else { second }
 }
 
 // "total", "total net wt.:"

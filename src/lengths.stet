@@ -2,6 +2,7 @@
 // grammar then reads it as it does a decimal, and none can take a part of it for a count.
 import ./fraction { Fraction, whole }
 import ./grammar
+import ./ranges
 import ./token_cursor { Cursor }
 import ./tokens { Token }
 
@@ -29,7 +30,7 @@ fn ends_in_length(edit cursor: Cursor) -> Bool {
 }
 
 fn next_side(edit cursor: Cursor) -> Bool {
-  cursor.accept(["x", "by", "-", "to", "or"])
+  (cursor.accept(["x", "by"]) or ranges.link_of_lengths(edit cursor))
     and (cursor.attempt(split_fraction) else cursor.number()) is not none
 }
 

@@ -31,7 +31,7 @@ fn remove(edit cursor: Cursor, rule: fn(edit Cursor) -> Bool) -> List<Span> {
 fn other_phrase(edit cursor: Cursor) -> Bool {
   if cursor.matches(grammar.aside) or cursor.matches(serving_made) { return true }
   is_multipack = cursor.matches(grammar.dimensions)
-  cursor.matches(ranges.size_or_range)
+  cursor.matches(ranges.ignored_amount)
     or is_multipack
     or (cursor.accept(["of", "x"]) and cursor.number() is not none and cursor.sees(["+"]))
 }
@@ -80,20 +80,9 @@ fn named_amount(edit cursor: Cursor) -> Bool {
   _ = cursor.accept(grammar.joiners)
   _ = cursor.matches((edit next) => next.accept(["total"]) and next.accept(["of"]))
   _ = cursor.accept(["<"]) or cursor.matches(ranges.up_to)
-  _ = cursor.matches(ranges.lower_end) or cursor.matches(lower_size)
+  _ = cursor.matches(ranges.start_of_nutrient)
   amount = grammar.amount(edit cursor) else return false
   sees_per_serving(cursor) or name(edit cursor, amount)
-}
-
-// The "10g-" of "10g-20g protein". Outside brackets, a spaced dash or a slash may only end the
-// pack's size, as in "Jerky 25g - 36g protein per 100g".
-fn lower_size(edit cursor: Cursor) -> Bool {
-  is_bracketed = cursor.sees(["(", "["], -1)
-  is_between = cursor.accept(["between"])
-  low = grammar.pack_size(edit cursor) else return false
-  if ranges.sees_separator(cursor) and not is_bracketed { return false }
-  is_range = cursor.would_match((edit next) => ranges.larger_size(edit next, low, is_between))
-  is_range and cursor.accept(["-", "/", "to", "or", "and", "&"])
 }
 
 fn sees_per_serving(cursor: Cursor) -> Bool {
@@ -117,7 +106,7 @@ fn hyphenated_word(edit cursor: Cursor) -> Bool {
 // "per scoop", "per 100g", "per 60g bar". The count in "per pack of 6" is left to be read.
 fn portion(edit cursor: Cursor) -> Bool {
   if not cursor.accept(["per"]) { return false }
-  if cursor.matches(ranges.size_or_range) or cursor.number() is not none {
+  if cursor.matches(ranges.ignored_amount) or cursor.number() is not none {
     if grammar.is_noun(cursor.peek()) or cursor.sees(grammar.items) or cursor.sees(["serving"]) {
       cursor.skip()
     }

@@ -106,9 +106,9 @@ pub fn find(title: Str) -> Phrases {
 
 // The "kg-2" of "1 kg-2 kg" is a code, which gives no quantity, but mustn't hide a range.
 fn has_rising_ends(title: Str, edit cursor: Cursor) -> Bool {
-  if not cursor.has_any(ranges.hides_link) { return cursor.would_match(ranges.is_ahead) }
+  if not cursor.has_any(ranges.hides_link) { return cursor.would_match(ranges.rising_ends_ahead) }
   var unjoined = words_of(tokens.with_codes_unjoined(title, ranges.hides_link))
-  ranges.is_ahead(edit unjoined.cursor)
+  ranges.rising_ends_ahead(edit unjoined.cursor)
 }
 
 // `is_joined` says that a word such as "and" has come since the last phrase.
@@ -123,7 +123,7 @@ fn Phrases.read_phrase(edit self, edit cursor: Cursor, is_joined: Bool) -> Bool 
   claim @counts.size >= old @counts.size and @included.size >= old @included.size
 
   start = cursor.at
-  if cursor.matches(ranges.range) {
+  if cursor.matches(ranges.phrase) {
     @problem = :conflicting
   } else if cursor.matches(grammar.count_or_model) {
     @unclear_counts.push(cursor.span_from(start))

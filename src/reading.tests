@@ -328,6 +328,12 @@ test "a dash that only separates two things isn't a range" {
   expect holds(title, ml(1980))
 }
 
+test "a link that isn't a range's keeps the count before it" {
+  expect holds("Cola Pack of 6/330ml", ml(1980))
+  expect holds("Bin Liners Pack of 20{each(" - ", "/", " or ")}50L", pieces(20))
+  expect holds("Wings, Pack of 4/Case of 6", pieces(24))
+}
+
 test "no quantity" {
   expect problem(each("", "Bananas", "Rice 0g", "Eggs 0 ct", "Foil 30cm")) == :missing
 }

@@ -14,7 +14,7 @@ pub fn phrase(edit cursor: Cursor) -> Bool {
   _ = cursor.matches(ranges.up_to)
   is_between = cursor.accept(["between"])
   first = size(edit cursor) else return false
-  _ = cursor.matches((edit next) => other_end(edit next, first, is_between))
+  _ = cursor.matches((edit next) => ranges.rest_of_yield(edit next, first, is_between, size))
   true
 }
 
@@ -28,7 +28,7 @@ fn size(edit cursor: Cursor) -> PackSize? {
 
 // The "20 x" or the "200-" of "20 x 200-250ml". Even "1000 x" is one, though elsewhere it's a name.
 fn leading_number(edit cursor: Cursor) -> Bool {
-  cursor.matches(ranges.start_of_range)
+  cursor.matches(ranges.first_number)
     or cursor.matches(grammar.dimensions)
     or (cursor.number() is not none and cursor.accept(["x"]))
 }
@@ -39,22 +39,4 @@ fn size_of_each(edit cursor: Cursor) -> PackSize? {
   found = try grammar.pack_size(edit cursor)
   is_each = found.scope == :per_item or (count.kind == :packs and found.item.measure == :volume)
   if is_each { PackSize { ..found, copies: count.number } } else { none }
-}
-
-// The rest of a range whose ends both have units, as in "500ml to 1L".
-fn other_end(edit cursor: Cursor, first: PackSize, is_between: Bool) -> Bool {
-  is_choice = cursor.accept(["or"]) or (is_between and cursor.accept(["and", "&"]))
-  may_only_separate = ranges.sees_separator(cursor)
-  if not is_choice and not cursor.accept(["-", "to", "/"]) { return false }
-  last = size(edit cursor) else return false
-  if last.item.measure != first.item.measure { return false }
-  item_rises = first.item.amount.is_below(last.item.amount)
-  total_rises = first.quantity().amount.is_below(last.quantity().amount)
-
-  // In "makes 20 x 250ml - 1L" and "makes 5L - 6 x 1L", the last size is the pack's.
-  if may_only_separate {
-    item_rises and total_rises
-  } else {
-    is_choice or item_rises or total_rises
-  }
 }
