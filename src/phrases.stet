@@ -20,6 +20,11 @@ pub table Problem | message: Str {
   unclear         | "unclear pack"
 }
 
+// How a range was found. Either kind makes its title conflict, and they only differ in their marks.
+pub type Range =
+  | in_phrase       // "2-3 cans" or "Pack of 2-3", which is marked as a whole
+  | across_phrases  // "up to 25 lb" or "1kg-2kg", whose ends are read as if they stood alone
+
 pub data Phrases {
   is_sold_by_piece: Bool,
   gaps: List<Span>,  // where nutrients were, which may be inside a phrase
@@ -33,7 +38,7 @@ pub data Phrases {
   unclear_bonuses: List<Span> = [],
   free_sizes: List<Span> = [],  // each other "+ 100g free", which a count may still make unclear
   has_percent_bonus: Bool = false,
-  has_range: Bool,
+  range: Range?,
 }
 
 pub spec fn Phrases.has_no_size(self) -> Bool { @sizes.is_empty() and @drained.is_empty() }
@@ -74,19 +79,24 @@ pub fn words_of(title: Str) -> Words {
 pub fn find(title: Str) -> Phrases {
   claim if is_sold_by_piece(title) { result.has_no_size() }
   claim every at: Int {
-    if conflicts.ends_size_range(words_of(title).cursor, at) { result.has_range }
+    if conflicts.ends_size_range(words_of(title).cursor, at) { result.range is not none }
   }
 
   Words { cursor: at_start, gaps, has_name } = take words_of(title)
   var cursor = at_start, is_joined = false
   has_range = cursor.would_match(ranges.size_range_ahead) or has_rising_ends(title, edit cursor)
-  var found = Phrases { is_sold_by_piece: has_name, gaps, has_range }
+  var found = Phrases {
+    is_sold_by_piece: has_name,
+    gaps,
+    range: if has_range { :across_phrases } else { none },
+  }
+
   while not cursor.is_done() {
     start = cursor.at
     if cursor.matches(grammar.aside) { continue }
 
     if found.read_phrase(edit cursor, is_joined) {
-      if cursor.matches(ranges.rest_of_range) { found.problem = :conflicting }
+      if cursor.matches(ranges.rest_of_range) { found.range = :in_phrase }
       found.spans.push(cursor.span_from(start))
       is_joined = false
     } else if not cursor.matches(grammar.dimensions) {
@@ -117,14 +127,15 @@ fn Phrases.read_phrase(edit self, edit cursor: Cursor, is_joined: Bool) -> Bool 
     @is_sold_by_piece and @has_no_size()
   }
 
-  // A later phrase never clears a problem, or drops an earlier phrase.
+  // A later phrase never clears a range or a problem, or drops an earlier phrase.
+  claim if old @range is not none { @range is not none }
   claim if old @problem is not none { @problem == old @problem or @problem == :conflicting }
   claim @sizes.size >= old @sizes.size and @drained.size >= old @drained.size
   claim @counts.size >= old @counts.size and @included.size >= old @included.size
 
   start = cursor.at
   if cursor.matches(ranges.phrase) {
-    @problem = :conflicting
+    @range = :in_phrase
   } else if cursor.matches(grammar.count_or_model) {
     @unclear_counts.push(cursor.span_from(start))
     @problem = @problem else :unclear

@@ -20,15 +20,15 @@ pub data Reading { outcome: Outcome, spans: List<Span> }
 pub fn read_title(title: Str) -> Reading {
   // A title only has a quantity if every phrase that's found in it is true of that quantity.
   claim if result.outcome is :holds(contents) {
-    conflicts.all_agree_on(phrases.find(title), contents) and not phrases.find(title).has_range
+    conflicts.all_agree_on(phrases.find(title), contents)
   }
 
   // Two different sizes with no count, or a weight beside a volume, are always refused.
   claim if conflicts.has_two_sizes(phrases.find(title)) { result.outcome is :refused(_) }
   claim if conflicts.has_weight_and_volume(phrases.find(title)) { result.outcome is :refused(_) }
 
-  // A range of sizes conflicts, whatever is around it.
-  claim if phrases.find(title).has_range { result.outcome == :refused(:conflicting) }
+  // A range conflicts, whatever is around it.
+  claim if phrases.find(title).range is not none { result.outcome == :refused(:conflicting) }
   claim every at: Int {
     if conflicts.ends_size_range(phrases.words_of(title).cursor, at) {
       result.outcome == :refused(:conflicting)
@@ -44,14 +44,18 @@ pub fn read_title(title: Str) -> Reading {
   claim if result.outcome is :holds(contents) { not conflicts.is_impossible(contents) }
 
   // A title that comes to more is unclear, and the limit changes no other answer.
-  claim if not phrases.find(title).has_range {
-    unlimited = read_unlimited(title, phrases.find(title)).outcome
-    is_over = unlimited is :holds(contents) and conflicts.is_impossible(contents)
-    result.outcome == if is_over { :refused(:unclear) } else { unlimited }
+  claim if phrases.find(title).range is none {
+    combined = combine(phrases.find(title))
+    if combined == :refused(:unclear) and conflicts_when_reread(title, phrases.find(title)) {
+      result.outcome == :refused(:conflicting)
+    } else {
+      is_over = combined is :holds(contents) and conflicts.is_impossible(contents)
+      result.outcome == if is_over { :refused(:unclear) } else { combined }
+    }
   }
 
   // A title with just one size is never refused, unless that's over the limit.
-  claim if conflicts.has_one_size(phrases.find(title)) and not phrases.find(title).has_range {
+  claim if conflicts.has_one_size(phrases.find(title)) and phrases.find(title).range is none {
     result.outcome is :holds(_)
       or any size in phrases.find(title).sizes { conflicts.is_too_much(conflicts.stated(size)) }
   }
@@ -61,14 +65,22 @@ pub fn read_title(title: Str) -> Reading {
   }
 
   found = phrases.find(title)
-  stated = read_unlimited(title, found)
-  proof only_size_is_too_much(found, stated.outcome)
-
-  // "Up to 25 lb" is a range, whose words are those behind its upper end.
-  Reading {
-    outcome: if found.has_range { :refused(:conflicting) } else { limited(stated.outcome) },
-    spans: highlight.without(stated.spans, found.gaps),
+  if found.range is some(range) {
+    // "Up to 25 lb" is marked just as "25 lb" is.
+    has_quantity = range == :across_phrases and combine(found) is :holds(_)
+    return Reading { outcome: :refused(:conflicting), spans: words_behind(found, has_quantity) }
   }
+
+  combined = combine(found)
+  proof only_size_is_too_much(found, combined)
+  spans = words_behind(found, has_quantity: combined is :holds(_))
+
+  // A pack size can correct an unclear title, so being unclear mustn't hide a conflict.
+  if combined == :refused(:unclear) and conflicts_when_reread(title, found) {
+    return Reading { outcome: :refused(:conflicting), spans }
+  }
+
+  Reading { outcome: limited(combined), spans }
 }
 
 fn limited(outcome: Outcome) -> Outcome {
@@ -87,21 +99,9 @@ proof fn only_size_is_too_much(found: Phrases, outcome: Outcome) {
   }
 }
 
-// A pack size can correct an unclear title, so being unclear mustn't hide a conflict.
-fn read_unlimited(title: Str, found: Phrases) -> Reading {
-  claim result.outcome == read_phrases(found).outcome
-    or (read_phrases(found).outcome == :refused(:unclear)
-      and result.outcome == :refused(:conflicting))
-
-  stated = read_phrases(found)
-  if stated.outcome == :refused(:unclear) and hides_conflict(title, found) {
-    return Reading { ..stated, outcome: :refused(:conflicting) }
-  }
-
-  stated
-}
-
-fn hides_conflict(title: Str, found: Phrases) -> Bool {
+// Rewrites an unclear title in each way that it may be meant, and reads it again. Says whether it
+// conflicts in all of them.
+fn conflicts_when_reread(title: Str, found: Phrases) -> Bool {
   if found.unclear_counts.is_empty() { return conflicts_without_bonus(title, found) }
   as_model = highlight.rewritten(title, found.unclear_counts, _ => " ")
   as_count = highlight.rewritten(title, found.unclear_counts, code => "x {code[1..]}")
@@ -118,7 +118,7 @@ fn conflicts_without_bonus(title: Str, found: Phrases) -> Bool {
 }
 
 fn is_conflicting(found: Phrases) -> Bool {
-  found.has_range or read_phrases(found).outcome == :refused(:conflicting)
+  found.range is not none or combine(found) == :refused(:conflicting)
 }
 
 fn has_unclear_free_size(found: Phrases) -> Bool {
@@ -126,12 +126,24 @@ fn has_unclear_free_size(found: Phrases) -> Bool {
   false
 }
 
-fn read_phrases(found: Phrases) -> Reading {
-  claim if result.outcome is :holds(contents) { conflicts.all_agree_on(found, contents) }
-  claim if result.outcome is :holds(contents) { conflicts.keeps_totals(found, contents) }
-  claim if conflicts.has_two_sizes(found) { result.outcome is :refused(_) }
-  claim if conflicts.has_weight_and_volume(found) { result.outcome is :refused(_) }
-  claim if conflicts.has_one_size(found) { result.outcome is :holds(_) }
+// In a quantity, a drained weight takes the place of a net size, unless that also gives the number
+// of cans.
+fn words_behind(found: Phrases, has_quantity: Bool) -> List<Span> {
+  if not has_quantity or found.drained.is_empty() {
+    return highlight.without(found.spans, found.gaps)
+  }
+
+  replaced = Set.of(found.sizes.filter(size => size.copies is none).map(size => size.span.start))
+  highlight.without(found.spans.filter(span => not replaced.has(span.start)), found.gaps)
+}
+
+// What the phrases come to, whatever its size, and without regard to any range.
+fn combine(found: Phrases) -> Outcome {
+  claim if result is :holds(contents) { conflicts.all_agree_on(found, contents) }
+  claim if result is :holds(contents) { conflicts.keeps_totals(found, contents) }
+  claim if conflicts.has_two_sizes(found) { result is :refused(_) }
+  claim if conflicts.has_weight_and_volume(found) { result is :refused(_) }
+  claim if conflicts.has_one_size(found) { result is :holds(_) }
 
   quantity = checked_quantity(found) catch failure {
     problem = match failure {
@@ -139,19 +151,11 @@ fn read_phrases(found: Phrases) -> Reading {
       UnclearFreeSize(_) => Problem.unclear
     }
 
-    return Reading { outcome: :refused(problem), spans: found.spans }
+    return :refused(problem)
   }
 
-  contents = Contents.of(quantity)
-    else return Reading { outcome: :refused(:missing), spans: found.spans }
-  Reading { outcome: :holds(contents), spans: words_behind(found) }
-}
-
-// A drained weight takes the place of a net size, unless that also gives the number of cans.
-fn words_behind(found: Phrases) -> List<Span> {
-  if found.drained.is_empty() { return found.spans }
-  replaced = Set.of(found.sizes.filter(size => size.copies is none).map(size => size.span.start))
-  found.spans.filter(span => not replaced.has(span.start))
+  contents = Contents.of(quantity) else return :refused(:missing)
+  :holds(contents)
 }
 
 fn checked_quantity(found: Phrases) -> Quantity {

@@ -334,6 +334,12 @@ test "a link that isn't a range's keeps the count before it" {
   expect holds("Wings, Pack of 4/Case of 6", pieces(24))
 }
 
+test "beside a drained weight, the net one is only marked if a range is a phrase of its own" {
+  expect marked("Beans 400g (240g drained), 2-3 cans")
+    == "Beans «400g» («240g drained»), «2-3 cans»"
+  expect marked("Beans 400g (up to 240g drained)") == "Beans 400g (up to «240g drained»)"
+}
+
 test "no quantity" {
   expect problem(each("", "Bananas", "Rice 0g", "Eggs 0 ct", "Foil 30cm")) == :missing
 }
