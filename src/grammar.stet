@@ -8,7 +8,7 @@ import ./piece_goods
 import ./token_cursor { Cursor }
 import ./tokens
 import ./units { Quantity, Unit }
-import ./ranges
+import ./grammar/ranges
 
 const piece_nouns: [Str] = [
   "ct", "count", "pc", "pcs", "piece", "pieces", "bag", "bags", "bagels", "bar", "bars", "buns",

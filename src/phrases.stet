@@ -1,16 +1,16 @@
 // Walks through a title, and collects all that it says about its quantity.
 import ./agreement
-import ./bonus { Bonus }
+import ./grammar/bonus { Bonus }
 import ./fraction { Fraction, whole }
 import ./grammar { Count, PackSize }
 import ./highlight { Span }
-import ./nutrients
-import ./plain_counts
-import ./ranges
+import ./grammar/nutrients
+import ./grammar/plain_counts
+import ./grammar/ranges
 import ./token_cursor { Cursor }
 import ./tokens
 import ./units { Quantity }
-import ./yields
+import ./grammar/yields
 import ./conflicts
 
 // Why a title has no quantity.

@@ -1,10 +1,10 @@
 // Rewrites a length's fraction, as in "10 3/4 in" or "3/16 in", as one number. Every rule of the
 // grammar then reads it as it does a decimal, and none can take a part of it for a count.
-import ./fraction { Fraction, whole }
-import ./grammar
+import ../fraction { Fraction, whole }
+import ../grammar
 import ./ranges
-import ./token_cursor { Cursor }
-import ./tokens { Token }
+import ../token_cursor { Cursor }
+import ../tokens { Token }
 
 pub fn join_fractions(edit cursor: Cursor, title: Str) {
   cursor.replace_all((edit next) => fractional_length(edit next, title))

@@ -1,11 +1,11 @@
 // Rewrites "24-12 fl oz cans" and "six pack" as the tokens of "24 x 12 fl oz cans" and "6 pack", so
 // that every rule of the grammar reads the two spellings alike.
-import ./fraction { whole }
-import ./grammar
+import ../fraction { whole }
+import ../grammar
 import ./lengths
-import ./token_cursor { Cursor }
-import ./tokens { Token }
-import ./units { Unit }
+import ../token_cursor { Cursor }
+import ../tokens { Token }
+import ../units { Unit }
 
 const tens: [Str] = ["twenty", "thirty", "forty", "fifty", "sixty", "seventy", "eighty", "ninety"]
 

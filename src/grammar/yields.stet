@@ -1,6 +1,6 @@
 // The phrases for what a mix or a concentrate makes, which isn't what its pack holds.
-import ./grammar { PackSize }
-import ./token_cursor { Cursor }
+import ../grammar { PackSize }
+import ../token_cursor { Cursor }
 import ./ranges
 
 // Each leaves a blank symbol, since a masked token would make a count of the "20 x" before it.

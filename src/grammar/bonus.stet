@@ -1,9 +1,9 @@
 // The phrases for bonus amounts. After a plus, a bonus is added to the pack. With no plus, as in
 // "600g (20% extra free)", the stated size already includes it.
-import ./fraction { Fraction, whole }
-import ./grammar { PackSize }
-import ./token_cursor { Cursor }
-import ./units { Quantity }
+import ../fraction { Fraction, whole }
+import ../grammar { PackSize }
+import ../token_cursor { Cursor }
+import ../units { Quantity }
 
 pub type Bonus =
   | size(PackSize)   // "+ 100g free"

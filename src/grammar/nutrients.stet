@@ -1,10 +1,10 @@
 // Takes the nutrients out of a title before it's read, so that none can be taken for a size, join
 // the phrase beside it or split one in two.
-import ./fraction { whole }
-import ./grammar
-import ./highlight { Span }
+import ../fraction { whole }
+import ../grammar
+import ../highlight { Span }
 import ./ranges
-import ./token_cursor { Cursor }
+import ../token_cursor { Cursor }
 import ./yields
 
 const names: [Str] = ["protein", "fiber", "fibre", "carbs"]

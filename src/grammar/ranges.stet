@@ -1,12 +1,12 @@
 // All the rules for ranges. The pack's own range makes its title conflict, while that of a
 // capacity, a nutrient or what a product makes is ignored. Which links make a range depends on what
 // else they could mean there, so each rule names its own, and says why.
-import ./agreement
-import ./conflicts
-import ./grammar { Count, PackSize }
-import ./token_cursor { Cursor }
-import ./tokens
-import ./units { Unit }
+import ../agreement
+import ../conflicts
+import ../grammar { Count, PackSize }
+import ../token_cursor { Cursor }
+import ../tokens
+import ../units { Unit }
 
 // What stands between a range's ends. The ends of a choice may come in either order. A link that
 // may separate is also used as a comma is, as in "Pack of 6 - 330ml".
