@@ -3,12 +3,13 @@
 import ./agreement { Total }
 import ./conflicts
 import ./fraction { Fraction, ratio, whole }
+import ./grammar/prices
+import ./grammar/ranges
 import ./highlight { Span }
 import ./piece_goods
 import ./token_cursor { Cursor }
 import ./tokens
 import ./units { Quantity, Unit }
-import ./grammar/ranges
 
 const piece_nouns: [Str] = [
   "ct", "count", "pc", "pcs", "piece", "pieces", "bag", "bags", "bagels", "bar", "bars", "buns",
@@ -46,8 +47,6 @@ const length_marks: [Str] = ["'", "’", "′", "”", "\u{2033}", "w", "h", "d"
 // These aren't read as numbers, but may end a length's.
 const rare_fractions: [Str] = ["⅕", "⅖", "⅗", "⅘", "⅙", "⅚", "⅐", "⅑", "⅒"]
 
-const currencies: [Str] = ["$", "£", "€"]
-
 pub const items: [Str] = ["bar", "bottle", "can", "jar", "piece", "pot", "tin"]
 pub const joiners: [Str] = ["+", "&", "and", "plus", "with"]
 
@@ -57,54 +56,9 @@ const adjectives: [Str] = [
   "white", "cage", "free", "range", "tea", "coffee", "toilet", "paper", "-",
 ]
 
-// After one of these and "Size", a number may be the pack's or a size number.
-const kinds_of_size: [Str] = [
-  "pack", "case", "box", "travel", "bite", "mini", "small", "medium", "large", "jumbo", "regular",
-  "standard",
-]
-
 const number_words: [Str] = [
   "one", "two", "three", "four", "five", "six", "seven", "eight", "nine", "ten", "eleven", "twelve",
 ]
-
-// A number that says nothing about the pack: "Size 4", "3 in 1", "$5" or "per 100g". A model
-// number needs no rule, since the cursor never gives its value.
-pub fn aside(edit cursor: Cursor) -> Bool {
-  cursor.matches(size_number)
-    or cursor.matches(blend)
-    or cursor.matches(price)
-    or cursor.matches(priced_hundred)
-    or (cursor.accept(["per"]) and cursor.number() is not none)
-}
-
-fn price(edit cursor: Cursor) -> Bool {
-  starts_price(cursor) and cursor.accept(currencies) and cursor.number() is not none
-}
-
-// Whether a nearby token is the sign of "$5" or "€ 5", and not that of "1,20 € 200g".
-pub fn starts_price(cursor: Cursor, ahead: Int = 0) -> Bool {
-  cursor.sees(currencies, ahead)
-    and (cursor.is_attached(ahead + 1) or not cursor.sees_digits(ahead - 1))
-}
-
-// The 100 of "$1.20/100g", "1,20 €/100 ml" or "60¢/100g"
-fn priced_hundred(edit cursor: Cursor) -> Bool {
-  if not (cursor.sees(["/"], -1) and cursor.is_unspaced(-1) and ends_price(cursor, -2)) {
-    return false
-  }
-
-  cursor.accept(["100"]) and Unit.spelled(cursor.peek()) is some(:gram | :milliliter)
-}
-
-fn ends_price(cursor: Cursor, ahead: Int) -> Bool {
-  if cursor.sees_digits(ahead) { return starts_price(cursor, ahead - 1) }
-  is_sign = cursor.sees(currencies, ahead) or cursor.sees(["¢", "p"], ahead)
-  is_sign and cursor.sees_digits(ahead - 1)
-}
-
-fn blend(edit cursor: Cursor) -> Bool {
-  cursor.number() is not none and cursor.accept(["in"]) and cursor.accept(["1"])
-}
 
 // The X24 of "COLA 330ML X24", which may be a count or a model.
 pub fn count_or_model(edit cursor: Cursor) -> Bool {
@@ -121,35 +75,6 @@ pub fn count_or_model(edit cursor: Cursor) -> Bool {
       and part.is_below(whole(1))
       and length_unit(edit next)
   )
-}
-
-// "Size 4" names a model, but "Family Size 12 Pack" and "Size 500g" don't.
-fn size_number(edit cursor: Cursor) -> Bool {
-  if cursor.sees(["family", "party", "king", "fun", "snack", "value", "full"], -1) { return false }
-  if cursor.matches(size_before_name) { return true }
-  may_be_pack = cursor.sees(kinds_of_size, -1)
-  cursor.accept(["size"])
-    and not (may_be_pack and cursor.would_match(starts_pack))
-    and cursor.attempt(mixed_ounces) is none
-    and cursor.number() is not none
-    and unit(edit cursor) is none
-}
-
-// "24 x 330ml", "12 ct", "6-pack", but not the 4 of "Size 4 Filters" or "Size 4 x 44 Nappies"
-fn starts_pack(edit cursor: Cursor) -> Bool {
-  if cursor.matches(starts_size) { return true }
-  if cursor.number() is none { return false }
-  cursor.skip_all(["-"])
-  cursor.accept(["ct", "count"]) or pack_noun(edit cursor)
-}
-
-// "Size: 4 Nappies" or "Sizes 4-5 Diapers", whose last number would otherwise be a count.
-fn size_before_name(edit cursor: Cursor) -> Bool {
-  if not cursor.accept(["size", "sizes"]) { return false }
-  cursor.skip_all([":", "-"])
-  if cursor.number() is none { return false }
-  if cursor.matches(ranges.link_of_size_numbers) { _ = cursor.number() }
-  piece_name(edit cursor)
 }
 
 // A size in the title of a product that's sold by the piece. It's never a sum, which would take the
@@ -192,7 +117,7 @@ fn addend(edit cursor: Cursor, first: Fraction) -> Fraction? {
   number
 }
 
-fn unit(edit cursor: Cursor) -> Unit? {
+pub fn unit(edit cursor: Cursor) -> Unit? {
   claim if Unit.spelled((old cursor).text_at(old cursor.at)) is not none { result is not none }
 
   is_fluid = cursor.accept(["fl", "fluid"])
@@ -221,7 +146,7 @@ fn simple_amount(edit cursor: Cursor) -> Amount? {
 
 // "10 3/4 oz". Before any other unit, two digits may be a name, as in "Heinz 57 1/2 lb", and in
 // "Pack of 12 1/2 oz" they may be a count.
-fn mixed_ounces(edit cursor: Cursor) -> Amount? {
+pub fn mixed_ounces(edit cursor: Cursor) -> Amount? {
   if cursor.sees(["of"], -1) and cursor.sees(["pack", "case", "set", "box"], -2) { return none }
   ounces = try cursor.number()
   if cursor.sees(["-"]) and cursor.is_unspaced() { cursor.skip() }
@@ -446,7 +371,7 @@ pub fn dashed_count(edit cursor: Cursor) -> Bool {
   if not (cursor.sees(["-"], 1) and cursor.is_unspaced(1)) { return false }
   is_counted =
     cursor.sees(["of"], -1) and cursor.sees(["pack", "case", "set", "box", "bag", "tray"], -2)
-  if is_counted or starts_price(cursor, -1) or cursor.attempt(mixed_ounces) is not none {
+  if is_counted or prices.starts_price(cursor, -1) or cursor.attempt(mixed_ounces) is not none {
     return false
   }
 
@@ -491,7 +416,7 @@ fn is_like_name(number: Fraction) -> Bool { not number.is_below(whole(1000)) }
 
 pub fn is_noun(word: Str) -> Bool { piece_nouns.has(word) or containers.has(word) }
 
-fn pack_noun(edit cursor: Cursor) -> Bool {
+pub fn pack_noun(edit cursor: Cursor) -> Bool {
   cursor.skip_all(["-"])
   cursor.accept(["pack", "pk"]) or cursor.accept(containers)
 }

@@ -1,17 +1,18 @@
 // Walks through a title, and collects all that it says about its quantity.
 import ./agreement
-import ./grammar/bonus { Bonus }
+import ./conflicts
 import ./fraction { Fraction, whole }
 import ./grammar { Count, PackSize }
-import ./highlight { Span }
+import ./grammar/asides
+import ./grammar/bonus { Bonus }
 import ./grammar/nutrients
 import ./grammar/plain_counts
 import ./grammar/ranges
+import ./grammar/yields
+import ./highlight { Span }
 import ./token_cursor { Cursor }
 import ./tokens
 import ./units { Quantity }
-import ./grammar/yields
-import ./conflicts
 
 // Why a title has no quantity.
 pub table Problem | message: Str {
@@ -93,7 +94,7 @@ pub fn find(title: Str) -> Phrases {
 
   while not cursor.is_done() {
     start = cursor.at
-    if cursor.matches(grammar.aside) { continue }
+    if cursor.matches(asides.aside) { continue }
 
     if found.read_phrase(edit cursor, is_joined) {
       if cursor.matches(ranges.rest_of_range) { found.range = :in_phrase }

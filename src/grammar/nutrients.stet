@@ -1,10 +1,11 @@
 // Takes the nutrients out of a title before it's read, so that none can be taken for a size, join
 // the phrase beside it or split one in two.
 import ../fraction { whole }
-import ../grammar
+import ../grammar { Amount }
 import ../highlight { Span }
-import ./ranges
 import ../token_cursor { Cursor }
+import ./asides
+import ./ranges
 import ./yields
 
 const names: [Str] = ["protein", "fiber", "fibre", "carbs"]
@@ -29,7 +30,7 @@ fn remove(edit cursor: Cursor, rule: fn(edit Cursor) -> Bool) -> List<Span> {
 // A phrase with a number that can't start a nutrient: "per 20g", "100 x 4g", "1 lb 4 oz", or the
 // count in "Pack of 12 + 1g sugar".
 fn other_phrase(edit cursor: Cursor) -> Bool {
-  if cursor.matches(grammar.aside) or cursor.matches(serving_made) { return true }
+  if cursor.matches(asides.aside) or cursor.matches(serving_made) { return true }
   is_multipack = cursor.matches(grammar.dimensions)
   cursor.matches(ranges.ignored_amount)
     or is_multipack
@@ -90,7 +91,7 @@ fn sees_per_serving(cursor: Cursor) -> Bool {
   is_rate and cursor.sees(["serving"], 1)
 }
 
-fn name(edit cursor: Cursor, amount: grammar.Amount) -> Bool {
+fn name(edit cursor: Cursor, amount: Amount) -> Bool {
   cursor.skip_all(["of"])
   cursor.skip_all(["added", "net", "total"])
   if cursor.accept(names) { return true }

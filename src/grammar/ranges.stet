@@ -7,6 +7,8 @@ import ../grammar { Count, PackSize }
 import ../token_cursor { Cursor }
 import ../tokens
 import ../units { Unit }
+import ./asides
+import ./prices
 
 // What stands between a range's ends. The ends of a choice may come in either order. A link that
 // may separate is also used as a comma is, as in "Pack of 6 - 330ml".
@@ -94,7 +96,7 @@ pub fn rest_of_range(edit cursor: Cursor) -> Bool {
 pub fn follows_lower_end(cursor: Cursor) -> Bool {
   peek_link(cursor, -1) is some(link)
     and not link.may_separate
-    and not grammar.starts_price(cursor, -3)
+    and not prices.starts_price(cursor, -3)
     and cursor.peek_number(-2) is some(low)
     and cursor.peek_number() is some(high)
     and low.is_below(high)
@@ -105,7 +107,7 @@ pub fn follows_lower_end(cursor: Cursor) -> Bool {
 pub fn rising_ends_ahead(edit cursor: Cursor) -> Bool {
   if not cursor.has_any(word => word is "-" | "/" | "to" | "or" | "between") { return false }
   while not cursor.is_done() {
-    if cursor.matches(grammar.aside) { continue }
+    if cursor.matches(asides.aside) { continue }
     is_between = cursor.sees(["between"], -1)
     if cursor.attempt(range_end) is some(low) {
       if cursor.would_match((edit next) => larger_size(edit next, low, is_between)) { return true }
