@@ -3,6 +3,7 @@
 import ./agreement { Total }
 import ./conflicts
 import ./fraction { Fraction, ratio, whole }
+import ./grammar/lengths
 import ./grammar/prices
 import ./grammar/ranges
 import ./highlight { Span }
@@ -22,30 +23,10 @@ const containers: [Str] = [
   "bottles", "boxes", "cans", "cartons", "jars", "packs", "pots", "pouches", "tins", "tubs",
 ]
 
-// A number before one of these is a length, and not a count.
-const length_units: [Str] = [
-  "mm", "millimeter", "millimeters", "millimetre", "millimetres", "cm", "centimeter", "centimeters",
-  "centimetre", "centimetres", "m", "mtr", "mtrs", "meter", "meters", "metre", "metres", "\"", "in",
-  "ins", "inch", "inches", "ft", "feet", "yd", "yds", "yards", "sq", "mil", "micron", "microns",
-]
-
 // Nor is one before these, which is a strength or a number of uses.
 const other_units: [Str] = [
   "ply", "%", "mg", "mcg", "iu", "kcal", "calories", "servings", "washes", "loads", "uses",
 ]
-
-// Before one of these, "foot" or "yard" starts a product's name, as in "x 6 Foot Soaks".
-const foot_and_yard_goods: [Str] = [
-  "bags", "balm", "balms", "care", "cream", "creams", "file", "files", "lotion", "lotions", "mask",
-  "masks", "pads", "patches", "peel", "peels", "powder", "powders", "scrub", "scrubs", "soak",
-  "soaks", "spray", "sprays", "warmers", "wash", "waste", "wipes",
-]
-
-// These only mean a length if they're joined to the number, as in 25' and 24W x 33H.
-const length_marks: [Str] = ["'", "’", "′", "”", "\u{2033}", "w", "h", "d"]
-
-// These aren't read as numbers, but may end a length's.
-const rare_fractions: [Str] = ["⅕", "⅖", "⅗", "⅘", "⅙", "⅚", "⅐", "⅑", "⅒"]
 
 pub const items: [Str] = ["bar", "bottle", "can", "jar", "piece", "pot", "tin"]
 pub const joiners: [Str] = ["+", "&", "and", "plus", "with"]
@@ -73,7 +54,7 @@ pub fn count_or_model(edit cursor: Cursor) -> Bool {
   not cursor.would_match(
     (edit next) => next.number() is some(part)
       and part.is_below(whole(1))
-      and length_unit(edit next)
+      and lengths.length_unit(edit next)
   )
 }
 
@@ -602,41 +583,8 @@ pub fn whole_number(edit cursor: Cursor) -> Fraction? {
 pub fn any_unit(edit cursor: Cursor) -> Bool {
   claim if Unit.spelled((old cursor).text_at(old cursor.at)) is not none { result }
 
-  if cursor.attempt(unit) is not none or cursor.matches(length_unit) { return true }
+  if cursor.attempt(unit) is not none or cursor.matches(lengths.length_unit) { return true }
   if cursor.is_unspaced() { cursor.skip_all(["-"]) }
   cursor.skip_all(["square"])
   cursor.sees(other_units) or unit(edit cursor) is not none
-}
-
-pub fn length_unit(edit cursor: Cursor) -> Bool {
-  if closes_quote(cursor) { return false }
-  cursor.skip_all(rare_fractions)
-  if cursor.is_attached() and cursor.sees(length_marks) {
-    return not (cursor.is_attached(1) and cursor.sees(["s"], 1))  // "x 80's" is a count.
-  }
-
-  if cursor.would_match(name_like_length) { return false }
-  if cursor.is_unspaced() { cursor.skip_all(["-"]) }
-  cursor.skip_all(["square"])
-  cursor.sees(length_units) or cursor.sees(["foot", "yard"])
-}
-
-// The words after the count in "x 6 Foot Soaks" or "Pack of 6 Foot Long Franks"
-fn name_like_length(edit cursor: Cursor) -> Bool {
-  is_counted = cursor.sees(["of"], -2) and cursor.sees(["pack", "case", "set", "box"], -3)
-  not cursor.is_attached()
-    and cursor.accept(["foot", "yard"])
-    and (cursor.sees(foot_and_yard_goods) or (is_counted and cursor.sees_word()))
-}
-
-// Whether a length and an "x" come just before the cursor, as in "12 in. x".
-pub fn follows_length(cursor: Cursor) -> Bool {
-  if not cursor.sees(["x"], -1) { return false }
-  word = cursor.peek(if cursor.sees(["."], -2) { -3 } else { -2 })
-  length_units.has(word) or length_marks.has(word) or word is "foot" | "yard"
-}
-
-// The last mark of “Pack of 6”
-fn closes_quote(cursor: Cursor) -> Bool {
-  cursor.sees(["”", "’", "'", "\""]) and cursor.sees(["of"], -2) and cursor.has_opening_quote()
 }
