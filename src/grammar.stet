@@ -4,6 +4,7 @@ import ./agreement { Total }
 import ./conflicts
 import ./fraction { Fraction, ratio, whole }
 import ./grammar/lengths
+import ./grammar/pack_of
 import ./grammar/prices
 import ./grammar/ranges
 import ./highlight { Span }
@@ -128,7 +129,7 @@ fn simple_amount(edit cursor: Cursor) -> Amount? {
 // "10 3/4 oz". Before any other unit, two digits may be a name, as in "Heinz 57 1/2 lb", and in
 // "Pack of 12 1/2 oz" they may be a count.
 pub fn mixed_ounces(edit cursor: Cursor) -> Amount? {
-  if cursor.sees(["of"], -1) and cursor.sees(["pack", "case", "set", "box"], -2) { return none }
+  if pack_of.favors_count(cursor) { return none }
   ounces = try cursor.number()
   if cursor.sees(["-"]) and cursor.is_unspaced() { cursor.skip() }
   is_decimal = cursor.peek().has('.') or cursor.peek().has(',')
@@ -350,8 +351,7 @@ fn multiplier(edit cursor: Cursor) -> Fraction? {
 // The "24-" of "24-12 fl oz cans", which means "24 x". After "Pack of", it's a count already.
 pub fn dashed_count(edit cursor: Cursor) -> Bool {
   if not (cursor.sees(["-"], 1) and cursor.is_unspaced(1)) { return false }
-  is_counted =
-    cursor.sees(["of"], -1) and cursor.sees(["pack", "case", "set", "box", "bag", "tray"], -2)
+  is_counted = pack_of.holder_before(cursor) is not none
   if is_counted or prices.starts_price(cursor, -1) or cursor.attempt(mixed_ounces) is not none {
     return false
   }
@@ -437,7 +437,6 @@ pub fn Count.is_of_boxes(self) -> Bool { @kind is :prefix | :suffix }
 
 pub fn count(edit cursor: Cursor) -> Count? {
   has_total_of = follows_total_of(cursor)
-  is_pack_of = cursor.sees(["pack", "case"])
   first_factor = cursor.preview(multiplier)
   found = try plain_count(edit cursor)
   says_total = has_total_of or cursor.would_match((edit next) => {
@@ -446,7 +445,7 @@ pub fn count(edit cursor: Cursor) -> Count? {
   })
 
   is_total = says_total and first_factor is none and can_be_total(cursor, found)
-  Count { ..found, first_factor, is_pack_of, is_total }
+  Count { ..found, first_factor, is_total }
 }
 
 // The real total in "56 Count total of 168" or "2 Rolls Total 200 sq ft"
@@ -461,6 +460,15 @@ fn can_be_total(cursor: Cursor, found: Count) -> Bool {
 }
 
 fn plain_count(edit cursor: Cursor) -> Count? {
+  if pack_of.holder_before(cursor, 2) is some(holder) {
+    cursor.skip()
+    return Count {
+      number: try of_number(edit cursor),
+      kind: if holder.multiplies { :suffix } else { :packs },
+      is_pack_of: holder.is_multipack,
+    }
+  }
+
   if (cursor.attempt(dozens) else cursor.attempt(pieces)) is some(number) {
     return Count { number, kind: :pieces }
   }
@@ -497,7 +505,6 @@ fn noun_after_capacity(edit cursor: Cursor) -> Bool {
 }
 
 fn packs(edit cursor: Cursor) -> Fraction? {
-  if cursor.accept(["box", "bag", "tray"]) { return of_number(edit cursor) }
   copies = multipliers(edit cursor) else whole(1)
   number = if cursor.accept(["twin"]) {
     whole(2)
@@ -517,7 +524,6 @@ fn packs(edit cursor: Cursor) -> Fraction? {
 }
 
 fn suffix(edit cursor: Cursor) -> Fraction? {
-  if cursor.accept(["pack", "case", "set"]) { return of_number(edit cursor) }
   if cursor.sees_digits(-1) { none } else { times_suffix(edit cursor) }
 }
 

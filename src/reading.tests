@@ -1227,6 +1227,18 @@ test "the count of \"Pack of\" is read once, before a dash and a size" {
   expect marked(title) == "Cola «{kind} of 24»-«12 fl oz cans»"
 }
 
+test "a number that could start a size or a length is a count, except after a bag or a tray" {
+  for holder in ["Pack", "Case", "Set", "Box"] {
+    expect problem("Figs, {holder} of 10 1/2 oz") == :unclear
+    expect holds("{holder} of 6 Foot Long Franks", pieces(6))
+  }
+
+  for holder in ["Bag", "Tray"] {
+    expect holds("Figs, {holder} of 10 1/2 oz", Unit.ounce.quantity(ratio(21, 2)))
+    expect problem("{holder} of 6 Foot Long Franks") == :missing
+  }
+}
+
 const counted_wordings: [Str] = [
   "Cola @ pack 330ml",
   "@-Pack Cola 330ml",

@@ -3,6 +3,7 @@ import ../fraction { Fraction, whole }
 import ../grammar
 import ../token_cursor { Cursor }
 import ../tokens { Token }
+import ./pack_of
 import ./ranges
 
 // A number before one of these is a length, and not a count.
@@ -40,7 +41,7 @@ pub fn length_unit(edit cursor: Cursor) -> Bool {
 
 // The words after the count in "x 6 Foot Soaks" or "Pack of 6 Foot Long Franks"
 fn name_like_length(edit cursor: Cursor) -> Bool {
-  is_counted = cursor.sees(["of"], -2) and cursor.sees(["pack", "case", "set", "box"], -3)
+  is_counted = pack_of.favors_count(cursor, -1)
   not cursor.is_attached()
     and cursor.accept(["foot", "yard"])
     and (cursor.sees(foot_and_yard_goods) or (is_counted and cursor.sees_word()))

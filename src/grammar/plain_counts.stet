@@ -2,10 +2,11 @@
 // that every rule of the grammar reads the two spellings alike.
 import ../fraction { whole }
 import ../grammar
-import ./lengths
 import ../token_cursor { Cursor }
 import ../tokens { Token }
 import ../units { Unit }
+import ./lengths
+import ./pack_of
 
 const tens: [Str] = ["twenty", "thirty", "forty", "fifty", "sixty", "seventy", "eighty", "ninety"]
 
@@ -40,7 +41,7 @@ fn count_in_digits(edit cursor: Cursor, title: Str) -> List<Token>? {
 fn is_beside_pack(cursor: Cursor) -> Bool {
   has_dash = cursor.sees(["-"], 1) and cursor.is_attached(2)
   (cursor.sees_word() and cursor.sees(["pack"], if has_dash { 2 } else { 1 }))
-    or (cursor.sees(["of"], -1) and cursor.sees(["pack", "case"], -2))
+    or (pack_of.holder_before(cursor) is some(holder) and holder.is_multipack)
 }
 
 // "Twenty Four Pack" isn't four, and "Pack of Two Dozen" isn't two.
