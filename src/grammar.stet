@@ -5,7 +5,6 @@ import ./conflicts
 import ./fraction { Fraction, ratio, whole }
 import ./grammar/lengths
 import ./grammar/pack_of
-import ./grammar/prices
 import ./grammar/ranges
 import ./highlight { Span }
 import ./piece_goods
@@ -20,7 +19,7 @@ const piece_nouns: [Str] = [
 ]
 
 // These are plural, since "Heinz 57 Bottle" is one bottle.
-const containers: [Str] = [
+pub const containers: [Str] = [
   "bottles", "boxes", "cans", "cartons", "jars", "packs", "pots", "pouches", "tins", "tubs",
 ]
 
@@ -348,29 +347,6 @@ fn multiplier(edit cursor: Cursor) -> Fraction? {
   number
 }
 
-// The "24-" of "24-12 fl oz cans", which means "24 x". After "Pack of", it's a count already.
-pub fn dashed_count(edit cursor: Cursor) -> Bool {
-  if not (cursor.sees(["-"], 1) and cursor.is_unspaced(1)) { return false }
-  is_counted = pack_of.holder_before(cursor) is not none
-  if is_counted or prices.starts_price(cursor, -1) or cursor.attempt(mixed_ounces) is not none {
-    return false
-  }
-
-  number = cursor.number() else return false
-  cursor.skip()
-  number.is_whole()
-    and not is_like_name(number)
-    and not ranges.follows_lower_end(cursor)
-    and cursor.would_match(size_of_containers)
-}
-
-// "12 fl. oz. cans". Bags are only containers here, since those of "80 bags 250g" are pieces.
-fn size_of_containers(edit cursor: Cursor) -> Bool {
-  if amount(edit cursor) is none { return false }
-  cursor.skip_all(["."])
-  cursor.accept(containers) or cursor.accept(["bags"])
-}
-
 fn link_to_other_measure(edit cursor: Cursor) -> Bool {
   cursor.accept(["x", "of"])
     and not cursor.would_match((edit next) => amount(edit next) is not none)
@@ -393,7 +369,7 @@ fn number_of_packs(edit cursor: Cursor) -> Fraction? {
 }
 
 // Four digits make it a name, as in "Kronenbourg 1664 Bottles".
-fn is_like_name(number: Fraction) -> Bool { not number.is_below(whole(1000)) }
+pub fn is_like_name(number: Fraction) -> Bool { not number.is_below(whole(1000)) }
 
 pub fn is_noun(word: Str) -> Bool { piece_nouns.has(word) or containers.has(word) }
 

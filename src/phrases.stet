@@ -5,6 +5,7 @@ import ./fraction { Fraction, whole }
 import ./grammar { Count, PackSize }
 import ./grammar/asides
 import ./grammar/bonus { Bonus }
+import ./grammar/lengths
 import ./grammar/nutrients
 import ./grammar/plain_counts
 import ./grammar/ranges
@@ -66,15 +67,21 @@ pub fn words_of(title: Str) -> Words {
 
   // A count in words can decide what's a nutrient, as in "0g Sugar six pack". A nutrient can also
   // stand between "Pack of" and its word.
-  plain_counts.rewrite(edit cursor, title)
+  respell(edit cursor, title)
   gaps += nutrients.remove_unbracketed(edit cursor)
-  if not gaps.is_empty() { plain_counts.rewrite(edit cursor, title) }
+  if not gaps.is_empty() { respell(edit cursor, title) }
   yields.hide(edit cursor)
 
   // A nutrient may have stood between the two words of a name.
   has_name = had_name or (not gaps.is_empty() and cursor.has_piece_name())
   if has_name { cursor.mask_all(grammar.capacity, :masked) }
   Words { cursor, gaps, has_name }
+}
+
+// Gives each length and each count the one spelling that the grammar knows.
+fn respell(edit cursor: Cursor, title: Str) {
+  lengths.join_fractions(edit cursor, title)
+  plain_counts.rewrite(edit cursor, title)
 }
 
 pub fn find(title: Str) -> Phrases {

@@ -149,32 +149,17 @@ pub fn Cursor.span_from(self, start: Int) -> Span {
   Span { start: @tokens[start].span.start, end: @tokens[@at - 1].span.end }
 }
 
-// Puts the tokens that `rule` gives in place of the last one that it read, wherever it matches, and
-// goes back to the start.
-pub fn Cursor.replace_ends(edit self, rule: fn(edit Cursor) -> List<Token>?) {
-  var title = List<Token>(), done = 0
-  while not @is_done() {
-    if @attempt(rule) is some(replacement) {
-      title.extend(@tokens[done..@at - 1])
-      title.extend(replacement)
-      done = @at
-    } else {
-      @at += 1
-    }
-  }
+pub fn Cursor.last_span(self) -> Span { @tokens[@at - 1].span }
 
-  if done == 0 { @at = 0 } else { self = at_start(title + @tokens[done..]) }
-}
-
-// Puts the token that `rule` gives in place of all that it read, wherever it matches, and goes back
-// to the start.
-pub fn Cursor.replace_all(edit self, rule: fn(edit Cursor) -> Token?) {
+// Puts the tokens that `rule` gives in place of all that it read, wherever it matches, and goes
+// back to the start.
+pub fn Cursor.replace_all(edit self, rule: fn(edit Cursor) -> List<Token>?) {
   var title = List<Token>(), done = 0
   while not @is_done() {
     start = @at
     if @attempt(rule) is some(replacement) {
       title.extend(@tokens[done..start])
-      title.push(replacement)
+      title.extend(replacement)
       done = @at
     } else {
       @at += 1

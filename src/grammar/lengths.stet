@@ -58,7 +58,7 @@ pub fn join_fractions(edit cursor: Cursor, title: Str) {
   cursor.replace_all((edit next) => fractional_length(edit next, title))
 }
 
-fn fractional_length(edit cursor: Cursor, title: Str) -> Token? {
+fn fractional_length(edit cursor: Cursor, title: Str) -> List<Token>? {
   start = cursor.at
   is_later_side = follows_length(cursor)
   value = try split_fraction(edit cursor)
@@ -68,7 +68,7 @@ fn fractional_length(edit cursor: Cursor, title: Str) -> Token? {
   // The word of "Pack of six 1/2 in bolts" doesn't start a mixed number.
   span = cursor.span_from(start)
   if not is_length or title[span.start].is_letter() { return none }
-  Token { kind: :number(value), text: title[span.start..span.end], span }
+  [Token { kind: :number(value), text: title[span.start..span.end], span }]
 }
 
 // Whether a length and an "x" come just before the cursor, as in "12 in. x".
