@@ -3,39 +3,16 @@
 import ./agreement { Total }
 import ./conflicts
 import ./fraction { Fraction, ratio, whole }
+import ./grammar/amounts
 import ./grammar/lengths
+import ./grammar/nouns
 import ./grammar/pack_of
 import ./grammar/ranges
 import ./highlight { Span }
-import ./piece_goods
 import ./token_cursor { Cursor }
-import ./tokens
 import ./units { Quantity, Unit }
 
-const piece_nouns: [Str] = [
-  "ct", "count", "pc", "pcs", "piece", "pieces", "bag", "bags", "bagels", "bar", "bars", "buns",
-  "capsules", "diapers", "eggs", "filters", "pods", "roll", "rolls", "sachets", "sheets", "slices",
-  "sticks", "tablets", "teabags", "tortillas", "wipes",
-]
-
-// These are plural, since "Heinz 57 Bottle" is one bottle.
-pub const containers: [Str] = [
-  "bottles", "boxes", "cans", "cartons", "jars", "packs", "pots", "pouches", "tins", "tubs",
-]
-
-// Nor is one before these, which is a strength or a number of uses.
-const other_units: [Str] = [
-  "ply", "%", "mg", "mcg", "iu", "kcal", "calories", "servings", "washes", "loads", "uses",
-]
-
-pub const items: [Str] = ["bar", "bottle", "can", "jar", "piece", "pot", "tin"]
 pub const joiners: [Str] = ["+", "&", "and", "plus", "with"]
-
-// Only these may come between a number and what it counts, so that "7 Grain Bars" isn't seven bars.
-const adjectives: [Str] = [
-  "small", "medium", "large", "extra", "jumbo", "mega", "mini", "fresh", "organic", "brown",
-  "white", "cage", "free", "range", "tea", "coffee", "toilet", "paper", "-",
-]
 
 const number_words: [Str] = [
   "one", "two", "three", "four", "five", "six", "seven", "eight", "nine", "ten", "eleven", "twelve",
@@ -64,7 +41,7 @@ pub fn capacity(edit cursor: Cursor) -> Bool {
   if not cursor.sees(["+"], 1) { return ranges.ignored_amount(edit cursor) }
 
   // "35+ lbs"
-  cursor.number() is not none and cursor.accept(["+"]) and unit(edit cursor) is not none
+  cursor.number() is not none and cursor.accept(["+"]) and amounts.unit(edit cursor) is not none
 }
 
 // "free", "extra free". With a word after them they describe a product, as in "extra virgin" and
@@ -74,92 +51,6 @@ pub fn bonus_words(edit cursor: Cursor) -> Bool {
   cursor.skip_all(["extra", "free", "bonus", "gratis"])
   is_hyphenated = cursor.sees(["-"]) and cursor.is_unspaced() and not cursor.sees([","], 1)
   cursor.at > start and not is_hyphenated and (not cursor.sees_word() or cursor.sees(["x"]))
-}
-
-// A number, or a sum such as "6+2" or "4 + 2 free". The plus in "50+ 200ml" isn't a sum's.
-fn sum(edit cursor: Cursor) -> Fraction? {
-  claim if sees_size(old cursor) { result is not none and cursor.at == old cursor.at + 1 }
-
-  first = try cursor.number()
-  if cursor.attempt((edit next) => addend(edit next, first)) is some(second) {
-    first.plus(second)
-  } else {
-    first
-  }
-}
-
-// A bonus is never more than what it's added to, so "Heinz 57 + 400g" isn't a sum either.
-fn addend(edit cursor: Cursor, first: Fraction) -> Fraction? {
-  if cursor.is_attached() and not cursor.is_attached(1) { return none }
-  if not cursor.accept(["+"]) { return none }
-  number = try cursor.number()
-  if first.is_below(number) { return none }
-  cursor.skip_all(["free", "bonus", "gratis"])
-  number
-}
-
-pub fn unit(edit cursor: Cursor) -> Unit? {
-  claim if Unit.spelled((old cursor).text_at(old cursor.at)) is not none { result is not none }
-
-  is_fluid = cursor.accept(["fl", "fluid"])
-  if is_fluid { cursor.skip_all(["."]) }
-  found = try Unit.spelled(cursor.peek())
-  cursor.skip()
-  if not is_fluid { found } else if found == :ounce { :fluid_ounce } else { none }
-}
-
-pub data Amount { unit: Unit, number: Fraction }
-
-// "500g", "12-ounce", "16.9 fl. oz"
-fn simple_amount(edit cursor: Cursor) -> Amount? {
-  claim if sees_size(old cursor) { result is not none }
-
-  if cursor.attempt(mixed_ounces) is some(mixed) { return mixed }
-  is_like_decimal = cursor.peek().count(",") == 1 and tokens.has_thousands(cursor.peek())
-  number = try sum(edit cursor)
-  cursor.skip_all(["-"])
-  found = try unit(edit cursor)
-
-  // 1,500 g is fifteen hundred grams, but 1,500 kg of groceries is one and a half.
-  has_decimal_comma = is_like_decimal and found is not :gram | :milliliter
-  Amount { unit: found, number: if has_decimal_comma { number.over(whole(1000)) } else { number } }
-}
-
-// "10 3/4 oz". Before any other unit, two digits may be a name, as in "Heinz 57 1/2 lb", and in
-// "Pack of 12 1/2 oz" they may be a count.
-pub fn mixed_ounces(edit cursor: Cursor) -> Amount? {
-  if pack_of.favors_count(cursor) { return none }
-  ounces = try cursor.number()
-  if cursor.sees(["-"]) and cursor.is_unspaced() { cursor.skip() }
-  is_decimal = cursor.peek().has('.') or cursor.peek().has(',')
-  part = try cursor.number()
-  is_mixed = ounces.is_whole()
-    and ounces.is_below(whole(100))
-    and not is_decimal
-    and part.is_below(whole(1))
-    and not part.is_zero()
-  cursor.skip_all(["-"])
-  found = try unit(edit cursor)
-  if not is_mixed or found is not :ounce | :fluid_ounce { return none }
-  Amount { unit: found, number: ounces.plus(part) }
-}
-
-// A simple amount, or "1 lb 4 oz".
-pub fn amount(edit cursor: Cursor) -> Amount? {
-  first = try simple_amount(edit cursor)
-  if first.unit == :pound
-      and first.number.is_whole()
-      and cursor.attempt(odd_ounces) is some(ounces) {
-    return Amount { unit: :ounce, number: first.number.times(whole(16)).plus(ounces) }
-  }
-
-  first
-}
-
-fn odd_ounces(edit cursor: Cursor) -> Fraction? {
-  cursor.skip_all(["."])
-  found = try simple_amount(edit cursor)
-  if found.unit == :ounce and found.number.is_below(whole(16)) { found.number } else { none }
 }
 
 // Whether a size is said to be that of each item, or of the whole pack.
@@ -198,9 +89,9 @@ pub fn pack_size(edit cursor: Cursor) -> PackSize? {
   has_total_of = follows_total_of(cursor)
   has_label = label(edit cursor, "total")
   var first_factor = cursor.preview(multiplier), copies = multipliers(edit cursor)
-  found = try amount(edit cursor)
+  found = try amounts.amount(edit cursor)
   cursor.skip_all(["."])
-  has_container = cursor.sees(containers)
+  has_container = cursor.sees(nouns.containers)
   is_per_item = cursor.matches(per_item)
   while cursor.attempt(times_suffix) is some(number) {
     first_factor = first_factor else number
@@ -297,29 +188,23 @@ fn of_amount(edit cursor: Cursor) -> Bool {
       or (plain_count(edit cursor) is some(found) and can_be_total(cursor, found)))
 }
 
-// Whether a number and its unit come next.
-spec fn sees_size(cursor: Cursor) -> Bool {
-  cursor.number_at(cursor.at) is not none
-    and Unit.spelled(cursor.text_at(cursor.at + 1)) is not none
-}
-
 pub fn starts_size(edit cursor: Cursor) -> Bool {
-  claim if sees_size(old cursor) { result }
+  claim if amounts.sees_size(old cursor) { result }
 
   _ = multipliers(edit cursor)
-  amount(edit cursor) is not none
+  amounts.amount(edit cursor) is not none
 }
 
 // "each", "per bar", or the plural in "330ml cans"
 fn per_item(edit cursor: Cursor) -> Bool {
   cursor.accept(["each", "ea"])
-    or cursor.accept(containers)
-    or (cursor.accept(["per"]) and cursor.accept(items))
+    or cursor.accept(nouns.containers)
+    or (cursor.accept(["per"]) and cursor.accept(nouns.items))
 }
 
 // The product of any that come next, as in "2 x 6 x".
 fn multipliers(edit cursor: Cursor) -> Fraction? {
-  claim if sees_size(old cursor) { cursor.at == old cursor.at }
+  claim if amounts.sees_size(old cursor) { cursor.at == old cursor.at }
 
   var product = try cursor.attempt(multiplier)
   while cursor.attempt(multiplier) is some(number) { product = product.times(number) }
@@ -329,9 +214,9 @@ fn multipliers(edit cursor: Cursor) -> Fraction? {
 // "6 x", "12 bars x", "4 cans of"
 fn multiplier(edit cursor: Cursor) -> Fraction? {
   number = try whole_number(edit cursor)
-  has_piece_noun = cursor.matches(piece_noun)
+  has_piece_noun = cursor.matches(nouns.piece_noun)
   if not has_piece_noun and is_like_name(number) { return none }
-  has_noun = has_piece_noun or cursor.matches(pack_noun)
+  has_noun = has_piece_noun or cursor.matches(nouns.pack_noun)
   is_singular = cursor.sees(["pack", "pk"], -1)
 
   // "6 rolls x 10m" is a count, with a length after it.
@@ -340,7 +225,7 @@ fn multiplier(edit cursor: Cursor) -> Fraction? {
   if not has_noun or not cursor.accept(["of"]) { return none }
 
   // "6 pack of 330ml" multiplies, but "Heinz 57 Pack of 6" doesn't.
-  if is_singular and not cursor.would_match((edit next) => amount(edit next) is not none) {
+  if is_singular and not cursor.would_match((edit next) => amounts.amount(edit next) is not none) {
     return none
   }
 
@@ -349,9 +234,9 @@ fn multiplier(edit cursor: Cursor) -> Fraction? {
 
 fn link_to_other_measure(edit cursor: Cursor) -> Bool {
   cursor.accept(["x", "of"])
-    and not cursor.would_match((edit next) => amount(edit next) is not none)
+    and not cursor.would_match((edit next) => amounts.amount(edit next) is not none)
     and cursor.number() is not none
-    and any_unit(edit cursor)
+    and amounts.any_unit(edit cursor)
 }
 
 // Multipliers that lead to no quantity, as in "30 x 40 cm". Skipping them all at once saves
@@ -370,30 +255,6 @@ fn number_of_packs(edit cursor: Cursor) -> Fraction? {
 
 // Four digits make it a name, as in "Kronenbourg 1664 Bottles".
 pub fn is_like_name(number: Fraction) -> Bool { not number.is_below(whole(1000)) }
-
-pub fn is_noun(word: Str) -> Bool { piece_nouns.has(word) or containers.has(word) }
-
-pub fn pack_noun(edit cursor: Cursor) -> Bool {
-  cursor.skip_all(["-"])
-  cursor.accept(["pack", "pk"]) or cursor.accept(containers)
-}
-
-fn piece_noun(edit cursor: Cursor) -> Bool {
-  cursor.skip_all(adjectives)
-  cursor.accept(piece_nouns)
-}
-
-// "nappies", "trash bags"
-pub fn piece_name(edit cursor: Cursor) -> Bool {
-  if piece_goods.is_two_word_name(cursor.peek(), cursor.peek(1)) {
-    cursor.skip()
-  } else if not piece_goods.is_name(cursor.peek()) {
-    return false
-  }
-
-  cursor.skip()
-  true
-}
 
 pub type CountKind =
   | pieces  // "12 ct", "12 large eggs", "2 dozen", "4 x 80 wipes"
@@ -416,7 +277,7 @@ pub fn count(edit cursor: Cursor) -> Count? {
   first_factor = cursor.preview(multiplier)
   found = try plain_count(edit cursor)
   says_total = has_total_of or cursor.would_match((edit next) => {
-    _ = next.matches(piece_noun)  // "2 dozen eggs total"
+    _ = next.matches(nouns.piece_noun)  // "2 dozen eggs total"
     total_words(edit next) and (next.sees([")"], -1) or not larger_number(edit next, found.number))
   })
 
@@ -463,7 +324,7 @@ pub fn copies_of_capacity(edit cursor: Cursor) -> Fraction? {
 
 fn pieces(edit cursor: Cursor) -> Fraction? {
   copies = multipliers(edit cursor)
-  if copies is not none and cursor.matches(piece_noun) { return copies }  // "12 x eggs"
+  if copies is not none and cursor.matches(nouns.piece_noun) { return copies }  // "12 x eggs"
 
   // "44 x 9-14kg Diapers"
   if copies is not none and cursor.would_match(noun_after_capacity) { return copies }
@@ -471,13 +332,13 @@ fn pieces(edit cursor: Cursor) -> Fraction? {
   // "80 wipes x 4" and "4 packs of 80" have had their noun already.
   had_noun = copies is not none and not cursor.sees_digits(-2)
   number = try whole_number(edit cursor)
-  has_noun = cursor.matches(piece_noun) or cursor.matches(piece_name)
+  has_noun = cursor.matches(nouns.piece_noun) or cursor.matches(nouns.piece_name)
   if has_noun or had_noun { number.times(copies else whole(1)) } else { none }
 }
 
 fn noun_after_capacity(edit cursor: Cursor) -> Bool {
   while cursor.sees_masked() or cursor.sees(["-"]) { cursor.skip() }
-  piece_noun(edit cursor)
+  nouns.piece_noun(edit cursor)
 }
 
 fn packs(edit cursor: Cursor) -> Fraction? {
@@ -491,7 +352,7 @@ fn packs(edit cursor: Cursor) -> Fraction? {
   }
 
   // In "Heinz 57 Pack of 6", the word belongs to the 6.
-  if pack_noun(edit cursor)
+  if nouns.pack_noun(edit cursor)
       and not cursor.would_match((edit next) => of_number(edit next) is not none) {
     number.times(copies)
   } else {
@@ -507,7 +368,7 @@ fn suffix(edit cursor: Cursor) -> Fraction? {
 fn of_number(edit cursor: Cursor) -> Fraction? {
   if not cursor.accept(["of"]) or cursor.would_match(starts_size) { return none }
   number = try whole_number(edit cursor)
-  if cursor.would_match(piece_noun) { none } else { number }
+  if cursor.would_match(nouns.piece_noun) { none } else { number }
 }
 
 fn prefix(edit cursor: Cursor) -> Fraction? {
@@ -555,18 +416,8 @@ pub fn value_of_word(word: Str) -> u64? { number_words.find(word).map(at => u64(
 
 // A number of things, so one with no unit after it.
 pub fn whole_number(edit cursor: Cursor) -> Fraction? {
-  claim if sees_size(old cursor) { result is none }
+  claim if amounts.sees_size(old cursor) { result is none }
 
-  number = try sum(edit cursor)
-  if number.is_whole() and not cursor.would_match(any_unit) { number } else { none }
-}
-
-// The unit after a number, even if it isn't one of weight or volume: "-oz", "square feet", "washes"
-pub fn any_unit(edit cursor: Cursor) -> Bool {
-  claim if Unit.spelled((old cursor).text_at(old cursor.at)) is not none { result }
-
-  if cursor.attempt(unit) is not none or cursor.matches(lengths.length_unit) { return true }
-  if cursor.is_unspaced() { cursor.skip_all(["-"]) }
-  cursor.skip_all(["square"])
-  cursor.sees(other_units) or unit(edit cursor) is not none
+  number = try amounts.sum(edit cursor)
+  if number.is_whole() and not cursor.would_match(amounts.any_unit) { number } else { none }
 }

@@ -4,6 +4,7 @@ import ../fraction { Fraction, whole }
 import ../grammar { PackSize }
 import ../token_cursor { Cursor }
 import ../units { Quantity }
+import ./nouns
 
 pub type Bonus =
   | size(PackSize)   // "+ 100g free"
@@ -44,13 +45,13 @@ fn free_copies(edit cursor: Cursor) -> Fraction? {
 
 // "free", "rolls free", "free cans"
 fn free_items(edit cursor: Cursor) -> Bool {
-  if cursor.sees(["free", "extra", "bonus"]) and grammar.is_noun(cursor.peek(1)) {
+  if cursor.sees(["free", "extra", "bonus"]) and nouns.is_noun(cursor.peek(1)) {
     cursor.skip()
     cursor.skip()
     return true
   }
 
-  if not cursor.matches(grammar.piece_name) and grammar.is_noun(cursor.peek()) { cursor.skip() }
+  if not cursor.matches(nouns.piece_name) and nouns.is_noun(cursor.peek()) { cursor.skip() }
   grammar.bonus_words(edit cursor)
 }
 

@@ -1,8 +1,8 @@
 // Tells a length from a count, as in "x 27 inches" and "Pack of 10 3/4 in".
 import ../fraction { Fraction, whole }
-import ../grammar
 import ../token_cursor { Cursor }
 import ../tokens { Token }
+import ./amounts
 import ./pack_of
 import ./ranges
 
@@ -63,7 +63,7 @@ fn fractional_length(edit cursor: Cursor, title: Str) -> List<Token>? {
   is_later_side = follows_length(cursor)
   value = try split_fraction(edit cursor)
   is_length = cursor.would_match(ends_in_length)
-    or (is_later_side and not cursor.would_match(grammar.any_unit))
+    or (is_later_side and not cursor.would_match(amounts.any_unit))
 
   // The word of "Pack of six 1/2 in bolts" doesn't start a mixed number.
   span = cursor.span_from(start)

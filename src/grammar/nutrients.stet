@@ -1,10 +1,12 @@
 // Takes the nutrients out of a title before it's read, so that none can be taken for a size, join
 // the phrase beside it or split one in two.
 import ../fraction { whole }
-import ../grammar { Amount }
+import ../grammar
 import ../highlight { Span }
 import ../token_cursor { Cursor }
+import ./amounts { Amount }
 import ./asides
+import ./nouns
 import ./ranges
 import ./yields
 
@@ -82,7 +84,7 @@ fn named_amount(edit cursor: Cursor) -> Bool {
   _ = cursor.matches((edit next) => next.accept(["total"]) and next.accept(["of"]))
   _ = cursor.accept(["<"]) or cursor.matches(ranges.up_to)
   _ = cursor.matches(ranges.start_of_nutrient)
-  amount = grammar.amount(edit cursor) else return false
+  amount = amounts.amount(edit cursor) else return false
   sees_per_serving(cursor) or name(edit cursor, amount)
 }
 
@@ -108,7 +110,7 @@ fn hyphenated_word(edit cursor: Cursor) -> Bool {
 fn portion(edit cursor: Cursor) -> Bool {
   if not cursor.accept(["per"]) { return false }
   if cursor.matches(ranges.ignored_amount) or cursor.number() is not none {
-    if grammar.is_noun(cursor.peek()) or cursor.sees(grammar.items) or cursor.sees(["serving"]) {
+    if nouns.is_noun(cursor.peek()) or cursor.sees(nouns.items) or cursor.sees(["serving"]) {
       cursor.skip()
     }
   } else if sees_own_word(edit cursor) and not cursor.sees(["of"], 1) {
@@ -122,6 +124,6 @@ fn portion(edit cursor: Cursor) -> Bool {
 fn slashed_portion(edit cursor: Cursor) -> Bool {
   if not (cursor.is_unspaced() and cursor.accept(["/"])) { return false }
   cursor.accept(["serving"])
-    or cursor.accept(grammar.items)
+    or cursor.accept(nouns.items)
     or (cursor.accept(["100"]) and cursor.accept(["g", "ml"]))
 }

@@ -5,6 +5,8 @@ import ../grammar
 import ../token_cursor { Cursor }
 import ../tokens { Token }
 import ../units { Unit }
+import ./amounts
+import ./nouns
 import ./pack_of
 import ./prices
 import ./ranges
@@ -24,7 +26,7 @@ pub fn rewrite(edit cursor: Cursor, title: Str) {
 fn dashed_count(edit cursor: Cursor) -> List<Token>? {
   if not (cursor.sees(["-"], 1) and cursor.is_unspaced(1)) { return none }
   if pack_of.holder_before(cursor) is not none or prices.starts_price(cursor, -1) { return none }
-  if cursor.attempt(grammar.mixed_ounces) is not none { return none }
+  if cursor.attempt(amounts.mixed_ounces) is not none { return none }
 
   number = try cursor.number()
   if not number.is_whole() or grammar.is_like_name(number) { return none }
@@ -37,9 +39,9 @@ fn dashed_count(edit cursor: Cursor) -> List<Token>? {
 
 // "12 fl. oz. cans". Bags are only containers here, since those of "80 bags 250g" are pieces.
 fn size_of_containers(edit cursor: Cursor) -> Bool {
-  if grammar.amount(edit cursor) is none { return false }
+  if amounts.amount(edit cursor) is none { return false }
   cursor.skip_all(["."])
-  cursor.accept(grammar.containers) or cursor.accept(["bags"])
+  cursor.accept(nouns.containers) or cursor.accept(["bags"])
 }
 
 // The "six-12" of "Pack of six-12 oz cans" is one code, so it gives several tokens.

@@ -7,7 +7,9 @@ import ../grammar { Count, PackSize }
 import ../token_cursor { Cursor }
 import ../tokens
 import ../units { Unit }
+import ./amounts
 import ./asides
+import ./nouns
 import ./prices
 
 // What stands between a range's ends. The ends of a choice may come in either order. A link that
@@ -44,7 +46,7 @@ pub fn up_to(edit cursor: Cursor) -> Bool { cursor.accept(["up"]) and cursor.acc
 // A range that's a phrase of its own: "1.2-1.5kg", "400/240g", "between 8 and 10 pieces"
 pub fn phrase(edit cursor: Cursor) -> Bool {
   first_number(edit cursor)
-    and (cursor.attempt(grammar.amount) is not none or grammar.count(edit cursor) is not none)
+    and (cursor.attempt(amounts.amount) is not none or grammar.count(edit cursor) is not none)
 }
 
 // A range's first number and its link, if another number follows. No other phrase has a use for
@@ -124,7 +126,7 @@ pub fn rising_ends_ahead(edit cursor: Cursor) -> Bool {
 // Whether a token is a code like the "kg-2" of "1 kg-2 kg", or the "ct-16ct" of "8ct-16ct".
 pub fn hides_link(code: Str) -> Bool {
   tokens.before_hyphen(code) is some(word)
-    and (Unit.spelled(word) is not none or grammar.is_noun(word) or word is "pack" | "pk")
+    and (Unit.spelled(word) is not none or nouns.is_noun(word) or word is "pack" | "pk")
 }
 
 // The link after `low`, and a larger size. Any link will do, since a pack can't be both sizes. But
@@ -187,7 +189,7 @@ fn larger_count(edit cursor: Cursor, low: Count) -> Bool {
 // An amount that's to be ignored, with any range: "13 Gallon", "9-14kg"
 pub fn ignored_amount(edit cursor: Cursor) -> Bool {
   _ = cursor.matches(ignored_number)
-  grammar.amount(edit cursor) is not none
+  amounts.amount(edit cursor) is not none
 }
 
 // The "9-" or "9 to" before such an amount. It's ignored too, so only the plainest links will do,

@@ -1,6 +1,8 @@
 // The number of "Size 4", which names a model and says nothing about the pack.
 import ../grammar
 import ../token_cursor { Cursor }
+import ./amounts
+import ./nouns
 import ./ranges
 
 // After one of these and "Size", a number may be the pack's or a size number.
@@ -16,9 +18,9 @@ pub fn size_number(edit cursor: Cursor) -> Bool {
   may_be_pack = cursor.sees(kinds_of_size, -1)
   cursor.accept(["size"])
     and not (may_be_pack and cursor.would_match(starts_pack))
-    and cursor.attempt(grammar.mixed_ounces) is none
+    and cursor.attempt(amounts.mixed_ounces) is none
     and cursor.number() is not none
-    and grammar.unit(edit cursor) is none
+    and amounts.unit(edit cursor) is none
 }
 
 // "24 x 330ml", "12 ct", "6-pack", but not the 4 of "Size 4 Filters" or "Size 4 x 44 Nappies"
@@ -26,7 +28,7 @@ fn starts_pack(edit cursor: Cursor) -> Bool {
   if cursor.matches(grammar.starts_size) { return true }
   if cursor.number() is none { return false }
   cursor.skip_all(["-"])
-  cursor.accept(["ct", "count"]) or grammar.pack_noun(edit cursor)
+  cursor.accept(["ct", "count"]) or nouns.pack_noun(edit cursor)
 }
 
 // "Size: 4 Nappies" or "Sizes 4-5 Diapers", whose last number would otherwise be a count.
@@ -35,5 +37,5 @@ fn size_before_name(edit cursor: Cursor) -> Bool {
   cursor.skip_all([":", "-"])
   if cursor.number() is none { return false }
   if cursor.matches(ranges.link_of_size_numbers) { _ = cursor.number() }
-  grammar.piece_name(edit cursor)
+  nouns.piece_name(edit cursor)
 }
