@@ -2,13 +2,15 @@
 import ./agreement
 import ./conflicts
 import ./fraction { Fraction, whole }
-import ./grammar { Count, PackSize }
+import ./grammar { Count }
 import ./grammar/asides
 import ./grammar/bonus { Bonus }
+import ./grammar/factors
 import ./grammar/lengths
 import ./grammar/nutrients
 import ./grammar/plain_counts
 import ./grammar/ranges
+import ./grammar/size_phrases { PackSize }
 import ./grammar/yields
 import ./highlight { Span }
 import ./token_cursor { Cursor }
@@ -74,7 +76,7 @@ pub fn words_of(title: Str) -> Words {
 
   // A nutrient may have stood between the two words of a name.
   has_name = had_name or (not gaps.is_empty() and cursor.has_piece_name())
-  if has_name { cursor.mask_all(grammar.capacity, :masked) }
+  if has_name { cursor.mask_all(size_phrases.capacity, :masked) }
   Words { cursor, gaps, has_name }
 }
 
@@ -107,7 +109,7 @@ pub fn find(title: Str) -> Phrases {
       if cursor.matches(ranges.rest_of_range) { found.range = :in_phrase }
       found.spans.push(cursor.span_from(start))
       is_joined = false
-    } else if not cursor.matches(grammar.dimensions) {
+    } else if not cursor.matches(factors.dimensions) {
       if cursor.sees(grammar.joiners) { is_joined = true }
       cursor.skip()
     }
@@ -151,10 +153,10 @@ fn Phrases.read_phrase(edit self, edit cursor: Cursor, is_joined: Bool) -> Bool 
     @add_bonus(added, cursor.span_from(start))
   } else if cursor.attempt(bonus.included) is some(quantity) {
     @included.push(quantity)
-  } else if not @is_sold_by_piece and cursor.attempt(grammar.drained_weight) is some(size) {
+  } else if not @is_sold_by_piece and cursor.attempt(size_phrases.drained_weight) is some(size) {
     @demote_suffix()
     @drained.push(size)
-  } else if not @is_sold_by_piece and cursor.attempt(grammar.pack_size) is some(size) {
+  } else if not @is_sold_by_piece and cursor.attempt(size_phrases.pack_size) is some(size) {
     @add_size(size, is_joined)
   } else if cursor.attempt(grammar.count) is some(count) {
     @add_count(count)

@@ -4,7 +4,8 @@ part stated_totals
 import ./agreement { Total }
 import ./conflicts
 import ./fraction { Fraction, whole }
-import ./grammar { Count, CountKind, PackSize, Scope }
+import ./grammar { Count, CountKind }
+import ./grammar/size_phrases { PackSize, Scope }
 import ./highlight { Span }
 import ./phrases { Phrases, Problem }
 import ./units { Contents, Measure, Quantity }

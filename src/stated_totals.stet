@@ -1,6 +1,8 @@
 // A stated total is the whole pack's, so the title's other counts can only account for it.
 part of reading
 
+import ./grammar/size_phrases { PackSize }
+
 // The number of pieces that the title gives as its total. "120 Bags Total" outranks "6 Boxes
 // Total".
 fn total_count(found: Phrases) -> Count? {

@@ -1,10 +1,11 @@
 // The phrases for bonus amounts. After a plus, a bonus is added to the pack. With no plus, as in
 // "600g (20% extra free)", the stated size already includes it.
 import ../fraction { Fraction, whole }
-import ../grammar { PackSize }
+import ../grammar
 import ../token_cursor { Cursor }
 import ../units { Quantity }
 import ./nouns
+import ./size_phrases { PackSize }
 
 pub type Bonus =
   | size(PackSize)   // "+ 100g free"
@@ -15,7 +16,7 @@ pub fn added(edit cursor: Cursor) -> Bonus? {
   if not cursor.accept(["+", "plus"]) { return none }
 
   // Any other word after it makes it another product, as in "+ 200ml conditioner".
-  if cursor.attempt(grammar.pack_size) is some(size) {
+  if cursor.attempt(size_phrases.pack_size) is some(size) {
     return if cursor.matches(grammar.bonus_words) or not cursor.sees_word() {
       :size(size)
     } else {
@@ -58,7 +59,7 @@ fn free_items(edit cursor: Cursor) -> Bool {
 // "100g free", "2 rolls free"
 pub fn included(edit cursor: Cursor) -> Quantity? {
   start = cursor.at
-  quantity = if cursor.attempt(grammar.pack_size) is some(size) {
+  quantity = if cursor.attempt(size_phrases.pack_size) is some(size) {
     size.quantity()
   } else {
     Quantity { measure: :pieces, amount: (try grammar.count(edit cursor)).number }

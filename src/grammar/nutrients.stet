@@ -6,6 +6,7 @@ import ../highlight { Span }
 import ../token_cursor { Cursor }
 import ./amounts { Amount }
 import ./asides
+import ./factors
 import ./nouns
 import ./ranges
 import ./yields
@@ -33,7 +34,7 @@ fn remove(edit cursor: Cursor, rule: fn(edit Cursor) -> Bool) -> List<Span> {
 // count in "Pack of 12 + 1g sugar".
 fn other_phrase(edit cursor: Cursor) -> Bool {
   if cursor.matches(asides.aside) or cursor.matches(serving_made) { return true }
-  is_multipack = cursor.matches(grammar.dimensions)
+  is_multipack = cursor.matches(factors.dimensions)
   cursor.matches(ranges.ignored_amount)
     or is_multipack
     or (cursor.accept(["of", "x"]) and cursor.number() is not none and cursor.sees(["+"]))

@@ -6,6 +6,7 @@ import ../token_cursor { Cursor }
 import ../tokens { Token }
 import ../units { Unit }
 import ./amounts
+import ./factors
 import ./nouns
 import ./pack_of
 import ./prices
@@ -29,7 +30,7 @@ fn dashed_count(edit cursor: Cursor) -> List<Token>? {
   if cursor.attempt(amounts.mixed_ounces) is not none { return none }
 
   number = try cursor.number()
-  if not number.is_whole() or grammar.is_like_name(number) { return none }
+  if not number.is_whole() or factors.is_like_name(number) { return none }
   span = cursor.last_span()
   cursor.skip()
   if ranges.follows_lower_end(cursor) or not cursor.would_match(size_of_containers) { return none }

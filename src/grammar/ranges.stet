@@ -3,14 +3,16 @@
 // else they could mean there, so each rule names its own, and says why.
 import ../agreement
 import ../conflicts
-import ../grammar { Count, PackSize }
+import ../grammar { Count }
 import ../token_cursor { Cursor }
 import ../tokens
 import ../units { Unit }
 import ./amounts
 import ./asides
+import ./factors
 import ./nouns
 import ./prices
+import ./size_phrases { PackSize }
 
 // What stands between a range's ends. The ends of a choice may come in either order. A link that
 // may separate is also used as a comma is, as in "Pack of 6 - 330ml".
@@ -83,14 +85,14 @@ fn upper_end(edit cursor: Cursor) -> Bool {
   claim if conflicts.ends_size_range(old cursor, old cursor.at) { result }
 
   is_limit = cursor.sees(["to"], -1) and cursor.sees(["up"], -2)
-  (is_limit or follows_lower_end(cursor)) and grammar.starts_size(edit cursor)
+  (is_limit or follows_lower_end(cursor)) and size_phrases.starts_size(edit cursor)
 }
 
 // The "-3" after "Pack of 2"
 pub fn rest_of_range(edit cursor: Cursor) -> Bool {
   cursor.skip()
   follows_lower_end(cursor)
-    and (cursor.attempt(grammar.count) is not none or grammar.whole_number(edit cursor) is not none)
+    and (cursor.attempt(grammar.count) is not none or factors.whole_number(edit cursor) is not none)
 }
 
 // Whether the next number follows a smaller one, as in "2-3", "2 to 3" or "2 or 3", but not "$2-3".
@@ -115,7 +117,7 @@ pub fn rising_ends_ahead(edit cursor: Cursor) -> Bool {
       if cursor.would_match((edit next) => larger_size(edit next, low, is_between)) { return true }
     } else if cursor.attempt(grammar.count) is some(low) {
       if cursor.would_match((edit next) => larger_count(edit next, low)) { return true }
-    } else if not cursor.matches(grammar.dimensions) {
+    } else if not cursor.matches(factors.dimensions) {
       cursor.skip()
     }
   }
@@ -155,14 +157,14 @@ fn is_end(size: PackSize, link: Link) -> Bool {
 
 // "1kg", "1kg (2.2 lb)", "1kg/2.2 lb each"
 fn range_end(edit cursor: Cursor) -> PackSize? {
-  size = try grammar.pack_size(edit cursor)
+  size = try size_phrases.pack_size(edit cursor)
   other = cursor.attempt((edit next) => item_again(edit next, size)) else return size
   if size.scope == :unstated { PackSize { ..size, scope: other.scope } } else { size }
 }
 
 // This compares just one item, or the 1kg of "2 x 2.2 lb/1kg - 2kg" would start a range.
 fn item_again(edit cursor: Cursor, size: PackSize) -> PackSize? {
-  other = try grammar.second_size(edit cursor)
+  other = try size_phrases.second_size(edit cursor)
   if other.copies is none and is_same_item(size, other) { other } else { none }
 }
 
@@ -213,7 +215,7 @@ pub fn start_of_nutrient(edit cursor: Cursor) -> Bool {
 fn ignored_size(edit cursor: Cursor) -> Bool {
   is_bracketed = cursor.sees(["(", "["], -1)
   is_between = cursor.accept(["between"])
-  low = grammar.pack_size(edit cursor) else return false
+  low = size_phrases.pack_size(edit cursor) else return false
   link = peek_link(cursor, 0, is_between) else return false
   if link.may_separate and not is_bracketed { return false }
   is_range = cursor.would_match((edit next) => larger_size(edit next, low, is_between))

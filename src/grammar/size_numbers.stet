@@ -1,9 +1,9 @@
 // The number of "Size 4", which names a model and says nothing about the pack.
-import ../grammar
 import ../token_cursor { Cursor }
 import ./amounts
 import ./nouns
 import ./ranges
+import ./size_phrases
 
 // After one of these and "Size", a number may be the pack's or a size number.
 const kinds_of_size: [Str] = [
@@ -25,7 +25,7 @@ pub fn size_number(edit cursor: Cursor) -> Bool {
 
 // "24 x 330ml", "12 ct", "6-pack", but not the 4 of "Size 4 Filters" or "Size 4 x 44 Nappies"
 fn starts_pack(edit cursor: Cursor) -> Bool {
-  if cursor.matches(grammar.starts_size) { return true }
+  if cursor.matches(size_phrases.starts_size) { return true }
   if cursor.number() is none { return false }
   cursor.skip_all(["-"])
   cursor.accept(["ct", "count"]) or nouns.pack_noun(edit cursor)

@@ -1,7 +1,9 @@
 // The phrases for what a mix or a concentrate makes, which isn't what its pack holds.
-import ../grammar { PackSize }
+import ../grammar
 import ../token_cursor { Cursor }
+import ./factors
 import ./ranges
+import ./size_phrases { PackSize }
 
 // Each leaves a blank symbol, since a masked token would make a count of the "20 x" before it.
 pub fn hide(edit cursor: Cursor) {
@@ -20,23 +22,23 @@ pub fn phrase(edit cursor: Cursor) -> Bool {
 
 // "5L", "4-5L", "20 x 200-250ml", "8 quarts (7.57L)"
 fn size(edit cursor: Cursor) -> PackSize? {
-  while not cursor.would_match(grammar.starts_size) and cursor.matches(leading_number) {}
-  found = try (cursor.attempt(grammar.pack_size) else size_of_each(edit cursor))
-  _ = cursor.attempt((edit next) => grammar.with_conversion(edit next, found))
+  while not cursor.would_match(size_phrases.starts_size) and cursor.matches(leading_number) {}
+  found = try (cursor.attempt(size_phrases.pack_size) else size_of_each(edit cursor))
+  _ = cursor.attempt((edit next) => size_phrases.with_conversion(edit next, found))
   found
 }
 
 // The "20 x" or the "200-" of "20 x 200-250ml". Even "1000 x" is one, though elsewhere it's a name.
 fn leading_number(edit cursor: Cursor) -> Bool {
   cursor.matches(ranges.first_number)
-    or cursor.matches(grammar.dimensions)
+    or cursor.matches(factors.dimensions)
     or (cursor.number() is not none and cursor.accept(["x"]))
 }
 
 // "30 bottles 750ml" or "12 bars 60g each". In "12 bars 500g", the size may be the mix's own.
 fn size_of_each(edit cursor: Cursor) -> PackSize? {
   count = try grammar.count(edit cursor)
-  found = try grammar.pack_size(edit cursor)
+  found = try size_phrases.pack_size(edit cursor)
   is_each = found.scope == :per_item or (count.kind == :packs and found.item.measure == :volume)
   if is_each { PackSize { ..found, copies: count.number } } else { none }
 }
