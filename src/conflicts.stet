@@ -2,7 +2,7 @@
 // arithmetic with the code that they check.
 import ./agreement { ExactTotal, exact_total, is_same }
 import ./fraction { Fraction }
-import ./grammar { Count }
+import ./grammar/count_phrases { Count }
 import ./grammar/size_phrases { PackSize }
 import ./phrases { Phrases }
 import ./token_cursor { Cursor }

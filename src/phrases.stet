@@ -2,9 +2,9 @@
 import ./agreement
 import ./conflicts
 import ./fraction { Fraction, whole }
-import ./grammar { Count }
 import ./grammar/asides
 import ./grammar/bonus { Bonus }
+import ./grammar/count_phrases { Count }
 import ./grammar/factors
 import ./grammar/lengths
 import ./grammar/nutrients
@@ -110,7 +110,7 @@ pub fn find(title: Str) -> Phrases {
       found.spans.push(cursor.span_from(start))
       is_joined = false
     } else if not cursor.matches(factors.dimensions) {
-      if cursor.sees(grammar.joiners) { is_joined = true }
+      if cursor.sees(asides.joiners) { is_joined = true }
       cursor.skip()
     }
   }
@@ -146,7 +146,7 @@ fn Phrases.read_phrase(edit self, edit cursor: Cursor, is_joined: Bool) -> Bool 
   start = cursor.at
   if cursor.matches(ranges.phrase) {
     @range = :in_phrase
-  } else if cursor.matches(grammar.count_or_model) {
+  } else if cursor.matches(count_phrases.count_or_model) {
     @unclear_counts.push(cursor.span_from(start))
     @problem = @problem else :unclear
   } else if cursor.attempt((edit next) => @applicable_bonus(edit next)) is some(added) {
@@ -158,7 +158,7 @@ fn Phrases.read_phrase(edit self, edit cursor: Cursor, is_joined: Bool) -> Bool 
     @drained.push(size)
   } else if not @is_sold_by_piece and cursor.attempt(size_phrases.pack_size) is some(size) {
     @add_size(size, is_joined)
-  } else if cursor.attempt(grammar.count) is some(count) {
+  } else if cursor.attempt(count_phrases.count) is some(count) {
     @add_count(count)
   } else {
     return false

@@ -4,7 +4,7 @@ part stated_totals
 import ./agreement { Total }
 import ./conflicts
 import ./fraction { Fraction, whole }
-import ./grammar { Count, CountKind }
+import ./grammar/count_phrases { Count, CountKind }
 import ./grammar/size_phrases { PackSize, Scope }
 import ./highlight { Span }
 import ./phrases { Phrases, Problem }

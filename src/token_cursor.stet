@@ -1,4 +1,5 @@
-// A position in a title's tokens. The grammar moves it forward, and back when a rule doesn't match.
+// A position in a title's tokens. Each rule in grammar/ reads a phrase there, and may leave the
+// cursor anywhere if it doesn't match, so call it through `attempt` or `matches`.
 import ./fraction { Fraction }
 import ./highlight { Span }
 import ./model_numbers

@@ -1,7 +1,10 @@
-// The numbers that are passed over wherever they stand.
+// The numbers and words that stand between a title's quantities.
 import ../token_cursor { Cursor }
 import ./prices
 import ./size_numbers
+
+// These start a second thing, as in "Oil 250ml + Vinegar 250ml" and "with 1g sugar".
+pub const joiners: [Str] = ["+", "&", "and", "plus", "with"]
 
 // A number that says nothing about the pack: "Size 4", "3 in 1", "$5" or "per 100g". A model
 // number needs no rule, since the cursor never gives its value.

@@ -1,7 +1,6 @@
 // Takes the nutrients out of a title before it's read, so that none can be taken for a size, join
 // the phrase beside it or split one in two.
 import ../fraction { whole }
-import ../grammar
 import ../highlight { Span }
 import ../token_cursor { Cursor }
 import ./amounts { Amount }
@@ -81,7 +80,7 @@ fn sees_own_word(edit cursor: Cursor) -> Bool {
 }
 
 fn named_amount(edit cursor: Cursor) -> Bool {
-  _ = cursor.accept(grammar.joiners)
+  _ = cursor.accept(asides.joiners)
   _ = cursor.matches((edit next) => next.accept(["total"]) and next.accept(["of"]))
   _ = cursor.accept(["<"]) or cursor.matches(ranges.up_to)
   _ = cursor.matches(ranges.start_of_nutrient)

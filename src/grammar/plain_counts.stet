@@ -1,11 +1,11 @@
 // Rewrites "24-12 fl oz cans" and "six pack" as the tokens of "24 x 12 fl oz cans" and "6 pack", so
 // that every rule of the grammar reads the two spellings alike.
 import ../fraction { whole }
-import ../grammar
 import ../token_cursor { Cursor }
 import ../tokens { Token }
 import ../units { Unit }
 import ./amounts
+import ./count_phrases
 import ./factors
 import ./nouns
 import ./pack_of
@@ -53,7 +53,7 @@ fn count_in_digits(edit cursor: Cursor, title: Str) -> List<Token>? {
 
   cursor.skip()
   parts = tokens.split_at_hyphen(title, cursor.last_span())
-  number = try grammar.value_of_word(parts[0].text)
+  number = try count_phrases.value_of_word(parts[0].text)
   if number == 1 { return none }
   [Token { kind: :number(whole(number)), text: "{number}", span: parts[0].span }] + parts[1..]
 }

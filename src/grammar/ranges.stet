@@ -3,12 +3,12 @@
 // else they could mean there, so each rule names its own, and says why.
 import ../agreement
 import ../conflicts
-import ../grammar { Count }
 import ../token_cursor { Cursor }
 import ../tokens
 import ../units { Unit }
 import ./amounts
 import ./asides
+import ./count_phrases { Count }
 import ./factors
 import ./nouns
 import ./prices
@@ -48,7 +48,7 @@ pub fn up_to(edit cursor: Cursor) -> Bool { cursor.accept(["up"]) and cursor.acc
 // A range that's a phrase of its own: "1.2-1.5kg", "400/240g", "between 8 and 10 pieces"
 pub fn phrase(edit cursor: Cursor) -> Bool {
   first_number(edit cursor)
-    and (cursor.attempt(amounts.amount) is not none or grammar.count(edit cursor) is not none)
+    and (cursor.attempt(amounts.amount) is not none or count_phrases.count(edit cursor) is not none)
 }
 
 // A range's first number and its link, if another number follows. No other phrase has a use for
@@ -92,7 +92,8 @@ fn upper_end(edit cursor: Cursor) -> Bool {
 pub fn rest_of_range(edit cursor: Cursor) -> Bool {
   cursor.skip()
   follows_lower_end(cursor)
-    and (cursor.attempt(grammar.count) is not none or factors.whole_number(edit cursor) is not none)
+    and (cursor.attempt(count_phrases.count) is not none
+      or factors.whole_number(edit cursor) is not none)
 }
 
 // Whether the next number follows a smaller one, as in "2-3", "2 to 3" or "2 or 3", but not "$2-3".
@@ -115,7 +116,7 @@ pub fn rising_ends_ahead(edit cursor: Cursor) -> Bool {
     is_between = cursor.sees(["between"], -1)
     if cursor.attempt(range_end) is some(low) {
       if cursor.would_match((edit next) => larger_size(edit next, low, is_between)) { return true }
-    } else if cursor.attempt(grammar.count) is some(low) {
+    } else if cursor.attempt(count_phrases.count) is some(low) {
       if cursor.would_match((edit next) => larger_count(edit next, low)) { return true }
     } else if not cursor.matches(factors.dimensions) {
       cursor.skip()
@@ -178,7 +179,7 @@ fn larger_count(edit cursor: Cursor, low: Count) -> Bool {
   noun: Text = cursor.peek(-1)
   link = read_link(edit cursor) else return false
   if link == :slash { return false }
-  high = grammar.count(edit cursor) else return false
+  high = count_phrases.count(edit cursor) else return false
   are_alike = if low.is_pack_of {
     link.is_word and high.is_pack_of
   } else {

@@ -2,7 +2,6 @@
 import ../agreement { Total }
 import ../conflicts
 import ../fraction { Fraction, whole }
-import ../grammar
 import ../highlight { Span }
 import ../token_cursor { Cursor }
 import ../units { Quantity }
@@ -10,6 +9,7 @@ import ./amounts
 import ./factors
 import ./nouns
 import ./ranges
+import ./total_words
 
 // A size in the title of a product that's sold by the piece. It's never a sum, which would take the
 // count from "Pack of 40 +16kg".
@@ -53,7 +53,7 @@ pub fn PackSize.stated(self) -> Total {
 // "500g", "2 x 6 x 330ml", "330ml cans x 6", "60g each", "total 2 L"
 pub fn pack_size(edit cursor: Cursor) -> PackSize? {
   start = cursor.at
-  has_total_of = grammar.follows_total_of(cursor)
+  has_total_of = total_words.follows_total_of(cursor)
   has_label = label(edit cursor, "total")
   var first_factor = cursor.preview(factors.multiplier), copies = factors.multipliers(edit cursor)
   found = try amounts.amount(edit cursor)
@@ -66,10 +66,10 @@ pub fn pack_size(edit cursor: Cursor) -> PackSize? {
   }
 
   is_total = copies is none
-    and (has_total_of or (not is_per_item and cursor.would_match(grammar.total_words)))
+    and (has_total_of or (not is_per_item and cursor.would_match(total_words.after_amount)))
   is_overall = has_label
     or (cursor.matches((edit next) => trailing_label(edit next, "total"))
-      and not cursor.would_match(grammar.of_amount))
+      and not cursor.would_match(total_words.of_amount))
   scope: Scope = if is_overall or is_total {
     :overall
   } else if is_per_item {

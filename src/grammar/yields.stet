@@ -1,6 +1,6 @@
 // The phrases for what a mix or a concentrate makes, which isn't what its pack holds.
-import ../grammar
 import ../token_cursor { Cursor }
+import ./count_phrases
 import ./factors
 import ./ranges
 import ./size_phrases { PackSize }
@@ -37,7 +37,7 @@ fn leading_number(edit cursor: Cursor) -> Bool {
 
 // "30 bottles 750ml" or "12 bars 60g each". In "12 bars 500g", the size may be the mix's own.
 fn size_of_each(edit cursor: Cursor) -> PackSize? {
-  count = try grammar.count(edit cursor)
+  count = try count_phrases.count(edit cursor)
   found = try size_phrases.pack_size(edit cursor)
   is_each = found.scope == :per_item or (count.kind == :packs and found.item.measure == :volume)
   if is_each { PackSize { ..found, copies: count.number } } else { none }

@@ -1,67 +1,17 @@
-// The phrases in which titles state quantities. Each rule reads one at the cursor, and may leave
-// the cursor anywhere if it doesn't match, so call it through `attempt` or `matches`.
-import ./fraction { Fraction, ratio, whole }
-import ./grammar/factors
-import ./grammar/lengths
-import ./grammar/nouns
-import ./grammar/pack_of
-import ./grammar/size_phrases
-import ./token_cursor { Cursor }
-import ./units { Unit }
-
-pub const joiners: [Str] = ["+", "&", "and", "plus", "with"]
+// The phrases that state a number of pieces or of packs.
+import ../fraction { Fraction, ratio, whole }
+import ../token_cursor { Cursor }
+import ../units { Unit }
+import ./factors
+import ./lengths
+import ./nouns
+import ./pack_of
+import ./size_phrases
+import ./total_words
 
 const number_words: [Str] = [
   "one", "two", "three", "four", "five", "six", "seven", "eight", "nine", "ten", "eleven", "twelve",
 ]
-
-// The X24 of "COLA 330ML X24", which may be a count or a model.
-pub fn count_or_model(edit cursor: Cursor) -> Bool {
-  digits = cursor.peek().strip_prefix("x") else return false
-  if digits.size > 2 or digits.to_u64() is none or Unit.spelled(cursor.peek(-1)) is none {
-    return false
-  }
-
-  cursor.skip()
-
-  // "1L X10 1/2 in" ends in a length.
-  not cursor.would_match(
-    (edit next) => next.number() is some(part)
-      and part.is_below(whole(1))
-      and lengths.length_unit(edit next)
-  )
-}
-
-// "free", "extra free". With a word after them they describe a product, as in "extra virgin" and
-// "free range".
-pub fn bonus_words(edit cursor: Cursor) -> Bool {
-  start = cursor.at
-  cursor.skip_all(["extra", "free", "bonus", "gratis"])
-  is_hyphenated = cursor.sees(["-"]) and cursor.is_unspaced() and not cursor.sees([","], 1)
-  cursor.at > start and not is_hyphenated and (not cursor.sees_word() or cursor.sees(["x"]))
-}
-
-pub fn follows_total_of(cursor: Cursor) -> Bool {
-  cursor.sees(["of"], -1) and cursor.sees(["total"], -2)
-}
-
-// "total", "in total" or "(total)", unless it belongs to an amount after it
-pub fn total_words(edit cursor: Cursor) -> Bool {
-  cursor.skip_all(["."])
-  has_bracket = cursor.accept(["("])
-  _ = cursor.accept(["in"])
-  if has_bracket { return cursor.accept(["total"]) and cursor.accept([")"]) }
-  size_phrases.label(edit cursor, "total")
-    and not cursor.would_match(size_phrases.starts_size)
-    and not cursor.would_match(of_amount)
-}
-
-// The end of "total of 600g" or "total of 168 wipes"
-pub fn of_amount(edit cursor: Cursor) -> Bool {
-  cursor.accept(["of"])
-    and (cursor.matches(size_phrases.starts_size)
-      or (plain_count(edit cursor) is some(found) and can_be_total(cursor, found)))
-}
 
 pub type CountKind =
   | pieces  // "12 ct", "12 large eggs", "2 dozen", "4 x 80 wipes"
@@ -80,30 +30,16 @@ pub data Count {
 pub fn Count.is_of_boxes(self) -> Bool { @kind is :prefix | :suffix }
 
 pub fn count(edit cursor: Cursor) -> Count? {
-  has_total_of = follows_total_of(cursor)
+  has_total_of = total_words.follows_total_of(cursor)
   first_factor = cursor.preview(factors.multiplier)
   found = try plain_count(edit cursor)
-  says_total = has_total_of or cursor.would_match((edit next) => {
-    _ = next.matches(nouns.piece_noun)  // "2 dozen eggs total"
-    total_words(edit next) and (next.sees([")"], -1) or not larger_number(edit next, found.number))
-  })
-
-  is_total = says_total and first_factor is none and can_be_total(cursor, found)
+  says_total = has_total_of
+    or cursor.would_match((edit next) => total_words.after_count(edit next, found.number))
+  is_total = says_total and first_factor is none and total_words.can_be_total(cursor, found)
   Count { ..found, first_factor, is_total }
 }
 
-// The real total in "56 Count total of 168" or "2 Rolls Total 200 sq ft"
-fn larger_number(edit cursor: Cursor, smaller: Fraction) -> Bool {
-  _ = cursor.accept(["of"])
-  cursor.number() is some(number) and smaller.is_below(number) and not cursor.sees(["%"])
-}
-
-// Whether the count that was just read is of pieces or containers, and not of packs.
-fn can_be_total(cursor: Cursor, found: Count) -> Bool {
-  not found.is_of_boxes() and not cursor.sees(["pack", "packs", "pk"], -1)
-}
-
-fn plain_count(edit cursor: Cursor) -> Count? {
+pub fn plain_count(edit cursor: Cursor) -> Count? {
   if pack_of.holder_before(cursor, 2) is some(holder) {
     cursor.skip()
     return Count {
@@ -220,3 +156,20 @@ fn number_word(edit cursor: Cursor) -> Fraction? {
 }
 
 pub fn value_of_word(word: Str) -> u64? { number_words.find(word).map(at => u64(at + 1)) }
+
+// The X24 of "COLA 330ML X24", which may be a count or a model.
+pub fn count_or_model(edit cursor: Cursor) -> Bool {
+  digits = cursor.peek().strip_prefix("x") else return false
+  if digits.size > 2 or digits.to_u64() is none or Unit.spelled(cursor.peek(-1)) is none {
+    return false
+  }
+
+  cursor.skip()
+
+  // "1L X10 1/2 in" ends in a length.
+  not cursor.would_match(
+    (edit next) => next.number() is some(part)
+      and part.is_below(whole(1))
+      and lengths.length_unit(edit next)
+  )
+}
