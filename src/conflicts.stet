@@ -1,9 +1,9 @@
 // What it means for the phrases of a title to conflict. Only claims use this, and it shares no
 // arithmetic with the code that they check.
-import ./agreement { ExactTotal, exact_total, is_same }
+import ./agreement { ExactMeasurement, exact_measurement, is_same }
 import ./fraction { Fraction }
 import ./grammar/count_phrases { Count }
-import ./grammar/size_phrases { PackSize }
+import ./grammar/size_phrases { SizePhrase }
 import ./phrases { Phrases }
 import ./token_cursor { Cursor }
 import ./units { Measure, Quantity, Unit }
@@ -20,23 +20,23 @@ pub spec fn is_one(number: Fraction) -> Bool {
   number.numerator.value() == number.denominator.value()
 }
 
-pub spec fn times(total: ExactTotal, factor: Fraction) -> ExactTotal {
-  ExactTotal {
-    ..total,
-    numerator: total.numerator * factor.numerator.value(),
-    denominator: total.denominator * factor.denominator.value(),
+pub spec fn times(size: ExactMeasurement, factor: Fraction) -> ExactMeasurement {
+  ExactMeasurement {
+    ..size,
+    numerator: size.numerator * factor.numerator.value(),
+    denominator: size.denominator * factor.denominator.value(),
   }
 }
 
 // All that a size's phrase states, with its copies and its bonus.
-pub spec fn stated(size: PackSize) -> ExactTotal {
+pub spec fn stated(size: SizePhrase) -> ExactMeasurement {
   opaque
 
   claim result.measure == size.item.measure and result.is_metric == size.is_metric
 
-  item = exact_total(size.item, size.is_metric)
+  item = exact_measurement(size.item, size.is_metric)
   all = if size.copies is some(copies) { times(item, copies) } else { item }
-  ExactTotal {
+  ExactMeasurement {
     ..all,
     numerator: all.numerator * size.bonus.denominator.value()
       + size.bonus.numerator.value() * all.denominator,
@@ -44,23 +44,25 @@ pub spec fn stated(size: PackSize) -> ExactTotal {
   }
 }
 
-// Whether `total` is the size itself, or `count` times that, as far as the size's words allow.
-pub spec fn can_mean(size: PackSize, count: Fraction, total: ExactTotal) -> Bool {
-  (may_be_whole(size, count) and is_same(stated(size), total))
-    or (may_be_each(size, count) and is_same(times(stated(size), count), total))
+// Whether `contents` is the size itself, or `count` times that, as far as the size's words allow.
+pub spec fn can_mean(size: SizePhrase, count: Fraction, contents: ExactMeasurement) -> Bool {
+  (may_be_whole(size, count) and is_same(stated(size), contents))
+    or (may_be_each(size, count) and is_same(times(stated(size), count), contents))
 }
 
-pub spec fn may_be_whole(size: PackSize, count: Fraction) -> Bool {
+pub spec fn may_be_whole(size: SizePhrase, count: Fraction) -> Bool {
   size.copies is not none or size.scope != :per_item or is_one(count)
 }
 
-pub spec fn may_be_each(size: PackSize, count: Fraction) -> Bool {
+pub spec fn may_be_each(size: SizePhrase, count: Fraction) -> Bool {
   size.copies is none and size.scope != :overall and not is_one(count)
 }
 
-pub spec fn all_mean(sizes: [PackSize], count: Fraction, total: Quantity) -> Bool {
+pub spec fn all_mean(sizes: [SizePhrase], count: Fraction, contents: Quantity) -> Bool {
   is_metric = any size in sizes { size.is_metric }
-  every size in sizes { can_mean(size, count, exact_total(total, is_metric)) }
+  every size in sizes {
+    can_mean(size, count, exact_measurement(contents, is_metric))
+  }
 }
 
 // A drained weight is a weight, and isn't above the net one.
@@ -69,14 +71,14 @@ pub spec fn can_drain_to(net: Quantity, drained: Quantity) -> Bool {
     and not (net.measure == :weight and is_less(net.amount, drained.amount))
 }
 
-// Whether every size is true of a box of `count` items that holds `total`.
-pub spec fn fits_box(found: Phrases, count: Fraction, total: Quantity) -> Bool {
+// Whether every size is true of a box of `count` items that holds `contents`.
+pub spec fn fits_box(found: Phrases, count: Fraction, contents: Quantity) -> Bool {
   match (found.sizes.is_empty(), found.drained.is_empty()) {
-    (true, true) => total.measure == :pieces and total.amount == count
-    (false, true) => all_mean(found.sizes, count, total)
-    (true, false) => all_mean(found.drained, count, total)
-    (false, false) => all_mean(found.drained, count, total) and any net: Quantity {
-      all_mean(found.sizes, count, net) and can_drain_to(net, total)
+    (true, true) => contents.measure == :pieces and contents.amount == count
+    (false, true) => all_mean(found.sizes, count, contents)
+    (true, false) => all_mean(found.drained, count, contents)
+    (false, false) => all_mean(found.drained, count, contents) and any net: Quantity {
+      all_mean(found.sizes, count, net) and can_drain_to(net, contents)
     }
   }
 }
@@ -152,7 +154,9 @@ pub spec fn keeps_totals(found: Phrases, contents: Quantity) -> Bool {
 pub spec fn keeps_total_size(found: Phrases, contents: Quantity) -> Bool {
   is_metric = any size in found.sizes { size.is_metric }
   not found.drained.is_empty() or every size in found.sizes {
-    if size.scope == :overall { is_same(stated(size), exact_total(contents, is_metric)) }
+    if size.scope == :overall {
+      is_same(stated(size), exact_measurement(contents, is_metric))
+    }
   }
 }
 
@@ -184,76 +188,81 @@ pub spec fn can_be_count(found: Phrases, number: Fraction) -> Bool {
     or any size in sizes { size.copies == number }
 }
 
-pub spec fn is_box(found: Phrases, total: Quantity) -> Bool {
-  any count: Fraction { can_be_count(found, count) and fits_box(found, count, total) }
+pub spec fn is_box(found: Phrases, contents: Quantity) -> Bool {
+  any count: Fraction {
+    can_be_count(found, count) and fits_box(found, count, contents)
+  }
 }
 
 // A pack is one such box, or a stated number of them.
-pub spec fn is_pack(found: Phrases, total: Quantity) -> Bool {
-  is_box(found, total) or is_total_of_boxes(found, total) or any boxes in found.counts {
+pub spec fn is_pack(found: Phrases, contents: Quantity) -> Bool {
+  is_box(found, contents) or is_total_of_boxes(found, contents) or any boxes in found.counts {
     counts_boxes(boxes) and any box: Quantity {
-      is_box(found, box) and exact_total(total, true) == times(exact_total(box, true), boxes.number)
+      is_box(found, box)
+        and exact_measurement(contents, true) == times(exact_measurement(box, true), boxes.number)
     }
   }
 }
 
 // Whether the title states the total size of several boxes, and every other size comes to that.
-pub spec fn is_total_of_boxes(found: Phrases, total: Quantity) -> Bool {
+pub spec fn is_total_of_boxes(found: Phrases, contents: Quantity) -> Bool {
   found.drained.is_empty()
     and (any size in found.sizes { size.is_total })
     and any boxes in found.counts {
       counts_boxes(boxes) and any items: Fraction {
-        can_be_count(found, items) and all_come_to(found.sizes, items, boxes.number, total)
+        can_be_count(found, items) and all_come_to(found.sizes, items, boxes.number, contents)
       }
     }
 }
 
 pub spec fn all_come_to(
-  sizes: [PackSize],
+  sizes: [SizePhrase],
   items: Fraction,
   boxes: Fraction,
-  total: Quantity,
+  contents: Quantity,
 ) -> Bool {
   is_metric = any size in sizes { size.is_metric }
   every size in sizes {
-    can_mean_in_boxes(size, items, boxes, exact_total(total, is_metric))
+    can_mean_in_boxes(size, items, boxes, exact_measurement(contents, is_metric))
   }
 }
 
 // Whether the size is that of the whole pack, of a box or of an item, as far as its words allow.
 pub spec fn can_mean_in_boxes(
-  size: PackSize,
+  size: SizePhrase,
   items: Fraction,
   boxes: Fraction,
-  total: ExactTotal,
+  contents: ExactMeasurement,
 ) -> Bool {
-  if size.scope == :overall { return is_same(stated(size), total) }
+  if size.scope == :overall { return is_same(stated(size), contents) }
   all_boxes = times(stated(size), boxes)
-  is_same(all_boxes, total)
-    or (size.copies is none and size.scope == :unstated and is_same(stated(size), total))
-    or (size.copies is none and is_same(times(all_boxes, items), total))
+  is_same(all_boxes, contents)
+    or (size.copies is none and size.scope == :unstated and is_same(stated(size), contents))
+    or (size.copies is none and is_same(times(all_boxes, items), contents))
 }
 
 // A bonus that's included is less than the whole, and isn't a weight of a volume or the reverse.
-pub spec fn can_include(total: Quantity, part: Quantity) -> Bool {
-  if part.measure == total.measure { return is_less(part.amount, total.amount) }
-  not are_weight_and_volume(part.measure, total.measure)
+pub spec fn can_include(contents: Quantity, part: Quantity) -> Bool {
+  if part.measure == contents.measure { return is_less(part.amount, contents.amount) }
+  not are_weight_and_volume(part.measure, contents.measure)
 }
 
-// Whether all that a title says is true of a pack that holds `total`.
-pub spec fn all_agree_on(found: Phrases, total: Quantity) -> Bool {
+// Whether all that a title says is true of a pack that holds `contents`.
+pub spec fn all_agree_on(found: Phrases, contents: Quantity) -> Bool {
   found.problem is none
     and counts_fit(found)
-    and is_pack(found, total)
-    and every part in found.included { can_include(total, part) }
+    and is_pack(found, contents)
+    and every part in found.included { can_include(contents, part) }
 }
 
 // Whether it's more than 50 kg or 50 L.
-pub spec fn is_too_much(total: ExactTotal) -> Bool {
-  total.measure is :weight | :volume and total.numerator > 50 * total.denominator
+pub spec fn is_too_much(size: ExactMeasurement) -> Bool {
+  size.measure is :weight | :volume and size.numerator > 50 * size.denominator
 }
 
-pub spec fn is_impossible(quantity: Quantity) -> Bool { is_too_much(exact_total(quantity, true)) }
+pub spec fn is_impossible(quantity: Quantity) -> Bool {
+  is_too_much(exact_measurement(quantity, true))
+}
 
 // Whether a title gives just one size, perhaps several times or in both systems.
 pub spec fn has_one_size(found: Phrases) -> Bool {
@@ -264,7 +273,7 @@ pub spec fn has_one_size(found: Phrases) -> Bool {
     and are_one_size(found.sizes)
 }
 
-pub spec fn are_one_size(sizes: [PackSize]) -> Bool {
+pub spec fn are_one_size(sizes: [SizePhrase]) -> Bool {
   not sizes.is_empty() and every a in sizes {
     stated(a).numerator > 0
       and a.copies is none
@@ -279,7 +288,7 @@ pub spec fn has_two_sizes(found: Phrases) -> Bool {
     and some_differ(found.sizes)
 }
 
-pub spec fn some_differ(sizes: [PackSize]) -> Bool {
+pub spec fn some_differ(sizes: [SizePhrase]) -> Bool {
   any a in sizes {
     any b in sizes { not is_same(stated(a), stated(b)) }
   }

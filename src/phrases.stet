@@ -10,7 +10,7 @@ import ./grammar/lengths
 import ./grammar/nutrients
 import ./grammar/plain_counts
 import ./grammar/ranges
-import ./grammar/size_phrases { PackSize }
+import ./grammar/size_phrases { SizePhrase }
 import ./grammar/yields
 import ./highlight { Span }
 import ./token_cursor { Cursor }
@@ -32,8 +32,8 @@ pub type Range =
 pub data Phrases {
   is_sold_by_piece: Bool,
   gaps: List<Span>,  // where nutrients were, which may be inside a phrase
-  sizes: List<PackSize> = [],
-  drained: List<PackSize> = [],
+  sizes: List<SizePhrase> = [],
+  drained: List<SizePhrase> = [],
   counts: List<Count> = [],
   included: List<Quantity> = [],  // bonuses that are part of the stated quantity
   problem: Problem? = none,       // one that shows in the wording, before any numbers are compared
@@ -156,7 +156,7 @@ fn Phrases.read_phrase(edit self, edit cursor: Cursor, is_joined: Bool) -> Bool 
   } else if not @is_sold_by_piece and cursor.attempt(size_phrases.drained_weight) is some(size) {
     @demote_suffix()
     @drained.push(size)
-  } else if not @is_sold_by_piece and cursor.attempt(size_phrases.pack_size) is some(size) {
+  } else if not @is_sold_by_piece and cursor.attempt(size_phrases.size_phrase) is some(size) {
     @add_size(size, is_joined)
   } else if cursor.attempt(count_phrases.count) is some(count) {
     @add_count(count)
@@ -167,7 +167,7 @@ fn Phrases.read_phrase(edit self, edit cursor: Cursor, is_joined: Bool) -> Bool 
   true
 }
 
-fn Phrases.add_size(edit self, take size: PackSize, is_joined: Bool) {
+fn Phrases.add_size(edit self, take size: SizePhrase, is_joined: Bool) {
   // "Oil 250ml + Vinegar 250ml" is two things, and not one size that's said twice.
   if is_joined and @sizes.last() is some(last) and last.is_metric == size.is_metric {
     @problem = :conflicting

@@ -1,11 +1,11 @@
 // Works out what a pack holds from the phrases in its title.
 part stated_totals
 
-import ./agreement { Total }
+import ./agreement { Measurement }
 import ./conflicts
 import ./fraction { Fraction, whole }
 import ./grammar/count_phrases { Count, CountKind }
-import ./grammar/size_phrases { PackSize, Scope }
+import ./grammar/size_phrases { Scope, SizePhrase }
 import ./highlight { Span }
 import ./phrases { Phrases, Problem }
 import ./units { Contents, Measure, Quantity }
@@ -92,9 +92,9 @@ fn limited(outcome: Outcome) -> Outcome {
 }
 
 proof fn only_size_is_too_much(found: Phrases, outcome: Outcome) {
-  require if outcome is :holds(total) { conflicts.is_pack(found, total) }
-  claim if outcome is :holds(total)
-      and conflicts.is_impossible(total)
+  require if outcome is :holds(contents) { conflicts.is_pack(found, contents) }
+  claim if outcome is :holds(contents)
+      and conflicts.is_impossible(contents)
       and conflicts.has_one_size(found) {
     any size in found.sizes { conflicts.is_too_much(conflicts.stated(size)) }
   }
@@ -271,31 +271,31 @@ fn one_box(found: Phrases, stated_count: Count?) -> Quantity {
       measure: :pieces,
       amount: stated_count?.number else fail Problem.missing,
     }
-    (false, true) => total_of(found.sizes, count)
-    (true, false) => total_of(found.drained, count)
-    (false, false) => drained_total(found.drained, total_of(found.sizes, count), count)
+    (false, true) => box_size(found.sizes, count)
+    (true, false) => box_size(found.drained, count)
+    (false, false) => drained_box_size(found.drained, box_size(found.sizes, count), count)
   }
 }
 
-fn drained_total(drained: [PackSize], net: Quantity, count: Count) -> Quantity {
+fn drained_box_size(drained: [SizePhrase], net: Quantity, count: Count) -> Quantity {
   claim if succeeds {
     conflicts.all_mean(drained, count.number, result) and conflicts.can_drain_to(net, result)
   }
 
-  total = total_of(
-    drained.map(size => PackSize { ..size, scope: drained_scope(size, net, count) }),
+  weight = box_size(
+    drained.map(size => SizePhrase { ..size, scope: drained_scope(size, net, count) }),
     count,
   )
-  if total.measure != :weight or (net.measure == :weight and net.amount.is_below(total.amount)) {
+  if weight.measure != :weight or (net.measure == :weight and net.amount.is_below(weight.amount)) {
     fail Problem.conflicting
   }
 
-  total
+  weight
 }
 
 // In "4 x 145g (102g drained)", the drained weight fits in one can, so it's taken as each can's.
 // Pieces, as in "6 pieces 400g (60g drained)", share their can.
-fn drained_scope(size: PackSize, net: Quantity, count: Count) -> Scope {
+fn drained_scope(size: SizePhrase, net: Quantity, count: Count) -> Scope {
   if size.scope != :unstated or net.measure != :weight or count.kind == :pieces {
     return size.scope
   }
@@ -315,7 +315,7 @@ table is_per_item_by_custom(kind: CountKind, measure: Measure) -> Bool? {
 // In "6 pack 330ml + 330ml free", the bonus may come once or six times.
 type UnclearFreeSize {}
 
-fn for_all(size: PackSize, count: Count) -> Total {
+fn for_all(size: SizePhrase, count: Count) -> Measurement {
   claim if succeeds {
     result.exact() == conflicts.times(conflicts.stated(size), count.number)
   }
@@ -324,16 +324,16 @@ fn for_all(size: PackSize, count: Count) -> Total {
   size.stated().times(count.number)
 }
 
-// The total that a size gives, if its own words settle that.
-fn explicit_total(size: PackSize, count: Count) -> Total? {
+// What a size makes the box hold, if its own words settle that.
+fn explicit_box_size(size: SizePhrase, count: Count) -> Measurement? {
   claim if conflicts.is_one(count.number) { succeeds and result is not none }
 
   if size.copies is not none or size.scope == :overall or is_single(count) { return size.stated() }
   if size.scope == :per_item { for_all(size, count) } else { none }
 }
 
-// The total where no size settles it.
-fn implied_total(sizes: [PackSize], count: Count) -> Total {
+// What the box holds, where no size settles it.
+fn implied_box_size(sizes: [SizePhrase], count: Count) -> Measurement {
   first = sizes[0]
 
   // Two different sizes can only be the item's and the pack's, as in "12 bars, 60g (720g)".
@@ -346,48 +346,48 @@ fn implied_total(sizes: [PackSize], count: Count) -> Total {
   if is_per_item { for_all(first, count) } else { first.stated() }
 }
 
-// Every size has to lead to the same total.
-fn total_of(sizes: [PackSize], count: Count) -> Quantity {
+// What a box of `count` items holds. Every size has to lead to that.
+fn box_size(sizes: [SizePhrase], count: Count) -> Quantity {
   claim if succeeds { conflicts.all_mean(sizes, count.number, result) }
   claim if conflicts.some_differ(sizes) and conflicts.is_one(count.number) { fails }
   claim if conflicts.are_one_size(sizes) and conflicts.is_one(count.number) {
     succeeds and not result.amount.is_zero()
   }
 
-  explicit = sizes.filter_map(size => explicit_total(size, count))
+  explicit = sizes.filter_map(size => explicit_box_size(size, count))
   prove if conflicts.is_one(count.number) and not sizes.is_empty() {
-    explicit_total(sizes[0], count) is not none and not explicit.is_empty()
+    explicit_box_size(sizes[0], count) is not none and not explicit.is_empty()
   }
 
-  expected = explicit.first() else implied_total(sizes, count)
-  totals = sizes.map(size => meant_total(size, count, expected))
-  prove every at, size in sizes { is_meant(totals[at], size, count) }
-  prove every at, size in sizes { totals[at].is_metric == size.is_metric }
+  expected = explicit.first() else implied_box_size(sizes, count)
+  meanings = sizes.map(size => meant_box_size(size, count, expected))
+  prove every at, size in sizes { is_meant(meanings[at], size, count) }
+  prove every at, size in sizes { meanings[at].is_metric == size.is_metric }
   prove if conflicts.is_one(count.number) {
-    every at, total in totals { total.exact() == conflicts.stated(sizes[at]) }
+    every at, meant in meanings { meant.exact() == conflicts.stated(sizes[at]) }
   }
 
-  chosen = agreement.agreed(totals) else fail Problem.conflicting
+  chosen = agreement.agreed(meanings) else fail Problem.conflicting
   prove chosen.is_metric == any size in sizes { size.is_metric }
   prove every at, size in sizes { conflicts.can_mean(size, count.number, chosen.exact()) } by {
-    prove agreement.is_same(totals[at].exact(), chosen.exact())
+    prove agreement.is_same(meanings[at].exact(), chosen.exact())
   }
 
   chosen.quantity
 }
 
-// The total that a size gives, if the others lead us to expect `expected`.
-fn meant_total(size: PackSize, count: Count, expected: Total) -> Total {
+// What a size makes the box hold, if the others lead us to expect `expected`.
+fn meant_box_size(size: SizePhrase, count: Count, expected: Measurement) -> Measurement {
   claim if succeeds { is_meant(result, size, count) }
   claim if conflicts.is_one(count.number) { succeeds }
 
-  if explicit_total(size, count) is some(total) { return total }
+  if explicit_box_size(size, count) is some(meant) { return meant }
   if agreement.agree(size.stated(), expected) { size.stated() } else { for_all(size, count) }
 }
 
-spec fn is_meant(total: Total, size: PackSize, count: Count) -> Bool {
+spec fn is_meant(meant: Measurement, size: SizePhrase, count: Count) -> Bool {
   stated = conflicts.stated(size)
-  (conflicts.may_be_whole(size, count.number) and total.exact() == stated)
+  (conflicts.may_be_whole(size, count.number) and meant.exact() == stated)
     or (conflicts.may_be_each(size, count.number)
-      and total.exact() == conflicts.times(stated, count.number))
+      and meant.exact() == conflicts.times(stated, count.number))
 }

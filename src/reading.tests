@@ -221,7 +221,7 @@ test "a price's sign doesn't take the number after the price" {
   expect answer("Chicken 5€ 1-2kg") == "conflicting"
 }
 
-test "a price never changes a quantity, wherever its sign is" (number: Measurement) {
+test "a price never changes a quantity, wherever its sign is" (number: Numeral) {
   sign = each("$", "£", "€")
   for price in ["{sign}{number}", "{sign} {number}", "{number}{sign}", "{number},50 {sign}"] {
     for pack in ["200g", "6 x 330ml", "12 ct", "1-2kg", "2-3 x 500g", "5kg 500g"] {
@@ -407,7 +407,7 @@ const kinds_of_size: [Str] = [
   "Standard", "Family", "Party", "King", "Fun", "Snack", "Value", "Full",
 ]
 
-test "a pack's own size keeps the count after it" (count: Measurement) {
+test "a pack's own size keeps the count after it" (count: Numeral) {
   for kind in kinds_of_size {
     for rest in ["{count} x 33ml", "{count} ct", "{count}-Count", "{count} pack, 1 oz each"] {
       title = "Acme {kind} Size {rest}"
@@ -488,9 +488,9 @@ const other_measures: [Str] = [
   " foot|-foot| yard| millimeter| millimetre| centimeter| centimetre| uses",
 ]
 
-type Measurement = Int where 2 <= it <= 999
+type Numeral = Int where 2 <= it <= 999
 
-test "a number that measures something else never changes a quantity" (number: Measurement) {
+test "a number that measures something else never changes a quantity" (number: Numeral) {
   measures = other_measures.join("|")
   for measure in measures.split('|') {
     for pack in ["Foil", "Soap 1.5L", "Coffee 2 x 500g", "Towels 6 rolls", "Trash Bags 40 Count"] {
@@ -1166,7 +1166,7 @@ test "\"makes\" only hides a size that comes straight after it" {
   expect holds("Squash makes 5L - 6 x 1L", ml(6000))
 }
 
-test "a dash between a count and the size of its containers is read as x" (count: Measurement) {
+test "a dash between a count and the size of its containers is read as x" (count: Numeral) {
   size = each("2L", "{count} fl. oz.", "1.5-Ounce", ".5 L", "1 lb 4 oz", "1/2 pint")
   if count < 10 and size == "1/2 pint" { return }  // "9-1/2" is a mixed number.
   for wording in [
@@ -1304,7 +1304,7 @@ test "any other word for a number isn't a count" {
 expect holds("Eggs, Pack of Two{each(" ", "-")}Dozen", pieces(24))
 expect marked("Café Pack of Six-2L bottles") == "Café «Pack of Six»-«2L bottles»"
 
-test "a price for 100 g or 100 ml never changes a reading" (number: Measurement) {
+test "a price for 100 g or 100 ml never changes a reading" (number: Numeral) {
   sign = each("$", "£", "€")
   rate = each("100g", "100 ml", "100 Grams", "100ML")
   for price in [
@@ -1660,7 +1660,7 @@ const length_wordings: [Str] = [
   "Trash Bags 13 Gallon x @UNIT, 40 ct",
 ]
 
-test "writing a length as a fraction never changes a reading" (number: Measurement) {
+test "writing a length as a fraction never changes a reading" (number: Numeral) {
   for unit in [" in", " in.", "\"", "-inch", "cm", " foot"] {
     for wording in length_wordings.map(wording => wording.replace("UNIT", unit)) {
       for (part, places) in length_fractions {

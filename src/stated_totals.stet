@@ -1,7 +1,7 @@
 // A stated total is the whole pack's, so the title's other counts can only account for it.
 part of reading
 
-import ./grammar/size_phrases { PackSize }
+import ./grammar/size_phrases { SizePhrase }
 
 // The number of pieces that the title gives as its total. "120 Bags Total" outranks "6 Boxes
 // Total".
@@ -131,8 +131,8 @@ fn boxes_with_total(found: Phrases, items: Count, boxes: Count) -> Quantity {
 
   // A "total" that only comes before a size may be a box's, or a brand.
   total = found.sizes.first_where(size => size.is_total) else fail Problem.unclear
-  totals = found.sizes.map(size => across_boxes(size, items.number, boxes.number, total.stated()))
-  if agreement.agreed(totals) is some(chosen) {
+  meanings = found.sizes.map(size => across_boxes(size, items.number, boxes.number, total.stated()))
+  if agreement.agreed(meanings) is some(chosen) {
     if not found.drained.is_empty() { fail Problem.unclear }
     return chosen.quantity
   }
@@ -144,7 +144,12 @@ fn boxes_with_total(found: Phrases, items: Count, boxes: Count) -> Quantity {
 }
 
 // What a size makes of all the boxes. Where its words allow, that's `expected`.
-fn across_boxes(size: PackSize, items: Fraction, boxes: Fraction, expected: Total) -> Total {
+fn across_boxes(
+  size: SizePhrase,
+  items: Fraction,
+  boxes: Fraction,
+  expected: Measurement,
+) -> Measurement {
   as_whole = size.stated()
   if size.scope == :overall { return as_whole }
   as_box = as_whole.times(boxes)

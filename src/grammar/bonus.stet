@@ -5,18 +5,18 @@ import ../token_cursor { Cursor }
 import ../units { Quantity }
 import ./count_phrases
 import ./nouns
-import ./size_phrases { PackSize }
+import ./size_phrases { SizePhrase }
 
 pub type Bonus =
-  | size(PackSize)   // "+ 100g free"
-  | share(Fraction)  // "+ 20% extra", which is a fifth
-  | items(Fraction)  // "+ 2 free", "+ 2 rolls free"
+  | size(SizePhrase)  // "+ 100g free"
+  | share(Fraction)   // "+ 20% extra", which is a fifth
+  | items(Fraction)   // "+ 2 free", "+ 2 rolls free"
 
 pub fn added(edit cursor: Cursor) -> Bonus? {
   if not cursor.accept(["+", "plus"]) { return none }
 
   // Any other word after it makes it another product, as in "+ 200ml conditioner".
-  if cursor.attempt(size_phrases.pack_size) is some(size) {
+  if cursor.attempt(size_phrases.size_phrase) is some(size) {
     return if cursor.matches(bonus_words) or not cursor.sees_word() { :size(size) } else { none }
   }
 
@@ -55,7 +55,7 @@ fn free_items(edit cursor: Cursor) -> Bool {
 // "100g free", "2 rolls free"
 pub fn included(edit cursor: Cursor) -> Quantity? {
   start = cursor.at
-  quantity = if cursor.attempt(size_phrases.pack_size) is some(size) {
+  quantity = if cursor.attempt(size_phrases.size_phrase) is some(size) {
     size.quantity()
   } else {
     Quantity { measure: :pieces, amount: (try count_phrases.count(edit cursor)).number }

@@ -12,7 +12,7 @@ import ./count_phrases { Count }
 import ./factors
 import ./nouns
 import ./prices
-import ./size_phrases { PackSize }
+import ./size_phrases { SizePhrase }
 
 // What stands between a range's ends. The ends of a choice may come in either order. A link that
 // may separate is also used as a comma is, as in "Pack of 6 - 330ml".
@@ -134,7 +134,7 @@ pub fn hides_link(code: Str) -> Bool {
 
 // The link after `low`, and a larger size. Any link will do, since a pack can't be both sizes. But
 // a symbol may also stand between an item's size and the pack's, as a word can't.
-fn larger_size(edit cursor: Cursor, low: PackSize, is_between: Bool) -> Bool {
+fn larger_size(edit cursor: Cursor, low: SizePhrase, is_between: Bool) -> Bool {
   link = read_link(edit cursor, is_between) else return false
   high = range_end(edit cursor) else return false
   if low.copies is not none or not is_end(low, link) or not is_end(high, link) { return false }
@@ -148,7 +148,7 @@ fn larger_size(edit cursor: Cursor, low: PackSize, is_between: Bool) -> Bool {
 }
 
 // A container says "each" in "330ml cans - 1.98L", but not in "5 oz cans or 10 oz".
-fn is_end(size: PackSize, link: Link) -> Bool {
+fn is_end(size: SizePhrase, link: Link) -> Bool {
   match size.scope {
     :unstated => true
     :per_item => size.has_container and link.is_word
@@ -157,20 +157,23 @@ fn is_end(size: PackSize, link: Link) -> Bool {
 }
 
 // "1kg", "1kg (2.2 lb)", "1kg/2.2 lb each"
-fn range_end(edit cursor: Cursor) -> PackSize? {
-  size = try size_phrases.pack_size(edit cursor)
+fn range_end(edit cursor: Cursor) -> SizePhrase? {
+  size = try size_phrases.size_phrase(edit cursor)
   other = cursor.attempt((edit next) => item_again(edit next, size)) else return size
-  if size.scope == :unstated { PackSize { ..size, scope: other.scope } } else { size }
+  if size.scope == :unstated { SizePhrase { ..size, scope: other.scope } } else { size }
 }
 
 // This compares just one item, or the 1kg of "2 x 2.2 lb/1kg - 2kg" would start a range.
-fn item_again(edit cursor: Cursor, size: PackSize) -> PackSize? {
+fn item_again(edit cursor: Cursor, size: SizePhrase) -> SizePhrase? {
   other = try size_phrases.second_size(edit cursor)
   if other.copies is none and is_same_item(size, other) { other } else { none }
 }
 
-fn is_same_item(a: PackSize, b: PackSize) -> Bool {
-  agreement.agree(PackSize { ..a, copies: none }.stated(), PackSize { ..b, copies: none }.stated())
+fn is_same_item(a: SizePhrase, b: SizePhrase) -> Bool {
+  agreement.agree(
+    SizePhrase { ..a, copies: none }.stated(),
+    SizePhrase { ..b, copies: none }.stated(),
+  )
 }
 
 // The rest of "8 ct - 16 ct" or "Pack of 2 or Pack of 4", but not of "Pack of 4 - Case of 6".
@@ -216,7 +219,7 @@ pub fn start_of_nutrient(edit cursor: Cursor) -> Bool {
 fn ignored_size(edit cursor: Cursor) -> Bool {
   is_bracketed = cursor.sees(["(", "["], -1)
   is_between = cursor.accept(["between"])
-  low = size_phrases.pack_size(edit cursor) else return false
+  low = size_phrases.size_phrase(edit cursor) else return false
   link = peek_link(cursor, 0, is_between) else return false
   if link.may_separate and not is_bracketed { return false }
   is_range = cursor.would_match((edit next) => larger_size(edit next, low, is_between))
@@ -227,9 +230,9 @@ fn ignored_size(edit cursor: Cursor) -> Bool {
 // The "to 1L" of "makes 500ml to 1L". `size` reads what a product makes.
 pub fn rest_of_yield(
   edit cursor: Cursor,
-  first: PackSize,
+  first: SizePhrase,
   is_between: Bool,
-  size: fn(edit Cursor) -> PackSize?,
+  size: fn(edit Cursor) -> SizePhrase?,
 ) -> Bool {
   link = read_link(edit cursor, is_between) else return false
   last = size(edit cursor) else return false

@@ -1,5 +1,5 @@
 // The phrases that state a weight or a volume.
-import ../agreement { Total }
+import ../agreement { Measurement }
 import ../conflicts
 import ../fraction { Fraction, whole }
 import ../highlight { Span }
@@ -24,7 +24,7 @@ pub fn capacity(edit cursor: Cursor) -> Bool {
 pub type Scope = unstated | per_item | overall
 
 // A weight or a volume. In "6 x 330ml", the item is 330 ml and there are 6 copies.
-pub data PackSize {
+pub data SizePhrase {
   item: Quantity,
   copies: Fraction?,
   first_factor: Fraction?,     // the 4 of "4 x 6 x 330ml"
@@ -37,21 +37,21 @@ pub data PackSize {
 }
 
 // The whole of what the phrase states.
-pub fn PackSize.quantity(self) -> Quantity {
+pub fn SizePhrase.quantity(self) -> Quantity {
   Quantity {
     measure: @item.measure,
     amount: @item.amount.times(@copies else whole(1)).plus(@bonus),
   }
 }
 
-pub fn PackSize.stated(self) -> Total {
+pub fn SizePhrase.stated(self) -> Measurement {
   claim result.exact() == conflicts.stated(self)
 
-  Total { quantity: @quantity(), is_metric: @is_metric }
+  Measurement { quantity: @quantity(), is_metric: @is_metric }
 }
 
 // "500g", "2 x 6 x 330ml", "330ml cans x 6", "60g each", "total 2 L"
-pub fn pack_size(edit cursor: Cursor) -> PackSize? {
+pub fn size_phrase(edit cursor: Cursor) -> SizePhrase? {
   start = cursor.at
   has_total_of = total_words.follows_total_of(cursor)
   has_label = label(edit cursor, "total")
@@ -78,7 +78,7 @@ pub fn pack_size(edit cursor: Cursor) -> PackSize? {
     :unstated
   }
 
-  PackSize {
+  SizePhrase {
     item: found.unit.quantity(found.number),
     copies,
     first_factor,
@@ -91,9 +91,9 @@ pub fn pack_size(edit cursor: Cursor) -> PackSize? {
 }
 
 // "drained weight 240g", "240g drained", "240g (drained)"
-pub fn drained_weight(edit cursor: Cursor) -> PackSize? {
+pub fn drained_weight(edit cursor: Cursor) -> SizePhrase? {
   has_label = label(edit cursor, "drained")
-  first = try pack_size(edit cursor)
+  first = try size_phrase(edit cursor)
   size = cursor.attempt((edit next) => with_conversion(edit next, first)) else first
   if has_label { return size }
   has_bracket = cursor.accept(["("])
@@ -105,17 +105,17 @@ pub fn drained_weight(edit cursor: Cursor) -> PackSize? {
 }
 
 // One label covers both sizes of "8.5 oz (240g)" or "240g/8.5 oz". Returns the metric one.
-pub fn with_conversion(edit cursor: Cursor, first: PackSize) -> PackSize? {
+pub fn with_conversion(edit cursor: Cursor, first: SizePhrase) -> SizePhrase? {
   second = try second_size(edit cursor)
   if not agreement.agree(first.stated(), second.stated()) { return none }
   if first.is_metric { first } else { second }
 }
 
 // The "(240g)" or "/8.5 oz" that may say the size before it again
-pub fn second_size(edit cursor: Cursor) -> PackSize? {
+pub fn second_size(edit cursor: Cursor) -> SizePhrase? {
   has_bracket = cursor.sees(["("])
   if not cursor.accept(["(", "/"]) { return none }
-  second = try pack_size(edit cursor)
+  second = try size_phrase(edit cursor)
   if has_bracket and not cursor.accept([")"]) { none } else { second }
 }
 

@@ -3,7 +3,7 @@ import ../token_cursor { Cursor }
 import ./count_phrases
 import ./factors
 import ./ranges
-import ./size_phrases { PackSize }
+import ./size_phrases { SizePhrase }
 
 // Each leaves a blank symbol, since a masked token would make a count of the "20 x" before it.
 pub fn hide(edit cursor: Cursor) {
@@ -21,9 +21,9 @@ pub fn phrase(edit cursor: Cursor) -> Bool {
 }
 
 // "5L", "4-5L", "20 x 200-250ml", "8 quarts (7.57L)"
-fn size(edit cursor: Cursor) -> PackSize? {
+fn size(edit cursor: Cursor) -> SizePhrase? {
   while not cursor.would_match(size_phrases.starts_size) and cursor.matches(leading_number) {}
-  found = try (cursor.attempt(size_phrases.pack_size) else size_of_each(edit cursor))
+  found = try (cursor.attempt(size_phrases.size_phrase) else size_of_each(edit cursor))
   _ = cursor.attempt((edit next) => size_phrases.with_conversion(edit next, found))
   found
 }
@@ -36,9 +36,9 @@ fn leading_number(edit cursor: Cursor) -> Bool {
 }
 
 // "30 bottles 750ml" or "12 bars 60g each". In "12 bars 500g", the size may be the mix's own.
-fn size_of_each(edit cursor: Cursor) -> PackSize? {
+fn size_of_each(edit cursor: Cursor) -> SizePhrase? {
   count = try count_phrases.count(edit cursor)
-  found = try size_phrases.pack_size(edit cursor)
+  found = try size_phrases.size_phrase(edit cursor)
   is_each = found.scope == :per_item or (count.kind == :packs and found.item.measure == :volume)
-  if is_each { PackSize { ..found, copies: count.number } } else { none }
+  if is_each { SizePhrase { ..found, copies: count.number } } else { none }
 }
