@@ -55,7 +55,7 @@ pub spec fn may_be_whole(size: SizePhrase, count: Fraction) -> Bool {
 }
 
 pub spec fn may_be_each(size: SizePhrase, count: Fraction) -> Bool {
-  size.copies is none and size.scope != :overall and not is_one(count)
+  size.copies is none and size.scope is :unstated | :per_item and not is_one(count)
 }
 
 pub spec fn all_mean(sizes: [SizePhrase], count: Fraction, contents: Quantity) -> Bool {
@@ -154,7 +154,7 @@ pub spec fn keeps_totals(found: Phrases, contents: Quantity) -> Bool {
 pub spec fn keeps_total_size(found: Phrases, contents: Quantity) -> Bool {
   is_metric = any size in found.sizes { size.is_metric }
   not found.drained.is_empty() or every size in found.sizes {
-    if size.scope == :overall {
+    if size.scope is :all_items | :stated_total {
       is_same(stated(size), exact_measurement(contents, is_metric))
     }
   }
@@ -207,7 +207,7 @@ pub spec fn is_pack(found: Phrases, contents: Quantity) -> Bool {
 // Whether the title states the total size of several boxes, and every other size comes to that.
 pub spec fn is_total_of_boxes(found: Phrases, contents: Quantity) -> Bool {
   found.drained.is_empty()
-    and (any size in found.sizes { size.is_total })
+    and (any size in found.sizes { size.scope == :stated_total })
     and any boxes in found.counts {
       counts_boxes(boxes) and any items: Fraction {
         can_be_count(found, items) and all_come_to(found.sizes, items, boxes.number, contents)
@@ -234,7 +234,7 @@ pub spec fn can_mean_in_boxes(
   boxes: Fraction,
   contents: ExactMeasurement,
 ) -> Bool {
-  if size.scope == :overall { return is_same(stated(size), contents) }
+  if size.scope is :all_items | :stated_total { return is_same(stated(size), contents) }
   all_boxes = times(stated(size), boxes)
   is_same(all_boxes, contents)
     or (size.copies is none and size.scope == :unstated and is_same(stated(size), contents))

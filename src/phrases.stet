@@ -173,7 +173,7 @@ fn Phrases.add_size(edit self, take size: SizePhrase, is_joined: Bool) {
     @problem = :conflicting
   }
 
-  if not (size.is_total and @has_items()) { @demote_suffix() }
+  if not (size.scope == :stated_total and @has_items()) { @demote_suffix() }
   @sizes.push(size)
 }
 

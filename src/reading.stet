@@ -228,7 +228,7 @@ fn all_boxes(found: Phrases, items: Count, boxes: Count) -> Quantity {
   claim if succeeds { conflicts.keeps_measure(found, result) }
 
   if is_single(boxes) { return one_box(found, items) }
-  if (found.sizes + found.drained).any(size => size.scope == :overall) {
+  if (found.sizes + found.drained).any(size => size.scope.covers_all_items()) {
     return boxes_with_total(found, items, boxes)
   }
 
@@ -300,7 +300,11 @@ fn drained_scope(size: SizePhrase, net: Quantity, count: Count) -> Scope {
     return size.scope
   }
 
-  if net.amount.is_below(size.quantity().amount.times(count.number)) { :overall } else { :per_item }
+  if net.amount.is_below(size.quantity().amount.times(count.number)) {
+    :all_items
+  } else {
+    :per_item
+  }
 }
 
 // Whether a size beside a count is that of each item, where the title doesn't say. It's none where
@@ -328,7 +332,10 @@ fn for_all(size: SizePhrase, count: Count) -> Measurement {
 fn explicit_box_size(size: SizePhrase, count: Count) -> Measurement? {
   claim if conflicts.is_one(count.number) { succeeds and result is not none }
 
-  if size.copies is not none or size.scope == :overall or is_single(count) { return size.stated() }
+  if size.copies is not none or size.scope.covers_all_items() or is_single(count) {
+    return size.stated()
+  }
+
   if size.scope == :per_item { for_all(size, count) } else { none }
 }
 

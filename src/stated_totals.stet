@@ -39,7 +39,7 @@ fn pack_with_total(found: Phrases, total: Count) -> Quantity {
   }
 
   quantity = one_box(found, total)
-  if sizes.any(size => size.scope == :overall) and sizes.all(size => size.copies is none) {
+  if sizes.any(size => size.scope.covers_all_items()) and sizes.all(size => size.copies is none) {
     return quantity
   }
 
@@ -130,7 +130,7 @@ fn boxes_with_total(found: Phrases, items: Count, boxes: Count) -> Quantity {
   }
 
   // A "total" that only comes before a size may be a box's, or a brand.
-  total = found.sizes.first_where(size => size.is_total) else fail Problem.unclear
+  total = found.sizes.first_where(size => size.scope == :stated_total) else fail Problem.unclear
   meanings = found.sizes.map(size => across_boxes(size, items.number, boxes.number, total.stated()))
   if agreement.agreed(meanings) is some(chosen) {
     if not found.drained.is_empty() { fail Problem.unclear }
@@ -151,7 +151,7 @@ fn across_boxes(
   expected: Measurement,
 ) -> Measurement {
   as_whole = size.stated()
-  if size.scope == :overall { return as_whole }
+  if size.scope.covers_all_items() { return as_whole }
   as_box = as_whole.times(boxes)
   if size.copies is not none or agreement.agree(as_box, expected) { return as_box }
   if size.scope == :unstated and agreement.agree(as_whole, expected) { return as_whole }

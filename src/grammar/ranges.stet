@@ -152,7 +152,7 @@ fn is_end(size: SizePhrase, link: Link) -> Bool {
   match size.scope {
     :unstated => true
     :per_item => size.has_container and link.is_word
-    :overall => false
+    :all_items | :stated_total => false
   }
 }
 

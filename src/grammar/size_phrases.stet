@@ -20,8 +20,14 @@ pub fn capacity(edit cursor: Cursor) -> Bool {
   cursor.number() is not none and cursor.accept(["+"]) and amounts.unit(edit cursor) is not none
 }
 
-// Whether a size is said to be that of each item, or of the whole pack.
-pub type Scope = unstated | per_item | overall
+// What a size is said to be the size of.
+pub type Scope =
+  | unstated
+  | per_item      // "60g each", "330ml cans"
+  | all_items     // "total 360g" or "6 x 60g total", which may be just one box's, or a brand
+  | stated_total  // "360g total" or "total of 360g", which is the whole pack's
+
+pub fn Scope.covers_all_items(self) -> Bool { self is :all_items | :stated_total }
 
 // A weight or a volume. In "6 x 330ml", the item is 330 ml and there are 6 copies.
 pub data SizePhrase {
@@ -30,7 +36,6 @@ pub data SizePhrase {
   first_factor: Fraction?,     // the 4 of "4 x 6 x 330ml"
   bonus: Fraction = whole(0),  // added once, and not to each copy
   scope: Scope,
-  is_total: Bool,       // overall, and not just by a word before it that may be a brand
   has_container: Bool,  // a plural one, as in "5 oz cans"
   is_metric: Bool,
   span: Span,
@@ -67,11 +72,13 @@ pub fn size_phrase(edit cursor: Cursor) -> SizePhrase? {
 
   is_total = copies is none
     and (has_total_of or (not is_per_item and cursor.would_match(total_words.after_amount)))
-  is_overall = has_label
+  is_labeled = has_label
     or (cursor.matches((edit next) => trailing_label(edit next, "total"))
       and not cursor.would_match(total_words.of_amount))
-  scope: Scope = if is_overall or is_total {
-    :overall
+  scope: Scope = if is_total {
+    :stated_total
+  } else if is_labeled {
+    :all_items
   } else if is_per_item {
     :per_item
   } else {
@@ -83,7 +90,6 @@ pub fn size_phrase(edit cursor: Cursor) -> SizePhrase? {
     copies,
     first_factor,
     scope,
-    is_total,
     has_container,
     is_metric: found.unit.is_metric,
     span: cursor.span_from(start),
