@@ -4,10 +4,10 @@ import ./conflicts
 import ./legacy { Legacy, OldLabel }
 import ./offers { Offer }
 import ./pack_sizes
-import ./phrases
 import ./ranking { Place, Rank }
 import ./reading { Reading }
 import ./units { Price }
+import ./wording { words_of }
 
 pub data Label {
   reading: Reading,
@@ -111,7 +111,7 @@ pub fn compare(products: [Product]) -> List<Entry> {
   // Trash bags, diapers and the like are never ranked by weight or by volume.
   claim if succeeds {
     every entry in result {
-      if phrases.is_sold_by_piece(entry.title) and entry.after.place is some(place) {
+      if words_of(entry.title).is_sold_by_piece and entry.after.place is some(place) {
         place.measure == :pieces
       }
     }
@@ -156,7 +156,7 @@ pub fn compare(products: [Product]) -> List<Entry> {
     }
 
     invariant every done in 0..at {
-      if phrases.is_sold_by_piece(products[done].title)
+      if words_of(products[done].title).is_sold_by_piece
           and readings[done].outcome is :holds(contents) {
         contents.measure == :pieces
       }

@@ -95,7 +95,7 @@ test "what a product makes doesn't change the unit price of any jumble" (picks: 
 test "no jumble lets a conflict be ranked" (before: List<u8>, between: List<u8>, after: List<u8>) {
   for (first, second) in [("701g", "903g"), ("701g", "701ml"), ("701 ct", "903 ct")] {
     title = "{jumble(before)}; {first}; {jumble(between)}; {second}; {jumble(after)}"
-    are_capacities = not first.ends_with("ct") and phrases.is_sold_by_piece(title)
+    are_capacities = not first.ends_with("ct") and words_of(title).is_sold_by_piece
     expect are_capacities or reading.read_title(title).outcome is :refused(_)
   }
 }

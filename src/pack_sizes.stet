@@ -4,6 +4,7 @@ import unicode
 import ./conflicts
 import ./phrases { Problem }
 import ./reading { Reading }
+import ./wording { words_of }
 
 pub data BadPackSize { line: Int, problem: Problem }
 
@@ -32,7 +33,7 @@ pub fn read_cell(cell: Str, line: Int) -> Text? {
 
 spec fn may_correct(title: Str, cell: Reading) -> Bool {
   reading.read_title(title).outcome != :refused(:conflicting)
-    and if phrases.words_of(title).has_name and cell.outcome is :holds(contents) {
+    and if words_of(title).is_sold_by_piece and cell.outcome is :holds(contents) {
       contents.measure == :pieces
     }
 }
@@ -53,7 +54,7 @@ pub fn read_product(title: Str, pack_size: Text?) -> Reading {
     result.outcome == :refused(:conflicting)
   }
 
-  claim if phrases.is_sold_by_piece(title) and result.outcome is :holds(contents) {
+  claim if words_of(title).is_sold_by_piece and result.outcome is :holds(contents) {
     contents.measure == :pieces
   }
 
@@ -66,7 +67,7 @@ pub fn read_product(title: Str, pack_size: Text?) -> Reading {
   // Even with a pack size, a conflicting title can't win a badge, and trash bags and the like can't
   // be ranked by weight or by volume. These are rules 2 and 8 of NOTES.md.
   is_size = from_cell.outcome is :holds(contents) and contents.measure != :pieces
-  is_capacity = is_size and phrases.words_of(title).has_name
+  is_capacity = is_size and words_of(title).is_sold_by_piece
   if from_title.outcome == :refused(:conflicting) or is_capacity {
     return Reading { outcome: :refused(:conflicting), spans: from_cell.spans }
   }

@@ -6,16 +6,13 @@ import ./grammar/asides
 import ./grammar/bonus { Bonus }
 import ./grammar/count_phrases { Count }
 import ./grammar/factors
-import ./grammar/lengths
-import ./grammar/nutrients
-import ./grammar/plain_counts
 import ./grammar/ranges
 import ./grammar/size_phrases { SizePhrase }
-import ./grammar/yields
 import ./highlight { Span }
 import ./token_cursor { Cursor }
 import ./tokens
 import ./units { Quantity }
+import ./wording { Words, words_of }
 
 // Why a title has no quantity.
 pub table Problem | message: Str {
@@ -30,7 +27,6 @@ pub type Range =
   | across_phrases  // "up to 25 lb" or "1kg-2kg", whose ends are read as if they stood alone
 
 pub data Phrases {
-  is_sold_by_piece: Bool,
   gaps: List<Span>,  // where nutrients were, which may be inside a phrase
   sizes: List<SizePhrase> = [],
   drained: List<SizePhrase> = [],
@@ -53,59 +49,22 @@ pub fn Phrases.as_if_clear(take self) -> Phrases {
   self
 }
 
-pub fn is_sold_by_piece(title: Str) -> Bool { Cursor(title).has_piece_name() }
-
-// What the grammar reads: a title without its nutrients or yields, with its counts written plainly,
-// and with any capacities masked.
-pub data Words { cursor: Cursor, gaps: List<Span>, has_name: Bool }
-
-pub fn words_of(title: Str) -> Words {
-  claim result.cursor.at == 0
-  claim if is_sold_by_piece(title) { result.has_name }
-
-  var cursor = Cursor(title)
-  had_name = cursor.has_piece_name()
-  var gaps = nutrients.remove_bracketed(edit cursor)
-
-  // A count in words can decide what's a nutrient, as in "0g Sugar six pack". A nutrient can also
-  // stand between "Pack of" and its word.
-  respell(edit cursor, title)
-  gaps += nutrients.remove_unbracketed(edit cursor)
-  if not gaps.is_empty() { respell(edit cursor, title) }
-  yields.hide(edit cursor)
-
-  // A nutrient may have stood between the two words of a name.
-  has_name = had_name or (not gaps.is_empty() and cursor.has_piece_name())
-  if has_name { cursor.mask_all(size_phrases.capacity, :masked) }
-  Words { cursor, gaps, has_name }
-}
-
-// Gives each length and each count the one spelling that the grammar knows.
-fn respell(edit cursor: Cursor, title: Str) {
-  lengths.join_fractions(edit cursor, title)
-  plain_counts.rewrite(edit cursor, title)
-}
-
 pub fn find(title: Str) -> Phrases {
-  claim if is_sold_by_piece(title) { result.has_no_size() }
+  claim if words_of(title).is_sold_by_piece { result.has_no_size() }
   claim every at: Int {
     if conflicts.ends_size_range(words_of(title).cursor, at) { result.range is not none }
   }
 
-  Words { cursor: at_start, gaps, has_name } = take words_of(title)
+  Words { cursor: at_start, gaps, is_sold_by_piece } = take words_of(title)
   var cursor = at_start, is_joined = false
   has_range = cursor.would_match(ranges.size_range_ahead) or has_rising_ends(title, edit cursor)
-  var found = Phrases {
-    is_sold_by_piece: has_name,
-    gaps,
-    range: if has_range { :across_phrases } else { none },
-  }
+  var found = Phrases { gaps, range: if has_range { :across_phrases } else { none } }
 
   while not cursor.is_done() {
     start = cursor.at
     if cursor.matches(asides.aside) { continue }
 
-    if found.read_phrase(edit cursor, is_joined) {
+    if found.read_phrase(edit cursor, is_joined, is_sold_by_piece) {
       if cursor.matches(ranges.rest_of_range) { found.range = :in_phrase }
       found.spans.push(cursor.span_from(start))
       is_joined = false
@@ -132,10 +91,13 @@ fn has_rising_ends(title: Str, edit cursor: Cursor) -> Bool {
 }
 
 // `is_joined` says that a word such as "and" has come since the last phrase.
-fn Phrases.read_phrase(edit self, edit cursor: Cursor, is_joined: Bool) -> Bool {
-  claim if old @is_sold_by_piece and (old self).has_no_size() {
-    @is_sold_by_piece and @has_no_size()
-  }
+fn Phrases.read_phrase(
+  edit self,
+  edit cursor: Cursor,
+  is_joined: Bool,
+  is_sold_by_piece: Bool,
+) -> Bool {
+  claim if is_sold_by_piece and (old self).has_no_size() { @has_no_size() }
 
   // A later phrase never clears a range or a problem, or drops an earlier phrase.
   claim if old @range is not none { @range is not none }
@@ -153,10 +115,10 @@ fn Phrases.read_phrase(edit self, edit cursor: Cursor, is_joined: Bool) -> Bool 
     @add_bonus(added, cursor.span_from(start))
   } else if cursor.attempt(bonus.included) is some(quantity) {
     @included.push(quantity)
-  } else if not @is_sold_by_piece and cursor.attempt(size_phrases.drained_weight) is some(size) {
+  } else if not is_sold_by_piece and cursor.attempt(size_phrases.drained_weight) is some(size) {
     @demote_suffix()
     @drained.push(size)
-  } else if not @is_sold_by_piece and cursor.attempt(size_phrases.size_phrase) is some(size) {
+  } else if not is_sold_by_piece and cursor.attempt(size_phrases.size_phrase) is some(size) {
     @add_size(size, is_joined)
   } else if cursor.attempt(count_phrases.count) is some(count) {
     @add_count(count)

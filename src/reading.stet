@@ -9,6 +9,7 @@ import ./grammar/size_phrases { Scope, SizePhrase }
 import ./highlight { Span }
 import ./phrases { Phrases, Problem }
 import ./units { Contents, Measure, Quantity }
+import ./wording { words_of }
 
 // The most that a pack can hold, in kilograms or liters. Any more is taken for a misreading.
 const max_size = 50
@@ -31,7 +32,7 @@ pub fn read_title(title: Str) -> Reading {
   // A range conflicts, whatever is around it.
   claim if phrases.find(title).range is not none { result.outcome == :refused(:conflicting) }
   claim every at: Int {
-    if conflicts.ends_size_range(phrases.words_of(title).cursor, at) {
+    if conflicts.ends_size_range(words_of(title).cursor, at) {
       result.outcome == :refused(:conflicting)
     }
   }
@@ -61,7 +62,7 @@ pub fn read_title(title: Str) -> Reading {
       or any size in phrases.find(title).sizes { conflicts.is_too_much(conflicts.stated(size)) }
   }
 
-  claim if phrases.is_sold_by_piece(title) and result.outcome is :holds(contents) {
+  claim if words_of(title).is_sold_by_piece and result.outcome is :holds(contents) {
     contents.measure == :pieces
   }
 

@@ -740,7 +740,7 @@ const piece_names: [Str] = [
 test "a name is found anywhere, in either case" {
   name = each(piece_names)
   written = each("{name}", name.upper_ascii(), name.replace(" ", " \u{a0}"))
-  expect phrases.is_sold_by_piece(
+  expect words_of(
     each(
       "{written}",
       "Eco-{written}!",
@@ -748,13 +748,13 @@ test "a name is found anywhere, in either case" {
       "Acme {written}-50L",
       "Model {written} 5",
     )
-  )
+  ).is_sold_by_piece
 }
 
 test "a name is only found as whole words" {
-  expect not phrases.is_sold_by_piece(
+  expect not words_of(
     each("", "Cabin Bags", "Paper Cupsets", "Trash Bag", "Diaper Cream", "Diapers2", "Paper, Cups")
-  )
+  ).is_sold_by_piece
 }
 
 // Each phrase comes with the words that are left when its weights and volumes are taken out.

@@ -8,17 +8,7 @@ import ../units { Quantity }
 import ./amounts
 import ./factors
 import ./nouns
-import ./ranges
 import ./total_words
-
-// A size in the title of a product that's sold by the piece. It's never a sum, which would take the
-// count from "Pack of 40 +16kg".
-pub fn capacity(edit cursor: Cursor) -> Bool {
-  if not cursor.sees(["+"], 1) { return ranges.ignored_amount(edit cursor) }
-
-  // "35+ lbs"
-  cursor.number() is not none and cursor.accept(["+"]) and amounts.unit(edit cursor) is not none
-}
 
 // What a size is said to be the size of.
 pub type Scope =
