@@ -1,6 +1,7 @@
 // Walks through a title, and collects all that it says about its quantity.
 import ./agreement
 import ./conflicts
+import ./count_revisions
 import ./fraction { Fraction, whole }
 import ./grammar/asides
 import ./grammar/bonus { Bonus }
@@ -38,6 +39,7 @@ pub data Phrases {
   unclear_bonuses: List<Span> = [],
   free_sizes: List<Span> = [],  // each other "+ 100g free", which a count may still make unclear
   has_percent_bonus: Bool = false,
+  has_two_readings: Bool = false,  // unclear, even if its numbers agree
   range: Range?,
 }
 
@@ -51,6 +53,7 @@ pub fn Phrases.as_if_clear(take self) -> Phrases {
 
 pub fn find(title: Str) -> Phrases {
   claim if words_of(title).is_sold_by_piece { result.has_no_size() }
+  claim if result.counts.is_empty() { not result.has_two_readings }
   claim every at: Int {
     if conflicts.ends_size_range(words_of(title).cursor, at) { result.range is not none }
   }
@@ -74,12 +77,7 @@ pub fn find(title: Str) -> Phrases {
     }
   }
 
-  if found.has_unclear_containers() {
-    found.take_packs_for_boxes()
-  } else {
-    found.restate_repeats()
-  }
-
+  count_revisions.after_last_phrase(edit found)
   found
 }
 
@@ -116,7 +114,7 @@ fn Phrases.read_phrase(
   } else if cursor.attempt(bonus.included) is some(quantity) {
     @included.push(quantity)
   } else if not is_sold_by_piece and cursor.attempt(size_phrases.drained_weight) is some(size) {
-    @demote_suffix()
+    count_revisions.demote_suffix(edit self)
     @drained.push(size)
   } else if not is_sold_by_piece and cursor.attempt(size_phrases.size_phrase) is some(size) {
     @add_size(size, is_joined)
@@ -135,78 +133,14 @@ fn Phrases.add_size(edit self, take size: SizePhrase, is_joined: Bool) {
     @problem = :conflicting
   }
 
-  if not (size.scope == :stated_total and @has_items()) { @demote_suffix() }
+  count_revisions.before_phrase(edit self, size.scope == :stated_total)
   @sizes.push(size)
 }
 
 fn Phrases.add_count(edit self, take count: Count) {
-  if not (count.is_total and @has_items()) { @demote_suffix() }
+  count_revisions.before_phrase(edit self, count.is_total)
   @counts.push(count)
-  if @spans.is_empty() { @demote_suffix() }
-}
-
-// "Pack of 8" only multiplies when it follows all the other phrases. Anywhere else it says no more
-// than "8 pack" does. Only a total may follow it, as in "56 Count (Pack of 3), 168 Count Total".
-fn Phrases.demote_suffix(edit self) {
-  last = @counts.find_last_where(count => not count.is_total) else return
-  if @counts[last].kind == :suffix { @counts[last].kind = :packs }
-}
-
-// Whether there's a count for "Pack of 8" to multiply.
-fn Phrases.has_items(self) -> Bool {
-  @counts.any(count => not count.is_of_boxes()) or @sizes.any(size => size.copies is not none)
-}
-
-// Beside "3 x 56 wipes", "Pack of 3" only says that multipack again.
-fn Phrases.restate_repeats(edit self) {
-  if not @counts.any(count => count.is_pack_of) { return }
-  (first, multipack) = @nested_multipack() else return
-  for edit count in @counts {
-    if count.is_pack_of and count.number.equals(first) { count = multipack }
-  }
-}
-
-// The first number and the whole count of a multipack in which those differ.
-fn Phrases.nested_multipack(self) -> (Fraction, Count)? {
-  for count in @counts {
-    first = count.first_factor else continue
-    if not count.is_of_boxes() and not first.equals(count.number) { return (first, count) }
-  }
-
-  for size in @sizes + @drained {
-    (some(first), some(number)) = (size.first_factor, size.copies) else continue
-    if not first.equals(number) { return (first, Count { number, kind: :packs }) }
-  }
-
-  none
-}
-
-// The weight is that of all the pieces in "Bars, 8-Count 6.7-Ounce Boxes (Pack of 12)", but that of
-// each in "Raisins 6 Count 1 oz Boxes (Pack of 12)".
-pub fn Phrases.has_unclear_containers(self) -> Bool {
-  weight =
-    @sizes.first_where(size => size.has_container and size.scope == :per_item) else return false
-  pieces = @number_of_pieces() else return false
-  weight.item.measure == :weight
-    and @counts.any(count => count.kind != :pieces and not count.number.equals(pieces))
-    and (@sizes + @drained).all(
-      size => size.copies is none and agreement.agree(size.stated(), weight.stated())
-    )
-}
-
-fn Phrases.number_of_pieces(self) -> Fraction? {
-  @counts.first_where(count => count.kind == :pieces)?.number
-}
-
-// Beside unclear containers, "12 Pack" doesn't contradict "8 Count" any more than "Pack of 12"
-// does.
-fn Phrases.take_packs_for_boxes(edit self) {
-  pieces = @number_of_pieces() else return
-  for edit count in @counts {
-    if count.kind == :packs and not count.number.equals(pieces) {
-      count = Count { number: count.number, kind: :suffix }
-    }
-  }
+  if @spans.is_empty() { count_revisions.demote_suffix(edit self) }
 }
 
 // A bonus needs something to be added to. "Calcium + 500g" is only a size.
@@ -238,7 +172,7 @@ fn Phrases.add_free_size(edit self, extra: Quantity, span: Span) {
   // After "330ml (Pack of 6)", it may come once or six times.
   is_unclear = @counts.last()?.kind == :suffix and @sizes.last()?.copies is none
   if is_unclear { @unclear_bonuses.push(span) } else { @free_sizes.push(span) }
-  @demote_suffix()
+  count_revisions.demote_suffix(edit self)
   last = @sizes[@sizes.size - 1].stated()
   if extra.measure != last.quantity.measure { @problem = :conflicting }
   is_converted = @sizes.get(@sizes.size - 2) is some(before)
@@ -258,7 +192,7 @@ fn Phrases.scale(edit self, factor: Fraction, span: Span) {
       if agreement.agree(size.stated(), base) { size.item = size.item.times(factor) }
     }
   } else {
-    @restate_repeats()
+    count_revisions.restate_repeats(edit self)
     last = @counts[@counts.size - 1]
     grown = last.number.times(factor)
 

@@ -145,7 +145,7 @@ fn combine(found: Phrases) -> Outcome {
   claim if result is :holds(contents) { conflicts.keeps_totals(found, contents) }
   claim if conflicts.has_two_sizes(found) { result is :refused(_) }
   claim if conflicts.has_weight_and_volume(found) { result is :refused(_) }
-  claim if conflicts.has_one_size(found) { result is :holds(_) }
+  claim if conflicts.has_one_size(found) and not found.has_two_readings { result is :holds(_) }
 
   quantity = checked_quantity(found) catch failure {
     problem = match failure {
@@ -171,7 +171,7 @@ fn checked_quantity(found: Phrases) -> Quantity {
     }
   }
 
-  if found.has_unclear_containers() { fail Problem.unclear }
+  if found.has_two_readings { fail Problem.unclear }
   quantity
 }
 

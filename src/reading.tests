@@ -1508,6 +1508,10 @@ test "unclear containers don't hide a conflict" {
   expect_answer("Bars 8 ct, {other}, 6.7 oz Boxes (Pack of 12)", "conflicting")
 }
 
+test "containers are unclear if a restated count makes them so" {
+  expect problem("Pack of 3, 3 ct, 3 x 3 ct, 9 ct total, 5 oz boxes, x 3") == :unclear
+}
+
 const total_wordings: [Str] = ["@ Total", "@ in total", "@ (total)", "total of @"]
 
 test "a stated total is the whole pack's, whatever the counts" (boxes: Boxes, items: PerBox) {
