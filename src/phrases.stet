@@ -1,8 +1,7 @@
 // Walks through a title, and collects all that it says about its quantity.
-import ./agreement
+import ./bonus_sums
 import ./conflicts
 import ./count_revisions
-import ./fraction { Fraction, whole }
 import ./grammar/asides
 import ./grammar/bonus { Bonus }
 import ./grammar/count_phrases { Count }
@@ -110,7 +109,7 @@ fn Phrases.read_phrase(
     @unclear_counts.push(cursor.span_from(start))
     @problem = @problem else :unclear
   } else if cursor.attempt((edit next) => @applicable_bonus(edit next)) is some(added) {
-    @add_bonus(added, cursor.span_from(start))
+    bonus_sums.add(edit self, added, cursor.span_from(start))
   } else if cursor.attempt(bonus.included) is some(quantity) {
     @included.push(quantity)
   } else if not is_sold_by_piece and cursor.attempt(size_phrases.drained_weight) is some(size) {
@@ -147,88 +146,4 @@ fn Phrases.add_count(edit self, take count: Count) {
 fn Phrases.applicable_bonus(self, edit cursor: Cursor) -> Bonus? {
   found = try bonus.added(edit cursor)
   if @sizes.is_empty() and (found is :size(_) or @counts.is_empty()) { none } else { found }
-}
-
-fn Phrases.add_bonus(edit self, added: Bonus, span: Span) {
-  match added {
-    :size(extra) => @add_free_size(extra.quantity(), span)
-    // A second percentage may repeat the first, add to it or compound it.
-    :share(_) if @has_percent_bonus => @refuse_bonus(span)
-    :share(share) => {
-      @has_percent_bonus = true
-      @scale(whole(1).plus(share), span)
-    }
-    :items(number) => @add_items(number, span)
-  }
-}
-
-fn Phrases.refuse_bonus(edit self, span: Span) {
-  @unclear_bonuses.push(span)
-  @problem = @problem else :unclear
-}
-
-// The last size grows, and so does the one before if it's the same in the other system of units.
-fn Phrases.add_free_size(edit self, extra: Quantity, span: Span) {
-  // After "330ml (Pack of 6)", it may come once or six times.
-  is_unclear = @counts.last()?.kind == :suffix and @sizes.last()?.copies is none
-  if is_unclear { @unclear_bonuses.push(span) } else { @free_sizes.push(span) }
-  count_revisions.demote_suffix(edit self)
-  last = @sizes[@sizes.size - 1].stated()
-  if extra.measure != last.quantity.measure { @problem = :conflicting }
-  is_converted = @sizes.get(@sizes.size - 2) is some(before)
-    and before.is_metric != last.is_metric
-    and agreement.agree(before.stated(), last)
-
-  for at in @sizes.size - (if is_converted { 2 } else { 1 })..@sizes.size {
-    @sizes[at].bonus = @sizes[at].bonus.plus(extra.amount)
-  }
-}
-
-// The last size or count grows, with any that restate it. That's both in "500g (17.6 oz) + 20%
-// free", but only the second in "600g (500g + 20% free)".
-fn Phrases.scale(edit self, factor: Fraction, span: Span) {
-  if @sizes.last().map(size => size.stated()) is some(base) {
-    for edit size in @sizes {
-      if agreement.agree(size.stated(), base) { size.item = size.item.times(factor) }
-    }
-  } else {
-    count_revisions.restate_repeats(edit self)
-    last = @counts[@counts.size - 1]
-    grown = last.number.times(factor)
-
-    // In "6 ct (Pack of 4) + 50% free", six boxes would pass for a repeat of the 6.
-    if @counts.any(
-      count => count.is_of_boxes() != last.is_of_boxes() and count.number.equals(grown)
-    ) {
-      @refuse_bonus(span)
-    }
-
-    for edit count in @counts {
-      // More packs make a larger total.
-      if count.number.equals(last.number) or (count.is_total and last.kind != :pieces) {
-        count.number = count.number.times(factor)
-      }
-    }
-  }
-}
-
-fn Phrases.add_items(edit self, number: Fraction, span: Span) {
-  if @counts.last() is some(count) and @can_add_to(count, number) {
-    @counts[@counts.size - 1].number = count.number.plus(number)
-  } else if @counts.is_empty()
-      and @sizes.last()?.copies is some(copies)
-      and not copies.is_below(number) {
-    @sizes[@sizes.size - 1].copies = copies.plus(number)
-  } else {
-    // "500g + 1 free" may be another pack, or a spoon. "2 x 250g + 40 bags free" isn't 42 packs.
-    @refuse_bonus(span)
-  }
-}
-
-// Whether `free` more things are the kind that `count` counts. In "80 ct (Pack of 4) + 2 free",
-// they may be the boxes or what's in them.
-fn Phrases.can_add_to(self, count: Count, free: Fraction) -> Bool {
-  if count.kind == :pieces { return true }
-  has_other_count = @counts.size > 1 or @sizes.any(size => size.copies is not none)
-  not count.number.is_below(free) and not (count.is_of_boxes() and has_other_count)
 }
