@@ -1,7 +1,7 @@
 // Ranks products by their own prices and readings. The claims here are in those terms, and don't
 // mention the unit prices that are worked out on the way.
+import ./pack_contents { Outcome }
 import ./ranking { Place }
-import ./reading { Outcome }
 import ./units { Price, UnitPrice }
 
 pub data Offer { price: Price, outcome: Outcome }

@@ -1,5 +1,6 @@
 import ./fraction { ratio }
-import ./units { Unit }
+import ./phrases { Problem }
+import ./units { Quantity, Unit }
 
 fn holds(title: Str, expected: Quantity) -> Bool {
   read_title(title).outcome is :holds(contents) and contents.equals(expected)

@@ -1,5 +1,5 @@
 // A stated total is the whole pack's, so the title's other counts can only account for it.
-part of reading
+part of pack_contents
 
 import ./grammar/size_phrases { SizePhrase }
 
