@@ -65,7 +65,7 @@ pub fn read_product(title: Str, pack_size: Text?) -> Reading {
   from_cell = reading.read_title(cell)
 
   // Even with a pack size, a conflicting title can't win a badge, and trash bags and the like can't
-  // be ranked by weight or by volume. These are rules 2 and 8 of NOTES.md.
+  // be ranked by weight or by volume. These are rules 3 and 4 of NOTES.md.
   is_size = from_cell.outcome is :holds(contents) and contents.measure != :pieces
   is_capacity = is_size and words_of(title).is_sold_by_piece
   if from_title.outcome == :refused(:conflicting) or is_capacity {

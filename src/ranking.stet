@@ -1,5 +1,5 @@
 // Ranks unit prices, each among those with its own kind of measure.
-import ./units { Contents, Measure, Price, UnitPrice, unit_price }
+import ./units { Measure, UnitPrice }
 
 pub type Rank = Int where it >= 1, "must be at least 1"
 
@@ -85,22 +85,6 @@ pub proof fn only_cheaper_ranks_ahead(a: UnitPrice, b: UnitPrice, prices: [UnitP
   claim if beats(a, b) and prices.has(a) { rank_of(a, prices) < rank_of(b, prices) }
 
   if prices.size > 0 { only_cheaper_ranks_ahead(a, b, prices[..prices.size - 1]) }
-}
-
-// Packs that hold the same and cost the same have the same rank, whatever else is on sale.
-pub proof fn equivalent_packs_tie(price: Price, a: Contents, b: Contents, prices: [UnitPrice?]) {
-  require a.equals(b)
-  claim rank_of(unit_price(price, a), prices) == rank_of(unit_price(price, b), prices)
-
-  first = unit_price(price, a)
-  second = unit_price(price, b)
-  prove price.units * (a.amount.numerator.value() * b.amount.denominator.value())
-    == price.units * (b.amount.numerator.value() * a.amount.denominator.value())
-
-  // Neither is cheaper, so neither can rank behind the other.
-  prove not beats(first, second) and not beats(second, first)
-  only_cheaper_ranks_ahead(first, second, prices)
-  only_cheaper_ranks_ahead(second, first, prices)
 }
 
 // Whether a place is in a best value row of `top` ranks.

@@ -78,10 +78,7 @@ pub data UnitPrice { measure: Measure, dollars: Fraction }
 pub fn unit_price(price: Price, contents: Contents) -> UnitPrice {
   claim result.measure == contents.measure
 
-  // Nothing is rounded: the unit price times the contents is exactly the price.
-  claim result.dollars.numerator.value() * contents.amount.numerator.value() * 100
-    == price.units * result.dollars.denominator.value() * contents.amount.denominator.value()
-
+  // Nothing is rounded: it's exactly the price over the contents.
   claim result.dollars.numerator.value() == price.units * contents.amount.denominator.value()
   claim result.dollars.denominator.value() == 100 * contents.amount.numerator.value()
 
