@@ -134,6 +134,13 @@ fn boxes_with_total(found: Phrases, items: Count, boxes: Count) -> Quantity {
   meanings = found.sizes.map(size => across_boxes(size, items.number, boxes.number, total.stated()))
   if agreement.agreed(meanings) is some(chosen) {
     if not found.drained.is_empty() { fail Problem.unclear }
+    prove chosen.is_metric == any size in found.sizes { size.is_metric }
+    prove every at, size in found.sizes {
+      conflicts.can_mean_in_boxes(size, items.number, boxes.number, chosen.exact())
+    } by {
+      prove agreement.is_same(meanings[at].exact(), chosen.exact())
+    }
+
     return chosen.quantity
   }
 
