@@ -131,11 +131,11 @@ fn prefix(edit cursor: Cursor) -> Fraction? {
 // "dozen", "half a dozen", "two dozen", "2 x 1 dozen"
 fn dozens(edit cursor: Cursor) -> Fraction? {
   if cursor.would_match((edit next) => prefix(edit next) is not none) { return none }
-  copies = factors.multipliers(edit cursor) else whole(1)
-  stated = cursor.attempt(number_of_dozens) else whole(1)
+  copies = factors.multipliers(edit cursor)
+  stated = cursor.attempt(number_of_dozens)
   if not cursor.accept(["dozen"]) { return none }
-  number = stated.times(whole(12))
-  if number.is_whole() { number.times(copies) } else { none }
+  number = (stated else whole(1)).times(whole(12))
+  if number.is_whole() { number.times(copies else whole(1)) } else { none }
 }
 
 fn number_of_dozens(edit cursor: Cursor) -> Fraction? {
