@@ -1,3 +1,5 @@
+import ./tests/titles { conflicting, expect_answer, unclear }
+
 test "the spaces around a cell are dropped, and those inside are kept" {
   expect read_cell(each("2 x  5g", " 2 x  5g ", "\u{a0}2 x  5g\t\n"), 2) == "2 x  5g"
 }
@@ -21,29 +23,27 @@ test "a cell with no quantity is refused, whatever the reason" {
   }
 }
 
-fn quantity(title: Str, pack_size: Text?) -> Text {
-  match read_product(title, pack_size).outcome {
-    :holds(contents) => contents.text()
-    :refused(problem) => problem.message
-  }
-}
-
 test "a pack size corrects a title that's misread, unclear or has no quantity" {
   title =
     each("Chips 1 oz, 24 Count", "Chips 1L", "Chips, Box of 24-1 oz bags", "60kg", "Chips", "")
   expect read_product(title, "24 x 1 oz") == reading.read_title("24 x 1 oz")
 }
 
-expect quantity("Rice 5kg (500g) + 1 free", "5kg") == "conflicting"
-expect quantity("Chips, {each("Pack", "Box")} of 24-1 oz bags", none) == "unclear pack"
+test "an unclear bonus doesn't let a pack size correct a conflict" {
+  expect_answer("Rice 5kg (500g) + 1 free", conflicting, pack_size: "5kg")
+}
+
+test "with no pack size, an unclear title stays unclear" {
+  expect_answer("Chips, {each("Pack", "Box")} of 24-1 oz bags", unclear)
+}
 
 test "a conflicting title stays conflicting" {
   title = each("Rice 5kg (500g)", "Chicken 1.2-1.5kg", "Storage Bags, 40 ct (50 ct)")
-  expect quantity(title, each("500g", "1L", "40 ct")) == "conflicting"
+  expect_answer(title, conflicting, pack_size: each("500g", "1L", "40 ct"))
 }
 
 test "what's sold by the piece only takes a count" {
   title = each("Trash Bags 13 Gallon, 40 Pack", "DIAPERS", "Paper (0g fat) Cups")
   expect read_product(title, "80 ct") == reading.read_title("80 ct")
-  expect quantity(title, each("13 gallon", "2 kg", "20 x 1L")) == "conflicting"
+  expect_answer(title, conflicting, pack_size: each("13 gallon", "2 kg", "20 x 1L"))
 }

@@ -1,52 +1,24 @@
 import ./fraction { ratio }
-import ./phrases { Problem }
-import ./units { Quantity, Unit }
-
-fn holds(title: Str, expected: Quantity) -> Bool {
-  read_title(title).outcome is :holds(contents) and contents.equals(expected)
-}
-
-fn grams(number: u64) -> Quantity { Quantity { measure: :weight, amount: ratio(number, 1000) } }
-fn ml(number: u64) -> Quantity { Quantity { measure: :volume, amount: ratio(number, 1000) } }
-fn pieces(number: u64) -> Quantity { Quantity { measure: :pieces, amount: whole(number) } }
-
-fn problem(title: Str) -> Problem? {
-  if read_title(title).outcome is :refused(found) { found } else { none }
-}
-
-// The quantity or the problem, as `labels` prints it.
-fn answer(title: Str) -> Text {
-  match read_title(title).outcome {
-    :holds(contents) => contents.text()
-    :refused(found) => found.message
-  }
-}
-
-fn marked(title: Str) -> Text { highlight.marked(title, read_title(title).spans) }
-
-// A failure names the title.
-fn expect_answer(title: Str, expected: Str) {
-  expect "{title}: {answer(title)}" == "{title}: {expected}"
+import ./tests/titles {
+  answer, conflicting, expect_answer, grams, holding, is_exactly, marked, measured, ml, no_quantity,
+  pieces, printed, unclear,
 }
 
 test "plain sizes" {
-  expect holds(
+  expect_answer(
     each("Rice 1500g", "1.5 KG Rice", "Rice 1,5kg", "Rice 1,500 g", "Rice 1,500 kg"),
     grams(1500),
   )
-  expect holds(each("Wine 75cl", "Wine 0,750 L", "Wine ¾ litre"), ml(750))
-  expect holds(
-    each("Ham 1 lb 8 oz", "Ham 1 1/2 lbs", "24-Ounce Ham"),
-    Unit.ounce.quantity(whole(24)),
-  )
-  expect holds(each("Milk 64 fl. oz.", "Milk 1/2 gallon"), Unit.quart.quantity(whole(2)))
+  expect_answer(each("Wine 75cl", "Wine 0,750 L", "Wine ¾ litre"), ml(750))
+  expect_answer(each("Ham 1 lb 8 oz", "Ham 1 1/2 lbs", "24-Ounce Ham"), measured(whole(24), :ounce))
+  expect_answer(each("Milk 64 fl. oz.", "Milk 1/2 gallon"), measured(whole(2), :quart))
 }
 
 test "no part of a number is dropped" {
-  expect answer("Soup 10 3/4 oz") == answer("Soup 10.75 oz")
-  expect answer("Chips 2 5/8 oz") == answer("Chips 2.625 oz")
-  expect answer("Saffron-.5g") == "0.5 g"
-  expect answer("Ham 1\u{2044}2 lb") == answer("Ham 8 oz")
+  expect_answer("Soup 10 3/4 oz", answer("Soup 10.75 oz"))
+  expect_answer("Chips 2 5/8 oz", answer("Chips 2.625 oz"))
+  expect_answer("Saffron-.5g", measured(ratio(1, 2), :gram))
+  expect_answer("Ham 1\u{2044}2 lb", answer("Ham 8 oz"))
 }
 
 // Each fraction's glyph, numerator and denominator.
@@ -75,48 +47,51 @@ test "a mixed number of ounces has its whole value, however it's written" (ounce
       " {top}\u{2044}{bottom}",
     ] {
       for (title, expected) in [
-        ("Soup {ounces}{rest} oz", Unit.ounce.quantity(value)),
-        ("Soup {ounces}{rest}-Ounce (Pack of 2)", Unit.ounce.quantity(value.times(whole(2)))),
-        ("Soup 2 x {ounces}{rest} fl oz", Unit.fluid_ounce.quantity(value.times(whole(2)))),
+        ("Soup {ounces}{rest} oz", measured(value, :ounce)),
+        ("Soup {ounces}{rest}-Ounce (Pack of 2)", measured(value.times(whole(2)), :ounce)),
+        ("Soup 2 x {ounces}{rest} fl oz", measured(value.times(whole(2)), :fluid_ounce)),
       ] {
-        expect "{title}: {answer(title)}" == "{title}: {expected.text()}"
+        expect_answer(title, expected)
       }
     }
 
-    expect holds("Turkey {ounces}{glyph} lb", Unit.pound.quantity(value))
+    expect_answer("Turkey {ounces}{glyph} lb", measured(value, :pound))
   }
 }
 
 test "a number's leading point is kept after any symbol that can't end a word" {
   symbol = each(" ", "(", "[", "-", "–", "—", "/", ",", ";", ":", "|", "~", "=", "+", "*", "×")
-  expect holds("Rice{symbol}.5kg", grams(500))
+  expect_answer("Rice{symbol}.5kg", grams(500))
 }
 
 test "a name's number or full stop isn't part of the size after it" {
-  expect holds(each("Heinz 57 1/2 kg", "Heinz 57 0.5kg", "Heinz 1869 1/2 kg"), grams(500))
-  expect holds(each("No. 10 1/2 oz", "Heinz 1869 1/2 oz"), Unit.ounce.quantity(ratio(1, 2)))
-  expect holds(
+  expect_answer(each("Heinz 57 1/2 kg", "Heinz 57 0.5kg", "Heinz 1869 1/2 kg"), grams(500))
+  expect_answer(each("No. 10 1/2 oz", "Heinz 1869 1/2 oz"), measured(ratio(1, 2), :ounce))
+  expect_answer(
     "Rice{each("", "..", " (Basmati)", " 100%", "®", "!", " \"Gold\"")}.5kg",
     grams(5000),
   )
 }
 
-expect problem("Raisins, Pack of 12 1/2 oz") == :unclear
+test "the count of \"Pack of\" doesn't start a mixed number" {
+  expect_answer("Raisins, Pack of 12 1/2 oz", unclear)
+}
 
-// A fraction that it doesn't know isn't read as its denominator.
-expect problem("Gum 3\u{2044}16 oz") == :conflicting
+test "an unknown fraction isn't read as its denominator" {
+  expect_answer("Gum 3\u{2044}16 oz", conflicting)
+}
 
 test "pieces" {
-  expect holds(
+  expect_answer(
     each("Eggs 12ct", "12-Count Eggs", "12 Large Free-Range Eggs", "Eggs, a dozen"),
     pieces(12),
   )
-  expect holds(each("Half a Dozen Eggs", "Eggs 1/2 dozen"), pieces(6))
-  expect holds("Vitamin C 500mg 60 tablets", pieces(60))
+  expect_answer(each("Half a Dozen Eggs", "Eggs 1/2 dozen"), pieces(6))
+  expect_answer("Vitamin C 500mg 60 tablets", pieces(60))
 }
 
 test "a weight beside a number of pieces is that of them all" {
-  expect holds("80 Tea Bags 250g", grams(250))
+  expect_answer("80 Tea Bags 250g", grams(250))
 }
 
 // Numbers that titles have, which aren't quantities.
@@ -147,8 +122,8 @@ table Decoy    | text: Str {
 
 test "a model number never changes the quantity" {
   decoy = each(Decoy.all).text
-  expect holds(each("{decoy} Mix 500g", "Mix {decoy} 500g", "Mix 500g {decoy}"), grams(500))
-  expect problem("{decoy} Mix") == :missing
+  expect_answer(each("{decoy} Mix 500g", "Mix {decoy} 500g", "Mix 500g {decoy}"), grams(500))
+  expect_answer("{decoy} Mix", no_quantity)
 }
 
 const model_leads: [Str] = [
@@ -162,9 +137,9 @@ test "no rule reads a number that any marker introduces" {
   for number in ["20", "4-20", "4/20", "4--20", "1-2-20", "XR4/20"] {
     for ending in ["G", " L", " fl oz", " ct", " Filters", " Pack", " x"] {
       model = "{lead} {number}{ending}"
-      expect (model, answer("Acme {model}")) == (model, "no quantity")
+      expect_answer("Acme {model}", no_quantity)
       for title in ["{model} Mix 500g", "Mix {model} 500g", "Mix 500g {model}"] {
-        expect (title, answer(title)) == (title, "500 g")
+        expect_answer(title, grams(500))
         expect marked(title) == title.replace("500g", "«500g»")
       }
     }
@@ -173,13 +148,12 @@ test "no rule reads a number that any marker introduces" {
 
 test "digits that are joined to letters are never read" (number: u16) {
   code = "{each("B", "XR", "XR-", "v2.", "É")}{number}{each("", "G", " L", " ct", " Pack")}"
-  expect problem("Acme {code}") == :missing
-  expect holds(each("{code} Mix 500g", "Mix {code} 500g", "Mix 500g {code}"), grams(500))
+  expect_answer("Acme {code}", no_quantity)
+  expect_answer(each("{code} Mix 500g", "Mix {code} 500g", "Mix 500g {code}"), grams(500))
 }
 
 test "a model number isn't a size, even after a dash, a quote or a SKU's letters" {
-  expect answer(each("Acme Model - 200G", "Acme Model: \"200G\"", "Acme SKU AB 200G"))
-    == "no quantity"
+  expect_answer(each("Acme Model - 200G", "Acme Model: \"200G\"", "Acme SKU AB 200G"), no_quantity)
 }
 
 test "a model's number is never read, whatever sets it off from its marker" (number: u16) {
@@ -195,7 +169,12 @@ test "a model's number is never read, whatever sets it off from its marker" (num
   }
 }
 
-expect holds(each("Model XR - 500g", "Model (500g)", "SKU 12 - 500g", "Omega - 500g"), grams(500))
+test "a spaced dash or a bracket ends a model, so the size after it is read" {
+  expect_answer(
+    each("Model XR - 500g", "Model (500g)", "SKU 12 - 500g", "Omega - 500g"),
+    grams(500),
+  )
+}
 
 test "a marker doesn't reach past its model number, or a longer word" {
   title = each(
@@ -206,20 +185,20 @@ test "a marker doesn't reach past its model number, or a longer word" {
     "Model XR4 500g",
     "Oven 180° 500g",
   )
-  expect holds(title, grams(500))
+  expect_answer(title, grams(500))
 }
 
 test "numbers in names" {
-  expect holds("No. 4 Coffee Filters, 100 ct", pieces(100))
-  expect holds("7 Grain Bars, Family Size 12 ct", pieces(12))
-  expect holds("Kronenbourg 1664 - 330ml", ml(330))
-  expect holds(each("Oats, Size 60g", "60g Protein Bar"), grams(60))
+  expect_answer("No. 4 Coffee Filters, 100 ct", pieces(100))
+  expect_answer("7 Grain Bars, Family Size 12 ct", pieces(12))
+  expect_answer("Kronenbourg 1664 - 330ml", ml(330))
+  expect_answer(each("Oats, Size 60g", "60g Protein Bar"), grams(60))
 }
 
 test "a price's sign doesn't take the number after the price" {
-  expect answer("Ham 1,20 € 200g") == "200 g"
-  expect answer("Cola 2$ 6 x 330ml") == "1.98 L"
-  expect answer("Chicken 5€ 1-2kg") == "conflicting"
+  expect_answer("Ham 1,20 € 200g", grams(200))
+  expect_answer("Cola 2$ 6 x 330ml", ml(1980))
+  expect_answer("Chicken 5€ 1-2kg", conflicting)
 }
 
 test "a price never changes a quantity, wherever its sign is" (number: Numeral) {
@@ -227,19 +206,20 @@ test "a price never changes a quantity, wherever its sign is" (number: Numeral) 
   for price in ["{sign}{number}", "{sign} {number}", "{number}{sign}", "{number},50 {sign}"] {
     for pack in ["200g", "6 x 330ml", "12 ct", "1-2kg", "2-3 x 500g", "5kg 500g"] {
       for title in ["Mix {price} {pack}", "Mix {pack} {price}", "No. 5 {price} {pack}"] {
-        expect "{title}: {answer(title)}" == "{title}: {answer(pack)}"
+        expect_answer(title, answer(pack))
       }
     }
   }
 }
 
 test "a size that's said twice goes by the metric one" {
-  expect holds(each("Beans 14 oz (400 g)", "Beans 400g/14oz", "400g Beans, 0.4 kg"), grams(400))
+  expect_answer(each("Beans 14 oz (400 g)", "Beans 400g/14oz", "400g Beans, 0.4 kg"), grams(400))
 }
 
 test "the two systems may be 2% apart, and no more" {
-  expect holds("100 lb (46266 g)", grams(46266)) and holds("100 lb (44470 g)", grams(44470))
-  expect problem(each("100 lb (46267 g)", "100 lb (44469 g)")) == :conflicting
+  expect_answer("100 lb (46266 g)", grams(46266))
+  expect_answer("100 lb (44470 g)", grams(44470))
+  expect_answer(each("100 lb (46267 g)", "100 lb (44469 g)"), conflicting)
 }
 
 test "conflicting quantities" {
@@ -257,7 +237,7 @@ test "conflicting quantities" {
     "Oil 250ml + Vinegar 250ml",
   )
 
-  expect problem(title) == :conflicting
+  expect_answer(title, conflicting)
 }
 
 test "a range conflicts, whatever phrase it's in" {
@@ -280,19 +260,19 @@ test "a range conflicts, whatever phrase it's in" {
     "Bin Liners 50L, Pack of RANGE",
   )
 
-  expect problem(wording.replace("RANGE", each("2-4", "2–4", "2 to 4", "2 or 4"))) == :conflicting
+  expect_answer(wording.replace("RANGE", each("2-4", "2–4", "2 to 4", "2 or 4")), conflicting)
 }
 
 test "a range conflicts, however its ends are linked" {
   title = each("Chicken 1\u{2010}2 kg", "Chicken 1~2 kg", "Chicken between 1 and 2 kg")
-  expect answer(title) == "conflicting"
+  expect_answer(title, conflicting)
 }
 
 // A long dash or a tilde doesn't join a number to a word, as these do.
 const hyphens = "\u{2010}\u{2011}\u{2012}\u{2013}\u{2212}\u{fe63}\u{ff0d}"
 
 test "a symbol is read alike, whichever character it's typed as" {
-  for (plain, forms, titles) in [
+  for (plain, forms, examples) in [
     (
       "-",
       "{hyphens}\u{2014}\u{2015}~\u{301c}\u{ff5e}",
@@ -302,20 +282,27 @@ test "a symbol is read alike, whichever character it's typed as" {
     ("x", "*×\u{2715}\u{2716}\u{2a2f}", "Cola 6 x 330ml|Cola 330mlx6|Cola 6x.5L"),
   ] {
     for form in forms.chars {
-      for written in titles.split('|') {
+      for written in examples.split('|') {
         title = written.replace(plain, "{form}")
-        expect "{title}: {answer(title)}" == "{title}: {answer(written)}"
+        expect_answer(title, answer(written))
       }
     }
   }
 }
 
 test "any range after \"between\" conflicts" {
-  expect problem("Wings between 2 {each("and", "&", "to")} 4 {each("kg", "fl oz", "pieces")}")
-    == :conflicting
+  expect_answer(
+    "Wings between 2 {each("and", "&", "to")} 4 {each("kg", "fl oz", "pieces")}",
+    conflicting,
+  )
 }
 
-expect holds(each("Rice\u{2014}500g", "Rice ~500g", "Rice~500g", "Heinz 57 and 500g"), grams(500))
+test "a link with no lower end, or an \"and\" with no \"between\", makes no range" {
+  expect_answer(
+    each("Rice\u{2014}500g", "Rice ~500g", "Rice~500g", "Heinz 57 and 500g"),
+    grams(500),
+  )
+}
 
 test "a dash that only separates two things isn't a range" {
   title = each(
@@ -326,13 +313,13 @@ test "a dash that only separates two things isn't a range" {
     "Cola 1886-6 x 330ml",
   )
 
-  expect holds(title, ml(1980))
+  expect_answer(title, ml(1980))
 }
 
 test "a link that isn't a range's keeps the count before it" {
-  expect holds("Cola Pack of 6/330ml", ml(1980))
-  expect holds("Bin Liners Pack of 20{each(" - ", "/", " or ")}50L", pieces(20))
-  expect holds("Wings, Pack of 4/Case of 6", pieces(24))
+  expect_answer("Cola Pack of 6/330ml", ml(1980))
+  expect_answer("Bin Liners Pack of 20{each(" - ", "/", " or ")}50L", pieces(20))
+  expect_answer("Wings, Pack of 4/Case of 6", pieces(24))
 }
 
 test "beside a drained weight, the net one is only marked if a range is a phrase of its own" {
@@ -342,11 +329,13 @@ test "beside a drained weight, the net one is only marked if a range is a phrase
 }
 
 test "no quantity" {
-  expect problem(each("", "Bananas", "Rice 0g", "Eggs 0 ct", "Foil 30cm")) == :missing
+  expect_answer(each("", "Bananas", "Rice 0g", "Eggs 0 ct", "Foil 30cm"), no_quantity)
 }
 
-expect marked("Café No. 5, 16 oz (454 g)") == "Café No. 5, «16 oz» («454 g»)"
-expect marked("Rice 1kg bag 500g") == "Rice «1kg» bag «500g»"
+test "every size is marked, whether they agree or not" {
+  expect marked("Café No. 5, 16 oz (454 g)") == "Café No. 5, «16 oz» («454 g»)"
+  expect marked("Rice 1kg bag 500g") == "Rice «1kg» bag «500g»"
+}
 
 test "each way to write a multipack" {
   title = each(
@@ -374,7 +363,7 @@ test "each way to write a multipack" {
     "Cola 2 x 3 cans, 330ml",
   )
 
-  expect holds(title, ml(1980))
+  expect_answer(title, ml(1980))
 }
 
 test "a weight is multiplied only where the title says so" {
@@ -394,13 +383,13 @@ test "a weight is multiplied only where the title says so" {
     "1 pack 720g",
   )
 
-  expect holds(title, grams(720))
+  expect_answer(title, grams(720))
 }
 
 test "a multipack isn't read as one of its items" {
-  expect answer("Cola Case Size 24 x 330ml") == "7.92 L"
-  expect answer("Sugar 1000 sachets x 2.5g") == "2.5 kg"
-  expect answer("Eggs, Two Dozen") == "24 pieces"
+  expect_answer("Cola Case Size 24 x 330ml", ml(7920))
+  expect_answer("Sugar 1000 sachets x 2.5g", grams(2500))
+  expect_answer("Eggs, Two Dozen", pieces(24))
 }
 
 const kinds_of_size: [Str] = [
@@ -412,25 +401,27 @@ test "a pack's own size keeps the count after it" (count: Numeral) {
   for kind in kinds_of_size {
     for rest in ["{count} x 33ml", "{count} ct", "{count}-Count", "{count} pack, 1 oz each"] {
       title = "Acme {kind} Size {rest}"
-      expect "{title}: {answer(title)}" == "{title}: {answer(rest)}"
+      expect_answer(title, answer(rest))
     }
 
-    expect holds("Soup {kind} Size 10 3/4 oz", Unit.ounce.quantity(ratio(43, 4)))
+    expect_answer("Soup {kind} Size 10 3/4 oz", measured(ratio(43, 4), :ounce))
   }
 }
 
-expect holds("Soup, Can Size 10 3/4 oz", Unit.ounce.quantity(ratio(43, 4)))
+test "a mixed number after \"Size\" isn't a size number" {
+  expect_answer("Soup, Can Size 10 3/4 oz", measured(ratio(43, 4), :ounce))
+}
 
 test "a diaper's size number isn't a count, even after \"Pack\"" {
   title = each("Jumbo Pack Size 4 x 44 Nappies", "Large Size 4 Diapers, 44 ct", "Size 4 Pack 44 ct")
-  expect holds(title, pieces(44))
+  expect_answer(title, pieces(44))
 }
 
 type Sachets = u64 where 2 <= it <= 9999
 
 test "any number of pieces multiplies the size of each" (count: Sachets) {
   for link in ["sachets x", "sticks of", "ct x", "tea bags x"] {
-    expect holds("Acme {count} {link} 3g", grams(3 * count))
+    expect_answer("Acme {count} {link} 3g", grams(3 * count))
   }
 }
 
@@ -441,17 +432,19 @@ test "a number of dozens is read, however it's written" {
       for title in ["Eggs {dozens}Dozen", "{dozens}Dozen Eggs"] {
         // A leading count that repeats the pack's own doesn't multiply it.
         expected = if title == "12 x Dozen Eggs" { 12 } else { 12 * number }
-        expect "{title}: {answer(title)}" == "{title}: {expected} pieces"
+        expect_answer(title, pieces(u64(expected)))
       }
     }
   }
 }
 
-expect holds(each("Heinz 57 - Dozen", "No. 5 Dozen", "2 x Half Dozen"), pieces(12))
-expect holds("2 x Dozen Eggs 600g", grams(1200))
+test "a multiplier counts dozens, but a name's number doesn't" {
+  expect_answer(each("Heinz 57 - Dozen", "No. 5 Dozen", "2 x Half Dozen"), pieces(12))
+  expect_answer("2 x Dozen Eggs 600g", grams(1200))
+}
 
 test "multipacks of pieces" {
-  expect holds(
+  expect_answer(
     each(
       "4 x 80 wipes",
       "80 Wipes x 4",
@@ -466,18 +459,18 @@ test "multipacks of pieces" {
 }
 
 test "an x that isn't a multipack" {
-  expect holds(each("2x Concentrated Squash 1L", "Squash 2x Strength 1L"), ml(1000))
-  expect holds(
+  expect_answer(each("2x Concentrated Squash 1L", "Squash 2x Strength 1L"), ml(1000))
+  expect_answer(
     each("30 x 40 cm, 20 bags", "30cm x 40cm, 20 bags", "Liners 30 x 40, 20 bags"),
     pieces(20),
   )
 }
 
 test "a length or a number of washes isn't a multiplier" {
-  expect answer("Trash Bags 40 Count, 24 inches x 27 inches") == "40 pieces"
-  expect answer("Detergent 1.5L x 40 washes") == "1.5 L"
-  expect answer("Coffee 500g x 60 servings") == "500 g"
-  expect answer("Foil 30cm x 10 metres") == "no quantity"
+  expect_answer("Trash Bags 40 Count, 24 inches x 27 inches", pieces(40))
+  expect_answer("Detergent 1.5L x 40 washes", ml(1500))
+  expect_answer("Coffee 500g x 60 servings", grams(500))
+  expect_answer("Foil 30cm x 10 metres", no_quantity)
 }
 
 // What may follow a number that isn't one of items, with bars between the choices.
@@ -497,7 +490,7 @@ test "a number that measures something else never changes a quantity" (number: N
     for pack in ["Foil", "Soap 1.5L", "Coffee 2 x 500g", "Towels 6 rolls", "Trash Bags 40 Count"] {
       for lead in [" x ", ", 24{measure} x ", ", Pack of ", ", Box of "] {
         title = "{pack}{lead}{number}{measure}"
-        expect "{title}: {answer(title)}" == "{title}: {answer(pack)}"
+        expect_answer(title, answer(pack))
       }
     }
   }
@@ -505,36 +498,42 @@ test "a number that measures something else never changes a quantity" (number: N
 
 test "a count stays one before words that only resemble a measure" {
   rest = each("'s", " 'Classic'", " w/ straws", " Square Bottles", " Foot Soaks", " - M Range")
-  expect holds(each("Soap 330ml x 6{rest}", "Soap 330ml, Pack of 6{rest}"), ml(1980))
+  expect_answer(each("Soap 330ml x 6{rest}", "Soap 330ml, Pack of 6{rest}"), ml(1980))
 }
 
 test "the quote that closes a count isn't a length" {
   (open, close) = each(("“", "”"), ("‘", "’"), ("'", "'"), ("\"", "\""))
-  expect holds("Soap 330ml {open}{each("", "Family ")}Pack of 6{close}", ml(1980))
-  expect holds("{open}Acme{close} Trash Bags 40 ct, 24{close} x 27{close}", pieces(40))
+  expect_answer("Soap 330ml {open}{each("", "Family ")}Pack of 6{close}", ml(1980))
+  expect_answer("{open}Acme{close} Trash Bags 40 ct, 24{close} x 27{close}", pieces(40))
 }
 
-expect holds("Cola 6 cans, Zero x 500-ml", ml(3000))
+test "a size after an x isn't a count, even with a hyphen before its unit" {
+  expect_answer("Cola 6 cans, Zero x 500-ml", ml(3000))
+}
 
 test "a size that may be the item's or the pack's is unclear" {
-  expect problem(
+  expect_answer(
     each(
       "Sausages 8 pack 454g",
       "Pack of 8 Sausages 454g",
       "Eggs x12 600g",
       "Ice Pops 18 ct 900ml",
       "6 bars, total 360g (pack of 2)",
-    )
-  ) == :unclear
+    ),
+    unclear,
+  )
 }
 
 test "a multipack that doesn't add up conflicts" {
-  expect problem(
-    each("6 x 330ml (2.5 L)", "8 pack 6 x 330ml", "12 bars 60g (700g)", "6 x 330ml, 330ml total")
-  ) == :conflicting
+  expect_answer(
+    each("6 x 330ml (2.5 L)", "8 pack 6 x 330ml", "12 bars 60g (700g)", "6 x 330ml, 330ml total"),
+    conflicting,
+  )
 }
 
-expect marked("No. 7 Cola 330ml (Pack of 6)") == "No. 7 Cola «330ml» («Pack of 6»)"
+test "a multipack's size and count are marked, and its model number isn't" {
+  expect marked("No. 7 Cola 330ml (Pack of 6)") == "No. 7 Cola «330ml» («Pack of 6»)"
+}
 
 test "a bonus after a plus is added" {
   title = each(
@@ -555,15 +554,15 @@ test "a bonus after a plus is added" {
     "4 x 100g + 2 free cans",
   )
 
-  expect holds(title, grams(600))
-  expect holds(
+  expect_answer(title, grams(600))
+  expect_answer(
     each("6+2 rolls", "6 rolls + 2 free", "6 rolls + 2 rolls free", "4 ct + 100% free"),
     pieces(8),
   )
 }
 
 test "a bonus can follow a size that's said twice" {
-  expect answer("Coffee 500g (17.6 oz) + 100g free") == "600 g"
+  expect_answer("Coffee 500g (17.6 oz) + 100g free", grams(600))
 }
 
 type Hundreds = u64 where 1 <= it <= 50
@@ -574,21 +573,23 @@ test "saying a size in both systems never changes a bonus" (hundreds: Hundreds, 
   for bonus in ["+ {free}g free", "+ {free}% free", "+ 2 oz free", "+ {free}g + 10g free"] {
     for size in ["{metric} ({ounces})", "{ounces} ({metric})", "{ounces} / {metric}"] {
       title = "Coffee {size} {bonus}"
-      expect "{title}: {answer(title)}" == "{title}: {answer("Coffee {metric} {bonus}")}"
+      expect_answer(title, answer("Coffee {metric} {bonus}"))
     }
   }
 }
 
-expect problem(each("500g (20 oz) + 100g free", "600g (600g + 100g free)")) == :conflicting
+test "a bonus doesn't reconcile two sizes that differ" {
+  expect_answer(each("500g (20 oz) + 100g free", "600g (600g + 100g free)"), conflicting)
+}
 
 test "a bonus with no plus is already included" {
-  expect holds(
+  expect_answer(
     each("Coffee 600g (20% extra free)", "Coffee 600g incl. 100g free", "100g FREE! Coffee 600g"),
     grams(600),
   )
-  expect holds("8 rolls (2 rolls free)", pieces(8))
-  expect holds("8 bars 240g (2 bars free)", grams(240))
-  expect holds("8 bars (60g free)", pieces(8))
+  expect_answer("8 rolls (2 rolls free)", pieces(8))
+  expect_answer("8 bars 240g (2 bars free)", grams(240))
+  expect_answer("8 bars (60g free)", pieces(8))
 }
 
 test "words that only look like a bonus" {
@@ -601,11 +602,11 @@ test "words that only look like a bonus" {
     "Coffee 600g Bonus Pack",
   )
 
-  expect holds(title, grams(600))
+  expect_answer(title, grams(600))
 }
 
 test "a bonus that doesn't fit its pack" {
-  expect problem(
+  expect_answer(
     each(
       "500g + 100ml free",
       "Pasta 500g + 300g sauce",
@@ -613,15 +614,16 @@ test "a bonus that doesn't fit its pack" {
       "Rice 500g (600ml free)",
       "Shampoo 500ml, 100g free",
       "Pasta 500g + 300g free sauce",
-    )
-  ) == :conflicting
-  expect problem(each("500g + 1 free", "6 pack 330ml + 330ml free")) == :unclear
+    ),
+    conflicting,
+  )
+  expect_answer(each("500g + 1 free", "6 pack 330ml + 330ml free"), unclear)
 }
 
 test "a bonus after a number of boxes isn't multiplied" {
-  expect answer("Wipes 80 ct (Pack of 4) + 20 wipes free") == "unclear pack"
-  expect answer("Tea 2 x 250g + 40 bags free") == "unclear pack"
-  expect answer("Cola 330ml (Pack of 6) + 330ml free") == "unclear pack"
+  expect_answer("Wipes 80 ct (Pack of 4) + 20 wipes free", unclear)
+  expect_answer("Tea 2 x 250g + 40 bags free", unclear)
+  expect_answer("Cola 330ml (Pack of 6) + 330ml free", unclear)
 }
 
 type Boxes = u64 where 2 <= it <= 9
@@ -643,7 +645,7 @@ test "a bonus after the whole pack is added once, or the title isn't ranked" (
     ("Eggs {boxes} ct + {free} eggs free", pieces(boxes + free)),
     ("Eggs {items} ct (Pack of {items}) + 100% free", pieces(2 * items)),
   ] {
-    expect "{title}: {answer(title)}" == "{title}: {expected.text()}"
+    expect_answer(title, expected)
   }
 
   // These don't say how much the bonus is, or how often it comes.
@@ -662,12 +664,12 @@ test "a bonus after the whole pack is added once, or the title isn't ranked" (
     "Tea 250g (Pack of {boxes}) + {free} bags free",
     "{boxes} x Tea 250g + {free} bags free",
   ] {
-    if problem(title) is none { panic("{title} is read as {answer(title)}") }
+    if answer(title) is :holds(contents) { panic("{title} is read as {contents.text()}") }
   }
 }
 
 test "a percentage doesn't make two counts pass for one" {
-  expect answer("Bars 6 ct (Pack of 4) + 50% free") == "unclear pack"
+  expect_answer("Bars 6 ct (Pack of 4) + 50% free", unclear)
 }
 
 test "a percentage on two counts grows their product, or the title isn't ranked" {
@@ -675,21 +677,25 @@ test "a percentage on two counts grows their product, or the title isn't ranked"
   items = u64(each(2..=18))
   if boxes == items { return }  // That's one count, said twice.
   for percent in [u64(25), 50, 100] {
-    total = Quantity { measure: :pieces, amount: ratio(boxes * items * (100 + percent), 100) }
+    total = holding(ratio(boxes * items * (100 + percent), 100), :pieces)
     for (pack, last, other) in [
       ("Bars {items} ct (Pack of {boxes})", boxes, items),
       ("{boxes} x Oat Bars {items} ct", items, boxes),
     ] {
       title = "{pack} + {percent}% free"
-      expected = if last * (100 + percent) == other * 100 { "unclear pack" } else { total.text() }
-      expect "{title}: {answer(title)}" == "{title}: {expected}"
+      expected = if last * (100 + percent) == other * 100 { unclear } else { total }
+      expect_answer(title, expected)
     }
   }
 }
 
-expect holds("9 Eggs (6 eggs + 50% free)", pieces(9))
+test "a percentage grows only the count that it follows" {
+  expect_answer("9 Eggs (6 eggs + 50% free)", pieces(9))
+}
 
-expect marked("500g Coffee + 20% extra free!") == "«500g» Coffee «+ 20% extra free»!"
+test "a bonus is marked with its size" {
+  expect marked("500g Coffee + 20% extra free!") == "«500g» Coffee «+ 20% extra free»!"
+}
 
 test "a drained weight is used in place of the net one" {
   title = each(
@@ -710,28 +716,36 @@ test "a drained weight is used in place of the net one" {
     "Beans 400g (240g/8.5 oz drained)",
   )
 
-  expect holds(title, grams(240))
+  expect_answer(title, grams(240))
 }
 
 test "a drained weight that can't be right" {
-  expect problem(
+  expect_answer(
     each(
       "240g (400g drained)",
       "3 x 80g (250g drained)",
       "400g (240g drained, drained 250g)",
       "400g (240ml drained)",
       "400g 500g (240g drained)",
-    )
-  ) == :conflicting
+    ),
+    conflicting,
+  )
 }
 
-expect marked("Beans 400g (240g drained)") == "Beans 400g («240g drained»)"
-expect marked("Tuna 3 x 110g (80g drained)") == "Tuna «3 x 110g» («80g drained»)"
+test "a net weight is only marked if it gives the number of cans" {
+  expect marked("Beans 400g (240g drained)") == "Beans 400g («240g drained»)"
+  expect marked("Tuna 3 x 110g (80g drained)") == "Tuna «3 x 110g» («80g drained»)"
+}
 
-expect holds("Rice 5 lb. 4 oz.", Unit.ounce.quantity(whole(84)))
-expect holds("Gouda 48+500g", grams(500))
-expect problem("COLA 330ML X24") == :unclear
-expect problem("500g + 10% free + 10% free") == :unclear
+test "pounds and ounces are one amount, even with full stops" {
+  expect_answer("Rice 5 lb. 4 oz.", measured(whole(84), :ounce))
+}
+
+test "a plus before a larger size isn't a bonus" { expect_answer("Gouda 48+500g", grams(500)) }
+
+test "an X24 may be a count or a model" { expect_answer("COLA 330ML X24", unclear) }
+
+test "a second percentage is unclear" { expect_answer("500g + 10% free + 10% free", unclear) }
 
 const piece_names: [Str] = [
   "trash bags", "garbage bags", "bin bags", "bin liners", "freezer bags", "storage bags",
@@ -808,7 +822,7 @@ test "a capacity never changes the count, and is never highlighted" {
   (before, some(after)) = wording.cut_text("SIZE") else panic("each wording has a size")
   for (capacity, rest) in capacities {
     title = "{before}{capacity}{after}"
-    expect (title, answer(title)) == (title, answer("{before}{rest}{after}"))
+    expect_answer(title, answer("{before}{rest}{after}"))
     for span in read_title(title).spans {
       expect span.end <= before.size or before.size + capacity.size <= span.start
     }
@@ -840,7 +854,7 @@ test "counts of products that are sold by the piece" {
     "Family Size 40 Freezer Bags",
   )
 
-  expect holds(title, pieces(40))
+  expect_answer(title, pieces(40))
 }
 
 test "a model or size number doesn't count the name after it" {
@@ -858,17 +872,22 @@ test "a model or size number doesn't count the name after it" {
     "Acme 4 9-14kg",
   )
   name = each("Nappies", "Diapers", "Bin Liners")
-  expect problem("{number} {name}") == :missing
-  expect holds("{number} {name}, 40 ct", pieces(40))
+  expect_answer("{number} {name}", no_quantity)
+  expect_answer("{number} {name}, 40 ct", pieces(40))
 }
 
 test "counts that disagree still conflict" {
-  expect problem(each("44 Nappies, 40 ct", "Bin Liners 20 x 50L, 30 Pack", "40-44 Nappies"))
-    == :conflicting
+  expect_answer(
+    each("44 Nappies, 40 ct", "Bin Liners 20 x 50L, 30 Pack", "40-44 Nappies"),
+    conflicting,
+  )
 }
 
-expect marked("Bin Liners 20 x 50L") == "Bin Liners «20 x» 50L"
-expect holds("Kitchen Bin 50L", ml(50_000))
+test "a capacity's count is marked without it" {
+  expect marked("Bin Liners 20 x 50L") == "Bin Liners «20 x» 50L"
+}
+
+test "a capacity is a quantity in any other title" { expect_answer("Kitchen Bin 50L", ml(50_000)) }
 
 test "any size after \"up to\" conflicts, and is highlighted as it is without those words" {
   size = each("2 lb", "1 lb 8 oz", "240g", "0.5 kg", "12-ounce", "16 fl. oz", "½ pint", "2 x 100g")
@@ -886,12 +905,12 @@ test "any size after \"up to\" conflicts, and is highlighted as it is without th
   )
 
   limit = each("up to", "Up To", "UP  TO")
-  expect problem(title.replace("LIMIT", limit)) == :conflicting
+  expect_answer(title.replace("LIMIT", limit), conflicting)
   expect marked(title.replace("LIMIT", limit)) == marked(title).replace("LIMIT", limit)
 }
 
 test "\"up to\" before anything else is no range" {
-  expect holds(
+  expect_answer(
     each(
       "Coffee 500g, up to 60 cups",
       "Up to 20% off 500g",
@@ -970,7 +989,7 @@ test "a nutrient in brackets never changes the quantity, wherever it's put" {
   for nutrient in nutrient_phrases {
     for at in 0..=words.size {
       title = "{words[..at].join(" ")} ({nutrient}) {words[at..].join(" ")}"
-      expect (title, answer(title)) == (title, answer(food))
+      expect_answer(title, answer(food))
       expect read_title(title).spans.all(span => not title[span.start..span.end].contains(nutrient))
     }
   }
@@ -987,13 +1006,13 @@ test "a nutrient at either end never changes the quantity" {
       "{nutrient} - {food}",
       "[{nutrient}] {food}",
     ] {
-      expect (title, answer(title)) == (title, answer(food))
+      expect_answer(title, answer(food))
     }
   }
 }
 
 test "sugar and fat are only nutrients in a few grams, outside a multipack" {
-  expect problem(each("99.9g Sugar", "99 grams Fat", "100g Net Protein")) == :missing
+  expect_answer(each("99.9g Sugar", "99 grams Fat", "100g Net Protein"), no_quantity)
   title = each(
     "100g Sugar",
     "100g Total Fat",
@@ -1007,43 +1026,50 @@ test "sugar and fat are only nutrients in a few grams, outside a multipack" {
     "2 x Ham 50g Fat-Free",
   )
 
-  expect holds(title, grams(100))
-  expect holds("2 oz Sugar", Unit.ounce.quantity(whole(2)))
-  expect problem("100 x 4-5g Sugar") == :conflicting
+  expect_answer(title, grams(100))
+  expect_answer("2 oz Sugar", measured(whole(2), :ounce))
+  expect_answer("100 x 4-5g Sugar", conflicting)
 }
 
 test "the 100 g that a nutrient is given for isn't a size" {
-  expect answer("Ham 200g (20g protein/100g)") == "200 g"
-  expect answer("Bars 12 ct (3g fat/100g)") == "12 pieces"
+  expect_answer("Ham 200g (20g protein/100g)", grams(200))
+  expect_answer("Bars 12 ct (3g fat/100g)", pieces(12))
 }
 
-// A slash may also just separate a nutrient from the pack's size.
-expect holds(each("Bar/20g protein/60g", "Bar/20g protein/Vanilla/60g"), grams(60))
-expect holds("Bar / 20g protein / 100g", grams(100))
+test "a slash may just separate a nutrient from the pack's size" {
+  expect_answer(each("Bar/20g protein/60g", "Bar/20g protein/Vanilla/60g"), grams(60))
+  expect_answer("Bar / 20g protein / 100g", grams(100))
+}
 
 test "a word that leads up to a nutrient doesn't reach the size after it" {
-  expect holds("Shake 11 fl oz {each("+", "with", "up to")} 30g protein 325ml", ml(325))
+  expect_answer("Shake 11 fl oz {each("+", "with", "up to")} 30g protein 325ml", ml(325))
 }
 
-expect holds("Bars 60g, Pack of 12 {each("+ 1g sugar", "1g sugar per 60g bar")}", grams(720))
+test "a nutrient doesn't take the count before it" {
+  expect_answer("Bars 60g, Pack of 12 {each("+ 1g sugar", "1g sugar per 60g bar")}", grams(720))
+}
 
-expect marked("Bar 60g (1g fat) 2g sugar per bar x 12")
-  == "Bar «60g» (1g fat) 2g sugar per bar «x 12»"
+test "a nutrient inside a phrase isn't marked" {
+  expect marked("Bar 60g (1g fat) 2g sugar per bar x 12")
+    == "Bar «60g» (1g fat) 2g sugar per bar «x 12»"
+}
 
-expect marked("Beans 400g (1g fat) each, 240g drained")
-  == "Beans 400g (1g fat) each, «240g drained»"
+test "a net weight isn't marked, even if a nutrient splits its phrase" {
+  expect marked("Beans 400g (1g fat) each, 240g drained")
+    == "Beans 400g (1g fat) each, «240g drained»"
+}
 
-// Pounds and ounces are one amount, and not a size with a nutrient after it.
-expect holds("Whey 2 lb 4 oz Protein (1020g)", grams(1020))
-expect problem("Chews up to 25 lb 1 oz fibre") == :missing
+test "pounds and ounces are one amount, and not a size with a nutrient after it" {
+  expect_answer("Whey 2 lb 4 oz Protein (1020g)", grams(1020))
+  expect_answer("Chews up to 25 lb 1 oz fibre", no_quantity)
+}
 
 test "a conflict stays one, whatever is unclear after it" {
   rest = each("+ 1 free", "+ 5% free + 5% free", "X24")
-  expect problem("Oil 250ml + Vinegar 250ml {rest}") == :conflicting
+  expect_answer("Oil 250ml + Vinegar 250ml {rest}", conflicting)
 }
 
-// No items of any size come to nothing.
-expect problem("701g; 903g; 0x0g") == :missing
+test "no items of any size come to nothing" { expect_answer("701g; 903g; 0x0g", no_quantity) }
 
 // What 3 of each unit come to, and all its spellings.
 const spellings: [(Str, Str)] = [
@@ -1063,16 +1089,22 @@ const spellings: [(Str, Str)] = [
 
 test "every spelling of a unit has its size, so equivalent packs read alike" {
   (expected, words) = each(spellings)
-  for word in words.words() { expect (word, answer("Mix 3 {word}")) == (word, expected) }
+  for word in words.words() {
+    expect (word, printed(answer("Mix 3 {word}"))) == (word, expected)
+  }
 }
 
-expect answer("Melon 1 ct") == "1 piece"
-expect holds("Juice Triple Pack 200ml", ml(600))
+test "one piece and half a gram are printed as such" {
+  expect printed(answer("Melon 1 ct")) == "1 piece"
+  expect printed(answer("Saffron-.5g")) == "0.5 g"
+}
+
+test "a triple pack has three" { expect_answer("Juice Triple Pack 200ml", ml(600)) }
 
 test "a total of up to 50 kg or 50 L is read, and no more, however it's written" {
   half = u64(each(1000, 24_999, 25_000, 25_001, 9_000_000))
   (unit, total) = each(("g", grams(2 * half)), ("ml", ml(2 * half)))
-  expected = if half <= 25_000 { total.text() } else { "unclear pack" }
+  expected = if half <= 25_000 { total } else { unclear }
   for highlighted in [
     "Mix «{2 * half}{unit}»",
     "Mix «2 x {half}{unit}»",
@@ -1082,18 +1114,19 @@ test "a total of up to 50 kg or 50 L is read, and no more, however it's written"
     "Mix «{half}{unit} + 100% free»",
   ] {
     title = highlighted.replace("«", "").replace("»", "")
-    expect "{marked(title)}: {answer(title)}" == "{highlighted}: {expected}"
+    expect marked(title) == highlighted
+    expect_answer(title, expected)
   }
 }
 
 test "the limit is on the exact quantity that would be ranked" {
-  expect problem(each("110.23 lb", "13.2 gal", "111 lb (50kg)", "60kg (50kg drained)", "9000 ct"))
-    is none
-  expect problem(each("110.24 lb", "13.21 gal", "110 lb (50.1kg)", "50.0000001 L")) == :unclear
+  expect answer(each("110.23 lb", "13.2 gal", "111 lb (50kg)", "60kg (50kg drained)", "9000 ct"))
+    is :holds(_)
+  expect_answer(each("110.24 lb", "13.21 gal", "110 lb (50.1kg)", "50.0000001 L"), unclear)
 }
 
 test "a title that's over the limit keeps its conflict, and its highlights" {
-  expect problem(each("60kg (5kg)", "60-70kg", "up to 60kg", "60kg 60L")) == :conflicting
+  expect_answer(each("60kg (5kg)", "60-70kg", "up to 60kg", "60kg 60L"), conflicting)
   expect marked("Olives 90kg (60kg drained)") == "Olives 90kg («60kg drained»)"
 }
 
@@ -1137,12 +1170,15 @@ test "what a product makes never changes its reading or its highlights" {
   for amount in amounts_made {
     for ending in [" (makes {amount})", ", Makes Up To {amount}", " MAKES {amount}"] {
       longer = "{title}{ending}"
-      expect "{marked(longer)}: {answer(longer)}" == "{marked(title)}{ending}: {answer(title)}"
+      expect marked(longer) == "{marked(title)}{ending}"
+      expect_answer(longer, answer(title))
     }
   }
 }
 
-expect answer("Squash 330ml free-, makes 5L") == answer("Squash 330ml free-")
+test "what a product makes doesn't change the bonus before it" {
+  expect_answer("Squash 330ml free-, makes 5L", answer("Squash 330ml free-"))
+}
 
 test "the pack's own size and count are still read after what it makes" {
   made = "makes {each(amounts_made)}"
@@ -1154,17 +1190,18 @@ test "the pack's own size and count are still read after what it makes" {
     "Beans «300g» {made} drained",
   ] {
     title = highlighted.replace("«", "").replace("»", "")
-    expect "{marked(title)}: {answer(title)}" == "{highlighted}: 300 g"
+    expect marked(title) == highlighted
+    expect_answer(title, grams(300))
   }
 }
 
 test "\"makes\" only hides a size that comes straight after it" {
   title = each("Makes Great Bread 500g", "Mix makes 12, 500g", "Mix makes 12 bars 500g")
-  expect holds(title, grams(500))
-  expect holds("Mix makes 12 bars", pieces(12))
-  expect holds("Squash makes 5L{each(" - ", "/", " (")}1L", ml(1000))
-  expect holds("Squash makes 20 x 250ml - 1L", ml(1000))
-  expect holds("Squash makes 5L - 6 x 1L", ml(6000))
+  expect_answer(title, grams(500))
+  expect_answer("Mix makes 12 bars", pieces(12))
+  expect_answer("Squash makes 5L{each(" - ", "/", " (")}1L", ml(1000))
+  expect_answer("Squash makes 20 x 250ml - 1L", ml(1000))
+  expect_answer("Squash makes 5L - 6 x 1L", ml(6000))
 }
 
 test "a dash between a count and the size of its containers is read as x" (count: Numeral) {
@@ -1186,23 +1223,25 @@ test "a dash between a count and the size of its containers is read as x" (count
   ] {
     title = wording.replace("PACK", "{count}-{size}")
     with_times = wording.replace("PACK", "{count} × {size}")
-    expect "{marked(title)}: {answer(title)}"
-      == "{marked(with_times).replace(" ×» ", "-»").replace(" × ", "-")}: {answer(with_times)}"
+    expect marked(title) == marked(with_times).replace(" ×» ", "-»").replace(" × ", "-")
+    expect_answer(title, answer(with_times))
   }
 }
 
 test "bags are containers after a count's dash, and nowhere else" {
-  expect answer("Chips 24-1 oz bags") == answer("Chips 24 oz")
-  expect answer(each("Chips 24-1 oz bag", "Chips 1 oz bags, 24 ct", "Tea 24 bags 1 oz"))
-    == answer("Chips 1 oz")
-  expect problem("Chips 6-12 oz bags") == :conflicting
-  expect problem("Chips Pack of 24-1 oz bags") == :unclear
+  expect_answer("Chips 24-1 oz bags", answer("Chips 24 oz"))
+  expect_answer(
+    each("Chips 24-1 oz bag", "Chips 1 oz bags, 24 ct", "Tea 24 bags 1 oz"),
+    answer("Chips 1 oz"),
+  )
+  expect_answer("Chips 6-12 oz bags", conflicting)
+  expect_answer("Chips Pack of 24-1 oz bags", unclear)
 }
 
-expect problem("Eggs Pack of 2 Dozen") == :conflicting
+test "\"Pack of 2 Dozen\" is a 2 beside a 12" { expect_answer("Eggs Pack of 2 Dozen", conflicting) }
 
 test "any other dash before a size keeps its meaning" {
-  expect holds(
+  expect_answer(
     each(
       "Cola 1000-2L bottles",
       "Cola 6-2L",
@@ -1215,28 +1254,28 @@ test "any other dash before a size keeps its meaning" {
     ),
     ml(2000),
   )
-  expect problem(each("Cola No. 6-2L bottles", "Cola XR6-2L bottles")) == :missing
-  expect problem(each("Cola 6-12 fl oz cans", "Cola 24-12-16 fl oz cans")) == :conflicting
-  expect answer("Soup 10-3/4 oz cans") == answer("Soup 10.75 oz")
-  expect answer("Soup 24-10-3/4 oz cans") == answer("Soup 24 x 10.75 oz")
+  expect_answer(each("Cola No. 6-2L bottles", "Cola XR6-2L bottles"), no_quantity)
+  expect_answer(each("Cola 6-12 fl oz cans", "Cola 24-12-16 fl oz cans"), conflicting)
+  expect_answer("Soup 10-3/4 oz cans", answer("Soup 10.75 oz"))
+  expect_answer("Soup 24-10-3/4 oz cans", answer("Soup 24 x 10.75 oz"))
 }
 
 test "the count of \"Pack of\" is read once, before a dash and a size" {
   kind = each("Pack", "Case", "Set", "Box", "Bag", "Tray")
   title = "Cola {kind} of 24-12 fl oz cans"
-  expect answer(title) == answer("Cola 24 x 12 fl oz cans")
+  expect_answer(title, answer("Cola 24 x 12 fl oz cans"))
   expect marked(title) == "Cola «{kind} of 24»-«12 fl oz cans»"
 }
 
 test "a number that could start a size or a length is a count, except after a bag or a tray" {
   for holder in ["Pack", "Case", "Set", "Box"] {
-    expect problem("Figs, {holder} of 10 1/2 oz") == :unclear
-    expect holds("{holder} of 6 Foot Long Franks", pieces(6))
+    expect_answer("Figs, {holder} of 10 1/2 oz", unclear)
+    expect_answer("{holder} of 6 Foot Long Franks", pieces(6))
   }
 
   for holder in ["Bag", "Tray"] {
-    expect holds("Figs, {holder} of 10 1/2 oz", Unit.ounce.quantity(ratio(21, 2)))
-    expect problem("{holder} of 6 Foot Long Franks") == :missing
+    expect_answer("Figs, {holder} of 10 1/2 oz", measured(ratio(21, 2), :ounce))
+    expect_answer("{holder} of 6 Foot Long Franks", no_quantity)
   }
 }
 
@@ -1279,7 +1318,7 @@ test "a count in words is read just as its digits are" {
     expected = answer(wording.replace("@", "{at + 2}"))
     for written in ["{word}", word.lower_ascii(), word.upper_ascii()] {
       title = wording.replace("@", written)
-      expect "{title}: {answer(title)}" == "{title}: {expected}"
+      expect_answer(title, expected)
     }
   }
 }
@@ -1302,8 +1341,13 @@ test "any other word for a number isn't a count" {
   expect marked("Sauce 330ml {words}") == "Sauce «330ml» {words}"
 }
 
-expect holds("Eggs, Pack of Two{each(" ", "-")}Dozen", pieces(24))
-expect marked("Café Pack of Six-2L bottles") == "Café «Pack of Six»-«2L bottles»"
+test "a word before \"Dozen\" counts dozens" {
+  expect_answer("Eggs, Pack of Two{each(" ", "-")}Dozen", pieces(24))
+}
+
+test "a count in words is marked apart from a size that's joined to it" {
+  expect marked("Café Pack of Six-2L bottles") == "Café «Pack of Six»-«2L bottles»"
+}
 
 test "a price for 100 g or 100 ml never changes a reading" (number: Numeral) {
   sign = each("$", "£", "€")
@@ -1318,22 +1362,22 @@ test "a price for 100 g or 100 ml never changes a reading" (number: Numeral) {
     for pack in ["Ham", "200g", "6 x 330ml", "12 ct", "1-2kg", "5kg 500g"] {
       for wording in ["PACK ({price}/{rate})", "PACK {price}/{rate}", "{price}/{rate} PACK"] {
         title = wording.replace("PACK", pack)
-        expect "{marked(title)}: {answer(title)}"
-          == "{wording.replace("PACK", marked(pack))}: {answer(pack)}"
+        expect marked(title) == wording.replace("PACK", marked(pack))
+        expect_answer(title, answer(pack))
       }
     }
   }
 }
 
 test "any other amount after a slash is the pack's" {
-  expect holds(each("Nuts $2 / 100g", "Nuts $2/ 100g", "Nuts/100g", "Nuts $2/0.1kg"), grams(100))
-  expect holds("Nuts $2/250g", grams(250))
-  expect holds("Oil $2/100cl", ml(1000))
-  expect holds("Wipes $2/100 ct", pieces(100))
+  expect_answer(each("Nuts $2 / 100g", "Nuts $2/ 100g", "Nuts/100g", "Nuts $2/0.1kg"), grams(100))
+  expect_answer("Nuts $2/250g", grams(250))
+  expect_answer("Oil $2/100cl", ml(1000))
+  expect_answer("Wipes $2/100 ct", pieces(100))
 }
 
 test "a nutrient's range may have a unit at both ends" {
-  expect answer("Bar 60g (10g-20g protein)") == "60 g"
+  expect_answer("Bar 60g (10g-20g protein)", grams(60))
 }
 
 const range_wordings: [Str] = [
@@ -1371,7 +1415,7 @@ test "two rising sizes conflict, whatever the count or the bonus" {
         "Mix, drained {range}",
       ] {
         for bonus in ["", " + 1 free", " + 10g free"] {
-          expect_answer("{title}{bonus}", "conflicting")
+          expect_answer("{title}{bonus}", conflicting)
         }
       }
     }
@@ -1395,30 +1439,37 @@ test "two linked sizes that aren't a range are an item's and the pack's, or one 
     "Model 200G - 2kg",
   )
 
-  expect_answer("Chicken {title}", "2 kg")
+  expect_answer("Chicken {title}", grams(2000))
 }
 
-expect problem(each("1kg or 2 x 1kg", "5 oz cans or 10 oz (Pack of 2)")) == :conflicting
+test "a word makes a range even of a multipack or of containers" {
+  expect_answer(each("1kg or 2 x 1kg", "5 oz cans or 10 oz (Pack of 2)"), conflicting)
+}
 
 test "a range of counts conflicts, with its noun at both ends too" {
   noun = each("ct", " ct", " pieces", " pack", " cans")
   range = each(range_wordings).replace("LOW", "8{noun}").replace("HIGH", "16{noun}")
-  expect_answer("Wings {range}{each("", " (Pack of 2)")}", "conflicting")
+  expect_answer("Wings {range}{each("", " (Pack of 2)")}", conflicting)
 }
 
-expect problem("Wings, Pack of 2 or Pack of 4") == :conflicting
-expect holds("3 x 56 wipes - 168 wipes", pieces(168))
-expect holds("Wings, Pack of 4 - Case of 6", pieces(24))
+test "a choice of packs is a range" { expect_answer("Wings, Pack of 2 or Pack of 4", conflicting) }
+
+test "a dash isn't a range's between counts that repeat or multiply each other" {
+  expect_answer("3 x 56 wipes - 168 wipes", pieces(168))
+  expect_answer("Wings, Pack of 4 - Case of 6", pieces(24))
+}
 
 test "a range that isn't the pack's is ignored, with a unit at both ends too" {
   unit = each("g", " g")
   range = each(range_wordings).replace("LOW", "10{unit}").replace("HIGH", "20{unit}")
-  expect_answer("Bar 60g ({range} protein)", "60 g")
-  expect_answer("Freezer Bags {range}, 2 ct", "2 pieces")
-  expect_answer("Mix 5g, makes {range}", "5 g")
+  expect_answer("Bar 60g ({range} protein)", grams(60))
+  expect_answer("Freezer Bags {range}, 2 ct", pieces(2))
+  expect_answer("Mix 5g, makes {range}", grams(5))
 }
 
-expect holds("Jerky 25g{each(" - ", "/", ", ")}36g protein per 100g", grams(25))
+test "a size before a separator is the pack's, and not the start of a nutrient's range" {
+  expect_answer("Jerky 25g{each(" - ", "/", ", ")}36g protein per 100g", grams(25))
+}
 
 // What else a title may say, beside its size.
 const other_phrases: [Str] = [
@@ -1441,16 +1492,16 @@ test "a title that conflicts without its unclear bonus conflicts with it" (picks
     ("330ml (Pack of 6)", "+ 70ml free"),
     ("500g (Pack of 6)", "+ 70g free"),
   ] {
-    expect_answer("Cola {pack} {bonus}", "unclear pack")
+    expect_answer("Cola {pack} {bonus}", unclear)
     for name in ["Cola", "2 x Cola"] {
       title = "{name} {phrases_of(picks)}, {pack}"
-      if problem(title) != :conflicting { continue }
+      if answer(title) != conflicting { continue }
 
       // Where "Pack of 6" only repeats the pieces that share a weight, the bonus is clear.
       is_clear = title.contains("6 ct")
         and title.count("500g") == 1
-        and holds(title.trim_prefix("2 x "), grams(500))
-      expect_answer("{title} {bonus}", if is_clear { "1.14 kg" } else { "conflicting" })
+        and is_exactly(answer(title.trim_prefix("2 x ")), grams(500))
+      expect_answer("{title} {bonus}", if is_clear { grams(1140) } else { conflicting })
     }
   }
 }
@@ -1461,14 +1512,14 @@ test "an X24 conflicts exactly when it would both as a model and as a count" (
 ) {
   for bonus in ["", " + 1 free"] {
     title = "COLA {phrases_of(before)}, 330ML X24{bonus}, {phrases_of(after)}"
-    always = ["", "x 24"].all(meaning => problem(title.replace("X24", meaning)) == :conflicting)
-    expect_answer(title, if always { "conflicting" } else { "unclear pack" })
+    always = ["", "x 24"].all(meaning => answer(title.replace("X24", meaning)) == conflicting)
+    expect_answer(title, if always { conflicting } else { unclear })
   }
 }
 
 test "a bonus that's clear still counts when an unclear title's sizes are compared" {
   title = each("600g (500g + 100g free) + 1 free", "8 pack 600g (500g + 100g free)")
-  expect_answer("Sausages {title}", "unclear pack")
+  expect_answer("Sausages {title}", unclear)
 }
 
 const plural_containers = "Bottles Boxes Cans Cartons Jars Packs Pots Pouches Tins Tubs"
@@ -1479,7 +1530,7 @@ test "a container's weight is only multiplied where there's one number of contai
   items: Dozenish,
   packs: Dozenish,
 ) {
-  expected: Text = if items == packs { grams(142 * items).text() } else { "unclear pack" }
+  expected = if items == packs { grams(142 * items) } else { unclear }
   for container in plural_containers.words() {
     for size in ["142g {container}", "5-Ounce {container} (142g)", "5 oz./142g {container}"] {
       for title in [
@@ -1497,20 +1548,20 @@ test "a container's weight is only multiplied where there's one number of contai
 }
 
 test "two counts are both read beside any other size" {
-  expect_answer("Bars 8 ct 100g {each("Box", "Bags")} (Pack of 12)", "1.2 kg")
-  expect_answer("Tuna {each("4 x", "4 pack", "4 ct, 4 x")} 100g cans (Pack of 6)", "2.4 kg")
-  expect_answer("Bars 4 ct 100g each (Pack of 6)", "2.4 kg")
-  expect_answer("Cola 4 ct 100ml cans (Pack of 6)", "2.4 L")
-  expect_answer("Olives 40 pieces, 200g jars (100g drained) (Pack of 6)", "600 g")
+  expect_answer("Bars 8 ct 100g {each("Box", "Bags")} (Pack of 12)", grams(1200))
+  expect_answer("Tuna {each("4 x", "4 pack", "4 ct, 4 x")} 100g cans (Pack of 6)", grams(2400))
+  expect_answer("Bars 4 ct 100g each (Pack of 6)", grams(2400))
+  expect_answer("Cola 4 ct 100ml cans (Pack of 6)", ml(2400))
+  expect_answer("Olives 40 pieces, 200g jars (100g drained) (Pack of 6)", grams(600))
 }
 
 test "unclear containers don't hide a conflict" {
   other = each("10 ct", "6 pack", "9 oz", "1L", "100ml free")
-  expect_answer("Bars 8 ct, {other}, 6.7 oz Boxes (Pack of 12)", "conflicting")
+  expect_answer("Bars 8 ct, {other}, 6.7 oz Boxes (Pack of 12)", conflicting)
 }
 
 test "containers are unclear if a restated count makes them so" {
-  expect problem("Pack of 3, 3 ct, 3 x 3 ct, 9 ct total, 5 oz boxes, x 3") == :unclear
+  expect_answer("Pack of 3, 3 ct, 3 x 3 ct, 9 ct total, 5 oz boxes, x 3", unclear)
 }
 
 const total_wordings: [Str] = ["@ Total", "@ in total", "@ (total)", "total of @"]
@@ -1537,7 +1588,7 @@ test "a stated total is the whole pack's, whatever the counts" (boxes: Boxes, it
         "Mix, {items} Count, {total} (Pack of {boxes})",
         "{boxes} x Mix, Box of {items}, {total}",
       ] {
-        expect_answer(title, expected.text())
+        expect_answer(title, expected)
       }
     }
   }
@@ -1560,49 +1611,65 @@ test "a stated total conflicts unless the rest comes to it" (boxes: Boxes, items
         ("{items} bars, 5g each, {weight} (Pack of {boxes})", grams(5 * all)),
         ("{5 * items}g each, {weight} (Pack of {boxes})", grams(5 * all)),
       ] {
-        expect_answer(title, if all == boxes * items { expected.text() } else { "conflicting" })
+        expect_answer(title, if all == boxes * items { expected } else { conflicting })
       }
     }
   }
 }
 
-expect holds("6 bars, 360g total (pack of 2)", grams(360))
-expect holds("60 Count {each("Total 100% Cotton", "(total) 500mg")} (Pack of 3)", pieces(60))
-expect holds("2 Dozen Eggs Total (Pack of 2)", pieces(24))
-expect holds("168 Count Total (Pack of 3) + 50% free", pieces(252))
-expect marked("1L total of 12 bars") == "«1L total» of «12 bars»"
-expect marked("Nuts 600g in total (Pack of 6)") == "Nuts «600g» in total («Pack of 6»)"
+test "a total size is the whole pack's beside two counts" {
+  expect_answer("6 bars, 360g total (pack of 2)", grams(360))
+}
+
+test "a count keeps its \"total\" before a percentage, in brackets or after its noun" {
+  expect_answer("60 Count {each("Total 100% Cotton", "(total) 500mg")} (Pack of 3)", pieces(60))
+  expect_answer("2 Dozen Eggs Total (Pack of 2)", pieces(24))
+}
+
+test "more packs make a larger total" {
+  expect_answer("168 Count Total (Pack of 3) + 50% free", pieces(252))
+}
+
+test "only a bare \"total\" beside a size is marked" {
+  expect marked("1L total of 12 bars") == "«1L total» of «12 bars»"
+  expect marked("Nuts 600g in total (Pack of 6)") == "Nuts «600g» in total («Pack of 6»)"
+}
 
 test "an amount isn't a total in a multipack, or if the word is another amount's" {
   total = each(total_wordings)
-  expect_answer("{total.replace("@", "3 x 56 wipes")} (Pack of 2)", "336 pieces")
-  expect_answer("6 x 100g in total (Pack of 2)", "1.2 kg")
-  expect_answer("100g {each("total", "in total", "total of")} 600g (Pack of 6)", "600 g")
-  expect_answer("56 Count total {each("of 168 Count", "of 168", "168")} (Pack of 3)", "168 pieces")
-  expect_answer("330ml total of 6 cans", "1.98 L")
-  expect_answer("12 ct total of 20g protein (Pack of 2)", "24 pieces")
-  expect_answer("Colgate Total 2 Count (Pack of 3)", "6 pieces")
+  expect_answer("{total.replace("@", "3 x 56 wipes")} (Pack of 2)", pieces(336))
+  expect_answer("6 x 100g in total (Pack of 2)", grams(1200))
+  expect_answer("100g {each("total", "in total", "total of")} 600g (Pack of 6)", grams(600))
+  expect_answer("56 Count total {each("of 168 Count", "of 168", "168")} (Pack of 3)", pieces(168))
+  expect_answer("330ml total of 6 cans", ml(1980))
+  expect_answer("12 ct total of 20g protein (Pack of 2)", pieces(24))
+  expect_answer("Colgate Total 2 Count (Pack of 3)", pieces(6))
 }
 
 test "a size beside a total number of pieces" {
   expect_answer(
     "24 Bars Total, {each("40g each", "40g (960g)", "960g total")} (Pack of 2)",
-    "960 g",
+    grams(960),
   )
-  expect_answer("24 Cans Total, 330ml (Pack of 2)", "7.92 L")
-  expect_answer("160 Tea Bags Total, 250g (Pack of 2)", "500 g")
-  expect_answer("3 Packs, {each("50g", "50g each")}, 150 Pieces Total", "unclear pack")
+  expect_answer("24 Cans Total, 330ml (Pack of 2)", ml(7920))
+  expect_answer("160 Tea Bags Total, 250g (Pack of 2)", grams(500))
+  expect_answer("3 Packs, {each("50g", "50g each")}, 150 Pieces Total", unclear)
 }
 
 test "a total that only fits one box isn't ranked" {
   total = each(total_wordings).replace("@", "1.98L")
-  expect_answer("6 x 330ml, {total} (Pack of 2)", "unclear pack")
-  expect_answer("6 x 330ml (Pack of 2), {total}", "conflicting")
+  expect_answer("6 x 330ml, {total} (Pack of 2)", unclear)
+  expect_answer("6 x 330ml (Pack of 2), {total}", conflicting)
 }
 
 test "a total doesn't excuse counts that disagree" {
   rest = each("170 ct total", "56 ct", "200 Pack", "3 Packs, 4 Packs", "5 Packs, 56 ct (Pack of 3)")
-  expect_answer("168 ct total, {rest}", "conflicting")
+  expect_answer("168 ct total, {rest}", conflicting)
+}
+
+fn times(pack: Outcome, number: u64) -> Outcome {
+  :holds(contents) = pack else panic("only a quantity is multiplied")
+  holding(contents.amount.times(whole(number)), contents.measure)
 }
 
 test "\"Pack of\" multiplies a multipack unless it repeats its first number or its count" (
@@ -1623,20 +1690,28 @@ test "\"Pack of\" multiplies a multipack unless it repeats its first number or i
   ] {
     for words in ["Pack of", "Case of"] {
       for number in [first, second, all, other] {
-        expected = if number == first or number == all { alone } else { alone.times(whole(number)) }
-        expect_answer("{pack} ({words} {number})", expected.text())
+        expected = if number == first or number == all { alone } else { times(alone, number) }
+        expect_answer("{pack} ({words} {number})", expected)
       }
 
-      expect_answer("{words} {first}, {pack}", alone.text())
-      expect_answer("{pack} ({words} {first}) + 100% free", alone.times(whole(2)).text())
+      expect_answer("{words} {first}, {pack}", alone)
+      expect_answer("{pack} ({words} {first}) + 100% free", times(alone, 2))
     }
   }
 }
 
-expect holds("3 x 56 wipes (Pack of 3), 168 Count Total", pieces(168))
-expect holds("{each("2 x Acme", "Acme")} 3 x 56 wipes (Pack of 3), x 2", pieces(336))
-expect problem("2 x Soap + 1 free (Pack of 2)") == :conflicting
-expect problem("Bars 3 x 8 ct, 6.7 oz Boxes (Pack of 3)") == :unclear
+test "a repeated first number still fits a total, and can still be multiplied" {
+  expect_answer("3 x 56 wipes (Pack of 3), 168 Count Total", pieces(168))
+  expect_answer("{each("2 x Acme", "Acme")} 3 x 56 wipes (Pack of 3), x 2", pieces(336))
+}
+
+test "a leading count isn't a multipack that \"Pack of\" could repeat" {
+  expect_answer("2 x Soap + 1 free (Pack of 2)", conflicting)
+}
+
+test "a repeated first number doesn't make containers clear" {
+  expect_answer("Bars 3 x 8 ct, 6.7 oz Boxes (Pack of 3)", unclear)
+}
 
 // Each fraction comes with its decimal places.
 const length_fractions: [(Str, Str)] = [
@@ -1693,10 +1768,15 @@ test "a count stays one beside a fraction that it isn't part of" {
     "Pans, Pack of 12 1/2 Size",
   )
 
-  expect_answer(title, "12 pieces")
+  expect_answer(title, pieces(12))
 }
 
-expect holds("Foil 2 rolls, 12 in x 25 Foot {each("Roll", "Long", "Each")}", pieces(2))
-expect holds("Pack of 6 Foot Long Franks", pieces(6))
-expect holds("Oil 1L X10 1/2 in", ml(1000))
-expect holds("Bags 28 ct, 10 in x 10⅕ in", pieces(28))
+test "\"Foot\" is a length's after a side, and a name's after \"Pack of\"" {
+  expect_answer("Foil 2 rolls, 12 in x 25 Foot {each("Roll", "Long", "Each")}", pieces(2))
+  expect_answer("Pack of 6 Foot Long Franks", pieces(6))
+}
+
+test "a length isn't a count after a capital X, or with a rare fraction" {
+  expect_answer("Oil 1L X10 1/2 in", ml(1000))
+  expect_answer("Bags 28 ct, 10 in x 10⅕ in", pieces(28))
+}

@@ -47,10 +47,6 @@ pub fn Quantity.times(self, factor: Fraction) -> Quantity {
   Quantity { measure: @measure, amount: @amount.times(factor) }
 }
 
-pub fn Quantity.equals(self, other: Quantity) -> Bool {
-  @measure == other.measure and @amount.equals(other.amount)
-}
-
 pub fn Quantity.text(self) -> Text {
   (large, small) = match @measure {
     :weight => ("kg", "g")

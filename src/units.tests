@@ -1,3 +1,7 @@
+fn Quantity.equals(self, other: Quantity) -> Bool {
+  @measure == other.measure and @amount.equals(other.amount)
+}
+
 fn makes_one(number: u64, small: Unit, large: Unit) -> Bool {
   small.quantity(whole(number)).equals(large.quantity(whole(1)))
 }
