@@ -1,21 +1,8 @@
-// These tests run the real main, and the real Python, on a simulated machine.
+// What each command prints. The tests of other subjects are in tests/.
 import random
 import server/scenarios { CommandResult, run_command }
-
-const header = "id,title,price\n"
-const category_header = "id,title,price,category\n"
-const pack_size_header = "id,title,price,pack_size\n"
-const full_header = "id,title,price,category,pack_size\n"
-
-fn expect_output(arguments: Str, rows: [Str], expected: Str, first_line: Str = header) {
-  scenarios.run(main, autostart: false, () => {
-    expect run_command(arguments, input: first_line + rows.join("\n"))
-      == CommandResult { stdout: "{expected}\n" }
-  })
-}
-
-fn expect_with_categories(arguments: Str, rows: [Str], expected: Str) {
-  expect_output(arguments, rows, expected, category_header)
+import ./tests/commands {
+  category_header, expect_output, expect_with_categories, full_header, header, pack_size_header,
 }
 
 test "labels sets the two readings side by side" with scenarios {
@@ -186,20 +173,6 @@ test "trash bags leave the row by volume" with scenarios {
     Best value by pieces: 1 in, 0 out, 0 kept
     gains  bags  was  #1     $0.16/L  Trash Bags «13 Gallon», 40 Pack
                  now  #1  $0.20 each  Trash Bags 13 Gallon, «40 Pack»
-    """)
-}
-
-test "an upper limit isn't ranked as a weight" with scenarios {
-  rows = ["chews,Chews for Dogs up to 25 lb (Pack of 30),12.00", "rice,Rice 1kg,3.20"]
-
-  expect_output("rank -", rows, """
-    By weight
-    RANK  BADGE       UNIT PRICE  PRICE  ID    TITLE
-       1  best value    $3.20/kg  $3.20  rice  Rice «1kg»
-
-    Not ranked
-    WHY           PRICE  ID     TITLE
-    conflicting  $12.00  chews  Chews for Dogs up to «25 lb» («Pack of 30»)
     """)
 }
 
@@ -778,33 +751,6 @@ test "a pack size with no quantity refuses the catalog" with scenarios {
   })
 }
 
-test "a range with a unit at both ends isn't ranked" with scenarios {
-  expect_output(
-    "rank --top 1 -",
-    [
-      "dash,Chicken 1kg-2kg (Pack of 2),10.00",
-      `to,"Chicken 1kg to 2kg, 2 pack",10.00`,
-      `or,"Steaks 4 oz or 8 oz, 2 Count",1.00`,
-      "plain,Chicken 1kg,6.00",
-      "twin,Chicken 2 x 1kg - 2kg,13.00",
-      "twice,Chicken 14 oz - 400g,2.80",
-    ],
-    """
-      By weight
-      RANK  BADGE       UNIT PRICE   PRICE  ID     TITLE
-         1  best value    $6.00/kg   $6.00  plain  Chicken «1kg»
-         2                $6.50/kg  $13.00  twin   Chicken «2 x 1kg» - «2kg»
-         3                $7.00/kg   $2.80  twice  Chicken «14 oz» - «400g»
-
-      Not ranked
-      WHY           PRICE  ID    TITLE
-      conflicting  $10.00  dash  Chicken «1kg»-«2kg» («Pack of 2»)
-      conflicting  $10.00  to    Chicken «1kg» to «2kg», «2 pack»
-      conflicting   $1.00  or    Steaks «4 oz» or «8 oz», «2 Count»
-      """,
-  )
-}
-
 test "an unclear bonus doesn't let a pack size correct a conflict" with scenarios {
   expect_output(
     "rank --top 1 -",
@@ -1003,34 +949,6 @@ test "a product gains a place when it ties at the edge of the row" with scenario
     Best value by weight: 1 in, 0 out, 1 kept
     gains  large  was  #2  $3.00/kg  Rice «2kg»
                   now  #1  $3.00/kg  Rice «2kg»
-    """)
-}
-
-test "only a range of the pack's own quantity conflicts" with scenarios {
-  rows = [
-    "between,Chicken between 1kg and 2kg (Pack of 2),1.00",
-    "spaced,Chicken 1 kg-2 kg (Pack of 2),1.00",
-    "wings,Wings 8ct-16ct (Pack of 2),1.00",
-    `squash,"Squash 1L, makes between 4L and 5L",2.00`,
-    "cola,Cola Pack of 6 - 330ml,5.94",
-    "jerky,Jerky 25g - 36g protein per 100g,2.00",
-  ]
-
-  expect_output("rank -", rows, """
-    By weight
-    RANK  BADGE       UNIT PRICE  PRICE  ID     TITLE
-       1  best value   $80.00/kg  $2.00  jerky  Jerky «25g» - 36g protein per 100g
-
-    By volume
-    RANK  BADGE       UNIT PRICE  PRICE  ID      TITLE
-       1  best value     $2.00/L  $2.00  squash  Squash «1L», makes between 4L and 5L
-       2  best value     $3.00/L  $5.94  cola    Cola «Pack of 6» - «330ml»
-
-    Not ranked
-    WHY          PRICE  ID       TITLE
-    conflicting  $1.00  between  Chicken between «1kg» and «2kg» («Pack of 2»)
-    conflicting  $1.00  spaced   Chicken 1 kg-2 kg («Pack of 2»)
-    conflicting  $1.00  wings    Wings 8ct-16ct («Pack of 2»)
     """)
 }
 

@@ -1,7 +1,7 @@
 import ./fraction { ratio }
 import ./tests/titles {
-  answer, conflicting, expect_answer, grams, holding, is_exactly, marked, measured, ml, no_quantity,
-  pieces, printed, unclear,
+  Boxes, Numeral, PerBox, answer, conflicting, expect_answer, foods, grams, holding, is_exactly,
+  marked, measured, ml, no_quantity, pieces, printed, unclear,
 }
 
 test "plain sizes" {
@@ -240,34 +240,6 @@ test "conflicting quantities" {
   expect_answer(title, conflicting)
 }
 
-test "a range conflicts, whatever phrase it's in" {
-  wording = each(
-    "Chicken RANGEkg",
-    "Chicken, Bag of RANGEkg",
-    "Stock, Tray of RANGE L",
-    "Chicken x RANGE lb",
-    "Turkey Size RANGEkg",
-    "Rice 2 x RANGEkg",
-    "Rice RANGE x 500g",
-    "RANGE cans of 330ml",
-    "Rice 500g x RANGE",
-    "Rice 500g (Pack of RANGE)",
-    "Wings, Box of RANGE",
-    "Wings RANGE pieces",
-    "2 packs of RANGE rolls",
-    "Rice 9kg + RANGEkg free",
-    "Beans 9kg (RANGEkg drained)",
-    "Bin Liners 50L, Pack of RANGE",
-  )
-
-  expect_answer(wording.replace("RANGE", each("2-4", "2–4", "2 to 4", "2 or 4")), conflicting)
-}
-
-test "a range conflicts, however its ends are linked" {
-  title = each("Chicken 1\u{2010}2 kg", "Chicken 1~2 kg", "Chicken between 1 and 2 kg")
-  expect_answer(title, conflicting)
-}
-
 // A long dash or a tilde doesn't join a number to a word, as these do.
 const hyphens = "\u{2010}\u{2011}\u{2012}\u{2013}\u{2212}\u{fe63}\u{ff0d}"
 
@@ -288,44 +260,6 @@ test "a symbol is read alike, whichever character it's typed as" {
       }
     }
   }
-}
-
-test "any range after \"between\" conflicts" {
-  expect_answer(
-    "Wings between 2 {each("and", "&", "to")} 4 {each("kg", "fl oz", "pieces")}",
-    conflicting,
-  )
-}
-
-test "a link with no lower end, or an \"and\" with no \"between\", makes no range" {
-  expect_answer(
-    each("Rice\u{2014}500g", "Rice ~500g", "Rice~500g", "Heinz 57 and 500g"),
-    grams(500),
-  )
-}
-
-test "a dash that only separates two things isn't a range" {
-  title = each(
-    "Cola Pack of 6 - 330ml",
-    "Cola 330ml, Pack of 6 - 2027 Edition",
-    "Cola 330ml x 6-100% Natural",
-    "Cola $5-6 x 330ml",
-    "Cola 1886-6 x 330ml",
-  )
-
-  expect_answer(title, ml(1980))
-}
-
-test "a link that isn't a range's keeps the count before it" {
-  expect_answer("Cola Pack of 6/330ml", ml(1980))
-  expect_answer("Bin Liners Pack of 20{each(" - ", "/", " or ")}50L", pieces(20))
-  expect_answer("Wings, Pack of 4/Case of 6", pieces(24))
-}
-
-test "beside a drained weight, the net one is only marked if a range is a phrase of its own" {
-  expect marked("Beans 400g (240g drained), 2-3 cans")
-    == "Beans «400g» («240g drained»), «2-3 cans»"
-  expect marked("Beans 400g (up to 240g drained)") == "Beans 400g (up to «240g drained»)"
 }
 
 test "no quantity" {
@@ -482,8 +416,6 @@ const other_measures: [Str] = [
   " foot|-foot| yard| millimeter| millimetre| centimeter| centimetre| uses",
 ]
 
-type Numeral = Int where 2 <= it <= 999
-
 test "a number that measures something else never changes a quantity" (number: Numeral) {
   measures = other_measures.join("|")
   for measure in measures.split('|') {
@@ -625,9 +557,6 @@ test "a bonus after a number of boxes isn't multiplied" {
   expect_answer("Tea 2 x 250g + 40 bags free", unclear)
   expect_answer("Cola 330ml (Pack of 6) + 330ml free", unclear)
 }
-
-type Boxes = u64 where 2 <= it <= 9
-type PerBox = u64 where 10 <= it <= 99
 
 test "a bonus after the whole pack is added once, or the title isn't ranked" (
   boxes: Boxes,
@@ -889,38 +818,6 @@ test "a capacity's count is marked without it" {
 
 test "a capacity is a quantity in any other title" { expect_answer("Kitchen Bin 50L", ml(50_000)) }
 
-test "any size after \"up to\" conflicts, and is highlighted as it is without those words" {
-  size = each("2 lb", "1 lb 8 oz", "240g", "0.5 kg", "12-ounce", "16 fl. oz", "½ pint", "2 x 100g")
-  title = each(
-    "LIMIT {size}",
-    "Chews LIMIT {size} (Pack of 30)",
-    "30 x Chews (LIMIT {size})",
-    "Chews 30 ct, LIMIT {size} each",
-    "Chews 8 pack LIMIT {size}",
-    "Chews LIMIT {size} x 4",
-    "Chews {size}, LIMIT {size}",
-    "Beans 5kg (LIMIT {size} drained)",
-    "Coffee 5kg (LIMIT {size} free)",
-    "Coffee 5kg + LIMIT {size} free",
-  )
-
-  limit = each("up to", "Up To", "UP  TO")
-  expect_answer(title.replace("LIMIT", limit), conflicting)
-  expect marked(title.replace("LIMIT", limit)) == marked(title).replace("LIMIT", limit)
-}
-
-test "\"up to\" before anything else is no range" {
-  expect_answer(
-    each(
-      "Coffee 500g, up to 60 cups",
-      "Up to 20% off 500g",
-      "Ready to 500g",
-      "500g, up to 20g protein",
-    ),
-    grams(500),
-  )
-}
-
 const nutrient_phrases: [Str] = [
   "3g net carbs",
   "0g Sugar",
@@ -948,39 +845,6 @@ const nutrient_phrases: [Str] = [
   "30g per serving",
   "20g protein, 1g sugar & 2g fat",
   "20g protein and 1g sugar",
-]
-
-const foods: [Str] = [
-  "Bananas",
-  "Bar 60g",
-  "60g Protein Bar",
-  "Mints 50g Sugar Free",
-  "Bars , 12 Count",
-  "12 Large Eggs",
-  "6 x Cola 330ml",
-  "Cola 6 x 330ml",
-  "Cola 330ml x 6",
-  "COLA 330ML X24",
-  "Soda 12 fl oz 12 pack",
-  "Bars 60g ( Pack of 12 )",
-  "12 Bars 60g each",
-  "12 pack 720g total",
-  "Bars 12 x 60g (720g)",
-  "Coffee 500g + 100g free",
-  "Coffee 600g 20% extra free",
-  "Beans 400g , 240g drained",
-  "Ham 1 lb 8 oz",
-  "Spaghetti No. 5 500g",
-  "100 x 4g Sugar",
-  "Chews up to 12 kg",
-  "Oil 250ml + Vinegar 250ml",
-  "Pasta 300g with 300g sauce",
-  "44 Nappies 9 kg",
-  "40 Trash Bags 13 Gallon",
-  "Squash 1L makes up to 20 x 250ml",
-  "Cola 24-12 fl oz cans",
-  "Cola six pack 330ml",
-  "Beans 400g Pack of Four",
 ]
 
 test "a nutrient in brackets never changes the quantity, wherever it's put" {
@@ -1378,93 +1242,6 @@ test "any other amount after a slash is the pack's" {
 
 test "a nutrient's range may have a unit at both ends" {
   expect_answer("Bar 60g (10g-20g protein)", grams(60))
-}
-
-const range_wordings: [Str] = [
-  "LOW-HIGH",
-  "LOW - HIGH",
-  "LOW–HIGH",
-  "LOW~HIGH",
-  "LOW/HIGH",
-  "LOW to HIGH",
-  "LOW or HIGH",
-  "between LOW and HIGH",
-]
-
-// The count is the ratio of the ends, since only then could they be an item's size and the pack's.
-test "two rising sizes conflict, whatever the count or the bonus" {
-  count = each(2..=9)
-  for (low, high) in [
-    ("100g", "{100 * count}g"),
-    ("100 ml", "0.{count} L"),
-    ("4 oz.", "{4 * count} oz."),
-    ("8 fl oz", "{8 * count} fl oz"),
-    ("1 lb", "{454 * count}g"),
-    ("1 lb 1 oz", "{count} lb {count} oz"),
-    ("1 lb (454g)", "{count} lb ({454 * count}g)"),
-    ("1lb/454g", "{count}lb/{454 * count}g"),
-  ] {
-    for wording in range_wordings {
-      range = wording.replace("LOW", low).replace("HIGH", high)
-      for title in [
-        "Mix {range}",
-        "Mix {range} (Pack of {count})",
-        "Mix {range}, {count} ct (Case of 10)",
-        "Mix {count} pack {range}",
-        "{count} x Mix {range}",
-        "Mix, drained {range}",
-      ] {
-        for bonus in ["", " + 1 free", " + 10g free"] {
-          expect_answer("{title}{bonus}", conflicting)
-        }
-      }
-    }
-  }
-}
-
-test "two linked sizes that aren't a range are an item's and the pack's, or one said twice" {
-  title = each(
-    "2 x 1kg - 2kg",
-    "1kg x 2 - 2kg",
-    "2 x 2.2 lb/1kg - 2kg",
-    "1kg - 2 x 1kg",
-    "1kg each - 2kg (Pack of 2)",
-    "1kg (2.2 lb each) - 2kg (Pack of 2)",
-    "1kg-2kg total (Pack of 2)",
-    "2kg - 1kg (Pack of 2)",
-    "4.4 lb - 2kg",
-    "4.4lb/2kg",
-    "$1.20/100g - 2kg",
-    "$1.20 per 100g - 2kg",
-    "Model 200G - 2kg",
-  )
-
-  expect_answer("Chicken {title}", grams(2000))
-}
-
-test "a word makes a range even of a multipack or of containers" {
-  expect_answer(each("1kg or 2 x 1kg", "5 oz cans or 10 oz (Pack of 2)"), conflicting)
-}
-
-test "a range of counts conflicts, with its noun at both ends too" {
-  noun = each("ct", " ct", " pieces", " pack", " cans")
-  range = each(range_wordings).replace("LOW", "8{noun}").replace("HIGH", "16{noun}")
-  expect_answer("Wings {range}{each("", " (Pack of 2)")}", conflicting)
-}
-
-test "a choice of packs is a range" { expect_answer("Wings, Pack of 2 or Pack of 4", conflicting) }
-
-test "a dash isn't a range's between counts that repeat or multiply each other" {
-  expect_answer("3 x 56 wipes - 168 wipes", pieces(168))
-  expect_answer("Wings, Pack of 4 - Case of 6", pieces(24))
-}
-
-test "a range that isn't the pack's is ignored, with a unit at both ends too" {
-  unit = each("g", " g")
-  range = each(range_wordings).replace("LOW", "10{unit}").replace("HIGH", "20{unit}")
-  expect_answer("Bar 60g ({range} protein)", grams(60))
-  expect_answer("Freezer Bags {range}, 2 ct", pieces(2))
-  expect_answer("Mix 5g, makes {range}", grams(5))
 }
 
 test "a size before a separator is the pack's, and not the start of a nutrient's range" {
