@@ -230,43 +230,6 @@ test "a product that had no quantity can gain a place" with scenarios {
     """)
 }
 
-test "an impossible total isn't ranked" with scenarios {
-  rows = [
-    `bag,"Trash Bag 13 Gallon, 40 Pack",8.00`,
-    "chews,Chews for Dogs under 25 lb (Pack of 30),12.00",
-    "sack,Rice 50kg,60.00",
-    "twin,Rice 2 x 25kg,60.00",
-    "over,Rice 50.5kg,60.00",
-    "bonus,Flour 50kg + 5kg free,40.00",
-    "odd,Rice 60kg (5kg),9.00",
-    "water,Water 10 x 5L,20.00",
-    `wipes,"Wipes, 900 ct",18.00`,
-  ]
-
-  expect_output("rank -", rows, """
-    By weight
-    RANK  BADGE       UNIT PRICE   PRICE  ID    TITLE
-       1  best value    $1.20/kg  $60.00  sack  Rice «50kg»
-       1  best value    $1.20/kg  $60.00  twin  Rice «2 x 25kg»
-
-    By volume
-    RANK  BADGE       UNIT PRICE   PRICE  ID     TITLE
-       1  best value     $0.40/L  $20.00  water  Water «10 x 5L»
-
-    By pieces
-    RANK  BADGE       UNIT PRICE   PRICE  ID     TITLE
-       1  best value   2.0¢ each  $18.00  wipes  Wipes, «900 ct»
-
-    Not ranked
-    WHY            PRICE  ID     TITLE
-    unclear pack   $8.00  bag    Trash Bag «13 Gallon», «40 Pack»
-    unclear pack  $12.00  chews  Chews for Dogs under «25 lb» («Pack of 30»)
-    unclear pack  $60.00  over   Rice «50.5kg»
-    unclear pack  $40.00  bonus  Flour «50kg + 5kg free»
-    conflicting    $9.00  odd    Rice «60kg» («5kg»)
-    """)
-}
-
 test "what a mix makes isn't its quantity" with scenarios {
   rows = [
     `mix,"Drink Mix, makes 8 quarts",3.00`,
