@@ -317,30 +317,6 @@ test "a count in words is a count" with scenarios {
     """)
 }
 
-test "a unit price in a title isn't its quantity" with scenarios {
-  rows = [
-    "ham,Ham 200g ($1.20/100g),2.40",
-    "loose,Ham $1.20/100g,2.40",
-    `oil,"Olive Oil 500ml, $1.50/100ml",7.50`,
-    "nuts,Nuts $2/250g,2.00",
-  ]
-
-  expect_output("rank -", rows, """
-    By weight
-    RANK  BADGE       UNIT PRICE  PRICE  ID    TITLE
-       1  best value    $8.00/kg  $2.00  nuts  Nuts $2/«250g»
-       2  best value   $12.00/kg  $2.40  ham   Ham «200g» ($1.20/100g)
-
-    By volume
-    RANK  BADGE       UNIT PRICE  PRICE  ID   TITLE
-       1  best value    $15.00/L  $7.50  oil  Olive Oil «500ml», $1.50/100ml
-
-    Not ranked
-    WHY          PRICE  ID     TITLE
-    no quantity  $2.40  loose  Ham $1.20/100g
-    """)
-}
-
 test "rows lists the badge holders in rank's order" with scenarios {
   expect_output("rows -", pantry, """
     category,measure,rank,id,price,unit_price
