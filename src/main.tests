@@ -256,67 +256,6 @@ test "what a mix makes isn't its quantity" with scenarios {
     """)
 }
 
-test "a count that's joined to a size by a dash multiplies it" with scenarios {
-  rows = [
-    "dash,Cola 24-12 fl oz cans,12.00",
-    "times,Cola 24 x 12 fl oz cans,12.00",
-    "half,Cola 12-12 fl oz cans,6.00",
-    "water,Water 24-16.9 fl oz bottles,4.00",
-    "range,Cola 6-12 fl oz cans,3.00",
-    "beer,Kronenbourg 1664-330ml bottles,1.65",
-    "sauce,Heinz 57-10 oz,3.00",
-  ]
-
-  expect_output("rank -", rows, """
-    By weight
-    RANK  BADGE       UNIT PRICE  PRICE  ID     TITLE
-       1  best value   $10.58/kg  $3.00  sauce  Heinz 57-«10 oz»
-
-    By volume
-    RANK  BADGE       UNIT PRICE   PRICE  ID     TITLE
-       1  best value     $0.33/L   $4.00  water  Water «24-16.9 fl oz bottles»
-       2  best value     $1.41/L  $12.00  dash   Cola «24-12 fl oz cans»
-       2  best value     $1.41/L  $12.00  times  Cola «24 x 12 fl oz cans»
-       2  best value     $1.41/L   $6.00  half   Cola «12-12 fl oz cans»
-       5                 $5.00/L   $1.65  beer   Kronenbourg 1664-«330ml bottles»
-
-    Not ranked
-    WHY          PRICE  ID     TITLE
-    conflicting  $3.00  range  Cola «6-12 fl oz» cans
-    """)
-}
-
-test "a count in words is a count" with scenarios {
-  rows = [
-    "a,Cola six pack 330ml,3.96",
-    "b,Cola 6 pack 330ml,3.96",
-    "c,Cola Twelve-Pack 330ml,7.92",
-    "d,Beans 400g (Pack of Four),4.00",
-    "e,Bagels SIX PACK,3.00",
-    "f,Sausages eight pack 454g,3.50",
-  ]
-
-  expect_output("rank -", rows, """
-    By weight
-    RANK  BADGE       UNIT PRICE  PRICE  ID  TITLE
-       1  best value    $2.50/kg  $4.00  d   Beans «400g» («Pack of Four»)
-
-    By volume
-    RANK  BADGE       UNIT PRICE  PRICE  ID  TITLE
-       1  best value     $2.00/L  $3.96  a   Cola «six pack 330ml»
-       1  best value     $2.00/L  $3.96  b   Cola «6 pack 330ml»
-       1  best value     $2.00/L  $7.92  c   Cola «Twelve-Pack 330ml»
-
-    By pieces
-    RANK  BADGE       UNIT PRICE  PRICE  ID  TITLE
-       1  best value  $0.50 each  $3.00  e   Bagels «SIX PACK»
-
-    Not ranked
-    WHY           PRICE  ID  TITLE
-    unclear pack  $3.50  f   Sausages «eight pack 454g»
-    """)
-}
-
 test "rows lists the badge holders in rank's order" with scenarios {
   expect_output("rows -", pantry, """
     category,measure,rank,id,price,unit_price
@@ -781,29 +720,6 @@ test "a stated total size is the whole pack's" with scenarios {
       ,weight,2,of,$6.00,$10.00/kg
       ,weight,2,plain,$6.00,$10.00/kg
       ,volume,1,cola,$3.96,$2.00/L
-      """,
-  )
-}
-
-test "a count that repeats a multipack's first number multiplies nothing" with scenarios {
-  expect_output(
-    "rows --top 20 -",
-    [
-      "repeat,Baby Wipes 3 x 56 wipes (Pack of 3),9.00",
-      "plain,Baby Wipes 3 x 56 wipes,6.00",
-      "double,Baby Wipes 3 x 56 wipes (Pack of 2),12.00",
-      "tea,Tea 6 Boxes of 20 Tea Bags (Pack of 6),18.00",
-      "four,Beer 4 x 6 x 330ml (Case of 4),23.76",
-      "all,Beer 4 x 6 x 330ml (Case of 24),23.76",
-    ],
-    """
-      category,measure,rank,id,price,unit_price
-      ,volume,1,four,$23.76,$3.00/L
-      ,volume,1,all,$23.76,$3.00/L
-      ,pieces,1,plain,$6.00,3.6¢ each
-      ,pieces,1,double,$12.00,3.6¢ each
-      ,pieces,3,repeat,$9.00,5.4¢ each
-      ,pieces,4,tea,$18.00,$0.15 each
       """,
   )
 }

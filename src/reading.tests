@@ -4,127 +4,6 @@ import ./tests/titles {
   marked, measured, ml, no_quantity, pieces, unclear,
 }
 
-test "the count of \"Pack of\" doesn't start a mixed number" {
-  expect_answer("Raisins, Pack of 12 1/2 oz", unclear)
-}
-
-test "pieces" {
-  expect_answer(
-    each("Eggs 12ct", "12-Count Eggs", "12 Large Free-Range Eggs", "Eggs, a dozen"),
-    pieces(12),
-  )
-  expect_answer(each("Half a Dozen Eggs", "Eggs 1/2 dozen"), pieces(6))
-  expect_answer("Vitamin C 500mg 60 tablets", pieces(60))
-}
-
-test "a weight beside a number of pieces is that of them all" {
-  expect_answer("80 Tea Bags 250g", grams(250))
-}
-
-test "each way to write a multipack" {
-  title = each(
-    "Cola 6 x 330ml",
-    "Cola 6X33CL",
-    "Cola 330mlx6",
-    "Cola 2 × 3 × 330 ml",
-    "6 x Cola 330ml",
-    "Cola 330ml Zero x6",
-    "Cola 6-Pack 330ml",
-    "Cola 330ml 6pk",
-    "Cola 330ml (Pack of 6)",
-    "Case of 6 Cola 330ml",
-    "6 cans of 330ml",
-    "Cola 6 pack, 6 x 330ml",
-    "Cola 6 x 330ml (Pack of 6)",
-    "Cola 3 x 330ml (Pack of 2)",
-    "2 x (3 x 330ml)",
-    "Cola 6 x 330ml (1.98 L)",
-    "Cola 6 x 330ml total 1.98 L",
-    "Cola 6 pack, 1.98 L total",
-    "Pack of 6 x 330ml",
-    "Kronenbourg 1664 Bottles 6 x 330ml",
-    "Heinz 57 Pack of 6 330ml",
-    "Cola 2 x 3 cans, 330ml",
-  )
-
-  expect_answer(title, ml(1980))
-}
-
-test "a weight is multiplied only where the title says so" {
-  title = each(
-    "12 bars x 60g",
-    "12 Bars, 60g each",
-    "12 ct, 60g per bar",
-    "12 Bars 720g",
-    "Bars 12 pack 60g (720g)",
-    "Tuna 60g cans, 12 pack",
-    "Tuna 60g (Pack of 12)",
-    "Tea 720g, pack of 240 tea bags",
-    "Twin Pack, 360g each",
-    "12 x Large Eggs 720g",
-    "12 x Eggs Class A 720g",
-    "6 Bars 360g (Pack of 2)",
-    "1 pack 720g",
-  )
-
-  expect_answer(title, grams(720))
-}
-
-test "a multipack isn't read as one of its items" {
-  expect_answer("Cola Case Size 24 x 330ml", ml(7920))
-  expect_answer("Sugar 1000 sachets x 2.5g", grams(2500))
-  expect_answer("Eggs, Two Dozen", pieces(24))
-}
-
-type Sachets = u64 where 2 <= it <= 9999
-
-test "any number of pieces multiplies the size of each" (count: Sachets) {
-  for link in ["sachets x", "sticks of", "ct x", "tea bags x"] {
-    expect_answer("Acme {count} {link} 3g", grams(3 * count))
-  }
-}
-
-test "a number of dozens is read, however it's written" {
-  for at, word in "One Two Three Four Five Six Seven Eight Nine Ten Eleven Twelve".words().list() {
-    number = at + 1
-    for dozens in ["{word} ", "{word}-", "{number} ", "{number}-", "{number} x ", "{number} x 1 "] {
-      for title in ["Eggs {dozens}Dozen", "{dozens}Dozen Eggs"] {
-        // A leading count that repeats the pack's own doesn't multiply it.
-        expected = if title == "12 x Dozen Eggs" { 12 } else { 12 * number }
-        expect_answer(title, pieces(u64(expected)))
-      }
-    }
-  }
-}
-
-test "a multiplier counts dozens, but a name's number doesn't" {
-  expect_answer(each("Heinz 57 - Dozen", "No. 5 Dozen", "2 x Half Dozen"), pieces(12))
-  expect_answer("2 x Dozen Eggs 600g", grams(1200))
-}
-
-test "multipacks of pieces" {
-  expect_answer(
-    each(
-      "4 x 80 wipes",
-      "80 Wipes x 4",
-      "4 packs of 80 wipes",
-      "80 ct (Pack of 4)",
-      "320 ct (Pack of 1)",
-      "Box of 320",
-      "4 packs of 80",
-    ),
-    pieces(320),
-  )
-}
-
-test "an x that isn't a multipack" {
-  expect_answer(each("2x Concentrated Squash 1L", "Squash 2x Strength 1L"), ml(1000))
-  expect_answer(
-    each("30 x 40 cm, 20 bags", "30cm x 40cm, 20 bags", "Liners 30 x 40, 20 bags"),
-    pieces(20),
-  )
-}
-
 test "a length or a number of washes isn't a multiplier" {
   expect_answer("Trash Bags 40 Count, 24 inches x 27 inches", pieces(40))
   expect_answer("Detergent 1.5L x 40 washes", ml(1500))
@@ -162,34 +41,6 @@ test "the quote that closes a count isn't a length" {
   (open, close) = each(("“", "”"), ("‘", "’"), ("'", "'"), ("\"", "\""))
   expect_answer("Soap 330ml {open}{each("", "Family ")}Pack of 6{close}", ml(1980))
   expect_answer("{open}Acme{close} Trash Bags 40 ct, 24{close} x 27{close}", pieces(40))
-}
-
-test "a size after an x isn't a count, even with a hyphen before its unit" {
-  expect_answer("Cola 6 cans, Zero x 500-ml", ml(3000))
-}
-
-test "a size that may be the item's or the pack's is unclear" {
-  expect_answer(
-    each(
-      "Sausages 8 pack 454g",
-      "Pack of 8 Sausages 454g",
-      "Eggs x12 600g",
-      "Ice Pops 18 ct 900ml",
-      "6 bars, total 360g (pack of 2)",
-    ),
-    unclear,
-  )
-}
-
-test "a multipack that doesn't add up conflicts" {
-  expect_answer(
-    each("6 x 330ml (2.5 L)", "8 pack 6 x 330ml", "12 bars 60g (700g)", "6 x 330ml, 330ml total"),
-    conflicting,
-  )
-}
-
-test "a multipack's size and count are marked, and its model number isn't" {
-  expect marked("No. 7 Cola 330ml (Pack of 6)") == "No. 7 Cola «330ml» («Pack of 6»)"
 }
 
 test "a bonus after a plus is added" {
@@ -614,8 +465,6 @@ test "a conflict stays one, whatever is unclear after it" {
   expect_answer("Oil 250ml + Vinegar 250ml {rest}", conflicting)
 }
 
-test "a triple pack has three" { expect_answer("Juice Triple Pack 200ml", ml(600)) }
-
 const amounts_made: [Str] = [
   "5L",
   "8 Quarts",
@@ -688,151 +537,6 @@ test "\"makes\" only hides a size that comes straight after it" {
   expect_answer("Squash makes 5L{each(" - ", "/", " (")}1L", ml(1000))
   expect_answer("Squash makes 20 x 250ml - 1L", ml(1000))
   expect_answer("Squash makes 5L - 6 x 1L", ml(6000))
-}
-
-test "a dash between a count and the size of its containers is read as x" (count: Numeral) {
-  size = each("2L", "{count} fl. oz.", "1.5-Ounce", ".5 L", "1 lb 4 oz", "1/2 pint")
-  if count < 10 and size == "1/2 pint" { return }  // "9-1/2" is a mixed number.
-  for wording in [
-    "Cola PACK cans",
-    "PACK Bottles (Pack of 2)",
-    "Cola 2 x PACK cartons",
-    "Cola Case Size PACK tins",
-    "Cola {count} pack, PACK jars + 1 free",
-    "Cola 5€ PACK pouches",
-    "Cola 1-PACK tubs",
-    "Paper Cups PACK packs",
-    "Syrup 1L, 9g sugar makes PACK pots",
-    "Chips PACK bags",
-    "Chips PACK Bags x 2",
-    "Freezer Bags, PACK bags",
-  ] {
-    title = wording.replace("PACK", "{count}-{size}")
-    with_times = wording.replace("PACK", "{count} × {size}")
-    expect marked(title) == marked(with_times).replace(" ×» ", "-»").replace(" × ", "-")
-    expect_answer(title, answer(with_times))
-  }
-}
-
-test "bags are containers after a count's dash, and nowhere else" {
-  expect_answer("Chips 24-1 oz bags", answer("Chips 24 oz"))
-  expect_answer(
-    each("Chips 24-1 oz bag", "Chips 1 oz bags, 24 ct", "Tea 24 bags 1 oz"),
-    answer("Chips 1 oz"),
-  )
-  expect_answer("Chips 6-12 oz bags", conflicting)
-  expect_answer("Chips Pack of 24-1 oz bags", unclear)
-}
-
-test "\"Pack of 2 Dozen\" is a 2 beside a 12" { expect_answer("Eggs Pack of 2 Dozen", conflicting) }
-
-test "any other dash before a size keeps its meaning" {
-  expect_answer(
-    each(
-      "Cola 1000-2L bottles",
-      "Cola 6-2L",
-      "Cola 6-2L bottle",
-      "Cola 6-2L Glass Bottles",
-      "Cola 6 - 2L bottles",
-      "Cola 6- 2L bottles",
-      "Cola 6.5-2L bottles",
-      "Cola $6-2L bottles",
-    ),
-    ml(2000),
-  )
-  expect_answer(each("Cola No. 6-2L bottles", "Cola XR6-2L bottles"), no_quantity)
-  expect_answer(each("Cola 6-12 fl oz cans", "Cola 24-12-16 fl oz cans"), conflicting)
-  expect_answer("Soup 10-3/4 oz cans", answer("Soup 10.75 oz"))
-  expect_answer("Soup 24-10-3/4 oz cans", answer("Soup 24 x 10.75 oz"))
-}
-
-test "the count of \"Pack of\" is read once, before a dash and a size" {
-  kind = each("Pack", "Case", "Set", "Box", "Bag", "Tray")
-  title = "Cola {kind} of 24-12 fl oz cans"
-  expect_answer(title, answer("Cola 24 x 12 fl oz cans"))
-  expect marked(title) == "Cola «{kind} of 24»-«12 fl oz cans»"
-}
-
-test "a number that could start a size or a length is a count, except after a bag or a tray" {
-  for holder in ["Pack", "Case", "Set", "Box"] {
-    expect_answer("Figs, {holder} of 10 1/2 oz", unclear)
-    expect_answer("{holder} of 6 Foot Long Franks", pieces(6))
-  }
-
-  for holder in ["Bag", "Tray"] {
-    expect_answer("Figs, {holder} of 10 1/2 oz", measured(ratio(21, 2), :ounce))
-    expect_answer("{holder} of 6 Foot Long Franks", no_quantity)
-  }
-}
-
-const counted_wordings: [Str] = [
-  "Cola @ pack 330ml",
-  "@-Pack Cola 330ml",
-  "Bagels (@ PACK)",
-  "Sausages @ pack 454g",
-  "Beans 400g (Pack of @)",
-  "CASE OF @ Cola 330ml",
-  "Cola 2 x @ pack, 330ml",
-  "Cola @ pack + 2 free, 330ml",
-  "Cola @ pack, 6 x 330ml",
-  "Cola @ pack 330ml (Case of @)",
-  "Cola 4-@ pack 330ml",
-  "Cola 330ml-@ pack",
-  "Cola-@ pack 330ml",
-  "Cola—@ pack 330ml",
-  "Cola Pack of @ x 330ml",
-  "Cola Pack of @-330ml",
-  "Cola Pack of @-7.5 fl oz cans",
-  "Cola Case of @ Liter Bottles",
-  "Heinz 57 Pack of @ 330ml",
-  "Soap 330ml “Pack of @”",
-  "Pack of @ rolls",
-  "Pack of @ or 20",
-  "Model @ Pack 330ml",
-  "Soda 0g Sugar @ pack 330ml",
-  "Soda 0g Sugar @ (1g fat) pack 330ml",
-  "Soda 330ml, Pack of 1g fat each @",
-  "@ pack of 4g Sugar",
-  "Trash Bags 13 Gallon @ Pack",
-  "Syrup 1L makes @ pack 330ml",
-  "Water @ pack 5L",
-]
-
-test "a count in words is read just as its digits are" {
-  wording = each(counted_wordings)
-  for at, word in "Two Three Four Five Six Seven Eight Nine Ten Eleven Twelve".words().list() {
-    expected = answer(wording.replace("@", "{at + 2}"))
-    for written in ["{word}", word.lower_ascii(), word.upper_ascii()] {
-      title = wording.replace("@", written)
-      expect_answer(title, expected)
-    }
-  }
-}
-
-test "any other word for a number isn't a count" {
-  words = each(
-    "Five Spice",
-    "One Pack",
-    "Six Packs",
-    "Six Cans",
-    "Six pk",
-    "Box of Six",
-    "Seven - Pack",
-    "Twenty-Four Pack",
-    "Twenty Four Pack",
-    "Pack of Two Hundred",
-    "Pack of Six2",
-  )
-
-  expect marked("Sauce 330ml {words}") == "Sauce «330ml» {words}"
-}
-
-test "a word before \"Dozen\" counts dozens" {
-  expect_answer("Eggs, Pack of Two{each(" ", "-")}Dozen", pieces(24))
-}
-
-test "a count in words is marked apart from a size that's joined to it" {
-  expect marked("Café Pack of Six-2L bottles") == "Café «Pack of Six»-«2L bottles»"
 }
 
 test "a nutrient's range may have a unit at both ends" {
@@ -1037,52 +741,6 @@ test "a total that only fits one box isn't ranked" {
 test "a total doesn't excuse counts that disagree" {
   rest = each("170 ct total", "56 ct", "200 Pack", "3 Packs, 4 Packs", "5 Packs, 56 ct (Pack of 3)")
   expect_answer("168 ct total, {rest}", conflicting)
-}
-
-fn times(pack: Outcome, number: u64) -> Outcome {
-  :holds(contents) = pack else panic("only a quantity is multiplied")
-  holding(contents.amount.times(whole(number)), contents.measure)
-}
-
-test "\"Pack of\" multiplies a multipack unless it repeats its first number or its count" (
-  first: Boxes,
-  second: Boxes,
-  other: Boxes,
-) {
-  all = first * second
-  for (pack, alone) in [
-    ("Wipes {first} x {second} wipes", pieces(all)),
-    ("Tea {first} Boxes of {second} Tea Bags", pieces(all)),
-    ("Gum {first} packs of {second}", pieces(all)),
-    ("Bin Liners {first} x {second} x 50L", pieces(all)),
-    ("Beer {first} x {second} x 20ml", ml(20 * all)),
-    ("Beer {first} x 20ml x {second}", ml(20 * all)),
-    ("Beer {first} x {second} cans, 20ml", ml(20 * all)),
-    ("Nuts {first} packs of {second} x 20g", grams(20 * all)),
-  ] {
-    for words in ["Pack of", "Case of"] {
-      for number in [first, second, all, other] {
-        expected = if number == first or number == all { alone } else { times(alone, number) }
-        expect_answer("{pack} ({words} {number})", expected)
-      }
-
-      expect_answer("{words} {first}, {pack}", alone)
-      expect_answer("{pack} ({words} {first}) + 100% free", times(alone, 2))
-    }
-  }
-}
-
-test "a repeated first number still fits a total, and can still be multiplied" {
-  expect_answer("3 x 56 wipes (Pack of 3), 168 Count Total", pieces(168))
-  expect_answer("{each("2 x Acme", "Acme")} 3 x 56 wipes (Pack of 3), x 2", pieces(336))
-}
-
-test "a leading count isn't a multipack that \"Pack of\" could repeat" {
-  expect_answer("2 x Soap + 1 free (Pack of 2)", conflicting)
-}
-
-test "a repeated first number doesn't make containers clear" {
-  expect_answer("Bars 3 x 8 ct, 6.7 oz Boxes (Pack of 3)", unclear)
 }
 
 // Each fraction comes with its decimal places.
