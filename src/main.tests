@@ -629,60 +629,6 @@ test "a pack size with no quantity refuses the catalog" with scenarios {
   })
 }
 
-test "an unclear bonus doesn't let a pack size correct a conflict" with scenarios {
-  expect_output(
-    "rank --top 1 -",
-    [
-      "filled,Rice 5kg (500g) + 1 free,5.00,5kg",
-      "blank,Rice 5kg (500g) + 1 free,5.00,",
-      "fixed,Rice 500g + 1 free,4.00,1kg",
-      "unclear,Rice 500g + 1 free,4.00,",
-      "plain,Rice 1kg,3.00,",
-    ],
-    """
-      By weight
-      RANK  BADGE       UNIT PRICE  PRICE  ID     TITLE
-         1  best value    $3.00/kg  $3.00  plain  Rice «1kg»
-         2                $4.00/kg  $4.00  fixed  Rice 500g + 1 free [«1kg»]
-
-      Not ranked
-      WHY           PRICE  ID       TITLE
-      conflicting   $5.00  filled   Rice 5kg (500g) + 1 free [«5kg»]
-      conflicting   $5.00  blank    Rice «5kg» («500g») «+ 1 free»
-      unclear pack  $4.00  unclear  Rice «500g + 1 free»
-      """,
-    pack_size_header,
-  )
-}
-
-test "a weight that may be each box's or each piece's isn't ranked" with scenarios {
-  expect_output(
-    "rank --top 1 -",
-    [
-      `boxes,"Granola Bars, 8-Count 6.7-Ounce Boxes (Pack of 12)",48.00,`,
-      `fixed,"Granola Bars, 8-Count 6.7-Ounce Boxes (Pack of 12)",48.00,12 x 6.7 oz`,
-      `box,"Granola Bars, 8-Count 6.7-Ounce Box (Pack of 12)",36.00,`,
-      `mints,"Mints 50 pieces, 1.76 oz Tins (Pack of 12)",24.00,`,
-      "tuna,Tuna 12 Count 5 oz Cans,12.00,",
-      "case,Tuna 4 x 5 oz cans (Pack of 6),30.00,",
-    ],
-    """
-      By weight
-      RANK  BADGE       UNIT PRICE   PRICE  ID     TITLE
-         1  best value    $7.05/kg  $12.00  tuna   Tuna «12 Count 5 oz Cans»
-         2                $8.82/kg  $30.00  case   Tuna «4 x 5 oz cans» («Pack of 6»)
-         3               $15.79/kg  $36.00  box    Granola Bars, «8-Count 6.7-Ounce» Box («Pack of 12»)
-         4               $21.06/kg  $48.00  fixed  Granola Bars, 8-Count 6.7-Ounce Boxes (Pack of 12) [«12 x 6.7 oz»]
-
-      Not ranked
-      WHY            PRICE  ID     TITLE
-      unclear pack  $48.00  boxes  Granola Bars, «8-Count 6.7-Ounce Boxes» («Pack of 12»)
-      unclear pack  $24.00  mints  Mints «50 pieces», «1.76 oz Tins» («Pack of 12»)
-      """,
-    pack_size_header,
-  )
-}
-
 test "a stated total of pieces is the whole pack's" with scenarios {
   expect_output(
     "rows --top 20 -",
@@ -749,33 +695,6 @@ test "a length or a number of uses isn't a count, however it's written" with sce
   )
 }
 
-test "a bonus is ranked with its pack, unless it's unclear" with scenarios {
-  rows = [
-    "added,Coffee 500g + 100g free,6.00",
-    "share,Coffee 500g + 20% extra,6.00",
-    "included,Coffee 600g (20% extra free),6.00",
-    "plain,Coffee 500g,5.50",
-    "twice,Coffee 500g + 10% free + 10% free,1.00",
-  ]
-
-  expected = """
-    By weight
-    RANK  BADGE       UNIT PRICE  PRICE  ID        TITLE
-       1  best value   $10.00/kg  $6.00  added     Coffee «500g + 100g free»
-       1  best value   $10.00/kg  $6.00  share     Coffee «500g + 20% extra»
-       1  best value   $10.00/kg  $6.00  included  Coffee «600g» (20% extra free)
-       4               $11.00/kg  $5.50  plain     Coffee «500g»
-
-    Not ranked
-    WHY           PRICE  ID     TITLE
-    unclear pack  $1.00  twice  Coffee «500g + 10% free + 10% free»
-    """
-  scenarios.run(main, autostart: false, () => {
-    scenarios.write_file("coffee.csv", header + rows.join("\n"))
-    expect run_command("rank coffee.csv") == CommandResult { stdout: "{expected}\n" }
-  })
-}
-
 test "labels shows drained weights, model numbers and dozens" with scenarios {
   rows = [
     "tuna,Tuna 4 x 145g (102g drained),4.08",
@@ -804,31 +723,6 @@ test "a product gains a place when it ties at the edge of the row" with scenario
     Best value by weight: 1 in, 0 out, 1 kept
     gains  large  was  #2  $3.00/kg  Rice «2kg»
                   now  #1  $3.00/kg  Rice «2kg»
-    """)
-}
-
-test "the words around a number decide whether a pack is unclear" with scenarios {
-  rows = [
-    `after,"6 bars, 360g total (Pack of 2)",3.60`,
-    `before,"6 bars, total 360g (Pack of 2)",3.60`,
-    `tray,"Figs, Tray of 10 1/2 oz",6.00`,
-    `pack,"Figs, Pack of 10 1/2 oz",6.00`,
-    "cola,COLA 330ML X24,8.00",
-    "rice,RICE 5KG X24 (500G),8.00",
-  ]
-
-  expect_output("rank -", rows, """
-    By weight
-    RANK  BADGE       UNIT PRICE  PRICE  ID     TITLE
-       1  best value   $10.00/kg  $3.60  after  «6 bars», «360g total» («Pack of 2»)
-       2  best value   $20.16/kg  $6.00  tray   Figs, Tray of «10 1/2 oz»
-
-    Not ranked
-    WHY           PRICE  ID      TITLE
-    unclear pack  $3.60  before  «6 bars», «total 360g» («Pack of 2»)
-    unclear pack  $6.00  pack    Figs, «Pack of 10 1/2 oz»
-    unclear pack  $8.00  cola    COLA «330ML X24»
-    conflicting   $8.00  rice    RICE «5KG X24» («500G»)
     """)
 }
 

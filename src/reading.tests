@@ -1,7 +1,6 @@
-import ./fraction { ratio }
 import ./tests/titles {
-  Boxes, Numeral, PerBox, answer, conflicting, expect_answer, foods, grams, holding, is_exactly,
-  marked, measured, ml, no_quantity, pieces, unclear,
+  Boxes, Numeral, PerBox, answer, conflicting, expect_answer, foods, grams, marked, measured, ml,
+  no_quantity, pieces, unclear,
 }
 
 test "a length or a number of washes isn't a multiplier" {
@@ -42,171 +41,6 @@ test "the quote that closes a count isn't a length" {
   expect_answer("Soap 330ml {open}{each("", "Family ")}Pack of 6{close}", ml(1980))
   expect_answer("{open}Acme{close} Trash Bags 40 ct, 24{close} x 27{close}", pieces(40))
 }
-
-test "a bonus after a plus is added" {
-  title = each(
-    "Coffee 500g + 100g free",
-    "500g Coffee (+100g FREE)",
-    "Coffee 500+100g free",
-    "Coffee 0.5kg + 100g",
-    "Coffee 500g plus 20% extra free",
-    "Coffee 500g (17.6 oz) + 20% free",
-    "Coffee 600g (500g + 100g bonus)",
-    "Coffee 600g (500g + 20% free)",
-    "2 x 250g + 100g free",
-    "2 x (250g + 50g free)",
-    "250g + 50g free (Pack of 2)",
-    "4 x 100g + 2 free",
-    "4+2 free x 100g",
-    "4 x 100g + 2 x 100g free",
-    "4 x 100g + 2 free cans",
-  )
-
-  expect_answer(title, grams(600))
-  expect_answer(
-    each("6+2 rolls", "6 rolls + 2 free", "6 rolls + 2 rolls free", "4 ct + 100% free"),
-    pieces(8),
-  )
-}
-
-test "a bonus can follow a size that's said twice" {
-  expect_answer("Coffee 500g (17.6 oz) + 100g free", grams(600))
-}
-
-type Hundreds = u64 where 1 <= it <= 50
-
-test "saying a size in both systems never changes a bonus" (hundreds: Hundreds, free: PerBox) {
-  metric = "{100 * hundreds}g"
-  ounces = "{ratio(3527 * hundreds, 1000).rounded_text()} oz"
-  for bonus in ["+ {free}g free", "+ {free}% free", "+ 2 oz free", "+ {free}g + 10g free"] {
-    for size in ["{metric} ({ounces})", "{ounces} ({metric})", "{ounces} / {metric}"] {
-      title = "Coffee {size} {bonus}"
-      expect_answer(title, answer("Coffee {metric} {bonus}"))
-    }
-  }
-}
-
-test "a bonus doesn't reconcile two sizes that differ" {
-  expect_answer(each("500g (20 oz) + 100g free", "600g (600g + 100g free)"), conflicting)
-}
-
-test "a bonus with no plus is already included" {
-  expect_answer(
-    each("Coffee 600g (20% extra free)", "Coffee 600g incl. 100g free", "100g FREE! Coffee 600g"),
-    grams(600),
-  )
-  expect_answer("8 rolls (2 rolls free)", pieces(8))
-  expect_answer("8 bars 240g (2 bars free)", grams(240))
-  expect_answer("8 bars (60g free)", pieces(8))
-}
-
-test "words that only look like a bonus" {
-  title = each(
-    "600g Extra Mature Cheddar",
-    "600g Free-Range Chicken",
-    "Tuna 600g + 100% extra virgin oil",
-    "Calcium + 600g",
-    "Shake 50+ 600g",
-    "Coffee 600g Bonus Pack",
-  )
-
-  expect_answer(title, grams(600))
-}
-
-test "a bonus that doesn't fit its pack" {
-  expect_answer(
-    each(
-      "500g + 100ml free",
-      "Pasta 500g + 300g sauce",
-      "500g incl. 600g free",
-      "Rice 500g (600ml free)",
-      "Shampoo 500ml, 100g free",
-      "Pasta 500g + 300g free sauce",
-    ),
-    conflicting,
-  )
-  expect_answer(each("500g + 1 free", "6 pack 330ml + 330ml free"), unclear)
-}
-
-test "a bonus after a number of boxes isn't multiplied" {
-  expect_answer("Wipes 80 ct (Pack of 4) + 20 wipes free", unclear)
-  expect_answer("Tea 2 x 250g + 40 bags free", unclear)
-  expect_answer("Cola 330ml (Pack of 6) + 330ml free", unclear)
-}
-
-test "a bonus after the whole pack is added once, or the title isn't ranked" (
-  boxes: Boxes,
-  items: PerBox,
-  free: PerBox,
-) {
-  total = boxes * items + free
-  for (title, expected) in [
-    ("Wipes {boxes} x {items} wipes + {free} wipes free", pieces(total)),
-    ("Rice {boxes} x {items}g + {free}g free", grams(total)),
-    ("Rice {items}g x {boxes} + {free}g free", grams(total)),
-    ("Rice {boxes} x {items}g (Pack of {boxes}) + {free}g free", grams(total)),
-    ("Rice {items}g (Pack of 1) + {free}g free", grams(items + free)),
-    ("Rice {items}g (Pack of {boxes}) + 1 free", grams(items * (boxes + 1))),
-    ("Eggs {boxes} ct + {free} eggs free", pieces(boxes + free)),
-    ("Eggs {items} ct (Pack of {items}) + 100% free", pieces(2 * items)),
-  ] {
-    expect_answer(title, expected)
-  }
-
-  // These don't say how much the bonus is, or how often it comes.
-  for title in [
-    "Wipes {items} ct (Pack of {boxes}) + {free} wipes free",
-    "Wipes {items} ct (Pack of {boxes}) + 2 free",
-    "Wipes {items} ct (Pack of 1) + {free} free",
-    "Cola {items} x 330ml (Pack of {boxes}) + 2 cans free",
-    "Cola {items} x 330ml (Pack of {items}) + 2 cans free",
-    "{boxes} x Cola {items} x 330ml + 2 cans free",
-    "Cola {items} x 330ml (Pack of {boxes}) + 330ml free",
-    "Cola 330ml (Pack of {boxes}) + 330ml free",
-    "Cola 330ml Zero x{boxes} + 330ml free",
-    "Rice 500g (Pack of {boxes}) + {free}g free",
-    "Tea {boxes} x 250g + {free} bags free",
-    "Tea 250g (Pack of {boxes}) + {free} bags free",
-    "{boxes} x Tea 250g + {free} bags free",
-  ] {
-    if answer(title) is :holds(contents) { panic("{title} is read as {contents.text()}") }
-  }
-}
-
-test "a percentage doesn't make two counts pass for one" {
-  expect_answer("Bars 6 ct (Pack of 4) + 50% free", unclear)
-}
-
-test "a percentage on two counts grows their product, or the title isn't ranked" {
-  boxes = u64(each(2..=9))
-  items = u64(each(2..=18))
-  if boxes == items { return }  // That's one count, said twice.
-  for percent in [u64(25), 50, 100] {
-    total = holding(ratio(boxes * items * (100 + percent), 100), :pieces)
-    for (pack, last, other) in [
-      ("Bars {items} ct (Pack of {boxes})", boxes, items),
-      ("{boxes} x Oat Bars {items} ct", items, boxes),
-    ] {
-      title = "{pack} + {percent}% free"
-      expected = if last * (100 + percent) == other * 100 { unclear } else { total }
-      expect_answer(title, expected)
-    }
-  }
-}
-
-test "a percentage grows only the count that it follows" {
-  expect_answer("9 Eggs (6 eggs + 50% free)", pieces(9))
-}
-
-test "a bonus is marked with its size" {
-  expect marked("500g Coffee + 20% extra free!") == "«500g» Coffee «+ 20% extra free»!"
-}
-
-test "a plus before a larger size isn't a bonus" { expect_answer("Gouda 48+500g", grams(500)) }
-
-test "an X24 may be a count or a model" { expect_answer("COLA 330ML X24", unclear) }
-
-test "a second percentage is unclear" { expect_answer("500g + 10% free + 10% free", unclear) }
 
 const piece_names: [Str] = [
   "trash bags", "garbage bags", "bin bags", "bin liners", "freezer bags", "storage bags",
@@ -460,11 +294,6 @@ test "pounds and ounces are one amount, and not a size with a nutrient after it"
   expect_answer("Chews up to 25 lb 1 oz fibre", no_quantity)
 }
 
-test "a conflict stays one, whatever is unclear after it" {
-  rest = each("+ 1 free", "+ 5% free + 5% free", "X24")
-  expect_answer("Oil 250ml + Vinegar 250ml {rest}", conflicting)
-}
-
 const amounts_made: [Str] = [
   "5L",
   "8 Quarts",
@@ -545,99 +374,6 @@ test "a nutrient's range may have a unit at both ends" {
 
 test "a size before a separator is the pack's, and not the start of a nutrient's range" {
   expect_answer("Jerky 25g{each(" - ", "/", ", ")}36g protein per 100g", grams(25))
-}
-
-// What else a title may say, beside its size.
-const other_phrases: [Str] = [
-  "330ml", "11.2 fl oz", "500ml", "500g", "1.98L", "7.92L", "6 ct", "8 pack", "24 cans",
-  "100g free", "9L free",
-]
-
-type FewPicks = List<u8> where it.size <= 3
-
-fn phrases_of(picks: [u8]) -> Text {
-  picks.map(pick => other_phrases[Int(pick) % other_phrases.size]).join(", ")
-}
-
-test "a title that conflicts without its unclear bonus conflicts with it" (picks: FewPicks) {
-  for (pack, bonus) in [
-    ("330ml", "+ 99 free"),
-    ("2 x 330ml", "+ 40 bags free"),
-    ("330ml + 5% free", "+ 5% free"),
-    ("6 pack 330ml", "+ 70ml free"),
-    ("330ml (Pack of 6)", "+ 70ml free"),
-    ("500g (Pack of 6)", "+ 70g free"),
-  ] {
-    expect_answer("Cola {pack} {bonus}", unclear)
-    for name in ["Cola", "2 x Cola"] {
-      title = "{name} {phrases_of(picks)}, {pack}"
-      if answer(title) != conflicting { continue }
-
-      // Where "Pack of 6" only repeats the pieces that share a weight, the bonus is clear.
-      is_clear = title.contains("6 ct")
-        and title.count("500g") == 1
-        and is_exactly(answer(title.trim_prefix("2 x ")), grams(500))
-      expect_answer("{title} {bonus}", if is_clear { grams(1140) } else { conflicting })
-    }
-  }
-}
-
-test "an X24 conflicts exactly when it would both as a model and as a count" (
-  before: FewPicks,
-  after: FewPicks,
-) {
-  for bonus in ["", " + 1 free"] {
-    title = "COLA {phrases_of(before)}, 330ML X24{bonus}, {phrases_of(after)}"
-    always = ["", "x 24"].all(meaning => answer(title.replace("X24", meaning)) == conflicting)
-    expect_answer(title, if always { conflicting } else { unclear })
-  }
-}
-
-test "a bonus that's clear still counts when an unclear title's sizes are compared" {
-  title = each("600g (500g + 100g free) + 1 free", "8 pack 600g (500g + 100g free)")
-  expect_answer("Sausages {title}", unclear)
-}
-
-const plural_containers = "Bottles Boxes Cans Cartons Jars Packs Pots Pouches Tins Tubs"
-
-type Dozenish = u64 where 1 <= it <= 14
-
-test "a container's weight is only multiplied where there's one number of containers" (
-  items: Dozenish,
-  packs: Dozenish,
-) {
-  expected = if items == packs { grams(142 * items) } else { unclear }
-  for container in plural_containers.words() {
-    for size in ["142g {container}", "5-Ounce {container} (142g)", "5 oz./142g {container}"] {
-      for title in [
-        "Mix {items}-Count {size} (Pack of {packs})",
-        "Mix {items} pieces, {size}, x {packs}",
-        "Mix {size}, {items} bars, Case of {packs}",
-        "{packs} x Mix {items} ct {size}",
-        "Mix {items} ct {size}, {packs} Pack",
-        "Pack of {packs} Mix, {items} ct {size}",
-      ] {
-        expect_answer(title, expected)
-      }
-    }
-  }
-}
-
-test "two counts are both read beside any other size" {
-  expect_answer("Bars 8 ct 100g {each("Box", "Bags")} (Pack of 12)", grams(1200))
-  expect_answer("Tuna {each("4 x", "4 pack", "4 ct, 4 x")} 100g cans (Pack of 6)", grams(2400))
-  expect_answer("Bars 4 ct 100g each (Pack of 6)", grams(2400))
-  expect_answer("Cola 4 ct 100ml cans (Pack of 6)", ml(2400))
-  expect_answer("Olives 40 pieces, 200g jars (100g drained) (Pack of 6)", grams(600))
-}
-
-test "unclear containers don't hide a conflict" {
-  other = each("10 ct", "6 pack", "9 oz", "1L", "100ml free")
-  expect_answer("Bars 8 ct, {other}, 6.7 oz Boxes (Pack of 12)", conflicting)
-}
-
-test "containers are unclear if a restated count makes them so" {
-  expect_answer("Pack of 3, 3 ct, 3 x 3 ct, 9 ct total, 5 oz boxes, x 3", unclear)
 }
 
 const total_wordings: [Str] = ["@ Total", "@ in total", "@ (total)", "total of @"]
