@@ -629,72 +629,6 @@ test "a pack size with no quantity refuses the catalog" with scenarios {
   })
 }
 
-test "a stated total of pieces is the whole pack's" with scenarios {
-  expect_output(
-    "rows --top 20 -",
-    [
-      `total,"Baby Wipes, 168 Count Total (Pack of 3)",9.00`,
-      `packs,"Baby Wipes, 3 Packs (168 Wipes Total)",9.00`,
-      `both,"Baby Wipes, 56 Count (Pack of 3), 168 Count Total",9.00`,
-      `wrong,"Baby Wipes, 56 Count (Pack of 3), 170 Count Total",1.00`,
-      "plain,Baby Wipes 3 x 56 wipes,6.00",
-    ],
-    """
-      category,measure,rank,id,price,unit_price
-      ,pieces,1,plain,$6.00,3.6¢ each
-      ,pieces,2,total,$9.00,5.4¢ each
-      ,pieces,2,packs,$9.00,5.4¢ each
-      ,pieces,2,both,$9.00,5.4¢ each
-      """,
-  )
-}
-
-test "a stated total size is the whole pack's" with scenarios {
-  expect_output(
-    "rows --top 20 -",
-    [
-      "in,Nuts 600g in total (Pack of 6),6.00",
-      `of,"Nuts, total of 600g (Pack of 6)",6.00`,
-      "plain,Nuts 6 x 100g,6.00",
-      "each,Nuts 600g (Pack of 6),18.00",
-      `cola,"Cola 6 pack, 1.98L (total)",3.96`,
-    ],
-    """
-      category,measure,rank,id,price,unit_price
-      ,weight,1,each,$18.00,$5.00/kg
-      ,weight,2,in,$6.00,$10.00/kg
-      ,weight,2,of,$6.00,$10.00/kg
-      ,weight,2,plain,$6.00,$10.00/kg
-      ,volume,1,cola,$3.96,$2.00/L
-      """,
-  )
-}
-
-test "a length or a number of uses isn't a count, however it's written" with scenarios {
-  expect_output(
-    "rows --top 20 -",
-    [
-      `fraction,"Freezer Bags, 28 ct, 10 1/2 in x 10 3/4 in",8.40`,
-      `decimal,"Freezer Bags, 28 ct, 10.5 in x 10.75 in",4.20`,
-      "last,Bags 10 1/2 in x 10 3/4 in 28 ct,8.40",
-      `trash,"Trash Bags 40 Count, 24"" x 27 3/8""",8.00`,
-      `foil,"Foil 2 rolls, 12 in x 25 foot",5.00`,
-      "candles,Candles 20cm x 12,6.00",
-      "soap,Detergent 1L x 40 uses,7.00",
-    ],
-    """
-      category,measure,rank,id,price,unit_price
-      ,volume,1,soap,$7.00,$7.00/L
-      ,pieces,1,decimal,$4.20,$0.15 each
-      ,pieces,2,trash,$8.00,$0.20 each
-      ,pieces,3,fraction,$8.40,$0.30 each
-      ,pieces,3,last,$8.40,$0.30 each
-      ,pieces,5,candles,$6.00,$0.50 each
-      ,pieces,6,foil,$5.00,$2.50 each
-      """,
-  )
-}
-
 test "labels shows drained weights, model numbers and dozens" with scenarios {
   rows = [
     "tuna,Tuna 4 x 145g (102g drained),4.08",

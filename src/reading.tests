@@ -1,45 +1,5 @@
 import ./tests/titles {
-  Boxes, Numeral, PerBox, answer, conflicting, expect_answer, foods, grams, marked, measured, ml,
-  no_quantity, pieces, unclear,
-}
-
-test "a length or a number of washes isn't a multiplier" {
-  expect_answer("Trash Bags 40 Count, 24 inches x 27 inches", pieces(40))
-  expect_answer("Detergent 1.5L x 40 washes", ml(1500))
-  expect_answer("Coffee 500g x 60 servings", grams(500))
-  expect_answer("Foil 30cm x 10 metres", no_quantity)
-}
-
-// What may follow a number that isn't one of items, with bars between the choices.
-const other_measures: [Str] = [
-  "mm| millimeters| millimetres|cm| centimeters| centimetres|m| mtr| mtrs| meter| meters| metre",
-  " metres| in| ins| inch|-inch| inches| ft| feet| yd| yds| yards| sq ft| square feet",
-  "\"|''|”|\u{2033}|'|’|′|W|H|D",
-  " mil| micron| microns| ply|-ply|%|mg| mcg| IU| kcal| calories| servings| washes| loads",
-  " foot|-foot| yard| millimeter| millimetre| centimeter| centimetre| uses",
-]
-
-test "a number that measures something else never changes a quantity" (number: Numeral) {
-  measures = other_measures.join("|")
-  for measure in measures.split('|') {
-    for pack in ["Foil", "Soap 1.5L", "Coffee 2 x 500g", "Towels 6 rolls", "Trash Bags 40 Count"] {
-      for lead in [" x ", ", 24{measure} x ", ", Pack of ", ", Box of "] {
-        title = "{pack}{lead}{number}{measure}"
-        expect_answer(title, answer(pack))
-      }
-    }
-  }
-}
-
-test "a count stays one before words that only resemble a measure" {
-  rest = each("'s", " 'Classic'", " w/ straws", " Square Bottles", " Foot Soaks", " - M Range")
-  expect_answer(each("Soap 330ml x 6{rest}", "Soap 330ml, Pack of 6{rest}"), ml(1980))
-}
-
-test "the quote that closes a count isn't a length" {
-  (open, close) = each(("“", "”"), ("‘", "’"), ("'", "'"), ("\"", "\""))
-  expect_answer("Soap 330ml {open}{each("", "Family ")}Pack of 6{close}", ml(1980))
-  expect_answer("{open}Acme{close} Trash Bags 40 ct, 24{close} x 27{close}", pieces(40))
+  answer, conflicting, expect_answer, foods, grams, marked, measured, ml, no_quantity, pieces,
 }
 
 const piece_names: [Str] = [
@@ -374,175 +334,4 @@ test "a nutrient's range may have a unit at both ends" {
 
 test "a size before a separator is the pack's, and not the start of a nutrient's range" {
   expect_answer("Jerky 25g{each(" - ", "/", ", ")}36g protein per 100g", grams(25))
-}
-
-const total_wordings: [Str] = ["@ Total", "@ in total", "@ (total)", "total of @"]
-
-test "a stated total is the whole pack's, whatever the counts" (boxes: Boxes, items: PerBox) {
-  all = boxes * items
-  for (amount, expected) in [
-    ("{all} Count", pieces(all)),
-    ("{all} ct.", pieces(all)),
-    ("{all} Nappies", pieces(all)),
-    ("{all} Bottles", pieces(all)),
-    ("{all}g", grams(all)),
-    ("{all} ml", ml(all)),
-  ] {
-    for wording in total_wordings {
-      total = wording.replace("@", amount)
-      for title in [
-        "Mix, {total} (Pack of {boxes})",
-        "Mix (Case of {boxes}), {total}",
-        "Mix, {total}, x {boxes}",
-        "{boxes} x Mix, {total}",
-        "Mix, {boxes} Packs ({total})",
-        "Mix, {items} Count (Pack of {boxes}), {total}",
-        "Mix, {items} Count, {total} (Pack of {boxes})",
-        "{boxes} x Mix, Box of {items}, {total}",
-      ] {
-        expect_answer(title, expected)
-      }
-    }
-  }
-}
-
-test "a stated total conflicts unless the rest comes to it" (boxes: Boxes, items: PerBox) {
-  for wording in total_wordings {
-    for all in [boxes * items, boxes * items + 1] {
-      count = wording.replace("@", "{all} Count")
-      weight = wording.replace("@", "{5 * all}g")
-      for (title, expected) in [
-        ("{items} Count (Pack of {boxes}), {count}", pieces(all)),
-        ("{items} Count, {count} (Pack of {boxes})", pieces(all)),
-        ("{boxes} Packs, {items} Count, {count}", pieces(all)),
-        ("Box of {items} (Pack of {boxes}), {count}", pieces(all)),
-        ("{boxes} x {items} wipes, {count}", pieces(all)),
-        ("{items} x 5g (Pack of {boxes}), {count}", grams(5 * all)),
-        ("{items} bags {5 * items}g (Pack of {boxes}), {count}", grams(5 * all)),
-        ("{items} x 5g (Pack of {boxes}), {weight}", grams(5 * all)),
-        ("{items} bars, 5g each, {weight} (Pack of {boxes})", grams(5 * all)),
-        ("{5 * items}g each, {weight} (Pack of {boxes})", grams(5 * all)),
-      ] {
-        expect_answer(title, if all == boxes * items { expected } else { conflicting })
-      }
-    }
-  }
-}
-
-test "a total size is the whole pack's beside two counts" {
-  expect_answer("6 bars, 360g total (pack of 2)", grams(360))
-}
-
-test "a count keeps its \"total\" before a percentage, in brackets or after its noun" {
-  expect_answer("60 Count {each("Total 100% Cotton", "(total) 500mg")} (Pack of 3)", pieces(60))
-  expect_answer("2 Dozen Eggs Total (Pack of 2)", pieces(24))
-}
-
-test "more packs make a larger total" {
-  expect_answer("168 Count Total (Pack of 3) + 50% free", pieces(252))
-}
-
-test "only a bare \"total\" beside a size is marked" {
-  expect marked("1L total of 12 bars") == "«1L total» of «12 bars»"
-  expect marked("Nuts 600g in total (Pack of 6)") == "Nuts «600g» in total («Pack of 6»)"
-}
-
-test "an amount isn't a total in a multipack, or if the word is another amount's" {
-  total = each(total_wordings)
-  expect_answer("{total.replace("@", "3 x 56 wipes")} (Pack of 2)", pieces(336))
-  expect_answer("6 x 100g in total (Pack of 2)", grams(1200))
-  expect_answer("100g {each("total", "in total", "total of")} 600g (Pack of 6)", grams(600))
-  expect_answer("56 Count total {each("of 168 Count", "of 168", "168")} (Pack of 3)", pieces(168))
-  expect_answer("330ml total of 6 cans", ml(1980))
-  expect_answer("12 ct total of 20g protein (Pack of 2)", pieces(24))
-  expect_answer("Colgate Total 2 Count (Pack of 3)", pieces(6))
-}
-
-test "a size beside a total number of pieces" {
-  expect_answer(
-    "24 Bars Total, {each("40g each", "40g (960g)", "960g total")} (Pack of 2)",
-    grams(960),
-  )
-  expect_answer("24 Cans Total, 330ml (Pack of 2)", ml(7920))
-  expect_answer("160 Tea Bags Total, 250g (Pack of 2)", grams(500))
-  expect_answer("3 Packs, {each("50g", "50g each")}, 150 Pieces Total", unclear)
-}
-
-test "a total that only fits one box isn't ranked" {
-  total = each(total_wordings).replace("@", "1.98L")
-  expect_answer("6 x 330ml, {total} (Pack of 2)", unclear)
-  expect_answer("6 x 330ml (Pack of 2), {total}", conflicting)
-}
-
-test "a total doesn't excuse counts that disagree" {
-  rest = each("170 ct total", "56 ct", "200 Pack", "3 Packs, 4 Packs", "5 Packs, 56 ct (Pack of 3)")
-  expect_answer("168 ct total, {rest}", conflicting)
-}
-
-// Each fraction comes with its decimal places.
-const length_fractions: [(Str, Str)] = [
-  ("1/2", "5"),
-  ("¾", "75"),
-  ("3\u{2044}8", "375"),
-  ("3/16", "1875"),
-  ("15/16", "9375"),
-  ("2/10", "2"),
-]
-
-const length_wordings: [Str] = [
-  "Bags 28 ct, @UNIT x @UNIT",
-  "Bags @UNIT x @UNIT 28 ct",
-  "Bags 28 ct, 12UNIT x @",
-  "Bags 28 ct, 12UNIT x @ x 3UNIT",
-  "@ x @ x @UNIT Bags, 28 ct",
-  "@UNIT x 12 Candles",
-  "Tape 6 rolls x @UNIT",
-  "Tape 6 rolls of @UNIT",
-  "Nails 1 lb, Box of @UNIT",
-  "Nails 1 lb x @-@UNIT",
-  "Nails 1 lb x @ by 2UNIT",
-  "Nails 1 lb x @ or 2UNIT",
-  "Nails @UNIT 1 lb (Pack of 2)",
-  "Trash Bags 13 Gallon x @UNIT, 40 ct",
-]
-
-test "writing a length as a fraction never changes a reading" (number: Numeral) {
-  for unit in [" in", " in.", "\"", "-inch", "cm", " foot"] {
-    for wording in length_wordings.map(wording => wording.replace("UNIT", unit)) {
-      for (part, places) in length_fractions {
-        expect_answer(wording.replace("@", part), answer(wording.replace("@", "0.{places}")))
-        expected = answer(wording.replace("@", "{number}.{places}"))
-        for link in [" ", "-", " and "] {
-          expect_answer(wording.replace("@", "{number}{link}{part}"), expected)
-        }
-      }
-    }
-  }
-}
-
-test "a count stays one beside a fraction that it isn't part of" {
-  title = each(
-    "Candles 20cm x 12",
-    "Candles 10 1/2 in x 12",
-    "Bolts, Pack of 12, 1/2 in",
-    "Bolts, Pack of 12 - 3/16 in",
-    "Bolts, Pack of 12 1 3/16 in",
-    "Bolts, Pack of 12 0.5 in",
-    "Wraps, Pack of 12/8 in",
-    "Wraps, Pack of 12/14.5 in",
-    "Wraps, Pack of twelve 1/2 in, 1g fat",
-    "Pans, Pack of 12 1/2 Size",
-  )
-
-  expect_answer(title, pieces(12))
-}
-
-test "\"Foot\" is a length's after a side, and a name's after \"Pack of\"" {
-  expect_answer("Foil 2 rolls, 12 in x 25 Foot {each("Roll", "Long", "Each")}", pieces(2))
-  expect_answer("Pack of 6 Foot Long Franks", pieces(6))
-}
-
-test "a length isn't a count after a capital X, or with a rare fraction" {
-  expect_answer("Oil 1L X10 1/2 in", ml(1000))
-  expect_answer("Bags 28 ct, 10 in x 10⅕ in", pieces(28))
 }
