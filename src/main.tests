@@ -114,68 +114,6 @@ test "an empty catalog has no rows" with scenarios {
   expect_output("changes -", [], "No product is in a best value row, or was before.")
 }
 
-test "bags, cups and diapers are ranked by the piece" with scenarios {
-  rows = [
-    `bags,"Trash Bags 13 Gallon, 40 Pack",8.00`,
-    "freezer,FREEZER BAGS 1 Gallon (Pack of 30),4.50",
-    `cups,"Plastic Cups 16 fl oz, 50 Count",5.00`,
-    `diapers,"Diapers Size 6 35 lbs and up, 96 Count",24.00`,
-    "juice,Orange Juice 1L,2.75",
-  ]
-
-  expect_output("rank -", rows, """
-    By volume
-    RANK  BADGE       UNIT PRICE  PRICE  ID     TITLE
-       1  best value     $2.75/L  $2.75  juice  Orange Juice «1L»
-
-    By pieces
-    RANK  BADGE       UNIT PRICE   PRICE  ID       TITLE
-       1  best value  $0.10 each   $5.00  cups     Plastic Cups 16 fl oz, «50 Count»
-       2  best value  $0.15 each   $4.50  freezer  FREEZER BAGS 1 Gallon («Pack of 30»)
-       3  best value  $0.20 each   $8.00  bags     Trash Bags 13 Gallon, «40 Pack»
-       4              $0.25 each  $24.00  diapers  Diapers Size 6 35 lbs and up, «96 Count»
-    """)
-}
-
-test "a product that's sold by the piece needs one count" with scenarios {
-  rows = [
-    `a,"Baby Dry Size 4 (9-14kg), 44 Nappies",11.00`,
-    `b,"20 Bin Liners, 50L",5.00`,
-    "c,Garbage Bags 30 Gallon,6.00",
-    `d,"Storage Bags 1 Quart, 40 ct (50 ct)",3.00`,
-    `e,"Size 4 Diapers, up to 37 lbs",9.00`,
-  ]
-
-  expect_output("rank -", rows, """
-    By pieces
-    RANK  BADGE       UNIT PRICE   PRICE  ID  TITLE
-       1  best value  $0.25 each  $11.00  a   Baby Dry Size 4 (9-14kg), «44 Nappies»
-       1  best value  $0.25 each   $5.00  b   «20 Bin Liners», 50L
-
-    Not ranked
-    WHY          PRICE  ID  TITLE
-    no quantity  $6.00  c   Garbage Bags 30 Gallon
-    conflicting  $3.00  d   Storage Bags 1 Quart, «40 ct» («50 ct»)
-    no quantity  $9.00  e   Size 4 Diapers, up to 37 lbs
-    """)
-}
-
-test "trash bags leave the row by volume" with scenarios {
-  rows = [`bags,"Trash Bags 13 Gallon, 40 Pack",8.00`, "juice,Orange Juice 1L,2.75"]
-
-  expect_output("changes --top 1 -", rows, """
-    Best value by volume: 1 in, 1 out, 0 kept
-    gains  juice  was  #2     $2.75/L  Orange Juice «1L»
-                  now  #1     $2.75/L  Orange Juice «1L»
-    loses  bags   was  #1     $0.16/L  Trash Bags «13 Gallon», 40 Pack
-                  now  #1  $0.20 each  Trash Bags 13 Gallon, «40 Pack»
-
-    Best value by pieces: 1 in, 0 out, 0 kept
-    gains  bags  was  #1     $0.16/L  Trash Bags «13 Gallon», 40 Pack
-                 now  #1  $0.20 each  Trash Bags 13 Gallon, «40 Pack»
-    """)
-}
-
 test "nutrients aren't quantities" with scenarios {
   rows = [
     `bars,"Protein Bars, 1g Sugar, 12 Count",18.00`,

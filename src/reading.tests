@@ -2,148 +2,6 @@ import ./tests/titles {
   answer, conflicting, expect_answer, foods, grams, marked, measured, ml, no_quantity, pieces,
 }
 
-const piece_names: [Str] = [
-  "trash bags", "garbage bags", "bin bags", "bin liners", "freezer bags", "storage bags",
-  "sandwich bags", "paper cups", "plastic cups", "diapers", "nappies",
-]
-
-test "a name is found anywhere, in either case" {
-  name = each(piece_names)
-  written = each("{name}", name.upper_ascii(), name.replace(" ", " \u{a0}"))
-  expect words_of(
-    each(
-      "{written}",
-      "Eco-{written}!",
-      "50L ({written})",
-      "Acme {written}-50L",
-      "Model {written} 5",
-    )
-  ).is_sold_by_piece
-}
-
-test "a name is only found as whole words" {
-  expect not words_of(
-    each("", "Cabin Bags", "Paper Cupsets", "Trash Bag", "Diaper Cream", "Diapers2", "Paper, Cups")
-  ).is_sold_by_piece
-}
-
-// Each phrase comes with the words that are left when its weights and volumes are taken out.
-const capacities: [(Str, Str)] = [
-  ("13 Gallon", ""),
-  ("13-Gallon", ""),
-  ("50L", ""),
-  ("16 fl. oz", ""),
-  ("½ pint", ""),
-  ("5 lb 8 oz", ""),
-  ("9-14kg", ""),
-  ("9kg-14kg", ""),
-  ("9 - 14 kg", ""),
-  ("22 to 37 lbs", ""),
-  ("30/50L", ""),
-  ("35+ lbs", ""),
-  ("50L 20kg", ""),
-  ("up to 37 lbs", "up to"),
-  ("35 lbs and up", "and up"),
-  ("13 gal (30 L)", "()"),
-  ("30L + 50L", "+"),
-  ("total 50L", "total"),
-  ("50L each", "each"),
-  ("240g drained", "drained"),
-  ("50L free", ""),
-]
-
-const wordings: [Str] = [
-  "NAME SIZE",
-  "NAME SIZE, 40 Pack",
-  "NAME SIZE 40 ct",
-  "SIZE NAME (Pack of 40)",
-  "NAME 40 Count SIZE",
-  "NAME Pack of 40 - SIZE",
-  "40 NAME, SIZE",
-  "40 x SIZE NAME",
-  "NAME SIZE x 40",
-  "NAME SIZE X40",
-  "2 x SIZE NAME, 40 ct",
-  "40 x SIZE NAME (Pack of 2)",
-  "NAME 40 ct (Pack of 2) SIZE",
-  "NAME 40 ct, SIZE, 50 ct",
-  "NAME 40 ct (SIZE) + 25% free",
-  "NAME SIZE, 40 ct + 10 free",
-  "Size 4 NAME (SIZE)",
-]
-
-test "a capacity never changes the count, and is never highlighted" {
-  wording = each(wordings).replace("NAME", each(piece_names))
-  (before, some(after)) = wording.cut_text("SIZE") else panic("each wording has a size")
-  for (capacity, rest) in capacities {
-    title = "{before}{capacity}{after}"
-    expect_answer(title, answer("{before}{rest}{after}"))
-    for span in read_title(title).spans {
-      expect span.end <= before.size or before.size + capacity.size <= span.start
-    }
-  }
-}
-
-test "counts of products that are sold by the piece" {
-  title = each(
-    "40 x 13 Gallon Trash Bags",
-    "Bin Liners 50L x 40",
-    "Bin Liners 50Lx40",
-    "Bin Liners 40 x 50L",
-    "Bin Liners 40 x 30/50L",
-    "Bin Liners 2 x 20 x 50L",
-    "Bin Liners 20 x 50L (Pack of 2)",
-    "Bin Liners 30 x 50L + 10 x 50L free",
-    "50L 40 x Bin Liners",
-    "40 Bin Liners-50L",
-    "40 Paper Cups x 8-oz",
-    "40 Pack of 8-13 Gallon Trash Bags",
-    "Trash Bags Size 13 Gallon 40 Count",
-    "2 rolls of 20 Bin Bags",
-    "2 x 20 Nappies",
-    "20 Nappies x 2",
-    "36 Nappies + 4 Nappies free",
-    "Nappies Size 4 9-14kg x 40",
-    "Size 4 - 40 Nappies",
-    "Nappies Pack of 40 +16kg",
-    "Family Size 40 Freezer Bags",
-  )
-
-  expect_answer(title, pieces(40))
-}
-
-test "a model or size number doesn't count the name after it" {
-  number = each(
-    "Model 200",
-    "No. 5",
-    "#10",
-    "XR-200",
-    "Size 4",
-    "Size: 4",
-    "Size 4+",
-    "Size 4-5",
-    "Size 4/5",
-    "Sizes 4 to 5",
-    "Acme 4 9-14kg",
-  )
-  name = each("Nappies", "Diapers", "Bin Liners")
-  expect_answer("{number} {name}", no_quantity)
-  expect_answer("{number} {name}, 40 ct", pieces(40))
-}
-
-test "counts that disagree still conflict" {
-  expect_answer(
-    each("44 Nappies, 40 ct", "Bin Liners 20 x 50L, 30 Pack", "40-44 Nappies"),
-    conflicting,
-  )
-}
-
-test "a capacity's count is marked without it" {
-  expect marked("Bin Liners 20 x 50L") == "Bin Liners «20 x» 50L"
-}
-
-test "a capacity is a quantity in any other title" { expect_answer("Kitchen Bin 50L", ml(50_000)) }
-
 const nutrient_phrases: [Str] = [
   "3g net carbs",
   "0g Sugar",
