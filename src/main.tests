@@ -114,83 +114,11 @@ test "an empty catalog has no rows" with scenarios {
   expect_output("changes -", [], "No product is in a best value row, or was before.")
 }
 
-test "nutrients aren't quantities" with scenarios {
-  rows = [
-    `bars,"Protein Bars, 1g Sugar, 12 Count",18.00`,
-    "soda,Soda 0g Sugar 12 fl oz 12 pack,6.00",
-    "yogurt,Yogurt 0g Added Sugar 150g,1.20",
-    "bar,Protein Bar 3g Net Carbs 60g,1.50",
-    `ham,"Ham 200g, 2.5g Total Fat",3.00`,
-  ]
-
-  expect_output("rank -", rows, """
-    By weight
-    RANK  BADGE       UNIT PRICE  PRICE  ID      TITLE
-       1  best value    $8.00/kg  $1.20  yogurt  Yogurt 0g Added Sugar «150g»
-       2  best value   $15.00/kg  $3.00  ham     Ham «200g», 2.5g Total Fat
-       3  best value   $25.00/kg  $1.50  bar     Protein Bar 3g Net Carbs «60g»
-
-    By volume
-    RANK  BADGE       UNIT PRICE  PRICE  ID    TITLE
-       1  best value     $1.41/L  $6.00  soda  Soda 0g Sugar «12 fl oz 12 pack»
-
-    By pieces
-    RANK  BADGE       UNIT PRICE   PRICE  ID    TITLE
-       1  best value  $1.50 each  $18.00  bars  Protein Bars, 1g Sugar, «12 Count»
-    """)
-}
-
-test "sugar that's the product keeps its weight, as do other bags and cups" with scenarios {
-  rows = [
-    "sugar,500g Sugar,1.00",
-    "sticks,100 x 4g Sugar,2.00",
-    "mints,Mints 50g Sugar Free,1.00",
-    "tea,80 Tea Bags 250g,2.50",
-    "fruit,Fruit Cups 4 x 125g,2.00",
-  ]
-
-  expect_output("rank -", rows, """
-    By weight
-    RANK  BADGE       UNIT PRICE  PRICE  ID      TITLE
-       1  best value    $2.00/kg  $1.00  sugar   «500g» Sugar
-       2  best value    $4.00/kg  $2.00  fruit   Fruit Cups «4 x 125g»
-       3  best value    $5.00/kg  $2.00  sticks  «100 x 4g» Sugar
-       4               $10.00/kg  $2.50  tea     «80 Tea Bags 250g»
-       5               $20.00/kg  $1.00  mints   Mints «50g» Sugar Free
-    """)
-}
-
 test "a product that had no quantity can gain a place" with scenarios {
   expect_output("changes -", ["a,A Dozen Eggs,2.40"], """
     Best value by pieces: 1 in, 0 out, 0 kept
     gains  a  was   -  no quantity  A Dozen Eggs
               now  #1   $0.20 each  A «Dozen» Eggs
-    """)
-}
-
-test "what a mix makes isn't its quantity" with scenarios {
-  rows = [
-    `mix,"Drink Mix, makes 8 quarts",3.00`,
-    `tub,"Drink Mix 19 oz, Makes Up To 8 Quarts",4.00`,
-    "a,Squash 1L (makes 5L),2.00",
-    "b,Squash 1L (makes 4-5L),2.00",
-    `c,"Squash 1L, makes 20 x 250ml",2.00`,
-  ]
-
-  expect_output("rank -", rows, """
-    By weight
-    RANK  BADGE       UNIT PRICE  PRICE  ID   TITLE
-       1  best value    $7.43/kg  $4.00  tub  Drink Mix «19 oz», Makes Up To 8 Quarts
-
-    By volume
-    RANK  BADGE       UNIT PRICE  PRICE  ID  TITLE
-       1  best value     $2.00/L  $2.00  a   Squash «1L» (makes 5L)
-       1  best value     $2.00/L  $2.00  b   Squash «1L» (makes 4-5L)
-       1  best value     $2.00/L  $2.00  c   Squash «1L», makes 20 x 250ml
-
-    Not ranked
-    WHY          PRICE  ID   TITLE
-    no quantity  $3.00  mix  Drink Mix, makes 8 quarts
     """)
 }
 

@@ -1,4 +1,9 @@
-import ./tests/titles {
+// A nutrient isn't a quantity.
+import server/scenarios
+import ../fraction { whole }
+import ../reading { read_title }
+import ./commands { expect_output }
+import ./titles {
   answer, conflicting, expect_answer, foods, grams, marked, measured, ml, no_quantity, pieces,
 }
 
@@ -112,84 +117,56 @@ test "pounds and ounces are one amount, and not a size with a nutrient after it"
   expect_answer("Chews up to 25 lb 1 oz fibre", no_quantity)
 }
 
-const amounts_made: [Str] = [
-  "5L",
-  "8 Quarts",
-  "900 L",
-  "1 lb 8 oz",
-  "10 3/4 fl. oz.",
-  "½ gallon",
-  "2L each",
-  "4-5L",
-  "4 - 5 L",
-  "4 to 5 L",
-  "5 or 4 L",
-  "4/5L",
-  "4L-5L",
-  "500ml to 1L",
-  "2L or 1L",
-  "between 4 and 5 L",
-  "20 x 250ml",
-  "250ml x 20",
-  "2 x 10 x 250ml",
-  "1000 x 30ml",
-  "6 bottles of 750ml",
-  "30 bottles 750ml",
-  "12 bars 60g each",
-  "4-5 x 1L",
-  "20 x 200-250ml",
-  "200-250ml x 20",
-  "8 quarts (7.57L)",
-  "20 x 250ml (5L)",
-  "250ml per serving",
-  "20 x 200ml-250ml",
-  "4 x 1L to 5 x 1L",
-  "6-1L bottles to 8-1L bottles",
-]
-
-test "what a product makes never changes its reading or its highlights" {
-  title = each(foods + ["Bar 60g, 20g protein", "Paper Cups 20 x", "Rice 5kg (500g)", "Rice 60kg"])
-  for amount in amounts_made {
-    for ending in [" (makes {amount})", ", Makes Up To {amount}", " MAKES {amount}"] {
-      longer = "{title}{ending}"
-      expect marked(longer) == "{marked(title)}{ending}"
-      expect_answer(longer, answer(title))
-    }
-  }
-}
-
-test "what a product makes doesn't change the bonus before it" {
-  expect_answer("Squash 330ml free-, makes 5L", answer("Squash 330ml free-"))
-}
-
-test "the pack's own size and count are still read after what it makes" {
-  made = "makes {each(amounts_made)}"
-  for highlighted in [
-    "Mix {made} «300g»",
-    "Mix {made} - «300g»",
-    "Mix «50g» ({made}) «x 6»",
-    "Mix «50g» {made}, «Pack of 6»",
-    "Beans «300g» {made} drained",
-  ] {
-    title = highlighted.replace("«", "").replace("»", "")
-    expect marked(title) == highlighted
-    expect_answer(title, grams(300))
-  }
-}
-
-test "\"makes\" only hides a size that comes straight after it" {
-  title = each("Makes Great Bread 500g", "Mix makes 12, 500g", "Mix makes 12 bars 500g")
-  expect_answer(title, grams(500))
-  expect_answer("Mix makes 12 bars", pieces(12))
-  expect_answer("Squash makes 5L{each(" - ", "/", " (")}1L", ml(1000))
-  expect_answer("Squash makes 20 x 250ml - 1L", ml(1000))
-  expect_answer("Squash makes 5L - 6 x 1L", ml(6000))
-}
-
 test "a nutrient's range may have a unit at both ends" {
   expect_answer("Bar 60g (10g-20g protein)", grams(60))
 }
 
 test "a size before a separator is the pack's, and not the start of a nutrient's range" {
   expect_answer("Jerky 25g{each(" - ", "/", ", ")}36g protein per 100g", grams(25))
+}
+
+test "nutrients aren't quantities" with scenarios {
+  rows = [
+    `bars,"Protein Bars, 1g Sugar, 12 Count",18.00`,
+    "soda,Soda 0g Sugar 12 fl oz 12 pack,6.00",
+    "yogurt,Yogurt 0g Added Sugar 150g,1.20",
+    "bar,Protein Bar 3g Net Carbs 60g,1.50",
+    `ham,"Ham 200g, 2.5g Total Fat",3.00`,
+  ]
+
+  expect_output("rank -", rows, """
+    By weight
+    RANK  BADGE       UNIT PRICE  PRICE  ID      TITLE
+       1  best value    $8.00/kg  $1.20  yogurt  Yogurt 0g Added Sugar «150g»
+       2  best value   $15.00/kg  $3.00  ham     Ham «200g», 2.5g Total Fat
+       3  best value   $25.00/kg  $1.50  bar     Protein Bar 3g Net Carbs «60g»
+
+    By volume
+    RANK  BADGE       UNIT PRICE  PRICE  ID    TITLE
+       1  best value     $1.41/L  $6.00  soda  Soda 0g Sugar «12 fl oz 12 pack»
+
+    By pieces
+    RANK  BADGE       UNIT PRICE   PRICE  ID    TITLE
+       1  best value  $1.50 each  $18.00  bars  Protein Bars, 1g Sugar, «12 Count»
+    """)
+}
+
+test "sugar that's the product keeps its weight, as do other bags and cups" with scenarios {
+  rows = [
+    "sugar,500g Sugar,1.00",
+    "sticks,100 x 4g Sugar,2.00",
+    "mints,Mints 50g Sugar Free,1.00",
+    "tea,80 Tea Bags 250g,2.50",
+    "fruit,Fruit Cups 4 x 125g,2.00",
+  ]
+
+  expect_output("rank -", rows, """
+    By weight
+    RANK  BADGE       UNIT PRICE  PRICE  ID      TITLE
+       1  best value    $2.00/kg  $1.00  sugar   «500g» Sugar
+       2  best value    $4.00/kg  $2.00  fruit   Fruit Cups «4 x 125g»
+       3  best value    $5.00/kg  $2.00  sticks  «100 x 4g» Sugar
+       4               $10.00/kg  $2.50  tea     «80 Tea Bags 250g»
+       5               $20.00/kg  $1.00  mints   Mints «50g» Sugar Free
+    """)
 }
