@@ -25,7 +25,6 @@
 
 ## Other rules
 
-
 ### Numbers and units
 - The grammar's words are English. Halves, thirds, quarters and eighths may be written as fractions. A point before digits is decimal, unless it may end a word, as in "Rice.5kg". A comma between digits is too, except in thousands of grams, milliliters or pieces, as in "1,500 g".
 - "12 1/2" is one number before ounces, so "Heinz 57 1/2 oz" is 57.5 oz. With one digit it's one number before any unit, even in "4 1/4 lb patties". "1 500 g" is 500 g.
