@@ -11,8 +11,8 @@ pub fn demote_suffix(edit found: Phrases) {
   if found.counts[last].kind == :suffix { found.counts[last].kind = :packs }
 }
 
-// Only a total may follow it and leave it to multiply, as in "56 Count (Pack of 3), 168 Count
-// Total".
+// Makes way for another size or count. "Pack of 3" still multiplies if that's a total, as in "56
+// Count (Pack of 3), 168 Count Total".
 pub fn before_phrase(edit found: Phrases, is_total: Bool) {
   if not (is_total and has_items(found)) { demote_suffix(edit found) }
 }

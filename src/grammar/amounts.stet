@@ -6,7 +6,7 @@ import ../units { Unit }
 import ./lengths
 import ./pack_of
 
-// Nor is one before these, which is a strength or a number of uses.
+// A number before one of these is a strength or a number of uses, and not a count.
 const other_units: [Str] = [
   "ply", "%", "mg", "mcg", "iu", "kcal", "calories", "servings", "washes", "loads", "uses",
 ]

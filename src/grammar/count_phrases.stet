@@ -40,6 +40,7 @@ pub fn count(edit cursor: Cursor) -> Count? {
 }
 
 pub fn plain_count(edit cursor: Cursor) -> Count? {
+  // "Pack of 6", whose number is two tokens ahead
   if pack_of.holder_before(cursor, 2) is some(holder) {
     cursor.skip()
     return Count {

@@ -1,4 +1,4 @@
-// Ranges, and the links that only look like one's.
+// Ranges, and the titles that only seem to have one.
 import server/scenarios
 import ./commands { expect_output }
 import ./titles { conflicting, expect_answer, grams, marked, ml, pieces }
